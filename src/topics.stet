@@ -1,0 +1,47 @@
+// The subjects that the hearing deals with. Everyone sees them, and the registrar keeps them.
+import calls { Edit }
+import unicode
+import server/backend { Staff, Tx, User }
+import ../share/words { Name }
+import ./state { State }
+
+pub data Topic { key id: Text, name: Name, hue: Int }
+
+const hue_count = 8  // site/style.css has a color for each.
+
+// Gives them in the order that they were added.
+export query list(_: User, db: State) -> List<Topic> {
+  db.topics.all().map(row => Topic { id: row.key(), name: row.value().name, hue: row.value().hue })
+}
+
+export mutation add(_: Staff, edit db: State, edit tx: Tx, name: Name) -> Text {
+  id = tx.new_id()
+  check_name_is_free(db, id, name)
+  db.topics.insert(id, state.Topic { name, hue: least_used_hue(db) })
+  id
+}
+
+export mutation rename(_: Staff, edit db: State, id: Text, change: Edit<Name>) -> Name {
+  topic = find(db, id)
+  name = change.over(topic.name)
+  check_name_is_free(db, id, name)
+  db.topics.put(id, state.Topic { ..topic, name })
+  name
+}
+
+pub fn find(db: State, id: Str) -> state.Topic {
+  db.topics.get(id) else fail calls.not_found("That topic has been removed.")
+}
+
+fn check_name_is_free(db: State, id: Str, name: Str) {
+  (other_id, other) = db.topics.find(it => it.name, unicode.name_key(name)) else return
+  if other_id != id {
+    fail calls.invalid("There's already a topic called {other.name}.")
+  }
+}
+
+fn least_used_hue(db: State) -> Int {
+  topics = db.topics.all().values()
+  hues = List.filled_by(hue_count, i => i + 1)
+  hues.min_by(hue => topics.count(topic => topic.hue == hue)) else panic("there are some hues")
+}
