@@ -24,6 +24,8 @@ fieldset[name=code] { display: contents }
 /* The frame */
 .whoami { flex-wrap: nowrap; justify-content: space-between }
 .whoami a { display: flex; align-items: center; gap: 0.5rem; min-width: 0; color: inherit; text-decoration: none }
+.pair { display: grid; grid-template-columns: 1fr 1fr; gap: 1rem; align-items: start }
+.rules { display: grid; gap: 0.75rem; padding-inline-start: 1.25rem }
 .short-form { max-width: 28rem }
 
 /* Topics. Green and amber are left for the minutes that count. */

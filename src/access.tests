@@ -13,6 +13,7 @@ test "each route keeps users apart" with scenarios {
     :shared("/_calls/account/join"),
     :shared("/_calls/reset/*"),
     :shared("/_calls/topics/list"),
+    :shared("/_calls/terms/current"),
   ])
 }
 
@@ -35,6 +36,7 @@ const only_for_registrars: List<Text> = [
   "/_calls/people/*",
   "/_calls/topics/add",
   "/_calls/topics/rename",
+  "/_calls/terms/change",
 ]
 
 // List what a lower role may use after `except`, so that a route that's added later is refused too.

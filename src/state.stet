@@ -1,11 +1,25 @@
 // What the server saves, and the rules that it follows. Rows are held in memory, and each change is
 // synced to a log on disk before the reply is sent.
+import json { Json }
 import unicode
 import server/members
 import server/saved_state
 import server/store
+import ../share/eligibility { WaitLimit }
+import ../share/money { Currency, Rate }
 import ../share/words { Name }
 import ./roles { Role }
+
+pub data Terms {
+  title: Name = "Pipeline review",
+  wait_limit: WaitLimit = 15,
+  hourly_rate: Rate = 50.00,
+  currency: Currency = :usd,
+  time_zone: Text = "UTC",  // The hearing room's, which says what has already happened.
+}
+
+// The terms are public, and the registrar may set all of them.
+pub Terms is Json
 
 // A subject of the hearing, such as water. `hue` picks its color on the page.
 pub data Topic { name: Name, hue: Int }
@@ -19,6 +33,7 @@ pub TopicIndexes is store.Indexes<Text, Topic> {
 pub type State {
   // By account id. Show these to others, and not email addresses.
   pub names: store.Table<Text, Name> = store.Table(),
+  pub terms: Terms = Terms {},
   pub topics: store.Table<Text, Topic, store.InMemory, TopicIndexes> = store.Table(),
 }
 
@@ -44,13 +59,14 @@ pub State is saved_state.Stored {
   // nothing is saved.
   fn rules(before: State, after: State, edit tx: saved_state.Tx) {
     // A new table won't compile until it's listed here.
-    State { names, topics } = after
+    State { names, terms, topics } = after
     is_registrar = tx.role >= Role.registrar.rank()
 
     only_own_name = names.all_changes(before.names, (member_id, _, _) => member_id == tx.user_id)
     tx.guard_rule("only a registrar can set someone else's name", only_own_name or is_registrar)
 
-    is_record_untouched = topics.all_changes(before.topics, (_, _, _) => false)
+    is_record_untouched =
+      terms == before.terms and topics.all_changes(before.topics, (_, _, _) => false)
     kept_record = tx.keeps_rule(
       "only a registrar changes the hearing's record",
       is_registrar or is_record_untouched,
