@@ -27,7 +27,12 @@ pub fn covers(spans: [Span], minute: Int) -> Bool {
 pub type ClockTime = time.TimeOfDay
   where it.second == 0 and it.ms == 0, "Enter a time in whole minutes."
 
-pub fn minute_of(clock_time: time.TimeOfDay) -> Minute { clock_time.hour * 60 + clock_time.minute }
+pub fn minute_of(of_day: time.TimeOfDay) -> Minute { of_day.hour * 60 + of_day.minute }
+
+pub fn clock_time(minute: Int) -> ClockTime {
+  found = time.TimeOfDay.of(minute / 60, minute % 60, 0) else panic("no field can hold 24:00")
+  ClockTime.of(found) else panic("it has no seconds")
+}
 
 // Returns none unless `to` is later than `from`.
 pub fn span_between(from: time.TimeOfDay, to: time.TimeOfDay) -> Span? {

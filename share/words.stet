@@ -4,3 +4,7 @@ import unicode
 pub type Name = Text
   where not unicode.trim(it).is_empty() and it.char_count() <= 100,
     "Enter a name of up to 100 characters."
+
+pub type Reason = Text
+  where not unicode.trim(it).is_empty() and it.char_count() <= 1_000,
+    "Explain in up to 1,000 characters."

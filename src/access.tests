@@ -13,6 +13,10 @@ test "each route keeps users apart" with scenarios {
     :shared("/_calls/account/join"),
     :shared("/_calls/reset/*"),
     :shared("/_calls/topics/list"),
+    :shared("/_calls/terms/today"),
+    :shared("/_calls/terms/time_zones"),
+    :shared("/_calls/timetable/days"),
+    :shared("/_calls/timetable/day"),
     :shared("/_calls/terms/current"),
   ])
 }
@@ -36,6 +40,9 @@ const only_for_registrars: List<Text> = [
   "/_calls/people/*",
   "/_calls/topics/add",
   "/_calls/topics/rename",
+  "/_calls/timetable/record",
+  "/_calls/timetable/correct",
+  "/_calls/timetable/remove",
   "/_calls/terms/change",
 ]
 

@@ -1,10 +1,12 @@
 // What the server saves, and the rules that it follows. Rows are held in memory, and each change is
 // synced to a log on disk before the reply is sent.
 import json { Json }
+import time { Date }
 import unicode
 import server/members
 import server/saved_state
 import server/store
+import ../share/clock { Span }
 import ../share/eligibility { WaitLimit }
 import ../share/money { Currency, Rate }
 import ../share/words { Name }
@@ -30,14 +32,27 @@ pub TopicIndexes is store.Indexes<Text, Topic> {
   fn add_keys(edit self, _id: Text, topic: Topic) { @name.add_unique(unicode.name_key(topic.name)) }
 }
 
+// A time when one topic was really being heard. It lies within one day.
+pub data Sitting { topic_id: Text, span: Span }
+
+// One line of the timetable's log. `by` is an account's id.
+pub data Amendment { was: Sitting?, became: Sitting?, reason: Text, by: Text, at: Moment }
+
 pub type State {
   // By account id. Show these to others, and not email addresses.
   pub names: store.Table<Text, Name> = store.Table(),
   pub terms: Terms = Terms {},
   pub topics: store.Table<Text, Topic, store.InMemory, TopicIndexes> = store.Table(),
+  pub sittings: store.Table<(Date, Text), Sitting> = store.Table(),
+  pub amendments: store.Table<(Date, Text), Amendment> = store.Table(),
 }
 
 pub State is store.Tables
+
+// Gives them in the order that they began.
+pub fn State.sittings_on(self, date: Date) -> List<Sitting> {
+  @sittings.all().under(date).values().sorted_by(sitting => sitting.span.from)
+}
 
 pub const database = saved_state.Database<State>.new()
 
@@ -59,18 +74,28 @@ pub State is saved_state.Stored {
   // nothing is saved.
   fn rules(before: State, after: State, edit tx: saved_state.Tx) {
     // A new table won't compile until it's listed here.
-    State { names, terms, topics } = after
+    State { names, terms, topics, sittings, amendments } = after
     is_registrar = tx.role >= Role.registrar.rank()
 
     only_own_name = names.all_changes(before.names, (member_id, _, _) => member_id == tx.user_id)
     tx.guard_rule("only a registrar can set someone else's name", only_own_name or is_registrar)
 
-    is_record_untouched =
-      terms == before.terms and topics.all_changes(before.topics, (_, _, _) => false)
+    is_record_untouched = terms == before.terms
+      and topics.all_changes(before.topics, (_, _, _) => false)
+      and sittings.all_changes(before.sittings, (_, _, _) => false)
+      and amendments.all_changes(before.amendments, (_, _, _) => false)
     kept_record = tx.keeps_rule(
       "only a registrar changes the hearing's record",
       is_registrar or is_record_untouched,
     )
     proved require kept_record
+
+    is_logged = sittings.all_changes(before.sittings, (key, _, _) => {
+      amendments.count_under(key.0) > before.amendments.count_under(key.0)
+    })
+
+    is_log_fixed = amendments.all_old_rows(before.amendments, _ => false)
+    kept_log = tx.keeps_rule("the timetable's log has every change", is_logged and is_log_fixed)
+    proved require kept_log
   }
 }

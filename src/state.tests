@@ -1,10 +1,22 @@
 // These tests break each rule on purpose. The mutations never do, so nothing else would notice if a
 // rule were weakened or removed.
 
+import ../share/clock { span }
+import ./timetable { monday }
+
 fn sample_state() -> State {
   var sample = State {}
   sample.topics.insert("water", Topic { name: "Water", hue: 1 })
+  sample.sittings.insert((monday, "1"), water("09:00-10:00"))
+  log_change(edit sample, "1")
   sample
+}
+
+fn water(times: Str) -> Sitting { Sitting { topic_id: "water", span: span(times) } }
+
+fn log_change(edit db: State, id: Str) {
+  amendment = Amendment { was: none, became: none, reason: "", by: "reg", at: Moment.epoch() }
+  db.amendments.insert((monday, id), amendment)
 }
 
 // Returns whether the rules let `user_id` make this edit. Reg is the only registrar.
@@ -29,4 +41,17 @@ test "only a registrar can set someone else's name" {
 test "only a registrar changes the hearing's record" {
   expect is_only_for_registrar(db => db.terms.wait_limit = 60)
   expect is_only_for_registrar(db => db.topics.put("air", Topic { name: "Air", hue: 2 }))
+  expect is_only_for_registrar(db => {
+    db.sittings.put((monday, "1"), water("09:00-11:00"))
+    log_change(edit db, "2")
+  })
+}
+
+test "the timetable's log has every change" {
+  expect not is_allowed(
+    "reg",
+    db => db.sittings.put((monday, each("1", "2")), water("09:00-11:00")),
+  )
+  expect not is_allowed("reg", db => db.sittings.remove((monday, "1")))
+  expect not is_allowed("reg", db => db.amendments.remove((monday, "1")))
 }

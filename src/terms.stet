@@ -1,10 +1,14 @@
 // The terms that claims are checked against. Everyone sees them, and the registrar sets them.
 import calls { Edit }
+import time { Date }
 import tzdata
-import server/backend { Staff, User }
+import server/backend { Now, Staff, User }
+import ../share/clock { Span, clock_text, minute_of }
 import ./state { State, Terms }
 
 export query current(_: User, db: State) -> Terms { db.terms }
+
+export query today(_: User, now: Now, db: State) -> Date { hearing_clock(db, now).0 }
 
 export query time_zones(_: User) -> List<Text> { tzdata.names() }
 
@@ -17,4 +21,20 @@ export mutation change(_: Staff, edit db: State, change: Edit<Terms>) -> Terms {
 
   db.terms = terms
   terms
+}
+
+// Nobody can record or claim a time that's still to come.
+pub fn check_has_passed(db: State, now: Moment, date: Date, span: Span) {
+  (today, minute) = hearing_clock(db, now)
+  if date > today or (date == today and span.to > minute) {
+    fail calls.invalid(
+      "That time hasn't come yet. It's {clock_text(minute)} on {today} at the hearing ({db.terms.time_zone})."
+    )
+  }
+}
+
+fn hearing_clock(db: State, now: Moment) -> (Date, Int) {
+  zone = tzdata.load(db.terms.time_zone) else panic("only a known time zone is saved")
+  local = zone.to_local(now)
+  (local.date, minute_of(local.time))
 }

@@ -11,7 +11,7 @@ const hue_count = 8  // site/style.css has a color for each.
 
 // Gives them in the order that they were added.
 export query list(_: User, db: State) -> List<Topic> {
-  db.topics.all().map(row => Topic { id: row.key(), name: row.value().name, hue: row.value().hue })
+  db.topics.all().map(row => shown(row.key(), row.value()))
 }
 
 export mutation add(_: Staff, edit db: State, edit tx: Tx, name: Name) -> Text {
@@ -25,13 +25,20 @@ export mutation rename(_: Staff, edit db: State, id: Text, change: Edit<Name>) -
   topic = find(db, id)
   name = change.over(topic.name)
   check_name_is_free(db, id, name)
-  db.topics.put(id, state.Topic { ..topic, name })
+  db.topics.put(id, state.Topic { name, hue: topic.hue })
   name
 }
 
-pub fn find(db: State, id: Str) -> state.Topic {
-  db.topics.get(id) else fail calls.not_found("That topic has been removed.")
+pub fn find(db: State, id: Str) -> Topic {
+  shown(id, db.topics.get(id) else fail calls.not_found("That topic has been removed."))
 }
+
+// For an id that's in the saved data.
+pub fn in_use(db: State, id: Str) -> Topic {
+  shown(id, db.topics.get(id) else panic("a topic that's in use is never removed"))
+}
+
+fn shown(id: Str, topic: state.Topic) -> Topic { Topic { id, name: topic.name, hue: topic.hue } }
 
 fn check_name_is_free(db: State, id: Str, name: Str) {
   (other_id, other) = db.topics.find(it => it.name, unicode.name_key(name)) else return

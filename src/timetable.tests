@@ -1,0 +1,96 @@
+import server/scenarios { TestClient }
+import ../share/clock { at }
+import ../share/words { Name }
+import ./account { joined, signed_in }
+import ./main { play }
+import ./terms { set_terms }
+
+with scenarios
+
+// Scenes start on 1 March 2027, just after 09:00 UTC, so these days have passed.
+pub const monday = Date { year: 2027, month: 2, day: 22 }
+pub const tuesday = Date { year: 2027, month: 2, day: 23 }
+
+// Finds the topic with this name, or else adds it.
+pub fn topic_id(registrar: TestClient, name: Name) -> Text {
+  found = registrar.send(Server.topics.list()).first_where(topic => topic.name == name)
+  found?.id else registrar.send(Server.topics.add(name))
+}
+
+// Reads a line such as "09:00-10:30 Water".
+fn entry_for(registrar: TestClient, line: Str) -> Entry {
+  Entry { topic_id: topic_id(registrar, line[12..]), from: at(line[..5]), to: at(line[6..11]) }
+}
+
+pub fn record_day(registrar: TestClient, date: Date, lines: [Str]) {
+  for line in lines {
+    registrar.send(Server.timetable.record(date, entry_for(registrar, line)))
+  }
+}
+
+pub fn sitting_at(client: TestClient, date: Date, start: Str) -> Sitting {
+  sittings = client.send(Server.timetable.day(date)).sittings
+  sittings.first_where(it => it.entry.from == at(start)) else panic("none starts then")
+}
+
+pub fn correct_sitting(registrar: TestClient, date: Date, start: Str, line: Str) {
+  sitting = sitting_at(registrar, date, start)
+  change = Edit.of(sitting.entry, entry_for(registrar, line))
+  _ = registrar.send(Server.timetable.correct(date, sitting.id, change, "Checked the transcript."))
+}
+
+test "topics may be heard together, but one can't overlap itself or end before it starts" {
+  play(() => {
+    admin = signed_in("admin")
+    record_day(admin, monday, ["09:00-10:00 Water", "09:30-10:30 Air", "10:00-11:00 Water"])
+    record_day(admin, tuesday, ["09:00-10:00 Water"])
+    expect record_day(admin, monday, ["10:59-12:00 Water"]) fails e
+      and e.message == "Water is already recorded for 10:00–11:00."
+    expect record_day(admin, monday, ["13:00-13:00 Water"]) fails e
+      and e.message == "The end has to be later than the start."
+    correct_sitting(admin, monday, "10:00", "10:05-11:00 Water")
+    days = admin.send(Server.timetable.days())
+    expect days.map(it => (it.date, it.heard.size, it.correction_count))
+      == [(tuesday, 1, 0), (monday, 3, 1)]
+  })
+}
+
+test "only what has already happened in the hearing room can be recorded" {
+  play(() => {
+    (admin, today) = (signed_in("admin"), Date { year: 2027, month: 3, day: 1 })
+    record_day(admin, today, ["08:00-09:00 Water"])
+    expect record_day(admin, today, ["09:00-09:30 Water"]) fails e
+      and e.message.contains("hasn't come yet")
+    expect record_day(admin, Date { ..today, day: 2 }, ["01:00-02:00 Water"]) fails _
+    set_terms(admin, changed => changed.time_zone = "Australia/Perth")
+    record_day(admin, today, ["09:00-17:00 Water"])
+    set_terms(admin, changed => changed.time_zone = "Pacific/Honolulu")
+    expect record_day(admin, today, ["01:00-02:00 Air"]) fails _
+  })
+}
+
+test "a screen that's out of date can't undo or remove a correction" {
+  play(() => {
+    admin = signed_in("admin")
+    record_day(admin, monday, ["09:00-10:00 Water"])
+    stale = sitting_at(admin, monday, "09:00")
+    correct_sitting(admin, monday, "09:00", "09:00-10:20 Water")
+    change = Edit.of(stale.entry, Entry { ..stale.entry, to: at("09:50") })
+    expect admin.send(Server.timetable.correct(monday, stale.id, change, "Early")) fails e
+      and e.code == "changed_elsewhere"
+    expect admin.send(Server.timetable.remove(monday, Seen.of(stale), "Wrong day")) fails e
+      and e.code == "changed_elsewhere"
+  })
+}
+
+test "a participant can't record or remove a sitting" {
+  play(() => {
+    (admin, ann) = (signed_in("admin"), joined("ann"))
+    record_day(admin, monday, ["09:00-10:00 Water"])
+    seen = Seen.of(sitting_at(ann, monday, "09:00"))
+    expect record_day(ann, monday, ["11:00-12:00 Water"]) fails e and e.kind is :forbidden
+    expect correct_sitting(ann, monday, "09:00", "09:00-12:00 Water") fails e
+      and e.kind is :forbidden
+    expect ann.send(Server.timetable.remove(monday, seen, "No")) fails e and e.kind is :forbidden
+  })
+}
