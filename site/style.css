@@ -26,6 +26,11 @@ fieldset[name=code] { display: contents }
 .whoami a { display: flex; align-items: center; gap: 0.5rem; min-width: 0; color: inherit; text-decoration: none }
 .pair { display: grid; grid-template-columns: 1fr 1fr; gap: 1rem; align-items: start }
 .rules { display: grid; gap: 0.75rem; padding-inline-start: 1.25rem }
+.back { display: inline-flex; align-items: center; margin-bottom: 0.25rem; font-size: 0.875rem; text-decoration: none }
+.inline-form { display: flex; flex-wrap: wrap; gap: 0.75rem; align-items: start }
+.inline-form > :first-child { flex: 1 1 10rem }
+.inline-form > button { margin-top: 1.65rem }
+.inline-form > .form-error { flex-basis: 100% }
 .short-form { max-width: 28rem }
 
 /* Topics. Green and amber are left for the minutes that count. */
@@ -39,3 +44,31 @@ fieldset[name=code] { display: contents }
 .tint-8 { --tint: #4f56c9 }
 .topic { display: inline-flex; align-items: baseline; gap: 0.45em }
 .topic::before { content: ""; flex: none; width: 0.65em; height: 0.65em; border-radius: 2px; background: var(--tint) }
+
+/* A log, or a claim's history */
+.history { display: grid; gap: 0.9rem; padding: 0; list-style: none }
+.history li { padding-inline-start: 0.9rem; border-inline-start: 2px solid var(--border) }
+.history small { color: var(--muted-foreground) }
+.history blockquote { margin: 0.15rem 0; padding: 0; border: 0; font-style: italic; color: inherit }
+blockquote { white-space: pre-line; overflow-wrap: anywhere }
+
+/* The timeline */
+.timeline { --names: 11.5rem; display: grid; padding-inline-end: 1rem; print-color-adjust: exact }
+.axis { position: relative; height: 1.5rem; margin-inline-start: var(--names); font-size: 0.75rem; font-variant-numeric: tabular-nums; color: var(--muted-foreground) }
+.axis span { position: absolute; translate: -50% }
+.axis.crowded span:nth-child(even) { display: none }
+.lane { display: grid; grid-template-columns: var(--names) 1fr }
+.lane-name { display: grid; align-content: center; justify-items: start; padding: 0.25rem 0.75rem 0.25rem 0; font-size: 0.875rem; line-height: 1.25; overflow-wrap: anywhere }
+.lane-name small, .unfunded .lane-name { color: var(--muted-foreground) }
+.track { position: relative; min-height: 2.25rem; border-inline-end: 1px solid var(--border); background: linear-gradient(to right, var(--border) 1px, transparent 1px) 0 0 / calc(100% / var(--hours)) 100% }
+.bar { position: absolute; top: 50%; translate: 0 -50%; height: 1.25rem; min-width: 2px; border-radius: 3px; background: var(--tint) }
+.bar.faint { opacity: 0.25 }
+.legend { display: flex; flex-wrap: wrap; gap: 0.25rem 1.25rem; font-size: 0.8125rem; color: var(--muted-foreground) }
+
+@media (max-width: 40rem) {
+  .timeline { --names: 0rem; padding-inline: 0.75rem }
+  .axis span:nth-child(even) { display: none }
+  .lane { grid-template-columns: 1fr }
+  .lane-name { display: flex; gap: 0.5rem; align-items: baseline; padding-block: 0.5rem 0.15rem }
+  .track { min-height: 1.5rem }
+}

@@ -1,3 +1,4 @@
+import test_tabs { css }
 import server/scenarios { TestClient }
 import ../share/clock { at }
 import ../share/words { Name }
@@ -92,5 +93,56 @@ test "a participant can't record or remove a sitting" {
     expect correct_sitting(ann, monday, "09:00", "09:00-12:00 Water") fails e
       and e.kind is :forbidden
     expect ann.send(Server.timetable.remove(monday, seen, "No")) fails e and e.kind is :forbidden
+  })
+}
+
+// ## Through the page
+
+test "the registrar records a day, corrects it, and everyone can read the log" with test_tabs {
+  play(() => {
+    admin = signed_in("admin")
+    for name in ["Water", "Air"] { _ = topic_id(admin, name) }
+    tab = admin.open_tab("/timetable")
+    expect tab.is_visible("No hearing days have been recorded yet.")
+    tab.type("Day", "2027-02-22")
+    tab.click("Record a day")
+    for (topic, end) in [("Water", "10:00"), ("Air", "11:30")] {
+      tab.type("Topic", topic)
+      tab.type("To", end)
+      tab.click("Record")
+    }
+
+    tab.click("Correct Water 09:00–10:00")
+    tab.type("Began", "09:20")
+    tab.type("Reason", "It opened late.")
+    tab.click("Save correction")
+    tab.click("Remove Air 10:00–11:30")
+    tab.type("Reason", "That was Tuesday.")
+    tab.click("Remove sitting")
+
+    reader = joined("ann").open_tab("/timetable")
+    expect reader.is_visible("2 corrections") and not reader.is_visible("Record a day")
+    reader.click("Mon, Feb 22, 2027")
+    expect reader.texts(css(".sittings .number")) == ["09:20–10:00", "40 min"]
+    expect reader.texts(css(".history p")) == [
+      "Removed Air 10:00–11:30",
+      "Corrected Water 09:00–10:00 to Water 09:20–10:00",
+      "Recorded Air 10:00–11:30",
+      "Recorded Water 09:00–10:00",
+    ]
+    expect reader.texts(css(".history blockquote")) == ["That was Tuesday.", "It opened late."]
+    expect reader.count(css("main button")) == 0
+  })
+}
+
+test "a sitting is drawn at its place on the clock" with test_tabs {
+  play(() => {
+    admin = signed_in("admin")
+    record_day(admin, monday, ["10:30-12:00 Air", "08:15-09:00 Water"])
+    tab = admin.open_tab("/timetable/2027-02-22")
+    expect tab.texts(css(".axis span")) == ["08:00", "09:00", "10:00", "11:00", "12:00"]
+    expect tab.texts(css(".lane-name")) == ["Water", "Air"]
+    expect tab.attribute(css(".bar.tint-1"), "aria-label") == "Air: 10:30–12:00 (1 h 30 min)"
+    expect tab.attribute(css(".bar.tint-1"), "style") == "left: 62.5%; width: 37.5%;"
   })
 }

@@ -3,11 +3,13 @@ import calls { CallError }
 import site
 import ./layout { Layout }
 import ./account_screen
+import ./day_screen
 import ./hearing_screen
 import ./home_screen
 import ./people_screen
 import ./reset_screens
 import ./sign_in { Welcome }
+import ./timetable_screen
 
 const config = site.Config {}
 

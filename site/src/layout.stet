@@ -4,6 +4,7 @@ import icons { Icon }
 import router
 import widgets/dialog
 import widgets/toasts
+import widgets/tooltips
 import ../../src/account
 import ./sign_in { SignInAgain }
 
@@ -36,6 +37,9 @@ pub view Shell(children: view()) in Layout {
         <a href="/" aria-current={if @section == "" { "page" }}>
           <Icon name={icons.layout_dashboard}/>"Overview"
         </a>
+        <a href="/timetable" aria-current={if @section == "timetable" { "page" }}>
+          <Icon name={icons.calendar_clock}/>"Timetable"
+        </a>
         <a href="/hearing" aria-current={if @section == "hearing" { "page" }}>
           <Icon name={icons.scale}/>"Terms"
         </a>
@@ -63,6 +67,7 @@ pub view Shell(children: view()) in Layout {
   </div>
   <dialog.ConfirmDialog/>
   <toasts.ToastList/>
+  <tooltips.Tooltips/>
 }
 
 // An input and its label. If what's typed is refused, Stet puts the reason after the label, inside

@@ -1,3 +1,12 @@
 // Small pieces that several screens use.
+import icons { Icon }
+import locale
+import time { Date }
 
 pub view TopicLabel(name: Str, hue: Int) { <span class="topic tint-{hue}">{name}</span> }
+
+pub view BackLink(children: view(), ...a) {
+  <a class="back" ...><Icon name={icons.chevron_left}/>children()</a>
+}
+
+pub fn short_day(date: Date) -> Text { "{locale.date(date, :short_weekday)}, {locale.date(date)}" }

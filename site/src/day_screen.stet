@@ -1,0 +1,98 @@
+// One hearing day: its sittings, and the log of how they were recorded and corrected.
+import calls
+import locale
+import time { Date }
+import ../../share/clock { length_text }
+import ../../src/account
+import ../../src/timetable { Amendment, Heard, Sitting }
+import ./layout { Shell }
+import ./parts { BackLink, TopicLabel }
+import ./sitting_forms { CorrectDialog, RecordForm, RemoveDialog }
+import ./timeline { Timeline, TopicLanes, hours_around }
+
+view DayScreen(date: Date) at "/timetable/{date}" in Shell {
+  live me = await Server.account.me()
+  live day = await Server.timetable.day(date)
+  live heard = @day.sittings.map(sitting => sitting.heard)
+  live window = hours_around(@heard.map(it => it.span))
+
+  <title>{locale.date(date)}</title>
+  <header>
+    <div><BackLink href="/timetable">"Timetable"</BackLink><h1>{locale.date(date, :full)}</h1></div>
+  </header>
+  if @heard.is_empty() {
+    <p class="empty">"Nothing is recorded for this day."</p>
+  } else {
+    <div class="card">
+      <Timeline label="Topics heard" window={@window}>
+        <TopicLanes window={@window} heard={@heard}/>
+      </Timeline>
+    </div>
+  }
+  <div class="columns">
+    <section class="wide">
+      <h2>"Sittings"</h2>
+      <ul class="list sittings" tabindex="-1">
+        for sitting in @day.sittings {
+          <SittingRow date={date} sitting={sitting} may_edit={@me.is_registrar}/>
+        }
+      </ul>
+      if @me.is_registrar { <RecordForm date={date} sittings={@day.sittings}/> }
+    </section>
+    <section>
+      <h2>"Log"</h2>
+      <ol class="history">
+        for i, amendment in @day.log key i { <LogLine amendment={amendment}/> }
+      </ol>
+    </section>
+  </div>
+}
+
+type Opened = nothing | correction | removal
+
+view SittingRow(date: Date, sitting: Sitting, may_edit: Bool) {
+  live decision = calls.deciding_on(sitting)
+  live name = describe(sitting.heard)
+  var opened = Opened.nothing
+
+  <li tabindex="-1">
+    <span class="number">{sitting.heard.span.label()}</span>
+    <div><TopicLabel name={sitting.heard.topic.name} hue={sitting.heard.topic.hue}/></div>
+    <span class="muted number">{length_text(sitting.heard.span.minutes())}</span>
+    if may_edit {
+      <button class="ghost small" aria-label="Correct {@name}" on.click={@opened = :correction}>
+        "Correct"
+      </button>
+      <button class="ghost small" aria-label="Remove {@name}" on.click={@opened = :removal}>
+        "Remove"
+      </button>
+    }
+    match @opened {
+      :nothing => {}
+      :correction => <CorrectDialog date={date} sitting={sitting} on.close={@opened = :nothing}/>
+      :removal => <RemoveDialog
+        date={date}
+        name={@name}
+        seen={@decision.seen}
+        on.close={@opened = :nothing}
+      />
+    }
+  </li>
+}
+
+fn describe(heard: Heard) -> Text { "{heard.topic.name} {heard.span.label()}" }
+
+view LogLine(amendment: Amendment) {
+  <li>
+    <p>
+      match (amendment.was, amendment.became) {
+        (some(was), some(became)) => "Corrected {describe(was)} to {describe(became)}"
+        (some(was), none) => "Removed {describe(was)}"
+        (none, some(became)) => "Recorded {describe(became)}"
+        (none, none) => {}
+      }
+    </p>
+    if not amendment.reason.is_empty() { <blockquote>{amendment.reason}</blockquote> }
+    <small>"{amendment.by}, {locale.date_time(amendment.at)}"</small>
+  </li>
+}
