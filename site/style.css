@@ -42,6 +42,7 @@ fieldset[name=code] { display: contents }
 .tint-6 { --tint: #5f6f94 }
 .tint-7 { --tint: #cc5543 }
 .tint-8 { --tint: #4f56c9 }
+.topics { display: flex; flex-wrap: wrap; gap: 0.25rem 1.25rem }
 .topic { display: inline-flex; align-items: baseline; gap: 0.45em }
 .topic::before { content: ""; flex: none; width: 0.65em; height: 0.65em; border-radius: 2px; background: var(--tint) }
 

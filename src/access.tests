@@ -40,6 +40,10 @@ const only_for_registrars: List<Text> = [
   "/_calls/people/*",
   "/_calls/topics/add",
   "/_calls/topics/rename",
+  "/_calls/topics/remove",
+  "/_calls/groups/list",
+  "/_calls/groups/add",
+  "/_calls/groups/change",
   "/_calls/timetable/record",
   "/_calls/timetable/correct",
   "/_calls/timetable/remove",

@@ -3,6 +3,7 @@ import calls
 import server/backend { Password, Session, User }
 import ../share/joining { anyone_may_join }
 import ../share/words { Name }
+import ./access
 import ./account_mail
 import ./roles { Role }
 import ./state { database, State }
@@ -14,7 +15,7 @@ pub data Me { name: Text, is_registrar: Bool, is_admin: Bool }
 export query me(user: User, db: State) -> Me {
   Me {
     name: name_of(db, user.id),
-    is_registrar: user.role >= Role.registrar.rank(),
+    is_registrar: access.is_registrar(user),
     is_admin: user.role >= Role.admin.rank(),
   }
 }

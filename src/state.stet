@@ -38,6 +38,15 @@ pub data Sitting { topic_id: Text, span: Span }
 // One line of the timetable's log. `by` is an account's id.
 pub data Amendment { was: Sitting?, became: Sitting?, reason: Text, by: Text, at: Moment }
 
+// `topic_ids` is what it's funded for.
+pub data Group { name: Name, topic_ids: List<Text> }
+
+pub data GroupIndexes { name: store.Index<Text> }
+
+pub GroupIndexes is store.Indexes<Text, Group> {
+  fn add_keys(edit self, _id: Text, group: Group) { @name.add_unique(unicode.name_key(group.name)) }
+}
+
 pub type State {
   // By account id. Show these to others, and not email addresses.
   pub names: store.Table<Text, Name> = store.Table(),
@@ -45,6 +54,8 @@ pub type State {
   pub topics: store.Table<Text, Topic, store.InMemory, TopicIndexes> = store.Table(),
   pub sittings: store.Table<(Date, Text), Sitting> = store.Table(),
   pub amendments: store.Table<(Date, Text), Amendment> = store.Table(),
+  pub groups: store.Table<Text, Group, store.InMemory, GroupIndexes> = store.Table(),
+  pub seats: store.Table<Text, Text> = store.Table(),  // each participant's group, by account id
 }
 
 pub State is store.Tables
@@ -74,7 +85,7 @@ pub State is saved_state.Stored {
   // nothing is saved.
   fn rules(before: State, after: State, edit tx: saved_state.Tx) {
     // A new table won't compile until it's listed here.
-    State { names, terms, topics, sittings, amendments } = after
+    State { names, terms, topics, sittings, amendments, groups, seats } = after
     is_registrar = tx.role >= Role.registrar.rank()
 
     only_own_name = names.all_changes(before.names, (member_id, _, _) => member_id == tx.user_id)
@@ -84,6 +95,8 @@ pub State is saved_state.Stored {
       and topics.all_changes(before.topics, (_, _, _) => false)
       and sittings.all_changes(before.sittings, (_, _, _) => false)
       and amendments.all_changes(before.amendments, (_, _, _) => false)
+      and groups.all_changes(before.groups, (_, _, _) => false)
+      and seats.all_changes(before.seats, (_, _, _) => false)
     kept_record = tx.keeps_rule(
       "only a registrar changes the hearing's record",
       is_registrar or is_record_untouched,

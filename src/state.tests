@@ -39,6 +39,8 @@ test "only a registrar can set someone else's name" {
 }
 
 test "only a registrar changes the hearing's record" {
+  expect is_only_for_registrar(db => db.groups.put("new", Group { name: "New", topic_ids: [] }))
+  expect is_only_for_registrar(db => db.seats.put("ann", "farmers"))
   expect is_only_for_registrar(db => db.terms.wait_limit = 60)
   expect is_only_for_registrar(db => db.topics.put("air", Topic { name: "Air", hue: 2 }))
   expect is_only_for_registrar(db => {

@@ -1,5 +1,5 @@
 // The subjects that the hearing deals with. Everyone sees them, and the registrar keeps them.
-import calls { Edit }
+import calls { Edit, Seen }
 import unicode
 import server/backend { Staff, Tx, User }
 import ../share/words { Name }
@@ -27,6 +27,21 @@ export mutation rename(_: Staff, edit db: State, id: Text, change: Edit<Name>) -
   check_name_is_free(db, id, name)
   db.topics.put(id, state.Topic { name, hue: topic.hue })
   name
+}
+
+// This is for a topic that was added by mistake.
+export mutation remove(_: Staff, edit db: State, seen: Seen<Topic>) {
+  topic = find(db, seen.value.id)
+  seen.check_unchanged(topic)
+  if db.groups.all().values().first_where(it => it.topic_ids.has(topic.id)) is some(group) {
+    fail calls.invalid("{topic.name} can't be removed, since {group.name} is funded for it.")
+  }
+
+  if db.amendments.all().values().any(amendment => amendment.became?.topic_id == topic.id) {
+    fail calls.invalid("{topic.name} can't be removed, since it's in the timetable's log.")
+  }
+
+  db.topics.remove(topic.id)
 }
 
 pub fn find(db: State, id: Str) -> Topic {

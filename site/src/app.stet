@@ -4,6 +4,8 @@ import site
 import ./layout { Layout }
 import ./account_screen
 import ./day_screen
+import ./group_screen
+import ./groups_screen
 import ./hearing_screen
 import ./home_screen
 import ./people_screen

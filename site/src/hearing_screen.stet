@@ -1,4 +1,5 @@
 // The hearing's terms and topics. Everyone reads them, and the registrar edits them here.
+import calls
 import editing { Draft }
 import locale
 import ../../share/clock { length_text }
@@ -79,6 +80,7 @@ view NewTopicForm() {
 }
 
 view TopicRow(topic: Topic, may_edit: Bool) {
+  live decision = calls.deciding_on(topic)
   var is_renaming = false
 
   <li tabindex="-1">
@@ -89,6 +91,13 @@ view TopicRow(topic: Topic, may_edit: Bool) {
       if may_edit {
         <button class="ghost small" aria-label="Rename {topic.name}" on.click={@is_renaming = true}>
           "Rename"
+        </button>
+        <button
+          class="ghost small"
+          aria-label="Remove {topic.name}"
+          on.click={await Server.topics.remove(@decision.seen)}
+        >
+          "Remove"
         </button>
       }
     }

@@ -40,6 +40,11 @@ pub view Shell(children: view()) in Layout {
         <a href="/timetable" aria-current={if @section == "timetable" { "page" }}>
           <Icon name={icons.calendar_clock}/>"Timetable"
         </a>
+        if @me.is_registrar {
+          <a href="/groups" aria-current={if @section == "groups" { "page" }}>
+            <Icon name={icons.users}/>"Groups"
+          </a>
+        }
         <a href="/hearing" aria-current={if @section == "hearing" { "page" }}>
           <Icon name={icons.scale}/>"Terms"
         </a>

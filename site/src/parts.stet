@@ -2,8 +2,16 @@
 import icons { Icon }
 import locale
 import time { Date }
+import ../../src/topics { Topic }
 
 pub view TopicLabel(name: Str, hue: Int) { <span class="topic tint-{hue}">{name}</span> }
+
+pub view TopicList(topics: [Topic]) {
+  <div class="topics">
+    if topics.is_empty() { <span class="muted">"No topics"</span> }
+    for topic in topics { <TopicLabel name={topic.name} hue={topic.hue}/> }
+  </div>
+}
 
 pub view BackLink(children: view(), ...a) {
   <a class="back" ...><Icon name={icons.chevron_left}/>children()</a>

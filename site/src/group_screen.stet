@@ -1,0 +1,30 @@
+// One group. Its own people read this, and the registrar edits it.
+import ../../src/account
+import ../../src/groups
+import ./groups_screen { FundingDialog }
+import ./layout { Shell }
+import ./parts { BackLink, TopicList }
+
+view GroupScreen(id: Text) at "/groups/{id}" in Shell {
+  live me = await Server.account.me()
+  live group = await Server.groups.one(id)
+  var is_changing = false
+
+  <title>{@group.details.name}</title>
+  <header>
+    <div>
+      if @me.is_registrar { <BackLink href="/groups">"Groups"</BackLink> }
+      <h1>{@group.details.name}</h1>
+    </div>
+    if @me.is_registrar {
+      <button on.click={@is_changing = true}>"Change name or funding"</button>
+    }
+  </header>
+  if @is_changing {
+    <FundingDialog group={@group} on.close={@is_changing = false}/>
+  }
+  <section>
+    <h2>"Funded for"</h2>
+    <TopicList topics={@group.topics}/>
+  </section>
+}
