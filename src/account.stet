@@ -10,13 +10,14 @@ import ./state { database, State }
 
 pub fn name_of(db: State, user_id: Str) -> Text { db.names.get(user_id) else "" }
 
-pub data Me { name: Text, is_registrar: Bool, is_admin: Bool }
+pub data Me { name: Text, is_registrar: Bool, is_admin: Bool, group_id: Text? }
 
 export query me(user: User, db: State) -> Me {
   Me {
     name: name_of(db, user.id),
     is_registrar: access.is_registrar(user),
     is_admin: user.role >= Role.admin.rank(),
+    group_id: access.own_group_id(db, user),
   }
 }
 

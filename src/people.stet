@@ -12,6 +12,7 @@ import ./account
 import ./account_mail
 import ./roles
 import ./roles { Role }
+import ./seats
 import ./state { database, State }
 
 // If the role went to whoever joined first, a stranger could take over a new server. If no admin
@@ -31,6 +32,8 @@ pub data Person {
   name: Text,
   email: Text,
   role: Role,
+  group_name: Text,
+  is_waiting: Bool,  // for the registrar to put them in a group
   is_invited: Bool,
   is_disabled: Bool,
   may_change: Bool,
@@ -42,11 +45,19 @@ export query list(staff: Staff) -> List<Person> {
     name: account.name_of(database.state(), member.id),
     email: member.name,
     role: roles.with_rank(member.role),
+    group_name: group_name_of(database.state(), member.id) else "",
+    is_waiting: roles.with_rank(member.role) is :participant
+      and not member.disabled
+      and not database.state().seats.has(member.id),
     is_invited: member.invited,
     is_disabled: member.disabled,
     may_change: member.role < staff.role
       or (member.role == staff.role and staff.role >= Role.admin.rank() and member.id != staff.id),
   })
+}
+
+fn group_name_of(db: State, person_id: Str) -> Text? {
+  db.groups.get(try db.seats.get(person_id))?.name
 }
 
 // Adds a member, and mails them a link. Until they've used it, inviting them again sends a new one.
@@ -57,7 +68,17 @@ export mutation invite(_: Staff, name: Name, email: Text, role: Role) -> After<I
   After(Invitation { name, email, role })
 }
 
-data Invitation { name: Name, email: Text, role: Role }
+export mutation invite_to_group(
+  _: Staff,
+  group_id: Text,
+  name: Name,
+  email: Text,
+) -> After<Invitation, ()> {
+  account_mail.check_can_send()
+  After(Invitation { name, email, role: :participant, group_id })
+}
+
+data Invitation { name: Name, email: Text, role: Role, group_id: Text? = none }
 
 Invitation is backend.Change {
   fn save(self, staff: Staff, edit db: State, edit tx: Tx) {
@@ -65,6 +86,8 @@ Invitation is backend.Change {
     member = password_reset.invite(edit tx, @email, members.as_staff(staff), database)
     members.set_role(edit tx, member.id, @role.rank(), members.as_staff(staff), database)
     db.names.put(member.id, @name)
+    if @role is not :participant { db.seats.remove(member.id) }
+    if @group_id is some(group_id) { seats.seat(edit db, edit tx, group_id, member.id) }
   }
 }
 
@@ -72,11 +95,13 @@ Invitation is backend.Change {
 export mutation withdraw(staff: Staff, edit db: State, edit tx: Tx, id: Text) {
   members.withdraw_invitation(edit tx, id, members.as_staff(staff), database)
   db.names.remove(id)
+  db.seats.remove(id)
 }
 
-export mutation set_role(staff: Staff, edit _db: State, edit tx: Tx, id: Text, role: Role) {
+export mutation set_role(staff: Staff, edit db: State, edit tx: Tx, id: Text, role: Role) {
   roles.check_at_least(staff.role, :admin)
   members.set_role(edit tx, id, role.rank(), members.as_staff(staff), database)
+  if role is not :participant { db.seats.remove(id) }
 }
 
 // For someone who has left. They're signed out and can't sign in, and their rows stay.

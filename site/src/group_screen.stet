@@ -1,13 +1,16 @@
 // One group. Its own people read this, and the registrar edits it.
 import ../../src/account
 import ../../src/groups
+import ../../src/seats
 import ./groups_screen { FundingDialog }
 import ./layout { Shell }
 import ./parts { BackLink, TopicList }
+import ./seats_section { SeatsSection }
 
 view GroupScreen(id: Text) at "/groups/{id}" in Shell {
   live me = await Server.account.me()
   live group = await Server.groups.one(id)
+  live accounts = await Server.seats.list(id)
   var is_changing = false
 
   <title>{@group.details.name}</title>
@@ -27,4 +30,7 @@ view GroupScreen(id: Text) at "/groups/{id}" in Shell {
     <h2>"Funded for"</h2>
     <TopicList topics={@group.topics}/>
   </section>
+  <div class="columns">
+    <SeatsSection group_id={id} seats={@accounts} may_edit={@me.is_registrar}/>
+  </div>
 }

@@ -45,6 +45,11 @@ pub view Shell(children: view()) in Layout {
             <Icon name={icons.users}/>"Groups"
           </a>
         }
+        if @me.group_id is some(group_id) {
+          <a href="/groups/{group_id}" aria-current={if @section == "groups" { "page" }}>
+            <Icon name={icons.users}/>"Our group"
+          </a>
+        }
         <a href="/hearing" aria-current={if @section == "hearing" { "page" }}>
           <Icon name={icons.scale}/>"Terms"
         </a>
