@@ -8,3 +8,8 @@ pub type Name = Text
 pub type Reason = Text
   where not unicode.trim(it).is_empty() and it.char_count() <= 1_000,
     "Explain in up to 1,000 characters."
+
+// Two names are the same if they differ only in case or spacing.
+pub fn name_key(name: Str) -> Text {
+  unicode.name_key(name).split(' ').list().filter(word => not word.is_empty()).join(" ")
+}

@@ -8,6 +8,7 @@ import ./main { play }
 import ./people { id_of, invited }
 import ./seats { seated }
 import ./timetable { monday, record_day }
+import ./representatives
 
 // This fails if a user can see or change what's another's, or use what's only for staff. It finds
 // each export by itself. What's listed as shared is the hearing's public record.
@@ -44,6 +45,10 @@ const only_for_registrars: List<Text> = [
   "/_calls/people/*",
   "/_calls/topics/add",
   "/_calls/topics/rename",
+  "/_calls/representatives/all_names",
+  "/_calls/representatives/add",
+  "/_calls/representatives/rename",
+  "/_calls/representatives/remove",
   "/_calls/seats/add",
   "/_calls/seats/remove",
   "/_calls/topics/remove",
@@ -79,6 +84,7 @@ fn set_up_users(name: Str) -> Customer {
   ((clerk, _), (leaver, leaver_id)) =
     (invited("clerk-{name}", :registrar), invited("left-{name}", :registrar))
   admin.send(Server.people.invite_to_group(group_id, name, "new-{name}@example.com"))
+  _ = admin.send(Server.representatives.add(group_id, name))
   Customer {
     people: [user],
     staff: [copy admin, copy clerk],  // They may see every user's data.

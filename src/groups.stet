@@ -1,8 +1,7 @@
 // The community groups, and the topics that each is funded for.
 import calls { Edit }
-import unicode
 import server/backend { Staff, Tx, User }
-import ../share/words { Name }
+import ../share/words { Name, name_key }
 import ./access
 import ./state { State }
 import ./topics { Topic }
@@ -10,7 +9,7 @@ import ./topics { Topic }
 // What the registrar types.
 pub data Details { name: Name, topic_ids: List<Text> }
 
-pub data Group { key id: Text, details: Details, topics: List<Topic> }
+pub data Group { key id: Text, details: Details, topics: List<Topic>, representatives: List<Text> }
 
 // Gives them in order of name.
 export query list(_: Staff, db: State) -> List<Group> {
@@ -49,7 +48,7 @@ pub fn find(db: State, id: Str) -> state.Group {
 }
 
 fn check_details(db: State, id: Str, details: Details) {
-  if db.groups.find(it => it.name, unicode.name_key(details.name)) is some((other_id, other))
+  if db.groups.find(it => it.name, name_key(details.name)) is some((other_id, other))
       and other_id != id {
     fail calls.invalid("There's already a group called {other.name}.", field: "name")
   }
@@ -66,5 +65,6 @@ fn details_of(group: state.Group) -> Details {
 
 fn shown(db: State, id: Str, group: state.Group) -> Group {
   funded = group.topic_ids.sorted().map(topic_id => topics.in_use(db, topic_id))
-  Group { id, details: details_of(group), topics: funded }
+  representatives = group.representative_ids.map(it => Text(db.representative_name(it)))
+  Group { id, details: details_of(group), topics: funded, representatives }
 }

@@ -5,6 +5,7 @@ import ./account
 import ./account_mail
 import ./groups
 import ./people
+import ./representatives
 import ./reset
 import ./seats
 import ./state { database }
@@ -24,6 +25,7 @@ pub fn add(edit router: backend.Router) {
   account.add_routes(edit router)
   groups.add_routes(edit router)
   people.add_routes(edit router)
+  representatives.add_routes(edit router)
   reset.add_routes(edit router)
   seats.add_routes(edit router)
   terms.add_routes(edit router)

@@ -2,14 +2,13 @@
 // synced to a log on disk before the reply is sent.
 import json { Json }
 import time { Date }
-import unicode
 import server/members
 import server/saved_state
 import server/store
 import ../share/clock { Span }
 import ../share/eligibility { WaitLimit }
 import ../share/money { Currency, Rate }
-import ../share/words { Name }
+import ../share/words { Name, name_key }
 import ./roles { Role }
 
 pub data Terms {
@@ -29,7 +28,7 @@ pub data Topic { name: Name, hue: Int }
 pub data TopicIndexes { name: store.Index<Text> }
 
 pub TopicIndexes is store.Indexes<Text, Topic> {
-  fn add_keys(edit self, _id: Text, topic: Topic) { @name.add_unique(unicode.name_key(topic.name)) }
+  fn add_keys(edit self, _id: Text, topic: Topic) { @name.add_unique(name_key(topic.name)) }
 }
 
 // A time when one topic was really being heard. It lies within one day.
@@ -39,12 +38,23 @@ pub data Sitting { topic_id: Text, span: Span }
 pub data Amendment { was: Sitting?, became: Sitting?, reason: Text, by: Text, at: Moment }
 
 // `topic_ids` is what it's funded for.
-pub data Group { name: Name, topic_ids: List<Text> }
+pub data Group { name: Name, topic_ids: List<Text>, representative_ids: List<Text> = [] }
 
 pub data GroupIndexes { name: store.Index<Text> }
 
 pub GroupIndexes is store.Indexes<Text, Group> {
-  fn add_keys(edit self, _id: Text, group: Group) { @name.add_unique(unicode.name_key(group.name)) }
+  fn add_keys(edit self, _id: Text, group: Group) { @name.add_unique(name_key(group.name)) }
+}
+
+// Someone who attends the hearing, for one group or for several.
+pub data Representative { name: Name }
+
+pub data RepresentativeIndexes { name: store.Index<Text> }
+
+pub RepresentativeIndexes is store.Indexes<Text, Representative> {
+  fn add_keys(edit self, _id: Text, person: Representative) {
+    @name.add_unique(name_key(person.name))
+  }
 }
 
 pub type State {
@@ -55,6 +65,8 @@ pub type State {
   pub sittings: store.Table<(Date, Text), Sitting> = store.Table(),
   pub amendments: store.Table<(Date, Text), Amendment> = store.Table(),
   pub groups: store.Table<Text, Group, store.InMemory, GroupIndexes> = store.Table(),
+  pub representatives: store.Table<Text, Representative, store.InMemory, RepresentativeIndexes> =
+    store.Table(),
   pub seats: store.Table<Text, Text> = store.Table(),  // each participant's group, by account id
 }
 
@@ -63,6 +75,10 @@ pub State is store.Tables
 // Gives them in the order that they began.
 pub fn State.sittings_on(self, date: Date) -> List<Sitting> {
   @sittings.all().under(date).values().sorted_by(sitting => sitting.span.from)
+}
+
+pub fn State.representative_name(self, id: Str) -> Name {
+  @representatives.get(id)?.name else panic("nobody is removed from the register")
 }
 
 pub const database = saved_state.Database<State>.new()
@@ -85,7 +101,7 @@ pub State is saved_state.Stored {
   // nothing is saved.
   fn rules(before: State, after: State, edit tx: saved_state.Tx) {
     // A new table won't compile until it's listed here.
-    State { names, terms, topics, sittings, amendments, groups, seats } = after
+    State { names, terms, topics, sittings, amendments, groups, representatives, seats } = after
     is_registrar = tx.role >= Role.registrar.rank()
 
     only_own_name = names.all_changes(before.names, (member_id, _, _) => member_id == tx.user_id)
@@ -96,6 +112,7 @@ pub State is saved_state.Stored {
       and sittings.all_changes(before.sittings, (_, _, _) => false)
       and amendments.all_changes(before.amendments, (_, _, _) => false)
       and groups.all_changes(before.groups, (_, _, _) => false)
+      and representatives.all_changes(before.representatives, (_, _, _) => false)
       and seats.all_changes(before.seats, (_, _, _) => false)
     kept_record = tx.keeps_rule(
       "only a registrar changes the hearing's record",

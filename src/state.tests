@@ -39,6 +39,7 @@ test "only a registrar can set someone else's name" {
 }
 
 test "only a registrar changes the hearing's record" {
+  expect is_only_for_registrar(db => db.representatives.put("new", Representative { name: "New" }))
   expect is_only_for_registrar(db => db.groups.put("new", Group { name: "New", topic_ids: [] }))
   expect is_only_for_registrar(db => db.seats.put("ann", "farmers"))
   expect is_only_for_registrar(db => db.terms.wait_limit = 60)

@@ -1,8 +1,7 @@
 // The subjects that the hearing deals with. Everyone sees them, and the registrar keeps them.
 import calls { Edit, Seen }
-import unicode
 import server/backend { Staff, Tx, User }
-import ../share/words { Name }
+import ../share/words { Name, name_key }
 import ./state { State }
 
 pub data Topic { key id: Text, name: Name, hue: Int }
@@ -56,7 +55,7 @@ pub fn in_use(db: State, id: Str) -> Topic {
 fn shown(id: Str, topic: state.Topic) -> Topic { Topic { id, name: topic.name, hue: topic.hue } }
 
 fn check_name_is_free(db: State, id: Str, name: Str) {
-  (other_id, other) = db.topics.find(it => it.name, unicode.name_key(name)) else return
+  (other_id, other) = db.topics.find(it => it.name, name_key(name)) else return
   if other_id != id {
     fail calls.invalid("There's already a topic called {other.name}.")
   }

@@ -1,15 +1,18 @@
 // One group. Its own people read this, and the registrar edits it.
 import ../../src/account
 import ../../src/groups
+import ../../src/representatives
 import ../../src/seats
 import ./groups_screen { FundingDialog }
 import ./layout { Shell }
 import ./parts { BackLink, TopicList }
+import ./roster_section { RosterSection }
 import ./seats_section { SeatsSection }
 
 view GroupScreen(id: Text) at "/groups/{id}" in Shell {
   live me = await Server.account.me()
   live group = await Server.groups.one(id)
+  live roster = await Server.representatives.list(id)
   live accounts = await Server.seats.list(id)
   var is_changing = false
 
@@ -31,6 +34,7 @@ view GroupScreen(id: Text) at "/groups/{id}" in Shell {
     <TopicList topics={@group.topics}/>
   </section>
   <div class="columns">
+    <RosterSection group_id={id} roster={@roster} may_edit={@me.is_registrar}/>
     <SeatsSection group_id={id} seats={@accounts} may_edit={@me.is_registrar}/>
   </div>
 }

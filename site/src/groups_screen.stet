@@ -9,16 +9,23 @@ import ../../src/topics { Topic }
 import ./layout { Field, Shell }
 import ./parts { TopicLabel, TopicList }
 
-data Row { id: Text, name: Text, topics: List<Topic> }
+data Row { id: Text, name: Text, topics: List<Topic>, representatives: Text }
 
 Row is fields.Fields
 
 view GroupsScreen() at "/groups" in Shell {
   live all_groups = await Server.groups.list()
-  live rows = @all_groups.map(it => Row { id: it.id, name: it.details.name, topics: it.topics })
+  live rows = @all_groups.map(it => Row {
+    id: it.id,
+    name: it.details.name,
+    topics: it.topics,
+    representatives: it.representatives.join(", "),
+  })
+
   live columns = [
     data_table.column("name", "Group", cell_class: "wrap"),
     data_table.column("funding", "Funded for", cell_class: "wrap", has_data: false),
+    data_table.column("representatives", "Representatives", sortable: false, cell_class: "wrap"),
   ]
   live table = data_table.table(@rows, row => row.id, @columns)
   var is_adding = false
