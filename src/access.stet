@@ -2,6 +2,9 @@
 // their rows from here.
 import calls
 import server/backend { User }
+import server/private_rows { Private }
+import ../share/status { Action, Status, status_after }
+import ./claim_row { Claim, ClaimKey }
 import ./roles { Role }
 import ./state { Group, State }
 
@@ -18,4 +21,76 @@ pub fn group(db: State, user: User, id: Str) -> Group {
   }
 
   fail calls.not_found("There's no such group, or it isn't yours.")
+}
+
+// ## Claims
+
+// This is the only way for an export to look inside a private row, whose owner is a group.
+fn open<T>(db: State, user: User, stored: Private<T>) -> read T? {
+  from stored
+
+  // A registrar may look inside any row, and anyone else only inside their own group's.
+  claim (result is not none) == (user.role >= 1 or db.seats.row(user.id) == stored.owner)
+
+  if not is_registrar(user) and own_group_id(db, user) != stored.owner { return none }
+  stored.read(private_rows.read_as(stored.owner))
+}
+
+fn open_claim(db: State, user: User, stored: Private<Claim>) -> Claim? {
+  // A registrar never sees a draft.
+  claim if user.role >= 1 and result is some(seen) { seen.status is not (:draft | :discarded) }
+
+  found = try open(db, user, stored)
+  if is_registrar(user) and not found.status.is_on_record { none } else { found }
+}
+
+// The answer is the same whether the claim is missing or hidden.
+pub fn one_claim(db: State, user: User, key: ClaimKey) -> Claim {
+  if db.claims.get(key) is some(stored)
+      and stored.owner == key.0
+      and open_claim(db, user, stored) is some(found) {
+    return found
+  }
+
+  fail calls.not_found(
+    if is_registrar(user) {
+      "That claim isn't with the registrar. The group may have taken it back."
+    } else {
+      "Your group has no such claim."
+    }
+  )
+}
+
+pub fn claiming_group_id(db: State, user: User) -> Text {
+  own_group_id(db, user) else fail calls.forbidden("Only someone who acts for a group can claim.")
+}
+
+// Returns why `user` may not do `action` to a claim that they can see, or none if they may. The
+// page asks this too, so it offers only what the server would allow.
+pub fn refusal(user: User, saved: Claim, action: Action) -> Str? {
+  if action.is_decision() {
+    if not is_registrar(user) { return "Only a registrar can decide a claim." }
+    if saved.author_ids.has(user.id) {
+      return "You worked on this claim, so another registrar has to decide it."
+    }
+  } else if is_registrar(user) {
+    return "Only the group can change its claim."
+  }
+
+  if status_after(saved.status, action) is none { where_it_stands(saved.status) } else { none }
+}
+
+table where_it_stands(status: Status) -> Str {
+  :draft     => "This claim is a draft, and isn't with the registrar."
+  :discarded => "This draft has been discarded."
+  :handed_in => "This claim has been handed in. To change it, take it back first."
+  :returned  => "This claim has been returned to the group."
+  :accepted  => "This claim has been accepted, and can't be changed."
+  :withdrawn => "This claim has been withdrawn."
+}
+
+pub fn claim_for(db: State, user: User, key: ClaimKey, action: Action) -> Claim {
+  saved = one_claim(db, user, key)
+  if refusal(user, saved, action) is some(reason) { fail calls.forbidden(reason) }
+  saved
 }

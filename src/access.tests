@@ -4,11 +4,13 @@ import server/two_worlds
 import ../share/words { Name }
 import ./account { joined, signed_in }
 import ./groups { add_group }
+import ./hearing { Party, seen_by }
 import ./main { play }
 import ./people { id_of, invited }
 import ./seats { seated }
 import ./timetable { monday, record_day }
 import ./representatives
+import ./claims
 
 // This fails if a user can see or change what's another's, or use what's only for staff. It finds
 // each export by itself. What's listed as shared is the hearing's public record.
@@ -85,6 +87,10 @@ fn set_up_users(name: Str) -> Customer {
     (invited("clerk-{name}", :registrar), invited("left-{name}", :registrar))
   admin.send(Server.people.invite_to_group(group_id, name, "new-{name}@example.com"))
   _ = admin.send(Server.representatives.add(group_id, name))
+  party = Party { client: user, group_id }
+  _ = party.hand_in(["09:00-10:00 {name}"])
+  user.send(Server.claims.give_up(seen_by(user, party.draft(["09:00-10:00 {name}"]))))
+  party.revise(party.draft(["09:00-10:00 {name}"]), ["09:00-09:30 {name}"])
   Customer {
     people: [user],
     staff: [copy admin, copy clerk],  // They may see every user's data.

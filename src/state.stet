@@ -3,12 +3,15 @@
 import json { Json }
 import time { Date }
 import server/members
+import server/private_rows { Private }
 import server/saved_state
 import server/store
 import ../share/clock { Span }
 import ../share/eligibility { WaitLimit }
 import ../share/money { Currency, Rate }
 import ../share/words { Name, name_key }
+import ./claim_row { Claim, ClaimIndexes, ClaimKey }
+import ./claim_rules
 import ./roles { Role }
 
 pub data Terms {
@@ -68,6 +71,7 @@ pub type State {
   pub representatives: store.Table<Text, Representative, store.InMemory, RepresentativeIndexes> =
     store.Table(),
   pub seats: store.Table<Text, Text> = store.Table(),  // each participant's group, by account id
+  pub claims: store.Table<ClaimKey, Private<Claim>, store.InMemory, ClaimIndexes> = store.Table(),
 }
 
 pub State is store.Tables
@@ -75,6 +79,10 @@ pub State is store.Tables
 // Gives them in the order that they began.
 pub fn State.sittings_on(self, date: Date) -> List<Sitting> {
   @sittings.all().under(date).values().sorted_by(sitting => sitting.span.from)
+}
+
+pub fn State.roster_of(self, group_id: Str) -> List<Text> {
+  @groups.get(group_id)?.representative_ids else panic("a group is never removed")
 }
 
 pub fn State.representative_name(self, id: Str) -> Name {
@@ -101,7 +109,8 @@ pub State is saved_state.Stored {
   // nothing is saved.
   fn rules(before: State, after: State, edit tx: saved_state.Tx) {
     // A new table won't compile until it's listed here.
-    State { names, terms, topics, sittings, amendments, groups, representatives, seats } = after
+    State { names, terms, topics, sittings, amendments, groups, representatives, seats, claims } =
+      after
     is_registrar = tx.role >= Role.registrar.rank()
 
     only_own_name = names.all_changes(before.names, (member_id, _, _) => member_id == tx.user_id)
@@ -127,5 +136,22 @@ pub State is saved_state.Stored {
     is_log_fixed = amendments.all_old_rows(before.amendments, _ => false)
     kept_log = tx.keeps_rule("the timetable's log has every change", is_logged and is_log_fixed)
     proved require kept_log
+
+    is_by_its_group = claims.all_changes(before.claims, (key, was, now) => {
+      stored = now else return false
+      stored.owner == key.0
+        and before.seats.get(tx.user_id) == stored.owner
+        and claim_rules.is_groups_step(was.map(row => opened(row)), opened(stored), tx.user_id)
+    })
+
+    kept_authors =
+      tx.keeps_rule("only its group writes a claim, and not while it's handed in", is_by_its_group)
+    proved require kept_authors
   }
+}
+
+// The rules have to read every group's claims. A claim in main.stet stops anything else from
+// calling this.
+fn opened(stored: Private<Claim>) -> Claim {
+  stored.read(private_rows.read_as(stored.owner)) else panic("its owner can read it")
 }

@@ -2,6 +2,8 @@
 // rule were weakened or removed.
 
 import ../share/clock { span }
+import ../share/status { Status }
+import ./claim_row { Visit }
 import ./timetable { monday }
 
 fn sample_state() -> State {
@@ -9,7 +11,20 @@ fn sample_state() -> State {
   sample.topics.insert("water", Topic { name: "Water", hue: 1 })
   sample.sittings.insert((monday, "1"), water("09:00-10:00"))
   log_change(edit sample, "1")
+  sample.seats.insert("ann", "river")
+  sample.seats.insert("bo", "farm")
+  file(edit sample, 1, anns(:draft))
+  file(edit sample, 2, anns(:handed_in))
   sample
+}
+
+fn anns(status: Status, times: Str = "09:00-10:00") -> Claim {
+  visit = Visit { id: 1, representative_id: "rosa", span: span(times) }
+  Claim { date: monday, visits: [visit], note: "", author_ids: ["ann"], status }
+}
+
+fn file(edit db: State, number: Int, filed: Claim) {
+  db.claims.put(("river", number), Private("river", filed))
 }
 
 fn water(times: Str) -> Sitting { Sitting { topic_id: "water", span: span(times) } }
@@ -41,7 +56,7 @@ test "only a registrar can set someone else's name" {
 test "only a registrar changes the hearing's record" {
   expect is_only_for_registrar(db => db.representatives.put("new", Representative { name: "New" }))
   expect is_only_for_registrar(db => db.groups.put("new", Group { name: "New", topic_ids: [] }))
-  expect is_only_for_registrar(db => db.seats.put("ann", "farmers"))
+  expect is_only_for_registrar(db => db.seats.put("ann", "farm"))
   expect is_only_for_registrar(db => db.terms.wait_limit = 60)
   expect is_only_for_registrar(db => db.topics.put("air", Topic { name: "Air", hue: 2 }))
   expect is_only_for_registrar(db => {
@@ -57,4 +72,13 @@ test "the timetable's log has every change" {
   )
   expect not is_allowed("reg", db => db.sittings.remove((monday, "1")))
   expect not is_allowed("reg", db => db.amendments.remove((monday, "1")))
+}
+
+test "only its group writes a claim, and not while it's handed in" {
+  expect is_allowed("ann", db => file(edit db, each(1, 2, 9), anns(:draft, "09:00-11:00")))
+  expect not is_allowed("ann", db => file(edit db, each(2, 9), anns(:handed_in, "09:00-11:00")))
+  expect not is_allowed("ann", db => db.claims.remove(("river", 1)))
+  outsider = each("bo", "reg")
+  theirs = Claim { ..anns(:draft), author_ids: ["ann", outsider] }
+  expect not is_allowed(outsider, db => file(edit db, each(1, 9), theirs))
 }

@@ -1,0 +1,137 @@
+// What a group does with its claims: it writes them, hands them in, and may take them back.
+import calls { Edit, Seen }
+import time { Date }
+import server/backend { Now, Tx, User }
+import server/private_rows { Private }
+import ../share/clock { ClockTime, clock_time, span_between }
+import ../share/status { Action, Status, status_after }
+import ../share/words { Note }
+import ./access
+import ./claim_row { Claim, ClaimKey, Step, Visit }
+import ./state { State }
+import ./terms
+
+pub data ClaimId { group_id: Text, number: Int }
+
+pub fn ClaimId.key(self) -> ClaimKey { (@group_id, @number) }
+
+// What a group types.
+pub data Attendance { key id: Int, representative_id: Text, arrived: ClockTime, left: ClockTime }
+pub data Sheet { attendance: List<Attendance>, note: Note = "" }
+
+// A claim as someone saw it when they pressed a button. `step_count` tells one hand-in from the
+// next, even if nothing else has changed.
+pub data Version { id: ClaimId, step_count: Int, sheet: Sheet }
+
+const max_lines = 100
+
+pub fn version_of(key: ClaimKey, saved: Claim) -> Version {
+  id = ClaimId { group_id: key.0, number: key.1 }
+  Version { id, step_count: saved.history.size, sheet: sheet_of(saved) }
+}
+
+fn sheet_of(saved: Claim) -> Sheet {
+  attendance = saved.visits.map(visit => Attendance {
+    id: visit.id,
+    representative_id: visit.representative_id,
+    arrived: clock_time(visit.span.from),
+    left: clock_time(visit.span.to),
+  })
+
+  Sheet { attendance, note: saved.note }
+}
+
+export query version(user: User, db: State, id: ClaimId) -> Version {
+  version_of(id.key(), access.one_claim(db, user, id.key()))
+}
+
+export mutation start(user: User, now: Now, edit db: State, date: Date, sheet: Sheet) -> ClaimId {
+  group_id = access.claiming_group_id(db, user)
+  visits = checked_visits(db, now, date, sheet, db.roster_of(group_id))
+  id = ClaimId { group_id, number: db.claims.count_under(group_id) + 1 }
+  draft = Claim { date, visits, note: sheet.note, author_ids: [copy user.id] }
+  db.claims.insert(id.key(), Private(group_id, draft))
+  id
+}
+
+export mutation revise(
+  user: User,
+  now: Now,
+  edit db: State,
+  id: ClaimId,
+  change: Edit<Sheet>,
+) -> Sheet {
+  var saved = access.claim_for(db, user, id.key(), :revise)
+  sheet = change.over(sheet_of(saved))
+
+  // Someone who has left the group's list may stay on a claim that already names them.
+  allowed = db.roster_of(id.group_id) + saved.visits.map(visit => visit.representative_id)
+  saved.visits = checked_visits(db, now, saved.date, sheet, allowed)
+  saved.note = sheet.note
+  save_as_author(edit db, user, id, saved)
+  sheet
+}
+
+export mutation hand_in(user: User, edit db: State, edit tx: Tx, seen: Seen<Version>) {
+  move_on(edit db, user, tx.now, seen, :hand_in)
+}
+
+export mutation take_back(user: User, edit db: State, edit tx: Tx, seen: Seen<Version>) {
+  move_on(edit db, user, tx.now, seen, :take_back)
+}
+
+// Discards a draft, or withdraws a claim that was returned.
+export mutation give_up(user: User, edit db: State, edit tx: Tx, seen: Seen<Version>) {
+  move_on(edit db, user, tx.now, seen, :give_up)
+}
+
+fn move_on(edit db: State, user: User, now: Moment, seen: Seen<Version>, action: Action) {
+  id = seen.value.id
+  var saved = access.claim_for(db, user, id.key(), action)
+  seen.check_unchanged(version_of(id.key(), saved))
+  saved.status = status_after(saved.status, action) else panic("claim_for has allowed it")
+  saved.history.push(Step { status: saved.status, by: user.id, at: now })
+  save_as_author(edit db, user, id, saved)
+}
+
+fn save_as_author(edit db: State, user: User, id: ClaimId, take saved: Claim) {
+  if not saved.author_ids.has(user.id) { saved.author_ids.push(user.id) }
+  db.claims.put(id.key(), Private(id.group_id, saved))
+}
+
+fn checked_visits(
+  db: State,
+  now: Moment,
+  date: Date,
+  sheet: Sheet,
+  allowed: [Text],
+) -> List<Visit> {
+  lines = sheet.attendance
+  if lines.is_empty() { fail calls.invalid("Add at least one line of attendance.") }
+  if lines.size > max_lines {
+    fail calls.invalid("A claim can have up to {max_lines} lines.")
+  }
+
+  if Set.of(lines.map(line => line.id)).size < lines.size {
+    fail calls.invalid("Two lines have the same id. Reload the page, and try again.")
+  }
+
+  var visits = List<Visit>()
+  for i, line in lines {
+    if not allowed.has(line.representative_id) {
+      fail calls.invalid(
+        "Choose one of your group's representatives.",
+        field: "attendance[{i}].representative_id",
+      )
+    }
+
+    span = span_between(line.arrived, line.left) else fail calls.invalid(
+      "They have to leave after they arrive.",
+      field: "attendance[{i}].left",
+    )
+    terms.check_has_passed(db, now, date, span)
+    visits.push(Visit { id: line.id, representative_id: line.representative_id, span })
+  }
+
+  visits
+}
