@@ -1,6 +1,7 @@
 // Who may see and do what. An export that's only for registrars takes `Staff`, and the others get
 // their rows from here.
 import calls
+import time { Date }
 import server/backend { User }
 import server/private_rows { Private }
 import ../share/status { Action, Status, status_after }
@@ -9,6 +10,10 @@ import ./roles { Role }
 import ./state { Group, State }
 
 pub fn is_registrar(user: User) -> Bool { user.role >= Role.registrar.rank() }
+
+pub fn check_is_registrar(user: User) {
+  if not is_registrar(user) { fail calls.forbidden("Only a registrar can do that.") }
+}
 
 // The group that this user acts for. A registrar acts for none, even if they once did.
 pub fn own_group_id(db: State, user: User) -> Text? {
@@ -59,6 +64,21 @@ pub fn one_claim(db: State, user: User, key: ClaimKey) -> Claim {
       "Your group has no such claim."
     }
   )
+}
+
+// Every claim that this user may see.
+pub fn claims(db: State, user: User) -> List<(ClaimKey, Claim)> {
+  if is_registrar(user) { return open_each(db, user, db.claims.all().keys()) }
+  group_id = own_group_id(db, user) else return []
+  open_each(db, user, db.claims.all().under(group_id).keys())
+}
+
+pub fn claims_on(db: State, user: User, date: Date) -> List<(ClaimKey, Claim)> {
+  open_each(db, user, db.claims.all_with_key(it => it.date, date).keys())
+}
+
+fn open_each(db: State, user: User, keys: [ClaimKey]) -> List<(ClaimKey, Claim)> {
+  keys.filter_map(key => some((key, try open_claim(db, user, try db.claims.get(key)))))
 }
 
 pub fn claiming_group_id(db: State, user: User) -> Text {

@@ -3,8 +3,12 @@ import time { Date }
 import server/private_rows { Private }
 import server/store
 import ../share/clock { Span }
+import ../share/eligibility { Entitlement, WaitLimit }
+import ../share/money { Money, Rate }
 import ../share/status { Status }
+import ../share/tally { Presence, Tally, marked }
 import ../share/words { Note }
+import ./state { Sitting }
 
 // A group's id, and the claim's number within that group. Numbering each group's claims separately
 // keeps a gap in the numbers from showing how many the others have made.
@@ -16,6 +20,26 @@ pub data Visit { id: Int, representative_id: Text, span: Span }
 // A change of status. `by` is an account's id.
 pub data Step { status: Status, by: Text, at: Moment, comment: Text = "" }
 
+// All of the record that decides which minutes one group may claim on one day.
+pub data Basis { sittings: List<Sitting>, topic_ids: List<Text>, wait_limit: WaitLimit }
+
+pub fn Basis.entitlement(self) -> Entitlement {
+  funded = @sittings.filter(sitting => @topic_ids.has(sitting.topic_id))
+  Entitlement { heard: funded.map(sitting => sitting.span), wait_limit: @wait_limit }
+}
+
+// A claim's figures. They're saved when it's accepted, with a copy of all that they rest on, so no
+// later change to the record can alter them.
+pub data Assessment {
+  basis: Basis,
+  tallies: List<Tally>,
+  minutes: Int,
+  hourly_rate: Rate,
+  amount: Money,
+}
+
+pub fn Assessment.counted(self) -> List<Presence> { marked(@tallies, mark => mark.counts) }
+
 // One group's attendance on one day. `author_ids` is everyone who has worked on it for the group.
 pub data Claim {
   date: Date,
@@ -24,6 +48,11 @@ pub data Claim {
   author_ids: List<Text>,
   status: Status = :draft,
   history: List<Step> = [],
+  award: Assessment? = none,
+} where (status is :accepted) == (award is not none)
+
+pub fn Claim.attended(self) -> List<Presence> {
+  @visits.map(visit => Presence { representative_id: visit.representative_id, span: visit.span })
 }
 
 pub data ClaimIndexes { date: store.Index<Date> }

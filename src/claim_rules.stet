@@ -1,5 +1,8 @@
 // How one claim may change. `State.rules` tests every change to a claim with these.
-import ./claim_row { Claim }
+import ../share/clock { covers }
+import ../share/money { worth }
+import ../share/tally { Presence, share_a_minute, spans_of, total_minutes }
+import ./claim_row { Assessment, Claim }
 
 // Whether a group could have made this change. `was` is none for a new claim.
 pub fn is_groups_step(was: Claim?, now: Claim, user_id: Str) -> Bool {
@@ -15,4 +18,38 @@ pub fn is_groups_step(was: Claim?, now: Claim, user_id: Str) -> Bool {
     (:handed_in, :draft) => true
     else => false
   }
+}
+
+// Whether a registrar could have made this change.
+pub fn is_decision(was: Claim?, now: Claim, user_id: Str) -> Bool {
+  earlier = was else return false
+  earlier.status is :handed_in
+    and now.status is :accepted | :returned
+    and not earlier.author_ids.has(user_id)
+    and (now.date, now.visits, now.note, now.author_ids)
+      == (earlier.date, earlier.visits, earlier.note, earlier.author_ids)
+}
+
+// Whether each minute that's counted was attended and eligible, and the amount is what they're
+// worth.
+pub fn is_earned(award: Assessment, attended: [Presence]) -> Bool {
+  day = award.basis.entitlement()
+  for presence in award.counted() {
+    spans = spans_of(attended, presence.representative_id)
+    for minute in presence.span.from..presence.span.to {
+      if not (covers(spans, minute) and day.mark(minute).counts) { return false }
+    }
+  }
+
+  award.minutes == total_minutes(award.tallies)
+    and award.amount == worth(award.minutes, award.hourly_rate)
+}
+
+pub fn counts_a_minute_twice(award: Assessment) -> Bool {
+  counted = award.counted()
+  for i in 1..counted.size {
+    if share_a_minute(counted[..i], counted[i..i + 1]) { return true }
+  }
+
+  false
 }

@@ -6,6 +6,7 @@ import ../share/clock { at }
 import ../share/words { Name }
 import ./account { signed_in }
 import ./claims { Attendance, ClaimId, Sheet, Version }
+import ./decisions { Offer }
 import ./groups { add_group }
 import ./seats { seated }
 import ./timetable { monday, record_day }
@@ -79,4 +80,12 @@ pub fn Party.hand_in(self, lines: [Str], date: Date = monday) -> ClaimId {
 
 pub fn seen_by(client: TestClient, id: ClaimId) -> Seen<Version> {
   Seen.of(client.send(Server.claims.version(id)))
+}
+
+pub fn offer_to(client: TestClient, id: ClaimId) -> Offer {
+  client.send(Server.decisions.offer(id))
+}
+
+pub fn accept_as(registrar: TestClient, id: ClaimId) {
+  registrar.send(Server.decisions.accept(Seen.of(offer_to(registrar, id))))
 }

@@ -4,6 +4,7 @@ import server/http
 import ./account
 import ./account_mail
 import ./claims
+import ./decisions
 import ./groups
 import ./people
 import ./representatives
@@ -25,6 +26,7 @@ pub fn config() -> http.Config {
 pub fn add(edit router: backend.Router) {
   account.add_routes(edit router)
   claims.add_routes(edit router)
+  decisions.add_routes(edit router)
   groups.add_routes(edit router)
   people.add_routes(edit router)
   representatives.add_routes(edit router)

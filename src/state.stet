@@ -9,8 +9,9 @@ import server/store
 import ../share/clock { Span }
 import ../share/eligibility { WaitLimit }
 import ../share/money { Currency, Rate }
+import ../share/tally { share_a_minute }
 import ../share/words { Name, name_key }
-import ./claim_row { Claim, ClaimIndexes, ClaimKey }
+import ./claim_row { Basis, Claim, ClaimIndexes, ClaimKey }
 import ./claim_rules
 import ./roles { Role }
 
@@ -81,6 +82,11 @@ pub fn State.sittings_on(self, date: Date) -> List<Sitting> {
   @sittings.all().under(date).values().sorted_by(sitting => sitting.span.from)
 }
 
+pub fn State.basis(self, group_id: Str, date: Date) -> Basis {
+  group = @groups.get(group_id) else panic("a group is never removed")
+  Basis { sittings: @sittings_on(date), topic_ids: group.topic_ids, wait_limit: @terms.wait_limit }
+}
+
 pub fn State.roster_of(self, group_id: Str) -> List<Text> {
   @groups.get(group_id)?.representative_ids else panic("a group is never removed")
 }
@@ -137,17 +143,55 @@ pub State is saved_state.Stored {
     kept_log = tx.keeps_rule("the timetable's log has every change", is_logged and is_log_fixed)
     proved require kept_log
 
-    is_by_its_group = claims.all_changes(before.claims, (key, was, now) => {
+    is_by_its_people = claims.all_changes(before.claims, (key, was, now) => {
       stored = now else return false
+      (earlier, later) = (was.map(row => opened(row)), opened(stored))
+      is_in_group = before.seats.get(tx.user_id) == stored.owner
       stored.owner == key.0
-        and before.seats.get(tx.user_id) == stored.owner
-        and claim_rules.is_groups_step(was.map(row => opened(row)), opened(stored), tx.user_id)
+        and ((is_in_group and claim_rules.is_groups_step(earlier, later, tx.user_id))
+          or (is_registrar and claim_rules.is_decision(earlier, later, tx.user_id)))
     })
 
-    kept_authors =
-      tx.keeps_rule("only its group writes a claim, and not while it's handed in", is_by_its_group)
-    proved require kept_authors
+    kept_people = tx.keeps_rule(
+      "only its group writes a claim, and only a registrar decides it",
+      is_by_its_people,
+    )
+    proved require kept_people
+
+    are_accepted_fixed =
+      claims.all_old_rows(before.claims, row => opened(row).status is not :accepted)
+    kept_accepted = tx.keeps_rule("an accepted claim never changes", are_accepted_fixed)
+    proved require kept_accepted
+
+    follows_record = claims.all_changes(before.claims, (key, _, now) => {
+      later = opened(now else return true)
+      award = later.award else return true
+      award.basis == before.basis(key.0, later.date)
+        and award.hourly_rate == before.terms.hourly_rate
+        and claim_rules.is_earned(award, later.attended())
+    })
+
+    tx.guard_rule("a claim is accepted only for what the record gives", follows_record)
   }
+
+  // These run after every change too, and a new release tests them on the rows that it starts with.
+  fn invariants(before: State, after: State, edit checks: saved_state.Checks) {
+    counts_once = after.claims.all_changes(before.claims, (key, _, now) => {
+      counts_its_own_minutes(after, key, opened(now else return true))
+    })
+
+    checks.guard_rule("no minute counts twice for a representative", counts_once)
+  }
+}
+
+fn counts_its_own_minutes(db: State, key: ClaimKey, saved: Claim) -> Bool {
+  award = saved.award else return true
+  for row in db.claims.all_with_key(it => it.date, saved.date) {
+    other = opened(row.value()).award else continue
+    if row.key() != key and share_a_minute(award.counted(), other.counted()) { return false }
+  }
+
+  not claim_rules.counts_a_minute_twice(award)
 }
 
 // The rules have to read every group's claims. A claim in main.stet stops anything else from

@@ -2,20 +2,43 @@
 // rule were weakened or removed.
 
 import ../share/clock { span }
+import ../share/eligibility { Stretch, counted_minutes }
+import ../share/money { worth }
 import ../share/status { Status }
-import ./claim_row { Visit }
+import ../share/tally { Tally }
+import ./claim_row { Assessment, Visit }
 import ./timetable { monday }
 
 fn sample_state() -> State {
   var sample = State {}
   sample.topics.insert("water", Topic { name: "Water", hue: 1 })
-  sample.sittings.insert((monday, "1"), water("09:00-10:00"))
+  sample.sittings.insert((monday, "1"), water("09:10-11:00"))
   log_change(edit sample, "1")
+  for id in ["river", "farm"] {
+    sample.groups.insert(id, Group { name: Name.of(id) else never, topic_ids: ["water"] })
+  }
+
   sample.seats.insert("ann", "river")
   sample.seats.insert("bo", "farm")
   file(edit sample, 1, anns(:draft))
   file(edit sample, 2, anns(:handed_in))
+  sample.claims.insert(("farm", 1), Private("farm", accepted(sample, ["09:50-10:00"])))
   sample
+}
+
+// The claim of Ann's that's handed in, accepted for `counted` whatever the timetable says.
+fn accepted(db: State, counted: [Str]) -> Claim {
+  stretches = counted.map(times => Stretch { span: span(times), mark: :heard })
+  minutes = counted_minutes(stretches)
+  award = Assessment {
+    basis: db.basis("river", monday),
+    tallies: [Tally { representative_id: "rosa", stretches }],
+    minutes,
+    hourly_rate: 50.00,
+    amount: worth(minutes, 50.00),
+  }
+
+  Claim { ..anns(:handed_in), status: :accepted, award }
 }
 
 fn anns(status: Status, times: Str = "09:00-10:00") -> Claim {
@@ -81,4 +104,37 @@ test "only its group writes a claim, and not while it's handed in" {
   outsider = each("bo", "reg")
   theirs = Claim { ..anns(:draft), author_ids: ["ann", outsider] }
   expect not is_allowed(outsider, db => file(edit db, each(1, 9), theirs))
+}
+
+test "only a registrar decides a claim, and only as it was handed in" {
+  expect is_only_for_registrar(db => file(edit db, 2, anns(:returned)))
+  expect is_only_for_registrar(db => file(edit db, 2, accepted(db, ["09:10-09:50"])))
+  expect not is_allowed("reg", db => file(edit db, 2, anns(:returned, "09:00-09:30")))
+  expect not is_allowed("reg", db => file(edit db, each(1, 9), accepted(db, ["09:10-09:50"])))
+}
+
+test "an accepted claim never changes" {
+  user_id = each("reg", "bo")
+  reopened = Claim { ..anns(each(:draft, :returned)), author_ids: ["ann", "bo"] }
+  expect not is_allowed(user_id, db => db.claims.put(("farm", 1), Private("farm", reopened)))
+  expect not is_allowed(user_id, db => db.claims.remove(("farm", 1)))
+}
+
+test "a claim is accepted only for what the record gives" {
+  // Water wasn't being heard at 09:09, and Rosa had left by 10:00.
+  counted = each("09:09-09:50", "10:00-10:01")
+  expect not is_allowed("reg", db => file(edit db, 2, accepted(db, [counted])))
+
+  tampered = each("amount", "basis")
+  expect not is_allowed("reg", db => {
+    fair = accepted(db, ["09:10-09:50"])
+    var award = fair.award else never
+    if tampered == "amount" { award.amount += 0.01 } else { award.basis.wait_limit = 60 }
+    file(edit db, 2, Claim { ..fair, award })
+  })
+}
+
+test "no minute counts twice for a representative" {
+  expect not is_allowed("reg", db => file(edit db, 2, accepted(db, ["09:10-09:51"])))
+  expect not is_allowed("reg", db => file(edit db, 2, accepted(db, ["09:10-09:30", "09:29-09:40"])))
 }

@@ -2,8 +2,9 @@
 import calls { Edit }
 import time { Date }
 import tzdata
-import server/backend { Now, Staff, User }
+import server/backend { Now, User }
 import ../share/clock { Span, clock_text, minute_of }
+import ./access
 import ./state { State, Terms }
 
 export query current(_: User, db: State) -> Terms { db.terms }
@@ -13,10 +14,19 @@ export query today(_: User, now: Now, db: State) -> Date { hearing_clock(db, now
 export query time_zones(_: User) -> List<Text> { tzdata.names() }
 
 // allow(mass-assignment): every one of the terms is the registrar's to set.
-export mutation change(_: Staff, edit db: State, change: Edit<Terms>) -> Terms {
+export mutation change(user: User, edit db: State, change: Edit<Terms>) -> Terms {
+  access.check_is_registrar(user)
   terms = change.over(db.terms)
   if tzdata.load(terms.time_zone) is none {
     fail calls.invalid("Choose a time zone from the list.", field: "time_zone")
+  }
+
+  if terms.currency != db.terms.currency
+      and access.claims(db, user).any(((_, it)) => it.status is :accepted) {
+    fail calls.invalid(
+      "Claims have been accepted in {db.terms.currency.code}, so the currency can't change.",
+      field: "currency",
+    )
   }
 
   db.terms = terms
