@@ -66,6 +66,20 @@ blockquote { white-space: pre-line; overflow-wrap: anywhere }
 .bar.faint { opacity: 0.25 }
 .legend { display: flex; flex-wrap: wrap; gap: 0.25rem 1.25rem; font-size: 0.8125rem; color: var(--muted-foreground) }
 
+/* What became of a minute. Each mark has a pattern or a shade of its own, as well as a color. */
+.mark-heard { background: light-dark(#23805a, #3fae7f) }
+.mark-wait { background: light-dark(#e9a820, #e3b04b) }
+.mark-long_wait { background: repeating-linear-gradient(135deg, light-dark(#b3ada5, #6d6861) 0 2px, light-dark(#eeebe7, #34312d) 2px 6px) }
+.mark-outside { background: light-dark(#d9d5cf, #4a4641) }
+.mark-already_counted { background: repeating-linear-gradient(45deg, light-dark(#23805a, #3fae7f) 0 2px, light-dark(#e3f1ea, #22352c) 2px 6px) }
+.bar[class*="mark-"] { height: 1.5rem; border-radius: 0 }
+.attendee .track { min-height: 2.9rem }
+.lane:not(.attendee) + .attendee { border-top: 1px solid var(--border) }
+.mark { display: inline-flex; align-items: center; gap: 0.45em }
+.swatch { flex: none; width: 0.9em; height: 0.9em; border-radius: 2px; print-color-adjust: exact }
+h1 .badge { vertical-align: middle; font-family: var(--font-sans) }
+.alert blockquote { margin: 0; padding: 0; border: 0; color: inherit }
+
 @media (max-width: 40rem) {
   .timeline { --names: 0rem; padding-inline: 0.75rem }
   .axis span:nth-child(even) { display: none }

@@ -13,6 +13,8 @@ import ./terms
 
 pub data ClaimId { group_id: Text, number: Int }
 
+pub fn ClaimId.at(key: ClaimKey) -> ClaimId { ClaimId { group_id: key.0, number: key.1 } }
+
 pub fn ClaimId.key(self) -> ClaimKey { (@group_id, @number) }
 
 // What a group types.
@@ -26,8 +28,7 @@ pub data Version { id: ClaimId, step_count: Int, sheet: Sheet }
 const max_lines = 100
 
 pub fn version_of(key: ClaimKey, saved: Claim) -> Version {
-  id = ClaimId { group_id: key.0, number: key.1 }
-  Version { id, step_count: saved.history.size, sheet: sheet_of(saved) }
+  Version { id: ClaimId.at(key), step_count: saved.history.size, sheet: sheet_of(saved) }
 }
 
 fn sheet_of(saved: Claim) -> Sheet {
@@ -41,13 +42,9 @@ fn sheet_of(saved: Claim) -> Sheet {
   Sheet { attendance, note: saved.note }
 }
 
-export query version(user: User, db: State, id: ClaimId) -> Version {
-  version_of(id.key(), access.one_claim(db, user, id.key()))
-}
-
 export mutation start(user: User, now: Now, edit db: State, date: Date, sheet: Sheet) -> ClaimId {
   group_id = access.claiming_group_id(db, user)
-  visits = checked_visits(db, now, date, sheet, db.roster_of(group_id))
+  visits = checked_visits(db, now, date, sheet, db.group(group_id).representative_ids)
   id = ClaimId { group_id, number: db.claims.count_under(group_id) + 1 }
   draft = Claim { date, visits, note: sheet.note, author_ids: [copy user.id] }
   db.claims.insert(id.key(), Private(group_id, draft))
@@ -65,7 +62,8 @@ export mutation revise(
   sheet = change.over(sheet_of(saved))
 
   // Someone who has left the group's list may stay on a claim that already names them.
-  allowed = db.roster_of(id.group_id) + saved.visits.map(visit => visit.representative_id)
+  allowed =
+    db.group(id.group_id).representative_ids + saved.visits.map(visit => visit.representative_id)
   saved.visits = checked_visits(db, now, saved.date, sheet, allowed)
   saved.note = sheet.note
   save_as_author(edit db, user, id, saved)

@@ -8,7 +8,7 @@ import ../share/words { Reason }
 import ./access
 import ./assessment
 import ./claim_row { Assessment, Claim, Step }
-import ./claims { ClaimId, Version, version_of }
+import ./claims { Version, version_of }
 import ./state { State }
 
 // All that an acceptance rests on. If a correction, a new rate or another acceptance has changed
@@ -17,11 +17,6 @@ pub data Offer { version: Version, tallies: List<Tally>, amount: Money }
 
 pub fn offer_of(version: Version, assessed: Assessment) -> Offer {
   Offer { version, tallies: assessed.tallies, amount: assessed.amount }
-}
-
-export query offer(user: User, db: State, id: ClaimId) -> Offer {
-  saved = access.one_claim(db, user, id.key())
-  offer_of(version_of(id.key(), saved), assessment.current(db, user, id.group_id, saved))
 }
 
 export mutation accept(user: User, edit db: State, edit tx: Tx, seen: Seen<Offer>) {

@@ -11,6 +11,7 @@ import ./groups { add_group }
 import ./seats { seated }
 import ./timetable { monday, record_day }
 import ./representatives
+import ./statements
 
 pub data Party { client: TestClient, group_id: Text }
 pub data Hearing { registrar: TestClient, river: Party, farm: Party }
@@ -79,11 +80,11 @@ pub fn Party.hand_in(self, lines: [Str], date: Date = monday) -> ClaimId {
 }
 
 pub fn seen_by(client: TestClient, id: ClaimId) -> Seen<Version> {
-  Seen.of(client.send(Server.claims.version(id)))
+  Seen.of(offer_to(client, id).version)
 }
 
 pub fn offer_to(client: TestClient, id: ClaimId) -> Offer {
-  client.send(Server.decisions.offer(id))
+  client.send(Server.statements.one(id)).offer
 }
 
 pub fn accept_as(registrar: TestClient, id: ClaimId) {

@@ -11,6 +11,7 @@ import ./representatives
 import ./reset
 import ./seats
 import ./state { database }
+import ./statements
 import ./terms
 import ./timetable
 import ./topics
@@ -32,6 +33,7 @@ pub fn add(edit router: backend.Router) {
   representatives.add_routes(edit router)
   reset.add_routes(edit router)
   seats.add_routes(edit router)
+  statements.add_routes(edit router)
   terms.add_routes(edit router)
   timetable.add_routes(edit router)
   topics.add_routes(edit router)

@@ -82,13 +82,13 @@ pub fn State.sittings_on(self, date: Date) -> List<Sitting> {
   @sittings.all().under(date).values().sorted_by(sitting => sitting.span.from)
 }
 
-pub fn State.basis(self, group_id: Str, date: Date) -> Basis {
-  group = @groups.get(group_id) else panic("a group is never removed")
-  Basis { sittings: @sittings_on(date), topic_ids: group.topic_ids, wait_limit: @terms.wait_limit }
+pub fn State.group(self, id: Str) -> Group {
+  @groups.get(id) else panic("a group is never removed")
 }
 
-pub fn State.roster_of(self, group_id: Str) -> List<Text> {
-  @groups.get(group_id)?.representative_ids else panic("a group is never removed")
+pub fn State.basis(self, group_id: Str, date: Date) -> Basis {
+  topic_ids = @group(group_id).topic_ids
+  Basis { sittings: @sittings_on(date), topic_ids, wait_limit: @terms.wait_limit }
 }
 
 pub fn State.representative_name(self, id: Str) -> Name {

@@ -2,6 +2,9 @@
 import icons { Icon }
 import locale
 import time { Date }
+import ../../share/money { Currency, Money }
+import ../../share/status { Status }
+import ../../src/claims { ClaimId }
 import ../../src/topics { Topic }
 
 pub view TopicLabel(name: Str, hue: Int) { <span class="topic tint-{hue}">{name}</span> }
@@ -18,3 +21,16 @@ pub view BackLink(children: view(), ...a) {
 }
 
 pub fn short_day(date: Date) -> Text { "{locale.date(date, :short_weekday)}, {locale.date(date)}" }
+
+table tone(status: Status) -> Literal {
+  :handed_in => "primary"
+  :returned  => "warning"
+  :accepted  => "success"
+  else       => "quiet"
+}
+
+pub view StatusBadge(status: Status) { <span class="badge {tone(status)}">{status.label}</span> }
+
+pub fn money_text(amount: Money, currency: Currency) -> Text { locale.money(amount, currency.code) }
+
+pub fn claim_link(id: ClaimId) -> Href { "/claims/{id.group_id}/{id.number}" }

@@ -50,7 +50,7 @@ pub view Bar(window: Span, span: Span, what: Str, ...span) {
 }
 
 // With `funded`, the other topics are drawn faintly.
-pub view HeardBars(window: Span, heard: [Heard], funded: List<Text>? = none) {
+pub view HeardBars(window: Span, heard: [Heard], funded: [Text]? = none) {
   for i, sitting in heard key i {
     <Bar
       window={window}
@@ -63,7 +63,7 @@ pub view HeardBars(window: Span, heard: [Heard], funded: List<Text>? = none) {
 }
 
 // A lane for each topic, in the order that they were first heard.
-pub view TopicLanes(window: Span, heard: [Heard], funded: List<Text>? = none) {
+pub view TopicLanes(window: Span, heard: [Heard], funded: [Text]? = none) {
   for topic in topics_in(heard) {
     <Lane class.unfunded={funded is some(ids) and not ids.has(topic.id)}>
       view name() { <TopicLabel name={topic.name} hue={topic.hue}/> }

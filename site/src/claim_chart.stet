@@ -1,0 +1,101 @@
+// A claim's minutes, drawn under the day's topics and then added up.
+import fields
+import extra/data_table { Query }
+import ../../share/clock { Span, length_text }
+import ../../share/eligibility { Mark, Stretch, counted_minutes }
+import ../../share/tally { Tally }
+import ../../src/statements { Attendee }
+import ../../src/timetable { Heard }
+import ./timeline { Bar, Lane, Timeline, TopicLanes, hours_around }
+
+fn name_in(attendees: [Attendee], id: Str) -> Text {
+  attendees.first_where(person => person.id == id)?.name else panic("each tally has an attendee")
+}
+
+pub view ClaimChart(
+  heard: List<Heard>,
+  funded_ids: List<Text>,
+  tallies: List<Tally>,
+  attendees: List<Attendee>,
+) {
+  live stretches = tallies.flat_map(tally => tally.stretches)
+  live window = hours_around(heard.map(it => it.span) + @stretches.map(it => it.span))
+
+  if heard.is_empty() {
+    <p class="alert">
+      "The registrar hasn't recorded this day's timetable, so no minutes count yet."
+    </p>
+  }
+  <Timeline label="Attendance against the timetable" window={@window}>
+    <TopicLanes window={@window} heard={heard} funded={funded_ids}/>
+    for tally in tallies {
+      <Lane class="attendee">
+        view name() {
+          <strong>{name_in(attendees, tally.representative_id)}</strong>
+          <small>"{length_text(counted_minutes(tally.stretches))} eligible"</small>
+        }
+        <MarkBars window={@window} stretches={tally.stretches}/>
+      </Lane>
+    }
+  </Timeline>
+  <Legend marks={Mark.all.filter(mark => @stretches.any(it => it.mark == mark))}/>
+}
+
+pub view MarkBars(window: Span, stretches: [Stretch]) {
+  for stretch in stretches key stretch.span.from {
+    <Bar
+      window={window}
+      span={stretch.span}
+      what={stretch.mark.label}
+      class="mark-{stretch.mark.name}"
+    />
+  }
+}
+
+pub view Legend(marks: [Mark]) {
+  <p class="legend">
+    for mark in marks key mark { <MarkLabel mark={mark}/> }
+  </p>
+}
+
+view MarkLabel(mark: Mark) {
+  <span class="mark"><span class="swatch mark-{mark.name}"></span>{mark.label}</span>
+}
+
+data Row { id: Text, name: Text, times: Text, mark: Mark, length: Int, eligible: Int }
+
+Row is fields.Fields
+
+fn rows_for(tally: Tally, name: Str) -> List<Row> {
+  tally.stretches.map(stretch => Row {
+    id: "{tally.representative_id} {stretch.span.from}",
+    name,
+    times: stretch.span.label(),
+    mark: stretch.mark,
+    length: stretch.span.minutes(),
+    eligible: counted_minutes([stretch]),
+  })
+}
+
+// Every stretch is on one page, so that a printout has them all.
+pub view Breakdown(tallies: List<Tally>, attendees: List<Attendee>) {
+  live rows = tallies.flat_map(it => rows_for(it, name_in(attendees, it.representative_id)))
+  live columns = [
+    data_table.column("name", "Representative", sortable: false),
+    data_table.column("times", "Time", sortable: false),
+    data_table.column("mark", "Marked as", sortable: false),
+    data_table.column("length", "Minutes", sortable: false),
+    data_table.column("eligible", "Eligible", sortable: false),
+  ]
+  live table = data_table.table(@rows, row => row.id, @columns, Query { page_size: 1_000 })
+
+  <data_table.Table table={@table} label="Minutes" class="breakdown" cards={false}>
+    view cell(row, field) {
+      match field {
+        "mark" => <MarkLabel mark={row.mark}/>
+        "eligible" if row.eligible == 0 => <span class="muted">"0"</span>
+        else => "{@table.cell_text(row, field)}"
+      }
+    }
+  </data_table.Table>
+}

@@ -1,0 +1,120 @@
+// One claim: its minutes, what it's worth, and what has happened to it.
+import locale
+import ../../share/clock { length_text }
+import ../../share/status { Status }
+import ../../src/claims { ClaimId }
+import ../../src/statements { Figures, HistoryLine, Statement }
+import ./claim_chart { Breakdown, ClaimChart }
+import ./layout { Shell }
+import ./parts { BackLink, StatusBadge, claim_link, money_text }
+
+view ClaimScreen(group_id: Text, number: Int) at "/claims/{group_id}/{number}" in Shell {
+  live statement = await Server.statements.one(ClaimId { group_id, number })
+  live figures = @statement.figures
+
+  <title>"Claim {number}, {@statement.group_name}"</title>
+  <header>
+    <div>
+      <BackLink href="/claims">"Claims"</BackLink>
+      <hgroup>
+        <h1>"Claim {number} " <StatusBadge status={@statement.status}/></h1>
+        <p>
+          "{@statement.group_name} · "
+          <a href="/timetable/{@statement.date}">{locale.date(@statement.date, :full)}</a>
+        </p>
+      </hgroup>
+    </div>
+  </header>
+  <Notices statement={@statement}/>
+  <Totals statement={@statement}/>
+  <div class="card stack">
+    <ClaimChart
+      heard={@figures.heard}
+      funded_ids={@figures.funded_ids}
+      tallies={@figures.tallies}
+      attendees={@statement.attendees}
+    />
+  </div>
+  <div class="columns">
+    <section class="wide">
+      <h2>"Minute by minute"</h2>
+      <Breakdown tallies={@figures.tallies} attendees={@statement.attendees}/>
+    </section>
+    <section>
+      note = @statement.offer.version.sheet.note
+      if not note.is_blank() {
+        <h2>"The group's note"</h2>
+        <blockquote>{note}</blockquote>
+      }
+      <h2>"History"</h2>
+      <History lines={@statement.history}/>
+    </section>
+  </div>
+}
+
+view Totals(statement: Statement) {
+  live figures = statement.figures
+  live attended = @figures.tallies.sum(tally => tally.stretches.sum(it => it.span.minutes()))
+
+  <dl class="stats">
+    <div><dt>"Attended"</dt><dd>{length_text(@attended)}</dd></div>
+    <div>
+      <dt>"Eligible"</dt>
+      <dd>{length_text(@figures.minutes)}</dd>
+      <dd>"With waits of up to {length_text(@figures.wait_limit)}"</dd>
+    </div>
+    <div>
+      <dt>
+        if statement.status is :accepted { "Accepted for" } else { "Would come to" }
+      </dt>
+      <dd>{money_text(@figures.amount, statement.currency)}</dd>
+      <dd>"At {money_text(@figures.hourly_rate, statement.currency)} an hour"</dd>
+    </div>
+  </dl>
+}
+
+view Notices(statement: Statement) {
+  if statement.status is :returned and statement.history.last() is some(line) {
+    <div class="alert warning">
+      <div>
+        <strong>"{line.by} returned this claim"</strong><blockquote>{line.comment}</blockquote>
+      </div>
+    </div>
+  }
+  for other in statement.overlaps key (other.id.group_id, other.id.number) {
+    <div class="alert overlap">
+      <p>
+        "Someone here is also on "
+        <a href={claim_link(other.id)}>"claim {other.id.number} of {other.group_name}"</a>
+        " for some of the same time. Those minutes count on whichever is accepted first."
+      </p>
+    </div>
+  }
+  if statement.status is not :accepted {
+    for person in statement.attendees if not person.is_listed {
+      <div class="alert">
+        <p>"{person.name} is no longer one of this group's representatives."</p>
+      </div>
+    }
+  }
+}
+
+table step_name(status: Status) -> Str {
+  :draft => "Taken back"
+  else   => status.label
+}
+
+view History(lines: [HistoryLine]) {
+  if lines.is_empty() {
+    <p class="muted">"This draft hasn't been handed in. Only your group can see it."</p>
+  }
+  <ol class="history">
+    for i, line in lines.reversed() key i {
+      <li>
+        <p>"{step_name(line.status)} by {line.by}"</p>
+        if not line.comment.is_empty() { <blockquote>{line.comment}</blockquote> }
+        <small>{locale.date_time(line.at)}</small>
+      </li>
+    }
+  </ol>
+}

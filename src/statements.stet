@@ -1,0 +1,98 @@
+// One claim in full, as its screen shows it.
+import time { Date }
+import server/backend { User }
+import ../share/money { Currency, Money }
+import ../share/status { Action, Status }
+import ../share/tally { Tally, share_a_minute }
+import ./access
+import ./account
+import ./assessment
+import ./claim_row { Assessment, Claim, ClaimKey }
+import ./claims { ClaimId, version_of }
+import ./decisions { Offer, offer_of }
+import ./state { State }
+import ./timetable { Heard }
+
+// `is_listed` says whether they're still one of the group's representatives.
+pub data Attendee { key id: Text, name: Text, is_listed: Bool }
+
+pub data Figures {
+  heard: List<Heard>,
+  funded_ids: List<Text>,
+  wait_limit: Int,
+  tallies: List<Tally>,
+  minutes: Int,
+  hourly_rate: Money,
+  amount: Money,
+}
+
+pub data HistoryLine { status: Status, by: Text, at: Moment, comment: Text }
+
+// Another claim that has one of the same people at the same time.
+pub data Overlap { id: ClaimId, group_name: Text, status: Status }
+
+pub data Statement {
+  offer: Offer,
+  group_name: Text,
+  date: Date,
+  status: Status,
+  attendees: List<Attendee>,
+  figures: Figures,
+  currency: Currency,
+  overlaps: List<Overlap>,
+  history: List<HistoryLine>,
+  actions: List<Action>,  // what this user may do to it now
+}
+
+export query one(user: User, db: State, id: ClaimId) -> Statement {
+  saved = access.one_claim(db, user, id.key())
+  assessed = assessment.current(db, user, id.group_id, saved)
+  Statement {
+    offer: offer_of(version_of(id.key(), saved), assessed),
+    group_name: db.group(id.group_id).name,
+    date: saved.date,
+    status: saved.status,
+    attendees: assessed.tallies.map(tally => attendee(db, id.group_id, tally.representative_id)),
+    figures: figures_of(db, assessed),
+    currency: db.terms.currency,
+    overlaps: overlaps(db, user, id.key(), saved),
+    history: saved.history.map(step => HistoryLine {
+      status: step.status,
+      by: account.name_of(db, step.by),
+      at: step.at,
+      comment: step.comment,
+    }),
+    actions: Action.all.filter(action => access.refusal(user, saved, action) is none),
+  }
+}
+
+fn attendee(db: State, group_id: Str, id: Str) -> Attendee {
+  is_listed = db.group(group_id).representative_ids.has(id)
+  Attendee { id, name: db.representative_name(id), is_listed }
+}
+
+fn figures_of(db: State, assessed: Assessment) -> Figures {
+  Assessment { basis, tallies, minutes, hourly_rate, amount } = assessed
+  Figures {
+    heard: basis.sittings.map(sitting => timetable.describe(db, sitting)),
+    funded_ids: basis.topic_ids,
+    wait_limit: basis.wait_limit,
+    tallies,
+    minutes,
+    hourly_rate,
+    amount,
+  }
+}
+
+fn overlaps(db: State, user: User, key: ClaimKey, saved: Claim) -> List<Overlap> {
+  var found = List<Overlap>()
+  for (other_key, other) in access.claims_on(db, user, saved.date) {
+    if other_key == key or other.status is not (:handed_in | :accepted) { continue }
+    if share_a_minute(saved.attended(), other.attended()) {
+      group_name = db.group(other_key.0).name
+      found.push(Overlap { id: ClaimId.at(other_key), group_name, status: other.status })
+    }
+  }
+
+  found
+}

@@ -1,0 +1,69 @@
+import test_tabs { BrowserTab, css }
+import server/scenarios { TestClient }
+import ./hearing { accept_as, set_up }
+import ./main { play }
+import ./timetable { tuesday }
+
+with scenarios, test_tabs
+
+pub fn open_claim(client: TestClient, id: ClaimId) -> BrowserTab {
+  client.open_tab("/claims/{id.group_id}/{id.number}")
+}
+
+pub fn totals(tab: BrowserTab) -> List<Text> { tab.texts(css(".stats dt + dd")) }
+
+test "a claim's screen marks and adds up every minute" {
+  play(() => {
+    river = set_up().river
+    tab = open_claim(river.client, river.hand_in([
+      "08:30-13:30 Rosa", "09:55-10:05 Tom", "10:00-10:15 Tom",
+    ]))
+    expect totals(tab) == ["5 h 20 min", "3 h 20 min", "$166.67"]
+    expect tab.texts(css(".attendee small")) == ["3 h eligible", "20 min eligible"]
+    expect tab.texts(css(".unfunded .lane-name")) == ["Noise"]
+    expect tab.texts(css(".breakdown tbody td")).chunks(5).map(cells => cells.join(" | ")) == [
+      "Rosa | 08:30–09:00 | Before or after the topics | 30 | 0",
+      "Rosa | 09:00–10:00 | Funded topic heard | 60 | 60",
+      "Rosa | 10:00–10:10 | Short wait between topics | 10 | 10",
+      "Rosa | 10:10–11:30 | Funded topic heard | 80 | 80",
+      "Rosa | 11:30–13:00 | Wait over the limit | 90 | 0",
+      "Rosa | 13:00–13:30 | Funded topic heard | 30 | 30",
+      "Tom | 09:55–10:00 | Funded topic heard | 5 | 5",
+      "Tom | 10:00–10:10 | Short wait between topics | 10 | 10",
+      "Tom | 10:10–10:15 | Funded topic heard | 5 | 5",
+    ]
+
+    // The drawing runs for the six hours from 08:00.
+    expect tab.attribute(css(".bar.mark-long_wait"), "style")?.contains("width: 25%") == true
+    expect tab.attribute(css(".bar.mark-long_wait"), "style")?.contains("left: 58.33") == true
+  })
+}
+
+test "only the registrar is told of another group's claim for the same minutes" {
+  play(() => {
+    hearing = set_up()
+    accept_as(hearing.registrar, hearing.river.hand_in(["09:00-11:00 Rosa"]))
+    id = hearing.farm.hand_in(["10:30-11:30 Rosa"])
+    (office, farm) = (open_claim(hearing.registrar, id), open_claim(hearing.farm.client, id))
+    expect office.texts(css(".overlap a")) == ["claim 1 of River Keepers"]
+    expect totals(office) == ["1 h", "30 min", "$25.00"]
+    expect farm.count(css(".overlap")) == 0 and totals(farm) == ["1 h", "1 h", "$50.00"]
+  })
+}
+
+test "a claim for a day that has no timetable says why nothing counts" {
+  play(() => {
+    river = set_up().river
+    tab = open_claim(river.client, river.draft(["09:00-11:00 Rosa"], tuesday))
+    expect tab.has_text(css("main"), "hasn't recorded this day's timetable")
+    expect totals(tab) == ["2 h", "0 min", "$0.00"]
+  })
+}
+
+test "a link to another group's claim shows nothing of it" {
+  play(() => {
+    hearing = set_up()
+    tab = open_claim(hearing.farm.client, hearing.river.hand_in(["09:00-11:00 Rosa"]))
+    expect tab.texts(css("h1")) == ["Your group has no such claim."]
+  })
+}
