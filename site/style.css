@@ -87,3 +87,13 @@ h1 .badge { vertical-align: middle; font-family: var(--font-sans) }
   .lane-name { display: flex; gap: 0.5rem; align-items: baseline; padding-block: 0.5rem 0.15rem }
   .track { min-height: 1.5rem }
 }
+
+/* Writing a claim */
+.claim-form { max-width: none }
+.lines { display: grid; gap: 0.75rem; max-width: 44rem }
+.lines > legend { margin-bottom: 0.25rem; font: 600 1.15rem var(--font-heading) }
+.claim-form textarea { max-width: 44rem }
+.estimate { color: var(--muted-foreground) }
+.estimate strong { font-size: 1.25rem; color: var(--foreground) }
+
+@media print { .actions, .back { display: none } }

@@ -15,6 +15,7 @@ import ./statements
 import ./terms
 import ./timetable
 import ./topics
+import ./worksheets
 
 // To keep one user from filling the server, add `calls_per_tenant` (`stet doc OVERLOAD`).
 pub fn config() -> http.Config {
@@ -37,6 +38,7 @@ pub fn add(edit router: backend.Router) {
   terms.add_routes(edit router)
   timetable.add_routes(edit router)
   topics.add_routes(edit router)
+  worksheets.add_routes(edit router)
   backend.add_sign_out(edit router, database)
   router.background(() => account_mail.send_codes(database))
   router.background(() => account_mail.send_links(database))

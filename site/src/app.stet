@@ -3,6 +3,7 @@ import calls { CallError }
 import site
 import ./layout { Layout }
 import ./account_screen
+import ./claim_editor
 import ./claim_screen
 import ./day_screen
 import ./group_screen

@@ -3,10 +3,11 @@ import locale
 import ../../share/clock { length_text }
 import ../../share/status { Status }
 import ../../src/claims { ClaimId }
-import ../../src/statements { Figures, HistoryLine, Statement }
+import ../../src/statements { HistoryLine, Statement }
+import ./claim_buttons { GroupButtons, RegistrarButtons }
 import ./claim_chart { Breakdown, ClaimChart }
 import ./layout { Shell }
-import ./parts { BackLink, StatusBadge, claim_link, money_text }
+import ./parts { BackLink, ReturnNotice, StatusBadge, claim_link, money_text }
 
 view ClaimScreen(group_id: Text, number: Int) at "/claims/{group_id}/{number}" in Shell {
   live statement = await Server.statements.one(ClaimId { group_id, number })
@@ -23,6 +24,10 @@ view ClaimScreen(group_id: Text, number: Int) at "/claims/{group_id}/{number}" i
           <a href="/timetable/{@statement.date}">{locale.date(@statement.date, :full)}</a>
         </p>
       </hgroup>
+    </div>
+    <div class="row actions">
+      <GroupButtons statement={@statement}/>
+      <RegistrarButtons statement={@statement}/>
     </div>
   </header>
   <Notices statement={@statement}/>
@@ -74,13 +79,7 @@ view Totals(statement: Statement) {
 }
 
 view Notices(statement: Statement) {
-  if statement.status is :returned and statement.history.last() is some(line) {
-    <div class="alert warning">
-      <div>
-        <strong>"{line.by} returned this claim"</strong><blockquote>{line.comment}</blockquote>
-      </div>
-    </div>
-  }
+  <ReturnNotice statement={statement}/>
   for other in statement.overlaps key (other.id.group_id, other.id.number) {
     <div class="alert overlap">
       <p>
