@@ -44,6 +44,21 @@ pub fn Entitlement.mark(self, minute: Int) -> Mark {
   if next.from - last.to <= @wait_limit { :wait } else { :long_wait }
 }
 
+// Whether any of these minutes counts on one day and not on the other, or counts for another
+// reason.
+pub fn Entitlement.differs_during(self, other: Entitlement, span: Span) -> Bool {
+  claim if not result {
+    every minute in span.from..span.to { is_eligible(self, minute) == is_eligible(other, minute) }
+  }
+
+  for minute in span.from..span.to {
+    (mark, other_mark) = (@mark(minute), other.mark(minute))
+    if mark != other_mark and (mark.counts or other_mark.counts) { return true }
+  }
+
+  false
+}
+
 // A run of minutes that have the same mark.
 pub data Stretch { span: Span, mark: Mark }
 

@@ -10,9 +10,9 @@ pub table Status | label: Str  | is_on_record: Bool {
   withdrawn      | "Withdrawn" | true
 }
 
-pub type Action = revise | hand_in | take_back | give_up | accept | send_back
+pub type Action = revise | hand_in | take_back | give_up | accept | send_back | review
 
-pub fn Action.is_decision(self) -> Bool { self is :accept | :send_back }
+pub fn Action.is_decision(self) -> Bool { self is :accept | :send_back | :review }
 
 // Gives none if that can't be done to a claim with this status.
 pub table status_after(status: Status, action: Action) -> Status? {
@@ -24,5 +24,6 @@ pub table status_after(status: Status, action: Action) -> Status? {
   :handed_in          | :take_back => :draft
   :handed_in          | :accept    => :accepted
   :handed_in          | :send_back => :returned
+  :accepted           | :review    => :accepted
   _                   | _          => none
 }

@@ -78,6 +78,9 @@ blockquote { white-space: pre-line; overflow-wrap: anywhere }
 .mark { display: inline-flex; align-items: center; gap: 0.45em }
 .swatch { flex: none; width: 0.9em; height: 0.9em; border-radius: 2px; print-color-adjust: exact }
 h1 .badge { vertical-align: middle; font-family: var(--font-sans) }
+.flag { flex-wrap: wrap }
+.flag > div { flex: 1 1 16rem }
+.flag ul { margin-top: 0.35rem; padding-inline-start: 1.1rem; font-weight: 500 }
 .alert blockquote { margin: 0; padding: 0; border: 0; color: inherit }
 
 @media (max-width: 40rem) {

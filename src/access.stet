@@ -5,7 +5,7 @@ import time { Date }
 import server/backend { User }
 import server/private_rows { Private }
 import ../share/status { Action, Status, status_after }
-import ./claim_row { Claim, ClaimKey }
+import ./claim_row { Claim, ClaimKey, Review }
 import ./roles { Role }
 import ./state { Group, State }
 
@@ -79,6 +79,11 @@ pub fn claims_on(db: State, user: User, date: Date) -> List<(ClaimKey, Claim)> {
 
 fn open_each(db: State, user: User, keys: [ClaimKey]) -> List<(ClaimKey, Claim)> {
   keys.filter_map(key => some((key, try open_claim(db, user, try db.claims.get(key)))))
+}
+
+// The notes on one claim's flags, oldest first.
+pub fn reviews(db: State, user: User, key: ClaimKey) -> List<Review> {
+  db.reviews.all().under(key).values().filter_map(stored => some(copy try open(db, user, stored)))
 }
 
 pub fn claiming_group_id(db: State, user: User) -> Text {

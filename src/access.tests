@@ -47,6 +47,7 @@ const only_for_registrars: List<Text> = [
   "/_calls/people/*",
   "/_calls/topics/add",
   "/_calls/topics/rename",
+  "/_calls/flags/review",
   "/_calls/decisions/accept",
   "/_calls/decisions/send_back",
   "/_calls/representatives/all_names",

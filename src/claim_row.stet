@@ -55,6 +55,9 @@ pub fn Claim.attended(self) -> List<Presence> {
   @visits.map(visit => Presence { representative_id: visit.representative_id, span: visit.span })
 }
 
+// A registrar's note on a flag, with the record as it was when they wrote it.
+pub data Review { basis: Basis, note: Text, by: Text, at: Moment }
+
 pub data ClaimIndexes { date: store.Index<Date> }
 
 pub ClaimIndexes is store.Indexes<ClaimKey, Private<Claim>> {

@@ -5,6 +5,7 @@ import ./account
 import ./account_mail
 import ./claims
 import ./decisions
+import ./flags
 import ./groups
 import ./people
 import ./representatives
@@ -29,6 +30,7 @@ pub fn add(edit router: backend.Router) {
   account.add_routes(edit router)
   claims.add_routes(edit router)
   decisions.add_routes(edit router)
+  flags.add_routes(edit router)
   groups.add_routes(edit router)
   people.add_routes(edit router)
   representatives.add_routes(edit router)

@@ -11,7 +11,7 @@ import ../share/eligibility { WaitLimit }
 import ../share/money { Currency, Rate }
 import ../share/tally { share_a_minute }
 import ../share/words { Name, name_key }
-import ./claim_row { Basis, Claim, ClaimIndexes, ClaimKey }
+import ./claim_row { Basis, Claim, ClaimIndexes, ClaimKey, Review }
 import ./claim_rules
 import ./roles { Role }
 
@@ -73,6 +73,8 @@ pub type State {
     store.Table(),
   pub seats: store.Table<Text, Text> = store.Table(),  // each participant's group, by account id
   pub claims: store.Table<ClaimKey, Private<Claim>, store.InMemory, ClaimIndexes> = store.Table(),
+  // under their claim's key
+  pub reviews: store.Table<(Text, Int, Text), Private<Review>> = store.Table(),
 }
 
 pub State is store.Tables
@@ -115,8 +117,19 @@ pub State is saved_state.Stored {
   // nothing is saved.
   fn rules(before: State, after: State, edit tx: saved_state.Tx) {
     // A new table won't compile until it's listed here.
-    State { names, terms, topics, sittings, amendments, groups, representatives, seats, claims } =
-      after
+    State {
+      names,
+      terms,
+      topics,
+      sittings,
+      amendments,
+      groups,
+      representatives,
+      seats,
+      claims,
+      reviews,
+    } = after
+
     is_registrar = tx.role >= Role.registrar.rank()
 
     only_own_name = names.all_changes(before.names, (member_id, _, _) => member_id == tx.user_id)
@@ -128,6 +141,7 @@ pub State is saved_state.Stored {
       and amendments.all_changes(before.amendments, (_, _, _) => false)
       and groups.all_changes(before.groups, (_, _, _) => false)
       and representatives.all_changes(before.representatives, (_, _, _) => false)
+      and reviews.all_changes(before.reviews, (_, _, _) => false)
       and seats.all_changes(before.seats, (_, _, _) => false)
     kept_record = tx.keeps_rule(
       "only a registrar changes the hearing's record",
@@ -162,6 +176,10 @@ pub State is saved_state.Stored {
       claims.all_old_rows(before.claims, row => opened(row).status is not :accepted)
     kept_accepted = tx.keeps_rule("an accepted claim never changes", are_accepted_fixed)
     proved require kept_accepted
+
+    are_reviews_fixed = reviews.all_old_rows(before.reviews, _ => false)
+    kept_reviews = tx.keeps_rule("a note on a flag never changes", are_reviews_fixed)
+    proved require kept_reviews
 
     follows_record = claims.all_changes(before.claims, (key, _, now) => {
       later = opened(now else return true)

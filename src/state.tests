@@ -23,7 +23,13 @@ fn sample_state() -> State {
   file(edit sample, 1, anns(:draft))
   file(edit sample, 2, anns(:handed_in))
   sample.claims.insert(("farm", 1), Private("farm", accepted(sample, ["09:50-10:00"])))
+  add_review(edit sample, "1")
   sample
+}
+
+fn add_review(edit db: State, id: Str) {
+  review = Review { basis: db.basis("farm", monday), note: "Seen", by: "reg", at: Moment.epoch() }
+  db.reviews.put(("farm", 1, id), Private("farm", review))
 }
 
 // The claim of Ann's that's handed in, accepted for `counted` whatever the timetable says.
@@ -137,4 +143,9 @@ test "a claim is accepted only for what the record gives" {
 test "no minute counts twice for a representative" {
   expect not is_allowed("reg", db => file(edit db, 2, accepted(db, ["09:10-09:51"])))
   expect not is_allowed("reg", db => file(edit db, 2, accepted(db, ["09:10-09:30", "09:29-09:40"])))
+}
+
+test "only a registrar adds a note to a flag, and it never changes" {
+  expect is_only_for_registrar(db => add_review(edit db, "2"))
+  expect not is_allowed("reg", db => db.reviews.remove(("farm", 1, "1")))
 }

@@ -10,6 +10,7 @@ import ./assessment
 import ./claim_row { Assessment, Claim, ClaimKey }
 import ./claims { ClaimId, version_of }
 import ./decisions { Offer, offer_of }
+import ./flags { Flag }
 import ./state { State }
 import ./timetable { Heard }
 
@@ -26,7 +27,7 @@ pub data Figures {
   amount: Money,
 }
 
-pub data HistoryLine { status: Status, by: Text, at: Moment, comment: Text }
+pub data HistoryLine { event: Text, by: Text, at: Moment, comment: Text }
 
 // Another claim that has one of the same people at the same time.
 pub data Overlap { id: ClaimId, group_name: Text, status: Status }
@@ -39,6 +40,9 @@ pub data Statement {
   attendees: List<Attendee>,
   figures: Figures,
   currency: Currency,
+  flag: Flag?,
+  heard_now: List<Heard>,
+  funded_ids_now: List<Text>,
   overlaps: List<Overlap>,
   history: List<HistoryLine>,
   actions: List<Action>,  // what this user may do to it now
@@ -55,13 +59,11 @@ export query one(user: User, db: State, id: ClaimId) -> Statement {
     attendees: assessed.tallies.map(tally => attendee(db, id.group_id, tally.representative_id)),
     figures: figures_of(db, assessed),
     currency: db.terms.currency,
+    flag: flags.flag_on(db, user, id.key(), saved),
+    heard_now: timetable.heard_on(db, saved.date),
+    funded_ids_now: db.group(id.group_id).topic_ids,
     overlaps: overlaps(db, user, id.key(), saved),
-    history: saved.history.map(step => HistoryLine {
-      status: step.status,
-      by: account.name_of(db, step.by),
-      at: step.at,
-      comment: step.comment,
-    }),
+    history: history(db, user, id.key(), saved),
     actions: Action.all.filter(action => access.refusal(user, saved, action) is none),
   }
 }
@@ -82,6 +84,24 @@ fn figures_of(db: State, assessed: Assessment) -> Figures {
     hourly_rate,
     amount,
   }
+}
+
+fn history(db: State, user: User, key: ClaimKey, saved: Claim) -> List<HistoryLine> {
+  steps = saved.history.map(step => HistoryLine {
+    event: if step.status is :draft { "Taken back" } else { step.status.label },
+    by: account.name_of(db, step.by),
+    at: step.at,
+    comment: step.comment,
+  })
+
+  reviews = access.reviews(db, user, key).map(review => HistoryLine {
+    event: "Flag reviewed",
+    by: account.name_of(db, review.by),
+    at: review.at,
+    comment: review.note,
+  })
+
+  steps + reviews
 }
 
 fn overlaps(db: State, user: User, key: ClaimKey, saved: Claim) -> List<Overlap> {

@@ -1,16 +1,19 @@
 // One claim: its minutes, what it's worth, and what has happened to it.
 import locale
+import widgets/tabs
 import ../../share/clock { length_text }
-import ../../share/status { Status }
+import ../../src/account
 import ../../src/claims { ClaimId }
 import ../../src/statements { HistoryLine, Statement }
 import ./claim_buttons { GroupButtons, RegistrarButtons }
 import ./claim_chart { Breakdown, ClaimChart }
+import ./flag_notice { FlagNotice }
 import ./layout { Shell }
 import ./parts { BackLink, ReturnNotice, StatusBadge, claim_link, money_text }
 
 view ClaimScreen(group_id: Text, number: Int) at "/claims/{group_id}/{number}" in Shell {
   live statement = await Server.statements.one(ClaimId { group_id, number })
+  live me = await Server.account.me()
   live figures = @statement.figures
 
   <title>"Claim {number}, {@statement.group_name}"</title>
@@ -30,16 +33,12 @@ view ClaimScreen(group_id: Text, number: Int) at "/claims/{group_id}/{number}" i
       <RegistrarButtons statement={@statement}/>
     </div>
   </header>
+  if @statement.flag is some(flag) {
+    <FlagNotice statement={@statement} flag={flag} is_group={not @me.is_registrar}/>
+  }
   <Notices statement={@statement}/>
   <Totals statement={@statement}/>
-  <div class="card stack">
-    <ClaimChart
-      heard={@figures.heard}
-      funded_ids={@figures.funded_ids}
-      tallies={@figures.tallies}
-      attendees={@statement.attendees}
-    />
-  </div>
+  <Drawing statement={@statement}/>
   <div class="columns">
     <section class="wide">
       <h2>"Minute by minute"</h2>
@@ -78,6 +77,54 @@ view Totals(statement: Statement) {
   </dl>
 }
 
+table Reading | label: Str {
+  accepted    | "As accepted"
+  today       | "By today's record"
+}
+
+// A flagged claim can be drawn both ways.
+view Drawing(statement: Statement) {
+  var reading = Reading.accepted
+
+  <div class="card stack">
+    if statement.flag is some(flag) {
+      <tabs.Tabs
+        id="reading"
+        aria-label="Which record"
+        items={Reading.all}
+        selected={@reading}
+        on.select={@reading = value}
+      >
+        view label(tab) { {tab.label} }
+      </tabs.Tabs>
+      <tabs.Panel id="reading" class="stack">
+        match @reading {
+          :accepted => <FiguresChart statement={statement}/>
+          :today => <ClaimChart
+            heard={statement.heard_now}
+            funded_ids={statement.funded_ids_now}
+            tallies={flag.tallies}
+            attendees={statement.attendees}
+          />
+        }
+      </tabs.Panel>
+    } else {
+      <FiguresChart statement={statement}/>
+    }
+  </div>
+}
+
+view FiguresChart(statement: Statement) {
+  live figures = statement.figures
+
+  <ClaimChart
+    heard={@figures.heard}
+    funded_ids={@figures.funded_ids}
+    tallies={@figures.tallies}
+    attendees={statement.attendees}
+  />
+}
+
 view Notices(statement: Statement) {
   <ReturnNotice statement={statement}/>
   for other in statement.overlaps key (other.id.group_id, other.id.number) {
@@ -98,11 +145,6 @@ view Notices(statement: Statement) {
   }
 }
 
-table step_name(status: Status) -> Str {
-  :draft => "Taken back"
-  else   => status.label
-}
-
 view History(lines: [HistoryLine]) {
   if lines.is_empty() {
     <p class="muted">"This draft hasn't been handed in. Only your group can see it."</p>
@@ -110,7 +152,7 @@ view History(lines: [HistoryLine]) {
   <ol class="history">
     for i, line in lines.reversed() key i {
       <li>
-        <p>"{step_name(line.status)} by {line.by}"</p>
+        <p>"{line.event} by {line.by}"</p>
         if not line.comment.is_empty() { <blockquote>{line.comment}</blockquote> }
         <small>{locale.date_time(line.at)}</small>
       </li>

@@ -1,0 +1,100 @@
+// What a later change to the record would do to an accepted claim.
+import calls { Seen }
+import icons { Icon }
+import locale
+import router
+import widgets/dialog
+import ../../share/clock { length_text }
+import ../../share/words { Note }
+import ../../src/claims { Sheet }
+import ../../src/flags { Cause, Flag }
+import ../../src/statements { Statement }
+import ./parts { claim_link, money_text }
+
+table cause_text(cause: Cause) -> Str {
+  :timetable  => "the timetable"
+  :funding    => "the group's funding"
+  :wait_limit => "the wait limit"
+}
+
+fn summary(flag: Flag) -> Text {
+  if flag.causes.is_empty() {
+    return "The record is back to how it was when this claim was accepted."
+  }
+
+  causes = locale.list(flag.causes.map(cause => Text(cause_text(cause))))
+  "There's been a change to {causes} since this claim was accepted. The claim stands as it was."
+}
+
+pub view FlagNotice(statement: Statement, flag: Flag, is_group: Bool) {
+  live decision = calls.deciding_on(flag)
+  var is_reviewing = false
+
+  <div class="alert flag" class.danger={flag.stage is :open}>
+    <Icon name={icons.flag}/>
+    <div>
+      <strong>
+        if flag.stage is :open { "Flagged for the registrar" } else { "Flagged, and reviewed" }
+      </strong>
+      <p>{summary(flag)}</p>
+      <ul>
+        if flag.lost > 0 {
+          <li>
+            "No longer eligible: {length_text(flag.lost)}, worth {money_text(flag.lost_amount, statement.currency)}"
+          </li>
+        }
+        if flag.gained > 0 {
+          <li>"Now eligible, and not yet counted: {length_text(flag.gained)}"</li>
+        }
+        if flag.lost == 0 and flag.gained == 0 {
+          <li>"No minutes have been lost, and none are left to claim."</li>
+        }
+      </ul>
+    </div>
+    if flag.stage is :open and statement.actions.has(:review) {
+      <button on.click={@is_reviewing = true}>"Review"</button>
+    }
+    if is_group and flag.gained > 0 { <FollowUpButton statement={statement}/> }
+  </div>
+  if @is_reviewing {
+    <ReviewDialog seen={@decision.seen} on.close={@is_reviewing = false}/>
+  }
+}
+
+// A second claim for the same times gets just the new minutes, since none counts twice.
+view FollowUpButton(statement: Statement) {
+  live version = statement.offer.version
+  live sheet = Sheet {
+    attendance: @version.sheet.attendance,
+    note: Note.of("The minutes that have become eligible since claim {@version.id.number}.")
+      else panic("it's short"),
+  }
+
+  <button
+    on.click={
+      id = await Server.claims.start(statement.date, @sheet)
+      router.push(claim_link(id))
+    }
+  >
+    "Claim the extra minutes"
+  </button>
+}
+
+view ReviewDialog(seen: Seen<Flag>, on.close) {
+  <dialog.Dialog aria-label="Review this flag" on.close={on.close()}>
+    <form
+      on.submit={
+        await Server.flags.review(seen, form)
+        await on.close()
+      }
+    >
+      <h2>"Review this flag"</h2>
+      <div><label>"What has been decided?" <textarea name="note" required></textarea></label></div>
+      <p class="muted">"The group sees this note. The claim's minutes and amount don't change."</p>
+      <footer>
+        <button type="button" on.click={on.close()}>"Cancel"</button>
+        <button class="primary">"Save note"</button>
+      </footer>
+    </form>
+  </dialog.Dialog>
+}

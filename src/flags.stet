@@ -1,0 +1,110 @@
+// Accepted claims that a later change to the record affects. A flag is worked out each time that
+// it's asked for, and isn't saved, so no kind of correction can forget to raise one.
+import calls { Seen }
+import server/backend { Tx, User }
+import server/private_rows { Private }
+import ../share/eligibility { is_eligible }
+import ../share/money { Money, worth }
+import ../share/tally { Presence, Tally, marked, tallies_for, total_minutes }
+import ../share/words { Reason }
+import ./access
+import ./assessment
+import ./claim_row { Assessment, Basis, Claim, ClaimKey, Review }
+import ./claims { ClaimId }
+import ./state { State }
+
+// A flag is `open` until a registrar notes what was done about it, and opens again if the claim is
+// affected after that.
+pub type Stage = open | reviewed
+
+pub fn stage_of(db: State, user: User, key: ClaimKey, saved: Claim) -> Stage? {
+  award = try saved.award
+  last_review = access.reviews(db, user, key).last().map(review => review.basis)
+  stage_for(saved, award.basis, last_review, db.basis(key.0, saved.date))
+}
+
+fn stage_for(saved: Claim, accepted: Basis, reviewed: Basis?, now: Basis) -> Stage? {
+  // If any attended minute has become eligible, or has stopped being so, the claim is flagged.
+  claim every visit in saved.visits {
+    every minute in visit.span.from..visit.span.to {
+      if is_eligible(accepted.entitlement(), minute) != is_eligible(now.entitlement(), minute) {
+        result is not none
+      }
+    }
+  }
+
+  claim if reviewed is none { result != :reviewed and (accepted != now or result is none) }
+
+  if affects(saved, reviewed else accepted, now) { return :open }
+  if affects(saved, accepted, now) { :reviewed } else { none }
+}
+
+fn affects(saved: Claim, earlier: Basis, later: Basis) -> Bool {
+  if earlier == later { return false }
+  (was, is_now) = (earlier.entitlement(), later.entitlement())
+  saved.visits.any(visit => was.differs_during(is_now, visit.span))
+}
+
+pub type Cause = timetable | funding | wait_limit
+
+// `lost` is the accepted minutes that are no longer eligible. `gained` is those that now are, and
+// that no claim has counted. `tallies` is how the claim would be marked today.
+pub data Flag {
+  id: ClaimId,
+  stage: Stage,
+  causes: List<Cause>,
+  lost: Int,
+  lost_amount: Money,
+  gained: Int,
+  tallies: List<Tally>,
+}
+
+pub fn flag_on(db: State, user: User, key: ClaimKey, saved: Claim) -> Flag? {
+  (stage, award) = (try stage_of(db, user, key, saved), try saved.award)
+  now = db.basis(key.0, saved.date)
+  (day, attended) = (now.entitlement(), saved.attended())
+  lost = award.minutes - total_minutes(tallies_for(day, award.counted(), []))
+  Flag {
+    id: ClaimId.at(key),
+    stage,
+    causes: Cause.all.filter(cause => has_changed(cause, award.basis, now)),
+    lost,
+    lost_amount: worth(lost, award.hourly_rate),
+    gained: total_minutes(tallies_for(day, attended, assessment.taken_on(db, user, saved.date))),
+    tallies: tallies_for(day, attended, counted_elsewhere(db, user, key, saved, award)),
+  }
+}
+
+fn has_changed(cause: Cause, earlier: Basis, later: Basis) -> Bool {
+  match cause {
+    :timetable => earlier.sittings != later.sittings
+    :funding => earlier.topic_ids.sorted() != later.topic_ids.sorted()
+    :wait_limit => earlier.wait_limit != later.wait_limit
+  }
+}
+
+fn counted_elsewhere(
+  db: State,
+  user: User,
+  key: ClaimKey,
+  saved: Claim,
+  award: Assessment,
+) -> List<Presence> {
+  var taken = marked(award.tallies, mark => mark is :already_counted)
+  for (other_key, other) in access.claims_on(db, user, saved.date) {
+    if other_key != key and other.award is some(other_award) { taken.append(other_award.counted()) }
+  }
+
+  taken
+}
+
+// Saves the registrar's note beside the claim, which stays as it was.
+export mutation review(user: User, edit db: State, edit tx: Tx, seen: Seen<Flag>, note: Reason) {
+  key = seen.value.id.key()
+  saved = access.claim_for(db, user, key, :review)
+  flag = flag_on(db, user, key, saved) else fail calls.invalid("This claim is no longer flagged.")
+  if flag.stage is :reviewed { fail calls.invalid("This flag has already been reviewed.") }
+  seen.check_unchanged(flag)
+  review = Review { basis: db.basis(key.0, saved.date), note, by: user.id, at: tx.now }
+  db.reviews.insert((key.0, key.1, tx.new_id()), Private(key.0, review))
+}

@@ -1,0 +1,124 @@
+import test_tabs { css }
+import server/scenarios { TestClient, kill, start }
+import ./groups { set_funding }
+import ./hearing { accept_as, set_up }
+import ./main { play }
+import ./statements { open_claim, totals }
+import ./terms { set_terms }
+import ./timetable { correct_sitting, monday, record_day, sitting_at, tuesday }
+
+with scenarios
+
+fn flag_for(client: TestClient, id: ClaimId) -> Flag? {
+  client.send(Server.statements.one(id)).flag
+}
+
+test "each kind of change flags an accepted claim, and leaves it as it was" {
+  play(() => {
+    hearing = set_up()
+    (river, registrar) = (hearing.river, hearing.registrar)
+    id = river.hand_in(["08:30-12:00 Rosa"])
+    accept_as(registrar, id)
+    accepted = river.client.send(Server.statements.one(id))
+    expect accepted.flag is none
+
+    expected: (Cause, Int, Int) = match each("shorter", "added", "removed", "funding", "limit") {
+      "shorter" => {
+        correct_sitting(registrar, monday, "09:00", "09:00-09:54 Water")
+        (:timetable, 16, 0)  // The wait is now too long, so all of it goes.
+      }
+      "added" => {
+        record_day(registrar, monday, ["08:00-08:50 Land access"])
+        (:timetable, 0, 30)
+      }
+      "removed" => {
+        seen = Seen.of(sitting_at(registrar, monday, "09:00"))
+        registrar.send(Server.timetable.remove(monday, seen, "That was another day."))
+        (:timetable, 70, 0)
+      }
+      "funding" => {
+        set_funding(registrar, river.group_id, ["Water", "Noise"])
+        (:funding, 90, 30)
+      }
+      else => {
+        set_terms(registrar, terms => terms.wait_limit = 9)
+        (:wait_limit, 10, 0)
+      }
+    }
+
+    kill()
+    start([])
+    later = river.client.send(Server.statements.one(id))
+    flag = later.flag else panic("it isn't flagged")
+    expect flag.stage is :open and flag.causes == [expected.0]
+    expect (flag.lost, flag.gained) == (expected.1, expected.2)
+    expect later.figures == accepted.figures and later.status is :accepted
+  })
+}
+
+test "a change that touches none of a claim's minutes doesn't flag it" {
+  play(() => {
+    hearing = set_up()
+    (registrar, id) = (hearing.registrar, hearing.river.hand_in(["09:00-11:00 Rosa"]))
+    accept_as(registrar, id)
+    correct_sitting(registrar, monday, "10:10", "10:10-11:00 Land access")
+    record_day(registrar, tuesday, ["09:00-10:00 Water"])
+    set_terms(registrar, terms => terms.hourly_rate = 80.00)
+    statement = registrar.send(Server.statements.one(id))
+    expect statement.flag is none and statement.figures.amount == 100.00
+  })
+}
+
+test "a flag goes if its correction is undone, and opens again at any change after a review" {
+  play(() => {
+    hearing = set_up()
+    (registrar, id) = (hearing.registrar, hearing.river.hand_in(["09:00-11:00 Rosa"]))
+    accept_as(registrar, id)
+    correct_sitting(registrar, monday, "09:00", "09:30-10:00 Water")
+    stale = Seen.of(flag_for(registrar, id) else panic("it isn't flagged"))
+    correct_sitting(registrar, monday, "09:30", "09:00-10:00 Water")
+    expect flag_for(registrar, id) is none
+
+    correct_sitting(registrar, monday, "09:00", "09:10-10:00 Water")
+    expect registrar.send(Server.flags.review(stale, "Fine")) fails e
+      and e.code == "changed_elsewhere"
+    seen = Seen.of(flag_for(registrar, id) else panic("it isn't flagged"))
+    expect hearing.river.client.send(Server.flags.review(seen, "Fine")) fails e
+      and e.kind is :forbidden
+    registrar.send(Server.flags.review(seen, "We'll take it off the next payment."))
+    expect flag_for(registrar, id)?.stage == :reviewed
+
+    correct_sitting(registrar, monday, "09:10", each("09:00-10:00 Water", "09:20-10:00 Water"))
+    expect flag_for(registrar, id)?.stage == :open
+  })
+}
+
+test "the registrar reviews a flag, and the group claims what it has gained" with test_tabs {
+  play(() => {
+    hearing = set_up()
+    (registrar, id) = (hearing.registrar, hearing.river.hand_in(["09:00-12:00 Rosa"]))
+    accept_as(registrar, id)
+    correct_sitting(registrar, monday, "09:00", "09:06-10:00 Water")
+    correct_sitting(registrar, monday, "10:10", "10:10-11:50 Land access")
+
+    office = open_claim(registrar, id)
+    expect office.texts(css(".flag li"))
+      == ["No longer eligible: 6 min, worth $5.00", "Now eligible, and not yet counted: 20 min"]
+    expect office.texts(css(".attendee small")) == ["2 h 30 min eligible"]
+    office.click("By today's record")
+    expect office.texts(css(".attendee small")) == ["2 h 44 min eligible"]
+    expect totals(office) == ["3 h", "2 h 30 min", "$125.00"]
+    office.click("Review")
+    office.type("What has been decided?", "Too small to recover.")
+    office.click("Save note")
+
+    tab = open_claim(hearing.river.client, id)
+    expect tab.is_visible("Flagged, and reviewed")
+    expect tab.texts(css(".history blockquote")) == ["Too small to recover."]
+    tab.click("Claim the extra minutes")
+    expect totals(tab) == ["3 h", "20 min", "$16.67"]
+    tab.click("Hand in")
+    accept_as(registrar, ClaimId { ..id, number: 2 })
+    expect flag_for(hearing.river.client, id)?.gained == 0
+  })
+}
