@@ -1,12 +1,14 @@
 // The server's routes.
 import server/backend
 import server/http
+import server/verbs { Verbs }
 import ./account
 import ./account_mail
 import ./claims
 import ./decisions
 import ./flags
 import ./groups
+import ./ledger
 import ./people
 import ./representatives
 import ./reset
@@ -32,6 +34,7 @@ pub fn add(edit router: backend.Router) {
   decisions.add_routes(edit router)
   flags.add_routes(edit router)
   groups.add_routes(edit router)
+  ledger.add_routes(edit router)
   people.add_routes(edit router)
   representatives.add_routes(edit router)
   reset.add_routes(edit router)
@@ -41,6 +44,7 @@ pub fn add(edit router: backend.Router) {
   timetable.add_routes(edit router)
   topics.add_routes(edit router)
   worksheets.add_routes(edit router)
+  router.read("GET /accepted-claims.csv", ledger.accepted_sheet)
   backend.add_sign_out(edit router, database)
   router.background(() => account_mail.send_codes(database))
   router.background(() => account_mail.send_links(database))

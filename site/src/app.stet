@@ -5,6 +5,7 @@ import ./layout { Layout }
 import ./account_screen
 import ./claim_editor
 import ./claim_screen
+import ./claims_screen
 import ./day_screen
 import ./group_screen
 import ./groups_screen

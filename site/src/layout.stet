@@ -37,6 +37,9 @@ pub view Shell(children: view()) in Layout {
         <a href="/" aria-current={if @section == "" { "page" }}>
           <Icon name={icons.layout_dashboard}/>"Overview"
         </a>
+        <a href="/claims" aria-current={if @section is "claims" | "new-claim" { "page" }}>
+          <Icon name={icons.receipt_text}/>"Claims"
+        </a>
         <a href="/timetable" aria-current={if @section == "timetable" { "page" }}>
           <Icon name={icons.calendar_clock}/>"Timetable"
         </a>

@@ -5,6 +5,7 @@ import time { Date }
 import ../../share/money { Currency, Money }
 import ../../share/status { Status }
 import ../../src/claims { ClaimId }
+import ../../src/flags { Stage }
 import ../../src/statements { Statement }
 import ../../src/topics { Topic }
 
@@ -31,6 +32,14 @@ table tone(status: Status) -> Literal {
 }
 
 pub view StatusBadge(status: Status) { <span class="badge {tone(status)}">{status.label}</span> }
+
+pub view FlagBadge(flag: Stage?) {
+  match flag {
+    some(:open) => <span class="badge danger"><Icon name={icons.flag}/>"Flagged"</span>
+    some(:reviewed) => <span class="badge"><Icon name={icons.flag}/>"Reviewed"</span>
+    none => {}
+  }
+}
 
 pub fn money_text(amount: Money, currency: Currency) -> Text { locale.money(amount, currency.code) }
 
