@@ -54,11 +54,15 @@ fieldset[name=code] { display: contents }
 blockquote { white-space: pre-line; overflow-wrap: anywhere }
 
 /* The timeline */
-.timeline { --names: 11.5rem; display: grid; padding-inline-end: 1rem; print-color-adjust: exact }
-.axis { position: relative; height: 1.5rem; margin-inline-start: var(--names); font-size: 0.75rem; font-variant-numeric: tabular-nums; color: var(--muted-foreground) }
+.timeline { --names: 11.5rem; --ends: 0rem; display: grid; padding-inline-end: 1rem; print-color-adjust: exact }
+.axis { position: relative; height: 1.5rem; margin-inline: var(--names) var(--ends); font-size: 0.75rem; font-variant-numeric: tabular-nums; color: var(--muted-foreground) }
 .axis span { position: absolute; translate: -50% }
 .axis.crowded span:nth-child(even) { display: none }
-.lane { display: grid; grid-template-columns: var(--names) 1fr }
+.lane { display: grid; grid-template-columns: var(--names) 1fr var(--ends) }
+.timeline.with-ends { --ends: 11.5rem; padding-inline-end: 0 }
+.with-ends .track { min-height: 3rem }
+.lane-end { display: flex; flex-wrap: wrap; gap: 0.25rem; align-items: center; align-content: center; justify-content: end }
+.lane-end a { text-decoration: none }
 .lane-name { display: grid; align-content: center; justify-items: start; padding: 0.25rem 0.75rem 0.25rem 0; font-size: 0.875rem; line-height: 1.25; overflow-wrap: anywhere }
 .lane-name small, .unfunded .lane-name { color: var(--muted-foreground) }
 .track { position: relative; min-height: 2.25rem; border-inline-end: 1px solid var(--border); background: linear-gradient(to right, var(--border) 1px, transparent 1px) 0 0 / calc(100% / var(--hours)) 100% }
@@ -84,12 +88,19 @@ h1 .badge { vertical-align: middle; font-family: var(--font-sans) }
 .alert blockquote { margin: 0; padding: 0; border: 0; color: inherit }
 
 @media (max-width: 40rem) {
-  .timeline { --names: 0rem; padding-inline: 0.75rem }
+  .timeline, .timeline.with-ends { --names: 0rem; --ends: 0rem; padding-inline: 0.75rem }
   .axis span:nth-child(even) { display: none }
   .lane { grid-template-columns: 1fr }
   .lane-name { display: flex; gap: 0.5rem; align-items: baseline; padding-block: 0.5rem 0.15rem }
-  .track { min-height: 1.5rem }
+  .timeline .track { min-height: 1.75rem }
+  .lane-end:not(:empty) { padding-block: 0.35rem }
 }
+
+/* The overviews */
+.list .figure { flex: none; min-width: 6rem; text-align: end; font-variant-numeric: tabular-nums }
+.steps { display: grid; gap: 0.75rem; padding: 0; list-style: none }
+.steps li { display: flex; gap: 0.6rem; align-items: center }
+.steps .done, .steps .done a { color: var(--muted-foreground) }
 
 /* Writing a claim */
 .claim-form { max-width: none }

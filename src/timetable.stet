@@ -25,16 +25,21 @@ pub data Day { sittings: List<Sitting>, log: List<Amendment> }
 pub data DaySummary { key date: Date, heard: List<Heard>, correction_count: Int }
 
 // Gives the newest first. A day whose sittings were all removed stays, since it has a log.
-export query days(_: User, db: State) -> List<DaySummary> {
-  dates = Set.of(db.amendments.all().reversed().keys().map(key => key.0))
-  var summaries = List<DaySummary>()
-  for date in dates {
-    log = db.amendments.all().under(date).values()
-    correction_count = log.count(amendment => amendment.was is not none)
-    summaries.push(DaySummary { date, heard: heard_on(db, date), correction_count })
+pub fn dates(db: State) -> List<Date> {
+  var found = List<Date>()
+  for (date, _) in db.amendments.all().reversed().keys() {
+    if found.last() != date { found.push(date) }
   }
 
-  summaries
+  found
+}
+
+export query days(_: User, db: State) -> List<DaySummary> {
+  dates(db).map(date => DaySummary {
+    date,
+    heard: heard_on(db, date),
+    correction_count: db.amendments.all().under(date).values().count(it => it.was is not none),
+  })
 }
 
 export query day(_: User, db: State, date: Date) -> Day {

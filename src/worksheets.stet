@@ -1,7 +1,7 @@
 // What a group needs to fill in a claim for one day, and to see its minutes marked as it types.
 import time { Date }
 import server/backend { User }
-import ../share/eligibility { Entitlement }
+import ../share/eligibility { Entitlement, Stretch }
 import ../share/money { Currency, Rate }
 import ../share/tally { Presence }
 import ./access
@@ -36,4 +36,18 @@ export query for_day(user: User, db: State, date: Date) -> Worksheet {
     hourly_rate: db.terms.hourly_rate,
     currency: db.terms.currency,
   }
+}
+
+// What one representative could claim on a day, if they were there throughout.
+pub data ClaimableDay { key date: Date, stretches: List<Stretch> }
+
+// The days when any of the group's topics was heard, newest first.
+export query claimable_days(user: User, db: State) -> List<ClaimableDay> {
+  group_id = access.claiming_group_id(db, user)
+  timetable.dates(db)
+    .map(date => ClaimableDay {
+      date,
+      stretches: db.basis(group_id, date).entitlement().claimable(),
+    })
+    .filter(day => not day.stretches.is_empty())
 }

@@ -13,10 +13,10 @@ pub fn hours_around(spans: [Span]) -> Span {
 
 fn percent(minutes: Int, window: Span) -> F64 { F64(minutes) * 100.0 / F64(window.minutes()) }
 
-pub view Timeline(label: Str, window: Span, children: view()) {
+pub view Timeline(label: Str, window: Span, children: view(), ...div) {
   live hour_count = window.minutes() / 60
 
-  <div class="timeline" role="group" aria-label={label} style.--hours="{@hour_count}">
+  <div class="timeline" role="group" aria-label={label} style.--hours="{@hour_count}" ...>
     <div class="axis" class.crowded={@hour_count > 12} aria-hidden="true">
       for hour in 0..=@hour_count {
         <span style.left="{percent(hour * 60, window)}%">
@@ -28,10 +28,11 @@ pub view Timeline(label: Str, window: Span, children: view()) {
   </div>
 }
 
-pub view Lane(name: view(), children: view(), ...div) {
+pub view Lane(name: view(), end: view(), children: view(), ...div) {
   <div class="lane" ...>
     <div class="lane-name">name()</div>
     <div class="track">children()</div>
+    <div class="lane-end">end()</div>
   </div>
 }
 
