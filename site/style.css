@@ -24,10 +24,13 @@ fieldset[name=code] { display: contents }
 /* The frame */
 .whoami { flex-wrap: nowrap; justify-content: space-between }
 .whoami a { display: flex; align-items: center; gap: 0.5rem; min-width: 0; color: inherit; text-decoration: none }
+.with-aside { display: grid; gap: 2.5rem; grid-template-columns: minmax(0, 1fr); align-items: start }
+@media (min-width: 70rem) { .with-aside { grid-template-columns: minmax(0, 2fr) minmax(0, 1fr) } }
 .pair { display: grid; grid-template-columns: 1fr 1fr; gap: 1rem; align-items: start }
 .rules { display: grid; gap: 0.75rem; padding-inline-start: 1.25rem }
-.back { display: inline-flex; align-items: center; margin-bottom: 0.25rem; font-size: 0.875rem; text-decoration: none }
-.inline-form { display: flex; flex-wrap: wrap; gap: 0.75rem; align-items: start }
+.back + header { margin-top: 0 }
+.back { display: flex; width: fit-content; align-items: center; margin-bottom: -0.5rem; font-size: 0.875rem; text-decoration: none }
+.inline-form { max-width: none; display: flex; flex-wrap: wrap; gap: 0.75rem; align-items: start }
 .inline-form > :first-child { flex: 1 1 10rem }
 .inline-form > button { margin-top: 1.65rem }
 .inline-form > .form-error { flex-basis: 100% }
@@ -49,6 +52,7 @@ fieldset[name=code] { display: contents }
 /* A log, or a claim's history */
 .history { display: grid; gap: 0.9rem; padding: 0; list-style: none }
 .history li { padding-inline-start: 0.9rem; border-inline-start: 2px solid var(--border) }
+.history p { margin: 0 }
 .history small { color: var(--muted-foreground) }
 .history blockquote { margin: 0.15rem 0; padding: 0; border: 0; font-style: italic; color: inherit }
 blockquote { white-space: pre-line; overflow-wrap: anywhere }
@@ -59,7 +63,7 @@ blockquote { white-space: pre-line; overflow-wrap: anywhere }
 .axis span { position: absolute; translate: -50% }
 .axis.crowded span:nth-child(even) { display: none }
 .lane { display: grid; grid-template-columns: var(--names) 1fr var(--ends) }
-.timeline.with-ends { --ends: 11.5rem; padding-inline-end: 0 }
+.timeline.with-ends { --ends: 13rem; padding-inline-end: 0 }
 .with-ends .track { min-height: 3rem }
 .lane-end { display: flex; flex-wrap: wrap; gap: 0.25rem; align-items: center; align-content: center; justify-content: end }
 .lane-end a { text-decoration: none }
@@ -67,6 +71,7 @@ blockquote { white-space: pre-line; overflow-wrap: anywhere }
 .lane-name small, .unfunded .lane-name { color: var(--muted-foreground) }
 .track { position: relative; min-height: 2.25rem; border-inline-end: 1px solid var(--border); background: linear-gradient(to right, var(--border) 1px, transparent 1px) 0 0 / calc(100% / var(--hours)) 100% }
 .bar { position: absolute; top: 50%; translate: 0 -50%; height: 1.25rem; min-width: 2px; border-radius: 3px; background: var(--tint) }
+.bar.together { height: 0.55rem; margin-top: calc(var(--row) * 0.7rem - 0.35rem) }
 .bar.faint { opacity: 0.25 }
 .legend { display: flex; flex-wrap: wrap; gap: 0.25rem 1.25rem; font-size: 0.8125rem; color: var(--muted-foreground) }
 
@@ -81,8 +86,14 @@ blockquote { white-space: pre-line; overflow-wrap: anywhere }
 .lane:not(.attendee) + .attendee { border-top: 1px solid var(--border) }
 .mark { display: inline-flex; align-items: center; gap: 0.45em }
 .swatch { flex: none; width: 0.9em; height: 0.9em; border-radius: 2px; print-color-adjust: exact }
-h1 .badge { vertical-align: middle; font-family: var(--font-sans) }
-.flag { flex-wrap: wrap }
+.breakdown table { table-layout: fixed; width: 100%; min-width: 0 }
+.breakdown th:first-child { width: 6.75rem }
+.breakdown th:nth-child(n + 3) { width: 4.5rem }
+.breakdown :is(td, th) { min-width: 0 }
+.stats + .card { margin-top: 0.75rem }
+h1 .badge { vertical-align: middle; letter-spacing: normal; font-family: var(--font-sans) }
+.flag { flex-wrap: wrap; align-items: start }
+.flag > button { align-self: center; background: var(--card); border: 1px solid var(--border) }
 .flag > div { flex: 1 1 16rem }
 .flag ul { margin-top: 0.35rem; padding-inline-start: 1.1rem; font-weight: 500 }
 .alert blockquote { margin: 0; padding: 0; border: 0; color: inherit }
@@ -90,14 +101,17 @@ h1 .badge { vertical-align: middle; font-family: var(--font-sans) }
 @media (max-width: 40rem) {
   .timeline, .timeline.with-ends { --names: 0rem; --ends: 0rem; padding-inline: 0.75rem }
   .axis span:nth-child(even) { display: none }
-  .lane { grid-template-columns: 1fr }
+  .lane { grid-template-columns: 1fr auto }
+  .track { grid-area: 2 / 1 / 3 / 3 }
+  .with-ends .lane-name { display: grid; gap: 0; padding-top: 0.9rem }
+  .inline-form > :first-child { flex-basis: 100% }
   .lane-name { display: flex; gap: 0.5rem; align-items: baseline; padding-block: 0.5rem 0.15rem }
   .timeline .track { min-height: 1.75rem }
-  .lane-end:not(:empty) { padding-block: 0.35rem }
 }
 
 /* The overviews */
 .list .figure { flex: none; min-width: 6rem; text-align: end; font-variant-numeric: tabular-nums }
+.list small { white-space: normal }
 .steps { display: grid; gap: 0.75rem; padding: 0; list-style: none }
 .steps li { display: flex; gap: 0.6rem; align-items: center }
 .steps .done, .steps .done a { color: var(--muted-foreground) }
@@ -105,7 +119,7 @@ h1 .badge { vertical-align: middle; font-family: var(--font-sans) }
 /* Writing a claim */
 .claim-form { max-width: none }
 .lines { display: grid; gap: 0.75rem; max-width: 44rem }
-.lines > legend { margin-bottom: 0.25rem; font: 600 1.15rem var(--font-heading) }
+.lines > legend { margin-bottom: 0.25rem; font-size: 1rem; font-weight: 600 }
 .claim-form textarea { max-width: 44rem }
 .estimate { color: var(--muted-foreground) }
 .estimate strong { font-size: 1.25rem; color: var(--foreground) }

@@ -20,17 +20,18 @@ test "a claim's screen marks and adds up every minute" {
     ]))
     expect totals(tab) == ["5 h 20 min", "3 h 20 min", "$166.67"]
     expect tab.texts(css(".attendee small")) == ["3 h eligible", "20 min eligible"]
-    expect tab.texts(css(".unfunded .lane-name")) == ["Noise"]
-    expect tab.texts(css(".breakdown tbody td")).chunks(5).map(cells => cells.join(" | ")) == [
-      "Rosa | 08:30–09:00 | Before or after the topics | 30 | 0",
-      "Rosa | 09:00–10:00 | Funded topic heard | 60 | 60",
-      "Rosa | 10:00–10:10 | Short wait between topics | 10 | 10",
-      "Rosa | 10:10–11:30 | Funded topic heard | 80 | 80",
-      "Rosa | 11:30–13:00 | Wait over the limit | 90 | 0",
-      "Rosa | 13:00–13:30 | Funded topic heard | 30 | 30",
-      "Tom | 09:55–10:00 | Funded topic heard | 5 | 5",
-      "Tom | 10:00–10:10 | Short wait between topics | 10 | 10",
-      "Tom | 10:10–10:15 | Funded topic heard | 5 | 5",
+    expect tab.texts(css(".unfunded .topic")) == ["Noise"]
+    expect tab.texts(css("main h3")) == ["Rosa", "Tom"]
+    expect tab.texts(css(".breakdown tbody td")).chunks(4).map(cells => cells.join(" | ")) == [
+      "08:30–09:00 | Before or after the topics | 30 | 0",
+      "09:00–10:00 | Funded topic heard | 60 | 60",
+      "10:00–10:10 | Short wait between topics | 10 | 10",
+      "10:10–11:30 | Funded topic heard | 80 | 80",
+      "11:30–13:00 | Wait over the limit | 90 | 0",
+      "13:00–13:30 | Funded topic heard | 30 | 30",
+      "09:55–10:00 | Funded topic heard | 5 | 5",
+      "10:00–10:10 | Short wait between topics | 10 | 10",
+      "10:10–10:15 | Funded topic heard | 5 | 5",
     ]
 
     // The drawing runs for the six hours from 08:00.

@@ -123,7 +123,7 @@ test "the registrar records a day, corrects it, and everyone can read the log" w
     reader = joined("ann").open_tab("/timetable")
     expect reader.is_visible("2 corrections") and not reader.is_visible("Record a day")
     reader.click("Mon, Feb 22, 2027")
-    expect reader.texts(css(".sittings .number")) == ["09:20–10:00", "40 min"]
+    expect reader.texts(css(".sittings small")) == ["09:20–10:00 · 40 min"]
     expect reader.texts(css(".history p")) == [
       "Removed Air 10:00–11:30",
       "Corrected Water 09:00–10:00 to Water 09:20–10:00",
@@ -143,6 +143,6 @@ test "a sitting is drawn at its place on the clock" with test_tabs {
     expect tab.texts(css(".axis span")) == ["08:00", "09:00", "10:00", "11:00", "12:00"]
     expect tab.texts(css(".lane-name")) == ["Water", "Air"]
     expect tab.attribute(css(".bar.tint-1"), "aria-label") == "Air: 10:30–12:00 (1 h 30 min)"
-    expect tab.attribute(css(".bar.tint-1"), "style") == "left: 62.5%; width: 37.5%;"
+    expect tab.attribute(css(".bar.tint-1"), "style") == "--row: 0; left: 62.5%; width: 37.5%;"
   })
 }

@@ -1,7 +1,7 @@
 // A claim's minutes, drawn under the day's topics and then added up.
 import fields
 import extra/data_table { Query }
-import ../../share/clock { Span, length_text }
+import ../../share/clock { Span, length_text, minutes_per_day }
 import ../../share/eligibility { Mark, Stretch, counted_minutes }
 import ../../share/tally { Tally }
 import ../../src/statements { Attendee }
@@ -53,43 +53,45 @@ pub view MarkBars(window: Span, stretches: [Stretch]) {
 }
 
 pub view Legend(marks: [Mark]) {
-  <p class="legend">
+  <div class="legend">
     for mark in marks key mark { <MarkLabel mark={mark}/> }
-  </p>
+  </div>
 }
 
 view MarkLabel(mark: Mark) {
   <span class="mark"><span class="swatch mark-{mark.name}"></span>{mark.label}</span>
 }
 
-data Row { id: Text, name: Text, times: Text, mark: Mark, length: Int, eligible: Int }
+pub view Breakdown(tallies: List<Tally>, attendees: List<Attendee>) {
+  for tally in tallies {
+    name = name_in(attendees, tally.representative_id)
+    <h3>{name}</h3>
+    <StretchTable name={name} stretches={tally.stretches}/>
+  }
+}
+
+data Row { times: Text, mark: Mark, length: Int, eligible: Int }
 
 Row is fields.Fields
 
-fn rows_for(tally: Tally, name: Str) -> List<Row> {
-  tally.stretches.map(stretch => Row {
-    id: "{tally.representative_id} {stretch.span.from}",
-    name,
-    times: stretch.span.label(),
-    mark: stretch.mark,
-    length: stretch.span.minutes(),
-    eligible: counted_minutes([stretch]),
-  })
+fn Row.new(stretch: Stretch) -> Row {
+  Stretch { span, mark } = stretch
+  Row { times: span.label(), mark, length: span.minutes(), eligible: counted_minutes([stretch]) }
 }
 
 // Every stretch is on one page, so that a printout has them all.
-pub view Breakdown(tallies: List<Tally>, attendees: List<Attendee>) {
-  live rows = tallies.flat_map(it => rows_for(it, name_in(attendees, it.representative_id)))
+view StretchTable(name: Str, stretches: List<Stretch>) {
+  live rows = stretches.map(stretch => Row(stretch))
   live columns = [
-    data_table.column("name", "Representative", sortable: false),
     data_table.column("times", "Time", sortable: false),
-    data_table.column("mark", "Marked as", sortable: false),
+    data_table.column("mark", "Marked as", sortable: false, cell_class: "wrap"),
     data_table.column("length", "Minutes", sortable: false),
     data_table.column("eligible", "Eligible", sortable: false),
   ]
-  live table = data_table.table(@rows, row => row.id, @columns, Query { page_size: 1_000 })
+  live table =
+    data_table.table(@rows, row => row.times, @columns, Query { page_size: minutes_per_day })
 
-  <data_table.Table table={@table} label="Minutes" class="breakdown" cards={false}>
+  <data_table.Table table={@table} label="{name}'s minutes" class="breakdown" cards={false}>
     view cell(row, field) {
       match field {
         "mark" => <MarkLabel mark={row.mark}/>

@@ -88,7 +88,6 @@ view Buttons(back: Href) {
 view SheetFields(edit sheet: Draft<Sheet>, worksheet: Worksheet, people: List<Attendee>) {
   live attended = @sheet.attendance.filter_map(line => presence_of(line, people))
 
-  <Preview worksheet={worksheet} people={people} attended={@attended}/>
   <fieldset class="lines">
     <legend>"Who was there, and when"</legend>
     <p class="muted">
@@ -108,6 +107,7 @@ view SheetFields(edit sheet: Draft<Sheet>, worksheet: Worksheet, people: List<At
       </button>
     </div>
   </fieldset>
+  <Preview worksheet={worksheet} people={people} attended={@attended}/>
   <div>
     <label>
       "Note for the registrar (optional)" <textarea value={edit @sheet.note}></textarea>

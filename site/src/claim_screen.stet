@@ -17,17 +17,15 @@ view ClaimScreen(group_id: Text, number: Int) at "/claims/{group_id}/{number}" i
   live figures = @statement.figures
 
   <title>"Claim {number}, {@statement.group_name}"</title>
+  <BackLink href="/claims">"Claims"</BackLink>
   <header>
-    <div>
-      <BackLink href="/claims">"Claims"</BackLink>
-      <hgroup>
-        <h1>"Claim {number} " <StatusBadge status={@statement.status}/></h1>
-        <p>
-          "{@statement.group_name} · "
-          <a href="/timetable/{@statement.date}">{locale.date(@statement.date, :full)}</a>
-        </p>
-      </hgroup>
-    </div>
+    <hgroup>
+      <h1>"Claim {number} " <StatusBadge status={@statement.status}/></h1>
+      <p>
+        "{@statement.group_name} · "
+        <a href="/timetable/{@statement.date}">{locale.date(@statement.date, :full)}</a>
+      </p>
+    </hgroup>
     <div class="row actions">
       <GroupButtons statement={@statement}/>
       <RegistrarButtons statement={@statement}/>
@@ -39,8 +37,8 @@ view ClaimScreen(group_id: Text, number: Int) at "/claims/{group_id}/{number}" i
   <Notices statement={@statement}/>
   <Totals statement={@statement}/>
   <Drawing statement={@statement}/>
-  <div class="columns">
-    <section class="wide">
+  <div class="columns with-aside">
+    <section>
       <h2>"Minute by minute"</h2>
       <Breakdown tallies={@figures.tallies} attendees={@statement.attendees}/>
     </section>

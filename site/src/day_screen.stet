@@ -17,9 +17,8 @@ view DayScreen(date: Date) at "/timetable/{date}" in Shell {
   live window = hours_around(@heard.map(it => it.span))
 
   <title>{locale.date(date)}</title>
-  <header>
-    <div><BackLink href="/timetable">"Timetable"</BackLink><h1>{locale.date(date, :full)}</h1></div>
-  </header>
+  <BackLink href="/timetable">"Timetable"</BackLink>
+  <header><h1>{locale.date(date, :full)}</h1></header>
   if @heard.is_empty() {
     <p class="empty">"Nothing is recorded for this day."</p>
   } else {
@@ -29,8 +28,8 @@ view DayScreen(date: Date) at "/timetable/{date}" in Shell {
       </Timeline>
     </div>
   }
-  <div class="columns">
-    <section class="wide">
+  <div class="columns with-aside">
+    <section>
       <h2>"Sittings"</h2>
       <ul class="list sittings" tabindex="-1">
         for sitting in @day.sittings {
@@ -56,9 +55,10 @@ view SittingRow(date: Date, sitting: Sitting, may_edit: Bool) {
   var opened = Opened.nothing
 
   <li tabindex="-1">
-    <span class="number">{sitting.heard.span.label()}</span>
-    <div><TopicLabel name={sitting.heard.topic.name} hue={sitting.heard.topic.hue}/></div>
-    <span class="muted number">{length_text(sitting.heard.span.minutes())}</span>
+    <div>
+      <TopicLabel name={sitting.heard.topic.name} hue={sitting.heard.topic.hue}/>
+      <small>"{sitting.heard.span.label()} · {length_text(sitting.heard.span.minutes())}"</small>
+    </div>
     if may_edit {
       <button class="ghost small" aria-label="Correct {@name}" on.click={@opened = :correction}>
         "Correct"

@@ -1,4 +1,5 @@
 // A group's first screen: what needs doing, and the days that are worth claiming.
+import locale
 import router
 import time { Date }
 import ../../share/clock { length_text }
@@ -9,7 +10,7 @@ import ../../src/terms
 import ../../src/worksheets { ClaimableDay }
 import ./claim_chart { Legend, MarkBars }
 import ./overview_parts { ClaimList, Standing }
-import ./parts { StatusBadge, TopicList, claim_link, short_day }
+import ./parts { StatusBadge, claim_link, short_day }
 import ./timeline { Lane, Timeline, hours_around }
 
 pub view GroupOverview(hearing: Str, book: Ledger) {
@@ -34,7 +35,9 @@ pub view GroupOverview(hearing: Str, book: Ledger) {
   }
   <section>
     <h2>"Days worth claiming"</h2>
-    if @group is some(some(own)) { <TopicList topics={own.topics}/> }
+    if @group is some(some(own)) and not own.topics.is_empty() {
+      <p class="muted">"You're funded for {locale.list(own.topics.map(it => Text(it.name)))}."</p>
+    }
     match @days {
       some([]) => <p class="empty">"None of your group's topics has been heard yet."</p>
       some(heard_days) => <Days days={heard_days} lines={book.lines}/>
@@ -82,7 +85,7 @@ view DayClaims(date: Date, lines: [Line]) {
     href="/new-claim/{date}"
     aria-label="Claim for {short_day(date)}"
   >
-    if lines.is_empty() { "Claim" } else { "Add" }
+    if lines.is_empty() { "Claim" } else { "Claim more" }
   </a>
 }
 

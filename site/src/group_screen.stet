@@ -17,11 +17,9 @@ view GroupScreen(id: Text) at "/groups/{id}" in Shell {
   var is_changing = false
 
   <title>{@group.details.name}</title>
+  if @me.is_registrar { <BackLink href="/groups">"Groups"</BackLink> }
   <header>
-    <div>
-      if @me.is_registrar { <BackLink href="/groups">"Groups"</BackLink> }
-      <h1>{@group.details.name}</h1>
-    </div>
+    <h1>{@group.details.name}</h1>
     if @me.is_registrar {
       <button on.click={@is_changing = true}>"Change name or funding"</button>
     }

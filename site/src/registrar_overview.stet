@@ -20,8 +20,8 @@ pub view RegistrarOverview(hearing: Str, book: Ledger) {
     </a>
   </header>
   if book.lines.is_empty() { <FirstSteps/> } else { <Standing book={book}/> }
-  <div class="columns">
-    <section class="wide">
+  <div class="columns with-aside">
+    <section>
       <h2>"Waiting for your decision"</h2>
       if @waiting.is_empty() { <p class="empty">"No claims are waiting."</p> }
       <ClaimList class="waiting" lines={@waiting} currency={book.currency} names_group={true}/>

@@ -50,14 +50,35 @@ pub view Bar(window: Span, span: Span, what: Str, ...span) {
   ></span>
 }
 
-// With `funded`, the other topics are drawn faintly.
+// Gives each sitting the first row that no earlier one is using at the time.
+fn rows_for(heard: [Heard]) -> List<Int> {
+  var rows = List<Int>()
+  for i, sitting in heard {
+    var used = Set<Int>(), row = 0
+    for j, other in heard[..i] {
+      if other.span.overlaps(sitting.span) { _ = used.add(rows[j]) }
+    }
+
+    while used.has(row) { row += 1 }
+    rows.push(row)
+  }
+
+  rows
+}
+
+// With `funded`, the other topics are drawn faintly. Topics that were heard together are drawn
+// thin, one under another.
 pub view HeardBars(window: Span, heard: [Heard], funded: [Text]? = none) {
+  live rows = rows_for(heard)
+
   for i, sitting in heard key i {
     <Bar
       window={window}
       span={sitting.span}
       what={sitting.topic.name}
       class="tint-{sitting.topic.hue}"
+      class.together={heard.any(other => other != sitting and other.span.overlaps(sitting.span))}
+      style.--row="{@rows[i]}"
       class.faint={funded is some(ids) and not ids.has(sitting.topic.id)}
     />
   }
@@ -66,8 +87,12 @@ pub view HeardBars(window: Span, heard: [Heard], funded: [Text]? = none) {
 // A lane for each topic, in the order that they were first heard.
 pub view TopicLanes(window: Span, heard: [Heard], funded: [Text]? = none) {
   for topic in topics_in(heard) {
-    <Lane class.unfunded={funded is some(ids) and not ids.has(topic.id)}>
-      view name() { <TopicLabel name={topic.name} hue={topic.hue}/> }
+    is_unfunded = funded is some(ids) and not ids.has(topic.id)
+    <Lane class.unfunded={is_unfunded}>
+      view name() {
+        <TopicLabel name={topic.name} hue={topic.hue}/>
+        if is_unfunded { <small>"Not funded"</small> }
+      }
       <HeardBars
         window={window}
         heard={heard.filter(it => it.topic.id == topic.id)}

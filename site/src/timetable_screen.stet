@@ -24,9 +24,9 @@ view TimetableScreen() at "/timetable" in Shell {
     <p class="empty">"No hearing days have been recorded yet."</p>
   } else {
     <div class="card stack">
-      <p class="legend">
+      <div class="legend">
         for topic in topics_in(@all_heard) { <TopicLabel name={topic.name} hue={topic.hue}/> }
-      </p>
+      </div>
       <Timeline label="Hearing days" window={@window}>
         for day in @days {
           <Lane>
