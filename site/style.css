@@ -29,7 +29,7 @@ fieldset[name=code] { display: contents }
 .pair { display: grid; grid-template-columns: 1fr 1fr; gap: 1rem; align-items: start }
 .rules { display: grid; gap: 0.75rem; padding-inline-start: 1.25rem }
 .back + header { margin-top: 0 }
-.back { display: flex; width: fit-content; align-items: center; margin-bottom: -0.5rem; font-size: 0.875rem; text-decoration: none }
+.back { display: flex; width: fit-content; align-items: center; margin-bottom: 0.25rem; font-size: 0.875rem; text-decoration: none }
 .inline-form { max-width: none; display: flex; flex-wrap: wrap; gap: 0.75rem; align-items: start }
 .inline-form > :first-child { flex: 1 1 10rem }
 .inline-form > button { margin-top: 1.65rem }
@@ -98,17 +98,6 @@ h1 .badge { vertical-align: middle; letter-spacing: normal; font-family: var(--f
 .flag ul { margin-top: 0.35rem; padding-inline-start: 1.1rem; font-weight: 500 }
 .alert blockquote { margin: 0; padding: 0; border: 0; color: inherit }
 
-@media (max-width: 40rem) {
-  .timeline, .timeline.with-ends { --names: 0rem; --ends: 0rem; padding-inline: 0.75rem }
-  .axis span:nth-child(even) { display: none }
-  .lane { grid-template-columns: 1fr auto }
-  .track { grid-area: 2 / 1 / 3 / 3 }
-  .with-ends .lane-name { display: grid; gap: 0; padding-top: 0.9rem }
-  .inline-form > :first-child { flex-basis: 100% }
-  .lane-name { display: flex; gap: 0.5rem; align-items: baseline; padding-block: 0.5rem 0.15rem }
-  .timeline .track { min-height: 1.75rem }
-}
-
 /* The overviews */
 .list .figure { flex: none; min-width: 6rem; text-align: end; font-variant-numeric: tabular-nums }
 .list small { white-space: normal }
@@ -125,3 +114,18 @@ h1 .badge { vertical-align: middle; letter-spacing: normal; font-family: var(--f
 .estimate strong { font-size: 1.25rem; color: var(--foreground) }
 
 @media print { .actions, .back { display: none } }
+
+/* On a phone */
+@media (max-width: 40rem) {
+  .timeline, .timeline.with-ends { --names: 0rem; --ends: 0rem; padding-inline: 0.75rem }
+  .axis span:nth-child(even) { display: none }
+  .lane { grid-template-columns: 1fr auto }
+  .track { grid-area: 2 / 1 / 3 / 3 }
+  .with-ends .lane-name { display: grid; gap: 0; padding-top: 0.9rem }
+  .inline-form > :first-child { flex-basis: 100% }
+  .breakdown :is(td, th) { padding-inline: 0.2rem; font-size: 0.8125rem }
+  .breakdown th:first-child { width: 5.5rem }
+  .breakdown th:nth-child(n + 3) { width: 3.4rem }
+  .lane-name { display: flex; gap: 0.5rem; align-items: baseline; padding-block: 0.5rem 0.15rem }
+  .timeline .track { min-height: 1.75rem }
+}

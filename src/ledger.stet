@@ -29,11 +29,16 @@ pub data Line {
 pub data Ledger { lines: List<Line>, currency: Currency }
 
 export query list(user: User, db: State) -> Ledger {
-  Ledger { lines: lines_for(db, user), currency: db.terms.currency }
+  Ledger { lines: lines_for(db, user, access.claims(db, user)), currency: db.terms.currency }
 }
 
-fn lines_for(db: State, user: User) -> List<Line> {
-  access.claims(db, user)
+export query on_day(user: User, db: State, date: Date) -> Ledger {
+  lines = lines_for(db, user, access.claims_on(db, user, date))
+  Ledger { lines, currency: db.terms.currency }
+}
+
+fn lines_for(db: State, user: User, found: [(ClaimKey, Claim)]) -> List<Line> {
+  found
     .filter(((_, saved)) => saved.status is not :discarded)
     .map(((key, saved)) => line_for(db, user, key, saved))
 }
@@ -60,7 +65,7 @@ pub fn accepted_sheet(user: User, request: Request) -> http.Response {
     sheet.write_row([
       "Group", "Claim", "Hearing day", "Representatives", "Minutes", "Amount", "Currency", "Flag",
     ])
-    for line in lines_for(db, user) {
+    for line in lines_for(db, user, access.claims(db, user)) {
       if line.status is :accepted { sheet.write_row(cells(line, db.terms.currency)) }
     }
 

@@ -48,6 +48,23 @@ test "a group's list has its own claims, and the registrar's has all but the dra
   })
 }
 
+test "a day's screen lists its claims, so a correction's flags show at once" with test_tabs {
+  play(() => {
+    hearing = busy_hearing()
+    office = hearing.registrar.open_tab("/timetable/2027-02-22")
+    expect office.texts(css(".claims .badge")) == ["Flagged", "Accepted", "Returned"]
+    office.click("Correct Noise 11:30–13:00")
+    office.type("Began", "11:50")
+    office.type("Reason", "There was a recess.")
+    office.click("Save correction")
+    expect office.texts(css(".claims .badge")) == ["Flagged", "Flagged", "Returned"]
+
+    farm = hearing.farm.client.open_tab("/timetable/2027-02-22")
+    expect farm.texts(css(".claims a")) == ["Claim 1", "Claim 2"]
+    expect farm.texts(css(".unfunded .topic")) == ["Water"]
+  })
+}
+
 test "the spreadsheet has just the accepted claims that its reader may see" {
   play(() => {
     hearing = busy_hearing()

@@ -84,6 +84,9 @@ view ClaimsScreen(
     <a class="button" href="/accepted-claims.csv" download="">
       <Icon name={icons.download}/>"Download accepted"
     </a>
+    if @me.group_id is not none {
+      <a class="button primary" href="/#days">"Choose a day to claim"</a>
+    }
   </header>
   <data_table.DataTable table={@table} label="Claims" empty="There are no claims yet.">
     view cell(row, field) {

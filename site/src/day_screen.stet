@@ -4,7 +4,10 @@ import locale
 import time { Date }
 import ../../share/clock { length_text }
 import ../../src/account
+import ../../src/groups
+import ../../src/ledger
 import ../../src/timetable { Amendment, Heard, Sitting }
+import ./claim_summaries { ClaimList }
 import ./layout { Shell }
 import ./parts { BackLink, TopicLabel }
 import ./sitting_forms { CorrectDialog, RecordForm, RemoveDialog }
@@ -13,18 +16,26 @@ import ./timeline { Timeline, TopicLanes, hours_around }
 view DayScreen(date: Date) at "/timetable/{date}" in Shell {
   live me = await Server.account.me()
   live day = await Server.timetable.day(date)
+  live group = await Server.groups.mine()
+  live book = await Server.ledger.on_day(date)
+  live funded = @group?.details.topic_ids
   live heard = @day.sittings.map(sitting => sitting.heard)
   live window = hours_around(@heard.map(it => it.span))
 
   <title>{locale.date(date)}</title>
   <BackLink href="/timetable">"Timetable"</BackLink>
-  <header><h1>{locale.date(date, :full)}</h1></header>
+  <header>
+    <h1>{locale.date(date, :full)}</h1>
+    if @group is not none {
+      <a class="button primary" href="/new-claim/{date}">"Claim for this day"</a>
+    }
+  </header>
   if @heard.is_empty() {
     <p class="empty">"Nothing is recorded for this day."</p>
   } else {
     <div class="card">
       <Timeline label="Topics heard" window={@window}>
-        <TopicLanes window={@window} heard={@heard}/>
+        <TopicLanes window={@window} heard={@heard} funded={@funded}/>
       </Timeline>
     </div>
   }
@@ -37,6 +48,15 @@ view DayScreen(date: Date) at "/timetable/{date}" in Shell {
         }
       </ul>
       if @me.is_registrar { <RecordForm date={date} sittings={@day.sittings}/> }
+      if not @book.lines.is_empty() {
+        <h2>"Claims for this day"</h2>
+        <ClaimList
+          class="claims"
+          lines={@book.lines}
+          currency={@book.currency}
+          names_group={@me.is_registrar}
+        />
+      }
     </section>
     <section>
       <h2>"Log"</h2>

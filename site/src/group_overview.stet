@@ -9,7 +9,7 @@ import ../../src/ledger { Ledger, Line }
 import ../../src/terms
 import ../../src/worksheets { ClaimableDay }
 import ./claim_chart { Legend, MarkBars }
-import ./overview_parts { ClaimList, Standing }
+import ./claim_summaries { ClaimList, Standing }
 import ./parts { StatusBadge, claim_link, short_day }
 import ./timeline { Lane, Timeline, hours_around }
 
@@ -34,7 +34,7 @@ pub view GroupOverview(hearing: Str, book: Ledger) {
     </section>
   }
   <section>
-    <h2>"Days worth claiming"</h2>
+    <h2 id="days">"Days worth claiming"</h2>
     if @group is some(some(own)) and not own.topics.is_empty() {
       <p class="muted">"You're funded for {locale.list(own.topics.map(it => Text(it.name)))}."</p>
     }

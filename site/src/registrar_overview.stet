@@ -5,7 +5,7 @@ import ../../src/groups
 import ../../src/ledger { Ledger }
 import ../../src/timetable
 import ../../src/topics
-import ./overview_parts { ClaimList, Standing }
+import ./claim_summaries { ClaimList, Standing }
 import ./parts { money_text }
 
 pub view RegistrarOverview(hearing: Str, book: Ledger) {

@@ -2,6 +2,7 @@
 import router
 import time { Date }
 import ../../src/account
+import ../../src/groups
 import ../../src/terms
 import ../../src/timetable
 import ./layout { Shell }
@@ -12,12 +13,20 @@ view TimetableScreen() at "/timetable" in Shell {
   live me = await Server.account.me()
   live days = await Server.timetable.days()
   live today = await Server.terms.today()
+  live group = await Server.groups.mine()
+  live funded = @group?.details.topic_ids
   live all_heard = @days.flat_map(day => day.heard)
   live window = hours_around(@all_heard.map(heard => heard.span))
 
   <title>"Timetable"</title>
   <header>
-    <hgroup><h1>"Timetable"</h1><p>"When each topic was really heard"</p></hgroup>
+    <hgroup>
+      <h1>"Timetable"</h1>
+      <p>
+        "When each topic was really heard"
+        if @group is not none { ". Those that you aren't funded for are faint." }
+      </p>
+    </hgroup>
     if @me.is_registrar { <OpenDayForm today={@today}/> }
   </header>
   if @days.is_empty() {
@@ -36,7 +45,7 @@ view TimetableScreen() at "/timetable" in Shell {
                 <small>{day.correction_count.with_noun("correction", "corrections")}</small>
               }
             }
-            <HeardBars window={@window} heard={day.heard}/>
+            <HeardBars window={@window} heard={day.heard} funded={@funded}/>
           </Lane>
         }
       </Timeline>

@@ -1,4 +1,4 @@
-// What the group's overview and the registrar's share.
+// Claims in brief: their totals, and a short list of them.
 import ../../share/clock { length_text }
 import ../../share/money { Currency }
 import ../../src/ledger { Ledger, Line }
@@ -39,7 +39,7 @@ pub view ClaimList(lines: [Line], currency: Currency, names_group: Bool = false,
         </div>
         if line.flag is not none {
           <FlagBadge flag={line.flag}/>
-        } else if not names_group {
+        } else {
           <StatusBadge status={line.status}/>
         }
         <div class="figure">
