@@ -30,7 +30,7 @@ pub data Figures {
 pub data HistoryLine { event: Text, by: Text, at: Moment, comment: Text }
 
 // Another claim that has one of the same people at the same time.
-pub data Overlap { id: ClaimId, group_name: Text, status: Status }
+pub data Overlap { id: ClaimId, group_name: Text, status: Status, names: List<Text> }
 
 pub data Statement {
   offer: Offer,
@@ -108,11 +108,22 @@ fn overlaps(db: State, user: User, key: ClaimKey, saved: Claim) -> List<Overlap>
   var found = List<Overlap>()
   for (other_key, other) in access.claims_on(db, user, saved.date) {
     if other_key == key or other.status is not (:handed_in | :accepted) { continue }
-    if share_a_minute(saved.attended(), other.attended()) {
-      group_name = db.group(other_key.0).name
-      found.push(Overlap { id: ClaimId.at(other_key), group_name, status: other.status })
-    }
+    names = shared_names(db, saved, other)
+    if names.is_empty() { continue }
+    group_name = db.group(other_key.0).name
+    found.push(Overlap { id: ClaimId.at(other_key), group_name, status: other.status, names })
   }
 
   found
+}
+
+fn shared_names(db: State, saved: Claim, other: Claim) -> List<Text> {
+  theirs = other.attended()
+  var names = List<Text>()
+  for presence in saved.attended() {
+    name = db.representative_name(presence.representative_id)
+    if share_a_minute([copy presence], theirs) and not names.has(name) { names.push(name) }
+  }
+
+  names
 }

@@ -1,7 +1,9 @@
 import test_tabs { BrowserTab, css }
 import server/scenarios { TestClient }
+import ./account { signed_in }
 import ./hearing { accept_as, set_up }
 import ./main { play }
+import ./people { id_of }
 import ./timetable { tuesday }
 
 with scenarios, test_tabs
@@ -46,7 +48,8 @@ test "only the registrar is told of another group's claim for the same minutes" 
     accept_as(hearing.registrar, hearing.river.hand_in(["09:00-11:00 Rosa"]))
     id = hearing.farm.hand_in(["10:30-11:30 Rosa"])
     (office, farm) = (open_claim(hearing.registrar, id), open_claim(hearing.farm.client, id))
-    expect office.texts(css(".overlap a")) == ["claim 1 of River Keepers"]
+    expect office.texts(css(".overlap a")) == ["Claim 1 of River Keepers"]
+    expect office.has_text(css(".overlap"), "(accepted) also has Rosa for some of this time.")
     expect totals(office) == ["1 h", "30 min", "$25.00"]
     expect farm.count(css(".overlap")) == 0 and totals(farm) == ["1 h", "1 h", "$50.00"]
   })
@@ -66,5 +69,18 @@ test "a link to another group's claim shows nothing of it" {
     hearing = set_up()
     tab = open_claim(hearing.farm.client, hearing.river.hand_in(["09:00-11:00 Rosa"]))
     expect tab.texts(css("h1")) == ["Your group has no such claim."]
+  })
+}
+
+test "a registrar is told why they can't accept a claim" {
+  play(() => {
+    hearing = set_up()
+    id = hearing.river.hand_in(["11:30-13:00 Rosa"])
+    office = open_claim(hearing.registrar, id)
+    expect office.is_disabled("Accept") and office.has_text(css(".alert"), "None of its minutes")
+    hearing.registrar.send(Server.people.set_role(id_of(hearing.registrar, "ann"), :registrar))
+    own = open_claim(signed_in("ann"), id)
+    expect own.count(css(".actions button")) == 0
+      and own.has_text(css(".alert"), "You worked on this")
   })
 }

@@ -12,8 +12,9 @@ import ../../src/claims { Attendance, ClaimId, Sheet }
 import ../../src/statements { Attendee, Statement }
 import ../../src/worksheets { Worksheet }
 import ./claim_chart { ClaimChart }
+import ./claim_notices { ReturnNotice }
 import ./layout { Field, Shell }
-import ./parts { ReturnNotice, claim_link, money_text }
+import ./parts { claim_link, money_text }
 
 view NewClaimScreen(date: Date) at "/new-claim/{date}" in Shell {
   live worksheet = await Server.worksheets.for_day(date)
@@ -182,5 +183,8 @@ view Preview(worksheet: Worksheet, people: List<Attendee>, attended: List<Presen
       tallies={@tallies}
       attendees={people}
     />
+    <small class="muted">
+      "This is an estimate. If someone also acts for another group, a minute that has been counted there won't count here."
+    </small>
   </div>
 }

@@ -7,9 +7,10 @@ import ../../src/claims { ClaimId }
 import ../../src/statements { HistoryLine, Statement }
 import ./claim_buttons { GroupButtons, RegistrarButtons }
 import ./claim_chart { Breakdown, ClaimChart }
+import ./claim_notices { Notices }
 import ./flag_notice { FlagNotice }
 import ./layout { Shell }
-import ./parts { BackLink, ReturnNotice, StatusBadge, claim_link, money_text }
+import ./parts { BackLink, StatusBadge, money_text }
 
 view ClaimScreen(group_id: Text, number: Int) at "/claims/{group_id}/{number}" in Shell {
   live statement = await Server.statements.one(ClaimId { group_id, number })
@@ -34,7 +35,7 @@ view ClaimScreen(group_id: Text, number: Int) at "/claims/{group_id}/{number}" i
   if @statement.flag is some(flag) {
     <FlagNotice statement={@statement} flag={flag} is_group={not @me.is_registrar}/>
   }
-  <Notices statement={@statement}/>
+  <Notices statement={@statement} is_registrar={@me.is_registrar}/>
   <Totals statement={@statement}/>
   <Drawing statement={@statement}/>
   <div class="columns with-aside">
@@ -121,26 +122,6 @@ view FiguresChart(statement: Statement) {
     tallies={@figures.tallies}
     attendees={statement.attendees}
   />
-}
-
-view Notices(statement: Statement) {
-  <ReturnNotice statement={statement}/>
-  for other in statement.overlaps key (other.id.group_id, other.id.number) {
-    <div class="alert overlap">
-      <p>
-        "Someone here is also on "
-        <a href={claim_link(other.id)}>"claim {other.id.number} of {other.group_name}"</a>
-        " for some of the same time. Those minutes count on whichever is accepted first."
-      </p>
-    </div>
-  }
-  if statement.status is not :accepted {
-    for person in statement.attendees if not person.is_listed {
-      <div class="alert">
-        <p>"{person.name} is no longer one of this group's representatives."</p>
-      </div>
-    }
-  }
 }
 
 view History(lines: [HistoryLine]) {

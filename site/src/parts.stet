@@ -6,7 +6,6 @@ import ../../share/money { Currency, Money }
 import ../../share/status { Status }
 import ../../src/claims { ClaimId }
 import ../../src/flags { Stage }
-import ../../src/statements { Statement }
 import ../../src/topics { Topic }
 
 pub view TopicLabel(name: Str, hue: Int) { <span class="topic tint-{hue}">{name}</span> }
@@ -44,13 +43,3 @@ pub view FlagBadge(flag: Stage?) {
 pub fn money_text(amount: Money, currency: Currency) -> Text { locale.money(amount, currency.code) }
 
 pub fn claim_link(id: ClaimId) -> Href { "/claims/{id.group_id}/{id.number}" }
-
-pub view ReturnNotice(statement: Statement) {
-  if statement.status is :returned and statement.history.last() is some(line) {
-    <div class="alert warning">
-      <div>
-        <strong>"{line.by} returned this claim"</strong><blockquote>{line.comment}</blockquote>
-      </div>
-    </div>
-  }
-}
