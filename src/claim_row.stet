@@ -51,6 +51,10 @@ pub data Claim {
   award: Assessment? = none,
 } where (status is :accepted) == (award is not none)
 
+pub fn Claim.representative_ids(self) -> List<Text> {
+  @visits.map(visit => visit.representative_id)
+}
+
 pub fn Claim.attended(self) -> List<Presence> {
   @visits.map(visit => Presence { representative_id: visit.representative_id, span: visit.span })
 }

@@ -44,7 +44,7 @@ fn sheet_of(saved: Claim) -> Sheet {
 
 export mutation start(user: User, now: Now, edit db: State, date: Date, sheet: Sheet) -> ClaimId {
   group_id = access.claiming_group_id(db, user)
-  visits = checked_visits(db, now, date, sheet, db.group(group_id).representative_ids)
+  visits = checked_visits(db, now, date, sheet, allowed_ids(db, user, group_id, date))
   id = ClaimId { group_id, number: db.claims.count_under(group_id) + 1 }
   draft = Claim { date, visits, note: sheet.note, author_ids: [copy user.id] }
   db.claims.insert(id.key(), Private(group_id, draft))
@@ -61,9 +61,7 @@ export mutation revise(
   var saved = access.claim_for(db, user, id.key(), :revise)
   sheet = change.over(sheet_of(saved))
 
-  // Someone who has left the group's list may stay on a claim that already names them.
-  allowed =
-    db.group(id.group_id).representative_ids + saved.visits.map(visit => visit.representative_id)
+  allowed = allowed_ids(db, user, id.group_id, saved.date) + saved.representative_ids()
   saved.visits = checked_visits(db, now, saved.date, sheet, allowed)
   saved.note = sheet.note
   save_as_author(edit db, user, id, saved)
@@ -95,6 +93,13 @@ fn move_on(edit db: State, user: User, now: Moment, seen: Seen<Version>, action:
 fn save_as_author(edit db: State, user: User, id: ClaimId, take saved: Claim) {
   if not saved.author_ids.has(user.id) { saved.author_ids.push(user.id) }
   db.claims.put(id.key(), Private(id.group_id, saved))
+}
+
+// Someone who has left the group's list may still be claimed for on a day that was accepted for
+// them, since a correction can make more of their minutes eligible.
+fn allowed_ids(db: State, user: User, group_id: Str, date: Date) -> List<Text> {
+  accepted = access.claims_on(db, user, date).filter(((_, it)) => it.status is :accepted)
+  db.group(group_id).representative_ids + accepted.flat_map(((_, it)) => it.representative_ids())
 }
 
 fn checked_visits(

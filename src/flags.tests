@@ -6,6 +6,7 @@ import ./main { play }
 import ./statements { open_claim, totals }
 import ./terms { set_terms }
 import ./timetable { correct_sitting, monday, record_day, sitting_at, tuesday }
+import ./representatives
 
 with scenarios
 
@@ -120,5 +121,21 @@ test "the registrar reviews a flag, and the group claims what it has gained" wit
     tab.click("Hand in")
     accept_as(registrar, ClaimId { ..id, number: 2 })
     expect flag_for(hearing.river.client, id)?.gained == 0
+  })
+}
+
+test "a group can claim what a correction adds for someone who has since left its list" {
+  play(() => {
+    hearing = set_up()
+    (registrar, river) = (hearing.registrar, hearing.river)
+    sheet = river.sheet(["08:30-10:00 Tom"])
+    accept_as(registrar, river.hand_in(["08:30-10:00 Tom"]))
+    registrar.send(
+      Server.representatives.remove(river.group_id, sheet.attendance[0].representative_id)
+    )
+    correct_sitting(registrar, monday, "09:00", "08:48-10:00 Water")
+    follow_up = river.client.send(Server.claims.start(monday, sheet))
+    expect river.client.send(Server.statements.one(follow_up)).figures.minutes == 12
+    expect river.client.send(Server.claims.start(tuesday, sheet)) fails e and e.kind is :invalid
   })
 }
