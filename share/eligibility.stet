@@ -84,6 +84,8 @@ pub fn Entitlement.stretches(self, attended: [Span], taken: [Span]) -> List<Stre
 
   claim counted_minutes(result) == due_before(self, attended, taken, minutes_per_day)
 
+  claim are_in_order(result)
+
   // Nobody is paid for a minute when they weren't there, or for one that they've been paid for.
   claim every minute: Int {
     if is_counted(result, minute) { covers(attended, minute) and not covers(taken, minute) }
@@ -96,6 +98,7 @@ pub fn Entitlement.stretches(self, attended: [Span], taken: [Span]) -> List<Stre
         == (earlier < minute and is_due(self, attended, taken, earlier))
     }
 
+    invariant are_in_order(stretches) and every stretch in stretches { stretch.span.to <= minute }
     invariant counted_minutes(stretches) == due_before(self, attended, taken, minute)
 
     if covers(attended, minute) {
@@ -112,6 +115,9 @@ fn Entitlement.mark_once(self, taken: [Span], minute: Int) -> Mark {
 }
 
 fn add_minute(edit stretches: List<Stretch>, minute: Minute, mark: Mark) {
+  proved require are_in_order(stretches)
+    and every stretch in stretches { stretch.span.to <= minute }
+  claim are_in_order(stretches) and every stretch in stretches { stretch.span.to <= minute + 1 }
   claim every other: Int {
     is_counted(stretches, other)
       == (is_counted(old stretches, other) or (other == minute and mark.counts))
@@ -136,4 +142,15 @@ pub fn Entitlement.claimable(self) -> List<Stretch> {
 
 pub fn counted_minutes(stretches: [Stretch]) -> Int {
   stretches.sum(stretch => if stretch.mark.counts { stretch.span.minutes() } else { 0 })
+}
+
+pub fn are_in_order(stretches: [Stretch]) -> Bool {
+  claim result
+    == every i in 1..stretches.size { stretches[i - 1].span.to <= stretches[i].span.from }
+
+  for i in 1..stretches.size {
+    if stretches[i - 1].span.to > stretches[i].span.from { return false }
+  }
+
+  true
 }

@@ -1,6 +1,6 @@
 // A whole claim's minutes, for each representative on it.
-import ./clock { Span }
-import ./eligibility { Entitlement, Mark, Stretch, counted_minutes }
+import ./clock { Span, covers }
+import ./eligibility { Entitlement, Mark, Stretch, are_in_order, counted_minutes, is_counted }
 
 // Some of one representative's minutes on one day.
 pub data Presence { representative_id: Text, span: Span }
@@ -25,6 +25,8 @@ pub fn tallies_for(day: Entitlement, attended: [Presence], taken: [Presence]) ->
     )
   }
 
+  claim not repeats_a_minute(result)
+
   var tallies = List<Tally>()
   for presence in attended {
     id = presence.representative_id
@@ -46,6 +48,16 @@ pub fn total_minutes(tallies: [Tally]) -> Int {
 
 // The minutes that have one of these marks.
 pub fn marked(tallies: [Tally], is_wanted: fn(Mark) -> Bool) -> List<Presence> {
+  claim every tally in tallies {
+    every stretch in tally.stretches {
+      if is_wanted(stretch.mark) {
+        any it in result {
+          it.representative_id == tally.representative_id and it.span == stretch.span
+        }
+      }
+    }
+  }
+
   var found = List<Presence>()
   for tally in tallies {
     for stretch in tally.stretches {
@@ -62,4 +74,70 @@ pub fn share_a_minute(these: [Presence], those: [Presence]) -> Bool {
   these.any(one => those.any(other => {
     one.representative_id == other.representative_id and one.span.overlaps(other.span)
   }))
+}
+
+pub fn count_a_common_minute(these: [Tally], those: [Tally]) -> Bool {
+  these.any(one => those.any(other => {
+    one.representative_id == other.representative_id
+      and one.stretches.any(a => other.stretches.any(b => count_together(a, b)))
+  }))
+}
+
+fn count_together(a: Stretch, b: Stretch) -> Bool {
+  a.mark.counts and b.mark.counts and a.span.overlaps(b.span)
+}
+
+// Whether one claim has someone twice, or has stretches that overlap or are out of order.
+pub fn repeats_a_minute(tallies: [Tally]) -> Bool {
+  claim result != every i, tally in tallies {
+    are_in_order(tally.stretches)
+      and every j in 0..i { tallies[j].representative_id != tally.representative_id }
+  }
+
+  for i, tally in tallies {
+    if tallies[..i].any(other => other.representative_id == tally.representative_id) { return true }
+    if not are_in_order(tally.stretches) { return true }
+  }
+
+  false
+}
+
+// Whether `taken` has every stretch that these tallies count.
+pub spec fn are_all_taken(tallies: [Tally], taken: [Presence]) -> Bool {
+  every tally in tallies {
+    every stretch in tally.stretches {
+      if stretch.mark.counts {
+        any it in taken {
+          it.representative_id == tally.representative_id and it.span == stretch.span
+        }
+      }
+    }
+  }
+}
+
+pub proof fn stays_apart(
+  day: Entitlement,
+  attended: [Presence],
+  taken: [Presence],
+  others: [Tally],
+) {
+  require are_all_taken(others, taken)
+  claim not count_a_common_minute(tallies_for(day, attended, taken), others)
+
+  // If two stretches overlap, the later start is a minute of both.
+  prove every tally in tallies_for(day, attended, taken) {
+    every other in others {
+      every a in tally.stretches {
+        every b in other.stretches {
+          not (tally.representative_id == other.representative_id and count_together(a, b))
+        }
+      }
+    }
+  } by {
+    if tally.representative_id == other.representative_id and count_together(a, b) {
+      minute = max(a.span.from, b.span.from)
+      prove is_counted(tally.stretches, minute)
+      prove covers(spans_of(taken, tally.representative_id), minute)
+    }
+  }
 }

@@ -49,6 +49,13 @@ fn open_claim(db: State, user: User, stored: Private<Claim>) -> Claim? {
   if is_registrar(user) and not found.status.is_on_record { none } else { found }
 }
 
+// For proofs only: the accepted claim that's saved under this key, whoever is asking.
+pub spec fn accepted_at(db: State, key: ClaimKey) -> Claim? {
+  stored = try db.claims.row(key)
+  saved = try stored.read(private_rows.read_as(stored.owner))
+  if saved.status is :accepted { saved } else { none }
+}
+
 // The answer is the same whether the claim is missing or hidden.
 pub fn one_claim(db: State, user: User, key: ClaimKey) -> Claim {
   if db.claims.get(key) is some(stored)
@@ -74,11 +81,35 @@ pub fn claims(db: State, user: User) -> List<(ClaimKey, Claim)> {
 }
 
 pub fn claims_on(db: State, user: User, date: Date) -> List<(ClaimKey, Claim)> {
-  open_each(db, user, db.claims.all_with_key(it => it.date, date).keys())
+  // A registrar is given every claim that has been accepted for that day.
+  claim every key: ClaimKey {
+    if user.role >= 1 and accepted_at(db, key) is some(saved) and saved.date == date {
+      any found in result { found.1 == saved }
+    }
+  }
+
+  keys = db.claims.all_with_key(it => it.date, date).keys()
+  prove every key: ClaimKey {
+    if accepted_at(db, key) is some(saved) and saved.date == date { keys.has(key) }
+  }
+
+  open_each(db, user, keys)
 }
 
 fn open_each(db: State, user: User, keys: [ClaimKey]) -> List<(ClaimKey, Claim)> {
-  keys.filter_map(key => some((key, try open_claim(db, user, try db.claims.get(key)))))
+  claim every key in keys {
+    if user.role >= 1 and accepted_at(db, key) is some(saved) {
+      any it in result { it.1 == saved }
+    }
+  }
+
+  var found = List<(ClaimKey, Claim)>()
+  for key in keys {
+    stored = db.claims.get(key) else continue
+    if open_claim(db, user, stored) is some(saved) { found.push((key, saved)) }
+  }
+
+  found
 }
 
 // The notes on one claim's flags, oldest first.

@@ -1,7 +1,7 @@
 // How one claim may change. `State.rules` tests every change to a claim with these.
 import ../share/clock { covers }
 import ../share/money { worth }
-import ../share/tally { Presence, share_a_minute, spans_of, total_minutes }
+import ../share/tally { Presence, spans_of, total_minutes }
 import ./claim_row { Assessment, Claim }
 
 // Whether a group could have made this change. `was` is none for a new claim.
@@ -20,11 +20,13 @@ pub fn is_groups_step(was: Claim?, now: Claim, user_id: Str) -> Bool {
   }
 }
 
-// Whether a registrar could have made this change.
+// Whether a registrar could have made this change. A claim that's returned has to say why.
 pub fn is_decision(was: Claim?, now: Claim, user_id: Str) -> Bool {
   earlier = was else return false
   earlier.status is :handed_in
     and now.status is :accepted | :returned
+    and now.history.last() is some(step)
+    and (now.status is :accepted or not step.comment.is_empty())
     and not earlier.author_ids.has(user_id)
     and (now.date, now.visits, now.note, now.author_ids)
       == (earlier.date, earlier.visits, earlier.note, earlier.author_ids)
@@ -43,13 +45,4 @@ pub fn is_earned(award: Assessment, attended: [Presence]) -> Bool {
 
   award.minutes == total_minutes(award.tallies)
     and award.amount == worth(award.minutes, award.hourly_rate)
-}
-
-pub fn counts_a_minute_twice(award: Assessment) -> Bool {
-  counted = award.counted()
-  for i in 1..counted.size {
-    if share_a_minute(counted[..i], counted[i..i + 1]) { return true }
-  }
-
-  false
 }

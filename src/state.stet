@@ -1,5 +1,7 @@
 // What the server saves, and the rules that it follows. Rows are held in memory, and each change is
 // synced to a log on disk before the reply is sent.
+part rules
+
 import json { Json }
 import time { Date }
 import server/members
@@ -9,7 +11,7 @@ import server/store
 import ../share/clock { Span }
 import ../share/eligibility { WaitLimit }
 import ../share/money { Currency, Rate }
-import ../share/tally { share_a_minute }
+import ../share/tally { Tally, count_a_common_minute, repeats_a_minute }
 import ../share/words { Name, name_key }
 import ./claim_row { Basis, Claim, ClaimIndexes, ClaimKey, Review }
 import ./claim_rules
@@ -113,59 +115,22 @@ pub State is saved_state.Stored {
   keeps_jobs = true
   staff_role = Role.registrar.rank()  // The lowest rank for an export that takes `Staff`.
 
-  // This runs after every change, whichever mutation, job or sign-up made it. If a rule is broken,
-  // nothing is saved.
+  // These run after every change, whichever mutation, job or sign-up made it. If one is broken,
+  // nothing is saved. Each `proved require` shows that no export ever breaks that rule.
   fn rules(before: State, after: State, edit tx: saved_state.Tx) {
-    // A new table won't compile until it's listed here.
-    State {
-      names,
-      terms,
-      topics,
-      sittings,
-      amendments,
-      groups,
-      representatives,
-      seats,
-      claims,
-      reviews,
-    } = after
-
     is_registrar = tx.role >= Role.registrar.rank()
 
-    only_own_name = names.all_changes(before.names, (member_id, _, _) => member_id == tx.user_id)
+    only_own_name = after.names.all_changes(before.names, (id, _, _) => id == tx.user_id)
     tx.guard_rule("only a registrar can set someone else's name", only_own_name or is_registrar)
 
-    is_record_untouched = terms == before.terms
-      and topics.all_changes(before.topics, (_, _, _) => false)
-      and sittings.all_changes(before.sittings, (_, _, _) => false)
-      and amendments.all_changes(before.amendments, (_, _, _) => false)
-      and groups.all_changes(before.groups, (_, _, _) => false)
-      and representatives.all_changes(before.representatives, (_, _, _) => false)
-      and reviews.all_changes(before.reviews, (_, _, _) => false)
-      and seats.all_changes(before.seats, (_, _, _) => false)
-    kept_record = tx.keeps_rule(
-      "only a registrar changes the hearing's record",
-      is_registrar or is_record_untouched,
-    )
+    may_change_record = is_registrar or is_record_untouched(before, after)
+    kept_record = tx.keeps_rule("only a registrar changes the hearing's record", may_change_record)
     proved require kept_record
 
-    is_logged = sittings.all_changes(before.sittings, (key, _, _) => {
-      amendments.count_under(key.0) > before.amendments.count_under(key.0)
-    })
-
-    is_log_fixed = amendments.all_old_rows(before.amendments, _ => false)
-    kept_log = tx.keeps_rule("the timetable's log has every change", is_logged and is_log_fixed)
+    kept_log = tx.keeps_rule("the timetable's log has every change", is_logged(before, after))
     proved require kept_log
 
-    is_by_its_people = claims.all_changes(before.claims, (key, was, now) => {
-      stored = now else return false
-      (earlier, later) = (was.map(row => opened(row)), opened(stored))
-      is_in_group = before.seats.get(tx.user_id) == stored.owner
-      stored.owner == key.0
-        and ((is_in_group and claim_rules.is_groups_step(earlier, later, tx.user_id))
-          or (is_registrar and claim_rules.is_decision(earlier, later, tx.user_id)))
-    })
-
+    is_by_its_people = are_steps_allowed(before, after, tx.user_id, is_registrar)
     kept_people = tx.keeps_rule(
       "only its group writes a claim, and only a registrar decides it",
       is_by_its_people,
@@ -173,47 +138,24 @@ pub State is saved_state.Stored {
     proved require kept_people
 
     are_accepted_fixed =
-      claims.all_old_rows(before.claims, row => opened(row).status is not :accepted)
+      after.claims.all_old_rows(before.claims, row => opened(row).status is not :accepted)
     kept_accepted = tx.keeps_rule("an accepted claim never changes", are_accepted_fixed)
     proved require kept_accepted
 
-    are_reviews_fixed = reviews.all_old_rows(before.reviews, _ => false)
+    are_reviews_fixed = after.reviews.all_old_rows(before.reviews, _ => false)
     kept_reviews = tx.keeps_rule("a note on a flag never changes", are_reviews_fixed)
     proved require kept_reviews
 
-    follows_record = claims.all_changes(before.claims, (key, _, now) => {
-      later = opened(now else return true)
-      award = later.award else return true
-      award.basis == before.basis(key.0, later.date)
-        and award.hourly_rate == before.terms.hourly_rate
-        and claim_rules.is_earned(award, later.attended())
-    })
-
-    tx.guard_rule("a claim is accepted only for what the record gives", follows_record)
+    tx.guard_rule(
+      "a claim is accepted only for what the record gives",
+      follows_record(before, after),
+    )
   }
 
-  // These run after every change too, and a new release tests them on the rows that it starts with.
+  // This runs after every change too, and a new release tests it on the rows that it starts with.
   fn invariants(before: State, after: State, edit checks: saved_state.Checks) {
-    counts_once = after.claims.all_changes(before.claims, (key, _, now) => {
-      counts_its_own_minutes(after, key, opened(now else return true))
-    })
-
-    checks.guard_rule("no minute counts twice for a representative", counts_once)
+    kept_once =
+      checks.keeps_rule("no minute counts twice for a representative", counts_once(before, after))
+    proved require kept_once
   }
-}
-
-fn counts_its_own_minutes(db: State, key: ClaimKey, saved: Claim) -> Bool {
-  award = saved.award else return true
-  for row in db.claims.all_with_key(it => it.date, saved.date) {
-    other = opened(row.value()).award else continue
-    if row.key() != key and share_a_minute(award.counted(), other.counted()) { return false }
-  }
-
-  not claim_rules.counts_a_minute_twice(award)
-}
-
-// The rules have to read every group's claims. A claim in main.stet stops anything else from
-// calling this.
-fn opened(stored: Private<Claim>) -> Claim {
-  stored.read(private_rows.read_as(stored.owner)) else panic("its owner can read it")
 }

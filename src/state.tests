@@ -5,8 +5,7 @@ import ../share/clock { span }
 import ../share/eligibility { Stretch, counted_minutes }
 import ../share/money { worth }
 import ../share/status { Status }
-import ../share/tally { Tally }
-import ./claim_row { Assessment, Visit }
+import ./claim_row { Assessment, Step, Visit }
 import ./timetable { monday }
 
 fn sample_state() -> State {
@@ -48,8 +47,9 @@ fn accepted(db: State, counted: [Str]) -> Claim {
 }
 
 fn anns(status: Status, times: Str = "09:00-10:00") -> Claim {
+  step = Step { status, by: "someone", at: Moment.epoch(), comment: "Because." }
   visit = Visit { id: 1, representative_id: "rosa", span: span(times) }
-  Claim { date: monday, visits: [visit], note: "", author_ids: ["ann"], status }
+  Claim { date: monday, visits: [visit], note: "", author_ids: ["ann"], status, history: [step] }
 }
 
 fn file(edit db: State, number: Int, filed: Claim) {
@@ -117,6 +117,14 @@ test "only a registrar decides a claim, and only as it was handed in" {
   expect is_only_for_registrar(db => file(edit db, 2, accepted(db, ["09:10-09:50"])))
   expect not is_allowed("reg", db => file(edit db, 2, anns(:returned, "09:00-09:30")))
   expect not is_allowed("reg", db => file(edit db, each(1, 9), accepted(db, ["09:10-09:50"])))
+}
+
+test "a returned claim says why" {
+  silent = Step { status: :returned, by: "reg", at: Moment.epoch() }
+  expect not is_allowed("reg", db => file(edit db, 2, Claim {
+    ..anns(:returned),
+    history: [silent],
+  }))
 }
 
 test "an accepted claim never changes" {

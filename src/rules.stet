@@ -1,0 +1,92 @@
+// The tests behind `State.rules` and `State.invariants`. Each compares the State before a change
+// with the State after it.
+part of state
+
+// The record is everything but people's names and the claims.
+fn is_record_untouched(before: State, after: State) -> Bool {
+  // A new table won't compile until it's listed here.
+  State {
+    terms,
+    topics,
+    sittings,
+    amendments,
+    groups,
+    representatives,
+    seats,
+    reviews,
+    names: _,
+    claims: _,
+  } = after
+
+  terms == before.terms
+    and topics.all_changes(before.topics, (_, _, _) => false)
+    and sittings.all_changes(before.sittings, (_, _, _) => false)
+    and amendments.all_changes(before.amendments, (_, _, _) => false)
+    and groups.all_changes(before.groups, (_, _, _) => false)
+    and representatives.all_changes(before.representatives, (_, _, _) => false)
+    and seats.all_changes(before.seats, (_, _, _) => false)
+    and reviews.all_changes(before.reviews, (_, _, _) => false)
+}
+
+fn is_logged(before: State, after: State) -> Bool {
+  has_new_line = after.sittings.all_changes(before.sittings, (key, _, _) => {
+    after.amendments.count_under(key.0) > before.amendments.count_under(key.0)
+  })
+
+  has_new_line and after.amendments.all_old_rows(before.amendments, _ => false)
+}
+
+fn are_steps_allowed(before: State, after: State, user_id: Str, is_registrar: Bool) -> Bool {
+  after.claims.all_changes(before.claims, (key, was, now) => {
+    stored = now else return false
+    (earlier, later) = (was.map(row => opened(row)), opened(stored))
+    is_in_group = before.seats.get(user_id) == stored.owner
+    stored.owner == key.0
+      and ((is_in_group and claim_rules.is_groups_step(earlier, later, user_id))
+        or (is_registrar and claim_rules.is_decision(earlier, later, user_id)))
+  })
+}
+
+fn follows_record(before: State, after: State) -> Bool {
+  after.claims.all_changes(before.claims, (key, _, now) => {
+    later = opened(now else return true)
+    award = later.award else return true
+    award.basis == before.basis(key.0, later.date)
+      and award.hourly_rate == before.terms.hourly_rate
+      and claim_rules.is_earned(award, later.attended())
+  })
+}
+
+fn counts_once(before: State, after: State) -> Bool {
+  after.claims.all_changes(before.claims, (key, _, now) => {
+    saved = opened(now else return true)
+    award = saved.award else return true
+    not repeats_a_minute(award.tallies)
+      and not is_counted_elsewhere(after, key, saved.date, award.tallies)
+  })
+}
+
+fn is_counted_elsewhere(db: State, key: ClaimKey, date: Date, tallies: [Tally]) -> Bool {
+  claim if result {
+    any other_key: ClaimKey {
+      other_key != key
+        and db.claims.row(other_key) is some(stored)
+        and opened(stored).date == date
+        and opened(stored).award is some(other)
+        and count_a_common_minute(tallies, other.tallies)
+    }
+  }
+
+  db.claims.all_with_key(it => it.date, date).keys().any(other_key => {
+    other_key != key
+      and db.claims.get(other_key) is some(stored)
+      and opened(stored).award is some(other)
+      and count_a_common_minute(tallies, other.tallies)
+  })
+}
+
+// The rules have to read every group's claims. A claim in main.stet stops anything else from
+// calling this.
+fn opened(stored: Private<Claim>) -> Claim {
+  stored.read(private_rows.read_as(stored.owner)) else panic("its owner can read it")
+}
