@@ -24,6 +24,14 @@ pub data Step { status: Status, by: Text, at: Moment, comment: Text = "" }
 pub data Basis { sittings: List<Sitting>, topic_ids: List<Text>, wait_limit: WaitLimit }
 
 pub fn Basis.entitlement(self) -> Entitlement {
+  // Its times are those of the funded topics' sittings, and no others.
+  claim every span: Span {
+    result.heard.has(span)
+      == any sitting in @sittings { sitting.span == span and @topic_ids.has(sitting.topic_id) }
+  }
+
+  claim result.wait_limit == @wait_limit
+
   funded = @sittings.filter(sitting => @topic_ids.has(sitting.topic_id))
   Entitlement { heard: funded.map(sitting => sitting.span), wait_limit: @wait_limit }
 }

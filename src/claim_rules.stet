@@ -1,5 +1,6 @@
 // How one claim may change. `State.rules` tests every change to a claim with these.
-import ../share/clock { covers }
+import ../share/clock { Span, covers, minutes_per_day }
+import ../share/eligibility { Entitlement, Stretch, is_counted, is_eligible }
 import ../share/money { worth }
 import ../share/tally { Presence, spans_of, total_minutes }
 import ./claim_row { Assessment, Claim }
@@ -36,13 +37,22 @@ pub fn is_decision(was: Claim?, now: Claim, user_id: Str) -> Bool {
 // worth.
 pub fn is_earned(award: Assessment, attended: [Presence]) -> Bool {
   day = award.basis.entitlement()
-  for presence in award.counted() {
-    spans = spans_of(attended, presence.representative_id)
-    for minute in presence.span.from..presence.span.to {
-      if not (covers(spans, minute) and day.mark(minute).counts) { return false }
-    }
+  award.tallies.all(
+    tally => counts_only_due(day, spans_of(attended, tally.representative_id), tally.stretches)
+  )
+    and award.minutes == total_minutes(award.tallies)
+    and award.amount == worth(award.minutes, award.hourly_rate)
+}
+
+fn counts_only_due(day: Entitlement, attended: [Span], stretches: [Stretch]) -> Bool {
+  claim result == every minute: Int {
+    if is_counted(stretches, minute) { covers(attended, minute) and is_eligible(day, minute) }
   }
 
-  award.minutes == total_minutes(award.tallies)
-    and award.amount == worth(award.minutes, award.hourly_rate)
+  for minute in 0..minutes_per_day {
+    is_paid = stretches.any(stretch => stretch.mark.counts and stretch.span.has(minute))
+    if is_paid and not (covers(attended, minute) and day.mark(minute).counts) { return false }
+  }
+
+  true
 }

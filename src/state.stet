@@ -83,6 +83,11 @@ pub State is store.Tables
 
 // Gives them in the order that they began.
 pub fn State.sittings_on(self, date: Date) -> List<Sitting> {
+  // They're that day's, so no wait can run overnight.
+  claim every sitting: Sitting {
+    result.has(sitting) == any key: (Date, Text) { key.0 == date and @sittings.row(key) == sitting }
+  }
+
   @sittings.all().under(date).values().sorted_by(sitting => sitting.span.from)
 }
 
@@ -146,10 +151,9 @@ pub State is saved_state.Stored {
     kept_reviews = tx.keeps_rule("a note on a flag never changes", are_reviews_fixed)
     proved require kept_reviews
 
-    tx.guard_rule(
-      "a claim is accepted only for what the record gives",
-      follows_record(before, after),
-    )
+    is_earned = follows_record(before, after)
+    kept_earned = tx.keeps_rule("a claim is accepted only for what the record gives", is_earned)
+    proved require kept_earned
   }
 
   // This runs after every change too, and a new release tests it on the rows that it starts with.
