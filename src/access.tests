@@ -1,21 +1,27 @@
 import server/access_test { Customer }
-import server/scenarios { anonymous }
+import server/scenarios { TestClient, anonymous }
 import server/two_worlds
 import ../share/words { Name }
 import ./account { joined, signed_in }
-import ./groups { add_group }
-import ./hearing { Party, seen_by }
+import ./claims { ClaimId }
+import ./groups { add_group, set_funding }
+import ./hearing { Party, accept_as, seen_by, set_up }
 import ./main { play }
 import ./people { id_of, invited }
 import ./seats { seated }
 import ./timetable { monday, record_day }
 import ./representatives
 import ./claims
+import ./statements
+import ./worksheets
+import ./ledger
+import ./decisions
+import ./flags
 
 // This fails if a user can see or change what's another's, or use what's only for staff. It finds
 // each export by itself. What's listed as shared is the hearing's public record.
 test "each route keeps users apart" with scenarios {
-  set_time_limit(5m)
+  set_time_limit(10m)
   access_test.run(play_with_timetable, set_up_users, [
     :shared("/_calls/account/join"),
     :shared("/_calls/reset/*"),
@@ -31,7 +37,7 @@ test "each route keeps users apart" with scenarios {
 // The test above lets a `:shared` route send anything. This one plays a scene twice, changing only
 // a secret, and fails if any route then sends an outsider something different.
 test "only staff can tell what a member's email address is" with scenarios {
-  set_time_limit(5m)
+  set_time_limit(10m)
   two_worlds.run(play, worlds => {
     (admin, (bo, _)) = (signed_in("admin"), invited("bo"))
     _ = worlds.secretly_either(
@@ -43,27 +49,55 @@ test "only staff can tell what a member's email address is" with scenarios {
   })
 }
 
+// Rosa acts for both groups, so the secret claim has the very minutes that the Farmers are
+// claiming.
+test "a group can't tell that another has claimed, or been accepted" with scenarios {
+  set_time_limit(10m)
+  two_worlds.run(play, worlds => {
+    hearing = set_up()
+    (river, farm) = (hearing.river, hearing.farm)
+    own = farm.hand_in(["10:30-11:30 Rosa"])
+    _ = worlds.secretly(owner: river.client, outsiders: [copy farm.client, anonymous()], () => {
+      accept_as(hearing.registrar, river.hand_in(["09:00-11:30 Rosa"]))
+      river.client.post_call(Server.claims.start(monday, river.sheet(["13:00-14:00 Tom"])))
+    })
+
+    _ = farm.client.send(Server.statements.one(own))
+    _ = farm.client.send(Server.worksheets.for_day(monday))
+    _ = farm.client.send(Server.ledger.on_day(monday))
+    _ = farm.client.post_call(Server.statements.one(ClaimId {
+      group_id: river.group_id,
+      number: 1,
+    }))
+
+    farm.client.send(Server.claims.take_back(seen_by(farm.client, own)))
+    farm.revise(own, ["10:00-11:30 Rosa"])
+    farm.client.send(Server.claims.give_up(seen_by(farm.client, own)))
+    _ = farm.hand_in(["11:00-12:00 Rosa"])
+  })
+}
+
 const only_for_registrars: List<Text> = [
-  "/_calls/people/*",
-  "/_calls/topics/add",
-  "/_calls/topics/rename",
-  "/_calls/flags/review",
   "/_calls/decisions/accept",
   "/_calls/decisions/send_back",
-  "/_calls/representatives/all_names",
-  "/_calls/representatives/add",
-  "/_calls/representatives/rename",
-  "/_calls/representatives/remove",
-  "/_calls/seats/add",
-  "/_calls/seats/remove",
-  "/_calls/topics/remove",
-  "/_calls/groups/list",
+  "/_calls/flags/review",
   "/_calls/groups/add",
   "/_calls/groups/change",
-  "/_calls/timetable/record",
-  "/_calls/timetable/correct",
-  "/_calls/timetable/remove",
+  "/_calls/groups/list",
+  "/_calls/people/*",
+  "/_calls/representatives/add",
+  "/_calls/representatives/all_names",
+  "/_calls/representatives/remove",
+  "/_calls/representatives/rename",
+  "/_calls/seats/add",
+  "/_calls/seats/remove",
   "/_calls/terms/change",
+  "/_calls/timetable/correct",
+  "/_calls/timetable/record",
+  "/_calls/timetable/remove",
+  "/_calls/topics/add",
+  "/_calls/topics/remove",
+  "/_calls/topics/rename",
 ]
 
 // List what a lower role may use after `except`, so that a route that's added later is refused too.
@@ -74,7 +108,7 @@ const only_for_admins = """
 
 fn play_with_timetable(scene: fn()) {
   play(() => {
-    record_day(signed_in("admin"), monday, ["09:00-10:00 Water"])
+    record_day(signed_in("admin"), monday, ["09:00-10:00 Water", "10:00-10:30 Air"])
     scene()
   })
 }
@@ -90,10 +124,7 @@ fn set_up_users(name: Str) -> Customer {
     (invited("clerk-{name}", :registrar), invited("left-{name}", :registrar))
   admin.send(Server.people.invite_to_group(group_id, name, "new-{name}@example.com"))
   _ = admin.send(Server.representatives.add(group_id, name))
-  party = Party { client: user, group_id }
-  _ = party.hand_in(["09:00-10:00 {name}"])
-  user.send(Server.claims.give_up(seen_by(user, party.draft(["09:00-10:00 {name}"]))))
-  party.revise(party.draft(["09:00-10:00 {name}"]), ["09:00-09:30 {name}"])
+  make_claims(admin, Party { client: user, group_id }, name)
   Customer {
     people: [user],
     staff: [copy admin, copy clerk],  // They may see every user's data.
@@ -104,4 +135,19 @@ fn set_up_users(name: Str) -> Customer {
       (former, admin.new_call(Server.seats.remove(group_id, id_of(admin, "former-{name}")))),
     ],
   }
+}
+
+// Leaves a claim with each status, and a flag that has been reviewed.
+fn make_claims(admin: TestClient, party: Party, name: Str) {
+  (client, line) = (party.client, "09:00-10:30 {name}")
+  taken_back = party.hand_in([line])
+  client.send(Server.claims.take_back(seen_by(client, taken_back)))
+  party.revise(taken_back, ["09:00-09:30 {name}"])
+  client.send(Server.claims.give_up(seen_by(client, party.draft([line]))))
+  (returned, accepted, _) = (party.hand_in([line]), party.hand_in([line]), party.hand_in([line]))
+  admin.send(Server.decisions.send_back(seen_by(admin, returned), "Check it."))
+  accept_as(admin, accepted)
+  set_funding(admin, party.group_id, ["Water", "Air"])
+  flag = admin.send(Server.statements.one(accepted)).flag else panic("it isn't flagged")
+  admin.send(Server.flags.review(calls.Seen.of(flag), "Noted."))
 }

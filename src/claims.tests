@@ -1,9 +1,10 @@
 import server/scenarios { anonymous, kill }
 import ./account { joined }
-import ./hearing { set_up, seen_by }
+import ./hearing { offer_to, set_up, seen_by }
 import ./main { play }
 import ./timetable { monday }
 import ./representatives
+import ./decisions
 
 with scenarios
 
@@ -30,9 +31,22 @@ test "another group, a newcomer and a visitor can't see or touch a claim" {
     hearing = set_up()
     id = hearing.river.hand_in(["09:00-12:00 Rosa"])
     seen = seen_by(hearing.river.client, id)
+    offer = Seen.of(offer_to(hearing.registrar, id))
     for outsider in [copy hearing.farm.client, joined("mal")] {
       expect seen_by(outsider, id) fails e and e.message == "Your group has no such claim."
-      expect outsider.send(Server.claims.take_back(seen)) fails e and e.kind is :not_found
+      attempts = [
+        Server.claims.hand_in(seen),
+        Server.claims.take_back(seen),
+        Server.claims.give_up(seen),
+        Server.decisions.accept(offer),
+        Server.decisions.send_back(seen, "No."),
+      ]
+      for attempt in attempts {
+        expect outsider.send(attempt) fails e and e.kind is :not_found
+      }
+
+      change = Edit.of(seen.value.sheet, seen.value.sheet)
+      expect outsider.send(Server.claims.revise(id, change)) fails e and e.kind is :not_found
     }
 
     expect seen_by(anonymous(), id) fails e and e.kind is :signed_out
