@@ -1,5 +1,5 @@
 // Joining, signing in, and a user's own account.
-import calls
+import calls { Edit }
 import server/backend { Password, Session, User }
 import ../share/joining { anyone_may_join }
 import ../share/words { Name }
@@ -10,15 +10,26 @@ import ./state { database, State }
 
 pub fn name_of(db: State, user_id: Str) -> Text { db.names.get(user_id) else "" }
 
-pub data Me { name: Text, is_registrar: Bool, is_admin: Bool, group_id: Text? }
+fn own_name(db: State, user: User) -> Name {
+  db.names.get(user.id) else panic("every account is given a name")
+}
+
+pub data Me { name: Name, is_registrar: Bool, is_admin: Bool, group_id: Text? }
 
 export query me(user: User, db: State) -> Me {
   Me {
-    name: name_of(db, user.id),
+    name: own_name(db, user),
     is_registrar: access.is_registrar(user),
     is_admin: user.role >= Role.admin.rank(),
     group_id: access.own_group_id(db, user),
   }
+}
+
+// The first admin starts out as "Admin", and their name goes on each decision.
+export mutation rename(user: User, edit db: State, change: Edit<Name>) -> Name {
+  name = change.over(own_name(db, user))
+  db.names.put(user.id, name)
+  name
 }
 
 // The page calls this twice: the first call mails a code, and the second brings it. Without that, a
