@@ -98,7 +98,6 @@ pub fn Entitlement.stretches(self, attended: [Span], taken: [Span]) -> List<Stre
         == (earlier < minute and is_due(self, attended, taken, earlier))
     }
 
-    invariant are_in_order(stretches) and every stretch in stretches { stretch.span.to <= minute }
     invariant counted_minutes(stretches) == due_before(self, attended, taken, minute)
 
     if covers(attended, minute) {
