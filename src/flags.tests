@@ -106,7 +106,10 @@ test "the registrar reviews a flag, and the group claims what it has gained" wit
     expect office.texts(css(".flag li"))
       == ["No longer eligible: 6 min, worth $5.00", "Now eligible, and not yet counted: 20 min"]
     expect office.texts(css(".attendee small")) == ["2 h 30 min eligible"]
+    land_access = css(".bar.tint-2")
+    expect office.attribute(land_access, "aria-label") == "Land access: 10:10–11:30 (1 h 20 min)"
     office.click("By today's record")
+    expect office.attribute(land_access, "aria-label") == "Land access: 10:10–11:50 (1 h 40 min)"
     expect office.texts(css(".attendee small")) == ["2 h 44 min eligible"]
     expect totals(office) == ["3 h", "2 h 30 min", "$125.00"]
     office.click("Review")
@@ -137,5 +140,32 @@ test "a group can claim what a correction adds for someone who has since left it
     follow_up = river.client.send(Server.claims.start(monday, sheet))
     expect river.client.send(Server.statements.one(follow_up)).figures.minutes == 12
     expect river.client.send(Server.claims.start(tuesday, sheet)) fails e and e.kind is :invalid
+  })
+}
+
+test "a flag goes by the claim's own rate, and doesn't offer what another group was given" {
+  play(() => {
+    hearing = set_up()
+    (registrar, farm) = (hearing.registrar, hearing.farm)
+    accept_as(registrar, hearing.river.hand_in(["09:00-11:00 Rosa"]))
+    id = farm.hand_in(["10:30-12:00 Rosa"])
+    accept_as(registrar, id)
+    set_terms(registrar, terms => terms.hourly_rate = 80.00)
+    correct_sitting(registrar, monday, "11:30", "11:50-13:00 Noise")
+    for reader in [copy farm.client, copy registrar] {
+      flag = flag_for(reader, id) else panic("it isn't flagged")
+      expect (flag.lost, flag.gained, total_minutes(flag.tallies)) == (20, 0, 40)
+      expect flag.lost_amount == 16.67
+    }
+  })
+}
+
+test "minutes that didn't count, and still don't, raise no flag" {
+  play(() => {
+    hearing = set_up()
+    (registrar, id) = (hearing.registrar, hearing.river.hand_in(["13:30-14:30 Rosa"]))
+    accept_as(registrar, id)
+    record_day(registrar, monday, ["16:00-17:00 Water"])  // The last half hour is now a long wait.
+    expect flag_for(registrar, id) is none
   })
 }

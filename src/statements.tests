@@ -1,10 +1,11 @@
 import test_tabs { BrowserTab, css }
 import server/scenarios { TestClient }
 import ./account { signed_in }
-import ./hearing { accept_as, set_up }
+import ./hearing { accept_as, seen_by, set_up }
 import ./main { play }
 import ./people { id_of }
 import ./timetable { tuesday }
+import ./representatives
 
 with scenarios, test_tabs
 
@@ -21,6 +22,7 @@ test "a claim's screen marks and adds up every minute" {
       "08:30-13:30 Rosa", "09:55-10:05 Tom", "10:00-10:15 Tom",
     ]))
     expect totals(tab) == ["5 h 20 min", "3 h 20 min", "$166.67"]
+    expect tab.texts(css(".stats dd + dd")) == ["With waits of up to 15 min", "At $50.00 an hour"]
     expect tab.texts(css(".attendee small")) == ["3 h eligible", "20 min eligible"]
     expect tab.texts(css(".unfunded .topic")) == ["Noise"]
     expect tab.texts(css("main h3")) == ["Rosa", "Tom"]
@@ -82,5 +84,20 @@ test "a registrar is told why they can't accept a claim" {
     own = open_claim(signed_in("ann"), id)
     expect own.count(css(".actions button")) == 0
       and own.has_text(css(".alert"), "You worked on this")
+  })
+}
+
+test "a claim warns of a former representative, and of an overlap once that's handed in" {
+  play(() => {
+    hearing = set_up()
+    river = hearing.river
+    (id, other) = (river.hand_in(["09:00-10:00 Tom"]), river.draft(["09:30-10:30 Tom"]))
+    expect open_claim(river.client, id).count(css(".alert")) == 0
+    river.client.send(Server.claims.hand_in(seen_by(river.client, other)))
+    tom = river.client.send(Server.statements.one(id)).attendees[0].id
+    hearing.registrar.send(Server.representatives.remove(river.group_id, tom))
+    tab = open_claim(river.client, id)
+    expect tab.texts(css(".overlap a")) == ["Claim 2 of River Keepers"]
+    expect tab.is_visible("Tom is no longer one of this group's representatives.")
   })
 }
