@@ -13,7 +13,13 @@ pub fn Span.has(self, minute: Int) -> Bool { @from <= minute < @to }
 
 pub fn Span.minutes(self) -> Int { @to - @from }
 
-pub fn Span.overlaps(self, other: Span) -> Bool { @from < other.to and other.from < @to }
+pub fn Span.overlaps(self, other: Span) -> Bool {
+  claim every minute: Int {
+    if @has(minute) and other.has(minute) { result }
+  }
+
+  @from < other.to and other.from < @to
+}
 
 pub fn Span.label(self) -> Text { "{clock_text(@from)}–{clock_text(@to)}" }
 

@@ -39,6 +39,10 @@ pub fn tallies_for(day: Entitlement, attended: [Presence], taken: [Presence]) ->
 }
 
 pub fn spans_of(presences: [Presence], representative_id: Str) -> List<Span> {
+  claim every span: Span {
+    result.has(span) == presences.has(Presence { representative_id, span })
+  }
+
   presences.filter(it => it.representative_id == representative_id).map(it => it.span)
 }
 
