@@ -32,3 +32,21 @@ The brief doesn't settle these. Each says what the app does until the owner deci
 - An accepted claim never changes, and is never removed.
 - A correction that affects an accepted claim flags it.
 - Every change to the timetable is logged, and the log is never edited.
+
+## Other rules that people will notice
+- A claim is for one day, which can't be changed. It has from 1 to 100 lines, and a group may make several claims for a day.
+- Times are whole minutes on the hearing room's clock, from 00:00 to 23:59. Nothing runs past midnight, and a change of the clocks during a sitting isn't allowed for.
+- Nobody can record or claim a time that's still to come in the hearing's time zone. There's no deadline for claiming.
+- Two topics may be heard at once, but a topic can't overlap itself. A correction or a removal needs a reason, which everyone can read.
+- A wait counts even if a topic that the group isn't funded for is heard during it.
+- Funding and the wait limit apply to every day, including past ones. Changing either flags the accepted claims that it affects, as a correction does. Changing the rate flags nothing.
+- A claim is affected if a minute that it lists starts or stops being eligible, or changes between "heard" and "wait". The flag goes if the change is undone before it's reviewed. After a review, any further change to those minutes opens it again.
+- A claim with no eligible minutes can be handed in, but not accepted.
+- A claim that's taken back is a draft again, and the registrar can't see it. One that's returned stays in the registrar's sight while the group edits it, and also if it's withdrawn.
+- Each group's claims are numbered from 1. A discarded draft leaves a gap.
+- Representatives whose names differ only in case or spacing are the same person. Two people who share a name need something to tell them apart.
+- Someone who is taken off a group's list stays on the claims that name them. They can go on a new claim only for a day that has been accepted for them.
+- Renaming a group, a topic or a person shows everywhere, even on accepted claims.
+- A topic can be removed only if no group is funded for it and it has never been in the timetable. A group can't be removed.
+- A new hearing has a wait limit of 15 minutes, a rate of 50 US dollars and the time zone UTC. The currency can't change once a claim has been accepted.
+- Someone who becomes a registrar leaves their group.
