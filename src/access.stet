@@ -34,7 +34,8 @@ pub fn group(db: State, user: User, id: Str) -> Group {
 fn open<T>(db: State, user: User, stored: Private<T>) -> read T? {
   from stored
 
-  // A registrar may look inside any row, and anyone else only inside their own group's.
+  // A registrar may look inside any row, and anyone else only inside their own group's. The claims
+  // here spell out a registrar's rank, so that they don't share a slip with `is_registrar`.
   claim (result is not none) == (user.role >= 1 or db.seats.row(user.id) == stored.owner)
 
   if not is_registrar(user) and own_group_id(db, user) != stored.owner { return none }

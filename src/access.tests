@@ -140,13 +140,13 @@ fn set_up_users(name: Str) -> Customer {
 // Leaves a claim with each status, and a flag that has been reviewed.
 fn make_claims(admin: TestClient, party: Party, name: Str) {
   (client, line) = (party.client, "09:00-10:30 {name}")
-  taken_back = party.hand_in([line])
+  (accepted, taken_back) = (party.hand_in([line]), party.hand_in([line]))
+  accept_as(admin, accepted)
   client.send(Server.claims.take_back(seen_by(client, taken_back)))
   party.revise(taken_back, ["09:00-09:30 {name}"])
   client.send(Server.claims.give_up(seen_by(client, party.draft([line]))))
-  (returned, accepted, _) = (party.hand_in([line]), party.hand_in([line]), party.hand_in([line]))
+  (returned, _) = (party.hand_in([line]), party.hand_in([line]))
   admin.send(Server.decisions.send_back(seen_by(admin, returned), "Check it."))
-  accept_as(admin, accepted)
   set_funding(admin, party.group_id, ["Water", "Air"])
   flag = admin.send(Server.statements.one(accepted)).flag else panic("it isn't flagged")
   admin.send(Server.flags.review(calls.Seen.of(flag), "Noted."))
