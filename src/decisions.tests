@@ -6,6 +6,7 @@ import ./main { play }
 import ./people { id_of }
 import ./terms { set_terms }
 import ./timetable { correct_sitting, monday, record_day, tuesday }
+import ./statements
 
 with scenarios
 
@@ -82,13 +83,33 @@ test "an acceptance is refused if the minutes or the amount have changed since t
   })
 }
 
+test "a claim isn't returned from a screen that's out of date" {
+  play(() => {
+    hearing = set_up()
+    (river, registrar) = (hearing.river, hearing.registrar)
+    id = river.hand_in(["09:00-14:00 Rosa"])
+    stale = seen_by(registrar, id)
+    river.client.send(Server.claims.take_back(seen_by(river.client, id)))
+    river.revise(id, [each("09:00-11:00 Rosa", "09:00-14:00 Rosa")])
+    river.client.send(Server.claims.hand_in(seen_by(river.client, id)))
+
+    expect registrar.send(Server.decisions.send_back(stale, "She left at 11.")) fails e
+      and e.code == "changed_elsewhere"
+    expect river.client.send(Server.statements.one(id)).status is :handed_in
+    registrar.send(Server.decisions.send_back(seen_by(registrar, id), "Add Tom."))
+    expect river.client.send(Server.statements.one(id)).status is :returned
+  })
+}
+
 test "nobody decides their own claim, even after becoming a registrar" {
   play(() => {
     hearing = set_up()
     (ann, id) = (hearing.river.client, hearing.river.hand_in(["09:00-11:00 Rosa"]))
     expect accept_as(ann, id) fails e and e.message == "Only a registrar can decide a claim."
     hearing.registrar.send(Server.people.set_role(id_of(hearing.registrar, "ann"), :registrar))
-    expect accept_as(signed_in("ann"), id) fails e
+    promoted = signed_in("ann")
+    expect accept_as(promoted, id) fails e and e.message.contains("You worked on this claim")
+    expect promoted.send(Server.decisions.send_back(seen_by(promoted, id), "No.")) fails e
       and e.message.contains("You worked on this claim")
   })
 }

@@ -1,8 +1,10 @@
 import test_tabs { css }
 import server/scenarios { TestClient, kill, start }
+import ./account { signed_in }
 import ./groups { set_funding }
 import ./hearing { accept_as, set_up }
 import ./main { play }
+import ./people { id_of }
 import ./statements { open_claim, totals }
 import ./terms { set_terms }
 import ./timetable { correct_sitting, monday, record_day, sitting_at, tuesday }
@@ -12,6 +14,11 @@ with scenarios
 
 fn flag_for(client: TestClient, id: ClaimId) -> Flag? {
   client.send(Server.statements.one(id)).flag
+}
+
+fn review_as(registrar: TestClient, id: ClaimId, note: Reason = "Noted.") {
+  flag = flag_for(registrar, id) else panic("it isn't flagged")
+  registrar.send(Server.flags.review(Seen.of(flag), note))
 }
 
 test "each kind of change flags an accepted claim, and leaves it as it was" {
@@ -90,6 +97,43 @@ test "a flag goes if its correction is undone, and opens again at any change aft
     expect flag_for(registrar, id)?.stage == :reviewed
 
     correct_sitting(registrar, monday, "09:10", each("09:00-10:00 Water", "09:20-10:00 Water"))
+    expect flag_for(registrar, id)?.stage == :open
+  })
+}
+
+test "a flag goes by its latest review" {
+  play(() => {
+    hearing = set_up()
+    (registrar, id) = (hearing.registrar, hearing.river.hand_in(["09:00-11:00 Rosa"]))
+    accept_as(registrar, id)
+    correct_sitting(registrar, monday, "09:00", "09:10-10:00 Water")
+    review_as(registrar, id)
+    correct_sitting(registrar, monday, "09:10", "09:20-10:00 Water")
+    review_as(registrar, id)
+    expect flag_for(registrar, id)?.stage == :reviewed
+    expect review_as(registrar, id) fails e and e.message == "This flag has already been reviewed."
+
+    // The first review saw this very record, but the second has replaced it.
+    correct_sitting(registrar, monday, "09:20", "09:10-10:00 Water")
+    expect flag_for(registrar, id)?.stage == :open
+
+    // Once the record is back as it was accepted, and that's been reviewed, there's no flag left.
+    correct_sitting(registrar, monday, "09:10", "09:00-10:00 Water")
+    review_as(registrar, id)
+    expect flag_for(registrar, id) is none
+  })
+}
+
+test "nobody reviews the flag on their own claim, even after becoming a registrar" {
+  play(() => {
+    hearing = set_up()
+    (registrar, id) = (hearing.registrar, hearing.river.hand_in(["09:00-11:00 Rosa"]))
+    accept_as(registrar, id)
+    correct_sitting(registrar, monday, "09:00", "09:30-10:00 Water")
+    registrar.send(Server.people.set_role(id_of(registrar, "ann"), :registrar))
+    ann = signed_in("ann")
+    expect ann.send(Server.statements.one(id)).actions.is_empty()
+    expect review_as(ann, id) fails e and e.message.contains("You worked on this claim")
     expect flag_for(registrar, id)?.stage == :open
   })
 }

@@ -119,6 +119,14 @@ test "only a registrar decides a claim, and only as it was handed in" {
   expect not is_allowed("reg", db => file(edit db, each(1, 9), accepted(db, ["09:10-09:50"])))
 }
 
+test "a registrar doesn't decide a claim that they worked on" {
+  handed_in = Claim { ..anns(:handed_in), author_ids: ["ann", "reg"] }
+  decided = each(anns(:returned), accepted(sample_state(), ["09:10-09:50"]))
+  later = Claim { ..decided, author_ids: handed_in.author_ids }
+  expect claim_rules.is_decision(handed_in, later, "another registrar")
+  expect not claim_rules.is_decision(handed_in, later, "reg")
+}
+
 test "a returned claim says why" {
   silent = Step { status: :returned, by: "reg", at: Moment.epoch() }
   expect not is_allowed("reg", db => file(edit db, 2, Claim {
@@ -139,11 +147,16 @@ test "a claim is accepted only for what the record gives" {
   counted = each("09:09-09:50", "10:00-10:01")
   expect not is_allowed("reg", db => file(edit db, 2, accepted(db, [counted])))
 
-  tampered = each("amount", "basis")
+  tampered = each("amount", "basis", "rate")
   expect not is_allowed("reg", db => {
     fair = accepted(db, ["09:10-09:50"])
     var award = fair.award else never
-    if tampered == "amount" { award.amount += 0.01 } else { award.basis.wait_limit = 60 }
+    match tampered {
+      "amount" => award.amount += 0.01
+      "basis" => award.basis.wait_limit = 60
+      else => (award.hourly_rate, award.amount) = (60.00, worth(award.minutes, 60.00))
+    }
+
     file(edit db, 2, Claim { ..fair, award })
   })
 }
