@@ -1,22 +1,23 @@
+import calls { Edit, Seen }
 import server/access_test { Customer }
 import server/scenarios { TestClient, anonymous }
 import server/two_worlds
 import ../share/words { Name }
 import ./account { joined, signed_in }
-import ./claims { ClaimId }
+import ./claims { ClaimId, Version }
+import ./decisions { Offer }
+import ./flags { Flag, review_as }
 import ./groups { add_group, set_funding }
-import ./hearing { Party, accept_as, seen_by, set_up }
+import ./hearing { Hearing, Party, accept_as, offer_to, seen_by, set_up }
 import ./main { play }
 import ./people { id_of, invited }
 import ./seats { seated }
+import ./terms { set_terms }
 import ./timetable { monday, record_day }
 import ./representatives
-import ./claims
 import ./statements
 import ./worksheets
 import ./ledger
-import ./decisions
-import ./flags
 
 // This fails if a user can see or change what's another's, or use what's only for staff. It finds
 // each export by itself. What's listed as shared is the hearing's public record.
@@ -51,30 +52,66 @@ test "only a registrar can tell what someone's email address is" with scenarios 
 
 // Rosa acts for both groups, so the secret claim has the very minutes that the Farmers are
 // claiming.
-test "a group can't tell that another has claimed, or been accepted" with scenarios {
+test "a group can't tell that another has claimed, or what was decided" with scenarios {
   set_time_limit(10m)
   two_worlds.run(play, worlds => {
-    hearing = set_up()
-    (river, farm) = (hearing.river, hearing.farm)
+    Hearing { registrar, river, farm } = set_up()
     own = farm.hand_in(["10:30-11:30 Rosa"])
+    offer = offer_to(farm.client, own)
     _ = worlds.secretly(owner: river.client, outsiders: [copy farm.client, anonymous()], () => {
-      accept_as(hearing.registrar, river.hand_in(["09:00-11:30 Rosa"]))
+      accepted = river.hand_in(["09:00-13:30 Rosa"])
+      accept_as(registrar, accepted)
+      returned = river.hand_in(["10:00-11:00 Rosa"])
+      registrar.send(Server.decisions.send_back(seen_by(registrar, returned), "It's a repeat."))
+      set_terms(registrar, terms => terms.wait_limit = 5)
+      review_as(registrar, accepted)
+      set_terms(registrar, terms => terms.wait_limit = 15)
       river.client.post_call(Server.claims.start(monday, river.sheet(["13:00-14:00 Tom"])))
     })
 
     _ = farm.client.send(Server.statements.one(own))
     _ = farm.client.send(Server.worksheets.for_day(monday))
     _ = farm.client.send(Server.ledger.on_day(monday))
-    _ = farm.client.post_call(Server.statements.one(ClaimId {
-      group_id: river.group_id,
-      number: 1,
-    }))
+    for number in 1..=3 {
+      try_everything(farm.client, ClaimId { group_id: river.group_id, number }, offer)
+    }
 
     farm.client.send(Server.claims.take_back(seen_by(farm.client, own)))
     farm.revise(own, ["10:00-11:30 Rosa"])
     farm.client.send(Server.claims.give_up(seen_by(farm.client, own)))
     _ = farm.hand_in(["11:00-12:00 Rosa"])
   })
+}
+
+test "a registrar can't tell that a group has a draft" with scenarios {
+  set_time_limit(10m)
+  two_worlds.run(play, worlds => {
+    Hearing { registrar, river, farm } = set_up()
+    handed_in = farm.hand_in(["10:30-11:30 Rosa"])
+    (sheet, offer) = (river.sheet(["09:00-11:30 Rosa"]), offer_to(registrar, handed_in))
+    _ = worlds.secretly(
+      owner: river.client,
+      outsiders: [copy registrar],
+      () => river.client.post_call(Server.claims.start(monday, sheet)),
+    )
+
+    try_everything(registrar, ClaimId { group_id: river.group_id, number: 1 }, offer)
+    accept_as(registrar, handed_in)
+  })
+}
+
+// Names the claim `id` in each call that takes one. The other arguments are copied from `model`.
+fn try_everything(client: TestClient, id: ClaimId, model: Offer) {
+  version = Version { ..model.version, id }
+  flag = Flag { id, stage: :open, causes: [], lost: 0, lost_amount: 0.00, gained: 0, tallies: [] }
+  _ = client.post_call(Server.statements.one(id))
+  _ = client.post_call(Server.claims.revise(id, Edit.of(version.sheet, version.sheet)))
+  _ = client.post_call(Server.claims.hand_in(Seen.of(version)))
+  _ = client.post_call(Server.claims.take_back(Seen.of(version)))
+  _ = client.post_call(Server.claims.give_up(Seen.of(version)))
+  _ = client.post_call(Server.decisions.accept(Seen.of(Offer { ..model, version })))
+  _ = client.post_call(Server.decisions.send_back(Seen.of(version), "No."))
+  _ = client.post_call(Server.flags.review(Seen.of(flag), "Noted."))
 }
 
 const only_for_registrars: List<Text> = [
@@ -124,6 +161,7 @@ fn set_up_users(name: Str) -> Customer {
     (invited("clerk-{name}", :registrar), invited("left-{name}", :registrar))
   admin.send(Server.people.invite_to_group(group_id, name, "new-{name}@example.com"))
   _ = admin.send(Server.representatives.add(group_id, name))
+  former_id = id_of(admin, "former-{name}")
   make_claims(admin, Party { client: user, group_id }, name)
   Customer {
     people: [user],
@@ -132,22 +170,23 @@ fn set_up_users(name: Str) -> Customer {
     refused: [(signed_out, "/_calls/account/me"), (clerk, only_for_admins)],
     leavers: [
       (leaver, admin.new_call(Server.people.set_disabled(leaver_id, true))),
-      (former, admin.new_call(Server.seats.remove(group_id, id_of(admin, "former-{name}")))),
+      (former, admin.new_call(Server.seats.remove(group_id, former_id))),
     ],
   }
 }
 
-// Leaves a claim with each status, and a flag that has been reviewed.
+// Leaves a claim with each status, and a flag that has been reviewed. This has to end the set-up,
+// with the decisions last, or the test won't have the other customer try them.
 fn make_claims(admin: TestClient, party: Party, name: Str) {
   (client, line) = (party.client, "09:00-10:30 {name}")
   (accepted, taken_back) = (party.hand_in([line]), party.hand_in([line]))
-  accept_as(admin, accepted)
   client.send(Server.claims.take_back(seen_by(client, taken_back)))
   party.revise(taken_back, ["09:00-09:30 {name}"])
   client.send(Server.claims.give_up(seen_by(client, party.draft([line]))))
   (returned, _) = (party.hand_in([line]), party.hand_in([line]))
+
+  accept_as(admin, accepted)
   admin.send(Server.decisions.send_back(seen_by(admin, returned), "Check it."))
   set_funding(admin, party.group_id, ["Water", "Air"])
-  flag = admin.send(Server.statements.one(accepted)).flag else panic("it isn't flagged")
-  admin.send(Server.flags.review(calls.Seen.of(flag), "Noted."))
+  review_as(admin, accepted)
 }

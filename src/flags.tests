@@ -12,11 +12,11 @@ import ./representatives
 
 with scenarios
 
-fn flag_for(client: TestClient, id: ClaimId) -> Flag? {
+pub fn flag_for(client: TestClient, id: ClaimId) -> Flag? {
   client.send(Server.statements.one(id)).flag
 }
 
-fn review_as(registrar: TestClient, id: ClaimId, note: Reason = "Noted.") {
+pub fn review_as(registrar: TestClient, id: ClaimId, note: Reason = "Noted.") {
   flag = flag_for(registrar, id) else panic("it isn't flagged")
   registrar.send(Server.flags.review(Seen.of(flag), note))
 }
