@@ -18,6 +18,10 @@ pub fn Span.overlaps(self, other: Span) -> Bool {
     if @has(minute) and other.has(minute) { result }
   }
 
+  claim if result {
+    @has(max(@from, other.from)) and other.has(max(@from, other.from))
+  }
+
   @from < other.to and other.from < @to
 }
 

@@ -80,7 +80,20 @@ pub fn share_a_minute(these: [Presence], those: [Presence]) -> Bool {
   }))
 }
 
+// Whether these tallies count this minute for this representative.
+pub spec fn counts(tallies: [Tally], representative_id: Str, minute: Int) -> Bool {
+  any tally in tallies {
+    tally.representative_id == representative_id and is_counted(tally.stretches, minute)
+  }
+}
+
 pub fn count_a_common_minute(these: [Tally], those: [Tally]) -> Bool {
+  claim every id: Text {
+    every minute: Int {
+      if counts(these, id, minute) and counts(those, id, minute) { result }
+    }
+  }
+
   these.any(one => those.any(other => {
     one.representative_id == other.representative_id
       and one.stretches.any(a => other.stretches.any(b => count_together(a, b)))

@@ -50,15 +50,38 @@ fn open_claim(db: State, user: User, stored: Private<Claim>) -> Claim? {
   if is_registrar(user) and not found.status.is_on_record { none } else { found }
 }
 
-// For proofs only: the accepted claim that's saved under this key, whoever is asking.
-pub spec fn accepted_at(db: State, key: ClaimKey) -> Claim? {
+// For proofs only: the claim that's saved under this key, whoever is asking.
+pub spec fn saved_at(db: State, key: ClaimKey) -> Claim? {
   stored = try db.claims.row(key)
-  saved = try stored.read(private_rows.read_as(stored.owner))
+  try stored.read(private_rows.read_as(stored.owner))
+}
+
+pub spec fn accepted_at(db: State, key: ClaimKey) -> Claim? {
+  saved = try saved_at(db, key)
   if saved.status is :accepted { saved } else { none }
+}
+
+// The claim under this key, if it's one that this user is meant to see.
+pub spec fn visible_at(db: State, user: User, key: ClaimKey) -> Claim? {
+  saved = try saved_at(db, key)
+  if db.claims.row(key)?.owner != key.0 { return none }
+  is_visible = if user.role >= 1 {
+    saved.status is not (:draft | :discarded)
+  } else {
+    db.seats.row(user.id) == key.0
+  }
+
+  if is_visible { saved } else { none }
 }
 
 // The answer is the same whether the claim is missing or hidden.
 pub fn one_claim(db: State, user: User, key: ClaimKey) -> Claim {
+  claim if succeeds {
+    visible_at(db, user, key) == result
+  } else {
+    visible_at(db, user, key) is none
+  }
+
   if db.claims.get(key) is some(stored)
       and stored.owner == key.0
       and open_claim(db, user, stored) is some(found) {
@@ -122,9 +145,23 @@ pub fn claiming_group_id(db: State, user: User) -> Text {
   own_group_id(db, user) else fail calls.forbidden("Only someone who acts for a group can claim.")
 }
 
+// NOTES.md's rules on who may do what to a claim that they can see. This shares no table with
+// `refusal`, so that a slip in one isn't in both.
+pub spec fn may(user: User, saved: Claim, action: Action) -> Bool {
+  is_impartial = user.role >= 1 and not saved.author_ids.has(user.id)
+  match action {
+    :revise | :hand_in | :give_up => user.role < 1 and saved.status is :draft | :returned
+    :take_back => user.role < 1 and saved.status is :handed_in
+    :accept | :send_back => is_impartial and saved.status is :handed_in
+    :review => is_impartial and saved.status is :accepted
+  }
+}
+
 // Returns why `user` may not do `action` to a claim that they can see, or none if they may. The
 // page asks this too, so it offers only what the server would allow.
 pub fn refusal(user: User, saved: Claim, action: Action) -> Str? {
+  claim (result is none) == may(user, saved, action)
+
   if action.is_decision() {
     if not is_registrar(user) { return "Only a registrar can decide a claim." }
     if saved.author_ids.has(user.id) {
@@ -147,6 +184,9 @@ table where_it_stands(status: Status) -> Str {
 }
 
 pub fn claim_for(db: State, user: User, key: ClaimKey, action: Action) -> Claim {
+  claim succeeds == (visible_at(db, user, key) is some(seen) and may(user, seen, action))
+  claim if succeeds { visible_at(db, user, key) == result }
+
   saved = one_claim(db, user, key)
   if refusal(user, saved, action) is some(reason) { fail calls.forbidden(reason) }
   saved

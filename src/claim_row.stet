@@ -64,6 +64,12 @@ pub fn Claim.representative_ids(self) -> List<Text> {
 }
 
 pub fn Claim.attended(self) -> List<Presence> {
+  claim every it: Presence {
+    result.has(it) == any visit in @visits {
+      visit.representative_id == it.representative_id and visit.span == it.span
+    }
+  }
+
   @visits.map(visit => Presence { representative_id: visit.representative_id, span: visit.span })
 }
 

@@ -67,17 +67,26 @@ fn counts_once(before: State, after: State) -> Bool {
 }
 
 fn is_counted_elsewhere(db: State, key: ClaimKey, date: Date, tallies: [Tally]) -> Bool {
-  claim if result {
-    any other_key: ClaimKey {
-      other_key != key
-        and db.claims.row(other_key) is some(stored)
-        and opened(stored).date == date
-        and opened(stored).award is some(other)
-        and count_a_common_minute(tallies, other.tallies)
-    }
+  claim result == any other_key: ClaimKey {
+    other_key != key
+      and db.claims.row(other_key) is some(stored)
+      and opened(stored).date == date
+      and opened(stored).award is some(other)
+      and count_a_common_minute(tallies, other.tallies)
   }
 
-  db.claims.all_with_key(it => it.date, date).keys().any(other_key => {
+  keys = db.claims.all_with_key(it => it.date, date).keys()
+
+  // Without these two steps, the proof needs a long search.
+  prove every it in keys {
+    db.claims.row(it) is some(stored) and opened(stored).date == date
+  }
+
+  prove every it: ClaimKey {
+    if db.claims.row(it) is some(stored) and opened(stored).date == date { keys.has(it) }
+  }
+
+  keys.any(other_key => {
     other_key != key
       and db.claims.get(other_key) is some(stored)
       and opened(stored).award is some(other)

@@ -96,6 +96,14 @@ pub fn State.group(self, id: Str) -> Group {
 }
 
 pub fn State.basis(self, group_id: Str, date: Date) -> Basis {
+  // The code and the rules on it both start from this, so they'd share a slip here.
+  claim @groups.row(group_id) is some(group) and result.topic_ids == group.topic_ids
+  claim result.wait_limit == @terms.wait_limit
+  claim every sitting: Sitting {
+    result.sittings.has(sitting)
+      == any key: (Date, Text) { key.0 == date and @sittings.row(key) == sitting }
+  }
+
   topic_ids = @group(group_id).topic_ids
   Basis { sittings: @sittings_on(date), topic_ids, wait_limit: @terms.wait_limit }
 }
