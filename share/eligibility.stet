@@ -66,11 +66,18 @@ pub spec fn is_counted(stretches: [Stretch], minute: Int) -> Bool {
   any stretch in stretches { stretch.mark.counts and stretch.span.has(minute) }
 }
 
+// Whether this minute is marked as one that another claim has counted.
+pub spec fn is_repeat(stretches: [Stretch], minute: Int) -> Bool {
+  any stretch in stretches {
+    stretch.mark is :already_counted and stretch.span.has(minute)
+  }
+}
+
 spec fn is_due(day: Entitlement, attended: [Span], taken: [Span], minute: Int) -> Bool {
   covers(attended, minute) and is_eligible(day, minute) and not covers(taken, minute)
 }
 
-spec fn due_before(day: Entitlement, attended: [Span], taken: [Span], end: Int) -> Int {
+pub spec fn due_before(day: Entitlement, attended: [Span], taken: [Span], end: Int) -> Int {
   range_list(0, end).count(minute => is_due(day, attended, taken, minute))
 }
 
@@ -84,6 +91,11 @@ pub fn Entitlement.stretches(self, attended: [Span], taken: [Span]) -> List<Stre
 
   claim counted_minutes(result) == due_before(self, attended, taken, minutes_per_day)
 
+  // It's marked "already counted" just when it would be due, if it weren't taken.
+  claim every minute: Int {
+    is_repeat(result, minute) == (is_due(self, attended, [], minute) and covers(taken, minute))
+  }
+
   claim are_in_order(result)
 
   // Nobody is paid for a minute when they weren't there, or for one that they've been paid for.
@@ -96,6 +108,11 @@ pub fn Entitlement.stretches(self, attended: [Span], taken: [Span]) -> List<Stre
     invariant every earlier: Int {
       is_counted(stretches, earlier)
         == (earlier < minute and is_due(self, attended, taken, earlier))
+    }
+
+    invariant every earlier: Int {
+      is_repeat(stretches, earlier)
+        == (earlier < minute and is_due(self, attended, [], earlier) and covers(taken, earlier))
     }
 
     invariant counted_minutes(stretches) == due_before(self, attended, taken, minute)
@@ -120,6 +137,11 @@ fn add_minute(edit stretches: List<Stretch>, minute: Minute, mark: Mark) {
   claim every other: Int {
     is_counted(stretches, other)
       == (is_counted(old stretches, other) or (other == minute and mark.counts))
+  }
+
+  claim every other: Int {
+    is_repeat(stretches, other)
+      == (is_repeat(old stretches, other) or (other == minute and mark is :already_counted))
   }
 
   claim counted_minutes(stretches)

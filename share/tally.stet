@@ -1,11 +1,48 @@
 // A whole claim's minutes, for each representative on it.
-import ./clock { Span, covers }
-import ./eligibility { Entitlement, Mark, Stretch, are_in_order, counted_minutes, is_counted }
+import ./clock { Span, covers, minutes_per_day }
+import ./eligibility {
+  Entitlement, Mark, Stretch, are_in_order, counted_minutes, due_before, is_counted, is_eligible,
+  is_repeat,
+}
 
 // Some of one representative's minutes on one day.
 pub data Presence { representative_id: Text, span: Span }
 
 pub data Tally { key representative_id: Text, stretches: List<Stretch> }
+
+// The claims about whole tallies ask these three things of one representative's minute.
+pub spec fn is_present(presences: [Presence], id: Str, minute: Int) -> Bool {
+  any it in presences { it.representative_id == id and it.span.has(minute) }
+}
+
+pub spec fn counts(tallies: [Tally], id: Str, minute: Int) -> Bool {
+  any tally in tallies {
+    tally.representative_id == id and is_counted(tally.stretches, minute)
+  }
+}
+
+pub spec fn repeats(tallies: [Tally], id: Str, minute: Int) -> Bool {
+  any tally in tallies {
+    tally.representative_id == id and is_repeat(tally.stretches, minute)
+  }
+}
+
+// Each minute that's attended and eligible either counts, or is taken and marked as such. No other
+// minute has either mark.
+pub spec fn are_exact(
+  tallies: [Tally],
+  day: Entitlement,
+  attended: [Presence],
+  taken: [Presence],
+) -> Bool {
+  every id: Text {
+    every minute: Int {
+      is_claimable = is_present(attended, id, minute) and is_eligible(day, minute)
+      counts(tallies, id, minute) == (is_claimable and not is_present(taken, id, minute))
+        and repeats(tallies, id, minute) == (is_claimable and is_present(taken, id, minute))
+    }
+  }
+}
 
 // Gives one tally for each representative, however many lines they're on. `taken` is what other
 // claims have counted that day.
@@ -25,7 +62,14 @@ pub fn tallies_for(day: Entitlement, attended: [Presence], taken: [Presence]) ->
     )
   }
 
+  claim are_exact(result, day, attended, taken)
   claim not repeats_a_minute(result)
+
+  // The total is the number of minutes that are due, over all of the representatives.
+  claim total_minutes(result) == result.sum(tally => {
+    id = tally.representative_id
+    due_before(day, spans_of(attended, id), spans_of(taken, id), minutes_per_day)
+  })
 
   var tallies = List<Tally>()
   for presence in attended {
@@ -41,6 +85,10 @@ pub fn tallies_for(day: Entitlement, attended: [Presence], taken: [Presence]) ->
 pub fn spans_of(presences: [Presence], representative_id: Str) -> List<Span> {
   claim every span: Span {
     result.has(span) == presences.has(Presence { representative_id, span })
+  }
+
+  claim every minute: Int {
+    covers(result, minute) == is_present(presences, representative_id, minute)
   }
 
   presences.filter(it => it.representative_id == representative_id).map(it => it.span)
@@ -62,6 +110,13 @@ pub fn marked(tallies: [Tally], is_wanted: fn(Mark) -> Bool) -> List<Presence> {
     }
   }
 
+  claim every it in result {
+    any tally in tallies {
+      tally.representative_id == it.representative_id
+        and any stretch in tally.stretches { is_wanted(stretch.mark) and stretch.span == it.span }
+    }
+  }
+
   var found = List<Presence>()
   for tally in tallies {
     for stretch in tally.stretches {
@@ -78,13 +133,6 @@ pub fn share_a_minute(these: [Presence], those: [Presence]) -> Bool {
   these.any(one => those.any(other => {
     one.representative_id == other.representative_id and one.span.overlaps(other.span)
   }))
-}
-
-// Whether these tallies count this minute for this representative.
-pub spec fn counts(tallies: [Tally], representative_id: Str, minute: Int) -> Bool {
-  any tally in tallies {
-    tally.representative_id == representative_id and is_counted(tally.stretches, minute)
-  }
 }
 
 pub fn count_a_common_minute(these: [Tally], those: [Tally]) -> Bool {
@@ -119,42 +167,29 @@ pub fn repeats_a_minute(tallies: [Tally]) -> Bool {
   false
 }
 
-// Whether `taken` has every stretch that these tallies count.
-pub spec fn are_all_taken(tallies: [Tally], taken: [Presence]) -> Bool {
-  every tally in tallies {
-    every stretch in tally.stretches {
-      if stretch.mark.counts {
-        any it in taken {
-          it.representative_id == tally.representative_id and it.span == stretch.span
-        }
-      }
+pub proof fn stays_apart(these: [Tally], those: [Tally]) {
+  require every id: Text {
+    every minute: Int {
+      not (counts(these, id, minute) and counts(those, id, minute))
     }
   }
-}
 
-pub proof fn stays_apart(
-  day: Entitlement,
-  attended: [Presence],
-  taken: [Presence],
-  others: [Tally],
-) {
-  require are_all_taken(others, taken)
-  claim not count_a_common_minute(tallies_for(day, attended, taken), others)
+  claim not count_a_common_minute(these, those)
 
   // If two stretches overlap, the later start is a minute of both.
-  prove every tally in tallies_for(day, attended, taken) {
-    every other in others {
-      every a in tally.stretches {
+  prove every one in these {
+    every other in those {
+      every a in one.stretches {
         every b in other.stretches {
-          not (tally.representative_id == other.representative_id and count_together(a, b))
+          not (one.representative_id == other.representative_id and count_together(a, b))
         }
       }
     }
   } by {
-    if tally.representative_id == other.representative_id and count_together(a, b) {
+    if one.representative_id == other.representative_id and count_together(a, b) {
       minute = max(a.span.from, b.span.from)
-      prove is_counted(tally.stretches, minute)
-      prove covers(spans_of(taken, tally.representative_id), minute)
+      prove counts(these, one.representative_id, minute)
+      prove counts(those, one.representative_id, minute)
     }
   }
 }

@@ -50,25 +50,13 @@ fn open_claim(db: State, user: User, stored: Private<Claim>) -> Claim? {
   if is_registrar(user) and not found.status.is_on_record { none } else { found }
 }
 
-// For proofs only: the claim that's saved under this key, whoever is asking.
-pub spec fn saved_at(db: State, key: ClaimKey) -> Claim? {
-  stored = try db.claims.row(key)
-  try stored.read(private_rows.read_as(stored.owner))
-}
-
-pub spec fn accepted_at(db: State, key: ClaimKey) -> Claim? {
-  saved = try saved_at(db, key)
-  if saved.status is :accepted { saved } else { none }
-}
-
-// The claim under this key, if it's one that this user is meant to see.
+// For proofs only: the claim under this key, if it's one that this user is meant to see.
 pub spec fn visible_at(db: State, user: User, key: ClaimKey) -> Claim? {
-  saved = try saved_at(db, key)
-  if db.claims.row(key)?.owner != key.0 { return none }
+  saved = try db.claim_at(key)
   is_visible = if user.role >= 1 {
     saved.status is not (:draft | :discarded)
   } else {
-    db.seats.row(user.id) == key.0
+    db.seats.row(user.id) == db.claims.row(key)?.owner
   }
 
   if is_visible { saved } else { none }
@@ -76,11 +64,8 @@ pub spec fn visible_at(db: State, user: User, key: ClaimKey) -> Claim? {
 
 // The answer is the same whether the claim is missing or hidden.
 pub fn one_claim(db: State, user: User, key: ClaimKey) -> Claim {
-  claim if succeeds {
-    visible_at(db, user, key) == result
-  } else {
-    visible_at(db, user, key) is none
-  }
+  claim succeeds == (visible_at(db, user, key) is not none and db.claims.row(key)?.owner == key.0)
+  claim if succeeds { visible_at(db, user, key) == result }
 
   if db.claims.get(key) is some(stored)
       and stored.owner == key.0
@@ -105,26 +90,24 @@ pub fn claims(db: State, user: User) -> List<(ClaimKey, Claim)> {
 }
 
 pub fn claims_on(db: State, user: User, date: Date) -> List<(ClaimKey, Claim)> {
-  // A registrar is given every claim that has been accepted for that day.
+  claim every (key, saved) in result { visible_at(db, user, key) == saved and saved.date == date }
   claim every key: ClaimKey {
-    if user.role >= 1 and accepted_at(db, key) is some(saved) and saved.date == date {
-      any found in result { found.1 == saved }
-    }
+    if visible_at(db, user, key) is some(saved) and saved.date == date { result.has((key, saved)) }
   }
 
   keys = db.claims.all_with_key(it => it.date, date).keys()
+  prove every key in keys { db.claim_at(key) is some(saved) and saved.date == date }
   prove every key: ClaimKey {
-    if accepted_at(db, key) is some(saved) and saved.date == date { keys.has(key) }
+    if db.claim_at(key) is some(saved) and saved.date == date { keys.has(key) }
   }
 
   open_each(db, user, keys)
 }
 
 fn open_each(db: State, user: User, keys: [ClaimKey]) -> List<(ClaimKey, Claim)> {
+  claim every (key, saved) in result { keys.has(key) and visible_at(db, user, key) == saved }
   claim every key in keys {
-    if user.role >= 1 and accepted_at(db, key) is some(saved) {
-      any it in result { it.1 == saved }
-    }
+    if visible_at(db, user, key) is some(saved) { result.has((key, saved)) }
   }
 
   var found = List<(ClaimKey, Claim)>()
@@ -184,7 +167,10 @@ table where_it_stands(status: Status) -> Str {
 }
 
 pub fn claim_for(db: State, user: User, key: ClaimKey, action: Action) -> Claim {
-  claim succeeds == (visible_at(db, user, key) is some(seen) and may(user, seen, action))
+  claim succeeds
+    == (visible_at(db, user, key) is some(seen)
+      and db.claims.row(key)?.owner == key.0
+      and may(user, seen, action))
   claim if succeeds { visible_at(db, user, key) == result }
 
   saved = one_claim(db, user, key)

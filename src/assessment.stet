@@ -3,7 +3,7 @@ import time { Date }
 import server/backend { User }
 import ../share/money { worth }
 import ../share/tally {
-  Presence, are_all_taken, count_a_common_minute, marked, repeats_a_minute, stays_apart,
+  Presence, count_a_common_minute, stays_apart, counts, is_present, repeats, repeats_a_minute,
   tallies_for, total_minutes,
 }
 import ./access
@@ -13,7 +13,10 @@ import ./state { State }
 // A registrar's answer allows for every group's accepted claims. A group's allows only for its own,
 // since the difference would show what another group has claimed.
 pub fn assess(db: State, user: User, group_id: Str, saved: Claim) -> Assessment {
+  claim if user.role >= 1 { db.is_due(group_id, saved.date, saved.visits, result) }
   claim not repeats_a_minute(result.tallies)
+
+  // Nobody is paid twice, whichever group the other claim was for.
   claim every key: ClaimKey {
     if user.role >= 1 and award_at(db, key, saved.date) is some(other) {
       not count_a_common_minute(result.tallies, other.tallies)
@@ -21,15 +24,28 @@ pub fn assess(db: State, user: User, group_id: Str, saved: Claim) -> Assessment 
   }
 
   basis = db.basis(group_id, saved.date)
-  (day, attended, taken) = (basis.entitlement(), saved.attended(), taken_on(db, user, saved.date))
-  tallies = tallies_for(day, attended, taken)
+  tallies = tallies_for(basis.entitlement(), saved.attended(), taken_on(db, user, saved.date))
   prove every key: ClaimKey {
     if user.role >= 1 and award_at(db, key, saved.date) is some(other) {
       not count_a_common_minute(tallies, other.tallies)
     }
   } by {
     if user.role >= 1 and award_at(db, key, saved.date) is some(other) {
-      stays_apart(day, attended, taken, other.tallies)
+      prove every id: Text {
+        every minute: Int {
+          if counts(other.tallies, id, minute) { is_taken(db, user, saved.date, id, minute) }
+        }
+      }
+
+      stays_apart(tallies, other.tallies)
+    }
+  }
+
+  prove every id: Text {
+    every minute: Int {
+      if user.role >= 1 {
+        is_taken(db, user, saved.date, id, minute) == db.has_counted(saved.date, id, minute)
+      }
     }
   }
 
@@ -42,29 +58,46 @@ pub fn current(db: State, user: User, group_id: Str, saved: Claim) -> Assessment
   saved.award else assess(db, user, group_id, saved)
 }
 
-// The minutes that this user can tell have been counted.
+// Whether this user can tell that an accepted claim has counted this minute. A group can't see
+// another's claim, but remembers that one of its own was told "already counted".
+pub spec fn is_taken(db: State, user: User, date: Date, id: Str, minute: Int) -> Bool {
+  any key: ClaimKey {
+    access.visible_at(db, user, key) is some(saved)
+      and saved.date == date
+      and takes(user, saved, id, minute)
+  }
+}
+
+spec fn takes(user: User, saved: Claim, id: Str, minute: Int) -> Bool {
+  award = saved.award else return false
+  counts(award.tallies, id, minute) or (user.role < 1 and repeats(award.tallies, id, minute))
+}
+
 pub fn taken_on(db: State, user: User, date: Date) -> List<Presence> {
-  claim every key: ClaimKey {
-    if user.role >= 1 and award_at(db, key, date) is some(award) {
-      are_all_taken(award.tallies, result)
+  claim every id: Text {
+    every minute: Int {
+      is_present(result, id, minute) == is_taken(db, user, date, id, minute)
     }
   }
 
   others = access.claims_on(db, user, date)
   var taken = List<Presence>()
   for done, (_, other) in others {
-    invariant every i in 0..done {
-      if others[i].1.award is some(earlier) { are_all_taken(earlier.tallies, taken) }
+    invariant every id: Text {
+      every minute: Int {
+        is_present(taken, id, minute) == any i in 0..done { takes(user, others[i].1, id, minute) }
+      }
     }
 
     award = other.award else continue
-    taken.append(marked(award.tallies, mark => mark.counts or mark is :already_counted))
+    taken.append(award.counted())
+    if not access.is_registrar(user) { taken.append(award.repeated()) }
   }
 
   taken
 }
 
 spec fn award_at(db: State, key: ClaimKey, date: Date) -> Assessment? {
-  saved = try access.accepted_at(db, key)
+  saved = try db.claim_at(key)
   if saved.date == date { saved.award } else { none }
 }

@@ -6,7 +6,7 @@ import ../share/clock { Span }
 import ../share/eligibility { Entitlement, WaitLimit }
 import ../share/money { Money, Rate }
 import ../share/status { Status }
-import ../share/tally { Presence, Tally, marked }
+import ../share/tally { Presence, Tally, counts, is_present, marked, repeats }
 import ../share/words { Note }
 import ./state { Sitting }
 
@@ -16,6 +16,10 @@ pub type ClaimKey = (Text, Int)
 
 // A time when a representative was at the hearing. `id` tells the lines of a form apart.
 pub data Visit { id: Int, representative_id: Text, span: Span }
+
+pub spec fn was_there(visits: [Visit], id: Str, minute: Int) -> Bool {
+  any visit in visits { visit.representative_id == id and visit.span.has(minute) }
+}
 
 // A change of status. `by` is an account's id.
 pub data Step { status: Status, by: Text, at: Moment, comment: Text = "" }
@@ -46,7 +50,26 @@ pub data Assessment {
   amount: Money,
 }
 
-pub fn Assessment.counted(self) -> List<Presence> { marked(@tallies, mark => mark.counts) }
+pub fn Assessment.counted(self) -> List<Presence> {
+  claim every id: Text {
+    every minute: Int {
+      is_present(result, id, minute) == counts(@tallies, id, minute)
+    }
+  }
+
+  marked(@tallies, mark => mark.counts)
+}
+
+// The minutes that another claim had counted by the time this one was assessed.
+pub fn Assessment.repeated(self) -> List<Presence> {
+  claim every id: Text {
+    every minute: Int {
+      is_present(result, id, minute) == repeats(@tallies, id, minute)
+    }
+  }
+
+  marked(@tallies, mark => mark is :already_counted)
+}
 
 // One group's attendance on one day. `author_ids` is everyone who has worked on it for the group.
 pub data Claim {
@@ -64,10 +87,18 @@ pub fn Claim.representative_ids(self) -> List<Text> {
 }
 
 pub fn Claim.attended(self) -> List<Presence> {
-  claim every it: Presence {
-    result.has(it) == any visit in @visits {
-      visit.representative_id == it.representative_id and visit.span == it.span
+  claim every id: Text {
+    every minute: Int {
+      is_present(result, id, minute) == was_there(@visits, id, minute)
     }
+  }
+
+  claim every it in result {
+    any visit in @visits { visit.representative_id == it.representative_id }
+  }
+
+  claim every visit in @visits {
+    any it in result { visit.representative_id == it.representative_id }
   }
 
   @visits.map(visit => Presence { representative_id: visit.representative_id, span: visit.span })

@@ -1,8 +1,8 @@
 // How one claim may change. `State.rules` tests every change to a claim with these.
 import ../share/clock { Span, covers, minutes_per_day }
-import ../share/eligibility { Entitlement, Stretch, is_counted, is_eligible }
+import ../share/eligibility { Entitlement, Stretch, is_counted, is_eligible, is_repeat }
 import ../share/money { worth }
-import ../share/tally { Presence, spans_of, total_minutes }
+import ../share/tally { Presence, Tally, are_exact, repeats_a_minute, spans_of, total_minutes }
 import ./claim_row { Assessment, Claim }
 
 // Whether a group could have made this change. `was` is none for a new claim.
@@ -33,25 +33,49 @@ pub fn is_decision(was: Claim?, now: Claim, user_id: Str) -> Bool {
       == (earlier.date, earlier.visits, earlier.note, earlier.author_ids)
 }
 
-// Whether each minute that's counted was attended and eligible, and the amount is what they're
-// worth.
-pub fn is_earned(award: Assessment, attended: [Presence]) -> Bool {
+// Whether the award counts every minute that's due and no other, says "already counted" of just
+// those that are `taken`, and is for what they're worth.
+pub fn is_earned(award: Assessment, attended: [Presence], taken: [Presence]) -> Bool {
+  claim result
+    == (are_exact(award.tallies, award.basis.entitlement(), attended, taken)
+      and has_everyone(award.tallies, attended)
+      and not repeats_a_minute(award.tallies)
+      and award.minutes == total_minutes(award.tallies)
+      and award.amount == worth(award.minutes, award.hourly_rate))
+
   day = award.basis.entitlement()
-  award.tallies.all(
-    tally => counts_only_due(day, spans_of(attended, tally.representative_id), tally.stretches)
-  )
+  has_everyone(award.tallies, attended)
+    and not repeats_a_minute(award.tallies)
+    and award.tallies.all(tally => {
+      id = tally.representative_id
+      is_marked_right(day, spans_of(attended, id), spans_of(taken, id), tally.stretches)
+    })
     and award.minutes == total_minutes(award.tallies)
     and award.amount == worth(award.minutes, award.hourly_rate)
 }
 
-fn counts_only_due(day: Entitlement, attended: [Span], stretches: [Stretch]) -> Bool {
+fn has_everyone(tallies: [Tally], attended: [Presence]) -> Bool {
+  attended.all(it => tallies.any(tally => tally.representative_id == it.representative_id))
+}
+
+fn is_marked_right(
+  day: Entitlement,
+  attended: [Span],
+  taken: [Span],
+  stretches: [Stretch],
+) -> Bool {
   claim result == every minute: Int {
-    if is_counted(stretches, minute) { covers(attended, minute) and is_eligible(day, minute) }
+    is_claimable = covers(attended, minute) and is_eligible(day, minute)
+    is_counted(stretches, minute) == (is_claimable and not covers(taken, minute))
+      and is_repeat(stretches, minute) == (is_claimable and covers(taken, minute))
   }
 
   for minute in 0..minutes_per_day {
-    is_paid = stretches.any(stretch => stretch.mark.counts and stretch.span.has(minute))
-    if is_paid and not (covers(attended, minute) and day.mark(minute).counts) { return false }
+    is_paid = stretches.any(it => it.mark.counts and it.span.has(minute))
+    is_passed_over = stretches.any(it => it.mark is :already_counted and it.span.has(minute))
+    is_claimable = covers(attended, minute) and day.mark(minute).counts
+    is_taken = is_claimable and covers(taken, minute)
+    if is_paid != (is_claimable and not is_taken) or is_passed_over != is_taken { return false }
   }
 
   true

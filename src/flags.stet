@@ -5,7 +5,7 @@ import server/backend { Tx, User }
 import server/private_rows { Private }
 import ../share/eligibility { is_eligible }
 import ../share/money { Money, worth }
-import ../share/tally { Presence, Tally, marked, tallies_for, total_minutes }
+import ../share/tally { Presence, Tally, tallies_for, total_minutes }
 import ../share/words { Reason }
 import ./access
 import ./assessment
@@ -90,7 +90,7 @@ fn counted_elsewhere(
   saved: Claim,
   award: Assessment,
 ) -> List<Presence> {
-  var taken = marked(award.tallies, mark => mark is :already_counted)
+  var taken = award.repeated()
   for (other_key, other) in access.claims_on(db, user, saved.date) {
     if other_key != key and other.award is some(other_award) { taken.append(other_award.counted()) }
   }

@@ -51,10 +51,85 @@ fn follows_record(before: State, after: State) -> Bool {
   after.claims.all_changes(before.claims, (key, _, now) => {
     later = opened(now else return true)
     award = later.award else return true
-    award.basis == before.basis(key.0, later.date)
-      and award.hourly_rate == before.terms.hourly_rate
-      and claim_rules.is_earned(award, later.attended())
+    is_what_record_gives(before, key.0, later, award)
   })
+}
+
+// All that has to be true of the figures that a claim is accepted with.
+pub spec fn State.is_due(
+  self,
+  group_id: Str,
+  date: Date,
+  visits: [Visit],
+  award: Assessment,
+) -> Bool {
+  opaque
+
+  // Each minute that's attended and eligible either counts, or has been counted and says so.
+  has_exact_marks = every id: Text {
+    every minute: Int {
+      is_claimable =
+        was_there(visits, id, minute) and is_eligible(award.basis.entitlement(), minute)
+      counts(award.tallies, id, minute) == (is_claimable and not @has_counted(date, id, minute))
+        and repeats(award.tallies, id, minute) == (is_claimable and @has_counted(date, id, minute))
+    }
+  }
+
+  has_everyone = every visit in visits {
+    any tally in award.tallies { tally.representative_id == visit.representative_id }
+  }
+
+  award.basis == @basis(group_id, date)
+    and has_exact_marks
+    and has_everyone
+    and not repeats_a_minute(award.tallies)
+    and award.minutes == total_minutes(award.tallies)
+    and award.hourly_rate == @terms.hourly_rate
+    and award.amount == worth(award.minutes, award.hourly_rate)
+}
+
+fn is_what_record_gives(db: State, group_id: Str, saved: Claim, award: Assessment) -> Bool {
+  claim result == db.is_due(group_id, saved.date, saved.visits, award)
+
+  award.basis == db.basis(group_id, saved.date)
+    and award.hourly_rate == db.terms.hourly_rate
+    and claim_rules.is_earned(award, saved.attended(), counted_on(db, saved.date))
+}
+
+// Every minute that any group's accepted claim has counted on this day.
+fn counted_on(db: State, date: Date) -> List<Presence> {
+  claim every id: Text {
+    every minute: Int {
+      is_present(result, id, minute) == db.has_counted(date, id, minute)
+    }
+  }
+
+  keys = db.claims.all_with_key(it => it.date, date).keys()
+  prove every it in keys {
+    db.claims.row(it) is some(stored) and opened(stored).date == date
+  }
+
+  prove every it: ClaimKey {
+    if db.claims.row(it) is some(stored) and opened(stored).date == date { keys.has(it) }
+  }
+
+  var counted = List<Presence>()
+  for done, key in keys {
+    invariant every id: Text {
+      every minute: Int {
+        is_present(counted, id, minute) == any i in 0..done {
+          db.claims.row(keys[i]) is some(stored)
+            and opened(stored).award is some(earlier)
+            and counts(earlier.tallies, id, minute)
+        }
+      }
+    }
+
+    stored = db.claims.get(key) else continue
+    if opened(stored).award is some(award) { counted.append(award.counted()) }
+  }
+
+  counted
 }
 
 fn counts_once(before: State, after: State) -> Bool {

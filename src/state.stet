@@ -9,11 +9,14 @@ import server/private_rows { Private }
 import server/saved_state
 import server/store
 import ../share/clock { Span }
-import ../share/eligibility { WaitLimit }
-import ../share/money { Currency, Rate }
-import ../share/tally { Tally, count_a_common_minute, repeats_a_minute }
+import ../share/eligibility { WaitLimit, is_eligible }
+import ../share/money { Currency, Rate, worth }
+import ../share/tally {
+  Presence, Tally, count_a_common_minute, counts, is_present, repeats, total_minutes,
+  repeats_a_minute,
+}
 import ../share/words { Name, name_key }
-import ./claim_row { Basis, Claim, ClaimIndexes, ClaimKey, Review }
+import ./claim_row { Assessment, Basis, Claim, ClaimIndexes, ClaimKey, Review, Visit, was_there }
 import ./claim_rules
 import ./roles { Role }
 
@@ -108,6 +111,22 @@ pub fn State.basis(self, group_id: Str, date: Date) -> Basis {
   Basis { sittings: @sittings_on(date), topic_ids, wait_limit: @terms.wait_limit }
 }
 
+// For proofs only: the claim that's saved under this key, whoever is asking.
+pub spec fn State.claim_at(self, key: ClaimKey) -> Claim? {
+  stored = try @claims.row(key)
+  try stored.read(private_rows.read_as(stored.owner))
+}
+
+// Whether any group's accepted claim counts this minute for this representative.
+pub spec fn State.has_counted(self, date: Date, id: Str, minute: Int) -> Bool {
+  any key: ClaimKey {
+    @claim_at(key) is some(saved)
+      and saved.date == date
+      and saved.award is some(award)
+      and counts(award.tallies, id, minute)
+  }
+}
+
 pub fn State.representative_name(self, id: Str) -> Name {
   @representatives.get(id)?.name else panic("nobody is removed from the register")
 }
@@ -160,7 +179,7 @@ pub State is saved_state.Stored {
     proved require kept_reviews
 
     is_earned = follows_record(before, after)
-    kept_earned = tx.keeps_rule("a claim is accepted only for what the record gives", is_earned)
+    kept_earned = tx.keeps_rule("a claim is accepted for just what the record gives", is_earned)
     proved require kept_earned
   }
 

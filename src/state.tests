@@ -2,10 +2,9 @@
 // rule were weakened or removed.
 
 import ../share/clock { span }
-import ../share/eligibility { Stretch, counted_minutes }
-import ../share/money { worth }
+import ../share/eligibility { Mark, Stretch, counted_minutes }
 import ../share/status { Status }
-import ./claim_row { Assessment, Step, Visit }
+import ./claim_row { Step }
 import ./timetable { monday }
 
 fn sample_state() -> State {
@@ -21,7 +20,7 @@ fn sample_state() -> State {
   sample.seats.insert("bo", "farm")
   file(edit sample, 1, anns(:draft))
   file(edit sample, 2, anns(:handed_in))
-  sample.claims.insert(("farm", 1), Private("farm", accepted(sample, ["09:50-10:00"])))
+  sample.claims.insert(("farm", 1), Private("farm", accepted(sample, ["09:50-10:00 heard"])))
   add_review(edit sample, "1")
   sample
 }
@@ -31,9 +30,16 @@ fn add_review(edit db: State, id: Str) {
   db.reviews.put(("farm", 1, id), Private("farm", review))
 }
 
-// The claim of Ann's that's handed in, accepted for `counted` whatever the timetable says.
-fn accepted(db: State, counted: [Str]) -> Claim {
-  stretches = counted.map(times => Stretch { span: span(times), mark: :heard })
+// Water began at 09:10, and the Farmers have been given Rosa's last ten minutes.
+const fair_marks: [Str] = ["09:10-09:50 heard", "09:50-10:00 already_counted"]
+
+// The claim of Ann's that's handed in, accepted with these marks whatever the timetable says.
+fn accepted(db: State, marks: [Str] = fair_marks) -> Claim {
+  stretches = marks.map(line => Stretch {
+    span: span(line[..11]),
+    mark: Mark.from_name(line[12..]) else panic("there's no such mark"),
+  })
+
   minutes = counted_minutes(stretches)
   award = Assessment {
     basis: db.basis("river", monday),
@@ -63,14 +69,18 @@ fn log_change(edit db: State, id: Str) {
   db.amendments.insert((monday, id), amendment)
 }
 
-// Returns whether the rules let `user_id` make this edit. Reg is the only registrar.
-fn is_allowed(user_id: Str, make_edit: fn(edit State)) -> Bool {
+// Returns the first rule that `user_id` would break by this edit. Reg is the only registrar.
+fn broken_rule(user_id: Str, make_edit: fn(edit State)) -> Text? {
   before = sample_state()
   role: Role = if user_id == "reg" { :registrar } else { :participant }
   var after = copy before, tx = saved_state.fake_tx(user_id, Moment.epoch(), role.rank())
   make_edit(edit after)
   saved_state.run_rules(before, after, edit tx)
-  tx.broken_rule is none
+  tx.broken_rule.map(error => "{error.text()}")
+}
+
+fn is_allowed(user_id: Str, make_edit: fn(edit State)) -> Bool {
+  broken_rule(user_id, make_edit) is none
 }
 
 fn is_only_for_registrar(make_edit: fn(edit State)) -> Bool {
@@ -114,14 +124,14 @@ test "only its group writes a claim, and not while it's handed in" {
 
 test "only a registrar decides a claim, and only as it was handed in" {
   expect is_only_for_registrar(db => file(edit db, 2, anns(:returned)))
-  expect is_only_for_registrar(db => file(edit db, 2, accepted(db, ["09:10-09:50"])))
+  expect is_only_for_registrar(db => file(edit db, 2, accepted(db)))
   expect not is_allowed("reg", db => file(edit db, 2, anns(:returned, "09:00-09:30")))
-  expect not is_allowed("reg", db => file(edit db, each(1, 9), accepted(db, ["09:10-09:50"])))
+  expect not is_allowed("reg", db => file(edit db, each(1, 9), accepted(db)))
 }
 
 test "a registrar doesn't decide a claim that they worked on" {
   handed_in = Claim { ..anns(:handed_in), author_ids: ["ann", "reg"] }
-  decided = each(anns(:returned), accepted(sample_state(), ["09:10-09:50"]))
+  decided = each(anns(:returned), accepted(sample_state()))
   later = Claim { ..decided, author_ids: handed_in.author_ids }
   expect claim_rules.is_decision(handed_in, later, "another registrar")
   expect not claim_rules.is_decision(handed_in, later, "reg")
@@ -142,28 +152,58 @@ test "an accepted claim never changes" {
   expect not is_allowed(user_id, db => db.claims.remove(("farm", 1)))
 }
 
-test "a claim is accepted only for what the record gives" {
-  // Water wasn't being heard at 09:09, and Rosa had left by 10:00.
-  counted = each("09:09-09:50", "10:00-10:01")
-  expect not is_allowed("reg", db => file(edit db, 2, accepted(db, [counted])))
+test "a claim is accepted for no minute that isn't due" {
+  marks = each(
+    ["09:09-09:50 heard", "09:50-10:00 already_counted"],  // Water wasn't being heard yet.
+    ["09:10-09:50 heard", "09:50-10:00 already_counted", "10:00-10:01 heard"],  // Rosa had left.
+    ["09:10-09:51 heard", "09:51-10:00 already_counted"],
+  )
+  expect broken_rule("reg", db => file(edit db, 2, accepted(db, marks))) == just_what_is_due
+}
 
-  tampered = each("amount", "basis", "rate")
-  expect not is_allowed("reg", db => {
-    fair = accepted(db, ["09:10-09:50"])
+test "a claim is accepted for every minute that's due, and `already counted` is true" {
+  marks = each(
+    ["09:11-09:50 heard", "09:50-10:00 already_counted"],
+    ["09:10-09:49 heard", "09:49-10:00 already_counted"],
+    ["09:10-09:50 heard", "09:50-10:00 outside"],
+    ["09:09-09:10 already_counted", "09:10-09:50 heard", "09:50-10:00 already_counted"],
+  )
+  expect broken_rule("reg", db => file(edit db, 2, accepted(db, marks))) == just_what_is_due
+}
+
+const just_what_is_due = "a claim is accepted for just what the record gives"
+
+test "a claim is accepted by today's record and rate, for all of its people" {
+  tampered = each("amount", "minutes", "basis", "rate", "nobody")
+  broken = broken_rule("reg", db => {
+    fair = accepted(db)
     var award = fair.award else never
     match tampered {
       "amount" => award.amount += 0.01
+      "minutes" => (award.minutes, award.amount) = (30, 25.00)
       "basis" => award.basis.wait_limit = 60
-      else => (award.hourly_rate, award.amount) = (60.00, worth(award.minutes, 60.00))
+      "rate" => (award.hourly_rate, award.amount) = (60.00, 40.00)
+      else => award = Assessment { ..award, tallies: [], minutes: 0, amount: 0.00 }
     }
 
     file(edit db, 2, Claim { ..fair, award })
   })
+
+  expect broken == just_what_is_due
 }
 
+// The rule above refuses these too, but only this one is tried on the rows that a release finds.
 test "no minute counts twice for a representative" {
-  expect not is_allowed("reg", db => file(edit db, 2, accepted(db, ["09:10-09:51"])))
-  expect not is_allowed("reg", db => file(edit db, 2, accepted(db, ["09:10-09:30", "09:29-09:40"])))
+  expect counts_once_with(fair_marks)
+  expect not counts_once_with(["09:10-09:51 heard"])
+  expect not counts_once_with(["09:10-09:30 heard", "09:29-09:40 heard"])
+}
+
+fn counts_once_with(marks: [Str]) -> Bool {
+  before = sample_state()
+  var after = copy before
+  file(edit after, 2, accepted(before, marks))
+  counts_once(before, after)
 }
 
 test "only a registrar adds a note to a flag, and it never changes" {
