@@ -16,12 +16,16 @@ pub spec fn is_present(presences: [Presence], id: Str, minute: Int) -> Bool {
 }
 
 pub spec fn counts(tallies: [Tally], id: Str, minute: Int) -> Bool {
+  opaque
+
   any tally in tallies {
     tally.representative_id == id and is_counted(tally.stretches, minute)
   }
 }
 
 pub spec fn repeats(tallies: [Tally], id: Str, minute: Int) -> Bool {
+  opaque
+
   any tally in tallies {
     tally.representative_id == id and is_repeat(tally.stretches, minute)
   }
@@ -35,6 +39,8 @@ pub spec fn are_exact(
   attended: [Presence],
   taken: [Presence],
 ) -> Bool {
+  opaque
+
   every id: Text {
     every minute: Int {
       is_claimable = is_present(attended, id, minute) and is_eligible(day, minute)

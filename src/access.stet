@@ -65,7 +65,7 @@ pub spec fn visible_at(db: State, user: User, key: ClaimKey) -> Claim? {
 // The answer is the same whether the claim is missing or hidden.
 pub fn one_claim(db: State, user: User, key: ClaimKey) -> Claim {
   claim succeeds == (visible_at(db, user, key) is not none and db.claims.row(key)?.owner == key.0)
-  claim if succeeds { visible_at(db, user, key) == result }
+  claim if succeeds { identical(visible_at(db, user, key), some(result)) }
 
   if db.claims.get(key) is some(stored)
       and stored.owner == key.0
@@ -171,7 +171,7 @@ pub fn claim_for(db: State, user: User, key: ClaimKey, action: Action) -> Claim 
     == (visible_at(db, user, key) is some(seen)
       and db.claims.row(key)?.owner == key.0
       and may(user, seen, action))
-  claim if succeeds { visible_at(db, user, key) == result }
+  claim if succeeds { identical(visible_at(db, user, key), some(result)) }
 
   saved = one_claim(db, user, key)
   if refusal(user, saved, action) is some(reason) { fail calls.forbidden(reason) }

@@ -3,8 +3,8 @@ import time { Date }
 import server/backend { User }
 import ../share/money { worth }
 import ../share/tally {
-  Presence, count_a_common_minute, stays_apart, counts, is_present, repeats, repeats_a_minute,
-  tallies_for, total_minutes,
+  Presence, Tally, count_a_common_minute, stays_apart, counts, is_present, repeats,
+  repeats_a_minute, tallies_for, total_minutes,
 }
 import ./access
 import ./claim_row { Assessment, Claim, ClaimKey }
@@ -14,14 +14,7 @@ import ./state { State }
 // since the difference would show what another group has claimed.
 pub fn assess(db: State, user: User, group_id: Str, saved: Claim) -> Assessment {
   claim if user.role >= 1 { db.is_due(group_id, saved.date, saved.visits, result) }
-  claim not repeats_a_minute(result.tallies)
-
-  // Nobody is paid twice, whichever group the other claim was for.
-  claim every key: ClaimKey {
-    if user.role >= 1 and award_at(db, key, saved.date) is some(other) {
-      not count_a_common_minute(result.tallies, other.tallies)
-    }
-  }
+  claim if user.role >= 1 { is_apart(db, saved.date, result.tallies) }
 
   basis = db.basis(group_id, saved.date)
   tallies = tallies_for(basis.entitlement(), saved.attended(), taken_on(db, user, saved.date))
@@ -61,6 +54,8 @@ pub fn current(db: State, user: User, group_id: Str, saved: Claim) -> Assessment
 // Whether this user can tell that an accepted claim has counted this minute. A group can't see
 // another's claim, but remembers that one of its own was told "already counted".
 pub spec fn is_taken(db: State, user: User, date: Date, id: Str, minute: Int) -> Bool {
+  opaque
+
   any key: ClaimKey {
     access.visible_at(db, user, key) is some(saved)
       and saved.date == date
@@ -95,6 +90,13 @@ pub fn taken_on(db: State, user: User, date: Date) -> List<Presence> {
   }
 
   taken
+}
+
+// Nobody is paid twice for a minute, on these tallies or on any group's accepted claim.
+pub spec fn is_apart(db: State, date: Date, tallies: [Tally]) -> Bool {
+  not repeats_a_minute(tallies) and every key: ClaimKey {
+    if award_at(db, key, date) is some(other) { not count_a_common_minute(tallies, other.tallies) }
+  }
 }
 
 spec fn award_at(db: State, key: ClaimKey, date: Date) -> Assessment? {

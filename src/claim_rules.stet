@@ -33,6 +33,18 @@ pub fn is_decision(was: Claim?, now: Claim, user_id: Str) -> Bool {
       == (earlier.date, earlier.visits, earlier.note, earlier.author_ids)
 }
 
+// Whether the history is as it was, with one more step if the status has changed. That step says
+// who changed it, and when.
+pub fn keeps_history(was: Claim?, now: Claim, user_id: Str, at: Moment) -> Bool {
+  earlier = was else return now.history.is_empty()
+  if now.status == earlier.status { return now.history == earlier.history }
+  step = now.history.last() else return false
+  now.history[..now.history.size - 1] == earlier.history
+    and step.status == now.status
+    and step.by == user_id
+    and step.at == at
+}
+
 // Whether the award counts every minute that's due and no other, says "already counted" of just
 // those that are `taken`, and is for what they're worth.
 pub fn is_earned(award: Assessment, attended: [Presence], taken: [Presence]) -> Bool {

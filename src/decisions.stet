@@ -8,6 +8,7 @@ import ../share/words { Reason }
 import ./access
 import ./assessment
 import ./claim_row { Assessment, Claim, Step }
+import ./claim_rules
 import ./claims { Version, version_of }
 import ./state { State }
 
@@ -20,6 +21,23 @@ pub fn offer_of(version: Version, assessed: Assessment) -> Offer {
 }
 
 export mutation accept(user: User, edit db: State, edit tx: Tx, seen: Seen<Offer>) {
+  spec key = seen.value.version.id.key()
+
+  // The proof of `State.rules` goes by these, and doesn't look inside.
+  claim identical(tx, old tx) and identical(db, State { ..old db, claims: db.claims })
+  claim db.claims.differs_only_at(old db.claims, key)
+  claim if succeeds {
+    user.role >= 1
+      and db.claims.row(key)?.owner == key.0
+      and (old db).claim_at(key) is some(was)
+      and db.claim_at(key) is some(now)
+      and claim_rules.is_decision(was, now, user.id)
+      and claim_rules.keeps_history(was, now, user.id, tx.now)
+      and now.award is some(award)
+      and (old db).is_due(key.0, now.date, now.visits, award)
+      and assessment.is_apart(old db, now.date, award.tallies)
+  }
+
   id = seen.value.version.id
   var saved = access.claim_for(db, user, id.key(), :accept)
   award = assessment.assess(db, user, id.group_id, saved)

@@ -47,6 +47,13 @@ fn are_steps_allowed(before: State, after: State, user_id: Str, is_registrar: Bo
   })
 }
 
+fn are_histories_kept(before: State, after: State, user_id: Str, at: Moment) -> Bool {
+  after.claims.all_changes(before.claims, (_, was, now) => {
+    later = opened(now else return false)
+    claim_rules.keeps_history(was.map(row => opened(row)), later, user_id, at)
+  })
+}
+
 fn follows_record(before: State, after: State) -> Bool {
   after.claims.all_changes(before.claims, (key, _, now) => {
     later = opened(now else return true)

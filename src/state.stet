@@ -119,6 +119,8 @@ pub spec fn State.claim_at(self, key: ClaimKey) -> Claim? {
 
 // Whether any group's accepted claim counts this minute for this representative.
 pub spec fn State.has_counted(self, date: Date, id: Str, minute: Int) -> Bool {
+  opaque
+
   any key: ClaimKey {
     @claim_at(key) is some(saved)
       and saved.date == date
@@ -168,6 +170,10 @@ pub State is saved_state.Stored {
       is_by_its_people,
     )
     proved require kept_people
+
+    has_history = are_histories_kept(before, after, tx.user_id, tx.now)
+    kept_history = tx.keeps_rule("a claim's history has every step, and loses none", has_history)
+    proved require kept_history
 
     are_accepted_fixed =
       after.claims.all_old_rows(before.claims, row => opened(row).status is not :accepted)

@@ -5,7 +5,7 @@ import ../share/clock { span }
 import ../share/eligibility { Mark, Stretch, counted_minutes }
 import ../share/status { Status }
 import ./claim_row { Step }
-import ./timetable { monday }
+import ./timetable { monday, tuesday }
 
 fn sample_state() -> State {
   var sample = State {}
@@ -16,10 +16,11 @@ fn sample_state() -> State {
     sample.groups.insert(id, Group { name: Name.of(id) else never, topic_ids: ["water"] })
   }
 
-  sample.seats.insert("ann", "river")
+  for id in ["ann", "al"] { sample.seats.insert(id, "river") }
   sample.seats.insert("bo", "farm")
-  file(edit sample, 1, anns(:draft))
-  file(edit sample, 2, anns(:handed_in))
+  file(edit sample, 1, draft())
+  file(edit sample, 2, handed_in())
+  file(edit sample, 3, returned())
   sample.claims.insert(("farm", 1), Private("farm", accepted(sample, ["09:50-10:00 heard"])))
   add_review(edit sample, "1")
   sample
@@ -49,13 +50,27 @@ fn accepted(db: State, marks: [Str] = fair_marks) -> Claim {
     amount: worth(minutes, 50.00),
   }
 
-  Claim { ..anns(:handed_in), status: :accepted, award }
+  was = handed_in()
+  Claim { ..was, status: :accepted, history: was.history + [step(:accepted, "reg")], award }
 }
 
-fn anns(status: Status, times: Str = "09:00-10:00") -> Claim {
-  step = Step { status, by: "someone", at: Moment.epoch(), comment: "Because." }
+fn draft(times: Str = "09:00-10:00") -> Claim {
   visit = Visit { id: 1, representative_id: "rosa", span: span(times) }
-  Claim { date: monday, visits: [visit], note: "", author_ids: ["ann"], status, history: [step] }
+  Claim { date: monday, visits: [visit], note: "", author_ids: ["ann"] }
+}
+
+fn handed_in(times: Str = "09:00-10:00") -> Claim { moved(draft(times), :handed_in, "ann") }
+
+fn returned(times: Str = "09:00-10:00") -> Claim {
+  moved(handed_in(times), :returned, "reg", "Check the times.")
+}
+
+fn moved(was: Claim, status: Status, by: Str, comment: Str = "") -> Claim {
+  Claim { ..was, status, history: was.history + [step(status, by, comment)] }
+}
+
+fn step(status: Status, by: Str, comment: Str = "") -> Step {
+  Step { status, by, at: Moment.epoch(), comment }
 }
 
 fn file(edit db: State, number: Int, filed: Claim) {
@@ -113,41 +128,79 @@ test "the timetable's log has every change" {
   expect not is_allowed("reg", db => db.amendments.remove((monday, "1")))
 }
 
+const by_its_people = "only its group writes a claim, and only a registrar decides it"
+
 test "only its group writes a claim, and not while it's handed in" {
-  expect is_allowed("ann", db => file(edit db, each(1, 2, 9), anns(:draft, "09:00-11:00")))
-  expect not is_allowed("ann", db => file(edit db, each(2, 9), anns(:handed_in, "09:00-11:00")))
-  expect not is_allowed("ann", db => db.claims.remove(("river", 1)))
+  longer = "09:00-11:00"
+  expect is_allowed("ann", db => file(edit db, each(1, 9), draft(longer)))
+  expect is_allowed("ann", db => file(edit db, 2, moved(handed_in(longer), :draft, "ann")))
+  expect is_allowed("ann", db => file(edit db, 3, returned(longer)))
+  expect broken_rule("ann", db => file(edit db, each(2, 9), handed_in(longer))) == by_its_people
+  expect broken_rule("ann", db => db.claims.remove(("river", 1))) == by_its_people
   outsider = each("bo", "reg")
-  theirs = Claim { ..anns(:draft), author_ids: ["ann", outsider] }
-  expect not is_allowed(outsider, db => file(edit db, each(1, 9), theirs))
+  theirs = Claim { ..draft(), author_ids: ["ann", outsider] }
+  expect broken_rule(outsider, db => file(edit db, each(1, 9), theirs)) == by_its_people
 }
 
+test "a claim keeps its day, its group and everyone who has worked on it" {
+  broken = match each("day", "owner", "key", "unsigned", "dropped") {
+    "day" => broken_rule("ann", db => file(edit db, 1, Claim { ..draft(), date: tuesday }))
+    "owner" => broken_rule("bo", db => db.claims.put(("river", 9), Private("farm", draft_by("bo"))))
+    "key" => broken_rule("ann", db => db.claims.put(("farm", 9), Private("river", draft())))
+    "unsigned" => broken_rule("al", db => file(edit db, 1, draft("09:00-11:00")))
+    else => broken_rule("al", db => file(edit db, 1, draft_by("al")))
+  }
+
+  expect broken == by_its_people
+  expect is_allowed("al", db => file(edit db, 1, Claim { ..draft(), author_ids: ["ann", "al"] }))
+}
+
+fn draft_by(user_id: Str) -> Claim { Claim { ..draft(), author_ids: [user_id] } }
+
 test "only a registrar decides a claim, and only as it was handed in" {
-  expect is_only_for_registrar(db => file(edit db, 2, anns(:returned)))
-  expect is_only_for_registrar(db => file(edit db, 2, accepted(db)))
-  expect not is_allowed("reg", db => file(edit db, 2, anns(:returned, "09:00-09:30")))
-  expect not is_allowed("reg", db => file(edit db, each(1, 9), accepted(db)))
+  decided = each(returned(), accepted(sample_state()))
+  expect is_allowed("reg", db => file(edit db, 2, decided))
+  expect broken_rule("ann", db => file(edit db, 2, decided)) == by_its_people
+  expect broken_rule("reg", db => file(edit db, each(1, 9), decided)) == by_its_people
+  expect broken_rule("reg", db => file(edit db, 2, returned("09:00-09:30"))) == by_its_people
 }
 
 test "a registrar doesn't decide a claim that they worked on" {
-  handed_in = Claim { ..anns(:handed_in), author_ids: ["ann", "reg"] }
-  decided = each(anns(:returned), accepted(sample_state()))
-  later = Claim { ..decided, author_ids: handed_in.author_ids }
-  expect claim_rules.is_decision(handed_in, later, "another registrar")
-  expect not claim_rules.is_decision(handed_in, later, "reg")
+  author_ids: List<Text> = ["ann", "reg"]
+  was = Claim { ..handed_in(), author_ids }
+  decided = Claim { ..each(returned(), accepted(sample_state())), author_ids }
+  expect claim_rules.is_decision(was, decided, "another registrar")
+  expect not claim_rules.is_decision(was, decided, "reg")
 }
 
 test "a returned claim says why" {
-  silent = Step { status: :returned, by: "reg", at: Moment.epoch() }
-  expect not is_allowed("reg", db => file(edit db, 2, Claim {
-    ..anns(:returned),
-    history: [silent],
-  }))
+  silent = moved(handed_in(), :returned, "reg")
+  expect broken_rule("reg", db => file(edit db, 2, silent)) == by_its_people
+}
+
+test "a claim's history has every step, and loses none" {
+  again = moved(returned(), :handed_in, "ann")
+  expect is_allowed("ann", db => file(edit db, 3, again))
+
+  var tampered = copy again
+  match each("restarted", "reason", "no step", "status", "author", "time", "edit") {
+    "restarted" => tampered.history = [step(:handed_in, "ann")]
+    "reason" => tampered.history[1].comment = ""
+    "no step" => tampered.history = returned().history
+    "status" => tampered.history[2].status = :accepted
+    "author" => tampered.history[2].by = "al"
+    "time" => tampered.history[2].at += 1h
+    else => tampered = Claim { ..returned("09:00-11:00"), history: [] }
+  }
+
+  rule = "a claim's history has every step, and loses none"
+  expect broken_rule("ann", db => file(edit db, 3, tampered)) == rule
+  expect broken_rule("ann", db => file(edit db, 9, moved(draft(), :draft, "ann"))) == rule
 }
 
 test "an accepted claim never changes" {
   user_id = each("reg", "bo")
-  reopened = Claim { ..anns(each(:draft, :returned)), author_ids: ["ann", "bo"] }
+  reopened = Claim { ..each(draft(), returned()), author_ids: ["ann", "bo"] }
   expect not is_allowed(user_id, db => db.claims.put(("farm", 1), Private("farm", reopened)))
   expect not is_allowed(user_id, db => db.claims.remove(("farm", 1)))
 }
