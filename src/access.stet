@@ -166,12 +166,15 @@ table where_it_stands(status: Status) -> Str {
   :withdrawn => "This claim has been withdrawn."
 }
 
+// For proofs only: the claim under this key, if this user may do `action` to it.
+pub spec fn allowed_at(db: State, user: User, key: ClaimKey, action: Action) -> Claim? {
+  saved = try visible_at(db, user, key)
+  if db.claims.row(key)?.owner == key.0 and may(user, saved, action) { saved } else { none }
+}
+
 pub fn claim_for(db: State, user: User, key: ClaimKey, action: Action) -> Claim {
-  claim succeeds
-    == (visible_at(db, user, key) is some(seen)
-      and db.claims.row(key)?.owner == key.0
-      and may(user, seen, action))
-  claim if succeeds { identical(visible_at(db, user, key), some(result)) }
+  claim succeeds == (allowed_at(db, user, key, action) is not none)
+  claim if succeeds { identical(allowed_at(db, user, key, action), some(result)) }
 
   saved = one_claim(db, user, key)
   if refusal(user, saved, action) is some(reason) { fail calls.forbidden(reason) }

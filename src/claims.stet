@@ -3,11 +3,12 @@ import calls { Edit, Seen }
 import time { Date }
 import server/backend { Now, Tx, User }
 import server/private_rows { Private }
-import ../share/clock { ClockTime, clock_time, span_between }
+import ../share/clock { ClockTime, clock_time, minute_of, span_between }
 import ../share/status { Action, Status, status_after }
 import ../share/words { Note }
 import ./access
 import ./claim_row { Claim, ClaimKey, Step, Visit }
+import ./claim_rules
 import ./state { State }
 import ./terms
 
@@ -28,7 +29,22 @@ pub data Version { id: ClaimId, step_count: Int, sheet: Sheet }
 const max_lines = 100
 
 pub fn version_of(key: ClaimKey, saved: Claim) -> Version {
+  // A screen is tested against this, so it has to change whenever the claim's status or lines do.
+  claim result.id.key() == key and result.step_count == saved.history.size
+  claim result.sheet.note == saved.note and lists(result.sheet, saved.visits)
+
   Version { id: ClaimId.at(key), step_count: saved.history.size, sheet: sheet_of(saved) }
+}
+
+// Whether these are the same people at the same times, line for line.
+spec fn lists(sheet: Sheet, visits: [Visit]) -> Bool {
+  opaque
+
+  sheet.attendance.size == visits.size and every i, line in sheet.attendance {
+    line.representative_id == visits[i].representative_id
+      and minute_of(line.arrived) == visits[i].span.from
+      and minute_of(line.left) == visits[i].span.to
+  }
 }
 
 fn sheet_of(saved: Claim) -> Sheet {
@@ -43,6 +59,10 @@ fn sheet_of(saved: Claim) -> Sheet {
 }
 
 export mutation start(user: User, now: Now, edit db: State, date: Date, sheet: Sheet) -> ClaimId {
+  claim if succeeds {
+    db.claim_at(result.key()) is some(saved) and saved.date == date and lists(sheet, saved.visits)
+  }
+
   group_id = access.claiming_group_id(db, user)
   visits = checked_visits(db, now, date, sheet, allowed_ids(db, user, group_id, date))
   id = ClaimId { group_id, number: db.claims.count_under(group_id) + 1 }
@@ -58,6 +78,21 @@ export mutation revise(
   id: ClaimId,
   change: Edit<Sheet>,
 ) -> Sheet {
+  // The proof of `State.rules` goes by these, and doesn't look inside.
+  claim identical(db, State { ..old db, claims: db.claims })
+  claim db.claims.differs_only_at(old db.claims, id.key())
+  claim if succeeds {
+    db.seats.row(user.id) == id.group_id
+      and db.claims.row(id.key())?.owner == id.group_id
+      and (old db).claim_at(id.key()) is some(was)
+      and db.claim_at(id.key()) is some(later)
+      and claim_rules.is_groups_step(was, later, user.id)
+      and later.status == was.status
+      and later.history == was.history
+      and later.award is none
+      and lists(result, later.visits)
+  }
+
   var saved = access.claim_for(db, user, id.key(), :revise)
   sheet = change.over(sheet_of(saved))
 
@@ -82,6 +117,13 @@ export mutation give_up(user: User, edit db: State, edit tx: Tx, seen: Seen<Vers
 }
 
 fn move_on(edit db: State, user: User, now: Moment, seen: Seen<Version>, action: Action) {
+  spec key = seen.value.id.key()
+
+  // It goes through just when the group may do this, and saw the claim as it is.
+  claim succeeds
+    == (access.allowed_at(old db, user, key, action) is some(was)
+      and seen.value == version_of(key, was))
+
   id = seen.value.id
   var saved = access.claim_for(db, user, id.key(), action)
   seen.check_unchanged(version_of(id.key(), saved))
@@ -109,6 +151,9 @@ fn checked_visits(
   sheet: Sheet,
   allowed: [Text],
 ) -> List<Visit> {
+  // What's saved is what was typed.
+  claim if succeeds { lists(sheet, result) }
+
   lines = sheet.attendance
   if lines.is_empty() { fail calls.invalid("Add at least one line of attendance.") }
   if lines.size > max_lines {

@@ -3,7 +3,7 @@ import calls { Seen }
 import server/backend { Tx, User }
 import server/private_rows { Private }
 import ../share/money { Money }
-import ../share/tally { Tally }
+import ../share/tally { Tally, total_minutes }
 import ../share/words { Reason }
 import ./access
 import ./assessment
@@ -22,6 +22,21 @@ pub fn offer_of(version: Version, assessed: Assessment) -> Offer {
 
 export mutation accept(user: User, edit db: State, edit tx: Tx, seen: Seen<Offer>) {
   spec key = seen.value.version.id.key()
+
+  // It goes through just when the registrar may decide it, saw it as it is, and it has a minute.
+  claim succeeds
+    == (access.allowed_at(old db, user, key, :accept) is some(was)
+      and seen.value.version == version_of(key, was)
+      and seen.value.tallies == assessment.assess(old db, user, key.0, was).tallies
+      and seen.value.amount == assessment.assess(old db, user, key.0, was).amount
+      and total_minutes(seen.value.tallies) != 0)
+
+  // What's saved is the minutes and the amount that they were looking at.
+  claim if succeeds {
+    db.claim_at(key)?.award is some(award)
+      and award.tallies == seen.value.tallies
+      and award.amount == seen.value.amount
+  }
 
   // The proof of `State.rules` goes by these, and doesn't look inside.
   claim identical(tx, old tx) and identical(db, State { ..old db, claims: db.claims })
@@ -60,6 +75,18 @@ export mutation send_back(
   seen: Seen<Version>,
   reason: Reason,
 ) {
+  spec key = seen.value.id.key()
+
+  // It goes through just when the registrar may decide it, and saw it as it is.
+  claim succeeds
+    == (access.allowed_at(old db, user, key, :send_back) is some(was)
+      and seen.value == version_of(key, was))
+  claim if succeeds {
+    db.claim_at(key) is some(now)
+      and now.status is :returned
+      and now.history.last()?.comment == reason
+  }
+
   id = seen.value.id
   var saved = access.claim_for(db, user, id.key(), :send_back)
   seen.check_unchanged(version_of(id.key(), saved))
