@@ -58,9 +58,33 @@ fn sheet_of(saved: Claim) -> Sheet {
   Sheet { attendance, note: saved.note }
 }
 
+// Whether this sheet was saved under `key` by one of the group, and nothing else has changed. The
+// proof of `State.rules` goes by this, and doesn't look inside the mutations that claim it.
+spec fn saves_sheet(
+  before: State,
+  after: State,
+  key: ClaimKey,
+  user_id: Str,
+  sheet: Sheet,
+) -> Bool {
+  was = before.claim_at(key)
+  identical(after, State { ..before, claims: after.claims })
+    and after.claims.differs_only_at(before.claims, key)
+    and after.claims.row(key)?.owner == key.0
+    and before.seats.row(user_id) == key.0
+    and after.claim_at(key) is some(later)
+    and claim_rules.is_groups_step(was, later, user_id)
+    and later.status == (was?.status else :draft)
+    and later.history == (was?.history else [])
+    and later.award is none
+    and later.note == sheet.note
+    and lists(sheet, later.visits)
+}
+
 export mutation start(user: User, now: Now, edit db: State, date: Date, sheet: Sheet) -> ClaimId {
   claim if succeeds {
-    db.claim_at(result.key()) is some(saved) and saved.date == date and lists(sheet, saved.visits)
+    saves_sheet(old db, db, result.key(), user.id, sheet)
+      and db.claim_at(result.key())?.date == date
   }
 
   group_id = access.claiming_group_id(db, user)
@@ -78,20 +102,7 @@ export mutation revise(
   id: ClaimId,
   change: Edit<Sheet>,
 ) -> Sheet {
-  // The proof of `State.rules` goes by these, and doesn't look inside.
-  claim identical(db, State { ..old db, claims: db.claims })
-  claim db.claims.differs_only_at(old db.claims, id.key())
-  claim if succeeds {
-    db.seats.row(user.id) == id.group_id
-      and db.claims.row(id.key())?.owner == id.group_id
-      and (old db).claim_at(id.key()) is some(was)
-      and db.claim_at(id.key()) is some(later)
-      and claim_rules.is_groups_step(was, later, user.id)
-      and later.status == was.status
-      and later.history == was.history
-      and later.award is none
-      and lists(result, later.visits)
-  }
+  claim if succeeds { saves_sheet(old db, db, id.key(), user.id, result) }
 
   var saved = access.claim_for(db, user, id.key(), :revise)
   sheet = change.over(sheet_of(saved))

@@ -54,6 +54,20 @@ fn are_histories_kept(before: State, after: State, user_id: Str, at: Moment) -> 
   })
 }
 
+// A review closes a flag, so it's a decision on the claim, and has to be of today's record.
+fn are_reviews_fair(before: State, after: State, user_id: Str) -> Bool {
+  after.reviews.all_changes(before.reviews, (key, _, now) => {
+    stored = now else return false
+    (review, saved) = (opened(stored), opened(before.claims.get((key.0, key.1)) else return false))
+    stored.owner == key.0
+      and saved.status is :accepted
+      and not saved.author_ids.has(user_id)
+      and review.by == user_id
+      and not review.note.is_empty()
+      and review.basis == before.basis(key.0, saved.date)
+  })
+}
+
 fn follows_record(before: State, after: State) -> Bool {
   after.claims.all_changes(before.claims, (key, _, now) => {
     later = opened(now else return true)
@@ -178,6 +192,6 @@ fn is_counted_elsewhere(db: State, key: ClaimKey, date: Date, tallies: [Tally]) 
 
 // The rules have to read every group's claims. A claim in main.stet stops anything else from
 // calling this.
-fn opened(stored: Private<Claim>) -> Claim {
+fn opened<T: Copy>(stored: Private<T>) -> T {
   stored.read(private_rows.read_as(stored.owner)) else panic("its owner can read it")
 }

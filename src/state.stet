@@ -184,6 +184,11 @@ pub State is saved_state.Stored {
     kept_reviews = tx.keeps_rule("a note on a flag never changes", are_reviews_fixed)
     proved require kept_reviews
 
+    is_impartial = are_reviews_fair(before, after, tx.user_id)
+    kept_impartial =
+      tx.keeps_rule("a flag is reviewed impartially, and by today's record", is_impartial)
+    proved require kept_impartial
+
     is_earned = follows_record(before, after)
     kept_earned = tx.keeps_rule("a claim is accepted for just what the record gives", is_earned)
     proved require kept_earned

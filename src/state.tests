@@ -22,12 +22,15 @@ fn sample_state() -> State {
   file(edit sample, 2, handed_in())
   file(edit sample, 3, returned())
   sample.claims.insert(("farm", 1), Private("farm", accepted(sample, ["09:50-10:00 heard"])))
-  add_review(edit sample, "1")
+  add_review(edit sample, "1", fair_review(sample))
   sample
 }
 
-fn add_review(edit db: State, id: Str) {
-  review = Review { basis: db.basis("farm", monday), note: "Seen", by: "reg", at: Moment.epoch() }
+fn fair_review(db: State) -> Review {
+  Review { basis: db.basis("farm", monday), note: "Seen", by: "reg", at: Moment.epoch() }
+}
+
+fn add_review(edit db: State, id: Str, review: Review) {
   db.reviews.put(("farm", 1, id), Private("farm", review))
 }
 
@@ -260,6 +263,32 @@ fn counts_once_with(marks: [Str]) -> Bool {
 }
 
 test "only a registrar adds a note to a flag, and it never changes" {
-  expect is_only_for_registrar(db => add_review(edit db, "2"))
-  expect not is_allowed("reg", db => db.reviews.remove(("farm", 1, "1")))
+  review = fair_review(sample_state())
+  expect is_allowed("reg", db => add_review(edit db, "2", review))
+  expect not is_allowed("bo", db => add_review(edit db, "2", Review { ..review, by: "bo" }))
+  rule = "a note on a flag never changes"
+  expect broken_rule("reg", db => db.reviews.remove(("farm", 1, "1"))) == rule
+  expect broken_rule("reg", db => add_review(edit db, "1", Review { ..review, note: "No" })) == rule
+}
+
+test "a flag is reviewed impartially, and by today's record" {
+  var review = fair_review(sample_state()), key = ("farm", 1, "2"), owner = "farm"
+  match each("author", "silent", "basis", "owner", "not accepted", "no claim") {
+    "author" => review.by = "someone else"
+    "silent" => review.note = ""
+    "basis" => review.basis.wait_limit = 60
+    "owner" => owner = "river"
+    "not accepted" => (key, owner) = (("river", 2, "2"), "river")
+    else => key.1 = 9
+  }
+
+  expect broken_rule("reg", db => db.reviews.put(key, Private(owner, review)))
+    == "a flag is reviewed impartially, and by today's record"
+}
+
+test "a registrar doesn't review the flag on a claim that they worked on" {
+  (before, user_id) = (sample_state(), each("ann", "reg"))
+  var after = copy before
+  add_review(edit after, "2", Review { ..fair_review(before), by: user_id })
+  expect are_reviews_fair(before, after, user_id) == (user_id == "reg")
 }
