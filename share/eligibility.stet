@@ -44,12 +44,14 @@ pub fn Entitlement.mark(self, minute: Int) -> Mark {
   if next.from - last.to <= @wait_limit { :wait } else { :long_wait }
 }
 
-// Whether any of these minutes counts on one day and not on the other, or counts for another
-// reason.
+// Whether this minute counts on one day and not on the other, or counts for another reason.
+pub spec fn differs_at(one: Entitlement, other: Entitlement, minute: Int) -> Bool {
+  is_eligible(one, minute) != is_eligible(other, minute)
+    or is_heard(one, minute) != is_heard(other, minute)
+}
+
 pub fn Entitlement.differs_during(self, other: Entitlement, span: Span) -> Bool {
-  claim if not result {
-    every minute in span.from..span.to { is_eligible(self, minute) == is_eligible(other, minute) }
-  }
+  claim result == any minute in span.from..span.to { differs_at(self, other, minute) }
 
   for minute in span.from..span.to {
     (mark, other_mark) = (@mark(minute), other.mark(minute))

@@ -84,13 +84,23 @@ pub fn one_claim(db: State, user: User, key: ClaimKey) -> Claim {
 
 // Every claim that this user may see.
 pub fn claims(db: State, user: User) -> List<(ClaimKey, Claim)> {
+  claim every (key, saved) in result { identical(visible_at(db, user, key), some(saved)) }
+  claim every key: ClaimKey {
+    if visible_at(db, user, key) is some(saved) and db.claims.row(key)?.owner == key.0 {
+      result.has((key, saved))
+    }
+  }
+
   if is_registrar(user) { return open_each(db, user, db.claims.all().keys()) }
   group_id = own_group_id(db, user) else return []
   open_each(db, user, db.claims.all().under(group_id).keys())
 }
 
 pub fn claims_on(db: State, user: User, date: Date) -> List<(ClaimKey, Claim)> {
-  claim every (key, saved) in result { visible_at(db, user, key) == saved and saved.date == date }
+  claim every (key, saved) in result {
+    identical(visible_at(db, user, key), some(saved)) and saved.date == date
+  }
+
   claim every key: ClaimKey {
     if visible_at(db, user, key) is some(saved) and saved.date == date { result.has((key, saved)) }
   }
@@ -105,7 +115,10 @@ pub fn claims_on(db: State, user: User, date: Date) -> List<(ClaimKey, Claim)> {
 }
 
 fn open_each(db: State, user: User, keys: [ClaimKey]) -> List<(ClaimKey, Claim)> {
-  claim every (key, saved) in result { keys.has(key) and visible_at(db, user, key) == saved }
+  claim every (key, saved) in result {
+    keys.has(key) and identical(visible_at(db, user, key), some(saved))
+  }
+
   claim every key in keys {
     if visible_at(db, user, key) is some(saved) { result.has((key, saved)) }
   }
@@ -122,6 +135,37 @@ fn open_each(db: State, user: User, keys: [ClaimKey]) -> List<(ClaimKey, Claim)>
 // The notes on one claim's flags, oldest first.
 pub fn reviews(db: State, user: User, key: ClaimKey) -> List<Review> {
   db.reviews.all().under(key).values().filter_map(stored => some(copy try open(db, user, stored)))
+}
+
+// The newest note on one claim's flags. A later note has a greater id.
+pub fn last_review(db: State, user: User, key: ClaimKey) -> Review? {
+  claim (result is none) == every id: Text { review_at(db, user, key, id) is none }
+  claim if result is some(review) {
+    any id: Text {
+      review_at(db, user, key, id) == review
+        and every other: Text { review_at(db, user, key, other) is none or other <= id }
+    }
+  }
+
+  readable = db.reviews.all().under(key).keys().filter(it => {
+    db.reviews.get(it) is some(stored) and open(db, user, stored) is not none
+  })
+
+  prove every id: Text {
+    readable.has((key.0, key.1, id)) == (review_at(db, user, key, id) is not none)
+  }
+
+  newest = try readable.max_by(it => it.2)
+  prove newest == (key.0, key.1, newest.2)
+  prove review_at(db, user, key, newest.2) is not none
+  prove every other: Text { review_at(db, user, key, other) is none or other <= newest.2 }
+  copy try open(db, user, try db.reviews.get(newest))
+}
+
+spec fn review_at(db: State, user: User, key: ClaimKey, id: Text) -> Review? {
+  stored = try db.reviews.row((key.0, key.1, id))
+  if user.role < 1 and db.seats.row(user.id) != stored.owner { return none }
+  try stored.read(private_rows.read_as(stored.owner))
 }
 
 pub fn claiming_group_id(db: State, user: User) -> Text {

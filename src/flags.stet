@@ -3,7 +3,7 @@
 import calls { Seen }
 import server/backend { Tx, User }
 import server/private_rows { Private }
-import ../share/eligibility { is_eligible }
+import ../share/eligibility { differs_at, is_eligible }
 import ../share/money { Money, worth }
 import ../share/tally { Presence, Tally, tallies_for, total_minutes }
 import ../share/words { Reason }
@@ -17,19 +17,41 @@ import ./state { State }
 // affected after that.
 pub type Stage = open | reviewed
 
+// NOTES.md's rule for the flag that this user is to be shown on `saved`, the claim under `key`.
+pub spec fn stage_due(db: State, user: User, key: ClaimKey, saved: Claim) -> Stage? {
+  opaque
+
+  (accepted, today) = (try saved.award?.basis, db.basis(key.0, saved.date))
+  last_looked_at = access.last_review(db, user, key)?.basis else accepted
+  if is_affected(saved, last_looked_at, today) { return :open }
+  if is_affected(saved, accepted, today) { :reviewed } else { none }
+}
+
+spec fn is_affected(saved: Claim, earlier: Basis, later: Basis) -> Bool {
+  any visit in saved.visits {
+    any minute in visit.span.from..visit.span.to {
+      differs_at(earlier.entitlement(), later.entitlement(), minute)
+    }
+  }
+}
+
 pub fn stage_of(db: State, user: User, key: ClaimKey, saved: Claim) -> Stage? {
+  claim result == stage_due(db, user, key, saved)
+
   award = try saved.award
-  last_review = access.reviews(db, user, key).last().map(review => review.basis)
+  last_review = access.last_review(db, user, key).map(review => review.basis)
   stage_for(saved, award.basis, last_review, db.basis(key.0, saved.date))
 }
 
 fn stage_for(saved: Claim, accepted: Basis, reviewed: Basis?, now: Basis) -> Stage? {
-  // If any attended minute has become eligible, or has stopped being so, the claim is flagged.
+  // If any attended minute has become eligible, or has stopped being so, the claim is flagged. It's
+  // only shown as reviewed if the reviewer saw that minute as it is now.
   claim every visit in saved.visits {
     every minute in visit.span.from..visit.span.to {
-      if is_eligible(accepted.entitlement(), minute) != is_eligible(now.entitlement(), minute) {
-        result is not none
-      }
+      is_now = is_eligible(now.entitlement(), minute)
+      (result is not none or is_eligible(accepted.entitlement(), minute) == is_now)
+        and (result != :reviewed
+          or (reviewed is some(seen) and is_eligible(seen.entitlement(), minute) == is_now))
     }
   }
 
@@ -40,6 +62,8 @@ fn stage_for(saved: Claim, accepted: Basis, reviewed: Basis?, now: Basis) -> Sta
 }
 
 fn affects(saved: Claim, earlier: Basis, later: Basis) -> Bool {
+  claim result == is_affected(saved, earlier, later)
+
   if earlier == later { return false }
   (was, is_now) = (earlier.entitlement(), later.entitlement())
   saved.visits.any(visit => was.differs_during(is_now, visit.span))
@@ -60,6 +84,8 @@ pub data Flag {
 }
 
 pub fn flag_on(db: State, user: User, key: ClaimKey, saved: Claim) -> Flag? {
+  claim result?.stage == stage_due(db, user, key, saved)
+
   (stage, award) = (try stage_of(db, user, key, saved), try saved.award)
   now = db.basis(key.0, saved.date)
   (day, attended) = (now.entitlement(), saved.attended())

@@ -28,22 +28,66 @@ pub data Line {
 
 pub data Ledger { lines: List<Line>, currency: Currency }
 
+// Whether the line is about a claim that this user may see, and has its status and the flag that's
+// due. An accepted claim's has the figures that it was accepted with.
+spec fn is_true(db: State, user: User, line: Line) -> Bool {
+  saved = access.visible_at(db, user, line.id.key()) else return false
+  line.date == saved.date
+    and line.status == saved.status
+    and line.flag == flags.stage_due(db, user, line.id.key(), saved)
+    and if saved.award is some(award) {
+      line.minutes == award.minutes and line.amount == award.amount
+    } else {
+      true
+    }
+}
+
 export query list(user: User, db: State) -> Ledger {
+  claim succeeds and every line in result.lines { is_true(db, user, line) }
+
+  // No claim is left out, so no flag is.
+  claim succeeds and every key: ClaimKey {
+    if access.visible_at(db, user, key) is some(saved)
+        and saved.status is not :discarded
+        and db.claims.row(key)?.owner == key.0 {
+      any line in result.lines { line.id.key() == key }
+    }
+  }
+
   Ledger { lines: lines_for(db, user, access.claims(db, user)), currency: db.terms.currency }
 }
 
 export query on_day(user: User, db: State, date: Date) -> Ledger {
+  claim succeeds and every line in result.lines { is_true(db, user, line) and line.date == date }
+
   lines = lines_for(db, user, access.claims_on(db, user, date))
   Ledger { lines, currency: db.terms.currency }
 }
 
 fn lines_for(db: State, user: User, found: [(ClaimKey, Claim)]) -> List<Line> {
+  proved require every (key, saved) in found {
+    identical(access.visible_at(db, user, key), some(saved))
+  }
+
+  claim every line in result {
+    is_true(db, user, line) and any (_, saved) in found { saved.date == line.date }
+  }
+
+  claim every (key, saved) in found {
+    if saved.status is not :discarded {
+      any line in result { line.id.key() == key }
+    }
+  }
+
   found
     .filter(((_, saved)) => saved.status is not :discarded)
     .map(((key, saved)) => line_for(db, user, key, saved))
 }
 
 fn line_for(db: State, user: User, key: ClaimKey, saved: Claim) -> Line {
+  claim result.id.key() == key and result.date == saved.date
+  claim if identical(access.visible_at(db, user, key), some(saved)) { is_true(db, user, result) }
+
   assessed = assessment.current(db, user, key.0, saved)
   Line {
     id: ClaimId.at(key),

@@ -49,6 +49,21 @@ pub data Statement {
 }
 
 export query one(user: User, db: State, id: ClaimId) -> Statement {
+  // It's sent just when the claim is this user's to see, with the flag that's due. An accepted
+  // claim has the figures that it was accepted with.
+  claim succeeds
+    == (access.visible_at(db, user, id.key()) is not none
+      and db.claims.row(id.key())?.owner == id.group_id)
+  claim if succeeds {
+    db.claim_at(id.key()) is some(it)
+      and result.status == it.status
+      and result.flag?.stage == flags.stage_due(db, user, id.key(), it)
+      and (it.award is not some(award)
+        or (result.figures.tallies == award.tallies
+          and result.figures.minutes == award.minutes
+          and result.figures.amount == award.amount))
+  }
+
   saved = access.one_claim(db, user, id.key())
   assessed = assessment.current(db, user, id.group_id, saved)
   Statement {
