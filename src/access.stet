@@ -84,9 +84,15 @@ pub fn one_claim(db: State, user: User, key: ClaimKey) -> Claim {
 
 // Every claim that this user may see.
 pub fn claims(db: State, user: User) -> List<(ClaimKey, Claim)> {
-  claim every (key, saved) in result { identical(visible_at(db, user, key), some(saved)) }
+  claim result.strictly_sorted((x, y) => x.0 < y.0)
+  claim every (key, saved) in result {
+    identical(visible_at(db, user, key), some(saved))
+      and (user.role >= 1 or db.seats.row(user.id) == key.0)
+  }
+
   claim every key: ClaimKey {
-    if visible_at(db, user, key) is some(saved) and db.claims.row(key)?.owner == key.0 {
+    if visible_at(db, user, key) is some(saved)
+        and (user.role >= 1 or db.seats.row(user.id) == key.0) {
       result.has((key, saved))
     }
   }
@@ -97,6 +103,7 @@ pub fn claims(db: State, user: User) -> List<(ClaimKey, Claim)> {
 }
 
 pub fn claims_on(db: State, user: User, date: Date) -> List<(ClaimKey, Claim)> {
+  claim result.strictly_sorted((x, y) => x.0 < y.0)
   claim every (key, saved) in result {
     identical(visible_at(db, user, key), some(saved)) and saved.date == date
   }
@@ -115,6 +122,7 @@ pub fn claims_on(db: State, user: User, date: Date) -> List<(ClaimKey, Claim)> {
 }
 
 fn open_each(db: State, user: User, keys: [ClaimKey]) -> List<(ClaimKey, Claim)> {
+  claim if keys.strictly_sorted((x, y) => x < y) { result.strictly_sorted((x, y) => x.0 < y.0) }
   claim every (key, saved) in result {
     keys.has(key) and identical(visible_at(db, user, key), some(saved))
   }
@@ -132,12 +140,34 @@ fn open_each(db: State, user: User, keys: [ClaimKey]) -> List<(ClaimKey, Claim)>
   found
 }
 
-// The notes on one claim's flags, oldest first.
-pub fn reviews(db: State, user: User, key: ClaimKey) -> List<Review> {
-  db.reviews.all().under(key).values().filter_map(stored => some(copy try open(db, user, stored)))
+// The notes on one claim's flags, with their ids. A later note has a greater id, and comes later.
+pub fn reviews(db: State, user: User, key: ClaimKey) -> List<(Text, Review)> {
+  claim result.strictly_sorted((x, y) => x.0 < y.0)
+  claim every (id, review) in result { identical(review_at(db, user, key, id), some(review)) }
+  claim every id: Text {
+    if review_at(db, user, key, id) is some(review) { result.has((id, review)) }
+  }
+
+  keys = db.reviews.all().under(key).keys()
+  prove every it in keys { it == (key.0, key.1, it.2) }
+  prove keys.strictly_sorted((x, y) => x.2 < y.2)
+  prove every id: Text {
+    review_at(db, user, key, id) is none or keys.has((key.0, key.1, id))
+  }
+
+  var found = List<(Text, Review)>()
+  for done, review_key in keys {
+    invariant every i in 0..done {
+      if review_at(db, user, key, keys[i].2) is some(earlier) { found.has((keys[i].2, earlier)) }
+    }
+
+    stored = db.reviews.get(review_key) else continue
+    if open(db, user, stored) is some(review) { found.push((review_key.2, review)) }
+  }
+
+  found
 }
 
-// The newest note on one claim's flags. A later note has a greater id.
 pub fn last_review(db: State, user: User, key: ClaimKey) -> Review? {
   claim (result is none) == every id: Text { review_at(db, user, key, id) is none }
   claim if result is some(review) {
@@ -147,22 +177,11 @@ pub fn last_review(db: State, user: User, key: ClaimKey) -> Review? {
     }
   }
 
-  readable = db.reviews.all().under(key).keys().filter(it => {
-    db.reviews.get(it) is some(stored) and open(db, user, stored) is not none
-  })
-
-  prove every id: Text {
-    readable.has((key.0, key.1, id)) == (review_at(db, user, key, id) is not none)
-  }
-
-  newest = try readable.max_by(it => it.2)
-  prove newest == (key.0, key.1, newest.2)
-  prove review_at(db, user, key, newest.2) is not none
-  prove every other: Text { review_at(db, user, key, other) is none or other <= newest.2 }
-  copy try open(db, user, try db.reviews.get(newest))
+  (_, newest) = try reviews(db, user, key).last()
+  newest
 }
 
-spec fn review_at(db: State, user: User, key: ClaimKey, id: Text) -> Review? {
+pub spec fn review_at(db: State, user: User, key: ClaimKey, id: Text) -> Review? {
   stored = try db.reviews.row((key.0, key.1, id))
   if user.role < 1 and db.seats.row(user.id) != stored.owner { return none }
   try stored.read(private_rows.read_as(stored.owner))

@@ -75,7 +75,16 @@ pub fn taken_on(db: State, user: User, date: Date) -> List<Presence> {
     }
   }
 
-  others = access.claims_on(db, user, date)
+  taken_by(user, access.claims_on(db, user, date))
+}
+
+fn taken_by(user: User, others: [(ClaimKey, Claim)]) -> List<Presence> {
+  claim every id: Text {
+    every minute: Int {
+      is_present(result, id, minute) == any (_, other) in others { takes(user, other, id, minute) }
+    }
+  }
+
   var taken = List<Presence>()
   for done, (_, other) in others {
     invariant every id: Text {

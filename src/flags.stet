@@ -89,6 +89,7 @@ pub fn flag_on(db: State, user: User, key: ClaimKey, saved: Claim) -> Flag? {
   (stage, award) = (try stage_of(db, user, key, saved), try saved.award)
   now = db.basis(key.0, saved.date)
   (day, attended) = (now.entitlement(), saved.attended())
+  that_day = access.claims_on(db, user, saved.date)
   lost = award.minutes - total_minutes(tallies_for(day, award.counted(), []))
   Flag {
     id: ClaimId.at(key),
@@ -97,7 +98,7 @@ pub fn flag_on(db: State, user: User, key: ClaimKey, saved: Claim) -> Flag? {
     lost,
     lost_amount: worth(lost, award.hourly_rate),
     gained: total_minutes(tallies_for(day, attended, assessment.taken_on(db, user, saved.date))),
-    tallies: tallies_for(day, attended, counted_elsewhere(db, user, key, saved, award)),
+    tallies: tallies_for(day, attended, counted_elsewhere(key, award, that_day)),
   }
 }
 
@@ -110,14 +111,12 @@ fn has_changed(cause: Cause, earlier: Basis, later: Basis) -> Bool {
 }
 
 fn counted_elsewhere(
-  db: State,
-  user: User,
   key: ClaimKey,
-  saved: Claim,
   award: Assessment,
+  that_day: [(ClaimKey, Claim)],
 ) -> List<Presence> {
   var taken = award.repeated()
-  for (other_key, other) in access.claims_on(db, user, saved.date) {
+  for (other_key, other) in that_day {
     if other_key != key and other.award is some(other_award) { taken.append(other_award.counted()) }
   }
 

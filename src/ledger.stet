@@ -64,7 +64,7 @@ export query on_day(user: User, db: State, date: Date) -> Ledger {
   Ledger { lines, currency: db.terms.currency }
 }
 
-fn lines_for(db: State, user: User, found: [(ClaimKey, Claim)]) -> List<Line> {
+pub fn lines_for(db: State, user: User, found: [(ClaimKey, Claim)]) -> List<Line> {
   proved require every (key, saved) in found {
     identical(access.visible_at(db, user, key), some(saved))
   }
@@ -84,7 +84,7 @@ fn lines_for(db: State, user: User, found: [(ClaimKey, Claim)]) -> List<Line> {
     .map(((key, saved)) => line_for(db, user, key, saved))
 }
 
-fn line_for(db: State, user: User, key: ClaimKey, saved: Claim) -> Line {
+pub fn line_for(db: State, user: User, key: ClaimKey, saved: Claim) -> Line {
   claim result.id.key() == key and result.date == saved.date
   claim if identical(access.visible_at(db, user, key), some(saved)) { is_true(db, user, result) }
 
@@ -102,15 +102,18 @@ fn line_for(db: State, user: User, key: ClaimKey, saved: Claim) -> Line {
   }
 }
 
-// Someone may pay from this sheet, so it has no estimates.
 pub fn accepted_sheet(user: User, request: Request) -> http.Response {
   database.read(request, db => {
     var sheet = csv.Writer.for_people(',', [:words, :general, :general, :words])
     sheet.write_row([
       "Group", "Claim", "Hearing day", "Representatives", "Minutes", "Amount", "Currency", "Flag",
     ])
-    for line in lines_for(db, user, access.claims(db, user)) {
-      if line.status is :accepted { sheet.write_row(cells(line, db.terms.currency)) }
+
+    // Going through `list` puts this under its proofs. Someone may pay from this sheet, so it has
+    // no estimates.
+    Ledger { lines, currency } = list(user, db) catch _ { panic("it claims to succeed") }
+    for line in lines {
+      if line.status is :accepted { sheet.write_row(cells(line, currency)) }
     }
 
     sheets.download("accepted-claims.csv", sheet)

@@ -7,7 +7,7 @@ import ../share/tally { Tally, share_a_minute }
 import ./access
 import ./account
 import ./assessment
-import ./claim_row { Assessment, Claim, ClaimKey }
+import ./claim_row { Assessment, Claim, ClaimKey, Review }
 import ./claims { ClaimId, version_of }
 import ./decisions { Offer, offer_of }
 import ./flags { Flag }
@@ -77,8 +77,8 @@ export query one(user: User, db: State, id: ClaimId) -> Statement {
     flag: flags.flag_on(db, user, id.key(), saved),
     heard_now: timetable.heard_on(db, saved.date),
     funded_ids_now: db.group(id.group_id).topic_ids,
-    overlaps: overlaps(db, user, id.key(), saved),
-    history: history(db, user, id.key(), saved),
+    overlaps: overlaps(db, id.key(), saved, access.claims_on(db, user, saved.date)),
+    history: history(db, saved, access.reviews(db, user, id.key())),
     actions: Action.all.filter(action => access.refusal(user, saved, action) is none),
   }
 }
@@ -101,7 +101,7 @@ fn figures_of(db: State, assessed: Assessment) -> Figures {
   }
 }
 
-fn history(db: State, user: User, key: ClaimKey, saved: Claim) -> List<HistoryLine> {
+fn history(db: State, saved: Claim, reviews: [(Text, Review)]) -> List<HistoryLine> {
   steps = saved.history.map(step => HistoryLine {
     event: if step.status is :draft { "Taken back" } else { step.status.label },
     by: account.name_of(db, step.by),
@@ -109,19 +109,24 @@ fn history(db: State, user: User, key: ClaimKey, saved: Claim) -> List<HistoryLi
     comment: step.comment,
   })
 
-  reviews = access.reviews(db, user, key).map(review => HistoryLine {
+  notes = reviews.map(((_, review)) => HistoryLine {
     event: "Flag reviewed",
     by: account.name_of(db, review.by),
     at: review.at,
     comment: review.note,
   })
 
-  steps + reviews
+  steps + notes
 }
 
-fn overlaps(db: State, user: User, key: ClaimKey, saved: Claim) -> List<Overlap> {
+fn overlaps(
+  db: State,
+  key: ClaimKey,
+  saved: Claim,
+  that_day: [(ClaimKey, Claim)],
+) -> List<Overlap> {
   var found = List<Overlap>()
-  for (other_key, other) in access.claims_on(db, user, saved.date) {
+  for (other_key, other) in that_day {
     if other_key == key or other.status is not (:handed_in | :accepted) { continue }
     names = shared_names(db, saved, other)
     if names.is_empty() { continue }

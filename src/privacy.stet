@@ -1,0 +1,172 @@
+// Proves that no query's reply or refusal depends on a claim that its reader may not see: another
+// group's, or for a registrar, a draft. Nothing calls this code. Add each new query to it.
+part privacy_lemmas
+
+import time { Date }
+import server/backend { Now, Staff, User }
+import server/private_rows { Private }
+import ./access { review_at, visible_at }
+import ./account
+import ./assessment
+import ./claim_row { Claim, ClaimKey, Review }
+import ./claims { ClaimId }
+import ./flags
+import ./groups
+import ./ledger
+import ./representatives
+import ./seats
+import ./state { State }
+import ./statements
+import ./terms
+import ./timetable
+import ./topics
+import ./worksheets
+
+// Whether two states differ only in claims and reviews that are hidden from this user.
+spec fn look_alike(a: State, b: State, user: User) -> Bool {
+  has_same_claims = every key: ClaimKey {
+    identical(visible_at(a, user, key), visible_at(b, user, key))
+      and (visible_at(a, user, key) is none or a.claims.row(key)?.owner == b.claims.row(key)?.owner)
+  }
+
+  has_same_reviews = every key: ClaimKey {
+    every id: Text {
+      identical(review_at(a, user, key, id), review_at(b, user, key, id))
+    }
+  }
+
+  have_same_record(a, b) and has_same_claims and has_same_reviews
+}
+
+spec fn have_same_record(a: State, b: State) -> Bool {
+  identical(b, State { ..a, claims: b.claims, reviews: b.reviews })
+}
+
+// ## What's hidden
+
+// Whatever is saved for another group, the state looks the same to a participant.
+pub fn other_groups_are_hidden(
+  edit db: State,
+  user: User,
+  key: ClaimKey,
+  saved: Claim,
+  review_id: Text,
+  review: Review,
+) -> ProofOnly<Bool> fails nothing {
+  proved require user.role < 1 and db.seats.row(user.id) != key.0
+  proved require db.claims.row(key) is none or db.claims.row(key)?.owner == key.0
+  proved require db.reviews.row((key.0, key.1, review_id)) is none
+  claim result
+
+  db.claims.put(key, Private(key.0, saved))
+  db.reviews.put((key.0, key.1, review_id), Private(key.0, review))
+  proof_only(look_alike(old db, db, user))
+}
+
+// If a draft is begun, edited or discarded, the state looks the same to a registrar.
+pub fn drafts_are_hidden(edit db: State, user: User, key: ClaimKey, saved: Claim) -> ProofOnly<Bool>
+    fails nothing {
+  proved require user.role >= 1 and saved.status is :draft | :discarded
+  proved require db.claim_at(key) is none or db.claim_at(key)?.status == :draft
+  claim result
+
+  db.claims.put(key, Private(key.0, saved))
+  proof_only(look_alike(old db, db, user))
+}
+
+// ## The queries
+
+type Outcome<T, E> = replied(T) | refused(E)
+
+// Asks both states. A refusal can give something away too, so it's compared as a reply is.
+fn agree<T, E>(a: State, b: State, ask: fn(State) -> T fails E) -> ProofOnly<Bool> {
+  (one, other) = (outcome(() => ask(a)), outcome(() => ask(b)))
+  proof_only(identical(one, other))
+}
+
+fn outcome<T, E>(call: fn() -> T fails E) -> Outcome<T, E> {
+  :replied(call() catch refusal { return :refused(refusal) })
+}
+
+pub fn statement_is_alike(a: State, b: State, user: User, id: ClaimId) -> ProofOnly<Bool>
+    fails nothing {
+  proved require look_alike(a, b, user)
+  claim result
+
+  proof {
+    same_statement(a, b, user, id)
+    unfold statements.one
+    unfold access.one_claim
+  }
+
+  agree(a, b, db => statements.one(user, db, id))
+}
+
+// The spreadsheet is made from this list alone.
+pub fn list_is_alike(a: State, b: State, user: User) -> ProofOnly<Bool> fails nothing {
+  proved require look_alike(a, b, user)
+  claim result
+
+  proof {
+    same_claims(a, b, user)
+    same_lines(a, b, user, access.claims(a, user))
+    unfold ledger.list
+  }
+
+  agree(a, b, db => ledger.list(user, db))
+}
+
+pub fn days_list_is_alike(a: State, b: State, user: User, date: Date) -> ProofOnly<Bool>
+    fails nothing {
+  proved require look_alike(a, b, user)
+  claim result
+
+  proof {
+    same_claims_on(a, b, user, date)
+    same_lines(a, b, user, access.claims_on(a, user, date))
+    unfold ledger.on_day
+  }
+
+  agree(a, b, db => ledger.on_day(user, db, date))
+}
+
+pub fn worksheet_is_alike(a: State, b: State, user: User, date: Date) -> ProofOnly<Bool>
+    fails nothing {
+  proved require look_alike(a, b, user)
+  claim result
+
+  proof same_taken(a, b, user, date)
+  agree(a, b, db => worksheets.for_day(user, db, date))
+}
+
+// These don't depend on anyone's claims.
+pub fn the_rest_are_alike(
+  a: State,
+  b: State,
+  user: User,
+  staff: Staff,
+  now: Now,
+  id: Text,
+  date: Date,
+) -> ProofOnly<Bool> fails nothing {
+  proved require have_same_record(a, b)
+  claim result
+
+  answers = [
+    agree(a, b, db => account.me(user, db)),
+    agree(a, b, db => groups.list(staff, db)),
+    agree(a, b, db => groups.mine(user, db)),
+    agree(a, b, db => groups.one(user, db, id)),
+    agree(a, b, db => representatives.all_names(staff, db)),
+    agree(a, b, db => representatives.list(user, db, id)),
+    agree(a, b, db => seats.list(user, db, id)),
+    agree(a, b, db => terms.current(user, db)),
+    agree(a, b, db => terms.today(user, now, db)),
+    agree(a, b, db => timetable.day(user, db, date)),
+    agree(a, b, db => timetable.days(user, db)),
+    agree(a, b, db => topics.list(user, db)),
+    agree(a, b, db => worksheets.claimable_days(user, db)),
+  ]
+
+  proof_only(every it in answers { it })
+}

@@ -1,0 +1,118 @@
+// The steps of privacy.stet's proofs. Each says that one helper gives the same answer in two states
+// that look alike.
+part of privacy
+
+proof fn same_claims_on(a: State, b: State, user: User, date: Date) {
+  require look_alike(a, b, user)
+  claim identical(access.claims_on(a, user, date), access.claims_on(b, user, date))
+
+  same_members_sorted(
+    access.claims_on(a, user, date),
+    access.claims_on(b, user, date),
+    (x, y) => x.0 < y.0,
+  )
+}
+
+proof fn same_claims(a: State, b: State, user: User) {
+  require look_alike(a, b, user)
+  claim identical(access.claims(a, user), access.claims(b, user))
+
+  same_members_sorted(access.claims(a, user), access.claims(b, user), (x, y) => x.0 < y.0)
+}
+
+proof fn same_reviews(a: State, b: State, user: User, key: ClaimKey) {
+  require look_alike(a, b, user)
+  claim identical(access.reviews(a, user, key), access.reviews(b, user, key))
+
+  same_members_sorted(
+    access.reviews(a, user, key),
+    access.reviews(b, user, key),
+    (x, y) => x.0 < y.0,
+  )
+}
+
+proof fn same_taken(a: State, b: State, user: User, date: Date) {
+  require look_alike(a, b, user)
+  claim identical(assessment.taken_on(a, user, date), assessment.taken_on(b, user, date))
+
+  same_claims_on(a, b, user, date)
+  unfold assessment.taken_on
+}
+
+proof fn same_figures(a: State, b: State, user: User, group_id: Str, saved: Claim) {
+  require look_alike(a, b, user)
+  claim if assessment.current(a, user, group_id, saved) returns one {
+    if assessment.current(b, user, group_id, saved) returns other { identical(one, other) }
+  }
+
+  same_taken(a, b, user, saved.date)
+  unfold assessment.assess
+}
+
+proof fn same_stage(a: State, b: State, user: User, key: ClaimKey, saved: Claim) {
+  require look_alike(a, b, user)
+  claim if flags.stage_of(a, user, key, saved) returns one {
+    if flags.stage_of(b, user, key, saved) returns other { identical(one, other) }
+  }
+
+  same_reviews(a, b, user, key)
+  unfold access.last_review
+  unfold flags.stage_of
+}
+
+proof fn same_flag(a: State, b: State, user: User, key: ClaimKey, saved: Claim) {
+  require look_alike(a, b, user)
+  claim if flags.flag_on(a, user, key, saved) returns one {
+    if flags.flag_on(b, user, key, saved) returns other { identical(one, other) }
+  }
+
+  same_stage(a, b, user, key, saved)
+  same_claims_on(a, b, user, saved.date)
+  same_taken(a, b, user, saved.date)
+  unfold flags.flag_on
+}
+
+proof fn same_line(a: State, b: State, user: User, key: ClaimKey, saved: Claim) {
+  require look_alike(a, b, user)
+  claim if ledger.line_for(a, user, key, saved) returns one {
+    if ledger.line_for(b, user, key, saved) returns other { identical(one, other) }
+  }
+
+  same_stage(a, b, user, key, saved)
+  same_figures(a, b, user, key.0, saved)
+  unfold ledger.line_for
+}
+
+proof fn same_lines(a: State, b: State, user: User, found: [(ClaimKey, Claim)]) {
+  require look_alike(a, b, user)
+  require every (key, saved) in found { identical(visible_at(a, user, key), some(saved)) }
+  claim if ledger.lines_for(a, user, found) returns one {
+    if ledger.lines_for(b, user, found) returns other { identical(one, other) }
+  }
+
+  prove every (key, saved) in found {
+    if ledger.line_for(a, user, key, saved) returns one {
+      if ledger.line_for(b, user, key, saved) returns other { identical(one, other) }
+    }
+  } by {
+    same_line(a, b, user, key, saved)
+  }
+
+  unfold ledger.lines_for
+}
+
+proof fn same_statement(a: State, b: State, user: User, id: ClaimId) {
+  require look_alike(a, b, user)
+  claim if statements.one(user, a, id) returns one {
+    if statements.one(user, b, id) returns other { identical(one, other) }
+  }
+
+  if visible_at(a, user, id.key()) is some(saved) {
+    same_claims_on(a, b, user, saved.date)
+    same_reviews(a, b, user, id.key())
+    same_figures(a, b, user, id.group_id, saved)
+    same_flag(a, b, user, id.key(), saved)
+  }
+
+  unfold statements.one
+}
