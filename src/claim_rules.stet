@@ -23,6 +23,9 @@ pub fn is_groups_step(was: Claim?, now: Claim, user_id: Str) -> Bool {
 
 // Whether a registrar could have made this change. A claim that's returned has to say why.
 pub fn is_decision(was: Claim?, now: Claim, user_id: Str) -> Bool {
+  // Nobody decides a claim that they worked on.
+  claim if result { not now.author_ids.has(user_id) }
+
   earlier = was else return false
   earlier.status is :handed_in
     and now.status is :accepted | :returned

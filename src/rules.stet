@@ -28,12 +28,34 @@ fn is_record_untouched(before: State, after: State) -> Bool {
     and reviews.all_changes(before.reviews, (_, _, _) => false)
 }
 
-fn is_logged(before: State, after: State) -> Bool {
-  has_new_line = after.sittings.all_changes(before.sittings, (key, _, _) => {
-    after.amendments.count_under(key.0) > before.amendments.count_under(key.0)
+fn is_logged(before: State, after: State, user_id: Str) -> Bool {
+  has_new_line = after.sittings.all_changes(before.sittings, (key, was, became) => {
+    after.amendments.all().under(key.0).keys().any(line_key => {
+      not before.amendments.has(line_key)
+        and after.amendments.get(line_key) is some(line)
+        and line.was == was
+        and line.became == became
+        and line.by == user_id
+        and (was is none or not line.reason.is_empty())
+    })
   })
 
   has_new_line and after.amendments.all_old_rows(before.amendments, _ => false)
+}
+
+// An accepted claim doesn't hold its own currency or names, so it would change along with them.
+fn keeps_what_claims_refer_to(before: State, after: State) -> Bool {
+  (after.terms.currency == before.terms.currency or not has_accepted_claim(before))
+    and after.groups.all_changes(before.groups, (_, _, now) => now is not none)
+    and after.representatives.all_changes(before.representatives, (_, _, now) => now is not none)
+}
+
+fn has_accepted_claim(db: State) -> Bool {
+  claim result == any key: ClaimKey { db.claim_at(key)?.status == :accepted }
+
+  db.claims.all()
+    .keys()
+    .any(key => db.claims.get(key) is some(stored) and opened(stored).status is :accepted)
 }
 
 fn are_steps_allowed(before: State, after: State, user_id: Str, is_registrar: Bool) -> Bool {

@@ -161,7 +161,8 @@ pub State is saved_state.Stored {
     kept_record = tx.keeps_rule("only a registrar changes the hearing's record", may_change_record)
     proved require kept_record
 
-    kept_log = tx.keeps_rule("the timetable's log has every change", is_logged(before, after))
+    is_in_log = is_logged(before, after, tx.user_id)
+    kept_log = tx.keeps_rule("the timetable's log has every change", is_in_log)
     proved require kept_log
 
     is_by_its_people = are_steps_allowed(before, after, tx.user_id, is_registrar)
@@ -179,6 +180,10 @@ pub State is saved_state.Stored {
       after.claims.all_old_rows(before.claims, row => opened(row).status is not :accepted)
     kept_accepted = tx.keeps_rule("an accepted claim never changes", are_accepted_fixed)
     proved require kept_accepted
+
+    is_intact = keeps_what_claims_refer_to(before, after)
+    kept_intact = tx.keeps_rule("a claim keeps its currency, its group and its people", is_intact)
+    proved require kept_intact
 
     are_reviews_fixed = after.reviews.all_old_rows(before.reviews, _ => false)
     kept_reviews = tx.keeps_rule("a note on a flag never changes", are_reviews_fixed)

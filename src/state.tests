@@ -11,7 +11,8 @@ fn sample_state() -> State {
   var sample = State {}
   sample.topics.insert("water", Topic { name: "Water", hue: 1 })
   sample.sittings.insert((monday, "1"), water("09:10-11:00"))
-  log_change(edit sample, "1")
+  sample.amendments.insert((monday, "1"), log_line(none, water("09:10-11:00")))
+  sample.representatives.insert("rosa", Representative { name: "Rosa" })
   for id in ["river", "farm"] {
     sample.groups.insert(id, Group { name: Name.of(id) else never, topic_ids: ["water"] })
   }
@@ -82,9 +83,8 @@ fn file(edit db: State, number: Int, filed: Claim) {
 
 fn water(times: Str) -> Sitting { Sitting { topic_id: "water", span: span(times) } }
 
-fn log_change(edit db: State, id: Str) {
-  amendment = Amendment { was: none, became: none, reason: "", by: "reg", at: Moment.epoch() }
-  db.amendments.insert((monday, id), amendment)
+fn log_line(was: Sitting?, became: Sitting?) -> Amendment {
+  Amendment { was, became, reason: "Checked the transcript.", by: "reg", at: Moment.epoch() }
 }
 
 // Returns the first rule that `user_id` would break by this edit. Reg is the only registrar.
@@ -118,7 +118,7 @@ test "only a registrar changes the hearing's record" {
   expect is_only_for_registrar(db => db.topics.put("air", Topic { name: "Air", hue: 2 }))
   expect is_only_for_registrar(db => {
     db.sittings.put((monday, "1"), water("09:00-11:00"))
-    log_change(edit db, "2")
+    db.amendments.insert((monday, "2"), log_line(water("09:10-11:00"), water("09:00-11:00")))
   })
 }
 
@@ -129,6 +129,31 @@ test "the timetable's log has every change" {
   )
   expect not is_allowed("reg", db => db.sittings.remove((monday, "1")))
   expect not is_allowed("reg", db => db.amendments.remove((monday, "1")))
+}
+
+test "a line of the log says what changed, who changed it and why" {
+  var line = log_line(water("09:10-11:00"), water("09:00-11:00")), date = monday
+  match each("was", "became", "author", "reason", "day") {
+    "was" => line.was = none
+    "became" => line.became = water("09:05-11:00")
+    "author" => line.by = "someone else"
+    "reason" => line.reason = ""
+    else => date = tuesday
+  }
+
+  broken = broken_rule("reg", db => {
+    db.sittings.put((monday, "1"), water("09:00-11:00"))
+    db.amendments.insert((date, "2"), line)
+  })
+
+  expect broken == "the timetable's log has every change"
+}
+
+test "a claim keeps its currency, its group and its people" {
+  rule = "a claim keeps its currency, its group and its people"
+  expect broken_rule("reg", db => db.terms.currency = :eur) == rule
+  expect broken_rule("reg", db => db.groups.remove("farm")) == rule
+  expect broken_rule("reg", db => db.representatives.remove("rosa")) == rule
 }
 
 const by_its_people = "only its group writes a claim, and only a registrar decides it"

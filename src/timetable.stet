@@ -76,6 +76,7 @@ fn entry_of(sitting: state.Sitting) -> Entry {
 
 export mutation record(_: Staff, now: Now, edit db: State, edit tx: Tx, date: Date, entry: Entry) {
   id = tx.new_id()
+  if db.sittings.has((date, id)) { panic("a new id is never in use") }
   sitting = checked(db, now, date, id, entry)
   amend(edit db, edit tx, date, id, sitting, "")
 }
