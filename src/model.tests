@@ -1,0 +1,254 @@
+// Plays generated hearings on the real server, and compares each figure that it sends with a plain
+// model. The model is written from NOTES.md, and uses none of the app's own sums. It covers what
+// the proofs leave out: the groups' estimates, and the minutes that a flag reports.
+import calls { Edit, Seen }
+import server/scenarios { TestClient, kill, start }
+import ../share/clock { clock_text }
+import ../share/money { Money }
+import ./account { signed_in }
+import ./claims { ClaimId }
+import ./flags { Stage, flag_for, review_as }
+import ./groups { set_funding }
+import ./hearing { Party, accept_as, add_party }
+import ./main { play }
+import ./terms { set_terms }
+import ./timetable { monday, record_day, topic_id }
+import ./ledger
+
+// ## The model
+
+// The morning is twelve slots of ten minutes, so that times often touch and overlap.
+const slot_count = 12
+
+type Slot = Int where 0 <= it < slot_count
+type Length = Int where 1 <= it <= 6
+data Times { first: Slot, length: Length }
+
+fn Times.has(self, slot: Int) -> Bool { @first <= slot < min(@first + @length, slot_count) }
+
+fn Times.text(self) -> Text {
+  "{clock_text(540 + @first * 10)}-{clock_text(540 + min(@first + @length, slot_count) * 10)}"
+}
+
+type Topic = water | air | noise
+type Group = river | farm
+type Person = rosa | tom
+type Standing = heard | waiting | ineligible
+data Visit { person: Person, times: Times }
+
+// `counted` and `repeated` are the slots that it got, and those that another claim had got first.
+data Award {
+  counted: List<(Person, Int)>,
+  repeated: List<(Person, Int)>,
+  rate: Int,
+  accepted_by: List<Standing>,
+  reviewed_by: List<Standing>,
+}
+
+data Claim { id: ClaimId, group: Group, visits: List<Visit>, award: Award? = none }
+
+data Model {
+  sittings: List<Times>,       // by topic
+  funding: List<List<Topic>>,  // by group
+  wait_limit: Int = 15,
+  rate: Int = 50,
+  claims: List<Claim> = [],
+}
+
+fn Model.standings(self, group: Group) -> List<Standing> {
+  heard = List.filled_by(slot_count, slot => {
+    @funding[Int(group)].any(topic => @sittings[Int(topic)].has(slot))
+  })
+
+  List.filled_by(slot_count, slot => {
+    if heard[slot] { return Standing.heard }
+    last = heard[..slot].find_last_where(it => it) else return Standing.ineligible
+    next = heard[slot..].find_where(it => it) else return Standing.ineligible
+    if (slot + next - last - 1) * 10 <= @wait_limit { Standing.waiting } else { :ineligible }
+  })
+}
+
+fn Claim.attended(self) -> List<(Person, Int)> {
+  var found = List<(Person, Int)>()
+  for person in Person.all {
+    for slot in 0..slot_count {
+      if @visits.any(it => it.person == person and it.times.has(slot)) {
+        found.push((person, slot))
+      }
+    }
+  }
+
+  found
+}
+
+// What the claim would be awarded now. A group goes by its own claims, and a registrar by all.
+fn Model.assess(self, filed: Claim, for_registrar: Bool) -> Award {
+  known =
+    @claims.filter(it => for_registrar or it.group == filed.group).filter_map(it => copy it.award)
+  taken = known.flat_map(it => it.counted + it.repeated)
+  today = @standings(filed.group)
+  eligible = filed.attended().filter(((_, slot)) => today[slot] != :ineligible)
+  Award {
+    counted: eligible.filter(it => not taken.has(it)),
+    repeated: eligible.filter(it => taken.has(it)),
+    rate: @rate,
+    accepted_by: today,
+    reviewed_by: today,
+  }
+}
+
+fn Model.stage(self, filed: Claim) -> Stage? {
+  (award, today, attended) = (try filed.award, @standings(filed.group), filed.attended())
+  if attended.any(((_, slot)) => today[slot] != award.reviewed_by[slot]) { return :open }
+  if attended.any(((_, slot)) => today[slot] != award.accepted_by[slot]) { :reviewed } else { none }
+}
+
+fn pay(slots: Int, rate: Int) -> Money { Money.units((slots * rate * 100 + 3) / 6) }
+
+// ## Playing it
+
+type Limit = Int where 0 <= it <= 40
+type Rate = Int where 1 <= it <= 99
+type Visits = List<Visit> where 1 <= it.size <= 3
+
+type Action =
+  | hand_in(Group, Visits)
+  | hand_in_and_accept(Group, Visits)
+  | accept_all
+  | review_all
+  | correct(Topic, Times)
+  | fund(Group, Topic)
+  | set_limit(Limit)
+  | set_rate(Rate)
+  | crash
+
+type Actions = List<Action> where it.size <= 10
+
+data World { registrar: TestClient, parties: List<Party>, model: Model }
+
+fn new_world() -> World {
+  model = Model {
+    sittings: [
+      Times { first: 0, length: 3 },
+      Times { first: 4, length: 3 },
+      Times { first: 9, length: 2 },
+    ],
+    funding: [[:water, :air], [:air, :noise]],
+  }
+
+  registrar = signed_in("admin")
+  for topic in Topic.all {
+    record_day(registrar, monday, ["{model.sittings[Int(topic)].text()} {topic.name}"])
+  }
+
+  parties = [
+    add_party(registrar, "River", "ann", ["water", "air"], ["rosa", "tom"]),
+    add_party(registrar, "Farm", "bo", ["air", "noise"], ["rosa", "tom"]),
+  ]
+
+  World { registrar, parties, model }
+}
+
+fn World.act(edit self, action: Action) {
+  match action {
+    :hand_in(group, visits) => @hand_in(group, visits)
+    :hand_in_and_accept(group, visits) => {
+      @hand_in(group, visits)
+      @accept(@model.claims.size - 1)
+    }
+    :accept_all => for i in reverse 0..@model.claims.size { @accept(i) }
+    :review_all => for i in 0..@model.claims.size { @review(i) }
+    :correct(topic, times) => @correct(topic, times)
+    :fund(group, topic) => {
+      edit funded = @model.funding[Int(group)]
+      if funded.has(topic) { funded.retain(it => it != topic) } else { funded.push(topic) }
+      set_funding(@registrar, @parties[Int(group)].group_id, funded.map(it => it.name))
+    }
+    :set_limit(limit) => {
+      @model.wait_limit = limit
+      set_terms(@registrar, terms => terms.wait_limit = limit)
+    }
+    :set_rate(rate) => {
+      @model.rate = rate
+      set_terms(@registrar, terms => terms.hourly_rate = Money.units(rate * 100))
+    }
+    :crash => {
+      kill()
+      start([])
+    }
+  }
+}
+
+fn World.hand_in(edit self, group: Group, visits: [Visit]) {
+  lines: List<Text> = visits.map(it => "{it.times.text()} {it.person.name}")
+  id = @parties[Int(group)].hand_in(lines.map(line => line[..]))
+  @model.claims.push(Claim { id, group, visits })
+}
+
+fn World.accept(edit self, i: Int) {
+  filed = copy @model.claims[i]
+  award = @model.assess(filed, true)
+  if filed.award is none and not award.counted.is_empty() {
+    accept_as(@registrar, filed.id)
+    @model.claims[i].award = award
+  } else {
+    expect accept_as(@registrar, filed.id) fails e and e.kind is :forbidden | :invalid
+  }
+}
+
+fn World.review(edit self, i: Int) {
+  filed = copy @model.claims[i]
+  if @model.stage(filed) != :open { return }
+  review_as(@registrar, filed.id)
+  today = @model.standings(filed.group)
+  if edit @model.claims[i].award is some(award) { award.reviewed_by = today }
+}
+
+fn World.correct(edit self, topic: Topic, times: Times) {
+  if times.text() == @model.sittings[Int(topic)].text() { return }
+  @model.sittings[Int(topic)] = times
+  sittings = @registrar.send(Server.timetable.day(monday)).sittings
+  sitting = sittings.first_where(it => it.heard.topic.name == topic.name) else panic("each has one")
+  @registrar.send(Server.timetable.remove(monday, Seen.of(sitting), "It was misrecorded."))
+  record_day(@registrar, monday, ["{times.text()} {topic.name}"])
+}
+
+// `reader` is none for the registrar.
+fn World.compare(self, reader: Group?) {
+  client = if reader is some(group) { @parties[Int(group)].client } else { @registrar }
+  lines = client.send(Server.ledger.list()).lines
+  expected = @model.claims.filter(it => reader is none or reader == it.group)
+  expect lines.size == expected.size
+  for filed in expected {
+    line = lines.first_where(it => it.id == filed.id) else panic("it isn't listed")
+    estimate = @model.assess(filed, reader is none)
+    award = filed.award else estimate
+    expect line.minutes == award.counted.size * 10
+    expect line.amount == pay(award.counted.size, award.rate)
+    expect line.flag == @model.stage(filed)
+    if line.flag is none { continue }
+
+    flag = flag_for(client, filed.id) else panic("its own screen has no flag")
+    lost = award.counted.count(((_, slot)) => estimate.accepted_by[slot] == :ineligible)
+    expect (flag.lost, flag.lost_amount) == (lost * 10, pay(lost, award.rate))
+    expect flag.gained == estimate.counted.size * 10
+  }
+}
+
+test "the server's figures and flags agree with a plain model" (actions: Actions) with scenarios {
+  set_time_limit(5m)
+  play(() => {
+    var world = new_world()
+
+    // Each run begins with two accepted claims that overlap, so that any change has some effect.
+    all_morning = [
+      Visit { person: :rosa, times: Times { first: 0, length: 6 } },
+      Visit { person: :rosa, times: Times { first: 6, length: 6 } },
+    ]
+    for group in Group.all { world.act(:hand_in_and_accept(group, all_morning)) }
+    for action in actions {
+      world.act(action)
+      for reader in [none, some(Group.river), some(Group.farm)] { world.compare(reader) }
+    }
+  })
+}
