@@ -80,6 +80,18 @@ test "attendance has to be the group's own people's, in order, and in the past" 
   })
 }
 
+test "a claim has up to 100 lines" {
+  play(() => {
+    river = set_up().river
+    line = river.sheet(["09:00-10:00 Rosa"]).attendance[0]
+    attendance = List.filled_by(101, id => Attendance { ..line, id })
+    expect river.client.send(Server.claims.start(monday, Sheet { attendance })) fails e
+      and e.message == "A claim can have up to 100 lines."
+    id = river.client.send(Server.claims.start(monday, Sheet { attendance: attendance[..100] }))
+    expect offer_to(river.client, id).amount == 50.00
+  })
+}
+
 test "someone who leaves the list stays on their claim, but can't be put on a new one" {
   play(() => {
     hearing = set_up()

@@ -165,6 +165,11 @@ pub State is saved_state.Stored {
     kept_log = tx.keeps_rule("the timetable's log has every change", is_in_log)
     proved require kept_log
 
+    are_accepted_fixed =
+      after.claims.all_old_rows(before.claims, row => opened(row).status is not :accepted)
+    kept_accepted = tx.keeps_rule("an accepted claim never changes", are_accepted_fixed)
+    proved require kept_accepted
+
     is_by_its_people = are_steps_allowed(before, after, tx.user_id, is_registrar)
     kept_people = tx.keeps_rule(
       "only its group writes a claim, and only a registrar decides it",
@@ -175,11 +180,6 @@ pub State is saved_state.Stored {
     has_history = are_histories_kept(before, after, tx.user_id, tx.now)
     kept_history = tx.keeps_rule("a claim's history has every step, and loses none", has_history)
     proved require kept_history
-
-    are_accepted_fixed =
-      after.claims.all_old_rows(before.claims, row => opened(row).status is not :accepted)
-    kept_accepted = tx.keeps_rule("an accepted claim never changes", are_accepted_fixed)
-    proved require kept_accepted
 
     is_intact = keeps_what_claims_refer_to(before, after)
     kept_intact = tx.keeps_rule("a claim keeps its currency, its group and its people", is_intact)

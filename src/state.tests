@@ -3,7 +3,7 @@
 
 import ../share/clock { span }
 import ../share/eligibility { Mark, Stretch, counted_minutes }
-import ../share/status { Status }
+import ../share/status { Action, Status, status_after }
 import ./claim_row { Step }
 import ./timetable { monday, tuesday }
 
@@ -115,6 +115,7 @@ test "only a registrar changes the hearing's record" {
   expect is_only_for_registrar(db => db.groups.put("new", Group { name: "New", topic_ids: [] }))
   expect is_only_for_registrar(db => db.seats.put("ann", "farm"))
   expect is_only_for_registrar(db => db.terms.wait_limit = 60)
+  expect is_only_for_registrar(db => db.amendments.insert((monday, "2"), log_line(none, none)))
   expect is_only_for_registrar(db => db.topics.put("air", Topic { name: "Air", hue: 2 }))
   expect is_only_for_registrar(db => {
     db.sittings.put((monday, "1"), water("09:00-11:00"))
@@ -191,6 +192,24 @@ test "only a registrar decides a claim, and only as it was handed in" {
   expect broken_rule("ann", db => file(edit db, 2, decided)) == by_its_people
   expect broken_rule("reg", db => file(edit db, each(1, 9), decided)) == by_its_people
   expect broken_rule("reg", db => file(edit db, 2, returned("09:00-09:30"))) == by_its_people
+  altered = each(
+    Claim { ..returned(), date: tuesday },
+    Claim { ..returned(), note: "Sorry" },
+    Claim { ..returned(), author_ids: [] },
+  )
+  expect broken_rule("reg", db => file(edit db, 2, altered)) == by_its_people
+}
+
+test "the rules allow just the changes of status that the buttons make" {
+  (was, now) = (with_status(each(Status.all)), with_status(each(Status.all)))
+  actions =
+    Action.all.filter(it => it is not :review and status_after(was.status, it) == now.status)
+  expect claim_rules.is_groups_step(was, now, "ann") == actions.any(it => not it.is_decision())
+  expect claim_rules.is_decision(was, now, "reg") == actions.any(it => it.is_decision())
+}
+
+fn with_status(status: Status) -> Claim {
+  if status is :accepted { accepted(sample_state()) } else { Claim { ..returned(), status } }
 }
 
 test "a registrar doesn't decide a claim that they worked on" {
@@ -227,10 +246,14 @@ test "a claim's history has every step, and loses none" {
 }
 
 test "an accepted claim never changes" {
-  user_id = each("reg", "bo")
-  reopened = Claim { ..each(draft(), returned()), author_ids: ["ann", "bo"] }
-  expect not is_allowed(user_id, db => db.claims.put(("farm", 1), Private("farm", reopened)))
-  expect not is_allowed(user_id, db => db.claims.remove(("farm", 1)))
+  (user_id, rule) = (each("reg", "bo"), "an accepted claim never changes")
+  changed = Private("farm", Claim {
+    ..each(draft(), returned(), accepted(sample_state())),
+    author_ids: ["ann", "bo"],
+  })
+
+  expect broken_rule(user_id, db => db.claims.put(("farm", 1), changed)) == rule
+  expect broken_rule(user_id, db => db.claims.remove(("farm", 1))) == rule
 }
 
 test "a claim is accepted for no minute that isn't due" {
@@ -273,8 +296,17 @@ test "a claim is accepted by today's record and rate, for all of its people" {
   expect broken == just_what_is_due
 }
 
-// The rule above refuses these too, but only this one is tried on the rows that a release finds.
 test "no minute counts twice for a representative" {
+  // Each of these is fair by itself, so only this rule stops them from being accepted together.
+  var before = sample_state()
+  file(edit before, 4, handed_in())
+  var after = copy before, tx = saved_state.fake_tx("reg", Moment.epoch(), Role.registrar.rank())
+  for number in [2, 4] { file(edit after, number, accepted(before)) }
+  saved_state.run_rules(before, after, edit tx)
+  expect tx.broken_rule.map(error => "{error.text()}")
+    == "no minute counts twice for a representative"
+
+  // Another rule refuses these first, but only this one is tried on the rows that a release finds.
   expect counts_once_with(fair_marks)
   expect not counts_once_with(["09:10-09:51 heard"])
   expect not counts_once_with(["09:10-09:30 heard", "09:29-09:40 heard"])

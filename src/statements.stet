@@ -58,10 +58,12 @@ export query one(user: User, db: State, id: ClaimId) -> Statement {
     db.claim_at(id.key()) is some(it)
       and result.status == it.status
       and result.flag?.stage == flags.stage_due(db, user, id.key(), it)
-      and (it.award is not some(award)
-        or (result.figures.tallies == award.tallies
-          and result.figures.minutes == award.minutes
-          and result.figures.amount == award.amount))
+      and (it.award is not some(award) or shows(result.figures, award))
+  }
+
+  // What the registrar sends back to accept is what their screen shows.
+  claim if succeeds {
+    result.offer.tallies == result.figures.tallies and result.offer.amount == result.figures.amount
   }
 
   saved = access.one_claim(db, user, id.key())
@@ -81,6 +83,15 @@ export query one(user: User, db: State, id: ClaimId) -> Statement {
     history: history(db, saved, access.reviews(db, user, id.key())),
     actions: Action.all.filter(action => access.refusal(user, saved, action) is none),
   }
+}
+
+spec fn shows(figures: Figures, award: Assessment) -> Bool {
+  figures.funded_ids == award.basis.topic_ids
+    and figures.wait_limit == award.basis.wait_limit
+    and figures.tallies == award.tallies
+    and figures.minutes == award.minutes
+    and figures.hourly_rate == award.hourly_rate
+    and figures.amount == award.amount
 }
 
 fn attendee(db: State, group_id: Str, id: Str) -> Attendee {
