@@ -135,6 +135,12 @@ pub fn marked(tallies: [Tally], is_wanted: fn(Mark) -> Bool) -> List<Presence> {
   found
 }
 
+// The minutes of `presences` that `others` doesn't have for the same representative.
+pub fn without(presences: [Presence], others: [Presence]) -> List<Presence> {
+  all_day = Entitlement { heard: [Span { from: 0, to: minutes_per_day }], wait_limit: 0 }
+  marked(tallies_for(all_day, presences, others), mark => mark.counts)
+}
+
 pub fn share_a_minute(these: [Presence], those: [Presence]) -> Bool {
   these.any(one => those.any(other => {
     one.representative_id == other.representative_id and one.span.overlaps(other.span)

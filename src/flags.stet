@@ -5,11 +5,11 @@ import server/backend { Tx, User }
 import server/private_rows { Private }
 import ../share/eligibility { differs_at, is_eligible }
 import ../share/money { Money, worth }
-import ../share/tally { Presence, Tally, tallies_for, total_minutes }
+import ../share/tally { Tally, tallies_for, total_minutes, without }
 import ../share/words { Reason }
 import ./access
 import ./assessment
-import ./claim_row { Assessment, Basis, Claim, ClaimKey, Review }
+import ./claim_row { Basis, Claim, ClaimKey, Review }
 import ./claims { ClaimId }
 import ./state { State }
 
@@ -89,7 +89,7 @@ pub fn flag_on(db: State, user: User, key: ClaimKey, saved: Claim) -> Flag? {
   (stage, award) = (try stage_of(db, user, key, saved), try saved.award)
   now = db.basis(key.0, saved.date)
   (day, attended) = (now.entitlement(), saved.attended())
-  that_day = access.claims_on(db, user, saved.date)
+  taken = assessment.taken_on(db, user, saved.date)
   lost = award.minutes - total_minutes(tallies_for(day, award.counted(), []))
   Flag {
     id: ClaimId.at(key),
@@ -97,8 +97,8 @@ pub fn flag_on(db: State, user: User, key: ClaimKey, saved: Claim) -> Flag? {
     causes: Cause.all.filter(cause => has_changed(cause, award.basis, now)),
     lost,
     lost_amount: worth(lost, award.hourly_rate),
-    gained: total_minutes(tallies_for(day, attended, assessment.taken_on(db, user, saved.date))),
-    tallies: tallies_for(day, attended, counted_elsewhere(key, award, that_day)),
+    gained: total_minutes(tallies_for(day, attended, taken)),
+    tallies: tallies_for(day, attended, without(taken, award.counted())),
   }
 }
 
@@ -108,19 +108,6 @@ fn has_changed(cause: Cause, earlier: Basis, later: Basis) -> Bool {
     :funding => earlier.topic_ids.sorted() != later.topic_ids.sorted()
     :wait_limit => earlier.wait_limit != later.wait_limit
   }
-}
-
-fn counted_elsewhere(
-  key: ClaimKey,
-  award: Assessment,
-  that_day: [(ClaimKey, Claim)],
-) -> List<Presence> {
-  var taken = award.repeated()
-  for (other_key, other) in that_day {
-    if other_key != key and other.award is some(other_award) { taken.append(other_award.counted()) }
-  }
-
-  taken
 }
 
 // Saves the registrar's note beside the claim, which stays as it was.

@@ -204,6 +204,24 @@ test "a flag goes by the claim's own rate, and doesn't offer what another group 
   })
 }
 
+test "today's record doesn't show a group minutes that it has been told were already counted" {
+  play(() => {
+    hearing = set_up()
+    (registrar, farm) = (hearing.registrar, hearing.farm)
+    accept_as(registrar, hearing.river.hand_in(["09:00-09:20 Rosa"]))
+    first = farm.hand_in(["09:00-11:00 Rosa"])
+    accept_as(registrar, first)
+
+    // The second claim gains 09:20–10:10, and learns that the time before that has been counted.
+    set_funding(registrar, farm.group_id, ["Water", "Land access"])
+    accept_as(registrar, farm.hand_in(["09:00-11:00 Rosa"]))
+    for reader in [copy farm.client, copy registrar] {
+      flag = flag_for(reader, first) else panic("it isn't flagged")
+      expect (flag.lost, flag.gained, total_minutes(flag.tallies)) == (0, 0, 50)
+    }
+  })
+}
+
 test "minutes that didn't count, and still don't, raise no flag" {
   play(() => {
     hearing = set_up()

@@ -1,10 +1,11 @@
 // Plays generated hearings on the real server, and compares each figure that it sends with a plain
-// model. The model is written from NOTES.md, and uses none of the app's own sums. It covers what
+// model. The model is written from NOTES.md, and works out each minute by itself. It covers what
 // the proofs leave out: the groups' estimates, and the minutes that a flag reports.
-import calls { Edit, Seen }
+import calls { Seen }
 import server/scenarios { TestClient, kill, start }
 import ../share/clock { clock_text }
 import ../share/money { Money }
+import ../share/tally { total_minutes }
 import ./account { signed_in }
 import ./claims { ClaimId }
 import ./flags { Stage, flag_for, review_as }
@@ -109,7 +110,7 @@ fn pay(slots: Int, rate: Int) -> Money { Money.units((slots * rate * 100 + 3) / 
 
 type Limit = Int where 0 <= it <= 40
 type Rate = Int where 1 <= it <= 99
-type Visits = List<Visit> where 1 <= it.size <= 3
+data Visits { first: Visit, second: Visit? }
 
 type Action =
   | hand_in(Group, Visits)
@@ -179,7 +180,8 @@ fn World.act(edit self, action: Action) {
   }
 }
 
-fn World.hand_in(edit self, group: Group, visits: [Visit]) {
+fn World.hand_in(edit self, group: Group, typed: Visits) {
+  visits = [some(typed.first), typed.second].filter_map(it => it)
   lines: List<Text> = visits.map(it => "{it.times.text()} {it.person.name}")
   id = @parties[Int(group)].hand_in(lines.map(line => line[..]))
   @model.claims.push(Claim { id, group, visits })
@@ -232,6 +234,9 @@ fn World.compare(self, reader: Group?) {
     lost = award.counted.count(((_, slot)) => estimate.accepted_by[slot] == :ineligible)
     expect (flag.lost, flag.lost_amount) == (lost * 10, pay(lost, award.rate))
     expect flag.gained == estimate.counted.size * 10
+
+    // By today's record, it keeps what it has that's still eligible, and adds what it has gained.
+    expect total_minutes(flag.tallies) == (award.counted.size - lost + estimate.counted.size) * 10
   }
 }
 
@@ -241,10 +246,11 @@ test "the server's figures and flags agree with a plain model" (actions: Actions
     var world = new_world()
 
     // Each run begins with two accepted claims that overlap, so that any change has some effect.
-    all_morning = [
-      Visit { person: :rosa, times: Times { first: 0, length: 6 } },
-      Visit { person: :rosa, times: Times { first: 6, length: 6 } },
-    ]
+    all_morning = Visits {
+      first: Visit { person: :rosa, times: Times { first: 0, length: 6 } },
+      second: Visit { person: :rosa, times: Times { first: 6, length: 6 } },
+    }
+
     for group in Group.all { world.act(:hand_in_and_accept(group, all_morning)) }
     for action in actions {
       world.act(action)

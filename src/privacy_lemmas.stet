@@ -67,7 +67,6 @@ proof fn same_flag(a: State, b: State, user: User, key: ClaimKey, saved: Claim) 
   }
 
   same_stage(a, b, user, key, saved)
-  same_claims_on(a, b, user, saved.date)
   same_taken(a, b, user, saved.date)
   unfold flags.flag_on
 }
