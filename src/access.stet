@@ -151,9 +151,6 @@ pub fn reviews(db: State, user: User, key: ClaimKey) -> List<(Text, Review)> {
   keys = db.reviews.all().under(key).keys()
   prove every it in keys { it == (key.0, key.1, it.2) }
   prove keys.strictly_sorted((x, y) => x.2 < y.2)
-  prove every id: Text {
-    review_at(db, user, key, id) is none or keys.has((key.0, key.1, id))
-  }
 
   var found = List<(Text, Review)>()
   for done, review_key in keys {

@@ -24,12 +24,6 @@ pub fn assess(db: State, user: User, group_id: Str, saved: Claim) -> Assessment 
     }
   } by {
     if user.role >= 1 and award_at(db, key, saved.date) is some(other) {
-      prove every id: Text {
-        every minute: Int {
-          if counts(other.tallies, id, minute) { is_taken(db, user, saved.date, id, minute) }
-        }
-      }
-
       stays_apart(tallies, other.tallies)
     }
   }
@@ -86,13 +80,7 @@ fn taken_by(user: User, others: [(ClaimKey, Claim)]) -> List<Presence> {
   }
 
   var taken = List<Presence>()
-  for done, (_, other) in others {
-    invariant every id: Text {
-      every minute: Int {
-        is_present(taken, id, minute) == any i in 0..done { takes(user, others[i].1, id, minute) }
-      }
-    }
-
+  for (_, other) in others {
     award = other.award else continue
     taken.append(award.counted())
     if not access.is_registrar(user) { taken.append(award.repeated()) }

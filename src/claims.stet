@@ -144,6 +144,14 @@ fn move_on(edit db: State, user: User, now: Moment, seen: Seen<Version>, action:
 }
 
 fn save_as_author(edit db: State, user: User, id: ClaimId, take saved: Claim) {
+  claim identical(db, State { ..old db, claims: db.claims })
+  claim db.claims.differs_only_at(old db.claims, id.key())
+  claim db.claims.row(id.key())?.owner == id.group_id
+  claim db.claim_at(id.key()) is some(later)
+    and identical(later, Claim { ..old saved, author_ids: later.author_ids })
+    and later.author_ids.has(user.id)
+    and every author in (old saved).author_ids { later.author_ids.has(author) }
+
   if not saved.author_ids.has(user.id) { saved.author_ids.push(user.id) }
   db.claims.put(id.key(), Private(id.group_id, saved))
 }

@@ -55,7 +55,7 @@ proof fn same_stage(a: State, b: State, user: User, key: ClaimKey, saved: Claim)
     if flags.stage_of(b, user, key, saved) returns other { identical(one, other) }
   }
 
-  same_reviews(a, b, user, key)
+  same_reviews(a, b, user, key)  // The stage depends on nothing else that's private.
   unfold access.last_review
   unfold flags.stage_of
 }
