@@ -155,7 +155,9 @@ pub State is saved_state.Stored {
     is_registrar = tx.role >= Role.registrar.rank()
 
     only_own_name = after.names.all_changes(before.names, (id, _, _) => id == tx.user_id)
-    tx.guard_rule("only a registrar can set someone else's name", only_own_name or is_registrar)
+    kept_name =
+      tx.keeps_rule("only a registrar can set someone else's name", only_own_name or is_registrar)
+    proved require kept_name
 
     may_change_record = is_registrar or is_record_untouched(before, after)
     kept_record = tx.keeps_rule("only a registrar changes the hearing's record", may_change_record)
