@@ -114,26 +114,33 @@ export mutation revise(
   sheet
 }
 
+// Whether this user may do `action` to the claim, and saw it as it is now.
+pub spec fn may_go_ahead(db: State, user: User, seen: Version, action: Action) -> Bool {
+  key = seen.id.key()
+  access.allowed_at(db, user, key, action) is some(saved) and seen == version_of(key, saved)
+}
+
 export mutation hand_in(user: User, edit db: State, edit tx: Tx, seen: Seen<Version>) {
+  claim succeeds == may_go_ahead(old db, user, seen.value, :hand_in)
+
   move_on(edit db, user, tx.now, seen, :hand_in)
 }
 
 export mutation take_back(user: User, edit db: State, edit tx: Tx, seen: Seen<Version>) {
+  claim succeeds == may_go_ahead(old db, user, seen.value, :take_back)
+
   move_on(edit db, user, tx.now, seen, :take_back)
 }
 
 // Discards a draft, or withdraws a claim that was returned.
 export mutation give_up(user: User, edit db: State, edit tx: Tx, seen: Seen<Version>) {
+  claim succeeds == may_go_ahead(old db, user, seen.value, :give_up)
+
   move_on(edit db, user, tx.now, seen, :give_up)
 }
 
 fn move_on(edit db: State, user: User, now: Moment, seen: Seen<Version>, action: Action) {
-  spec key = seen.value.id.key()
-
-  // It goes through just when the group may do this, and saw the claim as it is.
-  claim succeeds
-    == (access.allowed_at(old db, user, key, action) is some(was)
-      and seen.value == version_of(key, was))
+  claim succeeds == may_go_ahead(old db, user, seen.value, action)
 
   id = seen.value.id
   var saved = access.claim_for(db, user, id.key(), action)

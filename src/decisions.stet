@@ -9,7 +9,7 @@ import ./access
 import ./assessment
 import ./claim_row { Assessment, Claim, Step }
 import ./claim_rules
-import ./claims { Version, version_of }
+import ./claims { Version, may_go_ahead, version_of }
 import ./state { State }
 
 // All that an acceptance rests on. If a correction, a new rate or another acceptance has changed
@@ -25,8 +25,8 @@ export mutation accept(user: User, edit db: State, edit tx: Tx, seen: Seen<Offer
 
   // It goes through just when the registrar may decide it, saw it as it is, and it has a minute.
   claim succeeds
-    == (access.allowed_at(old db, user, key, :accept) is some(was)
-      and seen.value.version == version_of(key, was)
+    == (may_go_ahead(old db, user, seen.value.version, :accept)
+      and (old db).claim_at(key) is some(was)
       and seen.value.tallies == assessment.assess(old db, user, key.0, was).tallies
       and seen.value.amount == assessment.assess(old db, user, key.0, was).amount
       and total_minutes(seen.value.tallies) != 0)
@@ -75,14 +75,9 @@ export mutation send_back(
   seen: Seen<Version>,
   reason: Reason,
 ) {
-  spec key = seen.value.id.key()
-
-  // It goes through just when the registrar may decide it, and saw it as it is.
-  claim succeeds
-    == (access.allowed_at(old db, user, key, :send_back) is some(was)
-      and seen.value == version_of(key, was))
+  claim succeeds == may_go_ahead(old db, user, seen.value, :send_back)
   claim if succeeds {
-    db.claim_at(key) is some(now)
+    db.claim_at(seen.value.id.key()) is some(now)
       and now.status is :returned
       and now.history.last()?.comment == reason
   }

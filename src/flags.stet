@@ -112,6 +112,14 @@ fn has_changed(cause: Cause, earlier: Basis, later: Basis) -> Bool {
 
 // Saves the registrar's note beside the claim, which stays as it was.
 export mutation review(user: User, edit db: State, edit tx: Tx, seen: Seen<Flag>, note: Reason) {
+  spec seen_key = seen.value.id.key()
+
+  // It goes through just when the registrar may review it, and saw the flag as it is, still open.
+  claim succeeds
+    == (access.allowed_at(old db, user, seen_key, :review) is some(it)
+      and flag_on(old db, user, seen_key, it) == seen.value
+      and seen.value.stage is :open)
+
   key = seen.value.id.key()
   saved = access.claim_for(db, user, key, :review)
   flag = flag_on(db, user, key, saved) else fail calls.invalid("This claim is no longer flagged.")
