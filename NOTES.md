@@ -18,7 +18,7 @@ The brief doesn't settle these. Each says what the app does until the owner deci
 - **A registrar** keeps the terms, the topics, the timetable, the groups and their representatives. They see every claim that has been handed in, and accept or return it. They don't see drafts, and can't write a claim.
 - **An admin** is a registrar who also appoints the other registrars.
 - A group sees only its own claims.
-- Nobody decides a claim that they worked on, even if they've since become a registrar.
+- Nobody decides a claim that they worked on, or reviews its flag, even if they've since become a registrar.
 
 ### Which minutes count
 - A minute counts only if the representative was there, and one of the group's topics was being heard or it was part of an eligible wait.
@@ -27,8 +27,9 @@ The brief doesn't settle these. Each says what the app does until the owner deci
 
 ### Claims and corrections
 - A claim can't be edited while it's with the registrar.
-- A claim is accepted for just the minutes and the amount that the registrar was looking at.
-- A returned claim always says why.
+- A claim is accepted for every minute that's due, and for just the minutes and the amount that the registrar was looking at.
+- Nothing is handed in, decided or reviewed from a screen that's out of date.
+- A returned claim always says why, and a claim's history never loses a step.
 - An accepted claim never changes, and is never removed.
 - A correction that affects an accepted claim flags it.
 - Every change to the timetable is logged, and the log is never edited.
@@ -40,7 +41,7 @@ The brief doesn't settle these. Each says what the app does until the owner deci
 - Two topics may be heard at once, but a topic can't overlap itself. A correction or a removal needs a reason, which everyone can read.
 - A wait counts even if a topic that the group isn't funded for is heard during it.
 - Funding and the wait limit apply to every day, including past ones. Changing either flags the accepted claims that it affects, as a correction does. Changing the rate flags nothing.
-- A claim is affected if a minute that it lists starts or stops being eligible, or changes between "heard" and "wait". The flag goes if the change is undone before it's reviewed. After a review, any further change to those minutes opens it again.
+- A claim is affected if a minute that it lists starts or stops being eligible, or changes between "heard" and "wait". The flag goes if the change is undone before it's reviewed. After a review, any further change to those minutes opens it again, and only the newest review counts.
 - A claim with no eligible minutes can be handed in, but not accepted.
 - A claim that's taken back is a draft again, and the registrar can't see it. One that's returned stays in the registrar's sight while the group edits it, and also if it's withdrawn.
 - Each group's claims are numbered from 1. A discarded draft leaves a gap.

@@ -18,34 +18,43 @@ Anyone can make an account, but sees only the terms and the timetable until a re
 
 ## What's proved
 
-For every change that the server can make:
-- An accepted claim never changes, and no claim is removed.
+**For every change that the server can make** (src/rules.stet). The store also checks each of these before it saves anything.
+- An accepted claim never changes, and nor does its currency. No claim, group or representative is removed.
 - No minute counts twice for a representative, within a claim or across claims and groups. A representative here is one entry in the register. Matching a typed name to an entry is only tested.
-- A claim is accepted only for minutes that it lists and that are eligible by that day's timetable, at the rate then in force, to the nearest cent. Looking up the group's funding and the wait limit is only tested.
-- Only a group's own people write its claims, and one can't be edited while it stays handed in. Only a registrar who hasn't worked on a claim decides it, and a returned claim says why.
-- Only a registrar changes the terms, topics, timetable, groups, representatives, or who is in a group.
-- Each change to the timetable adds a line to that day's log, and no line is ever edited. What the line says is only tested.
+- A claim is accepted for exactly the minutes that are due: those that it lists, that are eligible by the timetable, funding and wait limit then in force, and that no accepted claim has counted. A minute is marked "already counted" just when that's the only reason that it isn't due. The amount is at the rate then in force, to the nearest cent.
+- Only a group's own people write its claims, and one can't be edited while it stays handed in. Only a registrar who hasn't worked on a claim accepts it, returns it or reviews its flag. A returned claim says why.
+- A claim's history gains one step for each change of status, with who made it and when. No step is ever edited or dropped, and nor is a review's note.
+- Only a registrar changes the terms, topics, timetable, groups, representatives, who is in a group, or someone else's name.
+- Each change to the timetable adds a line to that day's log, with the old and new sitting, who changed it, and a reason for a correction or a removal. No line is ever edited.
 
-The store also checks each of those before it saves anything. These are proved of single functions:
-- Given a day's funded sittings, a representative's attendance and what's already been counted, a minute counts exactly when they were there, it hasn't been counted, and a topic was being heard or it lies in a gap between two that's within the limit. The total has each such minute once.
-- An accepted claim is flagged if any minute that it lists has become eligible or has stopped being so. Fetching today's record for that comparison, and the minutes lost and gained that a flag reports, are only tested.
-- The one function through which a query can read a saved claim opens it for registrars and for its own group, and for nobody else. A registrar isn't given a draft.
+**Of the mutations on a claim** (src/claims.stet, decisions.stet and flags.stet):
+- Handing in, taking back, giving up, accepting, returning and reviewing each go through exactly when that person may do it and their screen is up to date. Accepting also needs a minute that counts, and reviewing needs an open flag. So a valid request isn't refused, and one from an old screen is.
+- An acceptance saves the minutes and the amount that were sent to the registrar's screen. A draft saves the people, times and note that were typed. Which drafts are refused is only tested.
 
-The proofs take Stet's store and its accounts on trust.
+**Of the queries** (src/statements.stet, ledger.stet and privacy.stet):
+- A claim's screen and the lists of claims send exactly the flag that's due. It's open if any minute that the claim lists has changed between heard, an eligible wait and ineligible since its newest review, or since it was accepted if it has none. Otherwise it's reviewed if such a minute differs from when it was accepted. The full list leaves out none of the reader's claims, apart from discarded drafts.
+- They send an accepted claim's minutes and amount as they were accepted.
+- No query's reply or refusal depends on another group's claims or reviews, or for a registrar, on a draft. That covers each query that reads the hearing's data, apart from the registrar's list of accounts. A new query has to be added to src/privacy.stet by hand.
+
+**Of the minutes that a group sees marked** (share/eligibility.stet and tally.stet): given a day's funded sittings, the attendance and what's already been counted, a minute counts exactly when they were there, it hasn't been counted, and a topic was being heard or it lies in a gap between two that's within the limit. The total has each such minute once.
+
+**Where the proofs stop.** They take Stet's store and its accounts on trust, including who is signed in, their role, and that a later id sorts after an earlier one, which is how the newest review is found. They say nothing of a call that panics, or of how long a reply takes. The rules are about this build's changes, so of rows that another build saved, only "no minute counts twice" is checked, when the server starts.
 
 ## What's only tested
 
-- That one group can't tell what another has claimed from any other reply, such as a count or an estimate. Open question 4 in NOTES.md has the one exception.
-- That a valid claim can be handed in and accepted, and that a decision from a screen that's out of date is refused.
+- That a group learns nothing of another's claims from a mutation's answer or from the spreadsheet. Open question 4 in NOTES.md has the one exception.
+- A group's estimate, and the minutes lost and gained that a flag reports. src/model.tests compares those with a plain model, on generated hearings.
+- Who may read a group's funding, representatives and accounts, and who may give a role.
+- The limits on what's typed, such as a time that's still to come.
 - People acting at once, lost replies, crashes and restarts.
-- Everything on the page, and the spreadsheet.
+- Everything on the page, and the spreadsheet's cells.
 
 With 1,800 claims (30 groups, 60 days, three people each), the slowest query that was tried by hand took 135 ms. That was the registrar's list of claims, which is sent whole.
 
 ## The code
 
 - share/ has what both sides use. Start at share/eligibility.stet, which says which minutes count.
-- src/ is the server. state.stet and claim_row.stet are the saved data, rules.stet and claim_rules.stet are the rules on it, and access.stet says who may see and do what.
+- src/ is the server. state.stet and claim_row.stet are the saved data, rules.stet and claim_rules.stet are the rules on it, and access.stet says who may see and do what. privacy.stet and its lemmas are only proofs.
 - site/src/ is the page, with a file for each screen. The .tests files in src/ drive it as several people would.
 
 The page uses Stet's look, data_table, dialog, toasts, tabs, menus, tooltips and combobox. These parts were left out:
