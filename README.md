@@ -36,7 +36,7 @@ Anyone can make an account, but sees only the terms and the timetable until a re
 - They send an accepted claim's minutes and amount as they were accepted.
 - No query's reply or refusal depends on another group's claims or reviews, or for a registrar, on a draft. That covers each query that reads the hearing's data, apart from the registrar's list of accounts. A new query has to be added to src/privacy.stet by hand.
 
-**Of the minutes that a group sees marked** (share/eligibility.stet and tally.stet): given a day's funded sittings, the attendance and what's already been counted, a minute counts exactly when they were there, it hasn't been counted, and a topic was being heard or it lies in a gap between two that's within the limit. The total has each such minute once.
+**Of the function that marks minutes,** which the page uses too (share/eligibility.stet): given a day's funded sittings, the attendance and what's already been counted, a minute counts exactly when they were there, it hasn't been counted, and a topic was being heard or it lies in a gap between two that's within the limit. The total has each such minute once.
 
 **Where the proofs stop.** They take Stet's store and its accounts on trust, including who is signed in, their role, and that a later id sorts after an earlier one, which is how the newest review is found. They say nothing of a call that panics, or of how long a reply takes. The rules are about this build's changes, so of rows that another build saved, only "no minute counts twice" is checked, when the server starts.
 

@@ -103,6 +103,9 @@ export mutation revise(
   change: Edit<Sheet>,
 ) -> Sheet {
   claim if succeeds { saves_sheet(old db, db, id.key(), user.id, result) }
+  claim if succeeds {
+    (old db).claim_at(id.key()) is some(was) and result == change.over(sheet_of(was))
+  }
 
   var saved = access.claim_for(db, user, id.key(), :revise)
   sheet = change.over(sheet_of(saved))
