@@ -2,6 +2,7 @@ import test_tabs { css }
 import server/scenarios
 import ./account { signed_in }
 import ./groups { add_group }
+import ./hearing { accept_as, offer_to, set_up }
 import ./main { play }
 import ./seats { seated }
 
@@ -41,5 +42,25 @@ test "one name is one person in every group, which only the registrar is told" {
       == [Representative { id: rosa, name: "Rosa Díaz" }]
     expect ann.send(Server.representatives.list(farm)) fails e and e.kind is :not_found
     expect ann.send(Server.representatives.add(river, "R. Díaz")) fails e and e.kind is :forbidden
+  })
+}
+
+test "someone whose name was pasted with other spacing or case isn't paid twice" {
+  play(() => {
+    (typed, pasted): (Name, Name) = each(
+      ("Ines Moreau", "Ines\u{a0}Moreau"),
+      ("Ines Moreau", "Ines Moreau\u{200b}"),
+      ("J. R. Hale", "J.R. Hale"),
+      ("Işık Kaya", "IŞIK KAYA"),
+    )
+
+    hearing = set_up()
+    (registrar, river, farm) = (hearing.registrar, hearing.river, hearing.farm)
+    _ = registrar.send(Server.representatives.add(river.group_id, typed))
+    accept_as(registrar, river.hand_in(["10:30-11:30 {typed}"]))
+
+    _ = registrar.send(Server.representatives.add(farm.group_id, pasted))
+    listed = farm.client.send(Server.representatives.list(farm.group_id))[2].name
+    expect offer_to(registrar, farm.hand_in(["10:30-11:30 {listed}"])).amount == 0.00
   })
 }
