@@ -1,0 +1,47 @@
+// Letters from several alphabets, with those whose capitals are irregular.
+table Letter | small: Str | capital: Str {
+  a          | "a"        | "A"
+  i          | "i"        | "I"
+  dotless_i  | "ı"        | "I"
+  dotted_i   | "i"        | "İ"
+  acute_e    | "é"        | "E\u{301}"
+  sharp_s    | "ß"        | "SS"
+  sigma      | "ς"        | "Σ"
+  zhe        | "ж"        | "Ж"
+  mountain   | "山"       | "山"
+}
+
+// What a keyboard, a web page or a word processor may put between two letters.
+table Gap     | text: Str {
+  nothing     | ""
+  space       | " "
+  two_spaces  | "  "
+  tab         | "\t"
+  no_break    | "\u{a0}"
+  narrow      | "\u{202f}"
+  ideographic | "\u{3000}"
+  zero_width  | "\u{200b}"
+  soft_hyphen | "\u{ad}"
+  direction   | "\u{200e}"
+  byte_order  | "\u{feff}"
+}
+
+data Typed { gap: Gap, letter: Letter, is_capital: Bool }
+
+test "a name is the same however it's spaced or capitalized" (typed: List<Typed>, end: Gap) {
+  var plain = "", other = ""
+  for it in typed {
+    plain.add(it.letter.small)
+    other.add(it.gap.text)
+    other.add(if it.is_capital { it.letter.capital } else { it.letter.small })
+  }
+
+  expect name_key("{other}{end.text}") == name_key(plain)
+}
+
+test "names whose letters, accents or numbers differ stay apart" {
+  names = [
+    "Rosa Diaz", "Rosa Dias", "Rosa Díaz", "Rosa Diaz 2", "Rosa", "Diaz Rosa", "山田", "山本",
+  ]
+  expect Set.of(names.map(name => name_key(name))).size == names.size
+}
