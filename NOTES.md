@@ -45,7 +45,7 @@ The brief doesn't settle these. Each says what the app does until the owner deci
 - A claim with no eligible minutes can be handed in, but not accepted.
 - A claim that's taken back is a draft again, and the registrar can't see it. One that's returned stays in the registrar's sight while the group edits it, and also if it's withdrawn.
 - Each group's claims are numbered from 1. A discarded draft leaves a gap.
-- Representatives whose names differ only in case or spacing are the same person. Two people who share a name need something to tell them apart.
+- Representatives whose names differ only in case, spacing or invisible characters are the same person, as "J. R. Hale" and "j.r. hale" are. Two people who share a name need something to tell them apart. Groups' and topics' names are compared in the same way.
 - Someone who is taken off a group's list stays on the claims that name them. They can go on a new claim only for a day that has been accepted for them.
 - Renaming a group, a topic or a person shows everywhere, even on accepted claims.
 - A topic can be removed only if no group is funded for it and it has never been in the timetable. A group can't be removed.

@@ -11,7 +11,10 @@ pub type Reason = Text
 
 pub type Note = Text where it.char_count() <= 1_000, "Keep the note to 1,000 characters."
 
-// Two names are the same if they differ only in case or spacing.
+// Two names are the same if they differ only in case or spacing, including what can't be seen.
 pub fn name_key(name: Str) -> Text {
-  unicode.name_key(name).split(' ').list().filter(word => not word.is_empty()).join(" ")
+  visible = unicode.split_where(name, c => c.is_space() or unicode.is_default_ignorable(c)).join("")
+
+  // Turkish pairs ı with I, and i with İ. Unicode's rules don't, and turn İ into an i and a dot.
+  unicode.name_key(visible).replace("ı", "i").replace("i\u{307}", "i")
 }
