@@ -5,6 +5,7 @@ import ./hearing { accept_as, offer_to, set_up }
 import ./claims { ClaimId }
 import ./main { play }
 import ./statements { open_claim, totals }
+import ./terms { set_terms }
 import ./timetable { correct_sitting, monday }
 
 with scenarios, test_tabs
@@ -100,6 +101,23 @@ test "Accept is stopped once if a correction comes while the registrar is confir
     office.click("Accept")
     office.click("Accept claim")
     expect office.is_visible("Accepted for") and offer_to(hearing.registrar, id).amount == 75.00
+  })
+}
+
+test "Accept is stopped once if the currency changes while the registrar is confirming" {
+  play(() => {
+    hearing = set_up()
+    office = open_claim(hearing.registrar, hearing.river.hand_in(["09:00-11:00 Rosa"]))
+    office.click("Accept")
+    set_terms(hearing.registrar, terms => terms.currency = :gbp)
+    wait(each(0s, 20s))
+    expect office.is_visible("Accept 2 h for $100.00?")
+    office.click("Accept claim")
+    expect office.texts(css("h1 .badge")) == ["Handed in"]
+    office.click("Accept")
+    expect office.is_visible("Accept 2 h for £100.00?")
+    office.click("Accept claim")
+    expect office.texts(css("h1 .badge")) == ["Accepted"]
   })
 }
 
