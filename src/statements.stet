@@ -1,6 +1,7 @@
 // One claim in full, as its screen shows it.
+import calls { Seen }
 import time { Date }
-import server/backend { User }
+import server/backend { Tx, User }
 import ../share/money { Currency, Money }
 import ../share/status { Action, Status }
 import ../share/tally { Tally, share_a_minute }
@@ -92,6 +93,27 @@ spec fn shows(figures: Figures, award: Assessment) -> Bool {
     and figures.minutes == award.minutes
     and figures.hourly_rate == award.hourly_rate
     and figures.amount == award.amount
+}
+
+// Whatever has happened since `earlier`, when the registrar's screen was sent, the claim is only
+// accepted for the minutes and the money that were on it. Nothing calls this.
+pub fn is_accepted_as_shown(
+  earlier: State,
+  edit db: State,
+  edit tx: Tx,
+  user: User,
+  id: ClaimId,
+) -> ProofOnly<Bool> {
+  claim if succeeds { result }
+
+  shown = one(user, earlier, id)
+  decisions.accept(user, edit db, edit tx, Seen.of(shown.offer))
+  proof_only(
+    db.claim_at(id.key())?.award is some(award)
+      and award.tallies == shown.figures.tallies
+      and award.amount == shown.figures.amount
+      and db.terms.currency == shown.currency
+  )
 }
 
 fn attendee(db: State, group_id: Str, id: Str) -> Attendee {
