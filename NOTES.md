@@ -27,7 +27,7 @@ The brief doesn't settle these. Each says what the app does until the owner deci
 
 ### Claims and corrections
 - A claim can't be edited while it's with the registrar.
-- A claim is accepted for every minute that's due, and for just the minutes and the amount that the registrar was looking at.
+- A claim is accepted for every minute that's due, and for just the minutes, the amount and the currency that the registrar was looking at.
 - Nothing is handed in, decided or reviewed from a screen that's out of date.
 - A returned claim always says why, and a claim's history never loses a step.
 - An accepted claim never changes, and is never removed.

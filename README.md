@@ -29,7 +29,7 @@ Anyone can make an account, but sees only the terms and the timetable until a re
 
 **Of the mutations on a claim** (src/claims.stet, decisions.stet and flags.stet):
 - Handing in, taking back, giving up, accepting, returning and reviewing each go through exactly when that person may do it and their screen is up to date. Accepting also needs a minute that counts, and reviewing needs an open flag. So a valid request isn't refused, and one from an old screen is.
-- An acceptance saves the minutes and the amount that were sent to the registrar's screen. A draft saves the people, times and note that were typed. Which drafts are refused is only tested.
+- A claim is only accepted for the minutes, the amount and the currency that were sent to the registrar's screen, whatever has changed since. A draft saves the people, times and note that were typed. Which drafts are refused is only tested.
 
 **Of the queries** (src/statements.stet, ledger.stet and privacy.stet):
 - A claim's screen and the lists of claims send exactly the flag that's due. It's open if any minute that the claim lists has changed between heard, an eligible wait and ineligible since its newest review, or since it was accepted if it has none. Otherwise it's reviewed if such a minute differs from when it was accepted. The full list leaves out none of the reader's claims, apart from discarded drafts.

@@ -2,7 +2,7 @@
 import calls { Seen }
 import server/backend { Tx, User }
 import server/private_rows { Private }
-import ../share/money { Money }
+import ../share/money { Currency, Money }
 import ../share/tally { Tally, total_minutes }
 import ../share/words { Reason }
 import ./access
@@ -12,12 +12,12 @@ import ./claim_rules
 import ./claims { Version, may_go_ahead, version_of }
 import ./state { State }
 
-// All that an acceptance rests on. If a correction, a new rate or another acceptance has changed
-// any of it since the registrar looked, they're asked to look again.
-pub data Offer { version: Version, tallies: List<Tally>, amount: Money }
+// All that an acceptance rests on. If a correction, new terms or another acceptance has changed any
+// of it since the registrar looked, they're asked to look again.
+pub data Offer { version: Version, tallies: List<Tally>, amount: Money, currency: Currency }
 
-pub fn offer_of(version: Version, assessed: Assessment) -> Offer {
-  Offer { version, tallies: assessed.tallies, amount: assessed.amount }
+pub fn offer_of(version: Version, assessed: Assessment, currency: Currency) -> Offer {
+  Offer { version, tallies: assessed.tallies, amount: assessed.amount, currency }
 }
 
 export mutation accept(user: User, edit db: State, edit tx: Tx, seen: Seen<Offer>) {
@@ -29,6 +29,7 @@ export mutation accept(user: User, edit db: State, edit tx: Tx, seen: Seen<Offer
       and (old db).claim_at(key) is some(was)
       and seen.value.tallies == assessment.assess(old db, user, key.0, was).tallies
       and seen.value.amount == assessment.assess(old db, user, key.0, was).amount
+      and seen.value.currency == (old db).terms.currency
       and total_minutes(seen.value.tallies) != 0)
 
   // What's saved is the minutes and the amount that they were looking at.
@@ -57,7 +58,7 @@ export mutation accept(user: User, edit db: State, edit tx: Tx, seen: Seen<Offer
   var saved = access.claim_for(db, user, id.key(), :accept)
   award = assessment.assess(db, user, id.group_id, saved)
   seen.check_unchanged(
-    offer_of(version_of(id.key(), saved), award),
+    offer_of(version_of(id.key(), saved), award, db.terms.currency),
     "This claim's minutes or amount have changed since you saw it. Check them, and press again.",
   )
   if award.minutes == 0 {

@@ -64,13 +64,16 @@ export query one(user: User, db: State, id: ClaimId) -> Statement {
 
   // What the registrar sends back to accept is what their screen shows.
   claim if succeeds {
-    result.offer.tallies == result.figures.tallies and result.offer.amount == result.figures.amount
+    result.offer.version.id == id
+      and result.offer.tallies == result.figures.tallies
+      and result.offer.amount == result.figures.amount
+      and result.offer.currency == result.currency
   }
 
   saved = access.one_claim(db, user, id.key())
   assessed = assessment.current(db, user, id.group_id, saved)
   Statement {
-    offer: offer_of(version_of(id.key(), saved), assessed),
+    offer: offer_of(version_of(id.key(), saved), assessed, db.terms.currency),
     group_name: db.group(id.group_id).name,
     date: saved.date,
     status: saved.status,
