@@ -45,6 +45,17 @@ test "one name is one person in every group, which only the registrar is told" {
   })
 }
 
+test "a registrar who finds one person under two names is warned that a minute can count twice" {
+  play(() => {
+    hearing = set_up()
+    (registrar, farm) = (hearing.registrar, hearing.farm)
+    misspelled = registrar.send(Server.representatives.add(farm.group_id, "Tomm"))
+    accept_as(registrar, farm.hand_in(["10:30-11:30 Tomm"]))
+    expect registrar.send(Server.representatives.rename(misspelled, Edit.of("Tomm", "Tom"))) fails e
+      and e.message.contains("check by hand that no minute counts under both names")
+  })
+}
+
 test "someone whose name was pasted with other spacing or case isn't paid twice" {
   play(() => {
     (typed, pasted): (Name, Name) = each(
