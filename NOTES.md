@@ -9,6 +9,7 @@ The brief doesn't settle these. Each says what the app does until the owner deci
 4. **If one person acts for two groups, who gets a minute that both claim?** The claim that's accepted first. A group's estimate ignores other groups' claims, so it may be too high. Once its claim is accepted, it sees that those minutes were "already counted", but not where.
 5. **What's a minute worth?** One hourly rate applies to everyone, as it stands when the claim is accepted. There are no budgets, receipts or travel costs.
 6. **What happens after a flag?** The accepted claim stands, and the registrar notes what was done. A group can claim minutes that it has gained. Money that was overpaid is settled outside the app.
+7. **What if one person is in the register under two names,** such as "Tomm" and "Tom", or with two kinds of apostrophe? They count as two people, so a minute can be paid under each, with no notice. The two can't be joined. A registrar who tries to rename one to the other is told to check their claims by hand.
 
 ## Rules that always hold
 

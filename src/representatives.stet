@@ -52,7 +52,7 @@ export mutation rename(_: Staff, edit db: State, id: Text, change: Edit<Name>) -
   name = change.over(saved.name)
   if id_named(db, name) is some(other_id) and other_id != id {
     fail calls.invalid(
-      "Another representative has that name. If it's the same person, remove this one and add that name."
+      "Another representative has that name. If it's the same person, remove this one and add that name. Their claims won't be joined, so check by hand that no minute counts under both names."
     )
   }
 
