@@ -64,6 +64,17 @@ test "a mistake is explained, and what was typed stays" {
   })
 }
 
+test "a claim that's half typed comes back after a reload" {
+  play(() => {
+    tab = set_up().river.client.open_tab("/new-claim/2027-02-22")
+    fill_line(tab, 1, "08:30-13:30 Rosa")
+    tab.click("Add a line")
+    fill_line(tab, 2, "09:55-10:15 Tom")
+    tab.reload()
+    expect estimate(tab) == "3 h 20 min eligible, which would come to $166.67"
+  })
+}
+
 test "the estimate leaves out what the group has already been paid for" {
   play(() => {
     hearing = set_up()
