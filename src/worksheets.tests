@@ -1,7 +1,7 @@
 // A claim's whole life, through the page.
 import test_tabs { BrowserTab, css }
 import server/scenarios { becomes_true, wait }
-import ./hearing { accept_as, offer_to, set_up }
+import ./hearing { Party, accept_as, offer_to, set_up }
 import ./claims { ClaimId }
 import ./main { play }
 import ./statements { open_claim, totals }
@@ -72,6 +72,62 @@ test "a claim that's half typed comes back after a reload" {
     fill_line(tab, 2, "09:55-10:15 Tom")
     tab.reload()
     expect estimate(tab) == "3 h 20 min eligible, which would come to $166.67"
+  })
+}
+
+// Opens the form for a new claim or for a saved one, and types an hour for Rosa and 20 min for Tom.
+fn half_typed(river: Party, is_new: Bool) -> (BrowserTab, Text) {
+  var address: Text = "/new-claim/2027-02-22"
+  if not is_new {
+    address = "/claims/{river.group_id}/{river.draft(["13:00-13:05 Tom"]).number}/edit"
+  }
+
+  tab = river.client.open_tab(address)
+  fill_line(tab, 1, "09:00-10:00 Rosa")
+  for number in 2..=3 {
+    tab.click("Add a line")
+    fill_line(tab, number, if number == 2 { "13:00-14:00 Rosa" } else { "09:55-10:15 Tom" })
+  }
+
+  tab.click("Remove line 2")
+  tab.type("Note for the registrar (optional)", "Tom came late.")
+  (tab, address)
+}
+
+test "however a claim's form is left, all that was typed can still be saved" {
+  play(() => {
+    river = set_up().river
+    (first_tab, address) = half_typed(river, each(true, false))
+    var tab = first_tab
+    match each("reload", "back", "link", "close") {
+      "reload" => tab.reload()
+      "back" => {
+        tab.click("Timetable")
+        tab.back()
+      }
+      "link" => {
+        tab.click("Timetable")
+        tab.visit(address)
+      }
+      else => {
+        wait(5s)
+        tab.close()
+        tab = river.client.open_tab(address)
+      }
+    }
+
+    expect estimate(tab) == "1 h 20 min eligible, which would come to $66.67"
+    tab.click("Save and review")
+    expect tab.texts(css("main h3")) == ["Rosa", "Tom"] and tab.is_visible("Tom came late.")
+  })
+}
+
+test "what was saved or canceled doesn't come back as typing" {
+  play(() => {
+    (tab, address) = half_typed(set_up().river, true)
+    tab.click(each("Save and review", "Cancel"))
+    tab.visit(address)
+    expect tab.count(css(".lines select")) == 1 and estimate(tab).starts_with("0 min")
   })
 }
 
