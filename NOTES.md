@@ -37,6 +37,7 @@ The brief doesn't settle these. Each says what the app does until the owner deci
 
 ## Other rules that people will notice
 - A claim is for one day, which can't be changed. It has from 1 to 100 lines, and a group may make several claims for a day.
+- What's typed in a claim's form stays on that device until it's saved or canceled, even after signing out. It's only shown to that account.
 - Times are whole minutes on the hearing room's clock, from 00:00 to 23:59. Nothing runs past midnight, and a change of the clocks during a sitting isn't allowed for.
 - Nobody can record or claim a time that's still to come in the hearing's time zone. There's no deadline for claiming.
 - Two topics may be heard at once, but a topic can't overlap itself. A correction or a removal needs a reason, which everyone can read.

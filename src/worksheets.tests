@@ -1,7 +1,7 @@
 // A claim's whole life, through the page.
 import test_tabs { BrowserTab, css }
 import server/scenarios { becomes_true, wait }
-import ./hearing { Party, accept_as, offer_to, set_up }
+import ./hearing { Party, accept_as, offer_to, seen_by, set_up }
 import ./claims { ClaimId }
 import ./main { play }
 import ./statements { open_claim, totals }
@@ -119,6 +119,18 @@ test "however a claim's form is left, all that was typed can still be saved" {
     expect estimate(tab) == "1 h 20 min eligible, which would come to $66.67"
     tab.click("Save and review")
     expect tab.texts(css("main h3")) == ["Rosa", "Tom"] and tab.is_visible("Tom came late.")
+  })
+}
+
+test "an edit isn't lost if someone else hands the claim in meanwhile" {
+  play(() => {
+    river = set_up().river
+    ((tab, _), id) = (half_typed(river, false), ClaimId { group_id: river.group_id, number: 1 })
+    river.client.send(Server.claims.hand_in(seen_by(river.client, id)))
+    expect becomes_true(15s, () => tab.has_text(css("main"), "can't be edited now"))
+    expect tab.has_text(css("main"), "Tom came late.")
+    river.client.send(Server.claims.take_back(seen_by(river.client, id)))
+    expect becomes_true(15s, () => estimate(tab).starts_with("1 h 20 min"))
   })
 }
 

@@ -1,5 +1,6 @@
 // The screens where a group writes a claim. The minutes are marked as they're typed, by the same
 // code that the server decides with.
+import drafts
 import editing { Draft }
 import icons { Icon }
 import locale
@@ -35,6 +36,7 @@ view NewClaimScreen(date: Date) at "/new-claim/{date}" in Shell {
       }
     >
       <SheetFields sheet={edit @draft} worksheet={@worksheet} people={@worksheet.roster}/>
+      <drafts.Autosave name="new claim"/>
       <Buttons back="/"/>
     </form>
   }
@@ -75,6 +77,7 @@ view EditForm(statement: Statement, worksheet: Worksheet) {
     }
   >
     <SheetFields sheet={edit @draft} worksheet={worksheet} people={@people}/>
+    <drafts.Autosave name="claim"/>
     <Buttons back={claim_link(@id)}/>
   </form>
 }
@@ -82,7 +85,7 @@ view EditForm(statement: Statement, worksheet: Worksheet) {
 view Buttons(back: Href) {
   <div class="row">
     <button class="primary">"Save and review"</button>
-    <button type="button" class="ghost" on.click={router.push(back)}>"Cancel"</button>
+    <button type="button" class="ghost" on.click={form.reset(); router.push(back)}>"Cancel"</button>
   </div>
 }
 
