@@ -88,6 +88,10 @@ pub fn line_for(db: State, user: User, key: ClaimKey, saved: Claim) -> Line {
   claim result.id.key() == key and result.date == saved.date
   claim if identical(access.visible_at(db, user, key), some(saved)) { is_true(db, user, result) }
 
+  // A group can make any number of claims, so if each line read them, it could stall every list.
+  claim never uses access.claims
+  claim never uses access.claims_on
+
   assessed = assessment.current(db, user, key.0, saved)
   Line {
     id: ClaimId.at(key),

@@ -73,7 +73,23 @@ try {
     await ann("claims/hand_in", { seen: { id, step_count: 0, sheet } });
   }
 
-  expectSize((await registrar("ledger/list")).lines, claimCount);
+  // Everything that reads or decides claims has to keep to the limit, for either of them.
+  const id = { group_id, number: 1 };
+  await registrar("decisions/accept", { seen: (await registrar("statements/one", { id })).offer });
+  await registrar("groups/change", {
+    id: group_id,
+    change: { was: details, now: { ...details, topic_ids: [] } },
+  });
+
+  for (const reader of [registrar, ann]) {
+    expectSize((await reader("ledger/on_day", { date })).lines, claimCount);
+    expectSize((await reader("ledger/list")).lines, claimCount);
+    await reader("statements/one", { id: { group_id, number: claimCount } });
+  }
+
+  await ann("worksheets/for_day", { date });
+  const { flag } = await registrar("statements/one", { id });
+  await registrar("flags/review", { seen: flag, note: "Noted." });
 } finally {
   server.kill();
 }
