@@ -85,7 +85,16 @@ view EditForm(statement: Statement, worksheet: Worksheet) {
 view Buttons(back: Href) {
   <div class="row">
     <button class="primary">"Save and review"</button>
-    <button type="button" class="ghost" on.click={form.reset(); router.push(back)}>"Cancel"</button>
+    <button
+      type="button"
+      class="ghost"
+      on.click={
+        form.reset()
+        router.push(back)
+      }
+    >
+      "Cancel"
+    </button>
   </div>
 }
 
