@@ -121,6 +121,35 @@ pub fn claims_on(db: State, user: User, date: Date) -> List<(ClaimKey, Claim)> {
   open_each(db, user, keys)
 }
 
+// Only a registrar can add to these, so a group can't make this slow.
+pub fn accepted_on(db: State, user: User, date: Date) -> List<(ClaimKey, Claim)> {
+  claim result.strictly_sorted((x, y) => x.0 < y.0)
+  claim every (key, saved) in result {
+    identical(visible_at(db, user, key), some(saved)) and is_accepted_for(saved, date)
+  }
+
+  claim every key: ClaimKey {
+    if visible_at(db, user, key) is some(saved) and is_accepted_for(saved, date) {
+      result.has((key, saved))
+    }
+  }
+
+  keys = db.claims.all_with_key(it => it.accepted, date).keys()
+  prove every key in keys {
+    db.claim_at(key) is some(saved) and is_accepted_for(saved, date)
+  }
+
+  prove every key: ClaimKey {
+    if db.claim_at(key) is some(saved) and is_accepted_for(saved, date) { keys.has(key) }
+  }
+
+  open_each(db, user, keys)
+}
+
+spec fn is_accepted_for(saved: Claim, date: Date) -> Bool {
+  saved.status is :accepted and saved.date == date
+}
+
 fn open_each(db: State, user: User, keys: [ClaimKey]) -> List<(ClaimKey, Claim)> {
   claim if keys.strictly_sorted((x, y) => x < y) { result.strictly_sorted((x, y) => x.0 < y.0) }
   claim every (key, saved) in result {

@@ -69,7 +69,7 @@ pub fn taken_on(db: State, user: User, date: Date) -> List<Presence> {
     }
   }
 
-  taken_by(user, access.claims_on(db, user, date))
+  taken_by(user, access.accepted_on(db, user, date))
 }
 
 fn taken_by(user: User, others: [(ClaimKey, Claim)]) -> List<Presence> {

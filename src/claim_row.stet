@@ -107,11 +107,12 @@ pub fn Claim.attended(self) -> List<Presence> {
 // A registrar's note on a flag, with the record as it was when they wrote it.
 pub data Review { basis: Basis, note: Text, by: Text, at: Moment }
 
-pub data ClaimIndexes { date: store.Index<Date> }
+pub data ClaimIndexes { date: store.Index<Date>, accepted: store.Index<Date> }
 
 pub ClaimIndexes is store.Indexes<ClaimKey, Private<Claim>> {
   fn add_keys(edit self, _key: ClaimKey, stored: Private<Claim>) {
     date = stored.read_for_index(@date).date
     @date.add(date)
+    if stored.read_for_index(@accepted).status is :accepted { @accepted.add(date) }
   }
 }

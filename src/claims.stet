@@ -169,7 +169,7 @@ fn save_as_author(edit db: State, user: User, id: ClaimId, take saved: Claim) {
 // Someone who has left the group's list may still be claimed for on a day that was accepted for
 // them, since a correction can make more of their minutes eligible.
 fn allowed_ids(db: State, user: User, group_id: Str, date: Date) -> List<Text> {
-  accepted = access.claims_on(db, user, date).filter(((_, it)) => it.status is :accepted)
+  accepted = access.accepted_on(db, user, date)
   db.group(group_id).representative_ids + accepted.flat_map(((_, it)) => it.representative_ids())
 }
 

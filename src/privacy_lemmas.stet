@@ -35,7 +35,11 @@ proof fn same_taken(a: State, b: State, user: User, date: Date) {
   require look_alike(a, b, user)
   claim identical(assessment.taken_on(a, user, date), assessment.taken_on(b, user, date))
 
-  same_claims_on(a, b, user, date)
+  same_members_sorted(
+    access.accepted_on(a, user, date),
+    access.accepted_on(b, user, date),
+    (x, y) => x.0 < y.0,
+  )
   unfold assessment.taken_on
 }
 
