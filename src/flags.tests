@@ -171,6 +171,22 @@ test "the registrar reviews a flag, and the group claims what it has gained" wit
   })
 }
 
+test "which minutes a correction has taken away can be read without a mouse" with test_tabs {
+  play(() => {
+    hearing = set_up()
+    id = hearing.river.hand_in(["09:00-10:00 Rosa"])
+    accept_as(hearing.registrar, id)
+    correct_sitting(hearing.registrar, monday, "09:00", "09:06-10:00 Water")
+    office = open_claim(hearing.registrar, id)
+    office.press_in("As accepted", "right")
+    expect office.texts(css(".breakdown tbody td")).chunks(4).map(cells => cells.join(" | ")) == [
+      "09:00–09:06 | Before or after the topics | 6 | 0",
+      "09:06–10:00 | Funded topic heard | 54 | 54",
+    ]
+    expect office.is_visible("Minute by minute, by today's record")
+  })
+}
+
 test "a group can claim what a correction adds for someone who has since left its list" {
   play(() => {
     hearing = set_up()
