@@ -187,6 +187,23 @@ test "which minutes a correction has taken away can be read without a mouse" wit
   })
 }
 
+test "a flagged claim's tables have a row for each bar, whichever chart is shown" with test_tabs {
+  play(() => {
+    hearing = set_up()
+    id = hearing.river.hand_in(["08:30-13:30 Rosa", "09:30-10:30 Tom"])
+    accept_as(hearing.registrar, id)
+    corrected = each("09:00-09:50 Water", "08:45-10:00 Water", "09:00-10:00 Noise")
+    correct_sitting(hearing.registrar, monday, "09:00", corrected)
+    tab = open_claim(hearing.river.client, id)
+    for reading in ["By today's record", "As accepted"] {
+      tab.click(reading)
+      cells = tab.texts(css(".breakdown tbody td"))
+      expect cells.size == 4 * tab.count(css(".attendee .bar"))
+      for row in cells.chunks(4) { expect tab.screen().contains("({row[1]}: {row[0]} ") }
+    }
+  })
+}
+
 test "a group can claim what a correction adds for someone who has since left its list" {
   play(() => {
     hearing = set_up()
