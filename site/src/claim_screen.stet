@@ -15,7 +15,7 @@ import ./parts { BackLink, StatusBadge, money_text }
 view ClaimScreen(group_id: Text, number: Int) at "/claims/{group_id}/{number}" in Shell {
   live statement = await Server.statements.one(ClaimId { group_id, number })
   live me = await Server.account.me()
-  live figures = @statement.figures
+  var reading = Reading.accepted
 
   <title>"Claim {number}, {@statement.group_name}"</title>
   <BackLink href="/claims">"Claims"</BackLink>
@@ -37,11 +37,17 @@ view ClaimScreen(group_id: Text, number: Int) at "/claims/{group_id}/{number}" i
   }
   <Notices statement={@statement} is_registrar={@me.is_registrar}/>
   <Totals statement={@statement}/>
-  <Drawing statement={@statement}/>
+  <Drawing statement={@statement} reading={edit @reading}/>
   <div class="columns with-aside">
     <section>
-      <h2>"Minute by minute"</h2>
-      <Breakdown tallies={@figures.tallies} attendees={@statement.attendees}/>
+      // A bar only shows its times to a pointer, so this has those of the chart that's chosen.
+      if @statement.flag is some(flag) and @reading is :today {
+        <h2>"Minute by minute, by today's record"</h2>
+        <Breakdown tallies={flag.tallies} attendees={@statement.attendees}/>
+      } else {
+        <h2>"Minute by minute"</h2>
+        <Breakdown tallies={@statement.figures.tallies} attendees={@statement.attendees}/>
+      }
     </section>
     <section>
       note = @statement.offer.version.sheet.note
@@ -82,9 +88,7 @@ table Reading | label: Str {
 }
 
 // A flagged claim can be drawn both ways.
-view Drawing(statement: Statement) {
-  var reading = Reading.accepted
-
+view Drawing(statement: Statement, edit reading: Reading) {
   <div class="card stack">
     if statement.flag is some(flag) {
       <tabs.Tabs
