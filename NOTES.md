@@ -10,6 +10,10 @@ The brief doesn't settle these. Each says what the app does until the owner deci
 5. **What's a minute worth?** One hourly rate applies to everyone, as it stands when the claim is accepted. There are no budgets, receipts or travel costs.
 6. **What happens after a flag?** The accepted claim stands, and the registrar notes what was done. A group can claim minutes that it has gained. Money that was overpaid is settled outside the app.
 7. **What if one person is in the register under two names,** such as "Tomm" and "Tom", or with two kinds of apostrophe? They count as two people, so a minute can be paid under each, with no notice. The two can't be joined. A registrar who tries to rename one to the other is told to check their claims by hand.
+8. **If a correction takes a minute from one group's accepted claim, does it pass to another group that claimed the same person?** No. It stays counted on the first claim, even if that money is paid back. The second group can never be paid for it, and its claim isn't flagged.
+9. **Should a claim that was once returned stay in the registrar's sight?** Not always. If the group hands it in again and takes it back, it's a draft, and the registrar no longer sees it or why it was returned. The group can then discard it, and make a new claim that has no history.
+10. **Should it take a second registrar to put an account in a group?** It doesn't. So a registrar can invite another address of their own into a group, read its drafts, write a claim, and accept it. The history shows two accounts.
+11. **Is there a limit on a group's claims?** No. One account can fill the registrar's lists with thousands, which have to be returned one by one and stay listed. Disabling the account stops it.
 
 ## Rules that always hold
 
@@ -39,7 +43,7 @@ The brief doesn't settle these. Each says what the app does until the owner deci
 - A claim is for one day, which can't be changed. It has from 1 to 100 lines, and a group may make several claims for a day.
 - What's typed in a claim's form stays on that device until it's saved or canceled, even after signing out. It's only shown to that account.
 - Times are whole minutes on the hearing room's clock, from 00:00 to 23:59. Nothing runs past midnight, and a change of the clocks during a sitting isn't allowed for.
-- Nobody can record or claim a time that's still to come in the hearing's time zone. There's no deadline for claiming.
+- Nobody can record or claim a time that's still to come in the hearing's time zone. That's checked when the time is saved, and not again if the zone is changed. There's no deadline for claiming.
 - Two topics may be heard at once, but a topic can't overlap itself. A correction or a removal needs a reason, which everyone can read.
 - A wait counts even if a topic that the group isn't funded for is heard during it.
 - Funding and the wait limit apply to every day, including past ones. Changing either flags the accepted claims that it affects, as a correction does. Changing the rate flags nothing.
