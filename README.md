@@ -20,7 +20,7 @@ Anyone can make an account, but sees only the terms and the timetable until a re
 
 **For every change that the server can make** (src/rules.stet). The store also checks each of these before it saves anything.
 - An accepted claim never changes, and nor does its currency. No claim, group or representative is removed.
-- No minute counts twice for a representative, within a claim or across claims and groups. A representative here is one entry in the register. Matching a typed name to an entry is only tested.
+- No minute counts twice for a representative, within a claim or across claims and groups. A representative here is one entry in the register. Matching a typed name to an entry is only tested, and someone who is entered under two names can be paid twice (open question 7 in NOTES.md).
 - A claim is accepted for exactly the minutes that are due: those that it lists, that are eligible by the timetable, funding and wait limit then in force, and that no accepted claim has counted. A minute is marked "already counted" just when that's the only reason that it isn't due. The amount is at the rate then in force, to the nearest cent.
 - Only a group's own people write its claims, and one can't be edited while it stays handed in. Only a registrar who hasn't worked on a claim accepts it, returns it or reviews its flag. A returned claim says why.
 - A claim's history gains one step for each change of status, with who made it and when. No step is ever edited or dropped, and nor is a review's note.
@@ -29,7 +29,7 @@ Anyone can make an account, but sees only the terms and the timetable until a re
 
 **Of the mutations on a claim** (src/claims.stet, decisions.stet and flags.stet):
 - Handing in, taking back, giving up, accepting, returning and reviewing each go through exactly when that person may do it and their screen is up to date. Accepting also needs a minute that counts, and reviewing needs an open flag. So a valid request isn't refused, and one from an old screen is.
-- A claim is only accepted for the minutes, the amount and the currency that were sent to the registrar's screen, whatever has changed since. A draft saves the people, times and note that were typed. Which drafts are refused is only tested.
+- A claim is only accepted for the minutes, the amount and the currency that were sent to the registrar's screen, whatever has changed since. A draft saves the people, times and note that were typed. Turning a time into a minute of the day, and which drafts are refused, are only tested.
 
 **Of the queries** (src/statements.stet, ledger.stet and privacy.stet):
 - A claim's screen and the lists of claims send exactly the flag that's due. It's open if any minute that the claim lists has changed between heard, an eligible wait and ineligible since its newest review, or since it was accepted if it has none. Otherwise it's reviewed if such a minute differs from when it was accepted. The full list leaves out none of the reader's claims, apart from discarded drafts.
@@ -38,18 +38,19 @@ Anyone can make an account, but sees only the terms and the timetable until a re
 
 **Of the function that marks minutes,** which the page uses too (share/eligibility.stet): given a day's funded sittings, the attendance and what's already been counted, a minute counts exactly when they were there, it hasn't been counted, and a topic was being heard or it lies in a gap between two that's within the limit. The total has each such minute once.
 
-**Where the proofs stop.** They take Stet's store and its accounts on trust, including who is signed in, their role, and that a later id sorts after an earlier one, which is how the newest review is found. They say nothing of a call that panics, or of how long a reply takes. The rules are about this build's changes, so of rows that another build saved, only "no minute counts twice" is checked, when the server starts.
+**Where the proofs stop.** They take Stet's store and its accounts on trust, including who is signed in, their role, and that a later id sorts after an earlier one, which is how the newest review is found. A person there is an account, so they don't stop someone who has two (open question 10). They say nothing of a call that panics, or of how long a reply takes. The rules are about this build's changes, so of rows that another build saved, only "no minute counts twice" is checked, when the server starts.
 
 ## What's only tested
 
 - That a group learns nothing of another's claims from a mutation's answer or from the spreadsheet. Open question 4 in NOTES.md has the one exception.
+- That the timetable, the funding and the terms are saved as the registrar typed them. The proofs about minutes begin from what's saved.
 - A group's estimate, and the minutes lost and gained that a flag reports. src/model.tests compares those with a plain model, on generated hearings.
 - Who may read a group's funding, representatives and accounts, and who may give a role.
 - The limits on what's typed, such as a time that's still to come.
 - People acting at once, lost replies, crashes and restarts.
 - Everything on the page, and the spreadsheet's cells.
 
-With 1,800 claims (30 groups, 60 days, three people each), the slowest query that was tried by hand took 135 ms. That was the registrar's list of claims, which is sent whole.
+With 1,800 claims (30 groups, 60 days, three people each), the registrar's list of claims, which is sent whole, took 0.2 s when tried by hand. It took 0.5 s once a new wait limit meant checking every one for a flag. test/crowded_day.mjs checks that thousands of claims for one day don't stall it.
 
 ## The code
 
@@ -57,7 +58,7 @@ With 1,800 claims (30 groups, 60 days, three people each), the slowest query tha
 - src/ is the server. state.stet and claim_row.stet are the saved data, rules.stet and claim_rules.stet are the rules on it, and access.stet says who may see and do what. privacy.stet and its lemmas are only proofs.
 - site/src/ is the page, with a file for each screen. The .tests files in src/ drive it as several people would.
 
-The page uses Stet's look, data_table, dialog, toasts, tabs, menus, tooltips and combobox. These parts were left out:
+The page uses Stet's look, data_table, dialog, drafts, toasts, tabs, menus, tooltips and combobox. These parts were left out:
 - MultiSelect, since a hearing has few topics, and checkboxes show the unfunded ones too.
 - extra/zoomable, since a day fits the screen, and a claim's table has the exact times.
 - extra/diff_view, which compares prose or code, where a correction is two times.
