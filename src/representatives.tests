@@ -75,3 +75,15 @@ test "someone whose name was pasted with other spacing or case isn't paid twice"
     expect offer_to(registrar, farm.hand_in(["10:30-11:30 {listed}"])).amount == 0.00
   })
 }
+
+test "another kind of apostrophe or dash doesn't make someone else, but leaving it out does" {
+  play(() => {
+    admin = signed_in("admin")
+    (river, farm) = (add_group(admin, "River", []), add_group(admin, "Farm", []))
+    pat = admin.send(Server.representatives.add(river, "Pat O'Neil"))
+    ann = admin.send(Server.representatives.add(river, "Ann Lee-Roy"))
+    expect admin.send(Server.representatives.add(farm, "pat o’neil")) == pat
+    expect admin.send(Server.representatives.add(farm, "Ann Lee–Roy")) == ann
+    expect admin.send(Server.representatives.add(farm, "Pat ONeil")) != pat
+  })
+}
