@@ -39,6 +39,33 @@ test "a name is the same however it's spaced or capitalized" (typed: List<Typed>
   expect name_key("{other}{end.text}") == name_key(plain)
 }
 
+const apostrophes: [Str] = ["'", "\u{2018}", "\u{2019}", "\u{2bc}"]
+const dashes: [Str] = ["-", "\u{2010}", "\u{2011}", "\u{2013}", "\u{2014}"]
+
+type Piece = letter(Letter) | apostrophe(u8) | dash(u8)
+
+// `shift` picks other kinds of apostrophe and dash.
+fn spelled(pieces: [Piece], shift: Int) -> Text {
+  texts: List<Text> = pieces.map(piece => match piece {
+    :letter(letter) => letter.small
+    :apostrophe(kind) => apostrophes[(shift + kind) % apostrophes.size]
+    :dash(kind) => dashes[(shift + kind) % dashes.size]
+  })
+
+  texts.join("")
+}
+
+test "a name is the same whatever kinds of apostrophe and dash it has" (pieces: List<Piece>) {
+  for shift in 1..5 {
+    expect name_key(spelled(pieces, shift)) == name_key(spelled(pieces, 0))
+  }
+}
+
+test "an apostrophe, a dash and neither make three names" {
+  names = ["O{each(apostrophes)}Neil", "O{each(dashes)}Neil", "ONeil"]
+  expect Set.of(names.map(name => name_key(name))).size == 3
+}
+
 test "names whose letters, accents or numbers differ stay apart" {
   names = [
     "Rosa Diaz", "Rosa Dias", "Rosa Díaz", "Rosa Diaz 2", "Rosa", "Diaz Rosa", "山田", "山本",
