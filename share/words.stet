@@ -11,10 +11,14 @@ pub type Reason = Text
 
 pub type Note = Text where it.char_count() <= 1_000, "Keep the note to 1,000 characters."
 
-// Two names are the same if they differ only in case or spacing, including what can't be seen.
+// Two names are the same if they differ only in case, in the kind of apostrophe or dash, or in
+// spacing, including what can't be seen.
 pub fn name_key(name: Str) -> Text {
   visible = unicode.split_where(name, c => c.is_space() or unicode.is_default_ignorable(c)).join("")
 
   // Turkish pairs ı with I, and i with İ. Unicode's rules don't, and turn İ into an i and a dot.
-  unicode.name_key(visible).replace("ı", "i").replace("i\u{307}", "i")
+  var key = unicode.name_key(visible).replace("ı", "i").replace("i\u{307}", "i")
+  for apostrophe in ["\u{2018}", "\u{2019}", "\u{2bc}"] { key = key.replace(apostrophe, "'") }
+  for dash in ["\u{2010}", "\u{2011}", "\u{2013}", "\u{2014}"] { key = key.replace(dash, "-") }
+  key
 }
