@@ -9,6 +9,7 @@ import ./decisions { Offer }
 import ./flags { Flag, review_as }
 import ./groups { add_group, set_funding }
 import ./hearing { Hearing, Party, accept_as, offer_to, seen_by, set_up }
+import ./joins { join_as }
 import ./main { play }
 import ./people { id_of, invited }
 import ./seats { seated }
@@ -121,6 +122,7 @@ const only_for_registrars: List<Text> = [
   "/_calls/groups/add",
   "/_calls/groups/change",
   "/_calls/groups/list",
+  "/_calls/joins/*",
   "/_calls/people/*",
   "/_calls/representatives/add",
   "/_calls/representatives/all_names",
@@ -161,6 +163,14 @@ fn set_up_users(name: Str) -> Customer {
     (invited("clerk-{name}", :registrar), invited("left-{name}", :registrar))
   admin.send(Server.people.invite_to_group(group_id, name, "new-{name}@example.com"))
   _ = admin.send(Server.representatives.add(group_id, name))
+  misspelled = Name.of("{name}x") else panic("it's short")
+  _ = admin.send(Server.representatives.add(group_id, misspelled))
+  join_as(
+    admin,
+    Party { client: user, group_id },
+    misspelled,
+    Name.of(name) else panic("it's short"),
+  )
   former_id = id_of(admin, "former-{name}")
   make_claims(admin, Party { client: user, group_id }, name)
   Customer {

@@ -17,7 +17,8 @@ pub fn assess(db: State, user: User, group_id: Str, saved: Claim) -> Assessment 
   claim if user.role >= 1 { is_apart(db, saved.date, result.tallies) }
 
   basis = db.basis(group_id, saved.date)
-  tallies = tallies_for(basis.entitlement(), saved.attended(), taken_on(db, user, saved.date))
+  attended = db.by_person(saved.attended())
+  tallies = tallies_for(basis.entitlement(), attended, taken_on(db, user, saved.date))
   prove every key: ClaimKey {
     if user.role >= 1 and award_at(db, key, saved.date) is some(other) {
       not count_a_common_minute(tallies, other.tallies)
@@ -69,7 +70,7 @@ pub fn taken_on(db: State, user: User, date: Date) -> List<Presence> {
     }
   }
 
-  taken_by(user, access.accepted_on(db, user, date))
+  db.by_person(taken_by(user, access.accepted_on(db, user, date)))
 }
 
 fn taken_by(user: User, others: [(ClaimKey, Claim)]) -> List<Presence> {

@@ -28,12 +28,12 @@ pub data Version { id: ClaimId, step_count: Int, sheet: Sheet }
 
 const max_lines = 100
 
-pub fn version_of(key: ClaimKey, saved: Claim) -> Version {
+pub fn version_of(db: State, key: ClaimKey, saved: Claim) -> Version {
   // A screen is tested against this, so it has to change whenever the claim's status or lines do.
   claim result.id.key() == key and result.step_count == saved.history.size
   claim result.sheet.note == saved.note and lists(result.sheet, saved.visits)
 
-  Version { id: ClaimId.at(key), step_count: saved.history.size, sheet: sheet_of(saved) }
+  Version { id: ClaimId.at(key), step_count: saved.history.size, sheet: sheet_of(db, saved) }
 }
 
 // Whether these are the same people at the same times, line for line.
@@ -47,10 +47,10 @@ spec fn lists(sheet: Sheet, visits: [Visit]) -> Bool {
   }
 }
 
-fn sheet_of(saved: Claim) -> Sheet {
+fn sheet_of(db: State, saved: Claim) -> Sheet {
   attendance = saved.visits.map(visit => Attendance {
     id: visit.id,
-    representative_id: visit.representative_id,
+    representative_id: db.person(visit.representative_id),
     arrived: clock_time(visit.span.from),
     left: clock_time(visit.span.to),
   })
@@ -104,11 +104,11 @@ export mutation revise(
 ) -> Sheet {
   claim if succeeds { saves_sheet(old db, db, id.key(), user.id, result) }
   claim if succeeds {
-    (old db).claim_at(id.key()) is some(was) and result == change.over(sheet_of(was))
+    (old db).claim_at(id.key()) is some(was) and result == change.over(sheet_of(old db, was))
   }
 
   var saved = access.claim_for(db, user, id.key(), :revise)
-  sheet = change.over(sheet_of(saved))
+  sheet = change.over(sheet_of(db, saved))
 
   allowed = allowed_ids(db, user, id.group_id, saved.date) + saved.representative_ids()
   saved.visits = checked_visits(db, now, saved.date, sheet, allowed)
@@ -120,7 +120,7 @@ export mutation revise(
 // Whether this user may do `action` to the claim, and saw it as it is now.
 pub spec fn may_go_ahead(db: State, user: User, seen: Version, action: Action) -> Bool {
   key = seen.id.key()
-  access.allowed_at(db, user, key, action) is some(saved) and seen == version_of(key, saved)
+  access.allowed_at(db, user, key, action) is some(saved) and seen == version_of(db, key, saved)
 }
 
 export mutation hand_in(user: User, edit db: State, edit tx: Tx, seen: Seen<Version>) {
@@ -147,7 +147,7 @@ fn move_on(edit db: State, user: User, now: Moment, seen: Seen<Version>, action:
 
   id = seen.value.id
   var saved = access.claim_for(db, user, id.key(), action)
-  seen.check_unchanged(version_of(id.key(), saved))
+  seen.check_unchanged(version_of(db, id.key(), saved))
   saved.status = status_after(saved.status, action) else panic("claim_for has allowed it")
   saved.history.push(Step { status: saved.status, by: user.id, at: now })
   save_as_author(edit db, user, id, saved)
@@ -193,9 +193,10 @@ fn checked_visits(
     fail calls.invalid("Two lines have the same id. Reload the page, and try again.")
   }
 
+  people = allowed.map(id => db.person(id))
   var visits = List<Visit>()
   for i, line in lines {
-    if not allowed.has(line.representative_id) {
+    if not people.has(db.person(line.representative_id)) {
       fail calls.invalid(
         "Choose one of your group's representatives.",
         field: "attendance[{i}].representative_id",

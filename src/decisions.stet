@@ -58,7 +58,7 @@ export mutation accept(user: User, edit db: State, edit tx: Tx, seen: Seen<Offer
   var saved = access.claim_for(db, user, id.key(), :accept)
   award = assessment.assess(db, user, id.group_id, saved)
   seen.check_unchanged(
-    offer_of(version_of(id.key(), saved), award, db.terms.currency),
+    offer_of(version_of(db, id.key(), saved), award, db.terms.currency),
     "This claim's minutes or amount have changed since you saw it. Check them, and press again.",
   )
   if award.minutes == 0 {
@@ -85,7 +85,7 @@ export mutation send_back(
 
   id = seen.value.id
   var saved = access.claim_for(db, user, id.key(), :send_back)
-  seen.check_unchanged(version_of(id.key(), saved))
+  seen.check_unchanged(version_of(db, id.key(), saved))
   saved.status = :returned
   saved.history.push(Step { status: :returned, by: user.id, at: tx.now, comment: reason })
   db.claims.put(id.key(), Private(id.group_id, saved))

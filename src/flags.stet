@@ -88,7 +88,7 @@ pub fn flag_on(db: State, user: User, key: ClaimKey, saved: Claim) -> Flag? {
 
   (stage, award) = (try stage_of(db, user, key, saved), try saved.award)
   now = db.basis(key.0, saved.date)
-  (day, attended) = (now.entitlement(), saved.attended())
+  (day, attended) = (now.entitlement(), db.by_person(saved.attended()))
   taken = assessment.taken_on(db, user, saved.date)
   lost = award.minutes - total_minutes(tallies_for(day, award.counted(), []))
   Flag {
@@ -98,7 +98,7 @@ pub fn flag_on(db: State, user: User, key: ClaimKey, saved: Claim) -> Flag? {
     lost,
     lost_amount: worth(lost, award.hourly_rate),
     gained: total_minutes(tallies_for(day, attended, taken)),
-    tallies: tallies_for(day, attended, without(taken, award.counted())),
+    tallies: tallies_for(day, attended, without(taken, db.by_person(award.counted()))),
   }
 }
 

@@ -1,3 +1,4 @@
+import calls { Edit }
 import test_tabs { BrowserTab, css }
 import server/scenarios { TestClient }
 import ../share/clock { clock_text }
@@ -5,10 +6,13 @@ import ../share/words { Name }
 import ./account { signed_in }
 import ./claims { ClaimId }
 import ./flags { flag_for }
-import ./hearing { Hearing, Party, accept_as, add_party, offer_to }
+import ./hearing { Hearing, Party, accept_as, add_party, offer_to, seen_by }
 import ./main { play }
+import ./people { invited }
 import ./timetable { monday, record_day }
-import ./statements
+import ./ledger
+import ./statements { open_claim, totals }
+import ./decisions
 
 with scenarios
 
@@ -24,6 +28,23 @@ fn accepted(registrar: TestClient, party: Party, lines: [Str]) -> ClaimId {
   id = party.hand_in(lines)
   accept_as(registrar, id)
   id
+}
+
+fn id_on_list(party: Party, name: Str) -> Text {
+  party.sheet(["09:00-10:00 {name}"]).attendance[0].representative_id
+}
+
+// What the registrar is offered on giving someone on this group's list a name that's taken.
+pub fn proposed(registrar: TestClient, party: Party, name: Str, taken: Name) -> Proposal {
+  registrar.send(Server.joins.proposal(id_on_list(party, name), taken)) else panic("there's none")
+}
+
+pub fn join_as(registrar: TestClient, party: Party, name: Str, taken: Name) {
+  registrar.send(Server.joins.join(Seen.of(proposed(registrar, party, name, taken))))
+}
+
+fn listed(party: Party) -> List<Text> {
+  party.client.send(Server.representatives.list(party.group_id)).map(it => Text(it.name))
 }
 
 // Types another name for someone on this group's list.
@@ -45,6 +66,120 @@ test "a man who was paid under two names counts once when his name is mended" wi
     expect tab.texts(css(".roster span")) == ["Tom Okafor"]
     expect flag_for(registrar, first) is none
     expect flag_for(registrar, second)?.lost_amount == 100.00
+  })
+}
+
+test "a join leaves one person on each list that had either, and frees the old name" {
+  play(() => {
+    Hearing { registrar, river, farm } = water_hearing(["Tomm", "Rosa", "Tom"], ["Tomm", "Thom"])
+    (tomm, tom) = (id_on_list(river, "Tomm"), id_on_list(river, "Tom"))
+    proposal = proposed(registrar, river, "Tomm", "TOM")
+    expect proposal.renamed == Person { id: tomm, name: "Tomm", group_names: ["River", "Farm"] }
+    expect proposal.kept == Person { id: tom, name: "Tom", group_names: ["River"] }
+    registrar.send(Server.joins.join(Seen.of(proposal)))
+    expect listed(river) == ["Rosa", "Tom"] and listed(farm) == ["Tom", "Thom"]
+    expect registrar.send(Server.representatives.all_names()) == ["Rosa", "Thom", "Tom"]
+
+    expect registrar.send(Server.representatives.rename(tomm, Edit.of("Tomm", "Tommy"))) fails e
+      and e.message == "Tomm has been joined to Tom."
+    expect not [copy tomm, copy tom].has(
+      registrar.send(Server.representatives.add(farm.group_id, "Tomm"))
+    )
+    for (id, name) in [(tomm, "Thom"), (copy tom, "Tom"), (tom, "Nobody"), (Text("none"), "Tom")] {
+      expect registrar.send(Server.joins.proposal(id, Name.of(name) else never)) is none
+    }
+  })
+}
+
+test "a claim isn't accepted for a minute that was counted under the other name" {
+  play(() => {
+    Hearing { registrar, river, farm } = water_hearing(["Tomm"], ["Tom"])
+    first = accepted(registrar, river, ["09:00-10:00 Tomm"])
+    id = farm.hand_in(["09:30-11:00 Tom"])
+    stale = offer_to(registrar, id)
+    expect stale.amount == 75.00
+    (other_registrar, _) = invited("reg", :registrar)
+    if each(true, false) {
+      join_as(other_registrar, river, "Tomm", "Tom")
+    } else {
+      join_as(other_registrar, farm, "Tom", "Tomm")
+    }
+
+    expect registrar.send(Server.decisions.accept(Seen.of(stale))) fails e
+      and e.code == "changed_elsewhere"
+    expect registrar.send(Server.statements.one(id)).overlaps.map(it => it.id) == [copy first]
+    accept_as(registrar, id)
+    figures = farm.client.send(Server.statements.one(id)).figures
+    expect figures.tallies[0].stretches.map(it => "{it.span.label()} {it.mark.name}")
+      == ["09:30–10:00 already_counted", "10:00–11:00 heard"]
+    expect (figures.minutes, figures.amount) == (60, 50.00)
+    expect flag_for(registrar, first) is none and flag_for(registrar, id) is none
+  })
+}
+
+test "a draft under both names counts them once, and can be edited and handed in" with test_tabs {
+  play(() => {
+    Hearing { registrar, river, .. } = water_hearing(["Tomm", "Tom"], [])
+    id = river.draft(["09:00-10:00 Tomm", "09:40-11:00 Tom"])
+    join_as(registrar, river, "Tomm", "Tom")
+    tab = open_claim(river.client, id)
+    expect totals(tab) == ["2 h", "2 h", "$100.00"] and tab.count(css(".alert")) == 0
+    tab.click("Edit")
+    expect tab.texts(css(".lines option")) == ["Choose…", "Tom", "Choose…", "Tom"]
+    tab.type("Left, line 2", "10:54")
+    expect tab.texts(css(".estimate strong")) == ["1 h 54 min eligible"]
+    tab.click("Save and review")
+    tab.click("Hand in")
+    expect offer_to(registrar, id).amount == 95.00
+  })
+}
+
+test "a sheet that was filled in before two joins still names the same person" {
+  play(() => {
+    Hearing { registrar, river, .. } = water_hearing(["Thom", "Tomm", "Tom"], [])
+    sheet = river.sheet(["09:30-10:30 Thom"])
+    _ = accepted(registrar, river, ["09:00-10:00 Thom", "10:30-11:00 Tomm"])
+    join_as(registrar, river, "Thom", "Tomm")
+    join_as(registrar, river, "Tomm", "Tom")
+    _ = river.client.send(Server.claims.start(monday, sheet))
+    expect river.client.send(Server.ledger.list()).lines.map(it => (it.names.join("+"), it.minutes))
+      == [("Tom", 90), ("Tom", 30)]
+    expect registrar.get("/accepted-claims.csv").body.lines()[1..]
+      == ["River,1,2027-02-22,Tom,90,75.00,USD,"]
+  })
+}
+
+test "a join is refused if a name or a group has changed since it was seen" {
+  play(() => {
+    Hearing { registrar, river, farm } = water_hearing(["Tomm"], ["Tom", "Thom"])
+    stale = proposed(registrar, river, "Tomm", "Tom")
+    person = each(stale.renamed, stale.kept)
+    party = if person == stale.renamed { river } else { farm }
+    match each("name", "listed", "unlisted", "joined", "replaced") {
+      "name" =>
+        _ = registrar.send(Server.representatives.rename(person.id, Edit.of(person.name, "T")))
+      "listed" => _ = add_party(registrar, "Hill", "cy", [], [copy person.name])
+      "unlisted" => registrar.send(Server.representatives.remove(party.group_id, person.id))
+      "joined" => join_as(registrar, party, person.name, "Thom")
+      else => {
+        join_as(registrar, party, person.name, "Thom")
+        _ = registrar.send(Server.representatives.add(party.group_id, person.name))
+      }
+    }
+
+    names = registrar.send(Server.representatives.all_names())
+    expect registrar.send(Server.joins.join(Seen.of(stale))) fails e and e.message == look_again
+    expect registrar.send(Server.representatives.all_names()) == names
+  })
+}
+
+test "a participant can't ask for a join" {
+  play(() => {
+    Hearing { registrar, river, .. } = water_hearing(["Tomm", "Tom"], [])
+    seen = Seen.of(proposed(registrar, river, "Tomm", "Tom"))
+    expect proposed(river.client, river, "Tomm", "Tom") fails e and e.kind is :forbidden
+    expect river.client.send(Server.joins.join(seen)) fails e and e.kind is :forbidden
+    expect listed(river) == ["Tomm", "Tom"]
   })
 }
 

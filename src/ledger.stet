@@ -6,6 +6,7 @@ import server/http
 import server/sheets
 import ../share/money { Currency, Money }
 import ../share/status { Status }
+import ../share/tally { Tally }
 import ./access
 import ./assessment
 import ./claim_row { Claim, ClaimKey }
@@ -97,13 +98,19 @@ pub fn line_for(db: State, user: User, key: ClaimKey, saved: Claim) -> Line {
     id: ClaimId.at(key),
     group_name: db.group(key.0).name,
     date: saved.date,
-    names: assessed.tallies.map(tally => Text(db.representative_name(tally.representative_id))),
+    names: names_on(db, assessed.tallies),
     status: saved.status,
     since: saved.history.last()?.at,
     flag: flags.stage_of(db, user, key, saved),
     minutes: assessed.minutes,
     amount: assessed.amount,
   }
+}
+
+// A claim that was accepted before a join may have two tallies for one person.
+fn names_on(db: State, tallies: [Tally]) -> List<Text> {
+  names = tallies.map(tally => Text(db.representative_name(tally.representative_id)))
+  Set.of(names).keys()
 }
 
 pub fn accepted_sheet(user: User, request: Request) -> http.Response {

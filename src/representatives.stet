@@ -49,6 +49,10 @@ export mutation add(_: Staff, edit db: State, edit tx: Tx, group_id: Text, name:
 
 export mutation rename(_: Staff, edit db: State, id: Text, change: Edit<Name>) -> Name {
   saved = db.representatives.get(id) else fail calls.not_found("There's no such representative.")
+  if saved.joined_to is not none {
+    fail calls.invalid("{saved.name} has been joined to {db.representative_name(id)}.")
+  }
+
   name = change.over(saved.name)
   if id_named(db, name) is some(other_id) and other_id != id {
     fail calls.invalid(
@@ -67,7 +71,7 @@ export mutation remove(_: Staff, edit db: State, group_id: Text, id: Text) {
   db.groups.put(group_id, group)
 }
 
-fn id_named(db: State, name: Str) -> Text? {
+pub fn id_named(db: State, name: Str) -> Text? {
   (id, _) = try db.representatives.find(it => it.name, name_key(name))
   id
 }

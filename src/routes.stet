@@ -8,6 +8,7 @@ import ./claims
 import ./decisions
 import ./flags
 import ./groups
+import ./joins
 import ./ledger
 import ./people
 import ./representatives
@@ -34,6 +35,7 @@ pub fn add(edit router: backend.Router) {
   decisions.add_routes(edit router)
   flags.add_routes(edit router)
   groups.add_routes(edit router)
+  joins.add_routes(edit router)
   ledger.add_routes(edit router)
   people.add_routes(edit router)
   representatives.add_routes(edit router)

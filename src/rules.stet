@@ -136,7 +136,11 @@ fn is_what_record_gives(db: State, group_id: Str, saved: Claim, award: Assessmen
 
   award.basis == db.basis(group_id, saved.date)
     and award.hourly_rate == db.terms.hourly_rate
-    and claim_rules.is_earned(award, saved.attended(), counted_on(db, saved.date))
+    and claim_rules.is_earned(
+      award,
+      db.by_person(saved.attended()),
+      db.by_person(counted_on(db, saved.date)),
+    )
 }
 
 // Every minute that any group's accepted claim has counted on this day.

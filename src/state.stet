@@ -55,14 +55,15 @@ pub GroupIndexes is store.Indexes<Text, Group> {
   fn add_keys(edit self, _id: Text, group: Group) { @name.add_unique(name_key(group.name)) }
 }
 
-// Someone who attends the hearing, for one group or for several.
-pub data Representative { name: Name }
+// Someone who attends the hearing, for one group or for several. An entry that has been joined to
+// another gives up its name, and is only kept for the claims that have its id.
+pub data Representative { name: Name, joined_to: Text? = none }
 
 pub data RepresentativeIndexes { name: store.Index<Text> }
 
 pub RepresentativeIndexes is store.Indexes<Text, Representative> {
   fn add_keys(edit self, _id: Text, person: Representative) {
-    @name.add_unique(name_key(person.name))
+    if person.joined_to is none { @name.add_unique(name_key(person.name)) }
   }
 }
 
@@ -130,7 +131,23 @@ pub spec fn State.has_counted(self, date: Date, id: Str, minute: Int) -> Bool {
 }
 
 pub fn State.representative_name(self, id: Str) -> Name {
-  @representatives.get(id)?.name else panic("nobody is removed from the register")
+  @representatives.get(@person(id))?.name else panic("nobody is removed from the register")
+}
+
+// The id that this entry's person goes by now.
+pub fn State.person(self, id: Str) -> Text {
+  kept_id = @representatives.get(id)?.joined_to else return id
+  if @representatives.get(kept_id)?.joined_to is not none { panic("a join takes all along") }
+  kept_id
+}
+
+// The person's own entry, and each that has been joined to it.
+pub fn State.entries_of(self, person_id: Str) -> List<Text> {
+  @representatives.all().keys().filter(id => @person(id) == person_id)
+}
+
+pub fn State.by_person(self, presences: [Presence]) -> List<Presence> {
+  presences.map(it => Presence { representative_id: @person(it.representative_id), span: it.span })
 }
 
 pub const database = saved_state.Database<State>.new()

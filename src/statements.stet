@@ -73,11 +73,11 @@ export query one(user: User, db: State, id: ClaimId) -> Statement {
   saved = access.one_claim(db, user, id.key())
   assessed = assessment.current(db, user, id.group_id, saved)
   Statement {
-    offer: offer_of(version_of(id.key(), saved), assessed, db.terms.currency),
+    offer: offer_of(version_of(db, id.key(), saved), assessed, db.terms.currency),
     group_name: db.group(id.group_id).name,
     date: saved.date,
     status: saved.status,
-    attendees: assessed.tallies.map(tally => attendee(db, id.group_id, tally.representative_id)),
+    attendees: attendees(db, id.group_id, assessed.tallies),
     figures: figures_of(db, assessed),
     currency: db.terms.currency,
     flag: flags.flag_on(db, user, id.key(), saved),
@@ -119,9 +119,15 @@ pub fn is_accepted_as_shown(
   )
 }
 
-fn attendee(db: State, group_id: Str, id: Str) -> Attendee {
-  is_listed = db.group(group_id).representative_ids.has(id)
-  Attendee { id, name: db.representative_name(id), is_listed }
+// An accepted claim's tallies have the ids that it was accepted with, and its flag's have today's.
+fn attendees(db: State, group_id: Str, tallies: [Tally]) -> List<Attendee> {
+  ids = tallies.map(tally => tally.representative_id)
+  roster = db.group(group_id).representative_ids
+  Set.of(ids + ids.map(id => db.person(id))).keys().map(id => Attendee {
+    id,
+    name: db.representative_name(id),
+    is_listed: roster.has(db.person(id)),
+  })
 }
 
 fn figures_of(db: State, assessed: Assessment) -> Figures {
@@ -174,9 +180,9 @@ fn overlaps(
 }
 
 fn shared_names(db: State, saved: Claim, other: Claim) -> List<Text> {
-  theirs = other.attended()
+  theirs = db.by_person(other.attended())
   var names = List<Text>()
-  for presence in saved.attended() {
+  for presence in db.by_person(saved.attended()) {
     name = db.representative_name(presence.representative_id)
     if share_a_minute([copy presence], theirs) and not names.has(name) { names.push(name) }
   }

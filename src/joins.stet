@@ -1,0 +1,57 @@
+// Joining two entries in the register that turn out to be one person. No claim is rewritten, since
+// an accepted one can't be, so whatever reads a claim asks `State.person` who it names.
+import calls { Seen }
+import server/backend { User }
+import ../share/words { Name }
+import ./access
+import ./representatives
+import ./state { State }
+
+pub data Person { id: Text, name: Name, group_names: List<Text> }
+
+// What a registrar confirms. The name that stays is `kept`'s.
+pub data Proposal { renamed: Person, kept: Person }
+
+// Gives none unless `id` is one person in the register, and `name` is another's.
+export query proposal(user: User, db: State, id: Text, name: Name) -> Proposal? {
+  access.check_is_registrar(user)
+  (renamed, kept_id) = (try db.representatives.get(id), try representatives.id_named(db, name))
+  if renamed.joined_to is not none or kept_id == id { return none }
+  Proposal { renamed: shown(db, id), kept: shown(db, kept_id) }
+}
+
+fn shown(db: State, id: Str) -> Person {
+  listing = db.groups.all().values().filter(group => group.representative_ids.has(id))
+  Person { id, name: db.representative_name(id), group_names: listing.map(it => Text(it.name)) }
+}
+
+const look_again = "Something about these two has changed since you saw it. Look again."
+
+export mutation join(user: User, edit db: State, seen: Seen<Proposal>) {
+  current = proposal(user, db, seen.value.renamed.id, seen.value.kept.name)
+    else fail calls.invalid(look_again)
+  seen.check_unchanged(current, look_again)
+  join_entries(edit db, current.renamed.id, current.kept.id)
+  join_listings(edit db, current.renamed.id, current.kept.id)
+}
+
+// Whatever was joined to `renamed_id` goes with it, so no entry is over a step from its person.
+fn join_entries(edit db: State, renamed_id: Str, kept_id: Str) {
+  for id in db.entries_of(renamed_id) {
+    _ = db.representatives.update(id, entry => { entry.joined_to = Text(kept_id) })
+  }
+}
+
+fn join_listings(edit db: State, renamed_id: Str, kept_id: Str) {
+  for group_id in db.groups.all().keys() {
+    var group = db.group(group_id)
+    at = group.representative_ids.find(renamed_id) else continue
+    if group.representative_ids.has(kept_id) {
+      _ = group.representative_ids.remove(at)
+    } else {
+      group.representative_ids[at] = kept_id
+    }
+
+    db.groups.put(group_id, group)
+  }
+}
