@@ -5,7 +5,7 @@ import time { Date }
 import server/backend { User }
 import server/private_rows { Private }
 import ../share/status { Action, Status, status_after }
-import ./claim_row { Claim, ClaimKey, Review }
+import ./claim_row { Claim, ClaimKey, Doubling, Review }
 import ./roles { Role }
 import ./state { Group, State }
 
@@ -211,6 +211,12 @@ pub spec fn review_at(db: State, user: User, key: ClaimKey, id: Text) -> Review?
   stored = try db.reviews.row((key.0, key.1, id))
   if user.role < 1 and db.seats.row(user.id) != stored.owner { return none }
   try stored.read(private_rows.read_as(stored.owner))
+}
+
+// What joins have found on one claim, oldest first.
+pub fn doublings(db: State, user: User, key: ClaimKey) -> List<Doubling> {
+  stored = db.doublings.get(key) else return []
+  open(db, user, stored) else []
 }
 
 pub fn claiming_group_id(db: State, user: User) -> Text {

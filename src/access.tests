@@ -104,7 +104,17 @@ test "a registrar can't tell that a group has a draft" with scenarios {
 // Names the claim `id` in each call that takes one. The other arguments are copied from `model`.
 fn try_everything(client: TestClient, id: ClaimId, model: Offer) {
   version = Version { ..model.version, id }
-  flag = Flag { id, stage: :open, causes: [], lost: 0, lost_amount: 0.00, gained: 0, tallies: [] }
+  flag = Flag {
+    id,
+    stage: :open,
+    causes: [],
+    joins: [],
+    lost: 0,
+    lost_amount: 0.00,
+    gained: 0,
+    tallies: [],
+  }
+
   _ = client.post_call(Server.statements.one(id))
   _ = client.post_call(Server.claims.revise(id, Edit.of(version.sheet, version.sheet)))
   _ = client.post_call(Server.claims.hand_in(Seen.of(version)))

@@ -72,6 +72,8 @@ pub fn Assessment.repeated(self) -> List<Presence> {
 }
 
 // One group's attendance on one day. `author_ids` is everyone who has worked on it for the group.
+// `turn` numbers a day's claims from 1 as they're accepted, since a clock can tie or be set back.
+// It's 0 on those that an earlier build accepted.
 pub data Claim {
   date: Date,
   visits: List<Visit>,
@@ -80,6 +82,7 @@ pub data Claim {
   status: Status = :draft,
   history: List<Step> = [],
   award: Assessment? = none,
+  turn: Int = 0,
 } where (status is :accepted) == (award is not none)
 
 pub fn Claim.representative_ids(self) -> List<Text> {
@@ -104,8 +107,17 @@ pub fn Claim.attended(self) -> List<Presence> {
   @visits.map(visit => Presence { representative_id: visit.representative_id, span: visit.span })
 }
 
-// A registrar's note on a flag, with the record as it was when they wrote it.
-pub data Review { basis: Basis, note: Text, by: Text, at: Moment }
+// The minutes of an accepted claim that one join found to have been counted before, under the ids
+// that it was accepted with. The group is shown this, so it doesn't say where.
+pub data Doubling { minutes: List<Presence>, by: Text, at: Moment }
+
+pub fn doubled_minutes(doublings: [Doubling]) -> List<Presence> {
+  doublings.flat_map(it => copy it.minutes)
+}
+
+// A registrar's note on a flag, with the record as it was when they wrote it, and the number of
+// doublings that the claim had then.
+pub data Review { basis: Basis, doubling_count: Int = 0, note: Text, by: Text, at: Moment }
 
 pub data ClaimIndexes { date: store.Index<Date>, accepted: store.Index<Date> }
 

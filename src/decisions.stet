@@ -66,7 +66,8 @@ export mutation accept(user: User, edit db: State, edit tx: Tx, seen: Seen<Offer
   }
 
   saved.history.push(Step { status: :accepted, by: user.id, at: tx.now })
-  db.claims.put(id.key(), Private(id.group_id, Claim { ..saved, status: :accepted, award }))
+  turn = db.claims.count_by(it => it.accepted, saved.date) + 1
+  db.claims.put(id.key(), Private(id.group_id, Claim { ..saved, status: :accepted, award, turn }))
 }
 
 export mutation send_back(

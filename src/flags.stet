@@ -1,15 +1,17 @@
 // Accepted claims that a later change to the record affects. A flag is worked out each time that
-// it's asked for, and isn't saved, so no kind of correction can forget to raise one.
+// it's asked for, and isn't saved, so no kind of correction can forget to raise one. Only what a
+// join finds is saved, since a group couldn't be shown that without reading another's claims.
 import calls { Seen }
 import server/backend { Tx, User }
 import server/private_rows { Private }
 import ../share/eligibility { differs_at, is_eligible }
 import ../share/money { Money, worth }
-import ../share/tally { Tally, tallies_for, total_minutes, without }
+import ../share/tally { Presence, Tally, tallies_for, total_minutes, without }
 import ../share/words { Reason }
 import ./access
+import ./account
 import ./assessment
-import ./claim_row { Basis, Claim, ClaimKey, Review }
+import ./claim_row { Basis, Claim, ClaimKey, Review, doubled_minutes }
 import ./claims { ClaimId }
 import ./state { State }
 
@@ -22,9 +24,11 @@ pub spec fn stage_due(db: State, user: User, key: ClaimKey, saved: Claim) -> Sta
   opaque
 
   (accepted, today) = (try saved.award?.basis, db.basis(key.0, saved.date))
-  last_looked_at = access.last_review(db, user, key)?.basis else accepted
-  if is_affected(saved, last_looked_at, today) { return :open }
-  if is_affected(saved, accepted, today) { :reviewed } else { none }
+  (review, doubling_count) =
+    (access.last_review(db, user, key), access.doublings(db, user, key).size)
+  if is_affected(saved, review?.basis else accepted, today) { return :open }
+  if doubling_count > (review?.doubling_count else 0) { return :open }
+  if is_affected(saved, accepted, today) or doubling_count > 0 { :reviewed } else { none }
 }
 
 spec fn is_affected(saved: Claim, earlier: Basis, later: Basis) -> Bool {
@@ -39,10 +43,13 @@ pub fn stage_of(db: State, user: User, key: ClaimKey, saved: Claim) -> Stage? {
   claim result == stage_due(db, user, key, saved)
 
   award = try saved.award
-  last_review = access.last_review(db, user, key).map(review => review.basis)
-  stage_for(saved, award.basis, last_review, db.basis(key.0, saved.date))
+  (review, doublings) = (access.last_review(db, user, key), access.doublings(db, user, key))
+  if doublings.size > (review?.doubling_count else 0) { return :open }
+  stage = stage_for(saved, award.basis, review?.basis, db.basis(key.0, saved.date))
+  if stage is none and not doublings.is_empty() { :reviewed } else { stage }
 }
 
+// The stage that the record alone would give it.
 fn stage_for(saved: Claim, accepted: Basis, reviewed: Basis?, now: Basis) -> Stage? {
   // If any attended minute has become eligible, or has stopped being so, the claim is flagged. It's
   // only shown as reviewed if the reviewer saw that minute as it is now.
@@ -71,12 +78,17 @@ fn affects(saved: Claim, earlier: Basis, later: Basis) -> Bool {
 
 pub type Cause = timetable | funding | wait_limit
 
-// `lost` is the accepted minutes that are no longer eligible. `gained` is those that now are, and
-// that no claim has counted. `tallies` is how the claim would be marked today.
+// A join that found these minutes of the claim to be counted twice. `by` is a registrar's name.
+pub data Join { by: Text, at: Moment, minutes: List<Presence> }
+
+// `causes` is what has changed in the record, or none if the claim is only flagged for its `joins`.
+// `lost` is the accepted minutes that are counted twice or no longer eligible. `gained` is those
+// that now are, and that no claim has counted. `tallies` is how the claim would be marked today.
 pub data Flag {
   id: ClaimId,
   stage: Stage,
-  causes: List<Cause>,
+  causes: List<Cause>?,
+  joins: List<Join>,
   lost: Int,
   lost_amount: Money,
   gained: Int,
@@ -90,15 +102,25 @@ pub fn flag_on(db: State, user: User, key: ClaimKey, saved: Claim) -> Flag? {
   now = db.basis(key.0, saved.date)
   (day, attended) = (now.entitlement(), db.by_person(saved.attended()))
   taken = assessment.taken_on(db, user, saved.date)
-  lost = award.minutes - total_minutes(tallies_for(day, award.counted(), []))
+  (reviewed, doublings) =
+    (access.last_review(db, user, key)?.basis, access.doublings(db, user, key))
+  kept = db.by_person(without(award.counted(), doubled_minutes(doublings)))
+  lost = award.minutes - total_minutes(tallies_for(day, kept, []))
   Flag {
     id: ClaimId.at(key),
     stage,
-    causes: Cause.all.filter(cause => has_changed(cause, award.basis, now)),
+    causes: if stage_for(saved, award.basis, reviewed, now) is not none {
+      Cause.all.filter(cause => has_changed(cause, award.basis, now))
+    } else {
+      none
+    },
+    joins: doublings.map(it => {
+      Join { by: account.name_of(db, it.by), at: it.at, minutes: db.by_person(it.minutes) }
+    }),
     lost,
     lost_amount: worth(lost, award.hourly_rate),
     gained: total_minutes(tallies_for(day, attended, taken)),
-    tallies: tallies_for(day, attended, without(taken, db.by_person(award.counted()))),
+    tallies: tallies_for(day, attended, without(taken, kept)),
   }
 }
 
@@ -125,6 +147,7 @@ export mutation review(user: User, edit db: State, edit tx: Tx, seen: Seen<Flag>
   flag = flag_on(db, user, key, saved) else fail calls.invalid("This claim is no longer flagged.")
   if flag.stage is :reviewed { fail calls.invalid("This flag has already been reviewed.") }
   seen.check_unchanged(flag)
-  review = Review { basis: db.basis(key.0, saved.date), note, by: user.id, at: tx.now }
+  (basis, doubling_count) = (db.basis(key.0, saved.date), flag.joins.size)
+  review = Review { basis, doubling_count, note, by: user.id, at: tx.now }
   db.reviews.insert((key.0, key.1, tx.new_id()), Private(key.0, review))
 }

@@ -1,23 +1,30 @@
 // Joining two entries in the register that turn out to be one person. No claim is rewritten, since
 // an accepted one can't be, so whatever reads a claim asks `State.person` who it names.
 import calls { Seen }
-import server/backend { User }
+import server/backend { Tx, User }
+import server/private_rows { Private }
+import ../share/tally { Presence, without }
 import ../share/words { Name }
 import ./access
+import ./claim_row { ClaimKey, Doubling, doubled_minutes }
+import ./doubles
 import ./representatives
 import ./state { State }
 
 pub data Person { id: Text, name: Name, group_names: List<Text> }
 
-// What a registrar confirms. The name that stays is `kept`'s.
-pub data Proposal { renamed: Person, kept: Person }
+// What a registrar confirms. The name that stays is `kept`'s, and `minutes` is how many accepted
+// minutes the join will flag as counted twice.
+pub data Proposal { renamed: Person, kept: Person, minutes: Int }
 
 // Gives none unless `id` is one person in the register, and `name` is another's.
 export query proposal(user: User, db: State, id: Text, name: Name) -> Proposal? {
   access.check_is_registrar(user)
   (renamed, kept_id) = (try db.representatives.get(id), try representatives.id_named(db, name))
   if renamed.joined_to is not none or kept_id == id { return none }
-  Proposal { renamed: shown(db, id), kept: shown(db, kept_id) }
+  found = newly_doubled(db, user, db.entries_of(id) + db.entries_of(kept_id))
+  minutes = found.sum(((_, doubled)) => doubled.sum(it => it.span.minutes()))
+  Proposal { renamed: shown(db, id), kept: shown(db, kept_id), minutes }
 }
 
 fn shown(db: State, id: Str) -> Person {
@@ -25,14 +32,31 @@ fn shown(db: State, id: Str) -> Person {
   Person { id, name: db.representative_name(id), group_names: listing.map(it => Text(it.name)) }
 }
 
+// If these entries are one person, the minutes of each claim that count twice and aren't flagged.
+fn newly_doubled(db: State, user: User, ids: [Text]) -> List<(ClaimKey, List<Presence>)> {
+  counts = doubles.counts_for(access.claims(db, user), ids)
+  var found = List<(ClaimKey, List<Presence>)>()
+  for key in Set.of(counts.map(it => it.key)) {
+    flagged = doubled_minutes(access.doublings(db, user, key))
+    minutes = without(doubles.doubled_on(key, counts), flagged)
+    if not minutes.is_empty() { found.push((key, minutes)) }
+  }
+
+  found
+}
+
 const look_again = "Something about these two has changed since you saw it. Look again."
 
-export mutation join(user: User, edit db: State, seen: Seen<Proposal>) {
+export mutation join(user: User, edit db: State, edit tx: Tx, seen: Seen<Proposal>) {
   current = proposal(user, db, seen.value.renamed.id, seen.value.kept.name)
     else fail calls.invalid(look_again)
   seen.check_unchanged(current, look_again)
   join_entries(edit db, current.renamed.id, current.kept.id)
   join_listings(edit db, current.renamed.id, current.kept.id)
+  for (key, minutes) in newly_doubled(db, user, db.entries_of(current.kept.id)) {
+    doublings = access.doublings(db, user, key) + [Doubling { minutes, by: user.id, at: tx.now }]
+    db.doublings.put(key, Private(key.0, doublings))
+  }
 }
 
 // Whatever was joined to `renamed_id` goes with it, so no entry is over a step from its person.

@@ -1,15 +1,17 @@
 import calls { Edit }
 import test_tabs { BrowserTab, css }
-import server/scenarios { TestClient }
+import server/scenarios { TestClient, kill, start }
 import ../share/clock { clock_text }
+import ../share/money { Money }
 import ../share/words { Name }
 import ./account { signed_in }
 import ./claims { ClaimId }
-import ./flags { flag_for }
+import ./flags { Stage, flag_for, review_as }
 import ./hearing { Hearing, Party, accept_as, add_party, offer_to, seen_by }
 import ./main { play }
 import ./people { invited }
-import ./timetable { monday, record_day }
+import ./terms { set_terms }
+import ./timetable { correct_sitting, monday, record_day, tuesday }
 import ./ledger
 import ./statements { open_claim, totals }
 import ./decisions
@@ -180,6 +182,149 @@ test "a participant can't ask for a join" {
     expect proposed(river.client, river, "Tomm", "Tom") fails e and e.kind is :forbidden
     expect river.client.send(Server.joins.join(seen)) fails e and e.kind is :forbidden
     expect listed(river) == ["Tomm", "Tom"]
+  })
+}
+
+// ## Minutes that had been counted twice
+
+fn loss(client: TestClient, id: ClaimId) -> (Stage, Int, Money)? {
+  flag_for(client, id).map(flag => (flag.stage, flag.lost, flag.lost_amount))
+}
+
+// River has been given Tomm's 09:00–10:30 at $50, and then Farm has been given Tom's 10:00–11:00
+// at $60.
+fn paid_twice() -> (Hearing, ClaimId, ClaimId) {
+  hearing = water_hearing(["Tomm Okafor"], ["Tom Okafor"])
+  first = accepted(hearing.registrar, hearing.river, ["09:00-10:30 Tomm Okafor"])
+  set_terms(hearing.registrar, terms => terms.hourly_rate = 60.00)
+  second = accepted(hearing.registrar, hearing.farm, ["10:00-11:00 Tom Okafor"])
+  (hearing, first, second)
+}
+
+test "a join flags the later claim, changes neither, and doesn't say where" with test_tabs {
+  play(() => {
+    (Hearing { registrar, river, farm }, first, second) = paid_twice()
+    expect proposed(registrar, river, "Tomm Okafor", "Tom Okafor").minutes == 30
+    join_as(registrar, river, "Tomm Okafor", "Tom Okafor")
+    kill()
+    start([])
+    expect registrar.get("/accepted-claims.csv").body.lines()[1..] == [
+      "River,1,2027-02-22,Tom Okafor,90,75.00,USD,",
+      "Farm,1,2027-02-22,Tom Okafor,60,60.00,USD,open",
+    ]
+    expect open_claim(river.client, first).texts(css("main h3")) == ["Tom Okafor"]
+
+    tab = open_claim(farm.client, second)
+    expect tab.texts(css(".flag p")) == [
+      "Admin joined two names for Tom Okafor on Mar 1, 2027, 9:00 AM. That showed 10:00–10:30 to be counted twice.",
+      "The claim stands as it was.",
+    ]
+    expect tab.texts(css(".flag li")) == ["Lost: 30 min, worth $30.00"]
+    expect totals(tab) == ["1 h", "1 h", "$60.00"]
+    tab.click("By today's record")
+    expect tab.texts(css(".breakdown tbody td")).chunks(4).map(cells => cells.join(" | "))
+      == ["10:00–10:30 | Already counted | 30 | 0", "10:30–11:00 | Funded topic heard | 30 | 30"]
+    sent = farm.client.post_call(Server.statements.one(second)).body
+    expect not ["River", river.group_id[..], "Tomm"].any(it => sent.contains(it))
+  })
+}
+
+test "a minute is lost once, even if a correction takes it too" {
+  play(() => {
+    (Hearing { registrar, river, .. }, first, second) = paid_twice()
+    join_as(registrar, river, "Tomm Okafor", "Tom Okafor")
+    review_as(registrar, second)
+    expect loss(registrar, second) == (:reviewed, 30, 30.00)
+
+    correct_sitting(registrar, monday, "09:00", "09:00-10:15 Water")
+    expect loss(registrar, first) == (:open, 15, 12.50)
+    expect loss(registrar, second) == (:open, 60, 60.00)
+    expect flag_for(registrar, second)?.causes == [:timetable]
+
+    correct_sitting(registrar, monday, "09:00", "09:00-11:00 Water")
+    expect loss(registrar, first) is none and loss(registrar, second) == (:reviewed, 30, 30.00)
+
+    // A change that touches none of its minutes isn't given as a cause.
+    correct_sitting(registrar, monday, "09:00", "08:00-11:00 Water")
+    expect flag_for(registrar, second) is some(flag) and flag.causes is none
+  })
+}
+
+test "a claim that was accepted under both names loses the overlap, and stands" with test_tabs {
+  play(() => {
+    Hearing { registrar, river, .. } = water_hearing(["Tomm", "Tom"], [])
+    id = accepted(registrar, river, ["09:00-10:00 Tomm", "09:40-11:00 Tom"])
+    join_as(registrar, river, "Tomm", "Tom")
+    tab = open_claim(river.client, id)
+    expect totals(tab) == ["2 h 20 min", "2 h 20 min", "$116.67"] and listed(river) == ["Tom"]
+    expect tab.texts(css(".flag li")) == ["Lost: 20 min, worth $16.67"]
+    tab.click("By today's record")
+    expect tab.texts(css(".attendee small")) == ["2 h eligible"]
+
+    // Both counts of 09:40–09:50 are lost now, and one of 09:50–10:00.
+    correct_sitting(registrar, monday, "09:00", "09:50-11:00 Water")
+    expect loss(registrar, id) == (:open, 70, 58.33)
+  })
+}
+
+test "a second join flags only the minutes that it newly finds" {
+  play(() => {
+    Hearing { registrar, river, farm } = water_hearing(["Thom"], ["Tomm"])
+    hill = add_party(registrar, "Hill", "cy", ["Water"], ["Tom"])
+    first = accepted(registrar, hill, ["09:00-10:00 Tom"])
+    second = accepted(registrar, farm, ["09:00-10:00 Tomm"])
+    third = accepted(registrar, river, ["09:00-10:00 Thom"])
+    join_as(registrar, river, "Thom", "Tomm")
+    expect [copy first, copy second].all(id => loss(registrar, id) is none)
+    expect loss(registrar, third) == (:open, 60, 50.00)
+    review_as(registrar, third)
+
+    expect proposed(registrar, farm, "Tomm", "Tom").minutes == 60
+    join_as(registrar, farm, "Tomm", "Tom")
+    expect loss(registrar, first) is none and loss(registrar, second) == (:open, 60, 50.00)
+    expect loss(registrar, third) == (:reviewed, 60, 50.00)
+  })
+}
+
+test "a join opens a reviewed flag again, and a review from before it is refused" {
+  play(() => {
+    Hearing { registrar, river, farm } = water_hearing(["Thom", "Tomm"], ["Tom"])
+    _ = accepted(registrar, river, ["09:00-09:30 Thom", "10:00-10:12 Tomm"])
+    id = accepted(registrar, farm, ["09:00-11:00 Tom"])
+    join_as(registrar, river, "Thom", "Tom")
+    stale = Seen.of(flag_for(registrar, id) else panic("it isn't flagged"))
+    if each(true, false) { review_as(registrar, id) }
+    join_as(registrar, river, "Tomm", "Tom")
+    expect registrar.send(Server.flags.review(stale, "Fine")) fails e
+      and e.code == "changed_elsewhere"
+    expect loss(farm.client, id) == (:open, 42, 35.00)
+    review_as(registrar, id)
+    expect loss(farm.client, id) == (:reviewed, 42, 35.00)
+  })
+}
+
+test "the same time on another day, or someone else's, isn't counted twice" {
+  play(() => {
+    Hearing { registrar, river, farm } = water_hearing(["Tomm"], ["Tom", "Rosa"])
+    record_day(registrar, tuesday, ["09:00-11:00 Water"])
+    accept_as(registrar, river.hand_in(["09:00-10:00 Tomm"], tuesday))
+    _ = accepted(registrar, river, ["10:00-11:00 Tomm"])
+    _ = accepted(registrar, farm, ["09:00-10:00 Tom", "10:00-11:00 Rosa"])
+    expect proposed(registrar, river, "Tomm", "Tom").minutes == 0
+    join_as(registrar, river, "Tomm", "Tom")
+    expect registrar.send(Server.ledger.list()).lines.all(it => it.flag is none)
+  })
+}
+
+test "a join is refused if an acceptance has changed what it will flag" {
+  play(() => {
+    Hearing { registrar, river, farm } = water_hearing(["Tomm"], ["Tom"])
+    _ = accepted(registrar, river, ["09:00-10:00 Tomm"])
+    stale = proposed(registrar, river, "Tomm", "Tom")
+    id = accepted(invited("reg", :registrar).0, farm, ["09:30-11:00 Tom"])
+    expect (stale.minutes, proposed(registrar, river, "Tomm", "Tom").minutes) == (0, 30)
+    expect registrar.send(Server.joins.join(Seen.of(stale))) fails e and e.message == look_again
+    expect listed(river) == ["Tomm"] and loss(registrar, id) is none
   })
 }
 

@@ -14,6 +14,7 @@ fn is_record_untouched(before: State, after: State) -> Bool {
     representatives,
     seats,
     reviews,
+    doublings,
     names: _,
     claims: _,
   } = after
@@ -26,6 +27,7 @@ fn is_record_untouched(before: State, after: State) -> Bool {
     and representatives.all_changes(before.representatives, (_, _, _) => false)
     and seats.all_changes(before.seats, (_, _, _) => false)
     and reviews.all_changes(before.reviews, (_, _, _) => false)
+    and doublings.all_changes(before.doublings, (_, _, _) => false)
 }
 
 fn is_logged(before: State, after: State, user_id: Str) -> Bool {

@@ -16,7 +16,9 @@ import ../share/tally {
   repeats_a_minute,
 }
 import ../share/words { Name, name_key }
-import ./claim_row { Assessment, Basis, Claim, ClaimIndexes, ClaimKey, Review, Visit, was_there }
+import ./claim_row {
+  Assessment, Basis, Claim, ClaimIndexes, ClaimKey, Doubling, Review, Visit, was_there,
+}
 import ./claim_rules
 import ./roles { Role }
 
@@ -81,6 +83,8 @@ pub type State {
   pub claims: store.Table<ClaimKey, Private<Claim>, store.InMemory, ClaimIndexes> = store.Table(),
   // under their claim's key
   pub reviews: store.Table<(Text, Int, Text), Private<Review>> = store.Table(),
+  // oldest first, for the claims that have any
+  pub doublings: store.Table<ClaimKey, Private<List<Doubling>>> = store.Table(),
 }
 
 pub State is store.Tables

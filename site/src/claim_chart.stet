@@ -8,7 +8,7 @@ import ../../src/statements { Attendee }
 import ../../src/timetable { Heard }
 import ./timeline { Bar, Lane, Timeline, TopicLanes, hours_around }
 
-fn name_in(attendees: [Attendee], id: Str) -> Text {
+pub fn name_in(attendees: [Attendee], id: Str) -> Text {
   attendees.first_where(person => person.id == id)?.name else panic("each tally has an attendee")
 }
 

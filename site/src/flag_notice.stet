@@ -7,8 +7,9 @@ import widgets/dialog
 import ../../share/clock { length_text }
 import ../../share/words { Note }
 import ../../src/claims { Sheet }
-import ../../src/flags { Cause, Flag }
-import ../../src/statements { Statement }
+import ../../src/flags { Cause, Flag, Join }
+import ../../src/statements { Attendee, Statement }
+import ./claim_chart { name_in }
 import ./parts { claim_link, money_text }
 
 table cause_text(cause: Cause) -> Str {
@@ -17,13 +18,19 @@ table cause_text(cause: Cause) -> Str {
   :wait_limit => "the wait limit"
 }
 
-fn summary(flag: Flag) -> Text {
-  if flag.causes.is_empty() {
+fn summary(causes: [Cause]) -> Text {
+  if causes.is_empty() {
     return "The record is back to how it was when this claim was accepted."
   }
 
-  causes = locale.list(flag.causes.map(cause => Text(cause_text(cause))))
-  "There's been a change to {causes} since this claim was accepted. The claim stands as it was."
+  changed = locale.list(causes.map(cause => Text(cause_text(cause))))
+  "There's been a change to {changed} since this claim was accepted. The claim stands as it was."
+}
+
+fn join_summary(join: Join, attendees: [Attendee]) -> Text {
+  name = name_in(attendees, join.minutes[0].representative_id)
+  times = locale.list(join.minutes.map(it => it.span.label()).sorted())
+  "{join.by} joined two names for {name} on {locale.date_time(join.at)}. That showed {times} to be counted twice."
 }
 
 pub view FlagNotice(statement: Statement, flag: Flag, is_group: Bool) {
@@ -36,11 +43,14 @@ pub view FlagNotice(statement: Statement, flag: Flag, is_group: Bool) {
       <strong>
         if flag.stage is :open { "Flagged for the registrar" } else { "Flagged, and reviewed" }
       </strong>
-      <p>{summary(flag)}</p>
+      if flag.causes is some(causes) { <p>{summary(causes)}</p> }
+      for i, join in flag.joins key i { <p>{join_summary(join, statement.attendees)}</p> }
+      if flag.causes is none { <p>"The claim stands as it was."</p> }
       <ul>
         if flag.lost > 0 {
+          label = if flag.joins.is_empty() { "No longer eligible" } else { "Lost" }
           <li>
-            "No longer eligible: {length_text(flag.lost)}, worth {money_text(flag.lost_amount, statement.currency)}"
+            "{label}: {length_text(flag.lost)}, worth {money_text(flag.lost_amount, statement.currency)}"
           </li>
         }
         if flag.gained > 0 {
