@@ -9,7 +9,6 @@ The brief doesn't settle these. Each says what the app does until the owner deci
 4. **If one person acts for two groups, who gets a minute that both claim?** The claim that's accepted first. A group's estimate ignores other groups' claims, so it may be too high. Once its claim is accepted, it sees that those minutes were "already counted", but not where.
 5. **What's a minute worth?** One hourly rate applies to everyone, as it stands when the claim is accepted. There are no budgets, receipts or travel costs.
 6. **What happens after a flag?** The accepted claim stands, and the registrar notes what was done. A group can claim minutes that it has gained. Money that was overpaid is settled outside the app.
-7. **What if one person is in the register under two names,** such as "Tomm" and "Tom"? They count as two people, so a minute can be paid under each, with no notice. The two can't be joined. A registrar who tries to rename one to the other is told to check their claims by hand.
 8. **If a correction takes a minute from one group's accepted claim, does it pass to another group that claimed the same person?** No. It stays counted on the first claim, even if that money is paid back. The second group can never be paid for it, and its claim isn't flagged.
 9. **Should a claim that was once returned stay in the registrar's sight?** Not always. If the group hands it in again and takes it back, it's a draft, and the registrar no longer sees it or why it was returned. The group can then discard it, and make a new claim that has no history.
 10. **Should it take a second registrar to put an account in a group?** It doesn't. So a registrar can invite another address of their own into a group, read its drafts, write a claim, and accept it. The history shows two accounts.
@@ -29,6 +28,11 @@ The brief doesn't settle these. Each says what the app does until the owner deci
 - A minute counts only if the representative was there, and one of the group's topics was being heard or it was part of an eligible wait.
 - A wait is eligible only if it falls between two of the group's topics on one day, and is no longer than the limit.
 - No minute counts twice for a representative: not within a claim, not on two claims, and not for two groups.
+
+### Joining two names
+- Only a registrar joins two people in the register, and a join can't be undone. They first confirm both names, each one's groups, and how many accepted minutes it will flag. It's refused if any of that has changed.
+- Once two names are joined, no claim is accepted for a minute that either has counted, and every count after a minute's first is flagged.
+- A join changes no accepted claim's minutes or amount, and shows no group another's claim.
 
 ### Claims and corrections
 - A claim can't be edited while it's with the registrar.
@@ -52,6 +56,10 @@ The brief doesn't settle these. Each says what the app does until the owner deci
 - A claim that's taken back is a draft again, and the registrar can't see it. One that's returned stays in the registrar's sight while the group edits it, and also if it's withdrawn.
 - Each group's claims are numbered from 1. A discarded draft leaves a gap.
 - Representatives whose names differ only in case, spacing, invisible characters, or the kind of apostrophe (' ‘ ’ ʼ) or dash (- ‐ ‑ – —) are the same person, as "J. R. O'Neil" and "j.r. o’neil" are. "ONeil" is someone else. Two people who share a name need something to tell them apart. Groups' and topics' names are compared in the same way.
+- Renaming someone to a name that's taken offers to join the two. The taken name stays, and the old one is free again. They're then one person, who is listed once for each group that had either, and can be joined again. Someone who is on no group's list has to be added to one before they can be renamed.
+- On a claim that isn't accepted yet, lines under joined names count as one person's. One that was accepted under both still shows each one's minutes as they were accepted, under the one name.
+- Where accepted claims have counted a joined person's minute more than once, the claim that was accepted first keeps it, even if a correction has taken it from that claim. Each further count, on that claim or another, is a lost minute on its own claim's flag, at that claim's rate. It's lost only once, even if a correction takes it too.
+- A join opens the flag of just those claims on which it finds a newly doubled minute, even if they'd been reviewed. The flag says who joined the names, when, and which minutes were counted twice, but not where. It's reviewed like any other, and never goes.
 - Someone who is taken off a group's list stays on the claims that name them. They can go on a new claim only for a day that has been accepted for them.
 - Renaming a group, a topic or a person shows everywhere, even on accepted claims.
 - A topic can be removed only if no group is funded for it and it has never been in the timetable. A group can't be removed.

@@ -1,6 +1,6 @@
 import calls { Edit }
 import test_tabs { BrowserTab, css }
-import server/scenarios { TestClient, kill, start }
+import server/scenarios { TestClient, kill, start, wait }
 import ../share/clock { clock_text }
 import ../share/money { Money }
 import ../share/words { Name }
@@ -325,6 +325,56 @@ test "a join is refused if an acceptance has changed what it will flag" {
     expect (stale.minutes, proposed(registrar, river, "Tomm", "Tom").minutes) == (0, 30)
     expect registrar.send(Server.joins.join(Seen.of(stale))) fails e and e.message == look_again
     expect listed(river) == ["Tomm"] and loss(registrar, id) is none
+  })
+}
+
+// ## Confirming it
+
+test "the registrar is shown both people and what will be flagged, and can back out"
+    with test_tabs {
+  play(() => {
+    (Hearing { registrar, river, farm }, _, second) = paid_twice()
+    _ = registrar.send(Server.representatives.add(farm.group_id, "Tomm Okafor"))
+    registrar.send(Server.representatives.remove(farm.group_id, id_on_list(farm, "Tom Okafor")))
+    tab = renamed(registrar, river, "Tomm Okafor", "tom okafor")
+    expect tab.texts(css(".join li :is(strong, small, .badge)")) == [
+      "Tomm Okafor", "Acts for River and Farm", "This name goes",
+      "Tom Okafor", "On no group's list", "This name stays",
+    ]
+    expect tab.has_text(css(".join"), "will flag 30 accepted minutes as counted twice")
+    expect tab.is_visible("This can't be undone.")
+    tab.press("enter")
+    expect tab.count(css(".join")) == 0 and tab.texts(css(".roster span")) == ["Tomm Okafor"]
+    expect listed(river) == ["Tomm Okafor"] and loss(registrar, second) is none
+  })
+}
+
+test "Join is stopped once if a claim is accepted while it's being confirmed" with test_tabs {
+  play(() => {
+    Hearing { registrar, river, farm } = water_hearing(["Tomm"], ["Tom"])
+    _ = accepted(registrar, river, ["09:00-10:00 Tomm"])
+    tab = renamed(registrar, river, "Tomm", "Tom")
+    expect tab.has_text(css(".join"), "will flag 0 accepted minutes")
+    _ = accepted(invited("reg", :registrar).0, farm, ["09:30-11:00 Tom"])
+    wait(each(0s, 20s))
+    tab.click("Join them")
+    expect tab.has_text(css(".join"), "changed since") and listed(river) == ["Tomm"]
+    expect tab.has_text(css(".join"), "will flag 30 accepted minutes")
+    tab.click("Join them")
+    expect tab.texts(css(".roster span")) == ["Tom"] and not tab.screen().contains("Tomm")
+    expect not tab.screen().contains("may not have been saved")
+  })
+}
+
+test "the offer of a join ends if the name stops being taken" with test_tabs {
+  play(() => {
+    Hearing { registrar, river, farm } = water_hearing(["Tomm"], ["Tom"])
+    tab = renamed(registrar, river, "Tomm", "Tom")
+    _ = registrar.send(Server.representatives.rename(id_on_list(farm, "Tom"), Edit.of("Tom", "Al")))
+    wait(20s)
+    expect tab.is_visible("Nobody else has that name any more. Look again.")
+    tab.click("Close")
+    expect listed(river) == ["Tomm"] and listed(farm) == ["Al"]
   })
 }
 

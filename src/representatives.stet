@@ -47,6 +47,7 @@ export mutation add(_: Staff, edit db: State, edit tx: Tx, group_id: Text, name:
   id
 }
 
+// The page first asks `joins.proposal` if the name is taken, and offers a join if so.
 export mutation rename(_: Staff, edit db: State, id: Text, change: Edit<Name>) -> Name {
   saved = db.representatives.get(id) else fail calls.not_found("There's no such representative.")
   if saved.joined_to is not none {
@@ -55,9 +56,7 @@ export mutation rename(_: Staff, edit db: State, id: Text, change: Edit<Name>) -
 
   name = change.over(saved.name)
   if id_named(db, name) is some(other_id) and other_id != id {
-    fail calls.invalid(
-      "Another representative has that name. If it's the same person, remove this one and add that name. Their claims won't be joined, so check by hand that no minute counts under both names."
-    )
+    fail calls.invalid("Another representative has that name. Save it again to join the two.")
   }
 
   db.representatives.put(id, state.Representative { name })

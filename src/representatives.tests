@@ -22,6 +22,8 @@ test "the registrar adds, renames and removes a group's representatives" with te
     tab.type("Name", "Tom Hale")
     tab.click("Save name")
     expect tab.has_text(css(".roster"), "Another representative has that name.")
+    tab.click("Cancel")
+    tab.click("Rename Rosa Dias")
     tab.type("Name", "Rosa Díaz")
     tab.click("Save name")
     tab.click("Remove Tom Hale")
@@ -45,14 +47,14 @@ test "one name is one person in every group, which only the registrar is told" {
   })
 }
 
-test "a registrar who finds one person under two names is warned that a minute can count twice" {
+test "renaming someone to a name that's taken joins nobody by itself" {
   play(() => {
     hearing = set_up()
     (registrar, farm) = (hearing.registrar, hearing.farm)
     misspelled = registrar.send(Server.representatives.add(farm.group_id, "Tomm"))
-    accept_as(registrar, farm.hand_in(["10:30-11:30 Tomm"]))
     expect registrar.send(Server.representatives.rename(misspelled, Edit.of("Tomm", "Tom"))) fails e
-      and e.message.contains("check by hand that no minute counts under both names")
+      and e.message == "Another representative has that name. Save it again to join the two."
+    expect registrar.send(Server.representatives.all_names()) == ["Femi", "Rosa", "Tom", "Tomm"]
   })
 }
 

@@ -3,7 +3,10 @@ import editing { Draft }
 import locale
 import text_search
 import widgets/combobox
+import ../../share/words { Name }
+import ../../src/joins
 import ../../src/representatives { Representative }
+import ./join_dialog { JoinDialog }
 
 pub view RosterSection(group_id: Text, roster: [Representative], may_edit: Bool) {
   <section>
@@ -23,10 +26,11 @@ pub view RosterSection(group_id: Text, roster: [Representative], may_edit: Bool)
 
 view RosterRow(group_id: Text, person: Representative, may_edit: Bool) {
   var is_renaming = false
+  var taken: Name? = none
 
   <li tabindex="-1">
     if @is_renaming {
-      <RenameForm person={person} on.close={@is_renaming = false}/>
+      <RenameForm person={person} on.taken={@taken = value} on.close={@is_renaming = false}/>
     } else {
       <div>
         <span>{person.name}</span>
@@ -50,6 +54,9 @@ view RosterRow(group_id: Text, person: Representative, may_edit: Bool) {
           "Remove"
         </button>
       }
+    }
+    if @taken is some(name) {
+      <JoinDialog id={person.id} name={name} on.close={@taken = none}/>
     }
   </li>
 }
@@ -87,7 +94,7 @@ view AddForm(group_id: Text) {
   </form>
 }
 
-view RenameForm(person: Representative, on.close) {
+view RenameForm(person: Representative, on.taken: Name, on.close) {
   var draft = Draft.of(person.name)
 
   <form
@@ -95,7 +102,14 @@ view RenameForm(person: Representative, on.close) {
     edits={edit @draft}
     key={person.id}
     on.submit={
-      await Server.representatives.rename(person.id, form)
+      if @draft.value() is some(name)
+          and (await Server.joins.proposal(person.id, name)) is not none {
+        form.reset()
+        on.taken(name)
+      } else {
+        await Server.representatives.rename(person.id, form)
+      }
+
       on.close()
     }
   >
