@@ -6,10 +6,10 @@ import ../share/words { Name }
 import ./account { joined, signed_in }
 import ./claims { ClaimId, Version }
 import ./decisions { Offer }
-import ./flags { Flag, review_as }
+import ./flags { Flag, flag_for, review_as }
 import ./groups { add_group, set_funding }
-import ./hearing { Hearing, Party, accept_as, offer_to, seen_by, set_up }
-import ./joins { join_as }
+import ./hearing { Hearing, Party, accept_as, add_party, offer_to, seen_by, set_up }
+import ./joins { id_on_list, join_as }
 import ./main { play }
 import ./people { id_of, invited }
 import ./seats { seated }
@@ -84,6 +84,31 @@ test "a group can't tell that another has claimed, or what was decided" with sce
   })
 }
 
+// Femi turns out to be Tom, whom another group had claimed first. The two runs differ in which
+// group that was, and in the rest of its claim.
+test "a group is told which minutes a join has doubled, but not where" with scenarios {
+  set_time_limit(10m)
+  two_worlds.run(play, worlds => {
+    Hearing { registrar, river, farm } = set_up()
+    hill = add_party(registrar, "Hill", "cy", ["Land access"], ["Tom"])
+    own = farm.hand_in(["10:30-11:30 Femi"])
+    (rivers, hills) = (river.hand_in(["09:00-11:00 Tom"]), hill.hand_in(["10:20-11:00 Tom"]))
+    (one, other) = (offer_to(registrar, rivers), offer_to(registrar, hills))
+    _ = worlds.secretly_either(
+      owner: registrar,
+      outsiders: [copy farm.client],
+      () => registrar.post_call(Server.decisions.accept(Seen.of(one))),
+      () => registrar.post_call(Server.decisions.accept(Seen.of(other))),
+    )
+
+    accept_as(registrar, own)
+    join_as(registrar, farm, "Femi", "Tom")
+    expect flag_for(farm.client, own)?.lost == 30
+    try_renaming(farm.client, farm, "Tom")
+    _ = farm.client.send(Server.worksheets.for_day(monday))
+  })
+}
+
 test "a registrar can't tell that a group has a draft" with scenarios {
   set_time_limit(10m)
   two_worlds.run(play, worlds => {
@@ -98,6 +123,8 @@ test "a registrar can't tell that a group has a draft" with scenarios {
 
     try_everything(registrar, ClaimId { group_id: river.group_id, number: 1 }, offer)
     accept_as(registrar, handed_in)
+    join_as(registrar, river, "Rosa", "Tom")
+    try_renaming(registrar, farm, "Femi")
   })
 }
 
@@ -123,6 +150,12 @@ fn try_everything(client: TestClient, id: ClaimId, model: Offer) {
   _ = client.post_call(Server.decisions.accept(Seen.of(Offer { ..model, version })))
   _ = client.post_call(Server.decisions.send_back(Seen.of(version), "No."))
   _ = client.post_call(Server.flags.review(Seen.of(flag), "Noted."))
+}
+
+fn try_renaming(client: TestClient, party: Party, name: Name) {
+  id = id_on_list(party, name)
+  _ = client.post_call(Server.joins.proposal(id, "Rosa"))
+  _ = client.post_call(Server.representatives.rename(id, Edit.of(name, "Someone")))
 }
 
 const only_for_registrars: List<Text> = [
@@ -173,14 +206,6 @@ fn set_up_users(name: Str) -> Customer {
     (invited("clerk-{name}", :registrar), invited("left-{name}", :registrar))
   admin.send(Server.people.invite_to_group(group_id, name, "new-{name}@example.com"))
   _ = admin.send(Server.representatives.add(group_id, name))
-  misspelled = Name.of("{name}x") else panic("it's short")
-  _ = admin.send(Server.representatives.add(group_id, misspelled))
-  join_as(
-    admin,
-    Party { client: user, group_id },
-    misspelled,
-    Name.of(name) else panic("it's short"),
-  )
   former_id = id_of(admin, "former-{name}")
   make_claims(admin, Party { client: user, group_id }, name)
   Customer {
@@ -195,8 +220,8 @@ fn set_up_users(name: Str) -> Customer {
   }
 }
 
-// Leaves a claim with each status, and a flag that has been reviewed. This has to end the set-up,
-// with the decisions last, or the test won't have the other customer try them.
+// Leaves a claim with each status, a flag that has been reviewed and a join. This has to end the
+// set-up, with the decisions last, or the test won't have the other customer try them.
 fn make_claims(admin: TestClient, party: Party, name: Str) {
   (client, line) = (party.client, "09:00-10:30 {name}")
   (accepted, taken_back) = (party.hand_in([line]), party.hand_in([line]))
@@ -209,4 +234,8 @@ fn make_claims(admin: TestClient, party: Party, name: Str) {
   admin.send(Server.decisions.send_back(seen_by(admin, returned), "Check it."))
   set_funding(admin, party.group_id, ["Water", "Air"])
   review_as(admin, accepted)
+
+  right_name = Name.of("{name} senior") else panic("it's short")
+  _ = admin.send(Server.representatives.add(party.group_id, right_name))
+  join_as(admin, party, name, right_name)
 }

@@ -1,4 +1,5 @@
 import calls { Edit }
+import tasks
 import test_tabs { BrowserTab, css }
 import server/scenarios { TestClient, kill, start, wait }
 import ../share/clock { clock_text }
@@ -32,7 +33,7 @@ fn accepted(registrar: TestClient, party: Party, lines: [Str]) -> ClaimId {
   id
 }
 
-fn id_on_list(party: Party, name: Str) -> Text {
+pub fn id_on_list(party: Party, name: Str) -> Text {
   party.sheet(["09:00-10:00 {name}"]).attendance[0].representative_id
 }
 
@@ -325,6 +326,39 @@ test "a join is refused if an acceptance has changed what it will flag" {
     expect (stale.minutes, proposed(registrar, river, "Tomm", "Tom").minutes) == (0, 30)
     expect registrar.send(Server.joins.join(Seen.of(stale))) fails e and e.message == look_again
     expect listed(river) == ["Tomm"] and loss(registrar, id) is none
+  })
+}
+
+// ## At the same time
+
+test "of a join and an acceptance that would double a minute, just one goes through" {
+  play(() => {
+    Hearing { registrar, river, farm } = water_hearing(["Tomm"], ["Tom"])
+    _ = accepted(registrar, river, ["09:00-10:00 Tomm"])
+    id = farm.hand_in(["09:30-11:00 Tom"])
+    requests = [
+      Server.joins.join(Seen.of(proposed(registrar, river, "Tomm", "Tom"))),
+      Server.decisions.accept(Seen.of(offer_to(registrar, id))),
+    ]
+    simulate(only: [], () => {
+      replies = tasks.map_index(2, i => registrar.post_call(requests[i]))
+      expect replies.count(reply => reply.status() < 300) == 1
+    })
+  })
+}
+
+test "of two joins in opposite directions, just one goes through" {
+  play(() => {
+    Hearing { registrar, river, .. } = water_hearing(["Tomm", "Tom"], [])
+    proposals = [
+      proposed(registrar, river, "Tomm", "Tom"),
+      proposed(registrar, river, "Tom", "Tomm"),
+    ]
+    simulate(only: [], () => {
+      replies =
+        tasks.map_index(2, i => registrar.post_call(Server.joins.join(Seen.of(proposals[i]))))
+      expect replies.count(reply => reply.status() < 300) == 1 and listed(river).size == 1
+    })
   })
 }
 

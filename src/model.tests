@@ -6,11 +6,13 @@ import server/scenarios { TestClient, kill, start }
 import ../share/clock { clock_text }
 import ../share/money { Money }
 import ../share/tally { total_minutes }
+import ../share/words { Name }
 import ./account { signed_in }
 import ./claims { ClaimId }
 import ./flags { Stage, flag_for, review_as }
 import ./groups { set_funding }
 import ./hearing { Party, accept_as, add_party }
+import ./joins { proposed }
 import ./main { play }
 import ./terms { set_terms }
 import ./timetable { monday, record_day, topic_id }
@@ -33,14 +35,16 @@ fn Times.text(self) -> Text {
 
 type Topic = water | air | noise
 type Group = river | farm
-type Person = rosa | tom
+type Person = rosa | tom | tomm
 type Standing = heard | waiting | ineligible
 data Visit { person: Person, times: Times }
 
 // `counted` and `repeated` are the slots that it got, and those that another claim had got first.
+// `doubled_at_review` is how many of its slots counted twice when it was last reviewed.
 data Award {
   counted: List<(Person, Int)>,
   repeated: List<(Person, Int)>,
+  doubled_at_review: Int = 0,
   rate: Int,
   accepted_by: List<Standing>,
   reviewed_by: List<Standing>,
@@ -54,6 +58,30 @@ data Model {
   wait_limit: Int = 15,
   rate: Int = 50,
   claims: List<Claim> = [],
+  accepted_ids: List<ClaimId> = [],            // in the order that they were accepted
+  names: List<Person> = [:rosa, :tom, :tomm],  // what each person is called now
+}
+
+fn Model.renamed(self, slots: [(Person, Int)]) -> List<(Person, Int)> {
+  slots.map(((person, slot)) => (@names[Int(person)], slot))
+}
+
+// The slots that this claim was the first to count, each of them once.
+fn Model.kept(self, filed: Claim) -> List<(Person, Int)> {
+  var seen = List<(Person, Int)>(), kept = List<(Person, Int)>()
+  for id in @accepted_ids {
+    award = @claims.first_where(it => it.id == id)?.award else panic("it was accepted")
+    for slot in @renamed(award.counted) {
+      if id == filed.id and not seen.has(slot) { kept.push(slot) }
+      seen.push(slot)
+    }
+  }
+
+  kept
+}
+
+fn Model.doubled(self, filed: Claim) -> Int {
+  (filed.award?.counted.size else 0) - @kept(filed).size
 }
 
 fn Model.standings(self, group: Group) -> List<Standing> {
@@ -86,9 +114,10 @@ fn Claim.attended(self) -> List<(Person, Int)> {
 fn Model.assess(self, filed: Claim, for_registrar: Bool) -> Award {
   known =
     @claims.filter(it => for_registrar or it.group == filed.group).filter_map(it => copy it.award)
-  taken = known.flat_map(it => it.counted + it.repeated)
+  taken = @renamed(known.flat_map(it => it.counted + it.repeated))
   today = @standings(filed.group)
-  eligible = filed.attended().filter(((_, slot)) => today[slot] != :ineligible)
+  attended = Set.of(@renamed(filed.attended())).keys()
+  eligible = attended.filter(((_, slot)) => today[slot] != :ineligible)
   Award {
     counted: eligible.filter(it => not taken.has(it)),
     repeated: eligible.filter(it => taken.has(it)),
@@ -101,6 +130,8 @@ fn Model.assess(self, filed: Claim, for_registrar: Bool) -> Award {
 fn Model.stage(self, filed: Claim) -> Stage? {
   (award, today, attended) = (try filed.award, @standings(filed.group), filed.attended())
   if attended.any(((_, slot)) => today[slot] != award.reviewed_by[slot]) { return :open }
+  if @doubled(filed) > award.doubled_at_review { return :open }
+  if @doubled(filed) > 0 { return :reviewed }
   if attended.any(((_, slot)) => today[slot] != award.accepted_by[slot]) { :reviewed } else { none }
 }
 
@@ -121,6 +152,7 @@ type Action =
   | fund(Group, Topic)
   | set_limit(Limit)
   | set_rate(Rate)
+  | join(Person, Person)
   | crash
 
 type Actions = List<Action> where it.size <= 10
@@ -143,8 +175,8 @@ fn new_world() -> World {
   }
 
   parties = [
-    add_party(registrar, "River", "ann", ["water", "air"], ["rosa", "tom"]),
-    add_party(registrar, "Farm", "bo", ["air", "noise"], ["rosa", "tom"]),
+    add_party(registrar, "River", "ann", ["water", "air"], ["rosa", "tom", "tomm"]),
+    add_party(registrar, "Farm", "bo", ["air", "noise"], ["rosa", "tom", "tomm"]),
   ]
 
   World { registrar, parties, model }
@@ -173,6 +205,7 @@ fn World.act(edit self, action: Action) {
       @model.rate = rate
       set_terms(@registrar, terms => terms.hourly_rate = Money.units(rate * 100))
     }
+    :join(one, other) => @join(@model.names[Int(one)], @model.names[Int(other)])
     :crash => {
       kill()
       start([])
@@ -182,7 +215,7 @@ fn World.act(edit self, action: Action) {
 
 fn World.hand_in(edit self, group: Group, typed: Visits) {
   visits = [some(typed.first), typed.second].filter_map(it => it)
-  lines: List<Text> = visits.map(it => "{it.times.text()} {it.person.name}")
+  lines: List<Text> = visits.map(it => "{it.times.text()} {@model.names[Int(it.person)].name}")
   id = @parties[Int(group)].hand_in(lines.map(line => line[..]))
   @model.claims.push(Claim { id, group, visits })
 }
@@ -193,6 +226,7 @@ fn World.accept(edit self, i: Int) {
   if filed.award is none and not award.counted.is_empty() {
     accept_as(@registrar, filed.id)
     @model.claims[i].award = award
+    @model.accepted_ids.push(filed.id)
   } else {
     expect accept_as(@registrar, filed.id) fails e and e.kind is :forbidden | :invalid
   }
@@ -202,8 +236,19 @@ fn World.review(edit self, i: Int) {
   filed = copy @model.claims[i]
   if @model.stage(filed) != :open { return }
   review_as(@registrar, filed.id)
-  today = @model.standings(filed.group)
-  if edit @model.claims[i].award is some(award) { award.reviewed_by = today }
+  (today, doubled) = (@model.standings(filed.group), @model.doubled(filed))
+  if edit @model.claims[i].award is some(award) {
+    (award.reviewed_by, award.doubled_at_review) = (today, doubled)
+  }
+}
+
+fn World.join(edit self, renamed: Person, kept: Person) {
+  if renamed == kept { return }
+  proposal = proposed(@registrar, @parties[0], renamed.name, Name.of(kept.name) else never)
+  @registrar.send(Server.joins.join(Seen.of(proposal)))
+  doubled_before = @model.claims.sum(it => @model.doubled(it))
+  @model.names = @model.names.map(it => if it == renamed { kept } else { it })
+  expect proposal.minutes == (@model.claims.sum(it => @model.doubled(it)) - doubled_before) * 10
 }
 
 fn World.correct(edit self, topic: Topic, times: Times) {
@@ -231,12 +276,13 @@ fn World.compare(self, reader: Group?) {
     if line.flag is none { continue }
 
     flag = flag_for(client, filed.id) else panic("its own screen has no flag")
-    lost = award.counted.count(((_, slot)) => estimate.accepted_by[slot] == :ineligible)
+    still_due = @model.kept(filed).count(((_, slot)) => estimate.accepted_by[slot] != :ineligible)
+    lost = award.counted.size - still_due
     expect (flag.lost, flag.lost_amount) == (lost * 10, pay(lost, award.rate))
     expect flag.gained == estimate.counted.size * 10
 
     // By today's record, it keeps what it has that's still eligible, and adds what it has gained.
-    expect total_minutes(flag.tallies) == (award.counted.size - lost + estimate.counted.size) * 10
+    expect total_minutes(flag.tallies) == (still_due + estimate.counted.size) * 10
   }
 }
 
@@ -252,6 +298,13 @@ test "the server's figures and flags agree with a plain model" (actions: Actions
     }
 
     for group in Group.all { world.act(:hand_in_and_accept(group, all_morning)) }
+
+    // The other two names overlap with those and with each other, so that any join has one too.
+    world.act(:hand_in_and_accept(:river, Visits {
+      first: Visit { person: :tom, times: Times { first: 2, length: 4 } },
+      second: Visit { person: :tomm, times: Times { first: 4, length: 2 } },
+    }))
+
     for action in actions {
       world.act(action)
       for reader in [none, some(Group.river), some(Group.farm)] { world.compare(reader) }

@@ -1,0 +1,45 @@
+import ../share/clock { span }
+import ../share/eligibility { Stretch }
+import ../share/tally { Tally }
+import ./claim_row { Assessment, Basis, Step }
+import ./timetable { monday }
+
+// A claim that counts 09:00–10:00 for this entry.
+fn accepted(id: Str, turn: Int, after: Duration) -> Claim {
+  stretches: List<Stretch> = [Stretch { span: span("09:00-10:00"), mark: :heard }]
+  award = Assessment {
+    basis: Basis { sittings: [], topic_ids: [], wait_limit: 0 },
+    tallies: [Tally { representative_id: id, stretches }],
+    minutes: 60,
+    hourly_rate: 50.00,
+    amount: 50.00,
+  }
+
+  history: List<Step> = [Step { status: :accepted, by: "reg", at: Moment.epoch() + after }]
+  Claim {
+    date: monday,
+    visits: [],
+    note: "",
+    author_ids: [],
+    status: :accepted,
+    history,
+    award,
+    turn,
+  }
+}
+
+test "the claim that was accepted first keeps a minute, whatever the clock or its key says" {
+  (first, second) = each(
+    (accepted("tomm", 1, 5s), accepted("tom", 2, 5s)),
+    (accepted("tomm", 1, 5s), accepted("tom", 2, 1s)),
+
+    // An earlier build saved no turn.
+    (accepted("tomm", 0, 1s), accepted("tom", 0, 5s)),
+    (accepted("tomm", 0, 5s), accepted("tom", 2, 1s)),
+  )
+
+  counts = counts_for([(("farm", 1), second), (("river", 1), first)], ["tom", "tomm"])
+  expect doubled_on(("river", 1), counts).is_empty()
+  expect doubled_on(("farm", 1), counts)
+    == [Presence { representative_id: "tom", span: span("09:00-10:00") }]
+}
