@@ -215,8 +215,16 @@ pub spec fn review_at(db: State, user: User, key: ClaimKey, id: Text) -> Review?
 
 // What joins have found on one claim, oldest first.
 pub fn doublings(db: State, user: User, key: ClaimKey) -> List<Doubling> {
+  claim identical(result, doublings_at(db, user, key))
+
   stored = db.doublings.get(key) else return []
   open(db, user, stored) else []
+}
+
+pub spec fn doublings_at(db: State, user: User, key: ClaimKey) -> List<Doubling> {
+  stored = db.doublings.row(key) else return []
+  if user.role < 1 and db.seats.row(user.id) != stored.owner { return [] }
+  stored.read(private_rows.read_as(stored.owner)) else []
 }
 
 pub fn claiming_group_id(db: State, user: User) -> Text {

@@ -64,9 +64,11 @@ spec fn takes(user: User, saved: Claim, id: Str, minute: Int) -> Bool {
 }
 
 pub fn taken_on(db: State, user: User, date: Date) -> List<Presence> {
-  claim every id: Text {
+  claim every person_id: Text {
     every minute: Int {
-      is_present(result, id, minute) == is_taken(db, user, date, id, minute)
+      is_present(result, person_id, minute) == any id: Text {
+        db.person_at(id) == person_id and is_taken(db, user, date, id, minute)
+      }
     }
   }
 

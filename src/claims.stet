@@ -31,7 +31,9 @@ const max_lines = 100
 pub fn version_of(db: State, key: ClaimKey, saved: Claim) -> Version {
   // A screen is tested against this, so it has to change whenever the claim's status or lines do.
   claim result.id.key() == key and result.step_count == saved.history.size
-  claim result.sheet.note == saved.note and lists(result.sheet, saved.visits)
+  claim result.sheet.note == saved.note and lists(result.sheet, saved.visits.map(visit => {
+    Visit { ..visit, representative_id: db.person_at(visit.representative_id) }
+  }))
 
   Version { id: ClaimId.at(key), step_count: saved.history.size, sheet: sheet_of(db, saved) }
 }

@@ -38,8 +38,11 @@ test "the claim that was accepted first keeps a minute, whatever the clock or it
     (accepted("tomm", 0, 5s), accepted("tom", 2, 1s)),
   )
 
-  counts = counts_for([(("farm", 1), second), (("river", 1), first)], ["tom", "tomm"])
-  expect doubled_on(("river", 1), counts).is_empty()
-  expect doubled_on(("farm", 1), counts)
-    == [Presence { representative_id: "tom", span: span("09:00-10:00") }]
+  claims = [
+    Filed { key: ("farm", 1), saved: second, doublings: [] },
+    Filed { key: ("river", 1), saved: first, doublings: [] },
+  ]
+
+  minutes: List<Presence> = [Presence { representative_id: "tom", span: span("09:00-10:00") }]
+  expect findings(claims, ["tom", "tomm"]) == [Finding { key: ("farm", 1), minutes }]
 }

@@ -25,7 +25,7 @@ pub spec fn stage_due(db: State, user: User, key: ClaimKey, saved: Claim) -> Sta
 
   (accepted, today) = (try saved.award?.basis, db.basis(key.0, saved.date))
   (review, doubling_count) =
-    (access.last_review(db, user, key), access.doublings(db, user, key).size)
+    (access.last_review(db, user, key), access.doublings_at(db, user, key).size)
   if is_affected(saved, review?.basis else accepted, today) { return :open }
   if doubling_count > (review?.doubling_count else 0) { return :open }
   if is_affected(saved, accepted, today) or doubling_count > 0 { :reviewed } else { none }
@@ -44,8 +44,8 @@ pub fn stage_of(db: State, user: User, key: ClaimKey, saved: Claim) -> Stage? {
 
   award = try saved.award
   (review, doublings) = (access.last_review(db, user, key), access.doublings(db, user, key))
-  if doublings.size > (review?.doubling_count else 0) { return :open }
   stage = stage_for(saved, award.basis, review?.basis, db.basis(key.0, saved.date))
+  if doublings.size > (review?.doubling_count else 0) { return :open }
   if stage is none and not doublings.is_empty() { :reviewed } else { stage }
 }
 

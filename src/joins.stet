@@ -3,11 +3,10 @@
 import calls { Seen }
 import server/backend { Tx, User }
 import server/private_rows { Private }
-import ../share/tally { Presence, without }
 import ../share/words { Name }
 import ./access
-import ./claim_row { ClaimKey, Doubling, doubled_minutes }
-import ./doubles
+import ./claim_row { Doubling }
+import ./doubles { Filed, Finding }
 import ./representatives
 import ./state { State }
 
@@ -22,8 +21,8 @@ export query proposal(user: User, db: State, id: Text, name: Name) -> Proposal? 
   access.check_is_registrar(user)
   (renamed, kept_id) = (try db.representatives.get(id), try representatives.id_named(db, name))
   if renamed.joined_to is not none or kept_id == id { return none }
-  found = newly_doubled(db, user, db.entries_of(id) + db.entries_of(kept_id))
-  minutes = found.sum(((_, doubled)) => doubled.sum(it => it.span.minutes()))
+  found = doubles.findings(filed_claims(db, user), db.entries_of(id) + db.entries_of(kept_id))
+  minutes = found.sum(finding => finding.minutes.sum(it => it.span.minutes()))
   Proposal { renamed: shown(db, id), kept: shown(db, kept_id), minutes }
 }
 
@@ -32,17 +31,11 @@ fn shown(db: State, id: Str) -> Person {
   Person { id, name: db.representative_name(id), group_names: listing.map(it => Text(it.name)) }
 }
 
-// If these entries are one person, the minutes of each claim that count twice and aren't flagged.
-fn newly_doubled(db: State, user: User, ids: [Text]) -> List<(ClaimKey, List<Presence>)> {
-  counts = doubles.counts_for(access.claims(db, user), ids)
-  var found = List<(ClaimKey, List<Presence>)>()
-  for key in Set.of(counts.map(it => it.key)) {
-    flagged = doubled_minutes(access.doublings(db, user, key))
-    minutes = without(doubles.doubled_on(key, counts), flagged)
-    if not minutes.is_empty() { found.push((key, minutes)) }
-  }
-
-  found
+// Every claim that this user may see.
+pub fn filed_claims(db: State, user: User) -> List<Filed> {
+  access.claims(db, user).map(((key, saved)) => {
+    Filed { key, saved, doublings: access.doublings(db, user, key) }
+  })
 }
 
 const look_again = "Something about these two has changed since you saw it. Look again."
@@ -53,7 +46,8 @@ export mutation join(user: User, edit db: State, edit tx: Tx, seen: Seen<Proposa
   seen.check_unchanged(current, look_again)
   join_entries(edit db, current.renamed.id, current.kept.id)
   join_listings(edit db, current.renamed.id, current.kept.id)
-  for (key, minutes) in newly_doubled(db, user, db.entries_of(current.kept.id)) {
+  found = doubles.findings(filed_claims(db, user), db.entries_of(current.kept.id))
+  for Finding { key, minutes } in found {
     doublings = access.doublings(db, user, key) + [Doubling { minutes, by: user.id, at: tx.now }]
     db.doublings.put(key, Private(key.0, doublings))
   }

@@ -5,13 +5,15 @@ part privacy_lemmas
 import time { Date }
 import server/backend { Now, Staff, User }
 import server/private_rows { Private }
-import ./access { review_at, visible_at }
+import ../share/words { Name }
+import ./access { doublings_at, review_at, visible_at }
 import ./account
 import ./assessment
-import ./claim_row { Claim, ClaimKey, Review }
+import ./claim_row { Claim, ClaimKey, Doubling, Review }
 import ./claims { ClaimId }
 import ./flags
 import ./groups
+import ./joins
 import ./ledger
 import ./representatives
 import ./seats
@@ -22,7 +24,7 @@ import ./timetable
 import ./topics
 import ./worksheets
 
-// Whether two states differ only in claims and reviews that are hidden from this user.
+// Whether two states differ only in claims, reviews and doublings that are hidden from this user.
 spec fn look_alike(a: State, b: State, user: User) -> Bool {
   has_same_claims = every key: ClaimKey {
     identical(visible_at(a, user, key), visible_at(b, user, key))
@@ -35,11 +37,15 @@ spec fn look_alike(a: State, b: State, user: User) -> Bool {
     }
   }
 
-  have_same_record(a, b) and has_same_claims and has_same_reviews
+  has_same_doublings = every key: ClaimKey {
+    identical(doublings_at(a, user, key), doublings_at(b, user, key))
+  }
+
+  have_same_record(a, b) and has_same_claims and has_same_reviews and has_same_doublings
 }
 
 spec fn have_same_record(a: State, b: State) -> Bool {
-  identical(b, State { ..a, claims: b.claims, reviews: b.reviews })
+  identical(b, State { ..a, claims: b.claims, reviews: b.reviews, doublings: b.doublings })
 }
 
 // ## What's hidden
@@ -52,14 +58,17 @@ pub fn other_groups_are_hidden(
   saved: Claim,
   review_id: Text,
   review: Review,
+  doublings: List<Doubling>,
 ) -> ProofOnly<Bool> fails nothing {
   proved require user.role < 1 and db.seats.row(user.id) != key.0
   proved require db.claims.row(key) is none or db.claims.row(key)?.owner == key.0
   proved require db.reviews.row((key.0, key.1, review_id)) is none
+  proved require db.doublings.row(key) is none or db.doublings.row(key)?.owner == key.0
   claim result
 
   db.claims.put(key, Private(key.0, saved))
   db.reviews.put((key.0, key.1, review_id), Private(key.0, review))
+  db.doublings.put(key, Private(key.0, doublings))
   proof_only(look_alike(old db, db, user))
 }
 
@@ -137,6 +146,19 @@ pub fn worksheet_is_alike(a: State, b: State, user: User, date: Date) -> ProofOn
 
   proof same_taken(a, b, user, date)
   agree(a, b, db => worksheets.for_day(user, db, date))
+}
+
+pub fn proposal_is_alike(a: State, b: State, user: User, id: Text, name: Name) -> ProofOnly<Bool>
+    fails nothing {
+  proved require look_alike(a, b, user)
+  claim result
+
+  proof {
+    same_filed(a, b, user)
+    unfold joins.proposal
+  }
+
+  agree(a, b, db => joins.proposal(user, db, id, name))
 }
 
 // These don't depend on anyone's claims.

@@ -33,7 +33,9 @@ proof fn same_reviews(a: State, b: State, user: User, key: ClaimKey) {
 
 proof fn same_taken(a: State, b: State, user: User, date: Date) {
   require look_alike(a, b, user)
-  claim identical(assessment.taken_on(a, user, date), assessment.taken_on(b, user, date))
+  claim if assessment.taken_on(a, user, date) returns one {
+    if assessment.taken_on(b, user, date) returns other { identical(one, other) }
+  }
 
   same_members_sorted(
     access.accepted_on(a, user, date),
@@ -102,6 +104,14 @@ proof fn same_lines(a: State, b: State, user: User, found: [(ClaimKey, Claim)]) 
   }
 
   unfold ledger.lines_for
+}
+
+proof fn same_filed(a: State, b: State, user: User) {
+  require look_alike(a, b, user)
+  claim identical(joins.filed_claims(a, user), joins.filed_claims(b, user))
+
+  same_claims(a, b, user)
+  unfold joins.filed_claims
 }
 
 proof fn same_statement(a: State, b: State, user: User, id: ClaimId) {

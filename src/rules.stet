@@ -100,6 +100,15 @@ fn follows_record(before: State, after: State) -> Bool {
   })
 }
 
+// Whether these lines have this person at this minute, under any of their names.
+spec fn State.was_there(self, visits: [Visit], person_id: Str, minute: Int) -> Bool {
+  opaque
+
+  any id: Text {
+    @person_at(id) == person_id and was_there(visits, id, minute)
+  }
+}
+
 // All that has to be true of the figures that a claim is accepted with.
 pub spec fn State.is_due(
   self,
@@ -114,14 +123,17 @@ pub spec fn State.is_due(
   has_exact_marks = every id: Text {
     every minute: Int {
       is_claimable =
-        was_there(visits, id, minute) and is_eligible(award.basis.entitlement(), minute)
-      counts(award.tallies, id, minute) == (is_claimable and not @has_counted(date, id, minute))
-        and repeats(award.tallies, id, minute) == (is_claimable and @has_counted(date, id, minute))
+        @was_there(visits, id, minute) and is_eligible(award.basis.entitlement(), minute)
+      is_taken = @has_counted_for(date, id, minute)
+      counts(award.tallies, id, minute) == (is_claimable and not is_taken)
+        and repeats(award.tallies, id, minute) == (is_claimable and is_taken)
     }
   }
 
   has_everyone = every visit in visits {
-    any tally in award.tallies { tally.representative_id == visit.representative_id }
+    any tally in award.tallies {
+      tally.representative_id == @person_at(visit.representative_id)
+    }
   }
 
   award.basis == @basis(group_id, date)
@@ -136,13 +148,17 @@ pub spec fn State.is_due(
 fn is_what_record_gives(db: State, group_id: Str, saved: Claim, award: Assessment) -> Bool {
   claim result == db.is_due(group_id, saved.date, saved.visits, award)
 
+  (attended, taken) = (db.by_person(saved.attended()), db.by_person(counted_on(db, saved.date)))
+  prove every id: Text {
+    every minute: Int {
+      is_present(attended, id, minute) == db.was_there(saved.visits, id, minute)
+        and is_present(taken, id, minute) == db.has_counted_for(saved.date, id, minute)
+    }
+  }
+
   award.basis == db.basis(group_id, saved.date)
     and award.hourly_rate == db.terms.hourly_rate
-    and claim_rules.is_earned(
-      award,
-      db.by_person(saved.attended()),
-      db.by_person(counted_on(db, saved.date)),
-    )
+    and claim_rules.is_earned(award, attended, taken)
 }
 
 // Every minute that any group's accepted claim has counted on this day.

@@ -122,7 +122,19 @@ pub spec fn State.claim_at(self, key: ClaimKey) -> Claim? {
   try stored.read(private_rows.read_as(stored.owner))
 }
 
-// Whether any group's accepted claim counts this minute for this representative.
+// For proofs only: the person that this entry in the register stands for.
+pub spec fn State.person_at(self, id: Str) -> Text { @representatives.row(id)?.joined_to else id }
+
+// Whether any group's accepted claim counts this minute for this person, under any of their names.
+pub spec fn State.has_counted_for(self, date: Date, person_id: Str, minute: Int) -> Bool {
+  opaque
+
+  any id: Text {
+    @person_at(id) == person_id and @has_counted(date, id, minute)
+  }
+}
+
+// Whether any group's accepted claim counts this minute for this entry.
 pub spec fn State.has_counted(self, date: Date, id: Str, minute: Int) -> Bool {
   opaque
 
@@ -140,6 +152,8 @@ pub fn State.representative_name(self, id: Str) -> Name {
 
 // The id that this entry's person goes by now.
 pub fn State.person(self, id: Str) -> Text {
+  claim result == @person_at(id) and @person_at(result) == result
+
   kept_id = @representatives.get(id)?.joined_to else return id
   if @representatives.get(kept_id)?.joined_to is not none { panic("a join takes all along") }
   kept_id
@@ -151,6 +165,23 @@ pub fn State.entries_of(self, person_id: Str) -> List<Text> {
 }
 
 pub fn State.by_person(self, presences: [Presence]) -> List<Presence> {
+  claim every person_id: Text {
+    every minute: Int {
+      is_present(result, person_id, minute) == any id: Text {
+        @person_at(id) == person_id and is_present(presences, id, minute)
+      }
+    }
+  }
+
+  claim every it in result {
+    @person_at(it.representative_id) == it.representative_id
+      and any other in presences { @person_at(other.representative_id) == it.representative_id }
+  }
+
+  claim every other in presences {
+    any it in result { @person_at(other.representative_id) == it.representative_id }
+  }
+
   presences.map(it => Presence { representative_id: @person(it.representative_id), span: it.span })
 }
 
