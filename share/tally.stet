@@ -137,6 +137,13 @@ pub fn marked(tallies: [Tally], is_wanted: fn(Mark) -> Bool) -> List<Presence> {
 
 // The minutes of `presences` that `others` doesn't have for the same representative.
 pub fn without(presences: [Presence], others: [Presence]) -> List<Presence> {
+  claim every id: Text {
+    every minute: Int {
+      is_present(result, id, minute)
+        == (is_present(presences, id, minute) and not is_present(others, id, minute))
+    }
+  }
+
   all_day = Entitlement { heard: [Span { from: 0, to: minutes_per_day }], wait_limit: 0 }
   marked(tallies_for(all_day, presences, others), mark => mark.counts)
 }

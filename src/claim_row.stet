@@ -89,6 +89,10 @@ pub fn Claim.representative_ids(self) -> List<Text> {
   @visits.map(visit => visit.representative_id)
 }
 
+pub spec fn Claim.counts(self, id: Str, minute: Int) -> Bool {
+  @award is some(award) and counts(award.tallies, id, minute)
+}
+
 pub fn Claim.attended(self) -> List<Presence> {
   claim every id: Text {
     every minute: Int {
@@ -111,7 +115,17 @@ pub fn Claim.attended(self) -> List<Presence> {
 // that it was accepted with. The group is shown this, so it doesn't say where.
 pub data Doubling { minutes: List<Presence>, by: Text, at: Moment }
 
+pub spec fn is_flagged(doublings: [Doubling], id: Str, minute: Int) -> Bool {
+  any it in doublings { is_present(it.minutes, id, minute) }
+}
+
 pub fn doubled_minutes(doublings: [Doubling]) -> List<Presence> {
+  claim every id: Text {
+    every minute: Int {
+      is_present(result, id, minute) == is_flagged(doublings, id, minute)
+    }
+  }
+
   doublings.flat_map(it => copy it.minutes)
 }
 
