@@ -15,6 +15,7 @@ import ./state { State }
 pub fn assess(db: State, user: User, group_id: Str, saved: Claim) -> Assessment {
   claim if user.role >= 1 { db.is_due(group_id, saved.date, saved.visits, result) }
   claim if user.role >= 1 { is_apart(db, saved.date, result.tallies) }
+  claim if user.role >= 1 { is_new_under_any_name(db, saved.date, result.tallies) }
 
   basis = db.basis(group_id, saved.date)
   attended = db.by_person(saved.attended())
@@ -34,6 +35,12 @@ pub fn assess(db: State, user: User, group_id: Str, saved: Claim) -> Assessment 
       if user.role >= 1 {
         is_taken(db, user, saved.date, id, minute) == db.has_counted(saved.date, id, minute)
       }
+    }
+  }
+
+  prove every id: Text {
+    every minute: Int {
+      if counts(tallies, id, minute) { db.person_at(id) == id }
     }
   }
 
@@ -96,6 +103,22 @@ fn taken_by(user: User, others: [(ClaimKey, Claim)]) -> List<Presence> {
 pub spec fn is_apart(db: State, date: Date, tallies: [Tally]) -> Bool {
   not repeats_a_minute(tallies) and every key: ClaimKey {
     if award_at(db, key, date) is some(other) { not count_a_common_minute(tallies, other.tallies) }
+  }
+}
+
+// Nor for one that's counted under a name that has been joined to theirs.
+pub spec fn is_new_under_any_name(db: State, date: Date, tallies: [Tally]) -> Bool {
+  opaque
+
+  every one: Text {
+    every other: Text {
+      every minute: Int {
+        if counts(tallies, one, minute) and db.person_at(one) == db.person_at(other) {
+          not db.has_counted(date, other, minute)
+            and (one == other or not counts(tallies, other, minute))
+        }
+      }
+    }
   }
 }
 

@@ -3,7 +3,7 @@ import ../share/clock { Span, covers, minutes_per_day }
 import ../share/eligibility { Entitlement, Stretch, is_counted, is_eligible, is_repeat }
 import ../share/money { worth }
 import ../share/tally { Presence, Tally, are_exact, repeats_a_minute, spans_of, total_minutes }
-import ./claim_row { Assessment, Claim }
+import ./claim_row { Assessment, Claim, Doubling }
 
 // Whether a group could have made this change. `was` is none for a new claim.
 pub fn is_groups_step(was: Claim?, now: Claim, user_id: Str) -> Bool {
@@ -46,6 +46,18 @@ pub fn keeps_history(was: Claim?, now: Claim, user_id: Str, at: Moment) -> Bool 
     and step.status == now.status
     and step.by == user_id
     and step.at == at
+}
+
+// Whether the doublings are as they were, and any new one says who made the join, and when.
+pub fn adds_doublings(was: [Doubling], now: [Doubling], user_id: Str, at: Moment) -> Bool {
+  claim result
+    == (now.size >= was.size and every i, it in now {
+      if i < was.size { it == was[i] } else { it.by == user_id and it.at == at }
+    })
+
+  now.size >= was.size
+    and now[..was.size] == was
+    and now[was.size..].all(it => it.by == user_id and it.at == at)
 }
 
 // Whether the award counts every minute that's due and no other, says "already counted" of just

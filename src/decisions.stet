@@ -39,6 +39,11 @@ export mutation accept(user: User, edit db: State, edit tx: Tx, seen: Seen<Offer
       and award.amount == seen.value.amount
   }
 
+  claim if succeeds {
+    db.claim_at(key) is some(now)
+      and assessment.is_new_under_any_name(old db, now.date, seen.value.tallies)
+  }
+
   // The proof of `State.rules` goes by these, and doesn't look inside.
   claim identical(tx, old tx) and identical(db, State { ..old db, claims: db.claims })
   claim db.claims.differs_only_at(old db.claims, key)

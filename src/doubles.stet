@@ -56,13 +56,17 @@ pub spec fn needs_flag(claims: [Filed], ids: [Text], own: Filed, id: Str, minute
     and not is_flagged(own.doublings, id, minute)
 }
 
+pub spec fn is_found(found: [Finding], key: ClaimKey, id: Str, minute: Int) -> Bool {
+  any it in found { it.key == key and is_present(it.minutes, id, minute) }
+}
+
 // `ids` is all of one person's entries.
 pub fn findings(claims: [Filed], ids: [Text]) -> List<Finding> {
   claim every it in result { not it.minutes.is_empty() }
   claim every key: ClaimKey {
     every id: Text {
       every minute: Int {
-        (any it in result { it.key == key and is_present(it.minutes, id, minute) })
+        is_found(result, key, id, minute)
           == any own in claims { own.key == key and needs_flag(claims, ids, own, id, minute) }
       }
     }
@@ -74,10 +78,9 @@ pub fn findings(claims: [Filed], ids: [Text]) -> List<Finding> {
     invariant every key: ClaimKey {
       every id: Text {
         every minute: Int {
-          (any it in found { it.key == key and is_present(it.minutes, id, minute) })
-            == any i in 0..done {
-              claims[i].key == key and needs_flag(claims, ids, claims[i], id, minute)
-            }
+          is_found(found, key, id, minute) == any i in 0..done {
+            claims[i].key == key and needs_flag(claims, ids, claims[i], id, minute)
+          }
         }
       }
     }

@@ -155,7 +155,8 @@ pub fn proposal_is_alike(a: State, b: State, user: User, id: Text, name: Name) -
 
   proof {
     same_filed(a, b, user)
-    unfold joins.proposal
+    same_entries(a, b, id)
+    if representatives.id_named(a, name) is some(kept_id) { same_entries(a, b, kept_id) }
   }
 
   agree(a, b, db => joins.proposal(user, db, id, name))

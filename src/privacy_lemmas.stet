@@ -114,6 +114,15 @@ proof fn same_filed(a: State, b: State, user: User) {
   unfold joins.filed_claims
 }
 
+proof fn same_entries(a: State, b: State, id: Str) {
+  require have_same_record(a, b)
+  claim if a.entries_of(id) returns one {
+    if b.entries_of(id) returns other { identical(one, other) }
+  }
+
+  same_members_sorted(a.entries_of(id), b.entries_of(id), (x, y) => x < y)
+}
+
 proof fn same_statement(a: State, b: State, user: User, id: ClaimId) {
   require look_alike(a, b, user)
   claim if statements.one(user, a, id) returns one {

@@ -89,6 +89,7 @@ fn are_reviews_fair(before: State, after: State, user_id: Str) -> Bool {
       and review.by == user_id
       and not review.note.is_empty()
       and review.basis == before.basis(key.0, saved.date)
+      and review.doubling_count == doublings_on(before, (key.0, key.1)).size
   })
 }
 

@@ -1,6 +1,7 @@
 // What the server saves, and the rules that it follows. Rows are held in memory, and each change is
 // synced to a log on disk before the reply is sent.
 part rules
+part join_rules
 
 import json { Json }
 import time { Date }
@@ -17,9 +18,10 @@ import ../share/tally {
 }
 import ../share/words { Name, name_key }
 import ./claim_row {
-  Assessment, Basis, Claim, ClaimIndexes, ClaimKey, Doubling, Review, Visit, was_there,
+  Assessment, Basis, Claim, ClaimIndexes, ClaimKey, Doubling, Review, Visit, is_flagged, was_there,
 }
 import ./claim_rules
+import ./doubles { Filed, Finding, needs_flag, place_at }
 import ./roles { Role }
 
 pub data Terms {
@@ -161,6 +163,11 @@ pub fn State.person(self, id: Str) -> Text {
 
 // The person's own entry, and each that has been joined to it.
 pub fn State.entries_of(self, person_id: Str) -> List<Text> {
+  claim result.strictly_sorted((x, y) => x < y)
+  claim every id: Text {
+    result.has(id) == (@representatives.row(id) is not none and @person_at(id) == person_id)
+  }
+
   @representatives.all().keys().filter(id => @person(id) == person_id)
 }
 
@@ -238,6 +245,14 @@ pub State is saved_state.Stored {
     is_intact = keeps_what_claims_refer_to(before, after)
     kept_intact = tx.keeps_rule("a claim keeps its currency, its group and its people", is_intact)
     proved require kept_intact
+
+    is_lasting = are_joins_kept(before, after, tx.user_id, tx.now)
+    kept_joins = tx.keeps_rule("a join is never undone, and nor is what it has flagged", is_lasting)
+    proved require kept_joins
+
+    are_all_flagged = are_doubles_flagged(before, after)
+    kept_doubles = tx.keeps_rule("a join flags every count after a minute's first", are_all_flagged)
+    proved require kept_doubles
 
     are_reviews_fixed = after.reviews.all_old_rows(before.reviews, _ => false)
     kept_reviews = tx.keeps_rule("a note on a flag never changes", are_reviews_fixed)

@@ -89,7 +89,10 @@ fn log_line(was: Sitting?, became: Sitting?) -> Amendment {
 
 // Returns the first rule that `user_id` would break by this edit. Reg is the only registrar.
 fn broken_rule(user_id: Str, make_edit: fn(edit State)) -> Text? {
-  before = sample_state()
+  broken_from(sample_state(), user_id, make_edit)
+}
+
+fn broken_from(before: State, user_id: Str, make_edit: fn(edit State)) -> Text? {
   role: Role = if user_id == "reg" { :registrar } else { :participant }
   var after = copy before, tx = saved_state.fake_tx(user_id, Moment.epoch(), role.rank())
   make_edit(edit after)
@@ -330,10 +333,11 @@ test "only a registrar adds a note to a flag, and it never changes" {
 
 test "a flag is reviewed impartially, and by today's record" {
   var review = fair_review(sample_state()), key = ("farm", 1, "2"), owner = "farm"
-  match each("author", "silent", "basis", "owner", "not accepted", "no claim") {
+  match each("author", "silent", "basis", "joins", "owner", "not accepted", "no claim") {
     "author" => review.by = "someone else"
     "silent" => review.note = ""
     "basis" => review.basis.wait_limit = 60
+    "joins" => review.doubling_count = 1
     "owner" => owner = "river"
     "not accepted" => (key, owner) = (("river", 2, "2"), "river")
     else => key.1 = 9
@@ -348,4 +352,53 @@ test "a registrar doesn't review the flag on a claim that they worked on" {
   var after = copy before
   add_review(edit after, "2", Review { ..fair_review(before), by: user_id })
   expect are_reviews_fair(before, after, user_id) == (user_id == "reg")
+}
+
+// ## Joins
+
+// River has been given 09:10–10:00 for Roza, who turns out to be Rosa, after the Farmers had 09:50.
+fn before_join() -> State {
+  var db = sample_state(), saved = accepted(db, ["09:10-10:00 heard"])
+  db.representatives.insert("roza", Representative { name: "Roza" })
+  if edit saved.award is some(award) { award.tallies[0].representative_id = "roza" }
+  file(edit db, 2, Claim { ..saved, turn: 2 })
+  db
+}
+
+fn join_roza(edit db: State, flagged: Str, by: Str = "reg") {
+  db.representatives.put("roza", Representative { name: "Roza", joined_to: "rosa" })
+  minutes: List<Presence> = [Presence { representative_id: "roza", span: span(flagged) }]
+  db.doublings.put(("river", 2), Private("river", [Doubling { minutes, by, at: Moment.epoch() }]))
+}
+
+fn after_join() -> State {
+  var db = before_join()
+  join_roza(edit db, "09:50-10:00")
+  db
+}
+
+test "only a registrar joins two people, and has to flag every count after a minute's first" {
+  expect broken_from(before_join(), "reg", db => join_roza(edit db, "09:50-10:00")) is none
+  expect broken_from(before_join(), "ann", db => join_roza(edit db, "09:50-10:00", "ann"))
+    == "only a registrar changes the hearing's record"
+  expect broken_from(before_join(), "reg", db => join_roza(edit db, "09:50-09:59"))
+    == "a join flags every count after a minute's first"
+}
+
+test "a join is never undone, and nor is what it has flagged" {
+  rule = "a join is never undone, and nor is what it has flagged"
+  expect broken_from(before_join(), "reg", db => join_roza(edit db, "09:50-10:00", "al")) == rule
+  broken = broken_from(
+    after_join(),
+    "reg",
+    db => match each("parted", "moved", "dropped", "shrunk", "owner") {
+      "parted" => db.representatives.put("roza", Representative { name: "Roza" })
+      "moved" => db.representatives.put("roza", Representative { name: "Roza", joined_to: "tom" })
+      "dropped" => db.doublings.remove(("river", 2))
+      "shrunk" => join_roza(edit db, "09:55-10:00")
+      else => db.doublings.put(("river", 2), Private("farm", doublings_on(db, ("river", 2))))
+    },
+  )
+
+  expect broken == rule
 }
