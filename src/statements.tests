@@ -101,3 +101,30 @@ test "a claim warns of a former representative, and of an overlap once that's ha
     expect tab.is_visible("Tom is no longer one of this group's representatives.")
   })
 }
+
+test "a returned claim that's handed in again and taken back is still returned, and says why" {
+  play(() => {
+    hearing = set_up()
+    (registrar, ann) = (hearing.registrar, hearing.river.client)
+    id = hearing.river.hand_in(["09:00-11:00 Rosa"])
+    registrar.send(Server.decisions.send_back(seen_by(registrar, id), "Not on the sign-in sheet"))
+    tab = open_claim(ann, id)
+    tab.click("Hand in")
+    tab.click("Take back to edit")
+    for reader in [copy ann, copy registrar] {
+      screen = open_claim(reader, id)
+      expect screen.texts(css("h1 .badge")) == ["Returned"]
+      expect screen.texts(css(".alert :is(strong, blockquote)"))
+        == ["Admin returned this claim", "Not on the sign-in sheet"]
+      expect screen.texts(css(".history p"))
+        == ["Taken back by ann", "Handed in by ann", "Returned by Admin", "Handed in by ann"]
+    }
+
+    expect not tab.is_visible("Discard")
+    tab.click("Withdraw")
+    tab.click("Withdraw it")
+    office = open_claim(registrar, id)
+    expect office.texts(css("h1 .badge")) == ["Withdrawn"]
+    expect office.texts(css(".history blockquote")) == ["Not on the sign-in sheet"]
+  })
+}
