@@ -78,6 +78,17 @@ fn are_histories_kept(before: State, after: State, user_id: Str, at: Moment) -> 
   })
 }
 
+// An earlier build may have left a draft that was once returned. It's covered once it's handed in.
+fn are_returns_in_sight(before: State, after: State) -> Bool {
+  after.claims.all_changes(before.claims, (_, was, now) => {
+    (earlier, later) = (opened(was else return true), opened(now else return false))
+    later.status is not (:draft | :discarded)
+      or earlier.status is :draft | :discarded
+      or (earlier.status is :handed_in
+        and not earlier.history.any(step => step.status is :returned))
+  })
+}
+
 // A review closes a flag, so it's a decision on the claim, and has to be of today's record.
 fn are_reviews_fair(before: State, after: State, user_id: Str) -> Bool {
   after.reviews.all_changes(before.reviews, (key, _, now) => {

@@ -242,6 +242,10 @@ pub State is saved_state.Stored {
     kept_history = tx.keeps_rule("a claim's history has every step, and loses none", has_history)
     proved require kept_history
 
+    is_in_sight = are_returns_in_sight(before, after)
+    kept_in_sight = tx.keeps_rule("a returned claim stays in the registrar's sight", is_in_sight)
+    proved require kept_in_sight
+
     is_intact = keeps_what_claims_refer_to(before, after)
     kept_intact = tx.keeps_rule("a claim keeps its currency, its group and its people", is_intact)
     proved require kept_intact
