@@ -10,7 +10,6 @@ The brief doesn't settle these. Each says what the app does until the owner deci
 5. **What's a minute worth?** One hourly rate applies to everyone, as it stands when the claim is accepted. There are no budgets, receipts or travel costs.
 6. **What happens after a flag?** The accepted claim stands, and the registrar notes what was done. A group can claim minutes that it has gained. Money that was overpaid is settled outside the app.
 8. **If a correction takes a minute from one group's accepted claim, does it pass to another group that claimed the same person?** No. It stays counted on the first claim, even if that money is paid back. The second group can never be paid for it, and its claim isn't flagged.
-9. **Should a claim that was once returned stay in the registrar's sight?** Not always. If the group hands it in again and takes it back, it's a draft, and the registrar no longer sees it or why it was returned. The group can then discard it, and make a new claim that has no history.
 10. **Should it take a second registrar to put an account in a group?** It doesn't. So a registrar can invite another address of their own into a group, read its drafts, write a claim, and accept it. The history shows two accounts.
 11. **Is there a limit on a group's claims?** No. One account can fill the registrar's lists with thousands, which have to be returned one by one and stay listed. Disabling the account stops it.
 
@@ -38,7 +37,7 @@ The brief doesn't settle these. Each says what the app does until the owner deci
 - A claim can't be edited while it's with the registrar.
 - A claim is accepted for every minute that's due, and for just the minutes, the amount and the currency that the registrar was looking at.
 - Nothing is handed in, decided or reviewed from a screen that's out of date.
-- A returned claim always says why, and a claim's history never loses a step.
+- A claim that's returned never leaves the registrar's sight, and always says why. A claim's history never loses a step.
 - An accepted claim never changes, and is never removed.
 - A correction that affects an accepted claim flags it.
 - Every change to the timetable is logged, and the log is never edited.
@@ -53,7 +52,8 @@ The brief doesn't settle these. Each says what the app does until the owner deci
 - Funding and the wait limit apply to every day, including past ones. Changing either flags the accepted claims that it affects, as a correction does. Changing the rate flags nothing.
 - A claim is affected if a minute that it lists starts or stops being eligible, or changes between "heard" and "wait". The flag goes if the change is undone before it's reviewed. After a review, any further change to those minutes opens it again, and only the newest review counts.
 - A claim with no eligible minutes can be handed in, but not accepted.
-- A claim that's taken back is a draft again, and the registrar can't see it. One that's returned stays in the registrar's sight while the group edits it, and also if it's withdrawn.
+- A claim that's taken back is a private draft again, unless it has ever been returned. Then it's "Returned" again, with the newest reason and the registrar who gave it, and its history shows that the group took it back. It stays in the registrar's sight while the group edits it, and can be withdrawn but not discarded.
+- A returned claim that an earlier build let its group take back stays a draft, or discarded. Once it's handed in again, it counts as one that has been returned.
 - Each group's claims are numbered from 1. A discarded draft leaves a gap.
 - Representatives whose names differ only in case, spacing, invisible characters, or the kind of apostrophe (' ‘ ’ ʼ) or dash (- ‐ ‑ – —) are the same person, as "J. R. O'Neil" and "j.r. o’neil" are. "ONeil" is someone else. Two people who share a name need something to tell them apart. Groups' and topics' names are compared in the same way.
 - Renaming someone to a name that's taken offers to join the two. The taken name stays, and the old one is free again. They're then one person, who is listed once for each group that had either, and can be joined again. Someone who is on no group's list has to be added to one before they can be renamed.

@@ -14,16 +14,18 @@ pub type Action = revise | hand_in | take_back | give_up | accept | send_back | 
 
 pub fn Action.is_decision(self) -> Bool { self is :accept | :send_back | :review }
 
-// Gives none if that can't be done to a claim with this status.
-pub table status_after(status: Status, action: Action) -> Status? {
-  :draft              | :revise    => :draft
-  :returned           | :revise    => :returned
-  :draft or :returned | :hand_in   => :handed_in
-  :draft              | :give_up   => :discarded
-  :returned           | :give_up   => :withdrawn
-  :handed_in          | :take_back => :draft
-  :handed_in          | :accept    => :accepted
-  :handed_in          | :send_back => :returned
-  :accepted           | :review    => :accepted
-  _                   | _          => none
+// Gives none if that can't be done to a claim with this status. `was_returned` is whether a
+// registrar has ever returned it.
+pub table status_after(status: Status, action: Action, was_returned: Bool) -> Status? {
+  :draft              | :revise    | _     => :draft
+  :returned           | :revise    | _     => :returned
+  :draft or :returned | :hand_in   | _     => :handed_in
+  :draft              | :give_up   | _     => :discarded
+  :returned           | :give_up   | _     => :withdrawn
+  :handed_in          | :take_back | false => :draft
+  :handed_in          | :take_back | true  => :returned
+  :handed_in          | :accept    | _     => :accepted
+  :handed_in          | :send_back | _     => :returned
+  :accepted           | :review    | _     => :accepted
+  _                   | _          | _     => none
 }

@@ -257,7 +257,8 @@ pub fn refusal(user: User, saved: Claim, action: Action) -> Str? {
     return "Only the group can change its claim."
   }
 
-  if status_after(saved.status, action) is none { where_it_stands(saved.status) } else { none }
+  next = status_after(saved.status, action, saved.was_returned())
+  if next is none { where_it_stands(saved.status) } else { none }
 }
 
 table where_it_stands(status: Status) -> Str {

@@ -24,6 +24,9 @@ pub spec fn was_there(visits: [Visit], id: Str, minute: Int) -> Bool {
 // A change of status. `by` is an account's id.
 pub data Step { status: Status, by: Text, at: Moment, comment: Text = "" }
 
+// A group that takes a claim back may make it "Returned" too, but only a registrar gives a reason.
+pub fn Step.is_registrars_return(self) -> Bool { @status is :returned and not @comment.is_empty() }
+
 // All of the record that decides which minutes one group may claim on one day.
 pub data Basis { sittings: List<Sitting>, topic_ids: List<Text>, wait_limit: WaitLimit }
 
@@ -84,6 +87,8 @@ pub data Claim {
   award: Assessment? = none,
   turn: Int = 0,
 } where (status is :accepted) == (award is not none)
+
+pub fn Claim.was_returned(self) -> Bool { @history.any(step => step.status is :returned) }
 
 pub fn Claim.representative_ids(self) -> List<Text> {
   @visits.map(visit => visit.representative_id)

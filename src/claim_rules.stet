@@ -16,7 +16,8 @@ pub fn is_groups_step(was: Claim?, now: Claim, user_id: Str) -> Bool {
   match (earlier.status, now.status) {
     (:draft, :draft | :handed_in | :discarded) => true
     (:returned, :returned | :handed_in | :withdrawn) => true
-    (:handed_in, :draft) => true
+    (:handed_in, :draft) => not earlier.was_returned()
+    (:handed_in, :returned) => earlier.was_returned() and now.history.last()?.comment == ""
     else => false
   }
 }

@@ -150,7 +150,8 @@ fn move_on(edit db: State, user: User, now: Moment, seen: Seen<Version>, action:
   id = seen.value.id
   var saved = access.claim_for(db, user, id.key(), action)
   seen.check_unchanged(version_of(db, id.key(), saved))
-  saved.status = status_after(saved.status, action) else panic("claim_for has allowed it")
+  saved.status =
+    status_after(saved.status, action, saved.was_returned()) else panic("claim_for has allowed it")
   saved.history.push(Step { status: saved.status, by: user.id, at: now })
   save_as_author(edit db, user, id, saved)
 }

@@ -204,15 +204,46 @@ test "only a registrar decides a claim, and only as it was handed in" {
 }
 
 test "the rules allow just the changes of status that the buttons make" {
-  (was, now) = (with_status(each(Status.all)), with_status(each(Status.all)))
-  actions =
-    Action.all.filter(it => it is not :review and status_after(was.status, it) == now.status)
-  expect claim_rules.is_groups_step(was, now, "ann") == actions.any(it => not it.is_decision())
-  expect claim_rules.is_decision(was, now, "reg") == actions.any(it => it.is_decision())
+  (history, status) = (each(handed_in(), returned()).history, each(Status.all))
+  was = with_status(each(Status.all), history)
+  actions = Action.all.filter(it => {
+    it is not :review and status_after(was.status, it, was.was_returned()) == status
+  })
+
+  by_group = with_status(status, history + [step(status, "ann")])
+  by_registrar = with_status(status, history + [step(status, "reg", "Check the times.")])
+  expect claim_rules.is_groups_step(was, by_group, "ann") == actions.any(it => not it.is_decision())
+  expect claim_rules.is_decision(was, by_registrar, "reg") == actions.any(it => it.is_decision())
 }
 
-fn with_status(status: Status) -> Claim {
-  if status is :accepted { accepted(sample_state()) } else { Claim { ..returned(), status } }
+fn with_status(status: Status, history: List<Step>) -> Claim {
+  if status is :accepted {
+    Claim { ..accepted(sample_state()), history }
+  } else {
+    Claim { ..draft(), status, history }
+  }
+}
+
+test "a returned claim stays in the registrar's sight, and its group can't give it a reason" {
+  (again, before) = (moved(returned(), :handed_in, "ann"), sample_state())
+  var start = copy before
+  file(edit start, 3, again)
+  expect broken_from(start, "ann", db => file(edit db, 3, moved(again, :returned, "ann"))) is none
+  forged = moved(again, :returned, "ann", "It's all fine.")
+  expect broken_from(start, "ann", db => file(edit db, 3, forged)) == by_its_people
+
+  // Another rule refuses these first.
+  var hidden = copy start
+  file(edit hidden, 3, moved(again, each(:draft, :discarded), "ann"))
+  expect not are_returns_in_sight(each(start, before), hidden)
+}
+
+test "a draft that an earlier build left with a return in its history is still a draft" {
+  old_draft = moved(moved(returned(), :handed_in, "ann"), :draft, "ann")
+  var start = sample_state()
+  file(edit start, 3, old_draft)
+  next = each(old_draft, moved(old_draft, :discarded, "ann"), moved(old_draft, :handed_in, "ann"))
+  expect broken_from(start, "ann", db => file(edit db, 3, Claim { ..next, note: "New" })) is none
 }
 
 test "a registrar doesn't decide a claim that they worked on" {

@@ -8,7 +8,7 @@ import ../share/tally { Tally, share_a_minute }
 import ./access
 import ./account
 import ./assessment
-import ./claim_row { Assessment, Claim, ClaimKey, Review }
+import ./claim_row { Assessment, Claim, ClaimKey, Review, Step }
 import ./claims { ClaimId, version_of }
 import ./decisions { Offer, offer_of }
 import ./flags { Flag }
@@ -46,6 +46,7 @@ pub data Statement {
   funded_ids_now: List<Text>,
   overlaps: List<Overlap>,
   history: List<HistoryLine>,
+  last_return: HistoryLine?,
   actions: List<Action>,  // what this user may do to it now
 }
 
@@ -60,6 +61,11 @@ export query one(user: User, db: State, id: ClaimId) -> Statement {
       and result.status == it.status
       and result.flag?.stage == flags.stage_due(db, user, id.key(), it)
       and (it.award is not some(award) or shows(result.figures, award))
+  }
+
+  // It has the newest reason that a registrar gave for returning it, and their name.
+  claim if succeeds {
+    db.claim_at(id.key()) is some(it) and gives_reason(db, result.last_return, it.history)
   }
 
   // What the registrar sends back to accept is what their screen shows.
@@ -85,6 +91,7 @@ export query one(user: User, db: State, id: ClaimId) -> Statement {
     funded_ids_now: db.group(id.group_id).topic_ids,
     overlaps: overlaps(db, id.key(), saved, access.claims_on(db, user, saved.date)),
     history: history(db, saved, access.reviews(db, user, id.key())),
+    last_return: last_return(db, saved),
     actions: Action.all.filter(action => access.refusal(user, saved, action) is none),
   }
 }
@@ -96,6 +103,21 @@ spec fn shows(figures: Figures, award: Assessment) -> Bool {
     and figures.minutes == award.minutes
     and figures.hourly_rate == award.hourly_rate
     and figures.amount == award.amount
+}
+
+spec fn gives_reason(db: State, shown: HistoryLine?, steps: [Step]) -> Bool {
+  opaque
+
+  (shown is none) == (every step in steps { step.status is not :returned or step.comment == "" })
+    and every i, step in steps {
+      is_newest = step.status is :returned and step.comment != "" and every j in i + 1..steps.size {
+        steps[j].status is not :returned or steps[j].comment == ""
+      }
+
+      if is_newest {
+        shown?.comment == step.comment and shown?.by == account.name_of(db, step.by)
+      }
+    }
 }
 
 // Whatever has happened since `earlier`, when the registrar's screen was sent, the claim is only
@@ -143,14 +165,25 @@ fn figures_of(db: State, assessed: Assessment) -> Figures {
   }
 }
 
-fn history(db: State, saved: Claim, reviews: [(Text, Review)]) -> List<HistoryLine> {
-  steps = saved.history.map(step => HistoryLine {
-    event: if step.status is :draft { "Taken back" } else { step.status.label },
+fn last_return(db: State, saved: Claim) -> HistoryLine? {
+  claim gives_reason(db, result, saved.history)
+
+  at = try saved.history.find_last_where(step => step.is_registrars_return())
+  line_for(db, saved.history[at])
+}
+
+fn line_for(db: State, step: Step) -> HistoryLine {
+  is_take_back = step.status is :draft | :returned and not step.is_registrars_return()
+  HistoryLine {
+    event: if is_take_back { "Taken back" } else { step.status.label },
     by: account.name_of(db, step.by),
     at: step.at,
     comment: step.comment,
-  })
+  }
+}
 
+fn history(db: State, saved: Claim, reviews: [(Text, Review)]) -> List<HistoryLine> {
+  steps = saved.history.map(step => line_for(db, step))
   notes = reviews.map(((_, review)) => HistoryLine {
     event: "Flag reviewed",
     by: account.name_of(db, review.by),

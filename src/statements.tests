@@ -1,9 +1,10 @@
 import test_tabs { BrowserTab, css }
 import server/scenarios { TestClient }
+import ../share/words { Reason }
 import ./account { signed_in }
 import ./hearing { accept_as, seen_by, set_up }
 import ./main { play }
-import ./people { id_of }
+import ./people { id_of, invited }
 import ./timetable { tuesday }
 import ./representatives
 
@@ -126,5 +127,28 @@ test "a returned claim that's handed in again and taken back is still returned, 
     office = open_claim(registrar, id)
     expect office.texts(css("h1 .badge")) == ["Withdrawn"]
     expect office.texts(css(".history blockquote")) == ["Not on the sign-in sheet"]
+  })
+}
+
+test "a claim that's taken back after two returns gives the newer reason, and who gave it" {
+  play(() => {
+    hearing = set_up()
+    (ann, id) = (hearing.river.client, hearing.river.hand_in(["09:00-11:00 Rosa"]))
+    (other, _) = invited("reg", :registrar)
+    for (registrar, reason) in [(copy hearing.registrar, "Too early"), (other, "Too late")] {
+      registrar.send(
+        Server.decisions.send_back(seen_by(registrar, id), Reason.of(reason) else never)
+      )
+      ann.send(Server.claims.hand_in(seen_by(ann, id)))
+      ann.send(Server.claims.take_back(seen_by(ann, id)))
+      ann.send(Server.claims.hand_in(seen_by(ann, id)))
+    }
+
+    tab = open_claim(ann, id)
+    expect tab.count(css(".alert")) == 0
+    tab.click("Take back to edit")
+    tab.click("Edit")
+    expect tab.texts(css(".alert :is(strong, blockquote)"))
+      == ["reg returned this claim", "Too late"]
   })
 }

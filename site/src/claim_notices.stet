@@ -23,7 +23,7 @@ pub view Notices(statement: Statement, is_registrar: Bool) {
 }
 
 pub view ReturnNotice(statement: Statement) {
-  if statement.status is :returned and statement.history.last() is some(line) {
+  if statement.status is :returned and statement.last_return is some(line) {
     <div class="alert warning">
       <div>
         <strong>"{line.by} returned this claim"</strong><blockquote>{line.comment}</blockquote>
