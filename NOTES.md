@@ -1,17 +1,7 @@
 # Notes
 
 ## Open questions
-The brief doesn't settle these. Each says what the app does until the owner decides otherwise.
-
-1. **Does a wait that's over the limit count up to the limit?** No. None of it counts.
-2. **Is a break in the middle of one topic a wait?** Yes. It lies between two sittings that the group is funded for, so it counts if it's short enough.
-3. **Must a representative be there on both sides of a wait?** No. They get the minutes of it that they attended.
-4. **If one person acts for two groups, who gets a minute that both claim?** The claim that's accepted first. A group's estimate ignores other groups' claims, so it may be too high. Once its claim is accepted, it sees that those minutes were "already counted", but not where.
-5. **What's a minute worth?** One hourly rate applies to everyone, as it stands when the claim is accepted. There are no budgets, receipts or travel costs.
-6. **What happens after a flag?** The accepted claim stands, and the registrar notes what was done. A group can claim minutes that it has gained. Money that was overpaid is settled outside the app.
-8. **If a correction takes a minute from one group's accepted claim, does it pass to another group that claimed the same person?** No. It stays counted on the first claim, even if that money is paid back. The second group can never be paid for it, and its claim isn't flagged.
-10. **Should it take a second registrar to put an account in a group?** It doesn't. So a registrar can invite another address of their own into a group, read its drafts, write a claim, and accept it. The history shows two accounts.
-11. **Is there a limit on a group's claims?** No. One account can fill the registrar's lists with thousands, which have to be returned one by one and stay listed. Disabling the account stops it.
+There are none.
 
 ## Rules that always hold
 
@@ -49,11 +39,18 @@ The brief doesn't settle these. Each says what the app does until the owner deci
 - Nobody can record or claim a time that's still to come in the hearing's time zone. That's checked when the time is saved, and not again if the zone is changed. There's no deadline for claiming.
 - Two topics may be heard at once, but a topic can't overlap itself. A correction or a removal needs a reason, which everyone can read.
 - A wait counts even if a topic that the group isn't funded for is heard during it.
+- None of a wait that's over the limit counts. A break in the middle of one topic is a wait too.
+- A representative needn't be there on both sides of a wait. They get the minutes of it that they attended.
+- If one person acts for two groups, a minute that both claim goes to the claim that's accepted first. A group's estimate ignores other groups' claims, so it may be too high. Once its claim is accepted, it sees that those minutes were "already counted", but not where.
+- A minute that a correction takes from an accepted claim stays counted on it, even if that money is paid back. Another group that claimed the same person can never be paid for it, and its claim isn't flagged for that.
+- One hourly rate applies to everyone, as it stands when the claim is accepted. There are no budgets, receipts or travel costs.
 - Funding and the wait limit apply to every day, including past ones. Changing either flags the accepted claims that it affects, as a correction does. Changing the rate flags nothing.
 - A claim is affected if a minute that it lists starts or stops being eligible, or changes between "heard" and "wait". The flag goes if the change is undone before it's reviewed. After a review, any further change to those minutes opens it again, and only the newest review counts.
+- A flagged claim stands, and the registrar notes what was done. A group can claim minutes that it has gained. Money that was overpaid is settled outside the app.
 - A claim with no eligible minutes can be handed in, but not accepted.
 - A claim that's taken back is a private draft again, unless it has ever been returned. Then it's "Returned" again, with the newest reason and the registrar who gave it, and its history shows that the group took it back. It stays in the registrar's sight while the group edits it, and can be withdrawn but not discarded.
 - A returned claim that an earlier build let its group take back stays a draft, or discarded. Once it's handed in again, it counts as one that has been returned.
+- There's no limit on a group's claims. One account can fill the registrar's lists with thousands, which have to be returned one by one and stay listed. Disabling the account stops it.
 - Each group's claims are numbered from 1. A discarded draft leaves a gap.
 - Representatives whose names differ only in case, spacing, invisible characters, or the kind of apostrophe (' ‘ ’ ʼ) or dash (- ‐ ‑ – —) are the same person, as "J. R. O'Neil" and "j.r. o’neil" are. "ONeil" is someone else. Two people who share a name need something to tell them apart. Groups' and topics' names are compared in the same way.
 - Renaming someone to a name that's taken offers to join the two. The taken name stays, and the old one is free again. They're then one person, who is listed once for each group that had either, and can be joined again. Someone who is on no group's list has to be added to one before they can be renamed.
@@ -64,4 +61,5 @@ The brief doesn't settle these. Each says what the app does until the owner deci
 - Renaming a group, a topic or a person shows everywhere, even on accepted claims.
 - A topic can be removed only if no group is funded for it and it has never been in the timetable. A group can't be removed.
 - A new hearing has a wait limit of 15 minutes, a rate of 50 US dollars and the time zone UTC. The currency can't change once a claim has been accepted.
+- One registrar can put an account in a group by themselves. So they can invite another address of their own, read that group's drafts, write a claim, and accept it. The history shows two accounts.
 - Someone who becomes a registrar leaves their group.
