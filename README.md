@@ -2,7 +2,9 @@
 
 Community groups claim for the time that their representatives spend at a public hearing. The registrar records when each topic was really heard, and which topics each group is funded for. The app marks the eligible minutes as a claim is typed, and the registrar accepts or returns it. A later correction flags an accepted claim, and doesn't change it.
 
-[NOTES.md](NOTES.md) has the rules, and the questions that the brief leaves open.
+Names are matched by one simple rule, which ignores case, spacing and the kind of apostrophe or dash. It can't spot a misspelling, so "Tomm" and "Tom" are two people, and a minute can be paid under each with no notice. A registrar who finds that renames one to the other, which offers to join them, and flags whatever was counted twice.
+
+[NOTES.md](NOTES.md) has the rules.
 
 ## Starting it
 
@@ -18,11 +20,12 @@ Anyone can make an account, but sees only the terms and the timetable until a re
 
 ## What's proved
 
-**For every change that the server can make** (src/rules.stet). The store also checks each of these before it saves anything.
+**For every change that the server can make** (src/rules.stet and join_rules.stet). The store also checks each of these before it saves anything.
 - An accepted claim never changes, and nor does its currency. No claim, group or representative is removed.
-- No minute counts twice for a representative, within a claim or across claims and groups. A representative here is one entry in the register. Matching a typed name to an entry is only tested, and someone who is entered under two names can be paid twice (open question 7 in NOTES.md).
-- A claim is accepted for exactly the minutes that are due: those that it lists, that are eligible by the timetable, funding and wait limit then in force, and that no accepted claim has counted. A minute is marked "already counted" just when that's the only reason that it isn't due. The amount is at the rate then in force, to the nearest cent.
-- Only a group's own people write its claims, and one can't be edited while it stays handed in. Only a registrar who hasn't worked on a claim accepts it, returns it or reviews its flag. A returned claim says why.
+- No minute counts twice for a representative, within a claim or across claims and groups. A representative here is one entry in the register. Matching a typed name to an entry is only tested.
+- Once two entries are joined, no claim is accepted for a minute that either has counted, and every earlier count after a minute's first is saved as flagged. A join is never undone, and nor is what it has flagged, which says who made it and when.
+- A claim is accepted for exactly the minutes that are due: those that it lists, that are eligible by the timetable, funding and wait limit then in force, and that no accepted claim has counted for that person. A minute is marked "already counted" just when that's the only reason that it isn't due. The amount is at the rate then in force, to the nearest cent.
+- Only a group's own people write its claims, and one can't be edited while it stays handed in. Only a registrar who hasn't worked on a claim accepts it, returns it or reviews its flag. A registrar who returns a claim says why, and it then never leaves their sight.
 - A claim's history gains one step for each change of status, with who made it and when. No step is ever edited or dropped, and nor is a review's note.
 - Only a registrar changes the terms, topics, timetable, groups, representatives, who is in a group, or someone else's name.
 - Each change to the timetable adds a line to that day's log, with the old and new sitting, who changed it, and a reason for a correction or a removal. No line is ever edited.
@@ -31,20 +34,25 @@ Anyone can make an account, but sees only the terms and the timetable until a re
 - Handing in, taking back, giving up, accepting, returning and reviewing each go through exactly when that person may do it and their screen is up to date. Accepting also needs a minute that counts, and reviewing needs an open flag. So a valid request isn't refused, and one from an old screen is.
 - A claim is only accepted for the minutes, the amount and the currency that were sent to the registrar's screen, whatever has changed since. A draft saves the people, times and note that were typed. Turning a time into a minute of the day, and which drafts are refused, are only tested.
 
+**Of a join** (src/joins.stet and doubles.stet):
+- It goes through exactly when a registrar asks, and their screen has what they'd be offered now. It joins just those two people, and touches no claim.
+- It flags exactly that person's counts that an earlier one has too, and adds to the flags of just those claims where one of them is new. "Earlier" goes by the turn that's saved as a claim is accepted, or by the time for one that an older build accepted. Saving that turn is only tested.
+
 **Of the queries** (src/statements.stet, ledger.stet and privacy.stet):
-- A claim's screen and the lists of claims send exactly the flag that's due. It's open if any minute that the claim lists has changed between heard, an eligible wait and ineligible since its newest review, or since it was accepted if it has none. Otherwise it's reviewed if such a minute differs from when it was accepted. The full list leaves out none of the reader's claims, apart from discarded drafts.
-- They send an accepted claim's minutes and amount as they were accepted.
-- No query's reply or refusal depends on another group's claims or reviews, or for a registrar, on a draft. That covers each query that reads the hearing's data, apart from the registrar's list of accounts. A new query has to be added to src/privacy.stet by hand.
+- A claim's screen and the lists of claims send exactly the flag that's due. It's open if any minute that the claim lists has changed between heard, an eligible wait and ineligible since its newest review, or since it was accepted if it has none, or if a join has flagged one of its minutes since then. Otherwise it's reviewed if such a minute differs from when it was accepted, or a join has ever flagged one. The full list leaves out none of the reader's claims, apart from discarded drafts.
+- They send an accepted claim's minutes and amount as they were accepted. A claim's screen is sent the newest reason that it was returned for, and who gave it.
+- No query's reply or refusal depends on another group's claims, reviews or flagged minutes, or for a registrar, on a draft. That covers each query that reads the hearing's data, apart from the registrar's list of accounts. A new query has to be added to src/privacy.stet by hand.
 
 **Of the function that marks minutes,** which the page uses too (share/eligibility.stet): given a day's funded sittings, the attendance and what's already been counted, a minute counts exactly when they were there, it hasn't been counted, and a topic was being heard or it lies in a gap between two that's within the limit. The total has each such minute once.
 
-**Where the proofs stop.** They take Stet's store and its accounts on trust, including who is signed in, their role, and that a later id sorts after an earlier one, which is how the newest review is found. A person there is an account, so they don't stop someone who has two (open question 10). They say nothing of a call that panics, or of how long a reply takes. The rules are about this build's changes, so of rows that another build saved, only "no minute counts twice" is checked, when the server starts.
+**Where the proofs stop.** They take Stet's store and its accounts on trust, including who is signed in, their role, and that a later id sorts after an earlier one, which is how the newest review is found. A person there is an account, so they don't stop someone who has two. They say nothing of a call that panics, or of how long a reply takes. The rules are about this build's changes, so of rows that another build saved, only "no minute counts twice" is checked, when the server starts.
 
 ## What's only tested
 
-- That a group learns nothing of another's claims from a mutation's answer or from the spreadsheet. Open question 4 in NOTES.md has the one exception.
+- That a group learns nothing of another's claims from a mutation's answer or from the spreadsheet. It does learn which of its own minutes were counted elsewhere, when its claim is accepted or a join flags it. Those are saved with its claim, so the proof about queries doesn't cover them.
 - That the timetable, the funding and the terms are saved as the registrar typed them. The proofs about minutes begin from what's saved.
 - A group's estimate, and the minutes lost and gained that a flag reports. src/model.tests compares those with a plain model, on generated hearings.
+- The names, groups and number of minutes that a registrar is shown before a join, and each group's list after it.
 - Who may read a group's funding, representatives and accounts, and who may give a role.
 - The limits on what's typed, such as a time that's still to come.
 - People acting at once, lost replies, crashes and restarts.
@@ -55,7 +63,7 @@ With 1,800 claims (30 groups, 60 days, three people each), the registrar's list 
 ## The code
 
 - share/ has what both sides use. Start at share/eligibility.stet, which says which minutes count.
-- src/ is the server. state.stet and claim_row.stet are the saved data, rules.stet and claim_rules.stet are the rules on it, and access.stet says who may see and do what. privacy.stet and its lemmas are only proofs.
+- src/ is the server. state.stet and claim_row.stet are the saved data, rules.stet, claim_rules.stet and join_rules.stet are the rules on it, and access.stet says who may see and do what. privacy.stet and its lemmas are only proofs.
 - site/src/ is the page, with a file for each screen. The .tests files in src/ drive it as several people would.
 
 The page uses Stet's look, data_table, dialog, drafts, toasts, tabs, menus, tooltips and combobox. These parts were left out:
@@ -67,7 +75,7 @@ The page uses Stet's look, data_table, dialog, drafts, toasts, tabs, menus, tool
 ## Putting it online
 Stet's pages are experimental, and `stet doc KNOWN.pages` lists their known bugs.
 
-A new build won't start if it takes two saved names for the same one, as it may if the rule on names has been tightened. It changes nothing, and logs which table they're in. Rename one of them in the old build, and if they're one person, check their claims for a minute that was counted twice.
+A new build won't start if it takes two saved names for the same one, as it may if the rule on names has been tightened. It changes nothing, and logs which table they're in. Rename one of them in the old build. If they're one person, then join them in the new one.
 
 For a hosting service, run `stet release --verify --target x86_64-linux-gnu` and then `stet deploy docker`, which adds a Dockerfile and out/backup. Ship everything in out/, and give it these settings. `stet doc DEPLOY BACKUPS` has the rest.
 - HOST=0.0.0.0 serves other machines, and PORT is 8080 by default. HOSTS lists the names that people call it by, separated by commas, such as notes.example.com or a router's nas.lan or nas.fritz.box. The server refuses any other, apart from an address or a local name such as localhost.

@@ -90,6 +90,13 @@ try {
   await ann("worksheets/for_day", { date });
   const { flag } = await registrar("statements/one", { id });
   await registrar("flags/review", { seen: flag, note: "Noted." });
+
+  // A join reads every claim too.
+  await registrar("representatives/add", { group_id, name: "Roza" });
+  const seen = await registrar("joins/proposal", { id: representative_id, name: "Roza" });
+  await registrar("joins/join", { seen });
+  const { lines } = await registrar("ledger/list");
+  expectSize(lines.filter((it) => it.names[0] === "Roza"), claimCount);
 } finally {
   server.kill();
 }
