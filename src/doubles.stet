@@ -85,7 +85,9 @@ pub fn findings(claims: [Filed], ids: [Text]) -> List<Finding> {
       }
     }
 
-    minutes = without(repeated(counts_on(own, ids), counts), doubled_minutes(own.doublings))
+    if own.saved.award is none { continue }
+    that_day = counts_for_day(counts, own.saved.date)
+    minutes = without(repeated(counts_on(own, ids), that_day), doubled_minutes(own.doublings))
     prove every id: Text {
       every minute: Int {
         is_present(minutes, id, minute) == needs_flag(claims, ids, own, id, minute)
@@ -117,6 +119,17 @@ fn all_counts(claims: [Filed], ids: [Text]) -> List<Count> {
   }
 
   claims.flat_map(it => counts_on(it, ids))
+}
+
+// Without this, each count would be compared with those of every day.
+fn counts_for_day(counts: [Count], date: Date) -> List<Count> {
+  claim every place: Place {
+    every minute: Int {
+      has_earlier(result, date, place, minute) == has_earlier(counts, date, place, minute)
+    }
+  }
+
+  counts.filter(it => it.date == date)
 }
 
 fn counts_on(filed: Filed, ids: [Text]) -> List<Count> {
