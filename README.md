@@ -23,7 +23,7 @@ Anyone can make an account, but sees only the terms and the timetable until a re
 **For every change that the server can make** (src/rules.stet and join_rules.stet). The store also checks each of these before it saves anything.
 - An accepted claim never changes, and nor does its currency. No claim, group or representative is removed.
 - No minute counts twice for a representative, within a claim or across claims and groups. A representative here is one entry in the register. Matching a typed name to an entry is only tested.
-- Once two entries are joined, no claim is accepted for a minute that either has counted, and every earlier count after a minute's first is saved as flagged. A join is never undone, and nor is what it has flagged, which says who made it and when.
+- Once two entries are joined, no claim is accepted for a minute that either has counted, and every count after a minute's first is flagged. A join is never undone, and nor is what it has flagged, which says who made it and when.
 - A claim is accepted for exactly the minutes that are due: those that it lists, that are eligible by the timetable, funding and wait limit then in force, and that no accepted claim has counted for that person. A minute is marked "already counted" just when that's the only reason that it isn't due. The amount is at the rate then in force, to the nearest cent.
 - Only a group's own people write its claims, and one can't be edited while it stays handed in. Only a registrar who hasn't worked on a claim accepts it, returns it or reviews its flag. A registrar who returns a claim says why, and it then never leaves their sight.
 - A claim's history gains one step for each change of status, with who made it and when. No step is ever edited or dropped, and nor is a review's note.
@@ -51,7 +51,7 @@ Anyone can make an account, but sees only the terms and the timetable until a re
 
 - That a group learns nothing of another's claims from a mutation's answer or from the spreadsheet. It does learn which of its own minutes were counted elsewhere, when its claim is accepted or a join flags it. Those are saved with its claim, so the proof about queries doesn't cover them.
 - That the timetable, the funding and the terms are saved as the registrar typed them. The proofs about minutes begin from what's saved.
-- A group's estimate, and the minutes lost and gained that a flag reports. src/model.tests compares those with a plain model, on generated hearings.
+- A group's estimate, and the minutes lost and gained that a flag reports. src/model.tests compares those with a plain model, on generated hearings. The causes that a flag gives are tested by examples.
 - The names, groups and number of minutes that a registrar is shown before a join, and each group's list after it.
 - Who may read a group's funding, representatives and accounts, and who may give a role.
 - The limits on what's typed, such as a time that's still to come.

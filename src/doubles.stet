@@ -88,12 +88,6 @@ pub fn findings(claims: [Filed], ids: [Text]) -> List<Finding> {
     if own.saved.award is none { continue }
     that_day = counts_for_day(counts, own.saved.date)
     minutes = without(repeated(counts_on(own, ids), that_day), doubled_minutes(own.doublings))
-    prove every id: Text {
-      every minute: Int {
-        is_present(minutes, id, minute) == needs_flag(claims, ids, own, id, minute)
-      }
-    }
-
     if not minutes.is_empty() { found.push(Finding { key: own.key, minutes }) }
   }
 

@@ -62,10 +62,6 @@ pub proof fn no_minute_is_kept_twice(
     and b.counts(other.1, minute)
   claim is_flagged(db.doublings_at(one.0), one.1, minute)
     or is_flagged(db.doublings_at(other.0), other.1, minute)
-
-  prove db.is_doubled(one.0, one.1, minute) or db.is_doubled(other.0, other.1, minute)
-  prove not db.lacks_flag(db.person_at(one.1), one.0, one.1, minute)
-  prove not db.lacks_flag(db.person_at(one.1), other.0, other.1, minute)
 }
 
 // Whether these are claims as they're saved, and leave out none that's accepted.
@@ -138,6 +134,7 @@ fn are_joins_kept(before: State, after: State, user_id: Str, at: Moment) -> Bool
   })
 }
 
+// An entry that was already joined only moves with the one that it was joined to.
 fn are_doubles_flagged(before: State, after: State) -> Bool {
   after.representatives.all_changes(before.representatives, (_, was, now) => {
     kept_id = now?.joined_to else return true
@@ -155,7 +152,5 @@ fn is_all_flagged(db: State, person_id: Str) -> Bool {
     doublings: doublings_on(db, key),
   })
 
-  found = db.findings(claims, person_id)
-  prove if found.first() is some(it) { db.lacks_any_flag(person_id, it.key) }
-  found.is_empty()
+  db.findings(claims, person_id).is_empty()
 }

@@ -71,6 +71,7 @@ export mutation join(user: User, edit db: State, edit tx: Tx, seen: Seen<Proposa
     (db.groups.row(id) is none) == ((old db).groups.row(id) is none)
   }
 
+  // It flags each of their counts that an earlier one has too, and nothing else.
   claim if succeeds {
     flags_doubles(State { ..db, doublings: (old db).doublings }, db, kept_id, user.id, tx.now)
   }
@@ -151,12 +152,8 @@ spec fn flags_doubles(
       }
     }
 
-    has_new_one = any id: Text {
-      any minute: Int { before.lacks_flag(person_id, key, id, minute) }
-    }
-
     has_exact_minutes
-      and if has_new_one {
+      and if before.lacks_any_flag(person_id, key) {
         after.doublings.row(key)?.owner == key.0
           and now.size > was.size
           and claim_rules.adds_doublings(was, now, user_id, at)
