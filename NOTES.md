@@ -54,7 +54,7 @@ There are none.
 - Each group's claims are numbered from 1. A discarded draft leaves a gap.
 - Representatives whose names differ only in case, spacing, invisible characters, or the kind of apostrophe (' ‘ ’ ʼ) or dash (- ‐ ‑ – —) are the same person, as "J. R. O'Neil" and "j.r. o’neil" are. "ONeil" is someone else. Two people who share a name need something to tell them apart. Groups' and topics' names are compared in the same way.
 - Renaming someone to a name that's taken offers to join the two. The taken name stays, and the old one is free again. They're then one person, who is listed once for each group that had either, and can be joined again. Someone who is on no group's list has to be added to one before they can be renamed.
-- On a claim that isn't accepted yet, lines under joined names count as one person's. One that was accepted under both still shows each one's minutes as they were accepted, under the one name.
+- On a claim that isn't accepted yet, lines under joined names count as one person's. One that was accepted under both still shows each one's minutes as they were accepted, under the one name. If the old name was chosen on a line that hadn't been saved, the person has to be chosen again.
 - Where accepted claims have counted a joined person's minute more than once, the claim that was accepted first keeps it, even if a correction has taken it from that claim. Each further count, on that claim or another, is a lost minute on its own claim's flag, at that claim's rate. It's lost only once, even if a correction takes it too.
 - A join opens the flag of just those claims on which it finds a newly doubled minute, even if they'd been reviewed. The flag says who joined the names, when, and which minutes were counted twice, but not where. It's reviewed like any other, and never goes.
 - Someone who is taken off a group's list stays on the claims that name them. They can go on a new claim only for a day that has been accepted for them.
