@@ -144,14 +144,60 @@ pub fn without(presences: [Presence], others: [Presence]) -> List<Presence> {
     }
   }
 
-  all_day = Entitlement { heard: [Span { from: 0, to: minutes_per_day }], wait_limit: 0 }
-  marked(tallies_for(all_day, presences, others), mark => mark.counts)
+  var left: List<Presence> = presences
+  for done, other in others {
+    invariant every id: Text {
+      every minute: Int {
+        is_present(left, id, minute)
+          == (is_present(presences, id, minute) and not is_present(others[..done], id, minute))
+      }
+    }
+
+    if left.any(it => it.overlaps(other)) { left = left.flat_map(it => it.less(other)) }
+  }
+
+  left
 }
 
+fn Presence.overlaps(self, other: Presence) -> Bool {
+  @representative_id == other.representative_id and @span.overlaps(other.span)
+}
+
+fn Presence.less(self, other: Presence) -> List<Presence> {
+  claim every id: Text {
+    every minute: Int {
+      is_present(result, id, minute)
+        == (id == @representative_id
+          and @span.has(minute)
+          and not (id == other.representative_id and other.span.has(minute)))
+    }
+  }
+
+  if not @overlaps(other) { return [copy self] }
+  var parts = List<Presence>()
+  for (from, to) in [(@span.from, other.span.from), (other.span.to, @span.to)] {
+    if from < to { parts.push(Presence { ..self, span: Span { from, to } }) }
+  }
+
+  parts
+}
+
+// The same minutes, with none of them twice.
+pub fn merged(presences: [Presence]) -> List<Presence> {
+  claim every id: Text {
+    every minute: Int {
+      is_present(result, id, minute) == is_present(presences, id, minute)
+    }
+  }
+
+  all_day = Entitlement { heard: [Span { from: 0, to: minutes_per_day }], wait_limit: 0 }
+  marked(tallies_for(all_day, presences, []), mark => mark.counts)
+}
+
+pub fn minutes_in(presences: [Presence]) -> Int { presences.sum(it => it.span.minutes()) }
+
 pub fn share_a_minute(these: [Presence], those: [Presence]) -> Bool {
-  these.any(one => those.any(other => {
-    one.representative_id == other.representative_id and one.span.overlaps(other.span)
-  }))
+  these.any(one => those.any(other => one.overlaps(other)))
 }
 
 pub fn count_a_common_minute(these: [Tally], those: [Tally]) -> Bool {

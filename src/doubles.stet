@@ -1,7 +1,7 @@
 // Which minutes accepted claims have counted more than once for a person who had several entries.
 import time { Date }
 import ../share/clock { Span }
-import ../share/tally { Presence, is_present, without }
+import ../share/tally { Presence, is_present, merged, without }
 import ./claim_row { Claim, ClaimKey, Doubling, doubled_minutes, is_flagged }
 
 // A claim, with what earlier joins have found on it.
@@ -87,7 +87,8 @@ pub fn findings(claims: [Filed], ids: [Text]) -> List<Finding> {
 
     if own.saved.award is none { continue }
     that_day = counts_for_day(counts, own.saved.date)
-    minutes = without(repeated(counts_on(own, ids), that_day), doubled_minutes(own.doublings))
+    minutes =
+      without(merged(repeated(counts_on(own, ids), that_day)), doubled_minutes(own.doublings))
     if not minutes.is_empty() { found.push(Finding { key: own.key, minutes }) }
   }
 

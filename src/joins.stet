@@ -3,11 +3,12 @@
 import calls { Seen }
 import server/backend { Tx, User }
 import server/private_rows { Private }
+import ../share/tally { minutes_in }
 import ../share/words { Name }
 import ./access
 import ./claim_row { ClaimKey, Doubling, is_flagged }
 import ./claim_rules
-import ./doubles { Filed, Finding, is_found }
+import ./doubles { Filed, is_found }
 import ./representatives
 import ./state { Group, Representative, State }
 
@@ -23,11 +24,8 @@ export query proposal(user: User, db: State, id: Text, name: Name) -> Proposal? 
   (renamed, kept_id) = (try db.representatives.get(id), try representatives.id_named(db, name))
   if renamed.joined_to is not none or kept_id == id { return none }
   found = doubles.findings(filed_claims(db, user), db.entries_of(id) + db.entries_of(kept_id))
-  Proposal { renamed: shown(db, id), kept: shown(db, kept_id), minutes: minutes_in(found) }
-}
-
-fn minutes_in(found: [Finding]) -> Int {
-  found.sum(finding => finding.minutes.sum(it => it.span.minutes()))
+  minutes = found.sum(finding => minutes_in(finding.minutes))
+  Proposal { renamed: shown(db, id), kept: shown(db, kept_id), minutes }
 }
 
 fn shown(db: State, id: Str) -> Person {
