@@ -5,7 +5,7 @@ import time { Date }
 import server/backend { User }
 import server/private_rows { Private }
 import ../share/status { Action, Status, status_after }
-import ./claim_row { Claim, ClaimKey, Doubling, Review }
+import ./claim_row { Claim, ClaimKey, Deduction, Doubling, Filed, Review }
 import ./roles { Role }
 import ./state { Group, State }
 
@@ -225,6 +225,24 @@ pub spec fn doublings_at(db: State, user: User, key: ClaimKey) -> List<Doubling>
   stored = db.doublings.row(key) else return []
   if user.role < 1 and db.seats.row(user.id) != stored.owner { return [] }
   stored.read(private_rows.read_as(stored.owner)) else []
+}
+
+// What has been deducted from one claim, oldest first.
+pub fn deductions(db: State, user: User, key: ClaimKey) -> List<Deduction> {
+  claim identical(result, deductions_at(db, user, key))
+
+  stored = db.deductions.get(key) else return []
+  open(db, user, stored) else []
+}
+
+pub spec fn deductions_at(db: State, user: User, key: ClaimKey) -> List<Deduction> {
+  stored = db.deductions.row(key) else return []
+  if user.role < 1 and db.seats.row(user.id) != stored.owner { return [] }
+  stored.read(private_rows.read_as(stored.owner)) else []
+}
+
+pub fn filed(db: State, user: User, key: ClaimKey, take saved: Claim) -> Filed {
+  Filed { key, saved, doublings: doublings(db, user, key), deductions: deductions(db, user, key) }
 }
 
 pub fn claiming_group_id(db: State, user: User) -> Text {

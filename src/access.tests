@@ -6,6 +6,7 @@ import ../share/words { Name }
 import ./account { joined, signed_in }
 import ./claims { ClaimId, Version }
 import ./decisions { Offer }
+import ./deductions { deduct_as }
 import ./flags { Flag, flag_for, review_as }
 import ./groups { add_group, set_funding }
 import ./hearing { Hearing, Party, accept_as, add_party, offer_to, seen_by, set_up }
@@ -150,6 +151,7 @@ fn try_everything(client: TestClient, id: ClaimId, model: Offer) {
   _ = client.post_call(Server.decisions.accept(Seen.of(Offer { ..model, version })))
   _ = client.post_call(Server.decisions.send_back(Seen.of(version), "No."))
   _ = client.post_call(Server.flags.review(Seen.of(flag), "Noted."))
+  _ = client.post_call(Server.flags.deduct(Seen.of(flag), "Overpaid."))
 }
 
 fn try_renaming(client: TestClient, party: Party, name: Name) {
@@ -161,6 +163,7 @@ fn try_renaming(client: TestClient, party: Party, name: Name) {
 const only_for_registrars: List<Text> = [
   "/_calls/decisions/accept",
   "/_calls/decisions/send_back",
+  "/_calls/flags/deduct",
   "/_calls/flags/review",
   "/_calls/groups/add",
   "/_calls/groups/change",
@@ -220,8 +223,8 @@ fn set_up_users(name: Str) -> Customer {
   }
 }
 
-// Leaves a claim with each status, a flag that has been reviewed and a join. This has to end the
-// set-up, with the decisions last, or the test won't have the other customer try them.
+// Leaves a claim with each status, a flag that has been reviewed, a deduction and a join. This has
+// to end the set-up, with the decisions last, or the test won't have the other customer try them.
 fn make_claims(admin: TestClient, party: Party, name: Str) {
   (client, line) = (party.client, "09:00-10:30 {name}")
   (accepted, taken_back) = (party.hand_in([line]), party.hand_in([line]))
@@ -234,6 +237,9 @@ fn make_claims(admin: TestClient, party: Party, name: Str) {
   admin.send(Server.decisions.send_back(seen_by(admin, returned), "Check it."))
   set_funding(admin, party.group_id, ["Water", "Air"])
   review_as(admin, accepted)
+  set_funding(admin, party.group_id, ["Air"])
+  _ = deduct_as(admin, accepted)
+  set_funding(admin, party.group_id, ["Water", "Air"])
 
   right_name = Name.of("{name} senior") else panic("it's short")
   _ = admin.send(Server.representatives.add(party.group_id, right_name))

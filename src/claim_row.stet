@@ -3,10 +3,12 @@ import time { Date }
 import server/private_rows { Private }
 import server/store
 import ../share/clock { Span }
-import ../share/eligibility { Entitlement, WaitLimit }
-import ../share/money { Money, Rate }
+import ../share/eligibility { Entitlement, WaitLimit, is_eligible }
+import ../share/money { Money, Rate, worth }
 import ../share/status { Status }
-import ../share/tally { Presence, Tally, counts, is_present, marked, repeats }
+import ../share/tally {
+  Presence, Tally, counts, is_present, marked, minutes_in, repeats, tallies_for, without,
+}
 import ../share/words { Note }
 import ./state { Sitting }
 
@@ -132,6 +134,74 @@ pub fn doubled_minutes(doublings: [Doubling]) -> List<Presence> {
   }
 
   doublings.flat_map(it => copy it.minutes)
+}
+
+// Lost minutes that a registrar has taken off an accepted claim, under the ids that it was accepted
+// with. The claim itself stays as it was.
+pub data Deduction { minutes: List<Presence>, amount: Money, note: Text, by: Text, at: Moment }
+
+pub spec fn is_deducted(deductions: [Deduction], id: Str, minute: Int) -> Bool {
+  opaque
+
+  any it in deductions { is_present(it.minutes, id, minute) }
+}
+
+pub fn deducted_minutes(deductions: [Deduction]) -> List<Presence> {
+  claim every id: Text {
+    every minute: Int {
+      is_present(result, id, minute) == is_deducted(deductions, id, minute)
+    }
+  }
+
+  deductions.flat_map(it => copy it.minutes)
+}
+
+// What it costs to deduct `lost` next. Rounding the total, and not each part, means that a claim
+// which loses every minute in turn is left with exactly nothing.
+pub fn cost_of(lost: [Presence], earlier: [Deduction], hourly_rate: Rate) -> Money {
+  claim result.units + earlier.sum(it => it.amount.units)
+    == worth(earlier.sum(it => minutes_in(it.minutes)) + minutes_in(lost), hourly_rate).units
+
+  minutes = earlier.sum(it => minutes_in(it.minutes)) + minutes_in(lost)
+  worth(minutes, hourly_rate) - Money.units(earlier.sum(it => it.amount.units))
+}
+
+// A claim, with what joins have found on it and what has been deducted from it.
+pub data Filed {
+  key: ClaimKey,
+  saved: Claim,
+  doublings: List<Doubling>,
+  deductions: List<Deduction> = [],
+}
+
+pub spec fn Filed.counts(self, id: Str, minute: Int) -> Bool {
+  @saved.counts(id, minute) and not is_deducted(@deductions, id, minute)
+}
+
+// The minutes that still count on it.
+pub fn Filed.counted(self) -> List<Presence> {
+  claim every id: Text {
+    every minute: Int { is_present(result, id, minute) == @counts(id, minute) }
+  }
+
+  award = @saved.award else return []
+  without(award.counted(), deducted_minutes(@deductions))
+}
+
+// Those of them that it was the first to count.
+pub fn Filed.kept(self) -> List<Presence> { without(@counted(), doubled_minutes(@doublings)) }
+
+// Those that count twice, or aren't eligible on this `day`.
+pub fn Filed.lost(self, day: Entitlement) -> List<Presence> {
+  claim every id: Text {
+    every minute: Int {
+      is_present(result, id, minute)
+        == (@counts(id, minute)
+          and (is_flagged(@doublings, id, minute) or not is_eligible(day, minute)))
+    }
+  }
+
+  without(@counted(), marked(tallies_for(day, @kept(), []), mark => mark.counts))
 }
 
 // A registrar's note on a flag, with the record as it was when they wrote it, and the number of

@@ -3,7 +3,7 @@ import ../share/clock { Span, covers, minutes_per_day }
 import ../share/eligibility { Entitlement, Stretch, is_counted, is_eligible, is_repeat }
 import ../share/money { worth }
 import ../share/tally { Presence, Tally, are_exact, repeats_a_minute, spans_of, total_minutes }
-import ./claim_row { Assessment, Claim, Doubling }
+import ./claim_row { Assessment, Basis, Claim, Deduction, Doubling, Filed, cost_of }
 
 // Whether a group could have made this change. `was` is none for a new claim.
 pub fn is_groups_step(was: Claim?, now: Claim, user_id: Str) -> Bool {
@@ -59,6 +59,18 @@ pub fn adds_doublings(was: [Doubling], now: [Doubling], user_id: Str, at: Moment
   now.size >= was.size
     and now[..was.size] == was
     and now[was.size..].all(it => it.by == user_id and it.at == at)
+}
+
+// Whether a registrar could have made this deduction, going by `today`'s record.
+pub fn is_deduction(filed: Filed, today: Basis, made: Deduction, user_id: Str, at: Moment) -> Bool {
+  award = filed.saved.award else return false
+  not filed.saved.author_ids.has(user_id)
+    and made.by == user_id
+    and made.at == at
+    and not made.note.is_empty()
+    and not made.minutes.is_empty()
+    and made.minutes == filed.lost(today.entitlement())
+    and made.amount == cost_of(made.minutes, filed.deductions, award.hourly_rate)
 }
 
 // Whether the award counts every minute that's due and no other, says "already counted" of just

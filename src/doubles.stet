@@ -2,10 +2,7 @@
 import time { Date }
 import ../share/clock { Span }
 import ../share/tally { Presence, is_present, merged, without }
-import ./claim_row { Claim, ClaimKey, Doubling, doubled_minutes, is_flagged }
-
-// A claim, with what earlier joins have found on it.
-pub data Filed { key: ClaimKey, saved: Claim, doublings: List<Doubling> }
+import ./claim_row { Claim, ClaimKey, Filed, doubled_minutes, is_flagged }
 
 // Minutes of one claim that count twice, and haven't been flagged.
 pub data Finding { key: ClaimKey, minutes: List<Presence> }

@@ -1,17 +1,18 @@
 // Accepted claims that a later change to the record affects. A flag is worked out each time that
 // it's asked for, and isn't saved, so no kind of correction can forget to raise one. Only what a
-// join finds is saved, since a group couldn't be shown that without reading another's claims.
+// join finds is saved, since a group couldn't be shown that without reading another's claims. A
+// registrar answers a flag with a review, or with a deduction, which counts as one.
 import calls { Seen }
 import server/backend { Tx, User }
 import server/private_rows { Private }
 import ../share/eligibility { differs_at, is_eligible }
-import ../share/money { Money, worth }
-import ../share/tally { Presence, Tally, tallies_for, total_minutes, without }
+import ../share/money { Money }
+import ../share/tally { Presence, Tally, minutes_in, tallies_for, total_minutes, without }
 import ../share/words { Reason }
 import ./access
 import ./account
 import ./assessment
-import ./claim_row { Basis, Claim, ClaimKey, Review, doubled_minutes }
+import ./claim_row { Basis, Claim, ClaimKey, Deduction, Review, cost_of }
 import ./claims { ClaimId }
 import ./state { State }
 
@@ -28,7 +29,8 @@ pub spec fn stage_due(db: State, user: User, key: ClaimKey, saved: Claim) -> Sta
     (access.last_review(db, user, key), access.doublings_at(db, user, key).size)
   if is_affected(saved, review?.basis else accepted, today) { return :open }
   if doubling_count > (review?.doubling_count else 0) { return :open }
-  if is_affected(saved, accepted, today) or doubling_count > 0 { :reviewed } else { none }
+  is_lasting = doubling_count > 0 or access.deductions_at(db, user, key).size > 0
+  if is_affected(saved, accepted, today) or is_lasting { :reviewed } else { none }
 }
 
 spec fn is_affected(saved: Claim, earlier: Basis, later: Basis) -> Bool {
@@ -46,7 +48,8 @@ pub fn stage_of(db: State, user: User, key: ClaimKey, saved: Claim) -> Stage? {
   (review, doublings) = (access.last_review(db, user, key), access.doublings(db, user, key))
   stage = stage_for(saved, award.basis, review?.basis, db.basis(key.0, saved.date))
   if doublings.size > (review?.doubling_count else 0) { return :open }
-  if stage is none and not doublings.is_empty() { :reviewed } else { stage }
+  is_lasting = not doublings.is_empty() or not access.deductions(db, user, key).is_empty()
+  if stage is none and is_lasting { :reviewed } else { stage }
 }
 
 // The stage that the record alone would give it.
@@ -81,14 +84,19 @@ pub type Cause = timetable | funding | wait_limit
 // A join that found these minutes of the claim to be counted twice. `by` is a registrar's name.
 pub data Join { by: Text, at: Moment, minutes: List<Presence> }
 
-// `causes` is what has changed in the record, or none if the claim is only flagged for its `joins`.
-// `lost` is the accepted minutes that are counted twice or no longer eligible. `gained` is those
-// that now are, and that no claim has counted. `tallies` is how the claim would be marked today.
+// A deduction as it's shown. `by` is a registrar's name.
+pub data Deducted { minutes: Int, amount: Money, note: Text, by: Text, at: Moment }
+
+// `causes` is what has changed in the record, or none if the claim is only flagged for its `joins`
+// or `deductions`. `lost` is the minutes that still count on it, but count twice or are no longer
+// eligible, and `lost_amount` is what deducting them would take. `gained` is those that now are
+// eligible, and that no claim counts. `tallies` is how the claim would be marked today.
 pub data Flag {
   id: ClaimId,
   stage: Stage,
   causes: List<Cause>?,
   joins: List<Join>,
+  deductions: List<Deducted> = [],
   lost: Int,
   lost_amount: Money,
   gained: Int,
@@ -102,10 +110,8 @@ pub fn flag_on(db: State, user: User, key: ClaimKey, saved: Claim) -> Flag? {
   now = db.basis(key.0, saved.date)
   (day, attended) = (now.entitlement(), db.by_person(saved.attended()))
   taken = assessment.taken_on(db, user, saved.date)
-  (reviewed, doublings) =
-    (access.last_review(db, user, key)?.basis, access.doublings(db, user, key))
-  kept = db.by_person(without(award.counted(), doubled_minutes(doublings)))
-  lost = award.minutes - total_minutes(tallies_for(day, kept, []))
+  (reviewed, filed) = (access.last_review(db, user, key)?.basis, access.filed(db, user, key, saved))
+  (kept, lost) = (db.by_person(filed.kept()), filed.lost(day))
   Flag {
     id: ClaimId.at(key),
     stage,
@@ -114,14 +120,20 @@ pub fn flag_on(db: State, user: User, key: ClaimKey, saved: Claim) -> Flag? {
     } else {
       none
     },
-    joins: doublings.map(it => {
+    joins: filed.doublings.map(it => {
       Join { by: account.name_of(db, it.by), at: it.at, minutes: db.by_person(it.minutes) }
     }),
-    lost,
-    lost_amount: worth(lost, award.hourly_rate),
+    deductions: filed.deductions.map(it => shown(db, it)),
+    lost: minutes_in(lost),
+    lost_amount: cost_of(lost, filed.deductions, award.hourly_rate),
     gained: total_minutes(tallies_for(day, attended, taken)),
     tallies: tallies_for(day, attended, without(taken, kept)),
   }
+}
+
+fn shown(db: State, deduction: Deduction) -> Deducted {
+  Deduction { minutes, amount, note, by, at, .. } = deduction
+  Deducted { minutes: minutes_in(minutes), amount, note, by: account.name_of(db, by), at }
 }
 
 fn has_changed(cause: Cause, earlier: Basis, later: Basis) -> Bool {
@@ -147,7 +159,44 @@ export mutation review(user: User, edit db: State, edit tx: Tx, seen: Seen<Flag>
   flag = flag_on(db, user, key, saved) else fail calls.invalid("This claim is no longer flagged.")
   if flag.stage is :reviewed { fail calls.invalid("This flag has already been reviewed.") }
   seen.check_unchanged(flag)
-  (basis, doubling_count) = (db.basis(key.0, saved.date), flag.joins.size)
+  add_review(edit db, edit tx, user, key, saved, note)
+}
+
+// Takes all of the flag's lost minutes off the claim, which stays as it was too.
+export mutation deduct(user: User, edit db: State, edit tx: Tx, seen: Seen<Flag>, note: Reason) {
+  spec seen_key = seen.value.id.key()
+
+  // It goes through just when the registrar may review it, and saw the flag as it is, with a loss.
+  claim succeeds
+    == (access.allowed_at(old db, user, seen_key, :review) is some(it)
+      and flag_on(old db, user, seen_key, it) == seen.value
+      and seen.value.lost != 0)
+
+  // What's saved is the figure that they were looking at.
+  claim if succeeds {
+    db.deductions_at(seen_key).last() is some(made)
+      and minutes_in(made.minutes) == seen.value.lost
+      and made.amount == seen.value.lost_amount
+      and made.note == note
+  }
+
+  key = seen.value.id.key()
+  saved = access.claim_for(db, user, key, :review)
+  flag = flag_on(db, user, key, saved) else fail calls.invalid("This claim is no longer flagged.")
+  seen.check_unchanged(flag, "This flag has changed since you saw it. Check it, and press again.")
+  if flag.lost == 0 {
+    fail calls.invalid("This claim has no lost minutes to deduct.")
+  }
+
+  filed = access.filed(db, user, key, saved)
+  minutes = filed.lost(db.basis(key.0, saved.date).entitlement())
+  made = Deduction { minutes, amount: flag.lost_amount, note, by: user.id, at: tx.now }
+  add_review(edit db, edit tx, user, key, saved, note)
+  db.deductions.put(key, Private(key.0, filed.deductions + [made]))
+}
+
+fn add_review(edit db: State, edit tx: Tx, user: User, key: ClaimKey, saved: Claim, note: Str) {
+  (basis, doubling_count) = (db.basis(key.0, saved.date), access.doublings(db, user, key).size)
   review = Review { basis, doubling_count, note, by: user.id, at: tx.now }
   db.reviews.insert((key.0, key.1, tx.new_id()), Private(key.0, review))
 }

@@ -67,7 +67,9 @@ pub proof fn no_minute_is_kept_twice(
 // Whether these are claims as they're saved, and leave out none that's accepted.
 pub spec fn State.is_filed_in(self, claims: [Filed]) -> Bool {
   are_saved = every it in claims {
-    identical(@claim_at(it.key), some(it.saved)) and identical(it.doublings, @doublings_at(it.key))
+    identical(@claim_at(it.key), some(it.saved))
+      and identical(it.doublings, @doublings_at(it.key))
+      and identical(it.deductions, @deductions_at(it.key))
   }
 
   are_saved and every key: ClaimKey {
@@ -146,11 +148,6 @@ fn is_all_flagged(db: State, person_id: Str) -> Bool {
   claim result == db.has_all_flags(person_id)
 
   if not db.representatives.has(person_id) { return false }
-  claims = db.claims.all().keys().map(key => Filed {
-    key,
-    saved: opened(db.claims.get(key) else panic("it was just listed")),
-    doublings: doublings_on(db, key),
-  })
-
+  claims = db.claims.all().keys().map(key => filed_at(db, key) else panic("it was just listed"))
   db.findings(claims, person_id).is_empty()
 }

@@ -6,9 +6,9 @@ import server/private_rows { Private }
 import ../share/tally { minutes_in }
 import ../share/words { Name }
 import ./access
-import ./claim_row { ClaimKey, Doubling, is_flagged }
+import ./claim_row { ClaimKey, Doubling, Filed, is_flagged }
 import ./claim_rules
-import ./doubles { Filed, is_found }
+import ./doubles { is_found }
 import ./representatives
 import ./state { Group, Representative, State }
 
@@ -41,9 +41,7 @@ fn names_of_those_listing(groups: [Group], id: Str) -> List<Text> {
 pub fn filed_claims(db: State, user: User) -> List<Filed> {
   claim if user.role >= 1 { db.is_filed_in(result) }
 
-  access.claims(db, user).map(((key, saved)) => {
-    Filed { key, saved, doublings: access.doublings(db, user, key) }
-  })
+  access.claims(db, user).map(((key, saved)) => access.filed(db, user, key, saved))
 }
 
 const look_again = "Something about these two has changed since you saw it. Look again."

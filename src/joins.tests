@@ -20,14 +20,14 @@ import ./decisions
 with scenarios
 
 // Water was heard from 09:00 to 11:00, both groups are funded for it, and the rate is $50.
-fn water_hearing(river_names: [Name], farm_names: [Name]) -> Hearing {
+pub fn water_hearing(river_names: [Name], farm_names: [Name]) -> Hearing {
   registrar = signed_in("admin")
   record_day(registrar, monday, ["09:00-11:00 Water"])
   river = add_party(registrar, "River", "ann", ["Water"], river_names)
   Hearing { registrar, river, farm: add_party(registrar, "Farm", "bo", ["Water"], farm_names) }
 }
 
-fn accepted(registrar: TestClient, party: Party, lines: [Str]) -> ClaimId {
+pub fn accepted(registrar: TestClient, party: Party, lines: [Str]) -> ClaimId {
   id = party.hand_in(lines)
   accept_as(registrar, id)
   id
@@ -188,7 +188,7 @@ test "a participant can't ask for a join" {
 
 // ## Minutes that had been counted twice
 
-fn loss(client: TestClient, id: ClaimId) -> (Stage, Int, Money)? {
+pub fn loss(client: TestClient, id: ClaimId) -> (Stage, Int, Money)? {
   flag_for(client, id).map(flag => (flag.stage, flag.lost, flag.lost_amount))
 }
 

@@ -15,6 +15,7 @@ fn is_record_untouched(before: State, after: State) -> Bool {
     seats,
     reviews,
     doublings,
+    deductions,
     names: _,
     claims: _,
   } = after
@@ -28,6 +29,7 @@ fn is_record_untouched(before: State, after: State) -> Bool {
     and seats.all_changes(before.seats, (_, _, _) => false)
     and reviews.all_changes(before.reviews, (_, _, _) => false)
     and doublings.all_changes(before.doublings, (_, _, _) => false)
+    and deductions.all_changes(before.deductions, (_, _, _) => false)
 }
 
 fn is_logged(before: State, after: State, user_id: Str) -> Bool {

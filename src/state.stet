@@ -2,6 +2,7 @@
 // synced to a log on disk before the reply is sent.
 part rules
 part join_rules
+part payment_rules
 
 import json { Json }
 import time { Date }
@@ -13,15 +14,16 @@ import ../share/clock { Span }
 import ../share/eligibility { WaitLimit, is_eligible }
 import ../share/money { Currency, Rate, worth }
 import ../share/tally {
-  Presence, Tally, count_a_common_minute, counts, is_present, repeats, total_minutes,
+  Presence, Tally, minutes_in, count_a_common_minute, counts, is_present, repeats, total_minutes,
   repeats_a_minute,
 }
 import ../share/words { Name, name_key }
 import ./claim_row {
-  Assessment, Basis, Claim, ClaimIndexes, ClaimKey, Doubling, Review, Visit, is_flagged, was_there,
+  Assessment, Basis, Claim, ClaimIndexes, ClaimKey, Deduction, Doubling, Filed, Review, Visit,
+  is_flagged, was_there,
 }
 import ./claim_rules
-import ./doubles { Filed, Finding, needs_flag, place_at }
+import ./doubles { Finding, needs_flag, place_at }
 import ./roles { Role }
 
 pub data Terms {
@@ -87,6 +89,7 @@ pub type State {
   pub reviews: store.Table<(Text, Int, Text), Private<Review>> = store.Table(),
   // oldest first, for the claims that have any
   pub doublings: store.Table<ClaimKey, Private<List<Doubling>>> = store.Table(),
+  pub deductions: store.Table<ClaimKey, Private<List<Deduction>>> = store.Table(),
 }
 
 pub State is store.Tables
@@ -270,6 +273,16 @@ pub State is saved_state.Stored {
     is_earned = follows_record(before, after)
     kept_earned = tx.keeps_rule("a claim is accepted for just what the record gives", is_earned)
     proved require kept_earned
+
+    are_deductions_fixed = are_deductions_kept(before, after)
+    kept_deductions = tx.keeps_rule("a deduction never changes", are_deductions_fixed)
+    proved require kept_deductions
+
+    is_fair = are_deductions_fair(before, after, tx.user_id, tx.now)
+    kept_fair = tx.keeps_rule("a deduction is made impartially, for just what's lost", is_fair)
+    proved require kept_fair
+
+    tx.guard_rule("no more is deducted than was accepted", are_deductions_covered(before, after))
   }
 
   // This runs after every change too, and a new release tests it on the rows that it starts with.

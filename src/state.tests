@@ -3,6 +3,7 @@
 
 import ../share/clock { span }
 import ../share/eligibility { Mark, Stretch, counted_minutes }
+import ../share/money { Money }
 import ../share/status { Action, Status, status_after }
 import ./claim_row { Step }
 import ./timetable { monday, tuesday }
@@ -432,4 +433,65 @@ test "a join is never undone, and nor is what it has flagged" {
   )
 
   expect broken == rule
+}
+
+// ## Deductions
+
+// The Farmers' claim has lost 09:50–09:56, which is worth $5.
+fn before_deduction() -> State {
+  var db = sample_state()
+  db.sittings.put((monday, "1"), water("09:56-11:00"))
+  db
+}
+
+fn deduction(times: Str = "09:50-09:56", amount: Money = 5.00) -> Deduction {
+  minutes: List<Presence> = [Presence { representative_id: "rosa", span: span(times) }]
+  Deduction { minutes, amount, note: "Overpaid.", by: "reg", at: Moment.epoch() }
+}
+
+fn deduct(edit db: State, made: List<Deduction>, owner: Str = "farm") {
+  db.deductions.put(("farm", 1), Private(owner, made))
+}
+
+test "a deduction is made impartially, for just what's lost" {
+  start = before_deduction()
+  expect broken_from(start, "reg", db => deduct(edit db, [deduction()])) is none
+  expect broken_from(start, "bo", db => deduct(edit db, [Deduction { ..deduction(), by: "bo" }]))
+    == "only a registrar changes the hearing's record"
+  unfair = each(
+    deduction(amount: 4.99),
+    deduction("09:50-09:53", 2.50),
+    deduction("09:50-10:00", 8.33),
+    Deduction { ..deduction(), note: "" },
+    Deduction { ..deduction(), by: "someone else" },
+    Deduction { ..deduction(), at: Moment.epoch() + 1h },
+  )
+  expect broken_from(start, "reg", db => deduct(edit db, [unfair]))
+    == "a deduction is made impartially, for just what's lost"
+
+  var after = copy start
+  deduct(edit after, [Deduction { ..deduction(), by: "ann" }])
+  expect not are_deductions_fair(start, after, "ann", Moment.epoch())  // She wrote the claim.
+}
+
+test "a deduction never changes" {
+  var start = before_deduction()
+  deduct(edit start, [deduction()])
+  broken = broken_from(start, "reg", db => match each("removed", "edited", "replaced", "owner") {
+    "removed" => db.deductions.remove(("farm", 1))
+    "edited" => deduct(edit db, [Deduction { ..deduction(), note: "Sorry." }])
+    "replaced" => deduct(edit db, [deduction(amount: 0.00), deduction()])
+    else => deduct(edit db, [deduction()], owner: "river")
+  })
+
+  expect broken == "a deduction never changes"
+}
+
+// Only rows that no mutation could have saved get past the rules before this one.
+test "no more is deducted than was accepted" {
+  var start = before_deduction()
+  elsewhere = deduction("10:00-10:06")
+  deduct(edit start, [copy elsewhere])
+  expect broken_from(start, "reg", db => deduct(edit db, [elsewhere, deduction()]))
+    == "no more is deducted than was accepted"
 }

@@ -1,0 +1,47 @@
+// The tests behind the rules on money in `State.rules`.
+part of state
+
+// For proofs only: what has been deducted from the claim under this key, whoever is asking.
+pub spec fn State.deductions_at(self, key: ClaimKey) -> List<Deduction> {
+  stored = @deductions.row(key) else return []
+  stored.read(private_rows.read_as(stored.owner)) else []
+}
+
+fn deductions_on(db: State, key: ClaimKey) -> List<Deduction> {
+  claim identical(result, db.deductions_at(key))
+
+  opened(db.deductions.get(key) else return [])
+}
+
+fn filed_at(db: State, key: ClaimKey) -> Filed? {
+  saved = opened(try db.claims.get(key))
+  Filed { key, saved, doublings: doublings_on(db, key), deductions: deductions_on(db, key) }
+}
+
+fn are_deductions_kept(before: State, after: State) -> Bool {
+  after.deductions.all_changes(before.deductions, (key, _, now) => {
+    now?.owner == key.0 and adds_one(deductions_on(before, key), deductions_on(after, key))
+  })
+}
+
+fn adds_one<T: Equal>(was: [T], now: [T]) -> Bool {
+  now.size == was.size + 1 and now[..was.size] == was
+}
+
+fn are_deductions_fair(before: State, after: State, user_id: Str, at: Moment) -> Bool {
+  after.deductions.all_changes(before.deductions, (key, _, _) => {
+    filed = filed_at(before, key) else return false
+    made = deductions_on(after, key).last() else return false
+    claim_rules.is_deduction(filed, before.basis(key.0, filed.saved.date), made, user_id, at)
+  })
+}
+
+fn are_deductions_covered(before: State, after: State) -> Bool {
+  after.deductions.all_changes(before.deductions, (key, _, _) => {
+    award = filed_at(after, key)?.saved.award else return false
+    made = deductions_on(after, key)
+    made.all(it => it.amount >= 0.00)
+      and made.sum(it => it.amount) <= award.amount
+      and made.sum(it => minutes_in(it.minutes)) <= award.minutes
+  })
+}
