@@ -197,24 +197,13 @@ pub fn merged(presences: [Presence]) -> List<Presence> {
 pub fn minutes_in(presences: [Presence]) -> Int { presences.sum(it => it.span.minutes()) }
 
 pub fn share_a_minute(these: [Presence], those: [Presence]) -> Bool {
-  these.any(one => those.any(other => one.overlaps(other)))
-}
-
-pub fn count_a_common_minute(these: [Tally], those: [Tally]) -> Bool {
-  claim every id: Text {
-    every minute: Int {
-      if counts(these, id, minute) and counts(those, id, minute) { result }
+  claim result == any id: Text {
+    any minute: Int {
+      is_present(these, id, minute) and is_present(those, id, minute)
     }
   }
 
-  these.any(one => those.any(other => {
-    one.representative_id == other.representative_id
-      and one.stretches.any(a => other.stretches.any(b => count_together(a, b)))
-  }))
-}
-
-fn count_together(a: Stretch, b: Stretch) -> Bool {
-  a.mark.counts and b.mark.counts and a.span.overlaps(b.span)
+  these.any(one => those.any(other => one.overlaps(other)))
 }
 
 // Whether one claim has someone twice, or has stretches that overlap or are out of order.
@@ -230,31 +219,4 @@ pub fn repeats_a_minute(tallies: [Tally]) -> Bool {
   }
 
   false
-}
-
-pub proof fn stays_apart(these: [Tally], those: [Tally]) {
-  require every id: Text {
-    every minute: Int {
-      not (counts(these, id, minute) and counts(those, id, minute))
-    }
-  }
-
-  claim not count_a_common_minute(these, those)
-
-  // If two stretches overlap, the later start is a minute of both.
-  prove every one in these {
-    every other in those {
-      every a in one.stretches {
-        every b in other.stretches {
-          not (one.representative_id == other.representative_id and count_together(a, b))
-        }
-      }
-    }
-  } by {
-    if one.representative_id == other.representative_id and count_together(a, b) {
-      minute = max(a.span.from, b.span.from)
-      prove counts(these, one.representative_id, minute)
-      prove counts(those, one.representative_id, minute)
-    }
-  }
 }

@@ -3,15 +3,14 @@ import time { Date }
 import server/backend { User }
 import ../share/money { worth }
 import ../share/tally {
-  Presence, Tally, count_a_common_minute, stays_apart, counts, is_present, repeats,
-  repeats_a_minute, tallies_for, total_minutes,
+  Presence, Tally, counts, is_present, without, repeats_a_minute, tallies_for, total_minutes,
 }
 import ./access
-import ./claim_row { Assessment, Claim, ClaimKey }
+import ./claim_row { Assessment, Claim, ClaimKey, Filed, is_deducted }
 import ./state { State }
 
-// A registrar's answer allows for every group's accepted claims. A group's allows only for its own,
-// since the difference would show what another group has claimed.
+// A registrar's answer allows for every group's accepted claims and deductions. A group's allows
+// only for its own, since the difference would show what another group has claimed.
 pub fn assess(db: State, user: User, group_id: Str, saved: Claim) -> Assessment {
   claim if user.role >= 1 { db.is_due(group_id, saved.date, saved.visits, result) }
   claim if user.role >= 1 { is_apart(db, saved.date, result.tallies) }
@@ -20,16 +19,6 @@ pub fn assess(db: State, user: User, group_id: Str, saved: Claim) -> Assessment 
   basis = db.basis(group_id, saved.date)
   attended = db.by_person(saved.attended())
   tallies = tallies_for(basis.entitlement(), attended, taken_on(db, user, saved.date))
-  prove every key: ClaimKey {
-    if user.role >= 1 and award_at(db, key, saved.date) is some(other) {
-      not count_a_common_minute(tallies, other.tallies)
-    }
-  } by {
-    if user.role >= 1 and award_at(db, key, saved.date) is some(other) {
-      stays_apart(tallies, other.tallies)
-    }
-  }
-
   prove every id: Text {
     every minute: Int {
       if user.role >= 1 {
@@ -53,56 +42,95 @@ pub fn current(db: State, user: User, group_id: Str, saved: Claim) -> Assessment
   saved.award else assess(db, user, group_id, saved)
 }
 
-// Whether this user can tell that an accepted claim has counted this minute. A group can't see
-// another's claim, but remembers that one of its own was told "already counted".
+// Whether this minute still counts on an accepted claim that this user can see.
 pub spec fn is_taken(db: State, user: User, date: Date, id: Str, minute: Int) -> Bool {
   opaque
 
   any key: ClaimKey {
     access.visible_at(db, user, key) is some(saved)
       and saved.date == date
-      and takes(user, saved, id, minute)
+      and access.filed(db, user, key, saved).counts(id, minute)
   }
 }
 
-spec fn takes(user: User, saved: Claim, id: Str, minute: Int) -> Bool {
-  award = saved.award else return false
-  counts(award.tallies, id, minute) or (user.role < 1 and repeats(award.tallies, id, minute))
+// A group can't see another's claim or deduction, but remembers what it was told on its own claims.
+// That holds until it gives up the minute itself, since the count that it was told of may be that.
+spec fn is_remembered(db: State, claims: [Filed], person_id: Str, minute: Int) -> Bool {
+  opaque
+
+  any own in claims { is_remembered_on(db, own, claims, person_id, minute) }
+}
+
+spec fn is_remembered_on(
+  db: State,
+  own: Filed,
+  claims: [Filed],
+  person_id: Str,
+  minute: Int,
+) -> Bool {
+  opaque
+
+  was_told = any id: Text { db.person_at(id) == person_id and own.tells_of(id, minute) }
+  was_told and not any id: Text {
+    db.person_at(id) == person_id and any it in claims { it.frees(own.saved.turn, id, minute) }
+  }
 }
 
 pub fn taken_on(db: State, user: User, date: Date) -> List<Presence> {
   claim every person_id: Text {
     every minute: Int {
-      is_present(result, person_id, minute) == any id: Text {
+      is_counted = any id: Text {
         db.person_at(id) == person_id and is_taken(db, user, date, id, minute)
       }
+
+      is_present(result, person_id, minute)
+        == (is_counted
+          or (user.role < 1 and is_remembered(db, filed_on(db, user, date), person_id, minute)))
     }
   }
 
-  db.by_person(taken_by(user, access.accepted_on(db, user, date)))
+  claims = filed_on(db, user, date)
+  counted = db.by_person(claims.flat_map(it => it.counted()))
+  if access.is_registrar(user) { counted } else { counted + remembered(db, claims) }
 }
 
-fn taken_by(user: User, others: [(ClaimKey, Claim)]) -> List<Presence> {
-  claim every id: Text {
+pub fn filed_on(db: State, user: User, date: Date) -> List<Filed> {
+  access.accepted_on(db, user, date).map(((key, saved)) => access.filed(db, user, key, saved))
+}
+
+fn remembered(db: State, claims: [Filed]) -> List<Presence> {
+  claim every person_id: Text {
     every minute: Int {
-      is_present(result, id, minute) == any (_, other) in others { takes(user, other, id, minute) }
+      is_present(result, person_id, minute) == is_remembered(db, claims, person_id, minute)
     }
   }
 
-  var taken = List<Presence>()
-  for (_, other) in others {
-    award = other.award else continue
-    taken.append(award.counted())
-    if not access.is_registrar(user) { taken.append(award.repeated()) }
+  deducted_from = claims.filter(it => not it.deductions.is_empty())
+  claims.flat_map(own => remembered_on(db, own, deducted_from))
+}
+
+fn remembered_on(db: State, own: Filed, claims: [Filed]) -> List<Presence> {
+  claim every person_id: Text {
+    every minute: Int {
+      is_present(result, person_id, minute) == is_remembered_on(db, own, claims, person_id, minute)
+    }
   }
 
-  taken
+  told = db.by_person(own.counted_elsewhere())
+  if told.is_empty() { return [] }
+  without(told, db.by_person(claims.flat_map(it => it.freed_since(own.saved.turn))))
 }
 
 // Nobody is paid twice for a minute, on these tallies or on any group's accepted claim.
 pub spec fn is_apart(db: State, date: Date, tallies: [Tally]) -> Bool {
   not repeats_a_minute(tallies) and every key: ClaimKey {
-    if award_at(db, key, date) is some(other) { not count_a_common_minute(tallies, other.tallies) }
+    every id: Text {
+      every minute: Int {
+        if db.claim_at(key) is some(other) and other.date == date and other.counts(id, minute) {
+          not counts(tallies, id, minute) or is_deducted(db.deductions_at(key), id, minute)
+        }
+      }
+    }
   }
 }
 
@@ -120,9 +148,4 @@ pub spec fn is_new_under_any_name(db: State, date: Date, tallies: [Tally]) -> Bo
       }
     }
   }
-}
-
-spec fn award_at(db: State, key: ClaimKey, date: Date) -> Assessment? {
-  saved = try db.claim_at(key)
-  if saved.date == date { saved.award } else { none }
 }

@@ -137,8 +137,15 @@ pub fn doubled_minutes(doublings: [Doubling]) -> List<Presence> {
 }
 
 // Lost minutes that a registrar has taken off an accepted claim, under the ids that it was accepted
-// with. The claim itself stays as it was.
-pub data Deduction { minutes: List<Presence>, amount: Money, note: Text, by: Text, at: Moment }
+// with. The claim itself stays as it was. `turn` is that of the day's newest accepted claim.
+pub data Deduction {
+  minutes: List<Presence>,
+  amount: Money,
+  note: Text,
+  by: Text,
+  at: Moment,
+  turn: Int,
+}
 
 pub spec fn is_deducted(deductions: [Deduction], id: Str, minute: Int) -> Bool {
   opaque
@@ -202,6 +209,38 @@ pub fn Filed.lost(self, day: Entitlement) -> List<Presence> {
   }
 
   without(@counted(), marked(tallies_for(day, @kept(), []), mark => mark.counts))
+}
+
+// Whether its group has been told on it that this minute is counted somewhere else.
+pub spec fn Filed.tells_of(self, id: Str, minute: Int) -> Bool {
+  @saved.award is some(award)
+    and (repeats(award.tallies, id, minute) or is_flagged(@doublings, id, minute))
+}
+
+pub fn Filed.counted_elsewhere(self) -> List<Presence> {
+  claim every id: Text {
+    every minute: Int { is_present(result, id, minute) == @tells_of(id, minute) }
+  }
+
+  award = @saved.award else return []
+  award.repeated() + doubled_minutes(@doublings)
+}
+
+// Whether it had this minute first, and gave it up after the day's claim with this `turn` had been
+// accepted. Deducting a minute's second count frees nothing.
+pub spec fn Filed.frees(self, turn: Int, id: Str, minute: Int) -> Bool {
+  opaque
+
+  not is_flagged(@doublings, id, minute)
+    and any it in @deductions { it.turn >= turn and is_present(it.minutes, id, minute) }
+}
+
+pub fn Filed.freed_since(self, turn: Int) -> List<Presence> {
+  claim every id: Text {
+    every minute: Int { is_present(result, id, minute) == @frees(turn, id, minute) }
+  }
+
+  without(deducted_minutes(@deductions.filter(it => it.turn >= turn)), doubled_minutes(@doublings))
 }
 
 // A registrar's note on a flag, with the record as it was when they wrote it, and the number of

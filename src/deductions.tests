@@ -7,8 +7,9 @@ import ../share/words { Reason }
 import ./account { signed_in }
 import ./claims { ClaimId }
 import ./flags { flag_for, review_as }
-import ./hearing { Hearing }
-import ./joins { accepted, join_as, loss, water_hearing }
+import ./groups { set_funding }
+import ./hearing { Hearing, Party, accept_as, offer_to }
+import ./joins { accepted, join_as, loss, proposed, water_hearing }
 import ./main { play }
 import ./people { id_of, invited }
 import ./terms { set_terms }
@@ -142,5 +143,100 @@ test "of two registrars who deduct at once, just one goes through" {
       expect replies.count(reply => reply.status() < 300) == 1
       expect deductions_on(registrar, id).size == 1
     })
+  })
+}
+
+// ## Claiming a deducted minute
+
+// The minutes that a new claim would get: by the group's estimate, and then by the registrar's.
+fn would_get(registrar: TestClient, party: Party, line: Str) -> (Int, Int) {
+  id = party.hand_in([line])
+  (
+    party.client.send(Server.statements.one(id)).figures.minutes,
+    registrar.send(Server.statements.one(id)).figures.minutes,
+  )
+}
+
+// Has the sitting end at `time` for long enough to deduct what that takes from this claim.
+fn deduct_from(registrar: TestClient, id: ClaimId, time: Str) {
+  correct_sitting(registrar, monday, "09:00", "09:00-{time} Water")
+  _ = deduct_as(registrar, id)
+  correct_sitting(registrar, monday, "09:00", "09:00-11:00 Water")
+}
+
+test "a group can claim its deducted minutes again, even after being told that they were counted" {
+  play(() => {
+    Hearing { registrar, river, .. } = water_hearing(["Rosa"], [])
+    first = accepted(registrar, river, ["09:00-11:00 Rosa"])
+    deduct_from(registrar, first, "10:30")
+    expect flag_for(river.client, first)?.gained == 30
+    expect would_get(registrar, river, "09:00-11:00 Rosa") == (30, 30)
+
+    // This claim has 09:00–10:30 as "already counted".
+    _ = accepted(registrar, river, ["09:00-11:00 Rosa"])
+    expect would_get(registrar, river, "09:00-11:00 Rosa") == (0, 0)
+    deduct_from(registrar, first, "10:20")
+    expect would_get(registrar, river, "09:00-11:00 Rosa") == (10, 10)
+  })
+}
+
+test "another group can have a deducted minute, but isn't told of it, by a flag or an estimate" {
+  play(() => {
+    Hearing { registrar, river, farm } = water_hearing(["Rosa"], ["Rosa"])
+    rivers = accepted(registrar, river, ["09:00-10:00 Rosa"])
+    farms = accepted(registrar, farm, ["09:00-11:00 Rosa"])
+    set_funding(registrar, river.group_id, [])
+    review_as(registrar, rivers)
+    expect would_get(registrar, farm, "09:00-11:00 Rosa") == (0, 0)
+    _ = deduct_as(registrar, rivers)
+    expect flag_for(registrar, farms) is none
+    expect would_get(registrar, farm, "09:00-11:00 Rosa") == (0, 60)
+  })
+}
+
+test "a group that's told of a count after its own deduction remembers that" {
+  play(() => {
+    Hearing { registrar, river, farm } = water_hearing(["Rosa"], ["Rosa"])
+    deduct_from(registrar, accepted(registrar, river, ["09:00-11:00 Rosa"]), "10:00")
+    _ = accepted(registrar, farm, ["10:00-10:40 Rosa"])
+    expect would_get(registrar, river, "09:00-11:00 Rosa") == (60, 20)
+    _ = accepted(registrar, river, ["09:00-10:50 Rosa"])
+    expect would_get(registrar, river, "09:00-11:00 Rosa") == (10, 10)
+  })
+}
+
+test "a minute is free only once every count of it has been deducted" {
+  play(() => {
+    Hearing { registrar, river, farm } = water_hearing(["Tomm"], ["Tom"])
+    rivers = accepted(registrar, river, ["09:00-10:00 Tomm"])
+    farms = accepted(registrar, farm, ["09:30-11:00 Tom"])
+    join_as(registrar, river, "Tomm", "Tom")
+    if each(true, false) {
+      expect deduct_as(registrar, farms) == 25.00 and flag_for(farm.client, farms)?.gained == 0
+      expect would_get(registrar, farm, "09:30-10:00 Tom") == (0, 0)
+      set_funding(registrar, river.group_id, [])
+      _ = deduct_as(registrar, rivers)
+    } else {
+      set_funding(registrar, river.group_id, [])
+      _ = deduct_as(registrar, rivers)
+      expect would_get(registrar, farm, "09:30-10:00 Tom") == (0, 0)
+      expect deduct_as(registrar, farms) == 25.00
+    }
+
+    expect would_get(registrar, farm, "09:30-10:00 Tom") == (0, 30)
+  })
+}
+
+test "a join ignores a count that has been deducted, whether it was the first or the second" {
+  play(() => {
+    Hearing { registrar, river, farm } = water_hearing(["Tomm"], ["Tom"])
+    rivers = accepted(registrar, river, ["09:00-10:00 Tomm"])
+    farms = accepted(registrar, farm, ["09:30-11:00 Tom"])
+    (party, id, other_id) = each((river, rivers, farms), (farm, farms, rivers))
+    set_funding(registrar, party.group_id, [])
+    _ = deduct_as(registrar, id)
+    expect proposed(registrar, river, "Tomm", "Tom").minutes == 0
+    join_as(registrar, river, "Tomm", "Tom")
+    expect loss(registrar, id) == (:reviewed, 0, 0.00) and loss(registrar, other_id) is none
   })
 }

@@ -22,7 +22,7 @@ fn place_of(key: ClaimKey, saved: Claim, id: Str) -> Place {
   (saved.turn, saved.history.last()?.at else panic("accepting it was a step"), key, id)
 }
 
-// Some minutes that an accepted claim has counted for one entry.
+// Some minutes that still count on an accepted claim, for one entry.
 data Count { date: Date, place: Place, presence: Presence }
 
 // Whether any of these claims counts this minute for one of `ids`, ahead of `place`.
@@ -38,7 +38,7 @@ pub spec fn is_counted_before(
   any other in claims {
     any id in ids {
       other.saved.date == date
-        and other.saved.counts(id, minute)
+        and other.counts(id, minute)
         and place_at(other.key, other.saved, id) < place
     }
   }
@@ -48,7 +48,7 @@ pub spec fn needs_flag(claims: [Filed], ids: [Text], own: Filed, id: Str, minute
   opaque
 
   ids.has(id)
-    and own.saved.counts(id, minute)
+    and own.counts(id, minute)
     and is_counted_before(claims, ids, own.saved.date, place_at(own.key, own.saved, id), minute)
     and not is_flagged(own.doublings, id, minute)
 }
@@ -134,12 +134,11 @@ fn counts_on(filed: Filed, ids: [Text]) -> List<Count> {
     every minute: Int {
       (any it in result {
         it.presence.representative_id == id and it.presence.span.has(minute)
-      }) == (ids.has(id) and filed.saved.counts(id, minute))
+      }) == (ids.has(id) and filed.counts(id, minute))
     }
   }
 
-  award = filed.saved.award else return []
-  award.counted().filter(it => ids.has(it.representative_id)).map(presence => Count {
+  filed.counted().filter(it => ids.has(it.representative_id)).map(presence => Count {
     date: filed.saved.date,
     place: place_of(filed.key, filed.saved, presence.representative_id),
     presence,

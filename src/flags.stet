@@ -190,7 +190,8 @@ export mutation deduct(user: User, edit db: State, edit tx: Tx, seen: Seen<Flag>
 
   filed = access.filed(db, user, key, saved)
   minutes = filed.lost(db.basis(key.0, saved.date).entitlement())
-  made = Deduction { minutes, amount: flag.lost_amount, note, by: user.id, at: tx.now }
+  turn = db.claims.count_by(it => it.accepted, saved.date)
+  made = Deduction { minutes, amount: flag.lost_amount, note, by: user.id, at: tx.now, turn }
   add_review(edit db, edit tx, user, key, saved, note)
   db.deductions.put(key, Private(key.0, filed.deductions + [made]))
 }

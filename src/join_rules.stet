@@ -13,12 +13,12 @@ pub spec fn State.is_doubled(self, key: ClaimKey, id: Str, minute: Int) -> Bool 
   opaque
 
   saved = @claim_at(key) else return false
-  saved.counts(id, minute) and any other_key: ClaimKey {
+  @counts_at(key, id, minute) and any other_key: ClaimKey {
     any other_id: Text {
       @claim_at(other_key) is some(other)
         and @person_at(other_id) == @person_at(id)
         and other.date == saved.date
-        and other.counts(other_id, minute)
+        and @counts_at(other_key, other_id, minute)
         and place_at(other_key, other, other_id) < place_at(key, saved, id)
     }
   }
@@ -58,8 +58,8 @@ pub proof fn no_minute_is_kept_twice(
   require db.claim_at(one.0) is some(a)
     and db.claim_at(other.0) is some(b)
     and a.date == b.date
-    and a.counts(one.1, minute)
-    and b.counts(other.1, minute)
+    and db.counts_at(one.0, one.1, minute)
+    and db.counts_at(other.0, other.1, minute)
   claim is_flagged(db.doublings_at(one.0), one.1, minute)
     or is_flagged(db.doublings_at(other.0), other.1, minute)
 }

@@ -175,7 +175,7 @@ fn is_what_record_gives(db: State, group_id: Str, saved: Claim, award: Assessmen
     and claim_rules.is_earned(award, attended, taken)
 }
 
-// Every minute that any group's accepted claim has counted on this day.
+// Every minute of this day that still counts on any group's accepted claim.
 fn counted_on(db: State, date: Date) -> List<Presence> {
   claim every id: Text {
     every minute: Int {
@@ -196,37 +196,41 @@ fn counted_on(db: State, date: Date) -> List<Presence> {
   for done, key in keys {
     invariant every id: Text {
       every minute: Int {
-        is_present(counted, id, minute) == any i in 0..done {
-          db.claims.row(keys[i]) is some(stored)
-            and opened(stored).award is some(earlier)
-            and counts(earlier.tallies, id, minute)
-        }
+        is_present(counted, id, minute) == any i in 0..done { db.counts_at(keys[i], id, minute) }
       }
     }
 
-    stored = db.claims.get(key) else continue
-    if opened(stored).award is some(award) { counted.append(award.counted()) }
+    counted.append(counted_at(db, key))
   }
 
   counted
+}
+
+fn counted_at(db: State, key: ClaimKey) -> List<Presence> {
+  claim every id: Text {
+    every minute: Int {
+      is_present(result, id, minute) == db.counts_at(key, id, minute)
+    }
+  }
+
+  filed_at(db, key)?.counted() else []
 }
 
 fn counts_once(before: State, after: State) -> Bool {
   after.claims.all_changes(before.claims, (key, _, now) => {
     saved = opened(now else return true)
     award = saved.award else return true
-    not repeats_a_minute(award.tallies)
-      and not is_counted_elsewhere(after, key, saved.date, award.tallies)
+    not repeats_a_minute(award.tallies) and not is_counted_elsewhere(after, key, saved.date)
   })
 }
 
-fn is_counted_elsewhere(db: State, key: ClaimKey, date: Date, tallies: [Tally]) -> Bool {
+fn is_counted_elsewhere(db: State, key: ClaimKey, date: Date) -> Bool {
   claim result == any other_key: ClaimKey {
-    other_key != key
-      and db.claims.row(other_key) is some(stored)
-      and opened(stored).date == date
-      and opened(stored).award is some(other)
-      and count_a_common_minute(tallies, other.tallies)
+    other_key != key and db.claim_at(other_key)?.date == date and any id: Text {
+      any minute: Int {
+        db.counts_at(key, id, minute) and db.counts_at(other_key, id, minute)
+      }
+    }
   }
 
   keys = db.claims.all_with_key(it => it.date, date).keys()
@@ -240,12 +244,8 @@ fn is_counted_elsewhere(db: State, key: ClaimKey, date: Date, tallies: [Tally]) 
     if db.claims.row(it) is some(stored) and opened(stored).date == date { keys.has(it) }
   }
 
-  keys.any(other_key => {
-    other_key != key
-      and db.claims.get(other_key) is some(stored)
-      and opened(stored).award is some(other)
-      and count_a_common_minute(tallies, other.tallies)
-  })
+  own = counted_at(db, key)
+  keys.any(other_key => other_key != key and share_a_minute(own, counted_at(db, other_key)))
 }
 
 // The rules have to read every group's claims. A claim in main.stet stops anything else from

@@ -14,13 +14,13 @@ import ../share/clock { Span }
 import ../share/eligibility { WaitLimit, is_eligible }
 import ../share/money { Currency, Rate, worth }
 import ../share/tally {
-  Presence, Tally, minutes_in, count_a_common_minute, counts, is_present, repeats, total_minutes,
+  Presence, Tally, minutes_in, share_a_minute, counts, is_present, repeats, total_minutes,
   repeats_a_minute,
 }
 import ../share/words { Name, name_key }
 import ./claim_row {
   Assessment, Basis, Claim, ClaimIndexes, ClaimKey, Deduction, Doubling, Filed, Review, Visit,
-  is_flagged, was_there,
+  is_deducted, is_flagged, was_there,
 }
 import ./claim_rules
 import ./doubles { Finding, needs_flag, place_at }
@@ -143,12 +143,16 @@ pub spec fn State.has_counted_for(self, date: Date, person_id: Str, minute: Int)
 pub spec fn State.has_counted(self, date: Date, id: Str, minute: Int) -> Bool {
   opaque
 
-  any key: ClaimKey {
-    @claim_at(key) is some(saved)
-      and saved.date == date
-      and saved.award is some(award)
-      and counts(award.tallies, id, minute)
-  }
+  any key: ClaimKey { @claim_at(key)?.date == date and @counts_at(key, id, minute) }
+}
+
+// Whether the claim under this key was accepted for this minute, and it hasn't been deducted there.
+pub spec fn State.counts_at(self, key: ClaimKey, id: Str, minute: Int) -> Bool {
+  opaque
+
+  @claim_at(key) is some(saved)
+    and saved.counts(id, minute)
+    and not is_deducted(@deductions_at(key), id, minute)
 }
 
 pub fn State.representative_name(self, id: Str) -> Name {

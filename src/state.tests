@@ -446,7 +446,7 @@ fn before_deduction() -> State {
 
 fn deduction(times: Str = "09:50-09:56", amount: Money = 5.00) -> Deduction {
   minutes: List<Presence> = [Presence { representative_id: "rosa", span: span(times) }]
-  Deduction { minutes, amount, note: "Overpaid.", by: "reg", at: Moment.epoch() }
+  Deduction { minutes, amount, note: "Overpaid.", by: "reg", at: Moment.epoch(), turn: 1 }
 }
 
 fn deduct(edit db: State, made: List<Deduction>, owner: Str = "farm") {
@@ -494,4 +494,16 @@ test "no more is deducted than was accepted" {
   deduct(edit start, [copy elsewhere])
   expect broken_from(start, "reg", db => deduct(edit db, [elsewhere, deduction()]))
     == "no more is deducted than was accepted"
+}
+
+test "a minute that's deducted is due to the next claim, and one that isn't stays counted" {
+  var start = sample_state()
+  deduct(edit start, [deduction()])
+  marks = ["09:10-09:56 heard", "09:56-10:00 already_counted"]
+  expect broken_from(start, "reg", db => file(edit db, 2, accepted(db, marks))) is none
+  expect broken_from(start, "reg", db => file(edit db, 2, accepted(db))) == just_what_is_due
+
+  var after = copy start
+  file(edit after, 2, accepted(start, ["09:10-09:57 heard"]))
+  expect not counts_once(start, after)
 }

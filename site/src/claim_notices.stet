@@ -37,7 +37,7 @@ view OverlapNotice(other: Overlap) {
     <div>
       <a href={claim_link(other.id)}>"Claim {other.id.number} of {other.group_name}"</a>
       " ({other.status.label.lower_ascii()}) also has {locale.list(other.names)} for some of this time. "
-      "A minute counts only on the first claim that's accepted for it."
+      "A minute counts only on the first claim that's accepted for it, unless it's deducted there."
     </div>
   </div>
 }
