@@ -1,7 +1,8 @@
 // Deducting a flag's lost minutes. payments.tests follows the money from there.
 import calls { Seen }
 import tasks
-import server/scenarios { TestClient, kill, start }
+import test_tabs { css }
+import server/scenarios { TestClient, kill, start, wait }
 import ../share/money { Money }
 import ../share/words { Reason }
 import ./account { signed_in }
@@ -14,7 +15,7 @@ import ./main { play }
 import ./people { id_of, invited }
 import ./terms { set_terms }
 import ./timetable { correct_sitting, monday }
-import ./statements
+import ./statements { open_claim, totals }
 
 with scenarios
 
@@ -238,5 +239,54 @@ test "a join ignores a count that has been deducted, whether it was the first or
     expect proposed(registrar, river, "Tomm", "Tom").minutes == 0
     join_as(registrar, river, "Tomm", "Tom")
     expect loss(registrar, id) == (:reviewed, 0, 0.00) and loss(registrar, other_id) is none
+  })
+}
+
+// ## On the claim's screen
+
+test "the registrar sees the figure first, and the group sees who, when and why" with test_tabs {
+  play(() => {
+    Hearing { registrar, river, .. } = water_hearing(["Rosa"], [])
+    id = accepted(registrar, river, ["09:00-10:00 Rosa"])
+    correct_sitting(registrar, monday, "09:00", "09:20-11:00 Water")
+    _ = deduct_as(registrar, id, "It began late.")
+    correct_sitting(registrar, monday, "09:20", "09:40-11:00 Water")
+    if each(true, false) { review_as(registrar, id) }
+    tab = open_claim(river.client, id)
+    expect tab.texts(css(".flag li")) == ["No longer eligible: 20 min, worth $16.66"]
+    expect tab.count(css(".flag button")) == 0
+
+    office = open_claim(registrar, id)
+    office.click("Deduct")
+    expect office.is_visible("Deduct 20 min for $16.66?")
+    office.type("Why is it deducted?", "Later still.")
+    office.click("Deduct $16.66")
+    expect office.count(css(".flag button")) == 0 and office.is_visible("Flagged, and reviewed")
+
+    tab.reload()
+    expect totals(tab) == ["1 h", "1 h", "$50.00", "$33.33"] and tab.is_visible("For 40 min")
+    expect tab.texts(css(".deductions li > *")) == [
+      "$16.66 for 20 min, by Admin", "Later still.", "Mar 1, 2027, 9:00 AM",
+      "$16.67 for 20 min, by Admin", "It began late.", "Mar 1, 2027, 9:00 AM",
+    ]
+    expect tab.texts(css(".flag li"))
+      == ["No more minutes have been lost, and none are left to claim."]
+  })
+}
+
+test "Deduct is stopped once if the figure changes while the note is typed" with test_tabs {
+  play(() => {
+    Hearing { registrar, river, .. } = water_hearing(["Rosa"], [])
+    id = accepted(registrar, river, ["09:00-11:00 Rosa"])
+    correct_sitting(registrar, monday, "09:00", "09:00-10:30 Water")
+    office = open_claim(registrar, id)
+    office.click("Deduct")
+    office.type("Why is it deducted?", "It ended early.")
+    correct_sitting(invited("reg", :registrar).0, monday, "09:00", "09:00-10:00 Water")
+    wait(each(0s, 20s))
+    office.click(css("dialog .danger"))
+    expect deductions_on(registrar, id).is_empty()
+    office.click("Deduct $50.00")
+    expect deductions_on(registrar, id) == ["60 min, 50.00, by Admin: It ended early."]
   })
 }

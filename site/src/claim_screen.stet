@@ -8,7 +8,7 @@ import ../../src/statements { HistoryLine, Statement }
 import ./claim_buttons { GroupButtons, RegistrarButtons }
 import ./claim_chart { Breakdown, ClaimChart }
 import ./claim_notices { Notices }
-import ./flag_notice { FlagNotice }
+import ./flag_notice { DeductionList, FlagNotice }
 import ./layout { Shell }
 import ./parts { BackLink, StatusBadge, money_text }
 
@@ -55,6 +55,9 @@ view ClaimScreen(group_id: Text, number: Int) at "/claims/{group_id}/{number}" i
         <h2>"The group's note"</h2>
         <blockquote>{note}</blockquote>
       }
+      if @statement.flag is some(flag) and not flag.deductions.is_empty() {
+        <DeductionList deductions={flag.deductions} currency={@statement.currency}/>
+      }
       <h2>"History"</h2>
       <History lines={@statement.history}/>
     </section>
@@ -79,6 +82,13 @@ view Totals(statement: Statement) {
       <dd>{money_text(@figures.amount, statement.currency)}</dd>
       <dd>"At {money_text(@figures.hourly_rate, statement.currency)} an hour"</dd>
     </div>
+    if statement.flag is some(flag) and not flag.deductions.is_empty() {
+      <div>
+        <dt>"Deducted"</dt>
+        <dd>{money_text(flag.deductions.sum(it => it.amount), statement.currency)}</dd>
+        <dd>"For {length_text(flag.deductions.sum(it => it.minutes))}"</dd>
+      </div>
+    }
   </dl>
 }
 

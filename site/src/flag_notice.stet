@@ -1,13 +1,14 @@
-// What a later change to the record would do to an accepted claim.
+// What a later change to the record would do to an accepted claim, and what has been deducted.
 import calls { Seen }
 import icons { Icon }
 import locale
 import router
 import widgets/dialog
 import ../../share/clock { length_text }
+import ../../share/money { Currency }
 import ../../share/words { Note }
 import ../../src/claims { Sheet }
-import ../../src/flags { Cause, Flag, Join }
+import ../../src/flags { Cause, Deducted, Flag, Join }
 import ../../src/statements { Attendee, Statement }
 import ./claim_chart { name_in }
 import ./parts { claim_link, money_text }
@@ -36,6 +37,7 @@ fn join_summary(join: Join, attendees: [Attendee]) -> Text {
 pub view FlagNotice(statement: Statement, flag: Flag, is_group: Bool) {
   live decision = calls.deciding_on(flag)
   var is_reviewing = false
+  var is_deducting = false
 
   <div class="alert flag" class.danger={flag.stage is :open}>
     <Icon name={icons.flag}/>
@@ -57,17 +59,29 @@ pub view FlagNotice(statement: Statement, flag: Flag, is_group: Bool) {
           <li>"Now eligible, and not yet counted: {length_text(flag.gained)}"</li>
         }
         if flag.lost == 0 and flag.gained == 0 {
-          <li>"No minutes have been lost, and none are left to claim."</li>
+          more = if flag.deductions.is_empty() { "" } else { " more" }
+          <li>"No{more} minutes have been lost, and none are left to claim."</li>
         }
       </ul>
     </div>
     if flag.stage is :open and statement.actions.has(:review) {
       <button on.click={@is_reviewing = true}>"Review"</button>
     }
+    if flag.lost > 0 and statement.actions.has(:review) {
+      <button on.click={@is_deducting = true}>"Deduct"</button>
+    }
     if is_group and flag.gained > 0 { <FollowUpButton statement={statement}/> }
   </div>
   if @is_reviewing {
     <ReviewDialog seen={@decision.seen} on.close={@is_reviewing = false}/>
+  }
+  if @is_deducting {
+    <DeductDialog
+      flag={flag}
+      seen={@decision.seen}
+      currency={statement.currency}
+      on.close={@is_deducting = false}
+    />
   }
 }
 
@@ -100,11 +114,49 @@ view ReviewDialog(seen: Seen<Flag>, on.close) {
     >
       <h2>"Review this flag"</h2>
       <div><label>"What has been decided?" <textarea name="note" required></textarea></label></div>
-      <p class="muted">"The group sees this note. The claim's minutes and amount don't change."</p>
+      <p class="muted">
+        "The group sees this note. A review deducts nothing, and the claim's minutes and amount don't change."
+      </p>
       <footer>
         <button type="button" on.click={on.close()}>"Cancel"</button>
         <button class="primary">"Save note"</button>
       </footer>
     </form>
   </dialog.Dialog>
+}
+
+view DeductDialog(flag: Flag, seen: Seen<Flag>, currency: Currency, on.close) {
+  live amount = money_text(flag.lost_amount, currency)
+
+  <dialog.Dialog aria-label="Deduct the lost minutes" on.close={on.close()}>
+    <form
+      on.submit={
+        await Server.flags.deduct(seen, form)
+        await on.close()
+      }
+    >
+      <h2>"Deduct {length_text(flag.lost)} for {@amount}?"</h2>
+      <div><label>"Why is it deducted?" <textarea name="note" required></textarea></label></div>
+      <p class="muted">
+        "It comes off the group's next payment, and counts as a review of this flag. The group sees this note. This can't be undone."
+      </p>
+      <footer>
+        <button type="button" on.click={on.close()}>"Cancel"</button>
+        <button class="danger">"Deduct {@amount}"</button>
+      </footer>
+    </form>
+  </dialog.Dialog>
+}
+
+pub view DeductionList(deductions: [Deducted], currency: Currency) {
+  <h2>"Deductions"</h2>
+  <ol class="history deductions">
+    for i, it in deductions.reversed() key i {
+      <li>
+        <p>"{money_text(it.amount, currency)} for {length_text(it.minutes)}, by {it.by}"</p>
+        <blockquote>{it.note}</blockquote>
+        <small>{locale.date_time(it.at)}</small>
+      </li>
+    }
+  </ol>
 }
