@@ -6,6 +6,7 @@ import server/backend { User }
 import server/private_rows { Private }
 import ../share/status { Action, Status, status_after }
 import ./claim_row { Claim, ClaimKey, Deduction, Doubling, Filed, Review }
+import ./payment_rows { ItemKey, Run }
 import ./roles { Role }
 import ./state { Group, State }
 
@@ -26,6 +27,12 @@ pub fn group(db: State, user: User, id: Str) -> Group {
   }
 
   fail calls.not_found("There's no such group, or it isn't yours.")
+}
+
+// The groups that this user may see, in order of name.
+pub fn group_ids(db: State, user: User) -> List<Text> {
+  ids = db.groups.all_by(it => it.name).keys()
+  ids.filter(id => is_registrar(user) or own_group_id(db, user) == id)
 }
 
 // ## Claims
@@ -99,6 +106,10 @@ pub fn claims(db: State, user: User) -> List<(ClaimKey, Claim)> {
 
   if is_registrar(user) { return open_each(db, user, db.claims.all().keys()) }
   group_id = own_group_id(db, user) else return []
+  open_each(db, user, db.claims.all().under(group_id).keys())
+}
+
+pub fn claims_of(db: State, user: User, group_id: Str) -> List<(ClaimKey, Claim)> {
   open_each(db, user, db.claims.all().under(group_id).keys())
 }
 
@@ -301,4 +312,13 @@ pub fn claim_for(db: State, user: User, key: ClaimKey, action: Action) -> Claim 
   saved = one_claim(db, user, key)
   if refusal(user, saved, action) is some(reason) { fail calls.forbidden(reason) }
   saved
+}
+
+// ## Payments
+
+// The run that this item was in, with its number. A group learns of a run only in this way.
+pub fn run_of(db: State, user: User, key: ItemKey) -> (Int, Run)? {
+  stored = try db.paid.get(key)
+  number = try open(db, user, stored)?.run
+  (number, db.runs.get(number) else panic("a run is never removed"))
 }

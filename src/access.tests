@@ -12,6 +12,7 @@ import ./groups { add_group, set_funding }
 import ./hearing { Hearing, Party, accept_as, add_party, offer_to, seen_by, set_up }
 import ./joins { id_on_list, join_as }
 import ./main { play }
+import ./payments { run_as }
 import ./people { id_of, invited }
 import ./seats { seated }
 import ./terms { set_terms }
@@ -169,6 +170,7 @@ const only_for_registrars: List<Text> = [
   "/_calls/groups/change",
   "/_calls/groups/list",
   "/_calls/joins/*",
+  "/_calls/payments/make_run",
   "/_calls/people/*",
   "/_calls/representatives/add",
   "/_calls/representatives/all_names",
@@ -223,8 +225,9 @@ fn set_up_users(name: Str) -> Customer {
   }
 }
 
-// Leaves a claim with each status, a flag that has been reviewed, a deduction and a join. This has
-// to end the set-up, with the decisions last, or the test won't have the other customer try them.
+// Leaves a claim with each status, a flag that has been reviewed, a run, a deduction and a join.
+// This has to end the set-up, with the decisions last, or the test won't have the other customer
+// try them.
 fn make_claims(admin: TestClient, party: Party, name: Str) {
   (client, line) = (party.client, "09:00-10:30 {name}")
   (accepted, taken_back) = (party.hand_in([line]), party.hand_in([line]))
@@ -239,6 +242,7 @@ fn make_claims(admin: TestClient, party: Party, name: Str) {
   review_as(admin, accepted)
   set_funding(admin, party.group_id, ["Air"])
   _ = deduct_as(admin, accepted)
+  _ = run_as(admin)
   set_funding(admin, party.group_id, ["Water", "Air"])
 
   right_name = Name.of("{name} senior") else panic("it's short")

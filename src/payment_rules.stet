@@ -45,3 +45,31 @@ fn are_deductions_covered(before: State, after: State) -> Bool {
       and made.sum(it => minutes_in(it.minutes)) <= award.minutes
   })
 }
+
+// An item can only go into a run as that's made, and has to exist by then.
+fn are_runs_kept(before: State, after: State) -> Bool {
+  after.runs.all_old_rows(before.runs, _ => false)
+    and after.paid.all_changes(before.paid, (key, was, now) => {
+      stored = now else return false
+      Paid { item, run } = opened(stored)
+      was is none
+        and key == item.key(stored.owner)
+        and has_item(before, stored.owner, item)
+        and after.runs.has(run)
+        and not before.runs.has(run)
+    })
+}
+
+fn has_item(db: State, group_id: Str, item: ItemId) -> Bool {
+  match item {
+    :accepted(number) => filed_at(db, (group_id, number))?.saved.award is not none
+    :deduction(number, index) => 0 <= index < deductions_on(db, (group_id, number)).size
+    :repayment(_) => false
+  }
+}
+
+fn are_runs_signed(before: State, after: State, user_id: Str, at: Moment) -> Bool {
+  after.runs.all_changes(before.runs, (number, _, now) => {
+    number == before.runs.size() + 1 and now?.by == user_id and now?.at == at
+  })
+}

@@ -10,6 +10,7 @@ import ./flags
 import ./groups
 import ./joins
 import ./ledger
+import ./payments
 import ./people
 import ./representatives
 import ./reset
@@ -37,6 +38,7 @@ pub fn add(edit router: backend.Router) {
   groups.add_routes(edit router)
   joins.add_routes(edit router)
   ledger.add_routes(edit router)
+  payments.add_routes(edit router)
   people.add_routes(edit router)
   representatives.add_routes(edit router)
   reset.add_routes(edit router)

@@ -16,6 +16,8 @@ fn is_record_untouched(before: State, after: State) -> Bool {
     reviews,
     doublings,
     deductions,
+    runs,
+    paid,
     names: _,
     claims: _,
   } = after
@@ -30,6 +32,8 @@ fn is_record_untouched(before: State, after: State) -> Bool {
     and reviews.all_changes(before.reviews, (_, _, _) => false)
     and doublings.all_changes(before.doublings, (_, _, _) => false)
     and deductions.all_changes(before.deductions, (_, _, _) => false)
+    and runs.all_changes(before.runs, (_, _, _) => false)
+    and paid.all_changes(before.paid, (_, _, _) => false)
 }
 
 fn is_logged(before: State, after: State, user_id: Str) -> Bool {

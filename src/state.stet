@@ -24,6 +24,7 @@ import ./claim_row {
 }
 import ./claim_rules
 import ./doubles { Finding, needs_flag, place_at }
+import ./payment_rows { ItemId, ItemKey, Paid, Run }
 import ./roles { Role }
 
 pub data Terms {
@@ -90,6 +91,8 @@ pub type State {
   // oldest first, for the claims that have any
   pub doublings: store.Table<ClaimKey, Private<List<Doubling>>> = store.Table(),
   pub deductions: store.Table<ClaimKey, Private<List<Deduction>>> = store.Table(),
+  pub runs: store.Table<Int, Run> = store.Table(),  // by number
+  pub paid: store.Table<ItemKey, Private<Paid>> = store.Table(),
 }
 
 pub State is store.Tables
@@ -287,6 +290,14 @@ pub State is saved_state.Stored {
     proved require kept_fair
 
     tx.guard_rule("no more is deducted than was accepted", are_deductions_covered(before, after))
+
+    are_runs_fixed = are_runs_kept(before, after)
+    kept_runs = tx.keeps_rule("a run never changes, and nothing is in two", are_runs_fixed)
+    proved require kept_runs
+
+    are_signed = are_runs_signed(before, after, tx.user_id, tx.now)
+    kept_signed = tx.keeps_rule("a run has the next number, and says who made it", are_signed)
+    proved require kept_signed
   }
 
   // This runs after every change too, and a new release tests it on the rows that it starts with.

@@ -507,3 +507,52 @@ test "a minute that's deducted is due to the next claim, and one that isn't stay
   file(edit after, 2, accepted(start, ["09:10-09:57 heard"]))
   expect not counts_once(start, after)
 }
+
+// ## Runs
+
+fn add_run(edit db: State, number: Int, by: Str = "reg") {
+  db.runs.put(number, Run { date: tuesday, by, at: Moment.epoch() })
+}
+
+fn pay(edit db: State, item: ItemId, run: Int, group_id: Str = "farm") {
+  db.paid.put(item.key(group_id), Private(group_id, Paid { item, run }))
+}
+
+// The Farmers' claim was paid in run 1, and has had a deduction since.
+fn after_run() -> State {
+  var db = sample_state()
+  add_run(edit db, 1)
+  pay(edit db, :accepted(1), 1)
+  deduct(edit db, [deduction()])
+  db
+}
+
+test "a run never changes, and nothing is in two" {
+  (start, unpaid) = (after_run(), ItemId.deduction(1, 0))
+  change = each("fair", "twice", "late", "no run", "no item", "waiting", "owner", "dropped", "date")
+  broken = broken_from(start, "reg", db => {
+    add_run(edit db, 2)
+    match change {
+      "fair" => pay(edit db, unpaid, 2)
+      "twice" => pay(edit db, :accepted(1), 2)
+      "late" => pay(edit db, unpaid, 1)
+      "no run" => pay(edit db, unpaid, 3)
+      "no item" => pay(edit db, :deduction(1, 1), 2)
+      "waiting" => pay(edit db, :accepted(2), 2, "river")
+      "owner" => db.paid.put(unpaid.key("farm"), Private("river", Paid { item: unpaid, run: 2 }))
+      "dropped" => db.paid.remove(ItemId.accepted(1).key("farm"))
+      else => _ = db.runs.update(1, run => { run.date = monday })
+    }
+  })
+
+  expect broken
+    == if change == "fair" { none } else { "a run never changes, and nothing is in two" }
+}
+
+test "only a registrar makes a run, which has the next number, and says who made it" {
+  rule = "a run has the next number, and says who made it"
+  expect broken_from(after_run(), "reg", db => add_run(edit db, each(0, 3))) == rule
+  expect broken_from(after_run(), "reg", db => add_run(edit db, 2, "someone else")) == rule
+  expect broken_from(after_run(), "bo", db => add_run(edit db, 2, "bo"))
+    == "only a registrar changes the hearing's record"
+}

@@ -9,7 +9,7 @@ import ./state { State, Terms }
 
 export query current(_: User, db: State) -> Terms { db.terms }
 
-export query today(_: User, now: Now, db: State) -> Date { hearing_clock(db, now).0 }
+export query today(_: User, now: Now, db: State) -> Date { hearing_date(db, now) }
 
 export query time_zones(_: User) -> List<Text> { tzdata.names() }
 
@@ -42,6 +42,8 @@ pub fn check_has_passed(db: State, now: Moment, date: Date, span: Span) {
     )
   }
 }
+
+pub fn hearing_date(db: State, now: Moment) -> Date { hearing_clock(db, now).0 }
 
 fn hearing_clock(db: State, now: Moment) -> (Date, Int) {
   zone = tzdata.load(db.terms.time_zone) else panic("only a known time zone is saved")

@@ -1,0 +1,69 @@
+// Paying the groups, in runs.
+import calls { Seen }
+import server/backend { Tx, User }
+import server/private_rows { Private }
+import ../share/money { Currency, Money }
+import ./access
+import ./balances { Balance }
+import ./payment_rows { ItemId, Paid, Run }
+import ./state { State }
+import ./terms
+
+// What's still to settle with one group, as someone saw it when they pressed a button. An item
+// never changes, so its id will do, and thousands then fit in one request.
+pub data Outline {
+  group_id: Text,
+  group_name: Text,
+  waiting: List<ItemId>,
+  total: Money,
+  held: List<ItemId>,
+}
+
+// `outlines` has one for each of the `balances` that has anything waiting or held.
+pub data Payments { balances: List<Balance>, outlines: List<Outline>, currency: Currency }
+
+export query list(user: User, db: State) -> Payments {
+  found = balances.all(db, user)
+  unsettled = found.filter(it => not it.is_settled())
+  Payments { balances: found, outlines: unsettled.map(outline_of), currency: db.terms.currency }
+}
+
+fn outline_of(balance: Balance) -> Outline {
+  Balance { group_id, group_name, waiting, total, held, .. } = balance
+  (waiting_ids, held_ids) = (waiting.map(it => it.id), held.map(it => it.id))
+  Outline { group_id, group_name, waiting: waiting_ids, total, held: held_ids }
+}
+
+// Pays every group's next payment, and gives the run's number.
+export mutation make_run(
+  user: User,
+  edit db: State,
+  edit tx: Tx,
+  seen: Seen<List<Outline>>,
+) -> Int {
+  access.check_is_registrar(user)
+  outlines = list(user, db).outlines
+  seen.check_unchanged(
+    outlines,
+    "The next run has changed since you saw it. Check it, and press again.",
+  )
+  due = due_in(outlines)
+  if due.is_empty() {
+    fail calls.invalid("There's nothing to pay, so there can be no run.")
+  }
+
+  number = db.runs.size() + 1
+  db.runs.insert(number, Run { date: terms.hearing_date(db, tx.now), by: user.id, at: tx.now })
+  for (group_id, item) in due {
+    db.paid.insert(item.key(group_id), Private(group_id, Paid { item, run: number }))
+  }
+
+  number
+}
+
+// A group that owes money is left out, with all of its items.
+fn due_in(outlines: [Outline]) -> List<(Text, ItemId)> {
+  outlines
+    .filter(it => it.total >= 0.00)
+    .flat_map(it => it.waiting.map(item => (copy it.group_id, item)))
+}

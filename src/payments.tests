@@ -1,0 +1,219 @@
+import tasks
+import time { Date }
+import server/scenarios { TestClient, kill, start, wait }
+import ./account { joined }
+import ./balances { Item }
+import ./deductions { deduct_as }
+import ./flags { flag_for, review_as }
+import ./groups { set_funding }
+import ./hearing { Hearing, Party, accept_as, add_party }
+import ./joins { accepted, join_as, loss, water_hearing }
+import ./main { play }
+import ./people { invited }
+import ./terms { set_terms }
+import ./timetable { correct_sitting, monday, record_day }
+import ./statements
+
+with scenarios
+
+pub fn next_run(client: TestClient) -> Seen<List<Outline>> {
+  Seen.of(client.send(Server.payments.list()).outlines)
+}
+
+// Makes a run, and gives what it paid each group.
+pub fn run_as(registrar: TestClient) -> List<Text> {
+  number = registrar.send(Server.payments.make_run(next_run(registrar)))
+  registrar.send(Server.payments.list()).balances.flat_map(balance => {
+    balance.payments
+      .filter(it => it.run.number == number)
+      .map(it => { "Run {number}: {balance.group_name} {it.total}" })
+  })
+}
+
+fn has_nothing_to_pay(registrar: TestClient) -> Bool {
+  _ = run_as(registrar) catch e { return e.message.starts_with("There's nothing to pay") }
+  false
+}
+
+fn balance_of(party: Party) -> Balance {
+  [own] =
+    party.client.send(Server.payments.list()).balances else panic("it should see just its own")
+  own
+}
+
+fn amounts(items: [Item]) -> List<Money> { items.map(it => it.amount) }
+
+test "a run pays each group what's accepted, once, and a group sees only its own part" {
+  play(() => {
+    Hearing { registrar, river, farm } = water_hearing(["Rosa", "Tom"], ["Femi"])
+    expect has_nothing_to_pay(registrar)
+    _ = accepted(registrar, river, ["09:00-11:00 Rosa"])
+    _ = accepted(registrar, river, ["09:00-09:20 Tom"])
+    _ = accepted(registrar, farm, ["10:00-11:00 Femi"])
+    later = river.hand_in(["09:20-10:00 Tom"])
+    expect run_as(registrar) == ["Run 1: Farm 50.00", "Run 1: River 116.67"]
+    expect has_nothing_to_pay(registrar)
+    accept_as(registrar, later)
+    expect run_as(registrar) == ["Run 2: River 33.33"]
+
+    before = registrar.send(Server.payments.list())
+    kill()
+    start([])
+    expect registrar.send(Server.payments.list()) == before
+    expect balance_of(farm).payments.map(it => (it.run.number, it.total)) == [(1, 50.00)]
+    expect balance_of(river).payments.map(it => amounts(it.items)) == [[100.00, 16.67], [33.33]]
+    expect joined("mal").send(Server.payments.list()).balances.is_empty()
+  })
+}
+
+// River was paid $100 for a sitting that turned out to be about Land, which Farm is funded for.
+pub fn wrong_group_paid() -> Hearing {
+  hearing = water_hearing(["Rosa", "Tom"], ["Rosa"])
+  (registrar, river, farm) = (hearing.registrar, hearing.river, hearing.farm)
+  set_funding(registrar, farm.group_id, ["Land"])
+  rivers = accepted(registrar, river, ["09:00-11:00 Rosa"])
+  expect run_as(registrar) == ["Run 1: River 100.00"]
+  correct_sitting(registrar, monday, "09:00", "09:00-11:00 Land")
+  farms = farm.hand_in(["09:00-11:00 Rosa"])
+  expect accept_as(registrar, farms) fails e and e.kind is :invalid
+  review_as(registrar, rivers)
+  expect accept_as(registrar, farms) fails e and e.kind is :invalid
+  expect deduct_as(registrar, rivers) == 100.00
+  accept_as(registrar, farms)
+  hearing
+}
+
+test "the right group is paid once the wrong one's minutes are deducted, and the wrong one owes" {
+  play(() => {
+    Hearing { registrar, river, farm } = wrong_group_paid()
+    expect run_as(registrar) == ["Run 2: Farm 100.00"]
+    expect balance_of(river).total == -100.00 and balance_of(farm).total == 0.00
+  })
+}
+
+test "an unpaid claim is held with its deductions while its flag is open" {
+  play(() => {
+    Hearing { registrar, river, .. } = water_hearing(["Rosa"], [])
+    id = accepted(registrar, river, ["09:00-10:00 Rosa"])
+    correct_sitting(registrar, monday, "09:00", "09:20-11:00 Water")
+    expect amounts(balance_of(river).held) == [50.00] and has_nothing_to_pay(registrar)
+    expect deduct_as(registrar, id) == 16.67 and balance_of(river).total == 33.33
+
+    correct_sitting(registrar, monday, "09:20", "09:40-11:00 Water")
+    expect amounts(balance_of(river).held) == [50.00, -16.67] and balance_of(river).total == 0.00
+    expect has_nothing_to_pay(registrar) and loss(registrar, id) == (:open, 20, 16.66)
+    _ = deduct_as(registrar, id)
+    correct_sitting(registrar, monday, "09:40", "10:00-11:00 Water")
+    expect deduct_as(registrar, id) == 16.67
+    expect run_as(registrar) == ["Run 1: River 0.00"]
+    expect amounts(balance_of(river).payments[0].items) == [50.00, -16.67, -16.66, -16.67]
+  })
+}
+
+test "a plain review lets a held claim be paid in full" {
+  play(() => {
+    Hearing { registrar, river, .. } = water_hearing(["Rosa", "Tom"], [])
+    id = accepted(registrar, river, ["09:00-10:00 Rosa"])
+    _ = accepted(registrar, river, ["10:00-10:30 Tom"])
+    correct_sitting(registrar, monday, "09:00", "09:20-11:00 Water")
+    expect run_as(registrar) == ["Run 1: River 25.00"]
+    review_as(registrar, id)
+    expect run_as(registrar) == ["Run 2: River 50.00"]
+  })
+}
+
+test "a paid claim's deduction isn't held, and claiming the minutes again cancels it" {
+  play(() => {
+    Hearing { registrar, river, .. } = water_hearing(["Rosa"], [])
+    first = accepted(registrar, river, ["09:00-11:00 Rosa"])
+    _ = run_as(registrar)
+    correct_sitting(registrar, monday, "09:00", "09:00-10:30 Water")
+    expect deduct_as(registrar, first) == 25.00
+    correct_sitting(registrar, monday, "09:00", "09:00-11:00 Water")
+    expect flag_for(river.client, first) is some(flag)
+      and (flag.stage, flag.lost, flag.gained) == (:open, 0, 30)
+    expect balance_of(river).total == -25.00
+
+    second = accepted(registrar, river, ["09:00-11:00 Rosa"])
+    figures = river.client.send(Server.statements.one(second)).figures
+    expect (figures.minutes, figures.amount) == (30, 25.00)
+    expect run_as(registrar) == ["Run 2: River 0.00"]
+    correct_sitting(registrar, monday, "09:00", "09:00-10:30 Water")
+    expect loss(registrar, second) == (:open, 30, 25.00)
+    expect loss(registrar, first) == (:reviewed, 0, 0.00)
+    expect balance_of(river).held.is_empty() and balance_of(river).waiting.is_empty()
+  })
+}
+
+test "a man who was counted under two names is paid for once" {
+  play(() => {
+    Hearing { registrar, river, farm } = water_hearing(["Tomm"], ["Tom"])
+    rivers = accepted(registrar, river, ["09:00-10:00 Tomm"])
+    farms = accepted(registrar, farm, ["09:30-11:00 Tom"])
+    if each(true, false) {
+      join_as(registrar, river, "Tomm", "Tom")
+      expect deduct_as(registrar, farms) == 25.00
+      expect run_as(registrar) == ["Run 1: Farm 50.00", "Run 1: River 50.00"]
+    } else {
+      set_funding(registrar, river.group_id, [])
+      expect deduct_as(registrar, rivers) == 50.00
+      join_as(registrar, river, "Tomm", "Tom")
+      expect run_as(registrar) == ["Run 1: Farm 75.00", "Run 1: River 0.00"]
+    }
+
+    again = farm.hand_in(["09:30-10:00 Tom"])
+    for reader in [copy farm.client, copy registrar] {
+      figures = reader.send(Server.statements.one(again)).figures
+      expect figures.tallies[0].stretches.map(it => it.mark) == [:already_counted]
+    }
+  })
+}
+
+test "a run says who made it and when, and keeps the date that it was at the hearing" {
+  play(() => {
+    Hearing { registrar, river, .. } = water_hearing(["Rosa"], [])
+    _ = accepted(registrar, river, ["09:00-11:00 Rosa"])
+    set_terms(registrar, it => it.time_zone = "Pacific/Honolulu")
+    (other, _) = invited("reg", :registrar)
+    began = Clock.now()
+    _ = run_as(other)
+    set_terms(registrar, it => it.time_zone = "UTC")
+    run = balance_of(river).payments[0].run
+    expect run.date == Date { year: 2027, month: 2, day: 28 } and run.by == "reg"
+    expect began <= run.at <= Clock.now()
+  })
+}
+
+test "a run is refused to a participant, and from a screen that's out of date" {
+  play(() => {
+    Hearing { registrar, river, farm } = water_hearing(["Rosa", "Tom"], ["Femi"])
+    _ = accepted(registrar, river, ["09:00-11:00 Rosa"])
+    expect run_as(river.client) fails e and e.kind is :forbidden
+    stale = next_run(registrar)
+    match each("flagged", "accepted", "replaced") {
+      "flagged" => correct_sitting(registrar, monday, "09:00", "09:00-10:30 Water")
+      "accepted" => _ = accepted(registrar, farm, ["09:00-10:00 Femi"])
+      else => {
+        _ = run_as(registrar)
+        _ = accepted(registrar, river, ["09:00-11:00 Tom"])  // It comes to the same total.
+      }
+    }
+
+    before = registrar.send(Server.payments.list())
+    expect registrar.send(Server.payments.make_run(stale)) fails e and e.code == "changed_elsewhere"
+    expect registrar.send(Server.payments.list()) == before
+  })
+}
+
+test "of two registrars who confirm the same run at once, just one makes it" {
+  play(() => {
+    Hearing { registrar, river, .. } = water_hearing(["Rosa"], [])
+    _ = accepted(registrar, river, ["09:00-11:00 Rosa"])
+    (registrars, seen) = ([copy registrar, invited("reg", :registrar).0], next_run(registrar))
+    simulate(only: [], () => {
+      replies = tasks.map_index(2, i => registrars[i].post_call(Server.payments.make_run(seen)))
+      expect replies.count(reply => reply.status() < 300) == 1
+      expect balance_of(river).payments.map(it => (it.run.number, it.total)) == [(1, 100.00)]
+    })
+  })
+}
