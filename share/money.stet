@@ -2,6 +2,7 @@
 
 pub type Money = Decimal(2)
 pub type Rate = Money where 0.01 <= it <= 100_000, "Enter a rate from 0.01 to 100,000."
+pub type Repaid = Money where it >= 0.01, "Enter at least 0.01."
 
 pub table Currency | code: Str {
   aud              | "AUD"

@@ -6,7 +6,7 @@ import server/backend { User }
 import server/private_rows { Private }
 import ../share/status { Action, Status, status_after }
 import ./claim_row { Claim, ClaimKey, Deduction, Doubling, Filed, Review }
-import ./payment_rows { ItemKey, Run }
+import ./payment_rows { ItemKey, Repayment, Run }
 import ./roles { Role }
 import ./state { Group, State }
 
@@ -321,4 +321,18 @@ pub fn run_of(db: State, user: User, key: ItemKey) -> (Int, Run)? {
   stored = try db.paid.get(key)
   number = try open(db, user, stored)?.run
   (number, db.runs.get(number) else panic("a run is never removed"))
+}
+
+// What one group has paid back, oldest first.
+pub fn repayments(db: State, user: User, group_id: Str) -> List<Repayment> {
+  claim identical(result, repayments_at(db, user, group_id))
+
+  stored = db.repayments.get(group_id) else return []
+  open(db, user, stored) else []
+}
+
+pub spec fn repayments_at(db: State, user: User, group_id: Str) -> List<Repayment> {
+  stored = db.repayments.row(group_id) else return []
+  if user.role < 1 and db.seats.row(user.id) != stored.owner { return [] }
+  stored.read(private_rows.read_as(stored.owner)) else []
 }

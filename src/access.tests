@@ -12,7 +12,7 @@ import ./groups { add_group, set_funding }
 import ./hearing { Hearing, Party, accept_as, add_party, offer_to, seen_by, set_up }
 import ./joins { id_on_list, join_as }
 import ./main { play }
-import ./payments { run_as }
+import ./payments { repay_as, run_as }
 import ./people { id_of, invited }
 import ./seats { seated }
 import ./terms { set_terms }
@@ -171,6 +171,7 @@ const only_for_registrars: List<Text> = [
   "/_calls/groups/list",
   "/_calls/joins/*",
   "/_calls/payments/make_run",
+  "/_calls/payments/repay",
   "/_calls/people/*",
   "/_calls/representatives/add",
   "/_calls/representatives/all_names",
@@ -225,9 +226,9 @@ fn set_up_users(name: Str) -> Customer {
   }
 }
 
-// Leaves a claim with each status, a flag that has been reviewed, a run, a deduction and a join.
-// This has to end the set-up, with the decisions last, or the test won't have the other customer
-// try them.
+// Leaves a claim with each status, a flag that has been reviewed, runs, a deduction, a repayment
+// and a join. This has to end the set-up, with the decisions last, or the test won't have the other
+// customer try them.
 fn make_claims(admin: TestClient, party: Party, name: Str) {
   (client, line) = (party.client, "09:00-10:30 {name}")
   (accepted, taken_back) = (party.hand_in([line]), party.hand_in([line]))
@@ -240,8 +241,9 @@ fn make_claims(admin: TestClient, party: Party, name: Str) {
   admin.send(Server.decisions.send_back(seen_by(admin, returned), "Check it."))
   set_funding(admin, party.group_id, ["Water", "Air"])
   review_as(admin, accepted)
+  _ = run_as(admin)
   set_funding(admin, party.group_id, ["Air"])
-  _ = deduct_as(admin, accepted)
+  repay_as(admin, party, deduct_as(admin, accepted))
   _ = run_as(admin)
   set_funding(admin, party.group_id, ["Water", "Air"])
 

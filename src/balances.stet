@@ -40,8 +40,12 @@ pub fn Balance.is_settled(self) -> Bool { @waiting.is_empty() and @held.is_empty
 // Those of the groups that this user may see and that have any items, in order of name.
 pub fn all(db: State, user: User) -> List<Balance> {
   access.group_ids(db, user)
-    .map(id => balance_of(id, db.group(id).name, entries_of(db, user, id)))
+    .map(id => of_group(db, user, id))
     .filter(it => not it.is_settled() or not it.payments.is_empty())
+}
+
+pub fn of_group(db: State, user: User, group_id: Str) -> Balance {
+  balance_of(group_id, db.group(group_id).name, entries_of(db, user, group_id))
 }
 
 data Entry { item: Item, progress: Progress }
@@ -77,7 +81,17 @@ fn runs_in(entries: [Entry]) -> List<Run> {
 }
 
 fn entries_of(db: State, user: User, group_id: Str) -> List<Entry> {
-  access.claims_of(db, user, group_id).flat_map(((key, saved)) => entries_on(db, user, key, saved))
+  claims = access.claims_of(db, user, group_id)
+  var entries = claims.flat_map(((key, saved)) => entries_on(db, user, key, saved))
+  for index, it in access.repayments(db, user, group_id) {
+    (id, by) = (ItemId.repayment(index), account.name_of(db, it.by))
+    entries.push(Entry {
+      item: Item { id, amount: it.amount, about: :entered(by, it.at, it.note) },
+      progress: progress_of(db, user, group_id, id),
+    })
+  }
+
+  entries
 }
 
 // An accepted claim, and then its deductions.

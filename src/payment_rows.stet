@@ -1,5 +1,6 @@
 // Runs and repayments as they're saved.
 import time { Date }
+import ../share/money { Money }
 
 // One sum in a group's balance. An `index` counts a claim's deductions, or a group's repayments.
 pub type ItemId = accepted(number: Int) | deduction(number: Int, index: Int) | repayment(index: Int)
@@ -21,3 +22,6 @@ pub data Run { date: Date, by: Text, at: Moment }
 
 // Which run an item was in. It's saved under the item's key, so nothing can be in two.
 pub data Paid { item: ItemId, run: Int }
+
+// Money that a group has paid back.
+pub data Repayment { amount: Money, note: Text, by: Text, at: Moment }

@@ -46,6 +46,23 @@ fn are_deductions_covered(before: State, after: State) -> Bool {
   })
 }
 
+fn repayments_by(db: State, group_id: Str) -> List<Repayment> {
+  opened(db.repayments.get(group_id) else return [])
+}
+
+fn are_repayments_kept(before: State, after: State, user_id: Str, at: Moment) -> Bool {
+  after.repayments.all_changes(before.repayments, (group_id, _, now) => {
+    later = repayments_by(after, group_id)
+    made = later.last() else return false
+    now?.owner == group_id
+      and adds_one(repayments_by(before, group_id), later)
+      and made.amount >= 0.01
+      and not made.note.is_empty()
+      and made.by == user_id
+      and made.at == at
+  })
+}
+
 // An item can only go into a run as that's made, and has to exist by then.
 fn are_runs_kept(before: State, after: State) -> Bool {
   after.runs.all_old_rows(before.runs, _ => false)
@@ -64,7 +81,7 @@ fn has_item(db: State, group_id: Str, item: ItemId) -> Bool {
   match item {
     :accepted(number) => filed_at(db, (group_id, number))?.saved.award is not none
     :deduction(number, index) => 0 <= index < deductions_on(db, (group_id, number)).size
-    :repayment(_) => false
+    :repayment(index) => 0 <= index < repayments_by(db, group_id).size
   }
 }
 

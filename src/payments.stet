@@ -1,11 +1,12 @@
-// Paying the groups, in runs.
+// Paying the groups, in runs, and recording what they pay back.
 import calls { Seen }
 import server/backend { Tx, User }
 import server/private_rows { Private }
-import ../share/money { Currency, Money }
+import ../share/money { Currency, Money, Repaid }
+import ../share/words { Reason }
 import ./access
 import ./balances { Balance }
-import ./payment_rows { ItemId, Paid, Run }
+import ./payment_rows { ItemId, Paid, Repayment, Run }
 import ./state { State }
 import ./terms
 
@@ -66,4 +67,32 @@ fn due_in(outlines: [Outline]) -> List<(Text, ItemId)> {
   outlines
     .filter(it => it.total >= 0.00)
     .flat_map(it => it.waiting.map(item => (copy it.group_id, item)))
+}
+
+export mutation repay(
+  user: User,
+  edit db: State,
+  edit tx: Tx,
+  seen: Seen<Outline>,
+  amount: Repaid,
+  note: Reason,
+) {
+  access.check_is_registrar(user)
+  group_id = seen.value.group_id
+  _ = access.group(db, user, group_id)
+  outline = outline_of(balances.of_group(db, user, group_id))
+  seen.check_unchanged(
+    outline,
+    "What this group owes has changed since you saw it. Check it, and press again.",
+  )
+  if outline.total >= 0.00 { fail calls.invalid("{outline.group_name} owes nothing.") }
+  if amount > -outline.total {
+    fail calls.invalid(
+      "{outline.group_name} only owes {-outline.total} {db.terms.currency.code}.",
+      field: "amount",
+    )
+  }
+
+  made = Repayment { amount, note, by: user.id, at: tx.now }
+  db.repayments.put(group_id, Private(group_id, access.repayments(db, user, group_id) + [made]))
 }

@@ -217,3 +217,76 @@ test "of two registrars who confirm the same run at once, just one makes it" {
     })
   })
 }
+
+// ## Repayments
+
+fn outline_for(client: TestClient, party: Party) -> Seen<Outline> {
+  found = next_run(client).value.first_where(it => it.group_id == party.group_id)
+  Seen.of(found else panic("it has nothing waiting"))
+}
+
+pub fn repay_as(registrar: TestClient, party: Party, amount: Repaid) {
+  registrar.send(Server.payments.repay(outline_for(registrar, party), amount, "By cheque."))
+}
+
+// Goes on from `wrong_group_paid`, until River has $20 to come.
+pub fn partly_repaid() -> Hearing {
+  hearing = wrong_group_paid()
+  (registrar, river) = (hearing.registrar, hearing.river)
+  _ = run_as(registrar)
+  record_day(registrar, monday, ["13:00-14:00 Water"])
+  _ = accepted(registrar, river, ["13:00-13:36 Rosa"])
+  expect balance_of(river).total == -70.00 and has_nothing_to_pay(registrar)
+  expect repay_as(registrar, river, 70.01) fails e and e.message == "River only owes 70.00 USD."
+  repay_as(registrar, river, 40.00)
+  expect balance_of(river).total == -30.00 and has_nothing_to_pay(registrar)
+  _ = accepted(registrar, river, ["13:00-14:00 Tom"])
+  hearing
+}
+
+test "what a group owes is worked off by its later claims and its repayments" {
+  play(() => {
+    Hearing { registrar, river, .. } = partly_repaid()
+    expect repay_as(registrar, river, 0.01) fails e and e.message == "River owes nothing."
+    expect run_as(registrar) == ["Run 3: River 20.00"]
+    expect amounts(balance_of(river).payments[1].items) == [-100.00, 30.00, 50.00, 40.00]
+  })
+}
+
+test "a group that repays all that it owes is in the next run, for nothing" {
+  play(() => {
+    Hearing { registrar, river, .. } = wrong_group_paid()
+    repay_as(registrar, river, 99.99)
+    repay_as(registrar, river, 0.01)
+    expect run_as(registrar) == ["Run 2: Farm 100.00", "Run 2: River 0.00"]
+    expect balance_of(river).is_settled() and Repaid.of(each(0.00, -0.01)) is none
+  })
+}
+
+test "a repayment is refused to a participant, and from a screen that's out of date" {
+  play(() => {
+    Hearing { registrar, river, .. } = wrong_group_paid()
+    expect repay_as(river.client, river, 10.00) fails e and e.kind is :forbidden
+    (stale, stale_run) = (outline_for(registrar, river), next_run(registrar))
+    repay_as(registrar, river, 10.00)
+    expect registrar.send(Server.payments.repay(stale, 10.00, "Again.")) fails e
+      and e.code == "changed_elsewhere"
+    expect registrar.send(Server.payments.make_run(stale_run)) fails e
+      and e.code == "changed_elsewhere"
+    expect balance_of(river).total == -90.00
+  })
+}
+
+test "of two registrars who record the same repayment at once, just one goes through" {
+  play(() => {
+    Hearing { registrar, river, .. } = wrong_group_paid()
+    (registrars, seen) =
+      ([copy registrar, invited("reg", :registrar).0], outline_for(registrar, river))
+    simulate(only: [], () => {
+      request = Server.payments.repay(seen, 40.00, "By cheque.")
+      replies = tasks.map_index(2, i => registrars[i].post_call(request))
+      expect replies.count(reply => reply.status() < 300) == 1
+      expect balance_of(river).total == -60.00
+    })
+  })
+}

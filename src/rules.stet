@@ -16,6 +16,7 @@ fn is_record_untouched(before: State, after: State) -> Bool {
     reviews,
     doublings,
     deductions,
+    repayments,
     runs,
     paid,
     names: _,
@@ -32,6 +33,7 @@ fn is_record_untouched(before: State, after: State) -> Bool {
     and reviews.all_changes(before.reviews, (_, _, _) => false)
     and doublings.all_changes(before.doublings, (_, _, _) => false)
     and deductions.all_changes(before.deductions, (_, _, _) => false)
+    and repayments.all_changes(before.repayments, (_, _, _) => false)
     and runs.all_changes(before.runs, (_, _, _) => false)
     and paid.all_changes(before.paid, (_, _, _) => false)
 }

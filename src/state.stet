@@ -24,7 +24,7 @@ import ./claim_row {
 }
 import ./claim_rules
 import ./doubles { Finding, needs_flag, place_at }
-import ./payment_rows { ItemId, ItemKey, Paid, Run }
+import ./payment_rows { ItemId, ItemKey, Paid, Repayment, Run }
 import ./roles { Role }
 
 pub data Terms {
@@ -91,7 +91,8 @@ pub type State {
   // oldest first, for the claims that have any
   pub doublings: store.Table<ClaimKey, Private<List<Doubling>>> = store.Table(),
   pub deductions: store.Table<ClaimKey, Private<List<Deduction>>> = store.Table(),
-  pub runs: store.Table<Int, Run> = store.Table(),  // by number
+  pub repayments: store.Table<Text, Private<List<Repayment>>> = store.Table(),  // by group id
+  pub runs: store.Table<Int, Run> = store.Table(),                              // by number
   pub paid: store.Table<ItemKey, Private<Paid>> = store.Table(),
 }
 
@@ -290,6 +291,11 @@ pub State is saved_state.Stored {
     proved require kept_fair
 
     tx.guard_rule("no more is deducted than was accepted", are_deductions_covered(before, after))
+
+    are_repayments_fixed = are_repayments_kept(before, after, tx.user_id, tx.now)
+    kept_repayments =
+      tx.keeps_rule("a repayment never changes, and says who recorded it", are_repayments_fixed)
+    proved require kept_repayments
 
     are_runs_fixed = are_runs_kept(before, after)
     kept_runs = tx.keeps_rule("a run never changes, and nothing is in two", are_runs_fixed)

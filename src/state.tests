@@ -556,3 +556,31 @@ test "only a registrar makes a run, which has the next number, and says who made
   expect broken_from(after_run(), "bo", db => add_run(edit db, 2, "bo"))
     == "only a registrar changes the hearing's record"
 }
+
+fn repayment() -> Repayment {
+  Repayment { amount: 2.00, note: "By cheque.", by: "reg", at: Moment.epoch() }
+}
+
+fn repay(edit db: State, made: List<Repayment>, owner: Str = "farm") {
+  db.repayments.put("farm", Private(owner, made))
+}
+
+test "a repayment never changes, and says who recorded it" {
+  var start = after_run()
+  (first, rule) = (repayment(), "a repayment never changes, and says who recorded it")
+  repay(edit start, [copy first])
+  expect broken_from(start, "reg", db => repay(edit db, [first, first])) is none
+  expect broken_from(start, "bo", db => repay(edit db, [first, Repayment { ..first, by: "bo" }]))
+    == "only a registrar changes the hearing's record"
+  expect broken_from(start, "reg", db => db.repayments.remove("farm")) == rule
+  expect broken_from(start, "reg", db => repay(edit db, [first, first], "river")) == rule
+
+  other = each(
+    Repayment { ..first, amount: 0.00 },
+    Repayment { ..first, note: "" },
+    Repayment { ..first, by: "someone else" },
+    Repayment { ..first, at: Moment.epoch() + 1h },
+  )
+  expect broken_from(start, "reg", db => repay(edit db, [first, other])) == rule
+  expect broken_from(start, "reg", db => repay(edit db, [other, first])) == rule
+}
