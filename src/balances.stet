@@ -97,7 +97,8 @@ fn entries_of(db: State, user: User, group_id: Str) -> List<Entry> {
 // An accepted claim, and then its deductions.
 fn entries_on(db: State, user: User, key: ClaimKey, saved: Claim) -> List<Entry> {
   award = saved.award else return []
-  progress = claims_progress(db, user, key, flags.stage_of(db, user, key, saved))
+  progress = claims_progress(db, user, key, saved, flags.stage_of(db, user, key, saved))
+    else panic("it's accepted")
   item = Item { id: :accepted(key.1), amount: award.amount, about: :day(saved.date) }
   var entries: List<Entry> = [Entry { item, progress }]
   for index, it in access.deductions(db, user, key) {
@@ -111,8 +112,15 @@ fn entries_on(db: State, user: User, key: ClaimKey, saved: Claim) -> List<Entry>
   entries
 }
 
-// `stage` is that of the flag on the accepted claim under `key`.
-pub fn claims_progress(db: State, user: User, key: ClaimKey, stage: Stage?) -> Progress {
+// Gives none unless it's accepted. `stage` is that of its flag.
+pub fn claims_progress(
+  db: State,
+  user: User,
+  key: ClaimKey,
+  saved: Claim,
+  stage: Stage?,
+) -> Progress? {
+  if saved.award is none { return none }
   progress_of(db, user, key.0, :accepted(key.1), is_held: stage == :open)
 }
 

@@ -148,7 +148,7 @@ test "a sheet that was filled in before two joins still names the same person" {
     expect river.client.send(Server.ledger.list()).lines.map(it => (it.names.join("+"), it.minutes))
       == [("Tom", 90), ("Tom", 30)]
     expect registrar.get("/accepted-claims.csv").body.lines()[1..]
-      == ["River,1,2027-02-22,Tom,90,75.00,USD,"]
+      == ["River,1,2027-02-22,Tom,90,75.00,USD,,0.00,"]
   })
 }
 
@@ -210,8 +210,8 @@ test "a join flags the later claim, changes neither, and doesn't say where" with
     kill()
     start([])
     expect registrar.get("/accepted-claims.csv").body.lines()[1..] == [
-      "River,1,2027-02-22,Tom Okafor,90,75.00,USD,",
-      "Farm,1,2027-02-22,Tom Okafor,60,60.00,USD,open",
+      "River,1,2027-02-22,Tom Okafor,90,75.00,USD,,0.00,",
+      "Farm,1,2027-02-22,Tom Okafor,60,60.00,USD,open,0.00,",
     ]
     expect open_claim(river.client, first).texts(css("main h3")) == ["Tom Okafor"]
 
@@ -219,6 +219,7 @@ test "a join flags the later claim, changes neither, and doesn't say where" with
     expect tab.texts(css(".flag p")) == [
       "Admin joined two names for Tom Okafor on Mar 1, 2027, 9:00 AM. That showed 10:00–10:30 to be counted twice.",
       "The claim stands as it was.",
+      "Its payment is held until the flag is reviewed.",
     ]
     expect tab.texts(css(".flag li")) == ["Lost: 30 min, worth $30.00"]
     expect totals(tab) == ["1 h", "1 h", "$60.00"]

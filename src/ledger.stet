@@ -9,6 +9,7 @@ import ../share/status { Status }
 import ../share/tally { Tally }
 import ./access
 import ./assessment
+import ./balances { Progress }
 import ./claim_row { Claim, ClaimKey }
 import ./claims { ClaimId }
 import ./flags { Stage }
@@ -25,6 +26,8 @@ pub data Line {
   flag: Stage?,
   minutes: Int,
   amount: Money,
+  deducted: Money,
+  progress: Progress?,
 }
 
 pub data Ledger { lines: List<Line>, currency: Currency }
@@ -93,7 +96,8 @@ pub fn line_for(db: State, user: User, key: ClaimKey, saved: Claim) -> Line {
   claim never uses access.claims
   claim never uses access.claims_on
 
-  assessed = assessment.current(db, user, key.0, saved)
+  (assessed, flag) =
+    (assessment.current(db, user, key.0, saved), flags.stage_of(db, user, key, saved))
   Line {
     id: ClaimId.at(key),
     group_name: db.group(key.0).name,
@@ -101,9 +105,11 @@ pub fn line_for(db: State, user: User, key: ClaimKey, saved: Claim) -> Line {
     names: names_on(db, assessed.tallies),
     status: saved.status,
     since: saved.history.last()?.at,
-    flag: flags.stage_of(db, user, key, saved),
+    flag,
     minutes: assessed.minutes,
     amount: assessed.amount,
+    deducted: access.deductions(db, user, key).sum(it => it.amount),
+    progress: balances.claims_progress(db, user, key, saved, flag),
   }
 }
 
@@ -118,6 +124,7 @@ pub fn accepted_sheet(user: User, request: Request) -> http.Response {
     var sheet = csv.Writer.for_people(',', [:words, :general, :general, :words])
     sheet.write_row([
       "Group", "Claim", "Hearing day", "Representatives", "Minutes", "Amount", "Currency", "Flag",
+      "Deducted", "Run",
     ])
 
     // Going through `list` puts this under its proofs. Someone may pay from this sheet, so it has
@@ -141,5 +148,7 @@ fn cells(line: Line, currency: Currency) -> List<Text> {
     "{line.amount}",
     currency.code,
     line.flag?.name else "",
+    "{line.deducted}",
+    if line.progress is some(:paid(run)) { "{run.number}" } else { "" },
   ]
 }

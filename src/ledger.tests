@@ -1,8 +1,11 @@
 import test_tabs { BrowserTab, css }
 import server/scenarios { anonymous }
 import ./account { joined }
+import ./deductions { deduct_as }
 import ./hearing { Hearing, accept_as, seen_by, set_up }
 import ./main { play }
+import ./payments { run_as }
+import ./statements { open_claim }
 import ./timetable { correct_sitting, monday, record_day, tuesday }
 import ./decisions
 
@@ -25,7 +28,7 @@ pub fn busy_hearing() -> Hearing {
   hearing
 }
 
-fn rows(tab: BrowserTab, width: Int) -> List<Text> {
+pub fn rows(tab: BrowserTab, width: Int) -> List<Text> {
   tab.texts(css("tbody td")).chunks(width).map(cells => cells.join(" | "))
 }
 
@@ -33,16 +36,16 @@ test "a group's list has its own claims, and the registrar's has all but the dra
     with test_tabs {
   play(() => {
     hearing = busy_hearing()
-    expect rows(hearing.river.client.open_tab("/claims?sort=id.number"), 7) == [
-      "Feb 22, 2027 | 1 | Rosa, Tom | Accepted | Flagged | 2 h 30 min | $125.00",
-      "Feb 23, 2027 | 2 | Rosa | Handed in |  | 1 h 30 min | $75.00",
-      "Feb 22, 2027 | 3 | Tom | Draft |  | 30 min | $25.00",
+    expect rows(hearing.river.client.open_tab("/claims?sort=id.number"), 8) == [
+      "Feb 22, 2027 | 1 | Rosa, Tom | Accepted | Flagged | 2 h 30 min | $125.00 | Held",
+      "Feb 23, 2027 | 2 | Rosa | Handed in |  | 1 h 30 min | $75.00 | ",
+      "Feb 22, 2027 | 3 | Tom | Draft |  | 30 min | $25.00 | ",
     ]
-    expect rows(hearing.registrar.open_tab("/claims?sort=-amount"), 8) == [
-      "Feb 22, 2027 | River Keepers | 1 | Rosa, Tom | Accepted | Flagged | 2 h 30 min | $125.00",
-      "Feb 22, 2027 | Farmers | 1 | Femi | Accepted |  | 1 h 50 min | $91.67",
-      "Feb 23, 2027 | River Keepers | 2 | Rosa | Handed in |  | 1 h 30 min | $75.00",
-      "Feb 22, 2027 | Farmers | 2 | Rosa | Returned |  | 1 h | $50.00",
+    expect rows(hearing.registrar.open_tab("/claims?sort=-amount"), 9) == [
+      "Feb 22, 2027 | River Keepers | 1 | Rosa, Tom | Accepted | Flagged | 2 h 30 min | $125.00 | Held",
+      "Feb 22, 2027 | Farmers | 1 | Femi | Accepted |  | 1 h 50 min | $91.67 | Unpaid",
+      "Feb 23, 2027 | River Keepers | 2 | Rosa | Handed in |  | 1 h 30 min | $75.00 | ",
+      "Feb 22, 2027 | Farmers | 2 | Rosa | Returned |  | 1 h | $50.00 | ",
     ]
     expect joined("mal").open_tab("/claims").is_visible("There are no claims yet.")
   })
@@ -68,10 +71,42 @@ test "a day's screen lists its claims, so a correction's flags show at once" wit
 test "the spreadsheet has just the accepted claims that its reader may see" {
   play(() => {
     hearing = busy_hearing()
-    farmers = "Farmers,1,2027-02-22,Femi,110,91.67,USD,"
+    farmers = "Farmers,1,2027-02-22,Femi,110,91.67,USD,,0.00,"
     expect hearing.farm.client.get("/accepted-claims.csv").body.lines()[1..] == [farmers]
     expect hearing.registrar.get("/accepted-claims.csv").body.lines()[1..]
-      == [`River Keepers,1,2027-02-22,"Rosa, Tom",150,125.00,USD,open`, farmers]
+      == [`River Keepers,1,2027-02-22,"Rosa, Tom",150,125.00,USD,open,0.00,`, farmers]
     expect anonymous().get("/accepted-claims.csv").status() == 401
+  })
+}
+
+test "an accepted claim is unpaid, held or paid, on its screen and in the list" with test_tabs {
+  play(() => {
+    Hearing { registrar, river, farm } = busy_hearing()
+    (held, paid) = (ClaimId.at((copy river.group_id, 1)), ClaimId.at((copy farm.group_id, 1)))
+    _ = run_as(registrar)
+    unpaid = farm.hand_in(["12:00-12:30 Femi"])
+    accept_as(registrar, unpaid)
+    correct_sitting(registrar, monday, "11:30", "11:36-13:00 Noise")  // A paid claim isn't held.
+
+    for (id, label) in [(copy held, "Held"), (unpaid, "Unpaid"), (copy paid, "Paid")] {
+      expect open_claim(registrar, id).texts(css("hgroup .badge")) == ["Accepted", label]
+    }
+
+    expect open_claim(farm.client, paid).has_text(css("hgroup"), "Paid in run 1")
+    tab = registrar.open_tab("/claims?filter=payment:Paid")
+    expect rows(tab, 9) == [
+      "Feb 22, 2027 | Farmers | 1 | Femi | Accepted | Flagged | 1 h 50 min | $91.67 | Paid, run 1",
+    ]
+    tab.visit("/claims?filter=payment:Held,payment:Unpaid&sort=amount")
+    expect tab.texts(css("tbody td:last-child")) == ["Unpaid", "Held"]
+
+    _ = deduct_as(registrar, held)
+    sheet = registrar.get("/accepted-claims.csv").body.lines()
+    expect sheet[0].ends_with("Amount,Currency,Flag,Deducted,Run")
+      and sheet[1..] == [
+        `River Keepers,1,2027-02-22,"Rosa, Tom",150,125.00,USD,reviewed,8.33,`,
+        "Farmers,1,2027-02-22,Femi,110,91.67,USD,open,0.00,1",
+        "Farmers,3,2027-02-22,Femi,30,25.00,USD,,0.00,",
+      ]
   })
 }

@@ -12,6 +12,7 @@ import ./main { play }
 import ./people { invited }
 import ./terms { set_terms }
 import ./timetable { correct_sitting, monday, record_day }
+import ./ledger
 import ./statements
 
 with scenarios
@@ -88,6 +89,8 @@ test "the right group is paid once the wrong one's minutes are deducted, and the
     Hearing { registrar, river, farm } = wrong_group_paid()
     expect run_as(registrar) == ["Run 2: Farm 100.00"]
     expect balance_of(river).total == -100.00 and balance_of(farm).total == 0.00
+    expect river.client.get("/accepted-claims.csv").body.lines()[1..]
+      == ["River,1,2027-02-22,Rosa,120,100.00,USD,reviewed,100.00,1"]
   })
 }
 
@@ -107,6 +110,7 @@ test "an unpaid claim is held with its deductions while its flag is open" {
     expect deduct_as(registrar, id) == 16.67
     expect run_as(registrar) == ["Run 1: River 0.00"]
     expect amounts(balance_of(river).payments[0].items) == [50.00, -16.67, -16.66, -16.67]
+    expect river.client.send(Server.statements.one(id)).progress is some(:paid(_))
   })
 }
 
@@ -141,7 +145,7 @@ test "a paid claim's deduction isn't held, and claiming the minutes again cancel
     correct_sitting(registrar, monday, "09:00", "09:00-10:30 Water")
     expect loss(registrar, second) == (:open, 30, 25.00)
     expect loss(registrar, first) == (:reviewed, 0, 0.00)
-    expect balance_of(river).held.is_empty() and balance_of(river).waiting.is_empty()
+    expect river.client.send(Server.ledger.list()).lines.all(it => it.progress is some(:paid(_)))
   })
 }
 

@@ -8,6 +8,7 @@ import ../share/tally { Tally, share_a_minute }
 import ./access
 import ./account
 import ./assessment
+import ./balances { Progress }
 import ./claim_row { Assessment, Claim, ClaimKey, Review, Step }
 import ./claims { ClaimId, version_of }
 import ./decisions { Offer, offer_of }
@@ -42,6 +43,7 @@ pub data Statement {
   figures: Figures,
   currency: Currency,
   flag: Flag?,
+  progress: Progress?,
   heard_now: List<Heard>,
   funded_ids_now: List<Text>,
   overlaps: List<Overlap>,
@@ -78,6 +80,7 @@ export query one(user: User, db: State, id: ClaimId) -> Statement {
 
   saved = access.one_claim(db, user, id.key())
   assessed = assessment.current(db, user, id.group_id, saved)
+  flag = flags.flag_on(db, user, id.key(), saved)
   Statement {
     offer: offer_of(version_of(db, id.key(), saved), assessed, db.terms.currency),
     group_name: db.group(id.group_id).name,
@@ -86,7 +89,8 @@ export query one(user: User, db: State, id: ClaimId) -> Statement {
     attendees: attendees(db, id.group_id, assessed.tallies),
     figures: figures_of(db, assessed),
     currency: db.terms.currency,
-    flag: flags.flag_on(db, user, id.key(), saved),
+    flag,
+    progress: balances.claims_progress(db, user, id.key(), saved, flag?.stage),
     heard_now: timetable.heard_on(db, saved.date),
     funded_ids_now: db.group(id.group_id).topic_ids,
     overlaps: overlaps(db, id.key(), saved, access.claims_on(db, user, saved.date)),

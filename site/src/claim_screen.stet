@@ -10,7 +10,7 @@ import ./claim_chart { Breakdown, ClaimChart }
 import ./claim_notices { Notices }
 import ./flag_notice { DeductionList, FlagNotice }
 import ./layout { Shell }
-import ./parts { BackLink, StatusBadge, money_text }
+import ./parts { BackLink, ProgressBadge, StatusBadge, money_text }
 
 view ClaimScreen(group_id: Text, number: Int) at "/claims/{group_id}/{number}" in Shell {
   live statement = await Server.statements.one(ClaimId { group_id, number })
@@ -25,6 +25,10 @@ view ClaimScreen(group_id: Text, number: Int) at "/claims/{group_id}/{number}" i
       <p>
         "{@statement.group_name} · "
         <a href="/timetable/{@statement.date}">{locale.date(@statement.date, :full)}</a>
+        if @statement.progress is some(progress) {
+          " · " <ProgressBadge progress={progress}/>
+          if progress is :paid(run) { " in run {run.number}" }
+        }
       </p>
     </hgroup>
     <div class="row actions">

@@ -12,7 +12,7 @@ import ../../src/claims { ClaimId }
 import ../../src/flags { Stage }
 import ../../src/ledger { Line }
 import ./layout { Shell }
-import ./parts { FlagBadge, StatusBadge, claim_link, money_text }
+import ./parts { FlagBadge, StatusBadge, claim_link, money_text, progress_label }
 
 data Row {
   id: ClaimId,
@@ -23,19 +23,33 @@ data Row {
   flag: Stage?,
   minutes: Int,
   amount: Money,
+  payment: Text,
+  run: Int?,
 }
 
 Row is fields.Fields
 
 fn Row.new(line: Line) -> Row {
-  Line { id, group_name, date, names, status, flag, minutes, amount, .. } = line
-  Row { id, group: group_name, date, names: names.join(", "), status, flag, minutes, amount }
+  Line { id, group_name, date, names, status, flag, minutes, amount, progress, .. } = line
+  Row {
+    id,
+    group: group_name,
+    date,
+    names: names.join(", "),
+    status,
+    flag,
+    minutes,
+    amount,
+    payment: if progress is some(it) { progress_label(it) } else { "" },
+    run: if progress is some(:paid(run)) { run.number } else { none },
+  }
 }
 
 fn columns_for(is_registrar: Bool) -> List<data_table.Column> {
   statuses = Status.all
     .filter(it => it.is_on_record or (it is :draft and not is_registrar))
     .map(it => FilterOption { value: it.name, label: it.label })
+  payments = ["Unpaid", "Held", "Paid"].map(it => FilterOption { value: it, label: it })
   all_columns = [
     data_table.column("date", "Hearing day"),
     data_table.column("group", "Group", filter: true, cell_class: "wrap"),
@@ -45,6 +59,7 @@ fn columns_for(is_registrar: Bool) -> List<data_table.Column> {
     data_table.column("flag", "Flag", filter: true),
     data_table.column("minutes", "Eligible"),
     data_table.column("amount", "Amount"),
+    data_table.column("payment", "Payment", options: payments),
   ]
 
   all_columns.filter(column => is_registrar or column.field != "group")
@@ -98,6 +113,7 @@ view ClaimsScreen(
         "amount" => <span class.muted={row.status is not :accepted}>
           {money_text(row.amount, @book.currency)}
         </span>
+        "payment" if row.run is some(number) => "{row.payment}, run {number}"
         else => "{@table.cell_text(row, field)}"
       }
     }

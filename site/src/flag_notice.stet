@@ -48,6 +48,7 @@ pub view FlagNotice(statement: Statement, flag: Flag, is_group: Bool) {
       if flag.causes is some(causes) { <p>{summary(causes)}</p> }
       for i, join in flag.joins key i { <p>{join_summary(join, statement.attendees)}</p> }
       if flag.causes is none { <p>"The claim stands as it was."</p> }
+      if statement.progress == :held { <p>"Its payment is held until the flag is reviewed."</p> }
       <ul>
         if flag.lost > 0 {
           label = if flag.joins.is_empty() { "No longer eligible" } else { "Lost" }

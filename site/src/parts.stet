@@ -4,6 +4,7 @@ import locale
 import time { Date }
 import ../../share/money { Currency, Money }
 import ../../share/status { Status }
+import ../../src/balances { Progress }
 import ../../src/claims { ClaimId }
 import ../../src/flags { Stage }
 import ../../src/topics { Topic }
@@ -38,6 +39,18 @@ pub view FlagBadge(flag: Stage?) {
     some(:reviewed) => <span class="badge"><Icon name={icons.flag}/>"Reviewed"</span>
     none => {}
   }
+}
+
+pub table progress_label(progress: Progress) -> Str {
+  :unpaid  => "Unpaid"
+  :held    => "Held"
+  :paid(_) => "Paid"
+}
+
+pub view ProgressBadge(progress: Progress) {
+  <span class="badge" class.warning={progress is :held} class.success={progress is :paid(_)}>
+    {progress_label(progress)}
+  </span>
 }
 
 pub fn money_text(amount: Money, currency: Currency) -> Text { locale.money(amount, currency.code) }
