@@ -113,6 +113,16 @@ h1 .badge { vertical-align: middle; letter-spacing: normal; font-family: var(--f
 .estimate { color: var(--muted-foreground) }
 .estimate strong { font-size: 1.25rem; color: var(--foreground) }
 
+/* Payments */
+.items { display: grid; gap: 0.25rem; grid-template-columns: minmax(0, 1fr) }
+.items + .items { margin-top: 2rem }
+.items h3 { flex: 1; margin: 0; overflow-wrap: anywhere }
+.items strong { font-variant-numeric: tabular-nums }
+.items table { table-layout: fixed; width: 100%; min-width: 0 }
+.items :is(td, th) { min-width: 0; white-space: normal; overflow-wrap: anywhere }
+.items th:first-child { width: 30% }
+.items th:last-child { width: 7.5rem }
+
 @media print { .actions, .back { display: none } }
 
 /* On a phone */

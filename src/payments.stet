@@ -1,13 +1,17 @@
 // Paying the groups, in runs, and recording what they pay back.
 import calls { Seen }
-import server/backend { Tx, User }
+import csv
+import error
+import server/backend { Request, Tx, User }
+import server/http
 import server/private_rows { Private }
+import server/sheets
 import ../share/money { Currency, Money, Repaid }
 import ../share/words { Reason }
 import ./access
-import ./balances { Balance }
+import ./balances { Balance, Item }
 import ./payment_rows { ItemId, Paid, Repayment, Run }
-import ./state { State }
+import ./state { database, State }
 import ./terms
 
 // What's still to settle with one group, as someone saw it when they pressed a button. An item
@@ -95,4 +99,51 @@ export mutation repay(
 
   made = Repayment { amount, note, by: user.id, at: tx.now }
   db.repayments.put(group_id, Private(group_id, access.repayments(db, user, group_id) + [made]))
+}
+
+// ## Past runs
+
+pub data Part { key group_id: Text, group_name: Text, items: List<Item>, total: Money }
+
+// `parts` has those of the groups that this user may see, in order of name.
+pub data PastRun { run: balances.Run, parts: List<Part>, currency: Currency }
+
+// The answer is the same whether there's no such run, or the user's group wasn't in it.
+export query run(user: User, db: State, number: Int) -> PastRun {
+  past_run(list(user, db), number)
+    else fail calls.not_found("There's no such run, or it isn't yours.")
+}
+
+fn past_run(found: Payments, number: Int) -> PastRun? {
+  var made: balances.Run? = none, parts = List<Part>()
+  for Balance { group_id, group_name, payments, .. } in found.balances {
+    payment = payments.first_where(it => it.run.number == number) else continue
+    made = payment.run
+    parts.push(Part { group_id, group_name, items: payment.items, total: payment.total })
+  }
+
+  PastRun { run: try made, parts, currency: found.currency }
+}
+
+pub fn run_sheet(user: User, request: Request, number: Int) -> http.Response {
+  database.read(request, db => {
+    made = run(user, db, number) catch _ { fail error.not_found() }
+    var sheet = csv.Writer.for_people(',', [:general, :general, :words])
+    sheet.write_row(["Run", "Date", "Group", "Accepted", "Deducted", "Repaid", "Paid", "Currency"])
+    for part in made.parts { sheet.write_row(cells(made, part)) }
+    sheets.download("run-{number}.csv", sheet)
+  })
+}
+
+fn cells(made: PastRun, part: Part) -> List<Text> {
+  [
+    "{made.run.number}",
+    "{made.run.date}",
+    part.group_name,
+    "{part.items.filter(it => it.id is :accepted(_)).sum(it => it.amount)}",
+    "{part.items.filter(it => it.id is :deduction(_, _)).sum(it => -it.amount)}",
+    "{part.items.filter(it => it.id is :repayment(_)).sum(it => it.amount)}",
+    "{part.total}",
+    made.currency.code,
+  ]
 }

@@ -1,6 +1,7 @@
 import tasks
+import test_tabs { css }
 import time { Date }
-import server/scenarios { TestClient, kill, start, wait }
+import server/scenarios { TestClient, anonymous, kill, start, wait }
 import ./account { joined }
 import ./balances { Item }
 import ./deductions { deduct_as }
@@ -12,8 +13,8 @@ import ./main { play }
 import ./people { invited }
 import ./terms { set_terms }
 import ./timetable { correct_sitting, monday, record_day }
-import ./ledger
-import ./statements
+import ./ledger { rows }
+import ./statements { totals }
 
 with scenarios
 
@@ -42,6 +43,10 @@ fn balance_of(party: Party) -> Balance {
   own
 }
 
+fn sheet_of(client: TestClient, number: Int) -> List<Text> {
+  client.get("/runs/{number}/payments.csv").body.lines()[1..].map(line => Text(line))
+}
+
 fn amounts(items: [Item]) -> List<Money> { items.map(it => it.amount) }
 
 test "a run pays each group what's accepted, once, and a group sees only its own part" {
@@ -63,13 +68,19 @@ test "a run pays each group what's accepted, once, and a group sees only its own
     expect registrar.send(Server.payments.list()) == before
     expect balance_of(farm).payments.map(it => (it.run.number, it.total)) == [(1, 50.00)]
     expect balance_of(river).payments.map(it => amounts(it.items)) == [[100.00, 16.67], [33.33]]
+    farms = "1,2027-03-01,Farm,50.00,0.00,0.00,50.00,USD"
+    expect sheet_of(registrar, 1) == [farms, "1,2027-03-01,River,116.67,0.00,0.00,116.67,USD"]
+    expect sheet_of(farm.client, 1) == [farms]
+    expect farm.client.get("/runs/{each(2, 3)}/payments.csv").status() == 404
+    expect farm.client.send(Server.payments.run(2)) fails e and e.kind is :not_found
+    expect anonymous().get("/runs/1/payments.csv").status() == 401
     expect joined("mal").send(Server.payments.list()).balances.is_empty()
   })
 }
 
 // River was paid $100 for a sitting that turned out to be about Land, which Farm is funded for.
 pub fn wrong_group_paid() -> Hearing {
-  hearing = water_hearing(["Rosa", "Tom"], ["Rosa"])
+  hearing = water_hearing(["Rosa", "Tom"], ["Rosa", "Femi"])
   (registrar, river, farm) = (hearing.registrar, hearing.river, hearing.farm)
   set_funding(registrar, farm.group_id, ["Land"])
   rivers = accepted(registrar, river, ["09:00-11:00 Rosa"])
@@ -184,6 +195,7 @@ test "a run says who made it and when, and keeps the date that it was at the hea
     set_terms(registrar, it => it.time_zone = "UTC")
     run = balance_of(river).payments[0].run
     expect run.date == Date { year: 2027, month: 2, day: 28 } and run.by == "reg"
+    expect sheet_of(registrar, 1) == ["1,2027-02-28,River,100.00,0.00,0.00,100.00,USD"]
     expect began <= run.at <= Clock.now()
   })
 }
@@ -254,6 +266,10 @@ test "what a group owes is worked off by its later claims and its repayments" {
     expect repay_as(registrar, river, 0.01) fails e and e.message == "River owes nothing."
     expect run_as(registrar) == ["Run 3: River 20.00"]
     expect amounts(balance_of(river).payments[1].items) == [-100.00, 30.00, 50.00, 40.00]
+    expect registrar.get("/runs/3/payments.csv").body.trim().lines() == [
+      "Run,Date,Group,Accepted,Deducted,Repaid,Paid,Currency",
+      "3,2027-03-01,River,80.00,100.00,40.00,20.00,USD",
+    ]
   })
 }
 
@@ -292,5 +308,35 @@ test "of two registrars who record the same repayment at once, just one goes thr
       expect replies.count(reply => reply.status() < 300) == 1
       expect balance_of(river).total == -60.00
     })
+  })
+}
+
+// ## On the page
+
+test "a run's screen has each group's items and total, and a group has only its own"
+    with test_tabs {
+  play(() => {
+    Hearing { registrar, river, farm } = partly_repaid()
+    _ = accepted(registrar, farm, ["09:00-09:30 Femi"])
+    _ = run_as(registrar)
+    office = registrar.open_tab("/payments/3")
+    expect office.is_visible("Made by Admin on Mar 1, 2027, 9:00 AM")
+    expect totals(office) == ["Mar 1, 2027", "$45.00"]
+    expect office.texts(css(".items .row > *")) == ["Farm", "$25.00", "River", "$20.00"]
+    expect office.attribute("Download", "href") == "/runs/3/payments.csv"
+
+    tab = river.client.open_tab("/payments/3")
+    expect totals(tab) == ["Mar 1, 2027", "$20.00"] and not tab.screen().contains("Farm")
+    expect rows(tab, 3) == [
+      "Deduction from claim 1 | Admin, Mar 1, 2027, 9:00 AM: Overpaid. | -$100.00",
+      "Claim 2 | For Mon, Feb 22, 2027 | $30.00",
+      "Claim 3 | For Mon, Feb 22, 2027 | $50.00",
+      "Repayment | Admin, Mar 1, 2027, 9:00 AM: By cheque. | $40.00",
+    ]
+    tab.click("Deduction from claim 1")
+    tab.click("run 1")
+    expect totals(tab) == ["Mar 1, 2027", "$100.00"]
+    tab.visit("/payments/2")
+    expect tab.is_visible("There's no such run, or it isn't yours.")
   })
 }

@@ -49,6 +49,7 @@ pub fn add(edit router: backend.Router) {
   topics.add_routes(edit router)
   worksheets.add_routes(edit router)
   router.read("GET /accepted-claims.csv", ledger.accepted_sheet)
+  router.read("GET /runs/:number/payments.csv", payments.run_sheet)
   backend.add_sign_out(edit router, database)
   router.background(() => account_mail.send_codes(database))
   router.background(() => account_mail.send_links(database))

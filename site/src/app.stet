@@ -13,6 +13,7 @@ import ./hearing_screen
 import ./home_screen
 import ./people_screen
 import ./reset_screens
+import ./run_screen
 import ./sign_in { Welcome }
 import ./timetable_screen
 
