@@ -1,5 +1,5 @@
 import tasks
-import test_tabs { css }
+import test_tabs { BrowserTab, css }
 import time { Date }
 import server/scenarios { TestClient, anonymous, kill, start, wait }
 import ./account { joined }
@@ -12,7 +12,7 @@ import ./joins { accepted, join_as, loss, water_hearing }
 import ./main { play }
 import ./people { invited }
 import ./terms { set_terms }
-import ./timetable { correct_sitting, monday, record_day }
+import ./timetable { correct_sitting, monday, record_day, tuesday }
 import ./ledger { rows }
 import ./statements { totals }
 
@@ -338,5 +338,97 @@ test "a run's screen has each group's items and total, and a group has only its 
     expect totals(tab) == ["Mar 1, 2027", "$100.00"]
     tab.visit("/payments/2")
     expect tab.is_visible("There's no such run, or it isn't yours.")
+  })
+}
+
+// Farm has $125 to come and a claim that's held, and River owes $100.
+pub fn mixed_hearing() -> Hearing {
+  hearing = wrong_group_paid()
+  (registrar, farm) = (hearing.registrar, hearing.farm)
+  record_day(registrar, tuesday, ["09:00-10:00 Land"])
+  _ = accepted(registrar, farm, ["09:00-09:30 Femi"])
+  accept_as(registrar, farm.hand_in(["09:00-10:00 Femi"], tuesday))
+  correct_sitting(registrar, tuesday, "09:00", "09:10-10:00 Land")
+  hearing
+}
+
+fn shown_in(tab: BrowserTab, section: Literal) -> List<Text> {
+  tab.texts(css(".{section} :is(h3, strong, tbody td:first-child, tbody td:last-child)"))
+}
+
+test "the registrar sees what's due, held and owed before making a run" with test_tabs {
+  play(() => {
+    registrar = mixed_hearing().registrar
+    tab = registrar.open_tab("/")
+    tab.click("Payments")
+    expect shown_in(tab, "next") == ["Farm", "$125.00", "Claim 1", "$100.00", "Claim 2", "$25.00"]
+    expect shown_in(tab, "owed") == ["River", "Owes $100.00", "Deduction from claim 1", "-$100.00"]
+    expect shown_in(tab, "held") == ["Farm", "$50.00", "Claim 3", "$50.00"]
+    tab.click("Make a run")
+    expect tab.is_visible("Pay $125.00 to 1 group?")
+      and tab.is_visible(
+        "1 claim is held back. It leaves out 1 group that owes money. A run can't be undone."
+      )
+    tab.click("Make the run")
+    expect tab.address() == "/payments/2"
+
+    tab.visit("/payments")
+    expect tab.is_visible("There's nothing to pay.") and tab.is_disabled("Make a run")
+    expect tab.texts(css(".past tbody td"))
+      == ["Run 2", "Mar 1, 2027", "Admin", "$125.00", "Run 1", "Mar 1, 2027", "Admin", "$100.00"]
+  })
+}
+
+test "a group's Payments screen has only its own part" with test_tabs {
+  play(() => {
+    Hearing { registrar, river, farm } = water_hearing(["Rosa", "Tom"], ["Femi"])
+    tab = farm.client.open_tab("/payments")
+    expect tab.is_visible("There's nothing to pay.") and tab.is_visible("There are no past runs.")
+    _ = accepted(registrar, river, ["09:00-11:00 Rosa"])
+    _ = accepted(registrar, farm, ["10:00-11:00 Femi"])
+    _ = run_as(registrar)
+    _ = accepted(registrar, river, ["09:20-10:00 Tom"])
+    _ = run_as(registrar)
+    _ = accepted(registrar, river, ["10:00-11:00 Tom"])
+    _ = accepted(registrar, farm, ["09:00-09:06 Femi"])
+
+    tab.reload()
+    expect shown_in(tab, "next") == ["Farm", "$5.00", "Claim 2", "$5.00"]
+    expect shown_in(tab, "past") == ["Run 1", "$50.00"]
+    expect not tab.screen().contains("River") and not tab.is_visible("Make a run")
+    expect shown_in(registrar.open_tab("/payments"), "past")
+      == ["Run 2", "$33.33", "Run 1", "$150.00"]
+  })
+}
+
+test "a run isn't made if a correction flags one of its claims while it's being confirmed"
+    with test_tabs {
+  play(() => {
+    Hearing { registrar, river, farm } = water_hearing(["Rosa"], ["Femi"])
+    _ = accepted(registrar, river, ["09:00-11:00 Rosa"])
+    _ = accepted(registrar, farm, ["09:00-10:00 Femi"])
+    tab = registrar.open_tab("/payments")
+    tab.click("Make a run")
+    correct_sitting(invited("reg", :registrar).0, monday, "09:00", "09:00-10:30 Water")
+    wait(each(0s, 20s))
+    tab.click("Make the run")
+    expect tab.screen().contains("changed") and balance_of(farm).payments.is_empty()
+    tab.click("Make a run")
+    expect tab.is_visible("Pay $50.00 to 1 group?")
+    tab.click("Make the run")
+    expect tab.texts(css(".items .row > *")) == ["Farm", "$50.00"]
+  })
+}
+
+test "a run whose reply is lost is made once" with test_tabs {
+  play(() => {
+    Hearing { registrar, river, .. } = water_hearing(["Rosa"], [])
+    _ = accepted(registrar, river, ["09:00-11:00 Rosa"])
+    tab = registrar.open_tab("/payments")
+    tab.click("Make a run")
+    tab.set_network(:lost_reply(1))
+    tab.click("Make the run")
+    wait(20s)
+    expect tab.address() == "/payments/1" and balance_of(river).payments.size == 1
   })
 }

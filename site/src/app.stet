@@ -11,6 +11,7 @@ import ./group_screen
 import ./groups_screen
 import ./hearing_screen
 import ./home_screen
+import ./payments_screen
 import ./people_screen
 import ./reset_screens
 import ./run_screen

@@ -41,6 +41,9 @@ pub view Shell(children: view()) in Layout {
         <a href="/claims" aria-current={if @section is "claims" | "new-claim" { "page" }}>
           <Icon name={icons.receipt_text}/>"Claims"
         </a>
+        <a href="/payments" aria-current={if @section == "payments" { "page" }}>
+          <Icon name={icons.banknote}/>"Payments"
+        </a>
         <a href="/timetable" aria-current={if @section == "timetable" { "page" }}>
           <Icon name={icons.calendar_clock}/>"Timetable"
         </a>
