@@ -432,3 +432,38 @@ test "a run whose reply is lost is made once" with test_tabs {
     expect tab.address() == "/payments/1" and balance_of(river).payments.size == 1
   })
 }
+
+test "the registrar records a repayment, of no more than is owed" with test_tabs {
+  play(() => {
+    Hearing { registrar, river, .. } = wrong_group_paid()
+    expect river.client.open_tab("/payments").count(css("main .owed button")) == 0
+    tab = registrar.open_tab("/payments")
+    tab.click("Record a repayment by River")
+    expect tab.is_visible("River owes $100.00")
+    tab.type("Note", "By cheque.")
+    for (amount, message) in [
+      ("0", "Enter at least 0.01."),
+      ("100.01", "River only owes 100.00 USD."),
+    ] {
+      tab.type("Amount repaid", amount)
+      tab.click("Record repayment")
+      expect tab.is_visible(message)
+    }
+
+    tab.type("Amount repaid", "40")
+    tab.click("Record repayment")
+    expect shown_in(tab, "owed")
+      == ["River", "Owes $60.00", "Deduction from claim 1", "-$100.00", "Repayment", "$40.00"]
+    tab.click("Record a repayment by River")
+    tab.type("Amount repaid", "60.00")
+    tab.type("Note", "The rest.")
+    tab.click("Record repayment")
+    expect tab.texts(css(".next .row > *")) == ["Farm", "$100.00", "River", "$0.00"]
+    expect tab.count(css(".owed, dialog")) == 0
+
+    // The registrar made those changes themselves, so they needn't look again.
+    tab.click("Make a run")
+    tab.click("Make the run")
+    expect tab.address() == "/payments/2"
+  })
+}

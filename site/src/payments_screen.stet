@@ -14,6 +14,7 @@ import ../../src/payments { Payments }
 import ./item_table { ItemTable }
 import ./layout { Shell }
 import ./parts { money_text }
+import ./repay_button { RepayButton }
 
 view PaymentsScreen() at "/payments" in Shell {
   live me = await Server.account.me()
@@ -54,6 +55,10 @@ view PaymentsScreen() at "/payments" in Shell {
           items={it.waiting}
           currency={@money.currency}
         >
+          if @me.is_registrar
+              and @money.outlines.first_where(other => other.group_id == it.group_id) is some(outline) {
+            <RepayButton outline={outline} currency={@money.currency}/>
+          }
           <strong class="danger">"Owes {money_text(-it.total, @money.currency)}"</strong>
         </ItemTable>
       }
