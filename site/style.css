@@ -114,6 +114,7 @@ h1 .badge { vertical-align: middle; letter-spacing: normal; font-family: var(--f
 .estimate strong { font-size: 1.25rem; color: var(--foreground) }
 
 /* Payments */
+.stats + .money { margin-top: 0.75rem }
 .items { display: grid; gap: 0.25rem; grid-template-columns: minmax(0, 1fr) }
 .items + .items { margin-top: 2rem }
 .items h3 { flex: 1; margin: 0; overflow-wrap: anywhere }

@@ -6,14 +6,16 @@ import ../../share/clock { length_text }
 import ../../share/eligibility { counted_minutes }
 import ../../src/groups
 import ../../src/ledger { Ledger, Line }
+import ../../src/payments { Payments }
 import ../../src/terms
 import ../../src/worksheets { ClaimableDay }
 import ./claim_chart { Legend, MarkBars }
 import ./claim_summaries { ClaimList, Standing }
 import ./parts { StatusBadge, claim_link, short_day }
+import ./payment_summaries { PaymentTotals }
 import ./timeline { Lane, Timeline, hours_around }
 
-pub view GroupOverview(hearing: Str, book: Ledger) {
+pub view GroupOverview(hearing: Str, book: Ledger, money: Payments) {
   live group = Server.groups.mine()
   live days = Server.worksheets.claimable_days()
   live to_do = book.lines.filter(it => it.status is :draft | :returned or it.flag == :open)
@@ -27,6 +29,7 @@ pub view GroupOverview(hearing: Str, book: Ledger) {
     </hgroup>
   </header>
   <Standing book={book}/>
+  if not money.balances.is_empty() { <PaymentTotals money={money}/> }
   if not @to_do.is_empty() {
     <section>
       <h2>"Needs your attention"</h2>

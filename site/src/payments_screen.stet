@@ -14,6 +14,7 @@ import ../../src/payments { Payments }
 import ./item_table { ItemTable }
 import ./layout { Shell }
 import ./parts { money_text }
+import ./payment_summaries { PaymentTotals }
 import ./repay_button { RepayButton }
 
 view PaymentsScreen() at "/payments" in Shell {
@@ -30,6 +31,7 @@ view PaymentsScreen() at "/payments" in Shell {
     </hgroup>
     if @me.is_registrar { <RunButton money={@money} due={@due}/> }
   </header>
+  <PaymentTotals money={@money}/>
   <section class="next">
     <h2>"The next run"</h2>
     if @due.is_empty() { <p class="empty">"There's nothing to pay."</p> }

@@ -3,12 +3,14 @@ import icons { Icon }
 import ../../share/clock { length_text }
 import ../../src/groups
 import ../../src/ledger { Ledger }
+import ../../src/payments { Payments }
 import ../../src/timetable
 import ../../src/topics
 import ./claim_summaries { ClaimList, Standing }
 import ./parts { money_text }
+import ./payment_summaries { PaymentTotals, balance_text }
 
-pub view RegistrarOverview(hearing: Str, book: Ledger) {
+pub view RegistrarOverview(hearing: Str, book: Ledger, money: Payments) {
   live waiting =
     book.lines.filter(it => it.status is :handed_in).sorted_by(it => it.since else Moment.epoch())
   live flagged = book.lines.filter(it => it.flag == :open)
@@ -20,6 +22,7 @@ pub view RegistrarOverview(hearing: Str, book: Ledger) {
     </a>
   </header>
   if book.lines.is_empty() { <FirstSteps/> } else { <Standing book={book}/> }
+  if not money.balances.is_empty() { <PaymentTotals money={money}/> }
   <div class="columns with-aside">
     <section>
       <h2>"Waiting for your decision"</h2>
@@ -30,11 +33,11 @@ pub view RegistrarOverview(hearing: Str, book: Ledger) {
         <ClaimList class="flagged" lines={@flagged} currency={book.currency} names_group={true}/>
       }
     </section>
-    <ByGroup book={book}/>
+    <ByGroup book={book} money={money}/>
   </div>
 }
 
-view ByGroup(book: Ledger) {
+view ByGroup(book: Ledger, money: Payments) {
   live accepted = book.lines.filter(it => it.status is :accepted)
   live names = Map.of(@accepted, line => (line.id.group_id, line.group_name))
 
@@ -45,7 +48,12 @@ view ByGroup(book: Ledger) {
       for id in @names.keys() {
         own = @accepted.filter(line => line.id.group_id == id)
         <li>
-          <div><a href="/groups/{id}">{own[0].group_name}</a></div>
+          <div>
+            <a href="/groups/{id}">{own[0].group_name}</a>
+            if money.balances.first_where(it => it.group_id == id) is some(balance) {
+              <small class="balance">{balance_text(balance, money.currency)}</small>
+            }
+          </div>
           <div class="figure">
             <span>{money_text(own.sum(line => line.amount), book.currency)}</span>
             <small>{length_text(own.sum(line => line.minutes))}</small>
