@@ -120,7 +120,7 @@ fn warning(money: Payments) -> Text {
   sentences.join(" ")
 }
 
-data Row { number: Int, date: Date, by: Text, total: Money }
+data Row { number: Int, label: Text, date: Date, by: Text, total: Money }
 
 Row is fields.Fields
 
@@ -128,26 +128,27 @@ fn rows_for(balances: [Balance]) -> List<Row> {
   var rows = Map<Int, Row>()
   for payment in balances.flat_map(it => copy it.payments) {
     (number, date, by) = (payment.run.number, payment.run.date, payment.run.by)
-    rows.get_or_insert(number, Row { number, date, by, total: 0.00 }).total += payment.total
+    empty = Row { number, label: "Run {number}", date, by, total: 0.00 }
+    rows.get_or_insert(number, empty).total += payment.total
   }
 
-  rows.values()
+  rows.values().sorted_by(row => -row.number)
 }
 
 view PastRuns(balances: List<Balance>, currency: Currency) {
   live rows = rows_for(balances)
   live columns = [
-    data_table.column("number", "Run", cell_class: "start"),
-    data_table.column("date", "Date"),
-    data_table.column("by", "Made by", cell_class: "wrap"),
-    data_table.column("total", "Paid"),
+    data_table.column("label", "Run", sortable: false),
+    data_table.column("date", "Date", sortable: false),
+    data_table.column("by", "Made by", sortable: false, cell_class: "wrap"),
+    data_table.column("total", "Paid", sortable: false),
   ]
-  live table = data_table.table(@rows, row => "{row.number}", @columns, default_sort: "-number")
+  live table = data_table.table(@rows, row => row.label, @columns)
 
   <data_table.Table table={@table} label="Past runs" empty="There are no past runs.">
     view cell(row, field) {
       match field {
-        "number" => <a class="row-link" href="/payments/{row.number}">"Run {row.number}"</a>
+        "label" => <a class="row-link" href="/payments/{row.number}">{row.label}</a>
         "date" => "{locale.date(row.date)}"
         "total" => "{money_text(row.total, currency)}"
         else => "{@table.cell_text(row, field)}"
