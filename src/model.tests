@@ -1,6 +1,7 @@
 // Plays generated hearings on the real server, and compares each figure that it sends with a plain
 // model. The model is written from NOTES.md, and works out each minute by itself. It covers what
-// the proofs leave out: the groups' estimates, and the minutes that a flag reports.
+// the proofs leave out: the groups' estimates, and the minutes that a flag reports. It also keeps
+// each group's money as a running total, where the server adds up items.
 import calls { Seen }
 import server/scenarios { TestClient, kill, start }
 import ../share/clock { clock_text }
@@ -9,11 +10,13 @@ import ../share/tally { total_minutes }
 import ../share/words { Name }
 import ./account { signed_in }
 import ./claims { ClaimId }
+import ./deductions { deduct_as }
 import ./flags { Stage, flag_for, review_as }
 import ./groups { set_funding }
 import ./hearing { Party, accept_as, add_party }
 import ./joins { proposed }
 import ./main { play }
+import ./payments { repay_as, run_as }
 import ./terms { set_terms }
 import ./timetable { monday, record_day, topic_id }
 import ./ledger
@@ -39,11 +42,18 @@ type Person = rosa | tom | tomm
 type Standing = heard | waiting | ineligible
 data Visit { person: Person, times: Times }
 
-// `counted` and `repeated` are the slots that it got, and those that another claim had got first.
-// `doubled_at_review` is how many of its slots counted twice when it was last reviewed.
+// A slot that a claim got. It's doubled if a join found an earlier count of it.
+data Count { person: Person, slot: Int, is_doubled: Bool = false, is_deducted: Bool = false }
+
+// `repeated` is the slots that another claim had got first, and `forgotten` is those that its group
+// has given up since. `doubled_at_review` is how many of its slots counted twice when it was last
+// reviewed. `unsettled` is the cents of it that haven't been in a run, or none if all of it has.
 data Award {
-  counted: List<(Person, Int)>,
+  counted: List<Count>,
   repeated: List<(Person, Int)>,
+  forgotten: List<(Person, Int)> = [],
+  run: Int? = none,
+  unsettled: Int? = none,
   doubled_at_review: Int = 0,
   rate: Int,
   accepted_by: List<Standing>,
@@ -60,29 +70,50 @@ data Model {
   claims: List<Claim> = [],
   accepted_ids: List<ClaimId> = [],            // in the order that they were accepted
   names: List<Person> = [:rosa, :tom, :tomm],  // what each person is called now
+  repaid: List<Int> = [0, 0],                  // by group, in cents, since its last run
+  paid: List<List<(Int, Money)>> = [[], []],   // by group, each run's number and total
+  run_count: Int = 0,
 }
 
 fn Model.renamed(self, slots: [(Person, Int)]) -> List<(Person, Int)> {
   slots.map(((person, slot)) => (@names[Int(person)], slot))
 }
 
-// The slots that this claim was the first to count, each of them once.
-fn Model.kept(self, filed: Claim) -> List<(Person, Int)> {
-  var seen = List<(Person, Int)>(), kept = List<(Person, Int)>()
-  for id in @accepted_ids {
-    award = @claims.first_where(it => it.id == id)?.award else panic("it was accepted")
-    for slot in @renamed(award.counted) {
-      if id == filed.id and not seen.has(slot) { kept.push(slot) }
-      seen.push(slot)
+fn Model.slots(self, counts: [Count]) -> List<(Person, Int)> {
+  counts.map(it => (@names[Int(it.person)], it.slot))
+}
+
+// Marks each count after a slot's first, apart from those that are deducted. Gives how many are
+// new.
+fn Model.find_doubles(edit self, person: Person) -> Int {
+  var seen = List<Int>(), found = 0
+  for id in copy @accepted_ids {
+    i = @claims.find_where(it => it.id == id) else panic("it was handed in")
+    var award = @claims[i].award else panic("it was accepted")
+    for edit count in award.counted {
+      if count.is_deducted or @names[Int(count.person)] != person { continue }
+      if seen.has(count.slot) and not count.is_doubled {
+        (count.is_doubled, found) = (true, found + 1)
+      }
+
+      seen.push(count.slot)
     }
+
+    @claims[i].award = award
   }
 
-  kept
+  found
 }
 
 fn Model.doubled(self, filed: Claim) -> Int {
-  (filed.award?.counted.size else 0) - @kept(filed).size
+  filed.award?.counted.count(it => it.is_doubled) else 0
 }
+
+fn Count.is_lost(self, today: [Standing]) -> Bool {
+  not @is_deducted and (@is_doubled or today[@slot] == :ineligible)
+}
+
+fn Award.deducted(self) -> Money { pay(@counted.count(it => it.is_deducted), @rate) }
 
 fn Model.standings(self, group: Group) -> List<Standing> {
   heard = List.filled_by(slot_count, slot => {
@@ -114,12 +145,20 @@ fn Claim.attended(self) -> List<(Person, Int)> {
 fn Model.assess(self, filed: Claim, for_registrar: Bool) -> Award {
   known =
     @claims.filter(it => for_registrar or it.group == filed.group).filter_map(it => copy it.award)
-  taken = @renamed(known.flat_map(it => it.counted + it.repeated))
+  var taken = known.flat_map(it => @slots(it.counted.filter(count => not count.is_deducted)))
+  for award in known {
+    if for_registrar { continue }
+    told = @renamed(award.repeated) + @slots(award.counted.filter(it => it.is_doubled))
+    taken.append(told.filter(it => not @renamed(award.forgotten).has(it)))
+  }
+
   today = @standings(filed.group)
   attended = Set.of(@renamed(filed.attended())).keys()
   eligible = attended.filter(((_, slot)) => today[slot] != :ineligible)
   Award {
-    counted: eligible.filter(it => not taken.has(it)),
+    counted: eligible
+      .filter(it => not taken.has(it))
+      .map(((person, slot)) => Count { person, slot }),
     repeated: eligible.filter(it => taken.has(it)),
     rate: @rate,
     accepted_by: today,
@@ -131,8 +170,18 @@ fn Model.stage(self, filed: Claim) -> Stage? {
   (award, today, attended) = (try filed.award, @standings(filed.group), filed.attended())
   if attended.any(((_, slot)) => today[slot] != award.reviewed_by[slot]) { return :open }
   if @doubled(filed) > award.doubled_at_review { return :open }
-  if @doubled(filed) > 0 { return :reviewed }
+  if award.counted.any(it => it.is_doubled or it.is_deducted) { return :reviewed }
   if attended.any(((_, slot)) => today[slot] != award.accepted_by[slot]) { :reviewed } else { none }
+}
+
+fn Model.is_held(self, filed: Claim) -> Bool { filed.award?.run is none and @stage(filed) == :open }
+
+// In cents, or none if the group has no items for the next run.
+fn Model.next_payment(self, group: Group) -> Int? {
+  ready = @claims.filter(it => it.group == group and not @is_held(it))
+  cents = ready.filter_map(it => it.award?.unsettled)
+  if cents.is_empty() and @repaid[Int(group)] == 0 { return none }
+  cents.sum() + @repaid[Int(group)]
 }
 
 fn pay(slots: Int, rate: Int) -> Money { Money.units((slots * rate * 100 + 3) / 6) }
@@ -141,6 +190,7 @@ fn pay(slots: Int, rate: Int) -> Money { Money.units((slots * rate * 100 + 3) / 
 
 type Limit = Int where 0 <= it <= 40
 type Rate = Int where 1 <= it <= 99
+type Share = Int where 1 <= it <= 3  // in halves of what's owed
 data Visits { first: Visit, second: Visit? }
 
 type Action =
@@ -148,6 +198,11 @@ type Action =
   | hand_in_and_accept(Group, Visits)
   | accept_all
   | review_all
+  | deduct_all
+  | deduct_newest
+  | undo_after_deducting(Group, Topic)
+  | run
+  | repay(Group, Share)
   | correct(Topic, Times)
   | fund(Group, Topic)
   | set_limit(Limit)
@@ -191,6 +246,13 @@ fn World.act(edit self, action: Action) {
     }
     :accept_all => for i in reverse 0..@model.claims.size { @accept(i) }
     :review_all => for i in 0..@model.claims.size { @review(i) }
+    :deduct_all => for i in 0..@model.claims.size { @deduct(i) }
+    :deduct_newest => @deduct(@model.claims.size - 1)
+    :undo_after_deducting(group, topic) => {
+      for step in [Action.fund(group, topic), :deduct_all, :fund(group, topic)] { @act(step) }
+    }
+    :run => @run()
+    :repay(group, share) => @repay(group, share)
     :correct(topic, times) => @correct(topic, times)
     :fund(group, topic) => {
       edit funded = @model.funding[Int(group)]
@@ -225,7 +287,7 @@ fn World.accept(edit self, i: Int) {
   award = @model.assess(filed, true)
   if filed.award is none and not award.counted.is_empty() {
     accept_as(@registrar, filed.id)
-    @model.claims[i].award = award
+    @model.claims[i].award = Award { ..award, unsettled: pay(award.counted.size, award.rate).units }
     @model.accepted_ids.push(filed.id)
   } else {
     expect accept_as(@registrar, filed.id) fails e and e.kind is :forbidden | :invalid
@@ -236,9 +298,73 @@ fn World.review(edit self, i: Int) {
   filed = copy @model.claims[i]
   if @model.stage(filed) != :open { return }
   review_as(@registrar, filed.id)
+  @note_review(i)
+}
+
+fn World.note_review(edit self, i: Int) {
+  filed = copy @model.claims[i]
   (today, doubled) = (@model.standings(filed.group), @model.doubled(filed))
   if edit @model.claims[i].award is some(award) {
     (award.reviewed_by, award.doubled_at_review) = (today, doubled)
+  }
+}
+
+fn World.deduct(edit self, i: Int) {
+  filed = copy @model.claims[i]
+  if @model.stage(filed) is none { return }
+  var award = filed.award else panic("it's flagged")
+  (today, earlier) = (@model.standings(filed.group), award.deducted())
+  lost = award.counted.filter(it => it.is_lost(today))
+  if lost.is_empty() {
+    expect deduct_as(@registrar, filed.id) fails e and e.kind is :invalid
+    return
+  }
+
+  for edit count in award.counted {
+    if count.is_lost(today) { count.is_deducted = true }
+  }
+
+  amount = award.deducted() - earlier
+  expect deduct_as(@registrar, filed.id) == amount
+  award.unsettled = (award.unsettled else 0) - amount.units
+  @model.claims[i].award = award
+  @note_review(i)
+  freed = @model.slots(lost.filter(it => not it.is_doubled))
+  for edit other in @model.claims {
+    if other.group == filed.group and edit other.award is some(own) { own.forgotten.extend(freed) }
+  }
+}
+
+fn World.run(edit self) {
+  due = Group.all.filter(group => @model.next_payment(group) is some(cents) and cents >= 0)
+  if due.is_empty() {
+    expect run_as(@registrar) fails e and e.kind is :invalid
+    return
+  }
+
+  expect run_as(@registrar).size == due.size
+  @model.run_count += 1
+  (number, before) = (@model.run_count, copy @model)
+  for group in due {
+    @model.paid[Int(group)].push((number, Money.units(before.next_payment(group) else never)))
+    @model.repaid[Int(group)] = 0
+  }
+
+  for edit filed in @model.claims {
+    if due.has(filed.group) and not before.is_held(filed) and edit filed.award is some(award) {
+      (award.run, award.unsettled) = (award.run else number, none)
+    }
+  }
+}
+
+fn World.repay(edit self, group: Group, share: Share) {
+  owed = -(@model.next_payment(group) else return)
+  (party, cents) = (copy @parties[Int(group)], max(owed * share / 2, 1))
+  if cents > owed {
+    expect repay_as(@registrar, party, Money.units(cents)) fails e and e.kind is :invalid
+  } else {
+    repay_as(@registrar, party, Money.units(cents))
+    @model.repaid[Int(group)] += cents
   }
 }
 
@@ -246,9 +372,8 @@ fn World.join(edit self, renamed: Person, kept: Person) {
   if renamed == kept { return }
   proposal = proposed(@registrar, @parties[0], renamed.name, Name.of(kept.name) else never)
   @registrar.send(Server.joins.join(Seen.of(proposal)))
-  doubled_before = @model.claims.sum(it => @model.doubled(it))
   @model.names = @model.names.map(it => if it == renamed { kept } else { it })
-  expect proposal.minutes == (@model.claims.sum(it => @model.doubled(it)) - doubled_before) * 10
+  expect proposal.minutes == @model.find_doubles(kept) * 10
 }
 
 fn World.correct(edit self, topic: Topic, times: Times) {
@@ -272,13 +397,16 @@ fn World.compare(self, reader: Group?) {
     award = filed.award else estimate
     expect line.minutes == award.counted.size * 10
     expect line.amount == pay(award.counted.size, award.rate)
-    expect line.flag == @model.stage(filed)
+    expect line.flag == @model.stage(filed) and line.deducted == award.deducted()
+    expect (line.progress == :held) == @model.is_held(filed)
+    expect (if line.progress is some(:paid(run)) { run.number } else { none }) == award.run
     if line.flag is none { continue }
 
     flag = flag_for(client, filed.id) else panic("its own screen has no flag")
-    still_due = @model.kept(filed).count(((_, slot)) => estimate.accepted_by[slot] != :ineligible)
-    lost = award.counted.size - still_due
-    expect (flag.lost, flag.lost_amount) == (lost * 10, pay(lost, award.rate))
+    lost = award.counted.count(it => it.is_lost(estimate.accepted_by))
+    still_due = award.counted.count(it => not it.is_deducted) - lost
+    expect flag.lost == lost * 10
+    expect flag.lost_amount == pay(award.counted.size - still_due, award.rate) - award.deducted()
     expect flag.gained == estimate.counted.size * 10
 
     // By today's record, it keeps what it has that's still eligible, and adds what it has gained.
@@ -286,7 +414,26 @@ fn World.compare(self, reader: Group?) {
   }
 }
 
-test "the server's figures and flags agree with a plain model" (actions: Actions) with scenarios {
+fn World.compare_money(self, reader: Group?) {
+  client = if reader is some(group) { @parties[Int(group)].client } else { @registrar }
+  balances = client.send(Server.payments.list()).balances
+  for group in Group.all {
+    found = balances.first_where(it => it.group_id == @parties[Int(group)].group_id)
+    own = @model.claims.filter(it => it.group == group and it.award is not none)
+    expect (found is not none) == ((reader is none or reader == group) and not own.is_empty())
+    balance = found else continue
+    expect (if balance.waiting.is_empty() { none } else { balance.total.units })
+      == @model.next_payment(group)
+    expect balance.held.sum(it => it.amount.units)
+      == own.filter(it => @model.is_held(it)).filter_map(it => it.award?.unsettled).sum()
+    expect balance.payments.map(it => (it.run.number, it.total)) == @model.paid[Int(group)]
+  }
+}
+
+test "the server's figures, flags and payments agree with a plain model" (
+  actions: Actions,
+  is_paid: Bool,
+) with scenarios {
   set_time_limit(5m)
   play(() => {
     var world = new_world()
@@ -305,9 +452,14 @@ test "the server's figures and flags agree with a plain model" (actions: Actions
       second: Visit { person: :tomm, times: Times { first: 4, length: 2 } },
     }))
 
+    // With those paid, a deduction leaves a group owing money.
+    if is_paid { world.act(:run) }
     for action in actions {
       world.act(action)
-      for reader in [none, some(Group.river), some(Group.farm)] { world.compare(reader) }
+      for reader in [none, some(Group.river), some(Group.farm)] {
+        world.compare(reader)
+        world.compare_money(reader)
+      }
     }
   })
 }
