@@ -12,7 +12,7 @@ import ./groups { add_group, set_funding }
 import ./hearing { Hearing, Party, accept_as, add_party, offer_to, seen_by, set_up }
 import ./joins { id_on_list, join_as }
 import ./main { play }
-import ./payments { repay_as, run_as }
+import ./payments { Outline, next_run, repay_as, run_as }
 import ./people { id_of, invited }
 import ./seats { seated }
 import ./terms { set_terms }
@@ -79,6 +79,7 @@ test "a group can't tell that another has claimed, or what was decided" with sce
       try_everything(farm.client, ClaimId { group_id: river.group_id, number }, offer)
     }
 
+    try_paying(farm.client, river.group_id)
     farm.client.send(Server.claims.take_back(seen_by(farm.client, own)))
     farm.revise(own, ["10:00-11:30 Rosa"])
     farm.client.send(Server.claims.give_up(seen_by(farm.client, own)))
@@ -107,6 +108,32 @@ test "a group is told which minutes a join has doubled, but not where" with scen
     join_as(registrar, farm, "Femi", "Tom")
     expect flag_for(farm.client, own)?.lost == 30
     try_renaming(farm.client, farm, "Tom")
+    try_paying(farm.client, river.group_id)
+    _ = farm.client.send(Server.worksheets.for_day(monday))
+  })
+}
+
+// The secret is the deduction, the repayment and the second run. Both groups had claimed Rosa's
+// minutes, and were paid in the first.
+test "a group can't tell what another was paid, or what was deducted or repaid" with scenarios {
+  set_time_limit(10m)
+  two_worlds.run(play, worlds => {
+    Hearing { registrar, river, farm } = set_up()
+    theirs = river.hand_in(["09:00-11:00 Rosa"])
+    accept_as(registrar, theirs)
+    own = farm.hand_in(["10:30-11:30 Rosa"])
+    accept_as(registrar, own)
+    _ = run_as(registrar)
+    set_funding(registrar, river.group_id, [])
+    _ = worlds.secretly(owner: registrar, outsiders: [copy farm.client, anonymous()], () => {
+      repay_as(registrar, river, deduct_as(registrar, theirs))
+      registrar.post_call(Server.payments.make_run(next_run(registrar)))
+    })
+
+    offer = offer_to(farm.client, farm.hand_in(["10:10-11:30 Rosa"]))
+    try_everything(farm.client, theirs, offer)
+    try_paying(farm.client, river.group_id)
+    _ = farm.client.send(Server.statements.one(own))
     _ = farm.client.send(Server.worksheets.for_day(monday))
   })
 }
@@ -125,6 +152,7 @@ test "a registrar can't tell that a group has a draft" with scenarios {
 
     try_everything(registrar, ClaimId { group_id: river.group_id, number: 1 }, offer)
     accept_as(registrar, handed_in)
+    try_paying(registrar, river.group_id)
     join_as(registrar, river, "Rosa", "Tom")
     try_renaming(registrar, farm, "Femi")
   })
@@ -153,6 +181,16 @@ fn try_everything(client: TestClient, id: ClaimId, model: Offer) {
   _ = client.post_call(Server.decisions.send_back(Seen.of(version), "No."))
   _ = client.post_call(Server.flags.review(Seen.of(flag), "Noted."))
   _ = client.post_call(Server.flags.deduct(Seen.of(flag), "Overpaid."))
+}
+
+fn try_paying(client: TestClient, group_id: Text) {
+  outline = Outline { group_id, group_name: "River Keepers", waiting: [], total: 0.00, held: [] }
+  _ = client.post_call(Server.payments.repay(Seen.of(outline), 1.00, "By cheque."))
+  _ = client.post_call(Server.payments.make_run(next_run(client)))
+  for number in 1..=3 {
+    _ = client.post_call(Server.payments.run(number))
+    _ = client.get("/runs/{number}/payments.csv")
+  }
 }
 
 fn try_renaming(client: TestClient, party: Party, name: Name) {

@@ -4,6 +4,7 @@ import time { Date }
 import server/scenarios { TestClient, anonymous, kill, start, wait }
 import ./account { joined }
 import ./balances { Item }
+import ./claims { ClaimId }
 import ./deductions { deduct_as }
 import ./flags { flag_for, review_as }
 import ./groups { set_funding }
@@ -95,11 +96,33 @@ pub fn wrong_group_paid() -> Hearing {
   hearing
 }
 
+fn all_sent_to(party: Party) -> Text {
+  client = party.client
+  var sent = client.post_call(Server.payments.list()).body
+  sent += client.post_call(Server.ledger.list()).body
+  sent += client.post_call(Server.statements.one(ClaimId.at((copy party.group_id, 1)))).body
+  for number in [1, 2] {
+    sent += client.post_call(Server.payments.run(number)).body
+    sent += client.get("/runs/{number}/payments.csv").body
+  }
+
+  sent
+}
+
 test "the right group is paid once the wrong one's minutes are deducted, and the wrong one owes" {
   play(() => {
     Hearing { registrar, river, farm } = wrong_group_paid()
     expect run_as(registrar) == ["Run 2: Farm 100.00"]
     expect balance_of(river).total == -100.00 and balance_of(farm).total == 0.00
+    for (party, other, other_name) in [
+      (copy river, copy farm, "Farm"),
+      (farm, copy river, "River"),
+    ] {
+      sent = all_sent_to(party)
+      expect sent.contains(party.group_id) and not sent.contains(other.group_id)
+      expect not sent.contains(other_name)
+    }
+
     expect river.client.get("/accepted-claims.csv").body.lines()[1..]
       == ["River,1,2027-02-22,Rosa,120,100.00,USD,reviewed,100.00,1"]
   })
