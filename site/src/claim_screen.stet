@@ -27,7 +27,9 @@ view ClaimScreen(group_id: Text, number: Int) at "/claims/{group_id}/{number}" i
         <a href="/timetable/{@statement.date}">{locale.date(@statement.date, :full)}</a>
         if @statement.progress is some(progress) {
           " · " <ProgressBadge progress={progress}/>
-          if progress is :paid(run) { " in " <a href="/payments/{run.number}">"run {run.number}"</a> }
+          if progress is :paid(run) {
+            " in " <a href="/payments/{run.number}">"run {run.number}"</a>
+          }
         }
       </p>
     </hgroup>

@@ -5,7 +5,6 @@ import extra/data_table
 import ../../share/money { Currency, Money }
 import ../../src/balances { Item }
 import ../../src/claims { ClaimId }
-import ../../src/payment_rows { ItemId }
 import ./parts { claim_link, money_text, short_day }
 
 data Row { position: Int, claim_number: Int?, label: Text, details: Text, amount: Money }
@@ -48,13 +47,18 @@ pub view ItemTable(
     <data_table.Table table={@table} label={heading} cards={false}>
       view cell(row, field) {
         match field {
-          "label" if row.claim_number is some(number) =>
-            <a href={claim_link(ClaimId { group_id, number })}>{row.label}</a>
+          "label" if row.claim_number is some(number) => <a
+            href={claim_link(ClaimId { group_id, number })}
+          >
+            {row.label}
+          </a>
           "amount" => "{money_text(row.amount, currency)}"
           else => "{@table.cell_text(row, field)}"
         }
       }
     </data_table.Table>
-    if @table.page_count > 1 { <data_table.Footer table={@table} label="Pages of {heading}"/> }
+    if @table.page_count > 1 {
+      <data_table.Footer table={@table} label="Pages of {heading}"/>
+    }
   </div>
 }

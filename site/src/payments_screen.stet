@@ -49,7 +49,9 @@ view PaymentsScreen() at "/payments" in Shell {
   if not @owing.is_empty() {
     <section class="owed">
       <h2>"Owed"</h2>
-      <p class="muted">"A group that owes money is left out of the run, and all of its items wait."</p>
+      <p class="muted">
+        "A group that owes money is left out of the run, and all of its items wait."
+      </p>
       for it in @owing {
         <ItemTable
           group_id={it.group_id}
@@ -58,7 +60,8 @@ view PaymentsScreen() at "/payments" in Shell {
           currency={@money.currency}
         >
           if @me.is_registrar
-              and @money.outlines.first_where(other => other.group_id == it.group_id) is some(outline) {
+              and @money.outlines.first_where(other => other.group_id == it.group_id)
+                is some(outline) {
             <RepayButton outline={outline} currency={@money.currency}/>
           }
           <strong class="danger">"Owes {money_text(-it.total, @money.currency)}"</strong>
@@ -110,7 +113,10 @@ view RunButton(money: Payments, due: [Balance]) {
 fn warning(money: Payments) -> Text {
   var sentences = List<Text>()
   held = money.balances.sum(it => it.held.count(item => item.id is :accepted(_)))
-  if held > 0 { sentences.push("{held.with_noun("claim is", "claims are")} held back.") }
+  if held > 0 {
+    sentences.push("{held.with_noun("claim is", "claims are")} held back.")
+  }
+
   owing = money.balances.count(it => it.total < 0.00)
   if owing > 0 {
     sentences.push("It leaves out {owing.with_noun("group that owes", "groups that owe")} money.")
@@ -155,5 +161,7 @@ view PastRuns(balances: List<Balance>, currency: Currency) {
       }
     }
   </data_table.Table>
-  if @table.page_count > 1 { <data_table.Footer table={@table} label="Pages of past runs"/> }
+  if @table.page_count > 1 {
+    <data_table.Footer table={@table} label="Pages of past runs"/>
+  }
 }
