@@ -95,7 +95,12 @@ pub fn taken_on(db: State, user: User, date: Date) -> List<Presence> {
 }
 
 pub fn filed_on(db: State, user: User, date: Date) -> List<Filed> {
-  access.accepted_on(db, user, date).map(((key, saved)) => access.filed(db, user, key, saved))
+  var claims = List<Filed>()
+  for (key, saved) in take access.accepted_on(db, user, date) {
+    claims.push(access.filed(db, user, key, saved))
+  }
+
+  claims
 }
 
 fn remembered(db: State, claims: [Filed]) -> List<Presence> {

@@ -192,6 +192,7 @@ pub fn Filed.counted(self) -> List<Presence> {
   }
 
   award = @saved.award else return []
+  if @deductions.is_empty() { return award.counted() }
   without(award.counted(), deducted_minutes(@deductions))
 }
 
