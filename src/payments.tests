@@ -2,6 +2,7 @@ import tasks
 import test_tabs { BrowserTab, css }
 import time { Date }
 import server/scenarios { TestClient, anonymous, kill, start, wait }
+import ../share/clock { clock_text }
 import ./account { joined }
 import ./balances { Item }
 import ./claims { ClaimId }
@@ -488,5 +489,19 @@ test "the registrar records a repayment, of no more than is owed" with test_tabs
     tab.click("Make a run")
     tab.click("Make the run")
     expect tab.address() == "/payments/2"
+  })
+}
+
+test "a long list of items comes in pages, under the total for all of them" with test_tabs {
+  play(() => {
+    Hearing { registrar, river, .. } = water_hearing(["Rosa"], [])
+    for i in 0..11 {
+      _ = accepted(registrar, river, ["09:00-{clock_text(546 + i * 6)} Rosa"])
+    }
+
+    tab = river.client.open_tab("/payments")
+    expect tab.count(css(".next tbody tr")) == 10
+    tab.click("Next page")
+    expect shown_in(tab, "next") == ["River", "$55.00", "Claim 11", "$5.00"]
   })
 }

@@ -1,7 +1,7 @@
 // One group's claims, deductions and repayments, under a heading with their total.
 import fields
 import locale
-import extra/data_table
+import extra/data_table { Query }
 import ../../share/money { Currency, Money }
 import ../../src/balances { Item }
 import ../../src/claims { ClaimId }
@@ -34,13 +34,14 @@ pub view ItemTable(
   currency: Currency,
   children: view(),
 ) {
+  var query = Query { page_size: 10 }
   live rows = List.filled_by(items.size, i => Row(i, items[i]))
   live columns = [
     data_table.column("label", "Item", sortable: false),
     data_table.column("details", "Details", sortable: false, cell_class: "wrap"),
     data_table.column("amount", "Amount", sortable: false),
   ]
-  live table = data_table.table(@rows, row => "{row.position}", @columns)
+  live table = data_table.table(@rows, row => "{row.position}", @columns, @query, on.query: @query = value)
 
   <div class="items">
     <div class="row"><h3>{heading}</h3>children()</div>
@@ -57,7 +58,7 @@ pub view ItemTable(
         }
       }
     </data_table.Table>
-    if @table.page_count > 1 {
+    if items.size > 10 {
       <data_table.Footer table={@table} label="Pages of {heading}"/>
     }
   </div>
