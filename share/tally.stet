@@ -203,6 +203,16 @@ pub fn share_a_minute(these: [Presence], those: [Presence]) -> Bool {
     }
   }
 
+  // If two spans overlap, the later start is a minute of both.
+  prove every one in these {
+    every other in those {
+      (id, minute) = (one.representative_id, max(one.span.from, other.span.from))
+      if one.overlaps(other) {
+        is_present(these, id, minute) and is_present(those, id, minute)
+      }
+    }
+  }
+
   these.any(one => those.any(other => one.overlaps(other)))
 }
 

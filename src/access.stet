@@ -31,6 +31,11 @@ pub fn group(db: State, user: User, id: Str) -> Group {
 
 // The groups that this user may see, in order of name.
 pub fn group_ids(db: State, user: User) -> List<Text> {
+  claim every id: Text {
+    result.has(id)
+      == (db.groups.row(id) is not none and (user.role >= 1 or db.seats.row(user.id) == id))
+  }
+
   ids = db.groups.all_by(it => it.name).keys()
   ids.filter(id => is_registrar(user) or own_group_id(db, user) == id)
 }
@@ -110,6 +115,15 @@ pub fn claims(db: State, user: User) -> List<(ClaimKey, Claim)> {
 }
 
 pub fn claims_of(db: State, user: User, group_id: Str) -> List<(ClaimKey, Claim)> {
+  claim result.strictly_sorted((x, y) => x.0 < y.0)
+  claim every (key, saved) in result {
+    identical(visible_at(db, user, key), some(saved)) and key.0 == group_id
+  }
+
+  claim every key: ClaimKey {
+    if visible_at(db, user, key) is some(saved) and key.0 == group_id { result.has((key, saved)) }
+  }
+
   open_each(db, user, db.claims.all().under(group_id).keys())
 }
 
@@ -318,9 +332,18 @@ pub fn claim_for(db: State, user: User, key: ClaimKey, action: Action) -> Claim 
 
 // The run that this item was in, with its number. A group learns of a run only in this way.
 pub fn run_of(db: State, user: User, key: ItemKey) -> (Int, Run)? {
+  claim identical(result, run_at(db, user, key))
+
   stored = try db.paid.get(key)
   number = try open(db, user, stored)?.run
   (number, db.runs.get(number) else panic("a run is never removed"))
+}
+
+pub spec fn run_at(db: State, user: User, key: ItemKey) -> (Int, Run)? {
+  stored = try db.paid.row(key)
+  if user.role < 1 and db.seats.row(user.id) != stored.owner { return none }
+  number = try stored.read(private_rows.read_as(stored.owner))?.run
+  (number, try db.runs.row(number))
 }
 
 // What one group has paid back, oldest first.

@@ -49,7 +49,8 @@ pub spec fn is_taken(db: State, user: User, date: Date, id: Str, minute: Int) ->
   any key: ClaimKey {
     access.visible_at(db, user, key) is some(saved)
       and saved.date == date
-      and access.filed(db, user, key, saved).counts(id, minute)
+      and saved.counts(id, minute)
+      and not is_deducted(access.deductions_at(db, user, key), id, minute)
   }
 }
 
@@ -90,17 +91,70 @@ pub fn taken_on(db: State, user: User, date: Date) -> List<Presence> {
   }
 
   claims = filed_on(db, user, date)
-  counted = db.by_person(claims.flat_map(it => it.counted()))
+  prove every id: Text {
+    every minute: Int {
+      (any it in claims { it.counts(id, minute) }) == is_taken(db, user, date, id, minute)
+    }
+  }
+
+  taken_by(db, user, claims)
+}
+
+pub fn taken_by(db: State, user: User, claims: [Filed]) -> List<Presence> {
+  claim every person_id: Text {
+    every minute: Int {
+      is_counted = any id: Text {
+        db.person_at(id) == person_id and any it in claims { it.counts(id, minute) }
+      }
+
+      is_present(result, person_id, minute)
+        == (is_counted or (user.role < 1 and is_remembered(db, claims, person_id, minute)))
+    }
+  }
+
+  counted = db.by_person(counted_by(claims))
   if access.is_registrar(user) { counted } else { counted + remembered(db, claims) }
 }
 
 pub fn filed_on(db: State, user: User, date: Date) -> List<Filed> {
-  var claims = List<Filed>()
-  for (key, saved) in take access.accepted_on(db, user, date) {
+  claim result.strictly_sorted((x, y) => x.key < y.key)
+  claim every it in result { is_filed_on(db, user, date, it) }
+  claim every key: ClaimKey {
+    if access.visible_at(db, user, key) is some(saved)
+        and saved.date == date
+        and saved.award is not none {
+      any it in result { it.key == key }
+    }
+  }
+
+  var found = access.accepted_on(db, user, date), claims = List<Filed>()
+  spec listed = found
+  for done, (key, saved) in take found {
+    invariant claims.size == done
+      and every i, it in claims { it.key == listed[i].0 and is_filed_on(db, user, date, it) }
+
     claims.push(access.filed(db, user, key, saved))
   }
 
   claims
+}
+
+pub spec fn is_filed_on(db: State, user: User, date: Date, filed: Filed) -> Bool {
+  identical(access.visible_at(db, user, filed.key), some(filed.saved))
+    and filed.saved.date == date
+    and filed.saved.award is not none
+    and identical(filed.doublings, access.doublings_at(db, user, filed.key))
+    and identical(filed.deductions, access.deductions_at(db, user, filed.key))
+}
+
+fn counted_by(claims: [Filed]) -> List<Presence> {
+  claim every id: Text {
+    every minute: Int {
+      is_present(result, id, minute) == any it in claims { it.counts(id, minute) }
+    }
+  }
+
+  claims.flat_map(it => it.counted())
 }
 
 fn remembered(db: State, claims: [Filed]) -> List<Presence> {
@@ -123,7 +177,17 @@ fn remembered_on(db: State, own: Filed, claims: [Filed]) -> List<Presence> {
 
   told = db.by_person(own.counted_elsewhere())
   if told.is_empty() { return [] }
-  without(told, db.by_person(claims.flat_map(it => it.freed_since(own.saved.turn))))
+  without(told, db.by_person(freed_by(claims, own.saved.turn)))
+}
+
+fn freed_by(claims: [Filed], turn: Int) -> List<Presence> {
+  claim every id: Text {
+    every minute: Int {
+      is_present(result, id, minute) == any it in claims { it.frees(turn, id, minute) }
+    }
+  }
+
+  claims.flat_map(it => it.freed_since(turn))
 }
 
 // Nobody is paid twice for a minute, on these tallies or on any group's accepted claim.

@@ -13,6 +13,7 @@ import ./access
 import ./account
 import ./assessment
 import ./claim_row { Basis, Claim, ClaimKey, Deduction, Review, cost_of }
+import ./claim_rules
 import ./claims { ClaimId }
 import ./state { State }
 
@@ -106,6 +107,15 @@ pub data Flag {
 pub fn flag_on(db: State, user: User, key: ClaimKey, saved: Claim) -> Flag? {
   claim result?.stage == stage_due(db, user, key, saved)
 
+  // Its figures are those of the deduction that would be made now.
+  claim if result is some(flag) {
+    filed = access.filed(db, user, key, saved)
+    minutes = filed.lost(db.basis(key.0, saved.date).entitlement())
+    saved.award is some(award)
+      and flag.lost == minutes_in(minutes)
+      and flag.lost_amount == cost_of(minutes, filed.deductions, award.hourly_rate)
+  }
+
   (stage, award) = (try stage_of(db, user, key, saved), try saved.award)
   now = db.basis(key.0, saved.date)
   (day, attended) = (now.entitlement(), db.by_person(saved.attended()))
@@ -178,6 +188,23 @@ export mutation deduct(user: User, edit db: State, edit tx: Tx, seen: Seen<Flag>
       and minutes_in(made.minutes) == seen.value.lost
       and made.amount == seen.value.lost_amount
       and made.note == note
+  }
+
+  // The proof of `State.rules` goes by these.
+  claim db.deductions.differs_only_at(old db.deductions, seen_key)
+  claim if succeeds {
+    earlier = (old db).deductions_at(seen_key)
+    db.deductions.row(seen_key)?.owner == seen_key.0
+      and db.deductions_at(seen_key).last() is some(made)
+      and identical(db.deductions_at(seen_key), earlier + [made])
+      and (old db).claim_at(seen_key) is some(was)
+      and claim_rules.is_deduction(
+        access.filed(old db, user, seen_key, was),
+        (old db).basis(seen_key.0, was.date),
+        made,
+        user.id,
+        tx.now,
+      )
   }
 
   key = seen.value.id.key()

@@ -46,6 +46,11 @@ fn are_deductions_covered(before: State, after: State) -> Bool {
   })
 }
 
+spec fn State.repayments_at(self, group_id: Str) -> List<Repayment> {
+  stored = @repayments.row(group_id) else return []
+  stored.read(private_rows.read_as(stored.owner)) else []
+}
+
 fn repayments_by(db: State, group_id: Str) -> List<Repayment> {
   opened(db.repayments.get(group_id) else return [])
 }
@@ -77,7 +82,17 @@ fn are_runs_kept(before: State, after: State) -> Bool {
     })
 }
 
+pub spec fn State.has_item(self, group_id: Str, item: ItemId) -> Bool {
+  match item {
+    :accepted(number) => @claim_at((group_id, number))?.award is not none
+    :deduction(number, index) => 0 <= index < @deductions_at((group_id, number)).size
+    :repayment(index) => 0 <= index < @repayments_at(group_id).size
+  }
+}
+
 fn has_item(db: State, group_id: Str, item: ItemId) -> Bool {
+  claim result == db.has_item(group_id, item)
+
   match item {
     :accepted(number) => filed_at(db, (group_id, number))?.saved.award is not none
     :deduction(number, index) => 0 <= index < deductions_on(db, (group_id, number)).size

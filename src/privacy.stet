@@ -6,15 +6,16 @@ import time { Date }
 import server/backend { Now, Staff, User }
 import server/private_rows { Private }
 import ../share/words { Name }
-import ./access { doublings_at, review_at, visible_at }
+import ./access { deductions_at, doublings_at, repayments_at, review_at, run_at, visible_at }
 import ./account
 import ./assessment
-import ./claim_row { Claim, ClaimKey, Doubling, Review }
+import ./claim_row { Claim, ClaimKey, Doubling, Filed, Review }
 import ./claims { ClaimId }
 import ./flags
 import ./groups
 import ./joins
 import ./ledger
+import ./payment_rows { ItemKey }
 import ./representatives
 import ./seats
 import ./state { State }
@@ -24,7 +25,8 @@ import ./timetable
 import ./topics
 import ./worksheets
 
-// Whether two states differ only in claims, reviews and doublings that are hidden from this user.
+// Whether two states differ only in what's hidden from this user: claims, what has been saved about
+// them since, repayments and runs.
 spec fn look_alike(a: State, b: State, user: User) -> Bool {
   has_same_claims = every key: ClaimKey {
     identical(visible_at(a, user, key), visible_at(b, user, key))
@@ -41,11 +43,38 @@ spec fn look_alike(a: State, b: State, user: User) -> Bool {
     identical(doublings_at(a, user, key), doublings_at(b, user, key))
   }
 
-  have_same_record(a, b) and has_same_claims and has_same_reviews and has_same_doublings
+  have_same_record(a, b)
+    and has_same_claims
+    and has_same_reviews
+    and has_same_doublings
+    and have_same_money(a, b, user)
+}
+
+spec fn have_same_money(a: State, b: State, user: User) -> Bool {
+  has_same_deductions = every key: ClaimKey {
+    identical(deductions_at(a, user, key), deductions_at(b, user, key))
+  }
+
+  has_same_repayments = every group_id: Text {
+    identical(repayments_at(a, user, group_id), repayments_at(b, user, group_id))
+  }
+
+  has_same_deductions
+    and has_same_repayments
+    and every key: ItemKey { identical(run_at(a, user, key), run_at(b, user, key)) }
 }
 
 spec fn have_same_record(a: State, b: State) -> Bool {
-  identical(b, State { ..a, claims: b.claims, reviews: b.reviews, doublings: b.doublings })
+  identical(b, State {
+    ..a,
+    claims: b.claims,
+    reviews: b.reviews,
+    doublings: b.doublings,
+    deductions: b.deductions,
+    repayments: b.repayments,
+    runs: b.runs,
+    paid: b.paid,
+  })
 }
 
 // ## What's hidden

@@ -38,11 +38,19 @@ proof fn same_taken(a: State, b: State, user: User, date: Date) {
   }
 
   same_members_sorted(
-    access.accepted_on(a, user, date),
-    access.accepted_on(b, user, date),
-    (x, y) => x.0 < y.0,
+    assessment.filed_on(a, user, date),
+    assessment.filed_on(b, user, date),
+    (x, y) => x.key < y.key,
   )
+  same_taken_by(a, b, user, assessment.filed_on(a, user, date))
   unfold assessment.taken_on
+}
+
+proof fn same_taken_by(a: State, b: State, user: User, claims: [Filed]) {
+  require have_same_record(a, b)
+  claim if assessment.taken_by(a, user, claims) returns one {
+    if assessment.taken_by(b, user, claims) returns other { identical(one, other) }
+  }
 }
 
 proof fn same_figures(a: State, b: State, user: User, group_id: Str, saved: Claim) {

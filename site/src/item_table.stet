@@ -41,7 +41,8 @@ pub view ItemTable(
     data_table.column("details", "Details", sortable: false, cell_class: "wrap"),
     data_table.column("amount", "Amount", sortable: false),
   ]
-  live table = data_table.table(@rows, row => "{row.position}", @columns, @query, on.query: @query = value)
+  live table =
+    data_table.table(@rows, row => "{row.position}", @columns, @query, on.query: @query = value)
 
   <div class="items">
     <div class="row"><h3>{heading}</h3>children()</div>
