@@ -7,9 +7,9 @@ import server/backend { User }
 import ../share/money { Money }
 import ./access
 import ./account
-import ./claim_row { Claim, ClaimKey }
+import ./claim_row { Claim, ClaimKey, Deduction }
 import ./flags { Stage }
-import ./payment_rows { ItemId }
+import ./payment_rows { ItemId, Repayment }
 import ./state { State }
 
 // `by` is a registrar's name.
@@ -123,7 +123,7 @@ fn runs_in(entries: [Entry]) -> List<Run> {
   runs.sorted_by(run => run.number)
 }
 
-fn entries_of(db: State, user: User, group_id: Str) -> List<Entry> {
+pub fn entries_of(db: State, user: User, group_id: Str) -> List<Entry> {
   claim every it in result { is_true_entry(db, user, group_id, it) }
   claim every id: ItemId {
     if cents_at(db, user, group_id, id) is not none {
@@ -153,7 +153,7 @@ fn entries_of(db: State, user: User, group_id: Str) -> List<Entry> {
     unfold cents_at(db, user, group_id, id)
   }
 
-  claimed + repaid
+  joined(claimed, repaid)
 }
 
 pub fn claimed_entries(db: State, user: User, claims: [(ClaimKey, Claim)]) -> List<Entry> {
@@ -168,7 +168,7 @@ pub fn claimed_entries(db: State, user: User, claims: [(ClaimKey, Claim)]) -> Li
   claim result.sum(it => it.item.amount.units)
     == claims.sum(((key, saved)) => cents_left_on(db, user, key, saved))
 
-  claims.flat_map(((key, saved)) => entries_on(db, user, key, saved))
+  claims.map(((key, saved)) => entries_on(db, user, key, saved)).flatten()
 }
 
 pub fn repaid_entries(db: State, user: User, group_id: Str) -> List<Entry> {
@@ -179,16 +179,17 @@ pub fn repaid_entries(db: State, user: User, group_id: Str) -> List<Entry> {
 
   claim result.sum(it => it.item.amount.units) == repayments.sum(it => it.amount.units)
 
-  var entries = List<Entry>()
-  for index, it in access.repayments(db, user, group_id) {
-    (id, by) = (ItemId.repayment(index), account.name_of(db, it.by))
-    entries.push(Entry {
-      item: Item { id, amount: it.amount, about: :entered(by, it.at, it.note) },
-      progress: progress_of(db, user, group_id, id),
-    })
-  }
+  made = access.repayments(db, user, group_id)
+  List.filled_by(made.size, index => {
+    Repayment { amount, note, by, at } = made[index]
+    item = Item {
+      id: :repayment(index),
+      amount,
+      about: :entered(account.name_of(db, by), at, note),
+    }
 
-  entries
+    Entry { item, progress: progress_of(db, user, group_id, item.id) }
+  })
 }
 
 // An accepted claim, and then its deductions.
@@ -204,16 +205,24 @@ pub fn entries_on(db: State, user: User, key: ClaimKey, saved: Claim) -> List<En
   progress = claims_progress(db, user, key, saved, flags.stage_of(db, user, key, saved))
     else panic("it's accepted")
   item = Item { id: :accepted(key.1), amount: award.amount, about: :day(saved.date) }
-  var entries: List<Entry> = [Entry { item, progress }]
-  for index, it in access.deductions(db, user, key) {
-    (id, by) = (ItemId.deduction(key.1, index), account.name_of(db, it.by))
-    entries.push(Entry {
-      item: Item { id, amount: -it.amount, about: :entered(by, it.at, it.note) },
-      progress: progress_of(db, user, key.0, id, is_held: progress is :held),
-    })
-  }
+  joined([Entry { item, progress }], deducted_entries(db, user, key, progress is :held))
+}
 
-  entries
+pub fn deducted_entries(db: State, user: User, key: ClaimKey, is_held: Bool) -> List<Entry> {
+  made = access.deductions(db, user, key)
+  List.filled_by(made.size, index => {
+    Deduction { amount, note, by, at, .. } = made[index]
+    about = About.entered(account.name_of(db, by), at, note)
+    item = Item { id: :deduction(key.1, index), amount: -amount, about }
+    Entry { item, progress: progress_of(db, user, key.0, item.id, is_held) }
+  })
+}
+
+// With a plain `+` in its place, privacy.stet couldn't prove that two states give the same list.
+fn joined(first: [Entry], rest: [Entry]) -> List<Entry> {
+  claim identical(result, first + rest)
+
+  first + rest
 }
 
 // Gives none unless it's accepted. `stage` is that of its flag.

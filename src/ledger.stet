@@ -33,16 +33,22 @@ pub data Line {
 pub data Ledger { lines: List<Line>, currency: Currency }
 
 // Whether the line is about a claim that this user may see, and has its status and the flag that's
-// due. An accepted claim's has the figures that it was accepted with.
+// due. An accepted claim's has the figures that it was accepted with, what has been deducted from
+// it, and whether it's unpaid, held or paid.
 spec fn is_true(db: State, user: User, line: Line) -> Bool {
   saved = access.visible_at(db, user, line.id.key()) else return false
   line.date == saved.date
     and line.status == saved.status
     and line.flag == flags.stage_due(db, user, line.id.key(), saved)
     and if saved.award is some(award) {
-      line.minutes == award.minutes and line.amount == award.amount
+      line.minutes == award.minutes
+        and line.amount == award.amount
+        and line.deducted.units
+          == access.deductions_at(db, user, line.id.key()).sum(it => it.amount.units)
+        and line.progress
+          == balances.progress_at(db, user, line.id.group_id, :accepted(line.id.number))
     } else {
-      true
+      line.progress is none
     }
 }
 
@@ -108,7 +114,7 @@ pub fn line_for(db: State, user: User, key: ClaimKey, saved: Claim) -> Line {
     flag,
     minutes: assessed.minutes,
     amount: assessed.amount,
-    deducted: access.deductions(db, user, key).sum(it => it.amount),
+    deducted: Money.units(access.deductions(db, user, key).sum(it => it.amount.units)),
     progress: balances.claims_progress(db, user, key, saved, flag),
   }
 }

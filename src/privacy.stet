@@ -9,13 +9,15 @@ import ../share/words { Name }
 import ./access { deductions_at, doublings_at, repayments_at, review_at, run_at, visible_at }
 import ./account
 import ./assessment
-import ./claim_row { Claim, ClaimKey, Doubling, Filed, Review }
+import ./claim_row { Claim, ClaimKey, Deduction, Doubling, Filed, Review }
 import ./claims { ClaimId }
 import ./flags
 import ./groups
 import ./joins
 import ./ledger
-import ./payment_rows { ItemKey }
+import ./balances
+import ./payment_rows { ItemKey, Paid, Repayment, Run }
+import ./payments
 import ./representatives
 import ./seats
 import ./state { State }
@@ -98,6 +100,42 @@ pub fn other_groups_are_hidden(
   db.claims.put(key, Private(key.0, saved))
   db.reviews.put((key.0, key.1, review_id), Private(key.0, review))
   db.doublings.put(key, Private(key.0, doublings))
+  proof_only(look_alike(old db, db, user))
+}
+
+// So it does whatever is deducted from another group, repaid by it or paid to it.
+pub fn other_groups_money_is_hidden(
+  edit db: State,
+  user: User,
+  key: ClaimKey,
+  deductions: List<Deduction>,
+  repayments: List<Repayment>,
+  paid: Paid,
+) -> ProofOnly<Bool> fails nothing {
+  proved require user.role < 1 and db.seats.row(user.id) != key.0
+  proved require db.deductions.row(key) is none or db.deductions.row(key)?.owner == key.0
+  proved require db.repayments.row(key.0) is none or db.repayments.row(key.0)?.owner == key.0
+  proved require db.paid.row(paid.item.key(key.0)) is none
+  claim result
+
+  db.deductions.put(key, Private(key.0, deductions))
+  db.repayments.put(key.0, Private(key.0, repayments))
+  db.paid.put(paid.item.key(key.0), Private(key.0, paid))
+  proof_only(look_alike(old db, db, user))
+}
+
+// Nor can they tell of a run that none of their items is in.
+pub fn other_runs_are_hidden(edit db: State, user: User, number: Int, run: Run) -> ProofOnly<Bool>
+    fails nothing {
+  proved require user.role < 1 and every key: ItemKey {
+    if db.paid.row(key) is some(stored) and db.seats.row(user.id) == stored.owner {
+      stored.read(private_rows.read_as(stored.owner))?.run != number
+    }
+  }
+
+  claim result
+
+  db.runs.put(number, run)
   proof_only(look_alike(old db, db, user))
 }
 
@@ -189,6 +227,28 @@ pub fn proposal_is_alike(a: State, b: State, user: User, id: Text, name: Name) -
   }
 
   agree(a, b, db => joins.proposal(user, db, id, name))
+}
+
+pub fn payments_are_alike(a: State, b: State, user: User) -> ProofOnly<Bool> fails nothing {
+  proved require look_alike(a, b, user)
+  claim result
+
+  proof same_payments(a, b, user)
+  agree(a, b, db => payments.list(user, db))
+}
+
+// A run's spreadsheet is made from this alone.
+pub fn past_run_is_alike(a: State, b: State, user: User, number: Int) -> ProofOnly<Bool>
+    fails nothing {
+  proved require look_alike(a, b, user)
+  claim result
+
+  proof {
+    same_payments(a, b, user)
+    unfold payments.run
+  }
+
+  agree(a, b, db => payments.run(user, db, number))
 }
 
 // These don't depend on anyone's claims.

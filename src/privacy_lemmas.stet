@@ -146,3 +146,105 @@ proof fn same_statement(a: State, b: State, user: User, id: ClaimId) {
 
   unfold statements.one
 }
+
+proof fn same_deducted(a: State, b: State, user: User, key: ClaimKey, is_held: Bool) {
+  require look_alike(a, b, user)
+  claim if balances.deducted_entries(a, user, key, is_held) returns one {
+    if balances.deducted_entries(b, user, key, is_held) returns other { identical(one, other) }
+  }
+
+  unfold balances.deducted_entries
+}
+
+proof fn same_entries_on(a: State, b: State, user: User, key: ClaimKey, saved: Claim) {
+  require look_alike(a, b, user)
+  claim if balances.entries_on(a, user, key, saved) returns one {
+    if balances.entries_on(b, user, key, saved) returns other { identical(one, other) }
+  }
+
+  same_stage(a, b, user, key, saved)
+  prove if balances.claims_progress(
+    a,
+    user,
+    key,
+    saved,
+    flags.stage_of(a, user, key, saved),
+  ) returns one {
+    if balances.claims_progress(
+      b,
+      user,
+      key,
+      saved,
+      flags.stage_of(b, user, key, saved),
+    ) returns other {
+      identical(one, other)
+    }
+  } by {
+    unfold balances.claims_progress
+  }
+
+  same_deducted(a, b, user, key, true)
+  same_deducted(a, b, user, key, false)
+  unfold balances.entries_on
+}
+
+proof fn same_claimed(a: State, b: State, user: User, claims: [(ClaimKey, Claim)]) {
+  require look_alike(a, b, user)
+  claim if balances.claimed_entries(a, user, claims) returns one {
+    if balances.claimed_entries(b, user, claims) returns other { identical(one, other) }
+  }
+
+  prove every (key, saved) in claims {
+    if balances.entries_on(a, user, key, saved) returns one {
+      if balances.entries_on(b, user, key, saved) returns other { identical(one, other) }
+    }
+  } by {
+    same_entries_on(a, b, user, key, saved)
+  }
+
+  unfold balances.claimed_entries
+}
+
+proof fn same_repaid(a: State, b: State, user: User, group_id: Str) {
+  require look_alike(a, b, user)
+  claim if balances.repaid_entries(a, user, group_id) returns one {
+    if balances.repaid_entries(b, user, group_id) returns other { identical(one, other) }
+  }
+
+  unfold balances.repaid_entries
+}
+
+proof fn same_groups_entries(a: State, b: State, user: User, group_id: Str) {
+  require look_alike(a, b, user)
+  claim if balances.entries_of(a, user, group_id) returns one {
+    if balances.entries_of(b, user, group_id) returns other { identical(one, other) }
+  }
+
+  same_members_sorted(
+    access.claims_of(a, user, group_id),
+    access.claims_of(b, user, group_id),
+    (x, y) => x.0 < y.0,
+  )
+  same_claimed(a, b, user, access.claims_of(a, user, group_id))
+  same_repaid(a, b, user, group_id)
+  unfold balances.entries_of
+}
+
+proof fn same_payments(a: State, b: State, user: User) {
+  require look_alike(a, b, user)
+  claim if payments.list(user, a) returns one {
+    if payments.list(user, b) returns other { identical(one, other) }
+  }
+
+  prove every id in access.group_ids(a, user) {
+    if balances.of_group(a, user, id) returns one {
+      if balances.of_group(b, user, id) returns other { identical(one, other) }
+    }
+  } by {
+    same_groups_entries(a, b, user, id)
+    unfold balances.of_group
+  }
+
+  unfold balances.all
+  unfold payments.list
+}

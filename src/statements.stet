@@ -65,6 +65,10 @@ export query one(user: User, db: State, id: ClaimId) -> Statement {
       and (it.award is not some(award) or shows(result.figures, award))
   }
 
+  claim if succeeds and result.status is :accepted {
+    result.progress == balances.progress_at(db, user, id.group_id, :accepted(id.number))
+  }
+
   // It has the newest reason that a registrar gave for returning it, and their name.
   claim if succeeds {
     db.claim_at(id.key()) is some(it) and gives_reason(db, result.last_return, it.history)
