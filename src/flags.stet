@@ -223,8 +223,11 @@ export mutation deduct(user: User, edit db: State, edit tx: Tx, seen: Seen<Flag>
   db.deductions.put(key, Private(key.0, filed.deductions + [made]))
 }
 
-fn add_review(edit db: State, edit tx: Tx, user: User, key: ClaimKey, saved: Claim, note: Str) {
+fn add_review(edit db: State, edit tx: Tx, user: User, key: ClaimKey, saved: Claim, note: Reason) {
+  proved require user.role >= 1
+
   (basis, doubling_count) = (db.basis(key.0, saved.date), access.doublings(db, user, key).size)
+  prove doubling_count == db.doublings_at(key).size and not note.is_empty()
   review = Review { basis, doubling_count, note, by: user.id, at: tx.now }
   db.reviews.insert((key.0, key.1, tx.new_id()), Private(key.0, review))
 }
