@@ -106,6 +106,7 @@ pub data Flag {
 
 pub fn flag_on(db: State, user: User, key: ClaimKey, saved: Claim) -> Flag? {
   claim result?.stage == stage_due(db, user, key, saved)
+  claim if result is some(flag) { flag.joins.size == access.doublings_at(db, user, key).size }
 
   // Its figures are those of the deduction that would be made now.
   claim if result is some(flag) {
@@ -164,12 +165,35 @@ export mutation review(user: User, edit db: State, edit tx: Tx, seen: Seen<Flag>
       and flag_on(old db, user, seen_key, it) == seen.value
       and seen.value.stage is :open)
 
+  // It deducts nothing.
+  claim identical(db, State { ..old db, reviews: db.reviews })
+  claim if succeeds { adds_review(old db, db, seen_key, user.id) }
+
   key = seen.value.id.key()
   saved = access.claim_for(db, user, key, :review)
   flag = flag_on(db, user, key, saved) else fail calls.invalid("This claim is no longer flagged.")
   if flag.stage is :reviewed { fail calls.invalid("This flag has already been reviewed.") }
   seen.check_unchanged(flag)
-  add_review(edit db, edit tx, user, key, saved, note)
+  (basis, doubling_count) = (db.basis(key.0, saved.date), flag.joins.size)
+  review = Review { basis, doubling_count, note, by: user.id, at: tx.now }
+  db.reviews.insert((key.0, key.1, tx.new_id()), Private(key.0, review))
+}
+
+// Whether this user has reviewed the claim under `key`, by today's record, and no other review has
+// changed.
+spec fn adds_review(before: State, after: State, key: ClaimKey, user_id: Str) -> Bool {
+  saved = before.claim_at(key) else return false
+  saved.status is :accepted and not saved.author_ids.has(user_id) and any id: Text {
+    after.reviews.differs_only_at(before.reviews, (key.0, key.1, id))
+      and before.reviews.row((key.0, key.1, id)) is none
+      and after.reviews.row((key.0, key.1, id)) is some(stored)
+      and stored.owner == key.0
+      and stored.read(private_rows.read_as(stored.owner)) is some(made)
+      and made.by == user_id
+      and not made.note.is_empty()
+      and made.basis == before.basis(key.0, saved.date)
+      and made.doubling_count == before.doublings_at(key).size
+  }
 }
 
 // Takes all of the flag's lost minutes off the claim, which stays as it was too.
@@ -190,7 +214,11 @@ export mutation deduct(user: User, edit db: State, edit tx: Tx, seen: Seen<Flag>
       and made.note == note
   }
 
+  // It counts as a review.
+  claim if succeeds { adds_review(old db, db, seen_key, user.id) }
+
   // The proof of `State.rules` goes by these.
+  claim identical(db, State { ..old db, reviews: db.reviews, deductions: db.deductions })
   claim db.deductions.differs_only_at(old db.deductions, seen_key)
   claim if succeeds {
     earlier = (old db).deductions_at(seen_key)
@@ -215,19 +243,12 @@ export mutation deduct(user: User, edit db: State, edit tx: Tx, seen: Seen<Flag>
     fail calls.invalid("This claim has no lost minutes to deduct.")
   }
 
-  filed = access.filed(db, user, key, saved)
-  minutes = filed.lost(db.basis(key.0, saved.date).entitlement())
+  (filed, basis) = (access.filed(db, user, key, saved), db.basis(key.0, saved.date))
+  minutes = filed.lost(basis.entitlement())
   turn = db.claims.count_by(it => it.accepted, saved.date)
   made = Deduction { minutes, amount: flag.lost_amount, note, by: user.id, at: tx.now, turn }
-  add_review(edit db, edit tx, user, key, saved, note)
-  db.deductions.put(key, Private(key.0, filed.deductions + [made]))
-}
-
-fn add_review(edit db: State, edit tx: Tx, user: User, key: ClaimKey, saved: Claim, note: Reason) {
-  proved require user.role >= 1
-
-  (basis, doubling_count) = (db.basis(key.0, saved.date), access.doublings(db, user, key).size)
-  prove doubling_count == db.doublings_at(key).size and not note.is_empty()
-  review = Review { basis, doubling_count, note, by: user.id, at: tx.now }
+  prove claim_rules.is_deduction(filed, basis, made, user.id, tx.now)
+  review = Review { basis, doubling_count: flag.joins.size, note, by: user.id, at: tx.now }
   db.reviews.insert((key.0, key.1, tx.new_id()), Private(key.0, review))
+  db.deductions.put(key, Private(key.0, filed.deductions + [made]))
 }
