@@ -16,6 +16,11 @@ pub fn ItemId.key(self, group_id: Str) -> ItemKey {
   }
 }
 
+// The code and its claims both go by these keys, so they'd share a slip here.
+pub proof fn keys_differ(one: (Text, ItemId), other: (Text, ItemId)) {
+  claim (one.1.key(one.0) == other.1.key(other.0)) == (one == other)
+}
+
 // `date` is in the hearing's time zone, and `by` is an account's id. No total is saved, since a
 // run's items never change.
 pub data Run { date: Date, by: Text, at: Moment }
