@@ -1,7 +1,7 @@
 # Notes
 
 ## Open questions
-1. A join flags the later of two counts of a minute. If the *first* count is deducted after that, should the later claim stop showing the minute as lost? For now it still shows it, since a change there would tell its group of another's deduction. The registrar can review it and deduct nothing. If they do deduct it, the minute can be claimed again.
+None.
 
 ## Rules that always hold
 
@@ -32,6 +32,11 @@
 - An accepted claim never changes, and is never removed.
 - A correction that affects an accepted claim flags it.
 - Every change to the timetable is logged, and the log is never edited.
+
+### Accepting a day's claims together
+- Only a registrar sees the list of a day's handed-in claims, or confirms it. They're listed and accepted in the order that they were last handed in, each for the minutes and the amount on the list.
+- One confirmation accepts all of the claims that it listed for acceptance, or none of them, even if the server stops partway. It changes no other claim.
+- None is accepted if any of those claims, or its figures, has changed since the list was shown. A list with none to accept is refused.
 
 ### Payments
 - Every cent is accounted for once. Nothing is in two runs, and a group's accepted claims, less deductions, plus repayments, always equal what its runs have paid plus the items that haven't been in one.
@@ -65,6 +70,9 @@
 - A run's screen is out of date if any group's waiting or held items have changed, even a group that's left out of it. A repayment's goes by its own group's.
 - A run's spreadsheet has a row for each of its groups, in order of name, and a group's copy has only its own. In the spreadsheet of accepted claims, Deducted is all that has been deducted from the claim, whether or not that has been in a run.
 - A claim with no eligible minutes can be handed in, but not accepted.
+- If two claims on an "Accept all" list have the same minute for one person, the one that was handed in first gets it. So the later one may be listed for less than its own screen shows.
+- "Accept all" lists a claim apart if the registrar worked on it, or if it has no eligible minutes, or none that another claim doesn't count first. Such a claim takes no minute from the others, and a change to it doesn't stop them.
+- The list stays as it was shown until the registrar looks again. Afterwards, the claims that "still wait" are all of that day's that are handed in, including any that came meanwhile.
 - A claim that's taken back is a private draft again, unless it has ever been returned. Then it's "Returned" again, with the newest reason and the registrar who gave it, and its history shows that the group took it back. It stays in the registrar's sight while the group edits it, and can be withdrawn but not discarded.
 - A returned claim that an earlier build let its group take back stays a draft, or discarded. Once it's handed in again, it counts as one that has been returned.
 - There's no limit on a group's claims. One account can fill the registrar's lists with thousands, which have to be returned one by one and stay listed. Disabling the account stops it.
@@ -72,7 +80,7 @@
 - Representatives whose names differ only in case, spacing, invisible characters, or the kind of apostrophe (' ‘ ’ ʼ) or dash (- ‐ ‑ – —) are the same person, as "J. R. O'Neil" and "j.r. o’neil" are. "ONeil" is someone else. Two people who share a name need something to tell them apart. Groups' and topics' names are compared in the same way.
 - Renaming someone to a name that's taken offers to join the two. The taken name stays, and the old one is free again. They're then one person, who is listed once for each group that had either, and can be joined again. Someone who is on no group's list has to be added to one before they can be renamed.
 - On a claim that isn't accepted yet, lines under joined names count as one person's. One that was accepted under both still shows each one's minutes as they were accepted, under the one name. If the old name was chosen on a line that hadn't been saved, the person has to be chosen again.
-- Where accepted claims have counted a joined person's minute more than once, the claim that was accepted first keeps it, even if a correction has taken it from that claim, unless it was deducted there before the join. Each further count, on that claim or another, is a lost minute on its own claim's flag, at that claim's rate. It's lost only once, even if a correction takes it too.
+- Where accepted claims have counted a joined person's minute more than once, the claim that was accepted first keeps it, even if a correction has taken it from that claim, unless it was deducted there before the join. Each further count, on that claim or another, is a lost minute on its own claim's flag, at that claim's rate. It's lost only once, even if a correction takes it too. It still shows as lost if the earlier count is deducted after the join.
 - A join opens the flag of just those claims on which it finds a newly doubled minute, even if they'd been reviewed. The flag says who joined the names, when, and which minutes were counted twice, but not where. It's reviewed like any other, and never goes.
 - Someone who is taken off a group's list stays on the claims that name them. They can go on a new claim only for a day that has been accepted for them.
 - Renaming a group, a topic or a person shows everywhere, even on accepted claims and past runs.
