@@ -200,6 +200,7 @@ fn try_renaming(client: TestClient, party: Party, name: Name) {
 }
 
 const only_for_registrars: List<Text> = [
+  "/_calls/batches/*",
   "/_calls/decisions/accept",
   "/_calls/decisions/send_back",
   "/_calls/flags/deduct",

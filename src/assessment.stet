@@ -16,9 +16,7 @@ pub fn assess(db: State, user: User, group_id: Str, saved: Claim) -> Assessment 
   claim if user.role >= 1 { is_apart(db, saved.date, result.tallies) }
   claim if user.role >= 1 { is_new_under_any_name(db, saved.date, result.tallies) }
 
-  basis = db.basis(group_id, saved.date)
-  attended = db.by_person(saved.attended())
-  tallies = tallies_for(basis.entitlement(), attended, taken_on(db, user, saved.date))
+  assessed = assess_given(db, group_id, saved, taken_on(db, user, saved.date))
   prove every id: Text {
     every minute: Int {
       if user.role >= 1 {
@@ -29,10 +27,17 @@ pub fn assess(db: State, user: User, group_id: Str, saved: Claim) -> Assessment 
 
   prove every id: Text {
     every minute: Int {
-      if counts(tallies, id, minute) { db.person_at(id) == id }
+      if counts(assessed.tallies, id, minute) { db.person_at(id) == id }
     }
   }
 
+  assessed
+}
+
+// `taken` is the minutes that other claims count, under the ids that people go by now.
+pub fn assess_given(db: State, group_id: Str, saved: Claim, taken: [Presence]) -> Assessment {
+  basis = db.basis(group_id, saved.date)
+  tallies = tallies_for(basis.entitlement(), db.by_person(saved.attended()), taken)
   (minutes, hourly_rate) = (total_minutes(tallies), db.terms.hourly_rate)
   Assessment { basis, tallies, minutes, hourly_rate, amount: worth(minutes, hourly_rate) }
 }

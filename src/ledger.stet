@@ -120,7 +120,7 @@ pub fn line_for(db: State, user: User, key: ClaimKey, saved: Claim) -> Line {
 }
 
 // A claim that was accepted before a join may have two tallies for one person.
-fn names_on(db: State, tallies: [Tally]) -> List<Text> {
+pub fn names_on(db: State, tallies: [Tally]) -> List<Text> {
   names = tallies.map(tally => Text(db.representative_name(tally.representative_id)))
   Set.of(names).keys()
 }

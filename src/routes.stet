@@ -4,6 +4,7 @@ import server/http
 import server/verbs { Verbs }
 import ./account
 import ./account_mail
+import ./batches
 import ./claims
 import ./decisions
 import ./flags
@@ -32,6 +33,7 @@ pub fn config() -> http.Config {
 // A file's add_routes serves its queries and mutations.
 pub fn add(edit router: backend.Router) {
   account.add_routes(edit router)
+  batches.add_routes(edit router)
   claims.add_routes(edit router)
   decisions.add_routes(edit router)
   flags.add_routes(edit router)
