@@ -36,7 +36,12 @@ export query list(user: User, db: State, date: Date) -> Batch {
 fn handed_in_on(db: State, user: User, date: Date) -> List<(ClaimKey, Claim)> {
   access.claims_on(db, user, date)
     .filter(((_, saved)) => saved.status is :handed_in)
-    .sorted_by(((_, saved)) => saved.history.last()?.at else panic("handing it in was a step"))
+    .sorted_by(((_, saved)) => place_of(saved))
+}
+
+// Those that an earlier build handed in have no id, so they come first, and go by the clock.
+fn place_of(saved: Claim) -> (Text, Moment) {
+  (saved.hand_in_id, saved.history.last()?.at else panic("handing it in was a step"))
 }
 
 // A claim that's handed in, and what it's due once those ahead of it have been accepted.

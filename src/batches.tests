@@ -1,6 +1,7 @@
-import server/scenarios { TestClient }
+import server/scenarios { TestClient, move_clock }
 import ../share/tally { total_minutes }
 import ./account { signed_in }
+import ./claim_row { Step }
 import ./hearing { Hearing, Party, accept_as, seen_by }
 import ./joins { accepted, join_as, water_hearing }
 import ./main { play }
@@ -71,6 +72,26 @@ test "a claim that's handed in again goes last, and the total adds up the rounde
     ]
     expect batch.total == 50.01
   })
+}
+
+test "the order holds even if the server's clock is set back" {
+  play(() => {
+    Hearing { registrar, river, farm } = two_days()
+    _ = river.hand_in(["09:00-11:00 Rosa"])
+    move_clock(-10m)
+    _ = farm.hand_in(["09:00-11:00 Rosa"])
+    expect listed(mondays(registrar)) == ["River 1, Rosa: 120 min, 100.00"]
+  })
+}
+
+fn place(hand_in_id: Text, after: Duration) -> (Text, Moment) {
+  step = Step { status: :handed_in, by: "ann", at: Moment.epoch() + after }
+  draft = Claim { date: monday, visits: [], note: "", author_ids: ["ann"] }
+  place_of(Claim { ..draft, status: :handed_in, history: [step], hand_in_id })
+}
+
+test "claims that an earlier build handed in come first, in order of time" {
+  expect place("", 1h) < place("", 2h) and place("", 2h) < place("01", 0s)
 }
 
 // One of Monday's claims is routine, one is returned and one has no eligible minutes.

@@ -78,7 +78,8 @@ pub fn Assessment.repeated(self) -> List<Presence> {
 
 // One group's attendance on one day. `author_ids` is everyone who has worked on it for the group.
 // `turn` numbers a day's claims from 1 as they're accepted, since a clock can tie or be set back.
-// It's 0 on those that an earlier build accepted.
+// It's 0 on those that an earlier build accepted. For the same reason, each hand-in gets a
+// `hand_in_id` that sorts after the earlier ones. That's empty if an earlier build handed it in.
 pub data Claim {
   date: Date,
   visits: List<Visit>,
@@ -88,6 +89,7 @@ pub data Claim {
   history: List<Step> = [],
   award: Assessment? = none,
   turn: Int = 0,
+  hand_in_id: Text = "",
 } where (status is :accepted) == (award is not none)
 
 pub fn Claim.was_returned(self) -> Bool { @history.any(step => step.status is :returned) }

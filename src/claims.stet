@@ -128,23 +128,23 @@ pub spec fn may_go_ahead(db: State, user: User, seen: Version, action: Action) -
 export mutation hand_in(user: User, edit db: State, edit tx: Tx, seen: Seen<Version>) {
   claim succeeds == may_go_ahead(old db, user, seen.value, :hand_in)
 
-  move_on(edit db, user, tx.now, seen, :hand_in)
+  move_on(edit db, edit tx, user, seen, :hand_in)
 }
 
 export mutation take_back(user: User, edit db: State, edit tx: Tx, seen: Seen<Version>) {
   claim succeeds == may_go_ahead(old db, user, seen.value, :take_back)
 
-  move_on(edit db, user, tx.now, seen, :take_back)
+  move_on(edit db, edit tx, user, seen, :take_back)
 }
 
 // Discards a draft, or withdraws a claim that was returned.
 export mutation give_up(user: User, edit db: State, edit tx: Tx, seen: Seen<Version>) {
   claim succeeds == may_go_ahead(old db, user, seen.value, :give_up)
 
-  move_on(edit db, user, tx.now, seen, :give_up)
+  move_on(edit db, edit tx, user, seen, :give_up)
 }
 
-fn move_on(edit db: State, user: User, now: Moment, seen: Seen<Version>, action: Action) {
+fn move_on(edit db: State, edit tx: Tx, user: User, seen: Seen<Version>, action: Action) {
   claim succeeds == may_go_ahead(old db, user, seen.value, action)
 
   id = seen.value.id
@@ -152,7 +152,8 @@ fn move_on(edit db: State, user: User, now: Moment, seen: Seen<Version>, action:
   seen.check_unchanged(version_of(db, id.key(), saved))
   saved.status =
     status_after(saved.status, action, saved.was_returned()) else panic("claim_for has allowed it")
-  saved.history.push(Step { status: saved.status, by: user.id, at: now })
+  saved.history.push(Step { status: saved.status, by: user.id, at: tx.now })
+  if action is :hand_in { saved.hand_in_id = tx.new_id() }
   save_as_author(edit db, user, id, saved)
 }
 
