@@ -12,7 +12,7 @@ import ./state { State }
 // A registrar's answer allows for every group's accepted claims and deductions. A group's allows
 // only for its own, since the difference would show what another group has claimed.
 pub fn assess(db: State, user: User, group_id: Str, saved: Claim) -> Assessment {
-  claim if user.role >= 1 { db.is_due(group_id, saved.date, saved.visits, result) }
+  claim if user.role >= 1 { db.is_due(group_id, saved.date, saved.visits, result, []) }
   claim if user.role >= 1 { is_apart(db, saved.date, result.tallies) }
   claim if user.role >= 1 { is_new_under_any_name(db, saved.date, result.tallies) }
 

@@ -65,6 +65,10 @@ pub fn Assessment.counted(self) -> List<Presence> {
   marked(@tallies, mark => mark.counts)
 }
 
+pub spec fn is_awarded(awards: [Assessment], id: Str, minute: Int) -> Bool {
+  any it in awards { counts(it.tallies, id, minute) }
+}
+
 // The minutes that another claim had counted by the time this one was assessed.
 pub fn Assessment.repeated(self) -> List<Presence> {
   claim every id: Text {

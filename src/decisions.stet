@@ -55,7 +55,7 @@ export mutation accept(user: User, edit db: State, edit tx: Tx, seen: Seen<Offer
       and claim_rules.is_decision(was, now, user.id)
       and claim_rules.keeps_history(was, now, user.id, tx.now)
       and now.award is some(award)
-      and (old db).is_due(key.0, now.date, now.visits, award)
+      and (old db).is_due(key.0, now.date, now.visits, award, [])
       and assessment.is_apart(old db, now.date, award.tallies)
   }
 

@@ -116,8 +116,21 @@ fn follows_record(before: State, after: State) -> Bool {
   after.claims.all_changes(before.claims, (key, _, now) => {
     later = opened(now else return true)
     award = later.award else return true
-    is_what_record_gives(before, key.0, later, award)
+    is_what_record_gives(before, key.0, later, award, accepted_ahead(before, after, later))
   })
+}
+
+// One change may accept several of a day's claims. These are the awards whose turn came first.
+fn accepted_ahead(before: State, after: State, saved: Claim) -> List<Assessment> {
+  earlier = Set.of(before.claims.all_with_key(it => it.accepted, saved.date).keys())
+  var ahead = List<Assessment>()
+  for key in after.claims.all_with_key(it => it.accepted, saved.date).keys() {
+    if earlier.has(key) { continue }
+    other = opened(after.claims.get(key) else panic("it was just listed"))
+    if other.turn < saved.turn and other.award is some(award) { ahead.push(award) }
+  }
+
+  ahead
 }
 
 // Whether these lines have this person at this minute, under any of their names.
@@ -129,13 +142,15 @@ spec fn State.was_there(self, visits: [Visit], person_id: Str, minute: Int) -> B
   }
 }
 
-// All that has to be true of the figures that a claim is accepted with.
+// All that has to be true of the figures that a claim is accepted with. `ahead` is those of the
+// claims that are accepted along with it, and before it.
 pub spec fn State.is_due(
   self,
   group_id: Str,
   date: Date,
   visits: [Visit],
   award: Assessment,
+  ahead: [Assessment],
 ) -> Bool {
   opaque
 
@@ -144,7 +159,7 @@ pub spec fn State.is_due(
     every minute: Int {
       is_claimable =
         @was_there(visits, id, minute) and is_eligible(award.basis.entitlement(), minute)
-      is_taken = @has_counted_for(date, id, minute)
+      is_taken = @has_counted_for(date, id, minute) or is_awarded(ahead, id, minute)
       counts(award.tallies, id, minute) == (is_claimable and not is_taken)
         and repeats(award.tallies, id, minute) == (is_claimable and is_taken)
     }
@@ -165,14 +180,22 @@ pub spec fn State.is_due(
     and award.amount == worth(award.minutes, award.hourly_rate)
 }
 
-fn is_what_record_gives(db: State, group_id: Str, saved: Claim, award: Assessment) -> Bool {
-  claim result == db.is_due(group_id, saved.date, saved.visits, award)
+fn is_what_record_gives(
+  db: State,
+  group_id: Str,
+  saved: Claim,
+  award: Assessment,
+  ahead: [Assessment],
+) -> Bool {
+  claim result == db.is_due(group_id, saved.date, saved.visits, award, ahead)
 
-  (attended, taken) = (db.by_person(saved.attended()), db.by_person(counted_on(db, saved.date)))
+  attended = db.by_person(saved.attended())
+  taken = db.by_person(counted_on(db, saved.date)) + ahead.flat_map(it => it.counted())
   prove every id: Text {
     every minute: Int {
       is_present(attended, id, minute) == db.was_there(saved.visits, id, minute)
-        and is_present(taken, id, minute) == db.has_counted_for(saved.date, id, minute)
+        and is_present(taken, id, minute)
+          == (db.has_counted_for(saved.date, id, minute) or is_awarded(ahead, id, minute))
     }
   }
 

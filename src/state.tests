@@ -331,6 +331,25 @@ test "a claim is accepted by today's record and rate, for all of its people" {
   expect broken == just_what_is_due
 }
 
+// Accepts a claim for 09:00–09:30 and one for 09:00–10:00 in one change, with these turns.
+fn broken_by_both(turns: (Int, Int), longer_marks: [Str]) -> Text? {
+  short = handed_in("09:00-09:30")
+  var start = sample_state()
+  file(edit start, 4, short)
+  broken_from(start, "reg", db => {
+    shorter = Claim { ..accepted(db, ["09:10-09:30 heard"]), visits: short.visits, turn: turns.0 }
+    file(edit db, 4, shorter)
+    file(edit db, 2, Claim { ..accepted(db, longer_marks), turn: turns.1 })
+  })
+}
+
+test "of claims that are accepted together, a minute is due to the one whose turn is first" {
+  rest = ["09:10-09:30 already_counted", "09:30-09:50 heard", "09:50-10:00 already_counted"]
+  expect broken_by_both((2, 3), rest) is none
+  expect broken_by_both(each((3, 2), (2, 2)), rest) == just_what_is_due
+  expect broken_by_both(each((2, 3), (3, 2)), fair_marks) == just_what_is_due
+}
+
 test "no minute counts twice for a representative" {
   // Each of these is fair by itself, so only this rule stops them from being accepted together.
   var before = sample_state()
