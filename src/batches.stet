@@ -1,13 +1,15 @@
 // Accepting all of a day's claims together.
+import calls { Seen }
 import time { Date }
-import server/backend { User }
+import server/backend { Tx, User }
+import server/private_rows { Private }
 import ../share/money { Currency, Money }
 import ../share/tally { Presence }
 import ./access
 import ./assessment
 import ./claim_row { Assessment, Claim, ClaimKey }
 import ./claims { ClaimId, version_of }
-import ./decisions { Offer, offer_of }
+import ./decisions { Offer, as_accepted, next_turn, offer_of }
 import ./ledger { names_on }
 import ./state { State }
 
@@ -30,6 +32,50 @@ export query list(user: User, db: State, date: Date) -> Batch {
 
   total = Money.units(lines.sum(it => it.offer.amount.units))
   Batch { lines, left_out: plan.left_out, total, currency: db.terms.currency }
+}
+
+// `waiting` is how many of the day's claims are still handed in.
+pub data Receipt { accepted: Int, total: Money, currency: Currency, waiting: Int }
+
+export mutation accept(
+  user: User,
+  edit db: State,
+  edit tx: Tx,
+  date: Date,
+  seen: Seen<List<Offer>>,
+) -> Receipt {
+  access.check_is_registrar(user)
+  waiting = handed_in_on(db, user, date)
+
+  // A claim that was listed apart, or has been handed in since, has no say in this.
+  keys = Set.of(seen.value.map(it => it.version.id.key()))
+  listed = waiting.filter(((key, _)) => keys.has(key))
+  due = plan_for(db, user, listed, assessment.taken_on(db, user, date)).due
+  seen.check_unchanged(
+    due.map(it => offer_for(db, it)),
+    "One of these claims, or its figures, has changed, so none was accepted. Look again.",
+  )
+  if due.is_empty() {
+    fail calls.invalid("None of this day's claims can be accepted.")
+  }
+
+  save(edit db, due, next_turn(db, date), user.id, tx.now)
+  total = Money.units(due.sum(it => it.award.amount.units))
+  Receipt {
+    accepted: due.size,
+    total,
+    currency: db.terms.currency,
+    waiting: waiting.size - due.size,
+  }
+}
+
+fn save(edit db: State, due: [Due], first_turn: Int, by: Str, at: Moment) {
+  for i, it in due {
+    db.claims.put(
+      it.key,
+      Private(it.key.0, as_accepted(it.saved, it.award, first_turn + i, by, at)),
+    )
+  }
 }
 
 // Gives them in the order that they were last handed in.

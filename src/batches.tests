@@ -1,12 +1,16 @@
-import server/scenarios { TestClient, move_clock }
+import tasks
+import server/scenarios { TestClient, kill, move_clock, start }
 import ../share/tally { total_minutes }
 import ./account { signed_in }
 import ./claim_row { Step }
-import ./hearing { Hearing, Party, accept_as, seen_by }
-import ./joins { accepted, join_as, water_hearing }
+import ./hearing { Hearing, Party, accept_as, offer_to, seen_by }
+import ./joins { accepted, join_as, loss, water_hearing }
 import ./main { play }
-import ./people { id_of }
-import ./timetable { monday, record_day, tuesday }
+import ./payments { run_as }
+import ./people { id_of, invited }
+import ./terms { set_terms }
+import ./timetable { correct_sitting, monday, record_day, tuesday }
+import ./statements
 
 with scenarios
 
@@ -151,5 +155,217 @@ test "a claim that the registrar worked on is listed apart, and takes no minute 
     expect apart(batch)
       == ["River 1, Rosa: You worked on this claim, so another registrar has to decide it."]
     expect listed(mondays(hearing.registrar)) == ["River 1, Rosa: 120 min, 100.00"]
+  })
+}
+
+// ## Confirming it
+
+pub fn offers_in(batch: Batch) -> Seen<List<Offer>> { Seen.of(batch.lines.map(it => it.offer)) }
+
+// Gives how many were accepted, for how much, and how many still wait.
+pub fn confirm(registrar: TestClient, batch: Batch) -> (Int, Money, Int) {
+  receipt = registrar.send(Server.batches.accept(monday, offers_in(batch)))
+  (receipt.accepted, receipt.total, receipt.waiting)
+}
+
+fn statuses(registrar: TestClient) -> List<Text> {
+  lines = registrar.send(Server.ledger.list()).lines
+  lines.map(it => { "{it.group_name} {it.id.number}: {it.status.label}" }).sorted()
+}
+
+fn steps(registrar: TestClient, id: ClaimId) -> List<Text> {
+  registrar.send(Server.statements.one(id)).history.map(it => { "{it.event}, {it.by}" })
+}
+
+test "confirming accepts each claim as usual, and the next run pays them" {
+  play(() => {
+    Hearing { registrar, river, farm } = two_days()
+    (ids, batch) = (hand_in_three(river, farm), mondays(registrar))
+    expect confirm(river.client, batch) fails e and e.kind is :forbidden
+    expect confirm(registrar, batch) == (3, 166.67, 0)
+    expect ids.map(id => offer_to(registrar, id).amount) == [100.00, 50.00, 16.67]
+    for id in ids {
+      statement = registrar.send(Server.statements.one(id))
+      expect statement.status is :accepted and statement.progress == :unpaid
+      expect steps(registrar, id)[1..] == ["Accepted, Admin"]
+    }
+
+    kill()
+    start([])
+    expect run_as(registrar) == ["Run 1: Farm 50.00", "Run 1: River 116.67"]
+  })
+}
+
+test "confirming changes no other claim, and is refused once there's none to accept" {
+  play(() => {
+    registrar = mixed_day().registrar
+    batch = mondays(registrar)
+    expect registrar.send(Server.batches.accept(tuesday, offers_in(batch))) fails e
+      and e.code == "changed_elsewhere"
+    expect confirm(registrar, batch) == (1, 100.00, 1)
+    expect statuses(registrar)
+      == ["Farm 1: Handed in", "River 1: Accepted", "River 2: Handed in", "River 3: Returned"]
+    expect confirm(registrar, batch) fails e and e.code == "changed_elsewhere"
+    expect confirm(registrar, mondays(registrar)) fails e
+      and e.message == "None of this day's claims can be accepted."
+  })
+}
+
+test "none is accepted if the sitting is corrected, and a fresh list then goes through" {
+  play(() => {
+    Hearing { registrar, river, farm } = two_days()
+    (_, stale) = (hand_in_three(river, farm), mondays(registrar))
+    correct_sitting(registrar, monday, "09:00", "09:00-10:30 Water")
+    expect confirm(registrar, stale) fails e and e.message.ends_with("Look again.")
+    fresh = mondays(registrar)
+    expect fresh.lines.map(it => it.offer.amount) == [75.00, 25.00, 16.67] and fresh.total == 116.67
+    expect confirm(registrar, fresh) == (3, 116.67, 0)
+  })
+}
+
+test "none is accepted if one of the claims, or its figures, has changed" {
+  play(() => {
+    Hearing { registrar, river, farm } = two_days()
+    (femis, stale) = (hand_in_three(river, farm)[1], mondays(registrar))
+    (other, version) = (invited("reg", :registrar).0, seen_by(registrar, femis))
+    match each(
+      "rate",
+      "currency",
+      "taken back",
+      "again",
+      "returned",
+      "accepted",
+      "overlap",
+      "join",
+    ) {
+      "rate" => set_terms(other, terms => terms.hourly_rate = 60.00)
+      "currency" => set_terms(other, terms => terms.currency = :cad)
+      "taken back" => farm.client.send(Server.claims.take_back(version))
+      "again" => {
+        farm.client.send(Server.claims.take_back(version))
+        farm.client.send(Server.claims.hand_in(seen_by(farm.client, femis)))
+      }
+      "returned" => other.send(Server.decisions.send_back(version, "She left at 11."))
+      "accepted" => accept_as(other, femis)
+      "overlap" => _ = accepted(other, farm, ["10:59-11:00 Rosa"])
+      else => join_as(other, farm, "Femi", "Rosa")
+    }
+
+    before = registrar.send(Server.ledger.list())
+    expect confirm(registrar, stale) fails e and e.code == "changed_elsewhere"
+    expect registrar.send(Server.ledger.list()) == before
+  })
+}
+
+test "a claim that's handed in meanwhile just waits, even if it has the same minutes" {
+  play(() => {
+    Hearing { registrar, river, farm } = two_days()
+    (_, batch) = (hand_in_three(river, farm), mondays(registrar))
+    late = farm.hand_in([each("09:00-10:00 Gil", "09:00-10:00 Rosa")])
+    expect confirm(registrar, batch) == (3, 166.67, 1)
+    expect steps(registrar, late) == ["Handed in, bo"]
+  })
+}
+
+test "a change to a claim that's listed apart doesn't stop the others, or get it accepted" {
+  play(() => {
+    Hearing { registrar, river, farm } = two_days()
+    (femis, _) = (farm.hand_in(["13:00-14:00 Femi"]), river.hand_in(["09:00-11:00 Rosa"]))
+    batch = mondays(registrar)
+    if each(true, false) {
+      record_day(registrar, monday, ["13:00-14:00 Water"])
+      expect confirm(registrar, batch) == (1, 100.00, 1)
+    } else {
+      farm.client.send(Server.claims.take_back(seen_by(farm.client, femis)))
+      expect confirm(registrar, batch) == (1, 100.00, 0)
+    }
+  })
+}
+
+test "a minute that's on several of the claims is paid once" {
+  play(() => {
+    registrar = overlapping_day().registrar
+    expect confirm(registrar, mondays(registrar)) == (2, 90.00, 1)
+    expect run_as(registrar) == ["Run 1: Farm 75.00", "Run 1: River 40.00"]
+  })
+}
+
+test "they're accepted in the list's order, so a join flags the one that was handed in later" {
+  play(() => {
+    Hearing { registrar, river, farm } = two_days()
+    (gils, toms) = (farm.hand_in(["09:00-10:00 Gil"]), river.hand_in(["09:30-11:00 Tom"]))
+    expect confirm(registrar, mondays(registrar)) == (2, 125.00, 0)
+    join_as(registrar, farm, "Gil", "Tom")
+    expect loss(registrar, gils) is none and loss(registrar, toms) == (:open, 30, 25.00)
+  })
+}
+
+test "a confirmation can't reorder claims, repeat one, or take one that the registrar worked on" {
+  play(() => {
+    hearing = two_days()
+    _ = hearing.farm.hand_in(["09:00-10:00 Femi"])
+    var client = copy hearing.registrar
+    ann = promote_ann(hearing)
+    var batch = mondays(client)
+    match each("reordered", "repeated", "own") {
+      "reordered" => batch.lines.reverse()
+      "repeated" => batch.lines.push(batch.lines[0])
+      else => client = ann
+    }
+
+    expect confirm(client, batch) fails e and e.code == "changed_elsewhere"
+    expect confirm(ann, mondays(ann)) == (2, 100.00, 1)
+  })
+}
+
+// ## At the same time
+
+test "of two registrars who confirm at once, one goes through" {
+  play(() => {
+    Hearing { registrar, river, farm } = two_days()
+    (ids, registrars) = (hand_in_three(river, farm), [copy registrar, invited("reg", :registrar).0])
+    request = Server.batches.accept(monday, offers_in(mondays(registrar)))
+    simulate(only: [], () => {
+      went_through = tasks.map_index(2, i => registrars[i].post_call(request).status() < 300)
+      expect went_through[0] != went_through[1]
+      step = if went_through[0] { "Accepted, Admin" } else { "Accepted, reg" }
+      for id in ids { expect steps(registrar, id)[1..] == [step] }
+    })
+  })
+}
+
+fn accepted_count(registrar: TestClient) -> Int {
+  registrar.send(Server.ledger.list()).lines.count(it => it.status is :accepted)
+}
+
+test "if a claim is taken back as the list is confirmed, just one of the two happens" {
+  play(() => {
+    Hearing { registrar, river, farm } = two_days()
+    taking_back = Server.claims.take_back(seen_by(farm.client, hand_in_three(river, farm)[1]))
+    confirming = Server.batches.accept(monday, offers_in(mondays(registrar)))
+    simulate(only: [], () => {
+      went_through = tasks.map_index(2, i => if i == 0 {
+        registrar.post_call(confirming).status() < 300
+      } else {
+        farm.client.post_call(taking_back).status() < 300
+      })
+
+      expect went_through[0] != went_through[1]
+      expect accepted_count(registrar) == if went_through[0] { 3 } else { 0 }
+    })
+  })
+}
+
+test "all are accepted or none is, even if the server crashes or its disk fails" {
+  play(() => {
+    Hearing { registrar, river, farm } = two_days()
+    ids = hand_in_three(river, farm)
+    same_call = registrar.with_header("idempotency-key", "accept-all-1")
+    request = Server.batches.accept(monday, offers_in(mondays(registrar)))
+    _ = simulate(() => same_call.post_call(request))
+    expect accepted_count(registrar) is 0 | 3
+    expect same_call.send(request)
+      == Receipt { accepted: 3, total: 166.67, currency: :usd, waiting: 0 }
+    for id in ids { expect steps(registrar, id)[1..] == ["Accepted, Admin"] }
   })
 }

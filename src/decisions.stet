@@ -1,5 +1,6 @@
 // The registrar's answer to a claim that has been handed in.
 import calls { Seen }
+import time { Date }
 import server/backend { Tx, User }
 import server/private_rows { Private }
 import ../share/money { Currency, Money }
@@ -60,7 +61,7 @@ export mutation accept(user: User, edit db: State, edit tx: Tx, seen: Seen<Offer
   }
 
   id = seen.value.version.id
-  var saved = access.claim_for(db, user, id.key(), :accept)
+  saved = access.claim_for(db, user, id.key(), :accept)
   award = assessment.assess(db, user, id.group_id, saved)
   seen.check_unchanged(
     offer_of(version_of(db, id.key(), saved), award, db.terms.currency),
@@ -70,9 +71,15 @@ export mutation accept(user: User, edit db: State, edit tx: Tx, seen: Seen<Offer
     fail calls.invalid("None of this claim's minutes are eligible, so return it instead.")
   }
 
-  saved.history.push(Step { status: :accepted, by: user.id, at: tx.now })
-  turn = db.claims.count_by(it => it.accepted, saved.date) + 1
-  db.claims.put(id.key(), Private(id.group_id, Claim { ..saved, status: :accepted, award, turn }))
+  decided = as_accepted(saved, award, next_turn(db, saved.date), user.id, tx.now)
+  db.claims.put(id.key(), Private(id.group_id, decided))
+}
+
+pub fn next_turn(db: State, date: Date) -> Int { db.claims.count_by(it => it.accepted, date) + 1 }
+
+pub fn as_accepted(take saved: Claim, award: Assessment, turn: Int, by: Str, at: Moment) -> Claim {
+  saved.history.push(Step { status: :accepted, by, at })
+  Claim { ..saved, status: :accepted, award, turn }
 }
 
 export mutation send_back(
