@@ -113,6 +113,13 @@ h1 .badge { vertical-align: middle; letter-spacing: normal; font-family: var(--f
 .estimate { color: var(--muted-foreground) }
 .estimate strong { font-size: 1.25rem; color: var(--foreground) }
 
+/* Accepting a day's claims together */
+.batch { width: 50rem }
+.batch form { max-width: none; grid-template-columns: minmax(0, 1fr) }
+.batch :is(h3, p, ul) { max-width: none; margin-block: 0 }
+.batch td small { display: block; color: var(--muted-foreground) }
+.batch .total { text-align: end }
+
 /* Payments */
 .stats + .money { margin-top: 0.75rem }
 .items { display: grid; gap: 0.25rem; grid-template-columns: minmax(0, 1fr) }

@@ -53,7 +53,7 @@ export mutation accept(
   due = plan_for(db, user, listed, assessment.taken_on(db, user, date)).due
   seen.check_unchanged(
     due.map(it => offer_for(db, it)),
-    "One of these claims, or its figures, has changed, so none was accepted. Look again.",
+    "A claim or its figures changed after you saw the list, so none was accepted. Look again.",
   )
   if due.is_empty() {
     fail calls.invalid("None of this day's claims can be accepted.")

@@ -1,5 +1,7 @@
 import tasks
-import server/scenarios { TestClient, kill, move_clock, start }
+import test_tabs { BrowserTab, css }
+import server/scenarios { TestClient, kill, move_clock, start, wait }
+import ../share/clock { clock_text }
 import ../share/tally { total_minutes }
 import ./account { signed_in }
 import ./claim_row { Step }
@@ -10,6 +12,7 @@ import ./payments { run_as }
 import ./people { id_of, invited }
 import ./terms { set_terms }
 import ./timetable { correct_sitting, monday, record_day, tuesday }
+import ./ledger { rows }
 import ./statements
 
 with scenarios
@@ -367,5 +370,127 @@ test "all are accepted or none is, even if the server crashes or its disk fails"
     expect same_call.send(request)
       == Receipt { accepted: 3, total: 166.67, currency: :usd, waiting: 0 }
     for id in ids { expect steps(registrar, id)[1..] == ["Accepted, Admin"] }
+  })
+}
+
+// ## On the page
+
+fn open_list(registrar: TestClient) -> BrowserTab {
+  tab = registrar.open_tab("/timetable/{monday}")
+  tab.click("Accept all")
+  tab
+}
+
+test "a day's screen lists its claims, accepts them, and then has no button" with test_tabs {
+  play(() => {
+    Hearing { registrar, river, farm } = two_days()
+    ids = hand_in_three(river, farm)
+    expect not river.client.open_tab("/timetable/{monday}").is_visible("Accept all")
+    expect not registrar.open_tab("/timetable/{tuesday}").is_visible("Accept all")
+    tab = open_list(registrar)
+    expect rows(tab, 4) == [
+      "River, claim 1 | Rosa | 120 | $100.00",
+      "Farm, claim 1 | Femi | 60 | $50.00",
+      "River, claim 2 | Tom | 20 | $16.67",
+    ]
+    expect tab.is_visible("Total $166.67") and tab.is_visible("Accepting can't be undone.")
+    expect tab.attribute(css("dialog a", text: "Farm, claim 1"), "href")
+      == "/claims/{ids[1].group_id}/1"
+    tab.click("Cancel")
+    expect tab.count(css("dialog")) == 0 and accepted_count(registrar) == 0
+
+    tab.click("Accept all")
+    tab.set_network(each(:ok, :lost_reply(1)))
+    tab.click("Accept 3 claims")
+    wait(10s)
+    expect tab.is_visible("Accepted 3 claims for $166.67. 0 claims still wait.")
+    expect tab.texts(css(".claims .badge")) == ["Accepted", "Accepted", "Accepted"]
+    expect tab.count(css("dialog")) == 0 and not tab.is_visible("Accept all")
+  })
+}
+
+test "the screen gives the reason for a claim that's left out, and can't confirm only those"
+    with test_tabs {
+  play(() => {
+    tab = open_list(mixed_day().registrar)
+    left_out: List<Text> = ["Farm, claim 1", "Femi · It has no eligible minutes."]
+    expect rows(tab, 4) == ["River, claim 1 | Rosa | 120 | $100.00"]
+    expect tab.texts(css(".left-out :is(a, small)")) == left_out
+    tab.click("Accept 1 claim")
+    expect tab.is_visible("Accepted 1 claim for $100.00. 1 claim still waits.")
+    tab.click("Accept all")
+    expect tab.is_visible("None of this day's claims can be accepted")
+    expect tab.texts(css(".left-out :is(a, small)")) == left_out
+    expect tab.is_disabled("Accept 0 claims")
+  })
+}
+
+test "the screen says when other claims count some of a claim's minutes" with test_tabs {
+  play(() => {
+    expect rows(open_list(overlapping_day().registrar), 4) == [
+      "Farm, claim 1 | Rosa, Tom | 90 (30 more already counted) | $75.00",
+      "River, claim 3 | Rosa, Tom | 18 (90 more already counted) | $15.00",
+    ]
+  })
+}
+
+test "after a correction, the registrar is asked to look again" with test_tabs {
+  play(() => {
+    Hearing { registrar, river, farm } = two_days()
+    _ = hand_in_three(river, farm)
+    tab = open_list(registrar)
+    correct_sitting(invited("reg", :registrar).0, monday, "09:00", "09:00-10:30 Water")
+    wait(each(0s, 20s))
+    tab.click("Accept 3 claims")
+    expect tab.screen().contains("none was accepted") and accepted_count(registrar) == 0
+    tab.click("Look again")
+    expect not tab.screen().contains("none was accepted")
+    expect tab.texts(css("tbody td:last-child")) == ["$75.00", "$25.00", "$16.67"]
+    expect tab.is_visible("Total $116.67") and accepted_count(registrar) == 0
+    tab.click("Accept 3 claims")
+    expect tab.is_visible("Accepted 3 claims for $116.67. 0 claims still wait.")
+  })
+}
+
+test "a claim that's handed in while the list is open stays off it" with test_tabs {
+  play(() => {
+    Hearing { registrar, river, farm } = two_days()
+    _ = hand_in_three(river, farm)
+    tab = open_list(registrar)
+    _ = farm.hand_in(["09:00-10:00 Gil"])
+    wait(each(0s, 20s))
+    tab.click("Accept 3 claims")
+    expect tab.is_visible("Accepted 3 claims for $166.67. 1 claim still waits.")
+    tab.click("Accept all")
+    expect rows(tab, 4) == ["Farm, claim 2 | Gil | 60 | $50.00"]
+  })
+}
+
+test "a registrar whose list was confirmed by another is told that it has changed" with test_tabs {
+  play(() => {
+    Hearing { registrar, river, farm } = two_days()
+    _ = hand_in_three(river, farm)
+    tab = open_list(invited("reg", :registrar).0)
+    _ = confirm(registrar, mondays(registrar))
+    wait(20s)
+    tab.click("Accept 3 claims")
+    tab.click("Look again")
+    expect tab.is_visible("None of this day's claims can be accepted")
+  })
+}
+
+test "a long list comes in pages, and all of them are accepted" with test_tabs {
+  play(() => {
+    Hearing { registrar, river, .. } = two_days()
+    for i in 0..51 {
+      _ = river.hand_in(["{clock_text(540 + i)}-{clock_text(541 + i)} Rosa"])
+    }
+
+    tab = open_list(registrar)
+    expect rows(tab, 4).size == 50
+    tab.click("Next page")
+    expect rows(tab, 4) == ["River, claim 51 | Rosa | 1 | $0.83"] and accepted_count(registrar) == 0
+    tab.click("Accept 51 claims")
+    expect tab.is_visible("Accepted 51 claims for $42.33. 0 claims still wait.")
   })
 }

@@ -7,6 +7,7 @@ import ../../src/account
 import ../../src/groups
 import ../../src/ledger
 import ../../src/timetable { Amendment, Heard, Sitting }
+import ./accept_all { AcceptAllButton }
 import ./claim_summaries { ClaimList }
 import ./layout { Shell }
 import ./parts { BackLink, TopicLabel }
@@ -28,6 +29,9 @@ view DayScreen(date: Date) at "/timetable/{date}" in Shell {
     <h1>{locale.date(date, :full)}</h1>
     if @group is not none {
       <a class="button primary" href="/new-claim/{date}">"Claim for this day"</a>
+    }
+    if @me.is_registrar {
+      <AcceptAllButton date={date} has_waiting={@book.lines.any(it => it.status is :handed_in)}/>
     }
   </header>
   if @heard.is_empty() {
