@@ -50,11 +50,32 @@ try {
   await registrar("payments/make_run", { seen: (await registrar("payments/list")).outlines });
 
   // A join reads every claim too.
-  await registrar("representatives/add", { group_id, name: "Roza" });
+  const kept_id = await registrar("representatives/add", { group_id, name: "Roza" });
   const seen = await registrar("joins/proposal", { id: representative_id, name: "Roza" });
   await registrar("joins/join", { seen });
   const { lines } = await registrar("ledger/list");
   expectSize(lines.filter((it) => it.names[0] === "Roza"), claimCount);
+
+  // Among them are 200 that can be accepted together, for a minute each.
+  await registrar("groups/change", {
+    id: group_id,
+    change: { was: { ...details, topic_ids: [] }, now: details },
+  });
+  const clock = (minute) => new Date(minute * 60_000).toISOString().slice(11, 16);
+  for (let minute = 600; minute < 800; minute++) {
+    const attendance = [
+      { id: 0, representative_id: kept_id, arrived: clock(minute), left: clock(minute + 1) },
+    ];
+    const short = { attendance, note: "" };
+    const id = await ann("claims/start", { date, sheet: short });
+    await ann("claims/hand_in", { seen: { id, step_count: 0, sheet: short } });
+  }
+
+  // The deduction has freed 09:00–10:00, so one of the thousands is accepted too.
+  const batch = await registrar("batches/list", { date });
+  expectSize(batch.lines, 201);
+  expectSize(batch.left_out, claimCount - 2);
+  await registrar("batches/accept", { date, seen: batch.lines.map((it) => it.offer) });
 } finally {
   server.kill();
 }
