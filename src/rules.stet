@@ -212,13 +212,17 @@ fn counted_on(db: State, date: Date) -> List<Presence> {
     }
   }
 
-  keys = db.claims.all_with_key(it => it.date, date).keys()
+  keys = db.claims.all_with_key(it => it.accepted, date).keys()
   prove every it in keys {
     db.claims.row(it) is some(stored) and opened(stored).date == date
   }
 
   prove every it: ClaimKey {
-    if db.claims.row(it) is some(stored) and opened(stored).date == date { keys.has(it) }
+    if db.claims.row(it) is some(stored)
+        and opened(stored).date == date
+        and opened(stored).status is :accepted {
+      keys.has(it)
+    }
   }
 
   var counted = List<Presence>()
@@ -262,7 +266,7 @@ fn is_counted_elsewhere(db: State, key: ClaimKey, date: Date) -> Bool {
     }
   }
 
-  keys = db.claims.all_with_key(it => it.date, date).keys()
+  keys = db.claims.all_with_key(it => it.accepted, date).keys()
 
   // Without these two steps, the proof needs a long search.
   prove every it in keys {
@@ -270,7 +274,11 @@ fn is_counted_elsewhere(db: State, key: ClaimKey, date: Date) -> Bool {
   }
 
   prove every it: ClaimKey {
-    if db.claims.row(it) is some(stored) and opened(stored).date == date { keys.has(it) }
+    if db.claims.row(it) is some(stored)
+        and opened(stored).date == date
+        and opened(stored).status is :accepted {
+      keys.has(it)
+    }
   }
 
   own = counted_at(db, key)
