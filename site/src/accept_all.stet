@@ -19,6 +19,7 @@ pub view AcceptAllButton(date: Date, has_waiting: Bool) {
   fn look() { @shown = await Server.batches.list(date) }
 
   fn confirm(batch: Batch) {
+    // allow(unchecked-edit): The list is never refreshed while it's shown.
     seen = Seen.of(batch.lines.map(line => line.offer))
     receipt = await Server.batches.accept(date, seen) catch e {
       if e.code != "changed_elsewhere" { fail e }
