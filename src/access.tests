@@ -4,6 +4,7 @@ import server/scenarios { TestClient, anonymous }
 import server/two_worlds
 import ../share/words { Name }
 import ./account { joined, signed_in }
+import ./batches
 import ./claims { ClaimId, Version }
 import ./decisions { Offer }
 import ./deductions { deduct_as }
@@ -178,6 +179,8 @@ fn try_everything(client: TestClient, id: ClaimId, model: Offer) {
   _ = client.post_call(Server.claims.take_back(Seen.of(version)))
   _ = client.post_call(Server.claims.give_up(Seen.of(version)))
   _ = client.post_call(Server.decisions.accept(Seen.of(Offer { ..model, version })))
+  _ = client.post_call(Server.batches.list(monday))
+  _ = client.post_call(Server.batches.accept(monday, Seen.of([Offer { ..model, version }])))
   _ = client.post_call(Server.decisions.send_back(Seen.of(version), "No."))
   _ = client.post_call(Server.flags.review(Seen.of(flag), "Noted."))
   _ = client.post_call(Server.flags.deduct(Seen.of(flag), "Overpaid."))
@@ -276,6 +279,8 @@ fn make_claims(admin: TestClient, party: Party, name: Str) {
   client.send(Server.claims.give_up(seen_by(client, party.draft([line]))))
   (returned, _) = (party.hand_in([line]), party.hand_in([line]))
 
+  short = offer_to(admin, party.hand_in(["09:00-09:10 {name}"]))
+  _ = admin.send(Server.batches.accept(monday, Seen.of([short])))
   accept_as(admin, accepted)
   admin.send(Server.decisions.send_back(seen_by(admin, returned), "Check it."))
   set_funding(admin, party.group_id, ["Water", "Air"])

@@ -163,7 +163,7 @@ test "a claim that the registrar worked on is listed apart, and takes no minute 
 
 // ## Confirming it
 
-pub fn offers_in(batch: Batch) -> Seen<List<Offer>> { Seen.of(batch.lines.map(it => it.offer)) }
+fn offers_in(batch: Batch) -> Seen<List<Offer>> { Seen.of(batch.lines.map(it => it.offer)) }
 
 // Gives how many were accepted, for how much, and how many still wait.
 pub fn confirm(registrar: TestClient, batch: Batch) -> (Int, Money, Int) {

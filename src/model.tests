@@ -9,6 +9,7 @@ import ../share/money { Money }
 import ../share/tally { total_minutes }
 import ../share/words { Name }
 import ./account { signed_in }
+import ./batches { confirm }
 import ./claims { ClaimId }
 import ./deductions { deduct_as }
 import ./flags { Stage, flag_for, review_as }
@@ -166,6 +167,11 @@ fn Model.assess(self, filed: Claim, for_registrar: Bool) -> Award {
   }
 }
 
+fn Model.accept(edit self, i: Int, award: Award) {
+  @claims[i].award = Award { ..award, unsettled: pay(award.counted.size, award.rate).units }
+  @accepted_ids.push(@claims[i].id)
+}
+
 fn Model.stage(self, filed: Claim) -> Stage? {
   (award, today, attended) = (try filed.award, @standings(filed.group), filed.attended())
   if attended.any(((_, slot)) => today[slot] != award.reviewed_by[slot]) { return :open }
@@ -197,6 +203,7 @@ type Action =
   | hand_in(Group, Visits)
   | hand_in_and_accept(Group, Visits)
   | accept_all
+  | accept_together(Visits, Visits)
   | review_all
   | deduct_all
   | deduct_newest
@@ -245,6 +252,10 @@ fn World.act(edit self, action: Action) {
       @accept(@model.claims.size - 1)
     }
     :accept_all => for i in reverse 0..@model.claims.size { @accept(i) }
+    :accept_together(farms, rivers) => {
+      for step in [Action.hand_in(:farm, farms), :hand_in(:river, rivers)] { @act(step) }
+      @accept_together()
+    }
     :review_all => for i in 0..@model.claims.size { @review(i) }
     :deduct_all => for i in 0..@model.claims.size { @deduct(i) }
     :deduct_newest => @deduct(@model.claims.size - 1)
@@ -287,10 +298,34 @@ fn World.accept(edit self, i: Int) {
   award = @model.assess(filed, true)
   if filed.award is none and not award.counted.is_empty() {
     accept_as(@registrar, filed.id)
-    @model.claims[i].award = Award { ..award, unsettled: pay(award.counted.size, award.rate).units }
-    @model.accepted_ids.push(filed.id)
+    @model.accept(i, award)
   } else {
     expect accept_as(@registrar, filed.id) fails e and e.kind is :forbidden | :invalid
+  }
+}
+
+// The model accepts them one by one, in the order that they were handed in.
+fn World.accept_together(edit self) {
+  var due = List<(ClaimId, Int, Money)>(), apart = List<ClaimId>()
+  for i, filed in copy @model.claims {
+    if filed.award is not none { continue }
+    award = @model.assess(filed, true)
+    if award.counted.is_empty() {
+      apart.push(filed.id)
+    } else {
+      due.push((filed.id, award.counted.size * 10, pay(award.counted.size, award.rate)))
+      @model.accept(i, award)
+    }
+  }
+
+  (batch, total) = (@registrar.send(Server.batches.list(monday)), due.sum(it => it.2))
+  offers = batch.lines.map(line => line.offer)
+  expect offers.map(it => (it.version.id, total_minutes(it.tallies), it.amount)) == due
+  expect batch.left_out.map(it => it.id) == apart and batch.total == total
+  if due.is_empty() {
+    expect confirm(@registrar, batch) fails e and e.kind is :invalid
+  } else {
+    expect confirm(@registrar, batch) == (due.size, total, apart.size)
   }
 }
 
