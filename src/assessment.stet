@@ -12,30 +12,24 @@ import ./state { State }
 // A registrar's answer allows for every group's accepted claims and deductions. A group's allows
 // only for its own, since the difference would show what another group has claimed.
 pub fn assess(db: State, user: User, group_id: Str, saved: Claim) -> Assessment {
-  claim if user.role >= 1 { db.is_due(group_id, saved.date, saved.visits, result, []) }
+  claim if user.role >= 1 { db.is_due(group_id, saved.date, saved.visits, result) }
   claim if user.role >= 1 { is_apart(db, saved.date, result.tallies) }
   claim if user.role >= 1 { is_new_under_any_name(db, saved.date, result.tallies) }
 
-  assessed = assess_given(db, group_id, saved, taken_on(db, user, saved.date))
-  prove every id: Text {
-    every minute: Int {
-      if user.role >= 1 {
-        is_taken(db, user, saved.date, id, minute) == db.has_counted(saved.date, id, minute)
-      }
-    }
-  }
-
-  prove every id: Text {
-    every minute: Int {
-      if counts(assessed.tallies, id, minute) { db.person_at(id) == id }
-    }
-  }
-
-  assessed
+  assess_given(db, group_id, saved, taken_on(db, user, saved.date))
 }
 
 // `taken` is the minutes that other claims count, under the ids that people go by now.
 pub fn assess_given(db: State, group_id: Str, saved: Claim, taken: [Presence]) -> Assessment {
+  claim db.is_assessed(group_id, saved.date, saved.visits, result)
+  claim not repeats_a_minute(result.tallies)
+  claim every id: Text {
+    every minute: Int {
+      result.allows_for(is_present(taken, id, minute), id, minute)
+        and (db.person_at(id) == id or not counts(result.tallies, id, minute))
+    }
+  }
+
   basis = db.basis(group_id, saved.date)
   tallies = tallies_for(basis.entitlement(), db.by_person(saved.attended()), taken)
   (minutes, hourly_rate) = (total_minutes(tallies), db.terms.hourly_rate)
@@ -92,6 +86,22 @@ pub fn taken_on(db: State, user: User, date: Date) -> List<Presence> {
       is_present(result, person_id, minute)
         == (is_counted
           or (user.role < 1 and is_remembered(db, filed_on(db, user, date), person_id, minute)))
+    }
+  }
+
+  claim every id: Text {
+    every minute: Int {
+      if user.role >= 1 {
+        is_present(result, id, minute) == db.has_counted_for(date, id, minute)
+      }
+    }
+  }
+
+  prove every id: Text {
+    every minute: Int {
+      if user.role >= 1 {
+        is_taken(db, user, date, id, minute) == db.has_counted(date, id, minute)
+      }
     }
   }
 

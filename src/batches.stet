@@ -4,10 +4,11 @@ import time { Date }
 import server/backend { Tx, User }
 import server/private_rows { Private }
 import ../share/money { Currency, Money }
-import ../share/tally { Presence }
+import ../share/tally { Presence, counts, is_present, repeats_a_minute }
 import ./access
 import ./assessment
 import ./claim_row { Assessment, Claim, ClaimKey }
+import ./claim_rules
 import ./claims { ClaimId, version_of }
 import ./decisions { Offer, as_accepted, next_turn, offer_of }
 import ./ledger { names_on }
@@ -22,6 +23,21 @@ pub data LeftOut { id: ClaimId, group_name: Text, names: List<Text>, reason: Tex
 pub data Batch { lines: List<Line>, left_out: List<LeftOut>, total: Money, currency: Currency }
 
 export query list(user: User, db: State, date: Date) -> Batch {
+  claim succeeds == (user.role >= 1)
+
+  // It has each of the day's claims that's handed in, and no others.
+  claim if succeeds {
+    every key: ClaimKey {
+      is_waiting(db, date, key)
+        == ((any it in result.lines { it.key() == key })
+          or any it in result.left_out { it.id.key() == key })
+    }
+  }
+
+  claim if succeeds {
+    result.total.units == result.lines.sum(it => it.offer.amount.units)
+  }
+
   access.check_is_registrar(user)
   plan = plan_for(db, user, handed_in_on(db, user, date), assessment.taken_on(db, user, date))
   lines = plan.due.map(it => Line {
@@ -34,6 +50,12 @@ export query list(user: User, db: State, date: Date) -> Batch {
   Batch { lines, left_out: plan.left_out, total, currency: db.terms.currency }
 }
 
+spec fn Line.key(self) -> ClaimKey { @offer.version.id.key() }
+
+spec fn is_waiting(db: State, date: Date, key: ClaimKey) -> Bool {
+  db.claim_at(key) is some(saved) and saved.status is :handed_in and saved.date == date
+}
+
 // `waiting` is how many of the day's claims are still handed in.
 pub data Receipt { accepted: Int, total: Money, currency: Currency, waiting: Int }
 
@@ -44,13 +66,51 @@ export mutation accept(
   date: Date,
   seen: Seen<List<Offer>>,
 ) -> Receipt {
+  spec offers = seen.value
+
+  // It accepts each of them, in order, for just what the registrar saw, or else it changes nothing.
+  claim if fails { identical(db, old db) }
+  claim if succeeds {
+    offers.size > 0 and every i, offer in offers {
+      key = offer.version.id.key()
+      is_waiting(old db, date, key)
+        and (old db).claim_at(key) is some(was)
+        and offer.version == version_of(old db, key, was)
+        and db.claim_at(key) is some(now)
+        and now.turn == next_turn(old db, date) + i
+        and now.award is some(award)
+        and award.minutes != 0
+        and award.tallies == offer.tallies
+        and award.amount == offer.amount
+        and db.terms.currency == offer.currency
+    }
+  }
+
+  // It changes no other claim, and nothing else.
+  claim identical(tx, old tx) and identical(db, State { ..old db, claims: db.claims })
+  claim every key: ClaimKey {
+    identical(db.claims.row(key), (old db).claims.row(key))
+      or any offer in offers { offer.version.id.key() == key }
+  }
+
+  claim if succeeds {
+    result.accepted == offers.size and result.total.units == offers.sum(it => it.amount.units)
+  }
+
+  // The proof of `State.rules` goes by this, and doesn't look inside.
+  claim if succeeds {
+    user.role >= 1
+      and every offer in offers { is_fair(old db, db, offer.version.id.key(), user.id, tx.now) }
+  }
+
   access.check_is_registrar(user)
   waiting = handed_in_on(db, user, date)
 
   // A claim that was listed apart, or has been handed in since, has no say in this.
   keys = Set.of(seen.value.map(it => it.version.id.key()))
   listed = waiting.filter(((key, _)) => keys.has(key))
-  due = plan_for(db, user, listed, assessment.taken_on(db, user, date)).due
+  counted = assessment.taken_on(db, user, date)
+  due = plan_for(db, user, listed, counted).due
   seen.check_unchanged(
     due.map(it => offer_for(db, it)),
     "A claim or its figures changed after you saw the list, so none was accepted. Look again.",
@@ -59,7 +119,23 @@ export mutation accept(
     fail calls.invalid("None of this day's claims can be accepted.")
   }
 
-  save(edit db, due, next_turn(db, date), user.id, tx.now)
+  prove offers.size == due.size and every i, it in due {
+    offers[i] == offer_for(db, it) and offers[i].version.id.key() == it.key
+  }
+
+  prove offers.map(it => it.amount.units) == due.map(it => it.award.amount.units)
+  prove every it in due {
+    identical(db.claim_at(it.key), some(it.saved))
+      and it.saved.date == date
+      and it.saved.award is none
+  }
+
+  first_turn = next_turn(db, date)
+  save(edit db, due, first_turn, user.id, tx.now)
+  prove every i in 0..due.size { is_fair(old db, db, due[i].key, user.id, tx.now) } by {
+    saves_in_turn(old db, db, user.id, tx.now, date, counted, due, first_turn, i)
+  }
+
   total = Money.units(due.sum(it => it.award.amount.units))
   Receipt {
     accepted: due.size,
@@ -69,8 +145,50 @@ export mutation accept(
   }
 }
 
+// Whether the claim under `key` was accepted as a single one would be, and shares no minute.
+spec fn is_fair(before: State, after: State, key: ClaimKey, user_id: Str, at: Moment) -> Bool {
+  after.claims.row(key)?.owner == key.0
+    and before.claim_at(key) is some(was)
+    and after.claim_at(key) is some(now)
+    and claim_rules.is_decision(was, now, user_id)
+    and claim_rules.keeps_history(was, now, user_id, at)
+    and now.award is some(award)
+    and before.is_assessed(key.0, now.date, now.visits, award)
+    and not repeats_a_minute(award.tallies)
+    and state.is_in_turn(before, after, now, award)
+    and not state.shares_a_minute(after, key, now.date)
+}
+
+spec fn has_saved(
+  before: State,
+  after: State,
+  due: [Due],
+  first_turn: Int,
+  by: Str,
+  at: Moment,
+) -> Bool {
+  are_saved = every i, it in due {
+    after.claims.row(it.key)?.owner == it.key.0
+      and after.claim_at(it.key) is some(now)
+      and decisions.is_accepted_as(it.saved, now, it.award, by, at)
+      and now.turn == first_turn + i
+  }
+
+  are_saved and identical(after, State { ..before, claims: after.claims }) and every key: ClaimKey {
+    identical(after.claims.row(key), before.claims.row(key)) or any it in due { it.key == key }
+  }
+}
+
 fn save(edit db: State, due: [Due], first_turn: Int, by: Str, at: Moment) {
+  proved require every i, it in due {
+    every j in 0..i { due[j].key != it.key }
+  }
+
+  claim has_saved(old db, db, due, first_turn, by, at)
+
   for i, it in due {
+    invariant has_saved(old db, db, due[..i], first_turn, by, at)
+
     db.claims.put(
       it.key,
       Private(it.key.0, as_accepted(it.saved, it.award, first_turn + i, by, at)),
@@ -80,6 +198,20 @@ fn save(edit db: State, due: [Due], first_turn: Int, by: Str, at: Moment) {
 
 // Gives them in the order that they were last handed in.
 fn handed_in_on(db: State, user: User, date: Date) -> List<(ClaimKey, Claim)> {
+  claim every (key, saved) in result {
+    identical(db.claim_at(key), some(saved)) and is_waiting(db, date, key)
+  }
+
+  claim every key: ClaimKey {
+    if user.role >= 1 and is_waiting(db, date, key) {
+      any it in result { it.0 == key }
+    }
+  }
+
+  claim every i, it in result {
+    every j in 0..i { result[j].0 != it.0 }
+  }
+
   access.claims_on(db, user, date)
     .filter(((_, saved)) => saved.status is :handed_in)
     .sorted_by(((_, saved)) => place_of(saved))
@@ -95,10 +227,65 @@ data Due { key: ClaimKey, saved: Claim, award: Assessment }
 
 data Plan { due: List<Due> = [], left_out: List<LeftOut> = [] }
 
+// Whether any of the first `count` is due this minute.
+spec fn is_given(due: [Due], count: Int, id: Str, minute: Int) -> Bool {
+  any j in 0..count { counts(due[j].award.tallies, id, minute) }
+}
+
+spec fn may_accept(db: State, user: User, due: Due) -> Bool {
+  access.may(user, due.saved, :accept)
+    and due.award.minutes != 0
+    and db.is_assessed(due.key.0, due.saved.date, due.saved.visits, due.award)
+    and not repeats_a_minute(due.award.tallies)
+}
+
+// Whether each of these comes once, and allows for `counted` and for those before it.
+spec fn are_in_turn(db: State, due: [Due], counted: [Presence]) -> Bool {
+  every i, it in due {
+    (every j in 0..i { due[j].key != it.key }) and every id: Text {
+      every minute: Int {
+        is_taken = is_present(counted, id, minute) or is_given(due, i, id, minute)
+        it.award.allows_for(is_taken, id, minute)
+          and (db.person_at(id) == id or not counts(it.award.tallies, id, minute))
+      }
+    }
+  }
+}
+
+// Whether it has each of these claims, and no others.
+spec fn Plan.covers(self, waiting: [(ClaimKey, Claim)]) -> Bool {
+  (every it in @due {
+    any other in waiting { other.0 == it.key and identical(other.1, it.saved) }
+  })
+    and (every it in @left_out {
+      any other in waiting { other.0 == it.id.key() }
+    })
+    and every (key, _) in waiting {
+      (any it in @due { it.key == key }) or any it in @left_out { it.id.key() == key }
+    }
+}
+
 // `counted` is what the day's accepted claims already count.
 fn plan_for(db: State, user: User, waiting: [(ClaimKey, Claim)], counted: [Presence]) -> Plan {
+  proved require every i, it in waiting {
+    every j in 0..i { waiting[j].0 != it.0 }
+  }
+
+  claim result.covers(waiting) and are_in_turn(db, result.due, counted)
+  claim every it in result.due { may_accept(db, user, it) }
+
   var plan = Plan {}, taken: List<Presence> = counted
-  for (key, saved) in waiting {
+  for done, (key, saved) in waiting {
+    invariant plan.covers(waiting[..done])
+    invariant are_in_turn(db, plan.due, counted)
+    invariant every it in plan.due { may_accept(db, user, it) }
+    invariant every id: Text {
+      every minute: Int {
+        is_present(taken, id, minute)
+          == (is_present(counted, id, minute) or is_given(plan.due, plan.due.size, id, minute))
+      }
+    }
+
     award = assessment.assess_given(db, key.0, saved, taken)
     if why_left_out(user, saved, award) is some(reason) {
       (group_name, names) = (db.group(key.0).name, names_on(db, award.tallies))
@@ -121,4 +308,79 @@ fn why_left_out(user: User, saved: Claim, award: Assessment) -> Text? {
 
 fn offer_for(db: State, due: Due) -> Offer {
   offer_of(version_of(db, due.key, due.saved), due.award, db.terms.currency)
+}
+
+// Claims that are saved as they were planned keep the store's rules on minutes.
+proof fn saves_in_turn(
+  before: State,
+  after: State,
+  by: Str,
+  at: Moment,
+  date: Date,
+  counted: [Presence],
+  due: [Due],
+  first_turn: Int,
+  i: Int,
+) {
+  require 0 <= i < due.size and are_in_turn(before, due, counted)
+  require has_saved(before, after, due, first_turn, by, at)
+  require every it in due {
+    identical(before.claim_at(it.key), some(it.saved))
+      and it.saved.date == date
+      and it.saved.award is none
+  }
+
+  require every id: Text {
+    every minute: Int {
+      is_present(counted, id, minute) == before.has_counted_for(date, id, minute)
+    }
+  }
+
+  claim after.claim_at(due[i].key) is some(now)
+    and state.is_in_turn(before, after, now, due[i].award)
+  claim not state.shares_a_minute(after, due[i].key, date)
+
+  own = due[i]
+  now = after.claim_at(own.key) else return
+  prove every j, it in due {
+    every id: Text {
+      every minute: Int {
+        state.counts_ahead(before, after, it.key, now, id, minute)
+          == (j < i and counts(it.award.tallies, id, minute))
+      }
+    }
+  }
+
+  prove every id: Text {
+    every minute: Int {
+      is_given(due, i, id, minute)
+        == any key: ClaimKey { state.counts_ahead(before, after, key, now, id, minute) }
+    }
+  }
+
+  prove every j, it in due {
+    every id: Text {
+      every minute: Int {
+        if after.counts_at(it.key, id, minute) {
+          counts(it.award.tallies, id, minute) and is_given(due, j + 1, id, minute)
+        }
+      }
+    }
+  }
+
+  prove every j, it in due {
+    every id: Text {
+      every minute: Int {
+        j == i
+          or not counts(own.award.tallies, id, minute)
+          or not counts(it.award.tallies, id, minute)
+      }
+    }
+  }
+
+  prove every id: Text {
+    every minute: Int {
+      if counts(own.award.tallies, id, minute) { not before.has_counted(date, id, minute) }
+    }
+  }
 }

@@ -65,8 +65,9 @@ pub fn Assessment.counted(self) -> List<Presence> {
   marked(@tallies, mark => mark.counts)
 }
 
-pub spec fn is_awarded(awards: [Assessment], id: Str, minute: Int) -> Bool {
-  any it in awards { counts(it.tallies, id, minute) }
+// Whether it keeps from counting this minute if that's taken, and from saying so if it isn't.
+pub spec fn Assessment.allows_for(self, is_taken: Bool, id: Str, minute: Int) -> Bool {
+  if is_taken { not counts(@tallies, id, minute) } else { not repeats(@tallies, id, minute) }
 }
 
 // The minutes that another claim had counted by the time this one was assessed.

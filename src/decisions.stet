@@ -8,7 +8,7 @@ import ../share/tally { Tally, total_minutes }
 import ../share/words { Reason }
 import ./access
 import ./assessment
-import ./claim_row { Assessment, Claim, Step }
+import ./claim_row { Assessment, Claim, ClaimKey, Step }
 import ./claim_rules
 import ./claims { Version, may_go_ahead, version_of }
 import ./state { State }
@@ -56,7 +56,8 @@ export mutation accept(user: User, edit db: State, edit tx: Tx, seen: Seen<Offer
       and claim_rules.is_decision(was, now, user.id)
       and claim_rules.keeps_history(was, now, user.id, tx.now)
       and now.award is some(award)
-      and (old db).is_due(key.0, now.date, now.visits, award, [])
+      and (old db).is_due(key.0, now.date, now.visits, award)
+      and state.is_in_turn(old db, db, now, award)
       and assessment.is_apart(old db, now.date, award.tallies)
   }
 
@@ -72,12 +73,42 @@ export mutation accept(user: User, edit db: State, edit tx: Tx, seen: Seen<Offer
   }
 
   decided = as_accepted(saved, award, next_turn(db, saved.date), user.id, tx.now)
+  spec now = decided
   db.claims.put(id.key(), Private(id.group_id, decided))
+
+  // It's the only claim that has changed, so none is ahead of it.
+  prove every other: ClaimKey {
+    identical(db.claim_at(other), if other == key { some(now) } else { (old db).claim_at(other) })
+  }
+
+  prove every other: ClaimKey {
+    every person_id: Text {
+      every minute: Int {
+        not state.counts_ahead(old db, db, other, now, person_id, minute)
+      }
+    }
+  }
 }
 
 pub fn next_turn(db: State, date: Date) -> Int { db.claims.count_by(it => it.accepted, date) + 1 }
 
+// Whether `now` is `was`, with this award and the step that says who accepted it.
+pub spec fn is_accepted_as(was: Claim, now: Claim, award: Assessment, by: Str, at: Moment) -> Bool {
+  now.status is :accepted
+    and identical(now.award, some(award))
+    and (now.date, now.visits, now.note, now.author_ids)
+      == (was.date, was.visits, was.note, was.author_ids)
+    and now.history.size == was.history.size + 1
+    and now.history[..was.history.size] == was.history
+    and now.history.last() is some(step)
+    and step.status is :accepted
+    and step.by == by
+    and step.at == at
+}
+
 pub fn as_accepted(take saved: Claim, award: Assessment, turn: Int, by: Str, at: Moment) -> Claim {
+  claim is_accepted_as(old saved, result, award, by, at) and result.turn == turn
+
   saved.history.push(Step { status: :accepted, by, at })
   Claim { ..saved, status: :accepted, award, turn }
 }

@@ -175,8 +175,25 @@ export mutation review(user: User, edit db: State, edit tx: Tx, seen: Seen<Flag>
   if flag.stage is :reviewed { fail calls.invalid("This flag has already been reviewed.") }
   seen.check_unchanged(flag)
   (basis, doubling_count) = (db.basis(key.0, saved.date), flag.joins.size)
-  review = Review { basis, doubling_count, note, by: user.id, at: tx.now }
-  db.reviews.insert((key.0, key.1, tx.new_id()), Private(key.0, review))
+  add_review(edit db, key, tx.new_id(), Review {
+    basis,
+    doubling_count,
+    note,
+    by: user.id,
+    at: tx.now,
+  })
+}
+
+fn add_review(edit db: State, key: ClaimKey, id: Text, made: Review) {
+  proved require db.claim_at(key) is some(saved)
+    and saved.status is :accepted
+    and not saved.author_ids.has(made.by)
+    and made.basis == db.basis(key.0, saved.date)
+  proved require not made.note.is_empty() and made.doubling_count == db.doublings_at(key).size
+  claim identical(db, State { ..old db, reviews: db.reviews })
+  claim adds_review(old db, db, key, made.by)
+
+  db.reviews.insert((key.0, key.1, id), Private(key.0, made))
 }
 
 // Whether this user has reviewed the claim under `key`, by today's record, and no other review has
@@ -249,6 +266,6 @@ export mutation deduct(user: User, edit db: State, edit tx: Tx, seen: Seen<Flag>
   made = Deduction { minutes, amount: flag.lost_amount, note, by: user.id, at: tx.now, turn }
   prove claim_rules.is_deduction(filed, basis, made, user.id, tx.now)
   review = Review { basis, doubling_count: flag.joins.size, note, by: user.id, at: tx.now }
-  db.reviews.insert((key.0, key.1, tx.new_id()), Private(key.0, review))
+  add_review(edit db, key, tx.new_id(), review)
   db.deductions.put(key, Private(key.0, filed.deductions + [made]))
 }

@@ -9,6 +9,7 @@ import ../share/words { Name }
 import ./access { deductions_at, doublings_at, repayments_at, review_at, run_at, visible_at }
 import ./account
 import ./assessment
+import ./batches
 import ./claim_row { Claim, ClaimKey, Deduction, Doubling, Filed, Review }
 import ./claims { ClaimId }
 import ./flags
@@ -204,6 +205,19 @@ pub fn days_list_is_alike(a: State, b: State, user: User, date: Date) -> ProofOn
   }
 
   agree(a, b, db => ledger.on_day(user, db, date))
+}
+
+pub fn batch_is_alike(a: State, b: State, user: User, date: Date) -> ProofOnly<Bool> fails nothing {
+  proved require look_alike(a, b, user)
+  claim result
+
+  proof {
+    same_claims_on(a, b, user, date)
+    same_taken(a, b, user, date)
+    unfold batches.list
+  }
+
+  agree(a, b, db => batches.list(user, db, date))
 }
 
 pub fn worksheet_is_alike(a: State, b: State, user: User, date: Date) -> ProofOnly<Bool>

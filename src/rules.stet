@@ -116,21 +116,8 @@ fn follows_record(before: State, after: State) -> Bool {
   after.claims.all_changes(before.claims, (key, _, now) => {
     later = opened(now else return true)
     award = later.award else return true
-    is_what_record_gives(before, key.0, later, award, accepted_ahead(before, after, later))
+    is_what_record_gives(before, after, key.0, later, award)
   })
-}
-
-// One change may accept several of a day's claims. These are the awards whose turn came first.
-fn accepted_ahead(before: State, after: State, saved: Claim) -> List<Assessment> {
-  earlier = Set.of(before.claims.all_with_key(it => it.accepted, saved.date).keys())
-  var ahead = List<Assessment>()
-  for key in after.claims.all_with_key(it => it.accepted, saved.date).keys() {
-    if earlier.has(key) { continue }
-    other = opened(after.claims.get(key) else panic("it was just listed"))
-    if other.turn < saved.turn and other.award is some(award) { ahead.push(award) }
-  }
-
-  ahead
 }
 
 // Whether these lines have this person at this minute, under any of their names.
@@ -142,26 +129,22 @@ spec fn State.was_there(self, visits: [Visit], person_id: Str, minute: Int) -> B
   }
 }
 
-// All that has to be true of the figures that a claim is accepted with. `ahead` is those of the
-// claims that are accepted along with it, and before it.
-pub spec fn State.is_due(
+// All that has to be true of the figures that a claim is accepted with, whatever other claims
+// count.
+pub spec fn State.is_assessed(
   self,
   group_id: Str,
   date: Date,
   visits: [Visit],
   award: Assessment,
-  ahead: [Assessment],
 ) -> Bool {
   opaque
 
-  // Each minute that's attended and eligible either counts, or has been counted and says so.
+  // Each minute that's attended and eligible either counts, or says that it has been counted.
   has_exact_marks = every id: Text {
     every minute: Int {
-      is_claimable =
-        @was_there(visits, id, minute) and is_eligible(award.basis.entitlement(), minute)
-      is_taken = @has_counted_for(date, id, minute) or is_awarded(ahead, id, minute)
-      counts(award.tallies, id, minute) == (is_claimable and not is_taken)
-        and repeats(award.tallies, id, minute) == (is_claimable and is_taken)
+      (counts(award.tallies, id, minute) or repeats(award.tallies, id, minute))
+        == (@was_there(visits, id, minute) and is_eligible(award.basis.entitlement(), minute))
     }
   }
 
@@ -176,32 +159,115 @@ pub spec fn State.is_due(
     and has_everyone
     and not repeats_a_minute(award.tallies)
     and award.minutes == total_minutes(award.tallies)
+    and award.minutes >= 0
     and award.hourly_rate == @terms.hourly_rate
     and award.amount == worth(award.minutes, award.hourly_rate)
 }
 
+// The figures of a claim that's accepted by itself.
+pub spec fn State.is_due(
+  self,
+  group_id: Str,
+  date: Date,
+  visits: [Visit],
+  award: Assessment,
+) -> Bool {
+  @is_assessed(group_id, date, visits, award) and every id: Text {
+    every minute: Int {
+      award.allows_for(@has_counted_for(date, id, minute), id, minute)
+    }
+  }
+}
+
+// One change may accept several of a day's claims. Each has to allow for the minutes of those ahead
+// of it, as well as for those that were counted already.
+pub spec fn is_in_turn(before: State, after: State, saved: Claim, award: Assessment) -> Bool {
+  opaque
+
+  every id: Text {
+    every minute: Int {
+      is_taken = before.has_counted_for(saved.date, id, minute)
+        or any key: ClaimKey { counts_ahead(before, after, key, saved, id, minute) }
+      award.allows_for(is_taken, id, minute)
+    }
+  }
+}
+
+// Whether the change has accepted the claim under `key` for this minute, before `saved`'s turn.
+pub spec fn counts_ahead(
+  before: State,
+  after: State,
+  key: ClaimKey,
+  saved: Claim,
+  id: Str,
+  minute: Int,
+) -> Bool {
+  opaque
+
+  before.claim_at(key)?.award is none
+    and after.claim_at(key) is some(other)
+    and other.date == saved.date
+    and other.turn < saved.turn
+    and other.counts(id, minute)
+}
+
 fn is_what_record_gives(
-  db: State,
+  before: State,
+  after: State,
   group_id: Str,
   saved: Claim,
   award: Assessment,
-  ahead: [Assessment],
 ) -> Bool {
-  claim result == db.is_due(group_id, saved.date, saved.visits, award, ahead)
+  claim result
+    == (before.is_assessed(group_id, saved.date, saved.visits, award)
+      and is_in_turn(before, after, saved, award))
 
-  attended = db.by_person(saved.attended())
-  taken = db.by_person(counted_on(db, saved.date)) + ahead.flat_map(it => it.counted())
+  attended = before.by_person(saved.attended())
+  taken = before.by_person(counted_on(before, saved.date)) + counted_ahead(before, after, saved)
   prove every id: Text {
     every minute: Int {
-      is_present(attended, id, minute) == db.was_there(saved.visits, id, minute)
+      is_present(attended, id, minute) == before.was_there(saved.visits, id, minute)
         and is_present(taken, id, minute)
-          == (db.has_counted_for(saved.date, id, minute) or is_awarded(ahead, id, minute))
+          == (before.has_counted_for(saved.date, id, minute)
+            or any key: ClaimKey { counts_ahead(before, after, key, saved, id, minute) })
     }
   }
 
-  award.basis == db.basis(group_id, saved.date)
-    and award.hourly_rate == db.terms.hourly_rate
+  award.basis == before.basis(group_id, saved.date)
+    and award.hourly_rate == before.terms.hourly_rate
     and claim_rules.is_earned(award, attended, taken)
+}
+
+fn counted_ahead(before: State, after: State, saved: Claim) -> List<Presence> {
+  claim every id: Text {
+    every minute: Int {
+      is_present(result, id, minute)
+        == any key: ClaimKey { counts_ahead(before, after, key, saved, id, minute) }
+    }
+  }
+
+  accepted_keys(after, saved.date).flat_map(key => counted_ahead_at(before, after, key, saved))
+}
+
+fn counted_ahead_at(before: State, after: State, key: ClaimKey, saved: Claim) -> List<Presence> {
+  claim every id: Text {
+    every minute: Int {
+      is_present(result, id, minute) == counts_ahead(before, after, key, saved, id, minute)
+    }
+  }
+
+  if before.claims.get(key) is some(was) and opened(was).award is not none { return [] }
+  other = opened(after.claims.get(key) else return [])
+  if other.date != saved.date or other.turn >= saved.turn { return [] }
+  other.award?.counted() else []
+}
+
+fn accepted_keys(db: State, date: Date) -> List<ClaimKey> {
+  claim every key: ClaimKey {
+    result.has(key) == (db.claim_at(key) is some(it) and it.status is :accepted and it.date == date)
+  }
+
+  db.claims.all_with_key(it => it.accepted, date).keys()
 }
 
 // Every minute of this day that still counts on any group's accepted claim.
@@ -212,19 +278,7 @@ fn counted_on(db: State, date: Date) -> List<Presence> {
     }
   }
 
-  keys = db.claims.all_with_key(it => it.accepted, date).keys()
-  prove every it in keys {
-    db.claims.row(it) is some(stored) and opened(stored).date == date
-  }
-
-  prove every it: ClaimKey {
-    if db.claims.row(it) is some(stored)
-        and opened(stored).date == date
-        and opened(stored).status is :accepted {
-      keys.has(it)
-    }
-  }
-
+  keys = accepted_keys(db, date)
   var counted = List<Presence>()
   for done, key in keys {
     invariant every id: Text {
@@ -257,30 +311,23 @@ fn counts_once(before: State, after: State) -> Bool {
   })
 }
 
-fn is_counted_elsewhere(db: State, key: ClaimKey, date: Date) -> Bool {
-  claim result == any other_key: ClaimKey {
+// Whether another of this day's claims counts a minute that the one under `key` does.
+pub spec fn shares_a_minute(db: State, key: ClaimKey, date: Date) -> Bool {
+  opaque
+
+  any other_key: ClaimKey {
     other_key != key and db.claim_at(other_key)?.date == date and any id: Text {
       any minute: Int {
         db.counts_at(key, id, minute) and db.counts_at(other_key, id, minute)
       }
     }
   }
+}
 
-  keys = db.claims.all_with_key(it => it.accepted, date).keys()
+fn is_counted_elsewhere(db: State, key: ClaimKey, date: Date) -> Bool {
+  claim result == shares_a_minute(db, key, date)
 
-  // Without these two steps, the proof needs a long search.
-  prove every it in keys {
-    db.claims.row(it) is some(stored) and opened(stored).date == date
-  }
-
-  prove every it: ClaimKey {
-    if db.claims.row(it) is some(stored)
-        and opened(stored).date == date
-        and opened(stored).status is :accepted {
-      keys.has(it)
-    }
-  }
-
+  keys = accepted_keys(db, date)
   own = counted_at(db, key)
   keys.any(other_key => other_key != key and share_a_minute(own, counted_at(db, other_key)))
 }

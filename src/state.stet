@@ -20,7 +20,7 @@ import ../share/tally {
 import ../share/words { Name, name_key }
 import ./claim_row {
   Assessment, Basis, Claim, ClaimIndexes, ClaimKey, Deduction, Doubling, Filed, Review, Visit,
-  is_awarded, is_deducted, is_flagged, was_there,
+  is_deducted, is_flagged, was_there,
 }
 import ./claim_rules
 import ./doubles { Finding, needs_flag, place_at }
