@@ -18,6 +18,10 @@ Anyone can make an account, but sees only the terms and the timetable until a re
     stet test --scripts   # runs the tests, a few of which need Chromium
     stet accept           # records the saved types, after they change
 
+## Accepting a day's claims together
+
+A day's screen has an "Accept all" button while any of its claims is handed in. It lists them in the order that they were last handed in, with what each will be accepted for, and lists apart those that it won't accept. If two have the same person at the same time, the first gets those minutes. So to give them to the other, accept that one by itself first.
+
 ## Paying the groups
 
 The Payments screen has the next run: each group's accepted claims, less its deductions, plus its repayments. Make the run, download its spreadsheet, and pay from that. The app moves no money itself, and a run can't be undone.
@@ -33,7 +37,7 @@ The Payments screen has the next run: each group's accepted claims, less its ded
 - An accepted claim never changes, and nor does its currency. No claim, group or representative is removed.
 - No minute counts twice for a representative, within a claim or across claims and groups. Here and below, a minute that's deducted from a claim no longer counts on it. A representative here is one entry in the register. Matching a typed name to an entry is only tested.
 - Once two entries are joined, no claim is accepted for a minute that either has counted, and every count after a minute's first is flagged. A join is never undone, and nor is what it has flagged, which says who made it and when.
-- A claim is accepted for exactly the minutes that are due: those that it lists, that are eligible by the timetable, funding and wait limit then in force, and whose every earlier count for that person has been deducted. A minute is marked "already counted" just when that's the only reason that it isn't due. The amount is at the rate then in force, to the nearest cent.
+- A claim is accepted for exactly the minutes that are due: those that it lists, that are eligible by the timetable, funding and wait limit then in force, and whose every earlier count for that person has been deducted. Where claims are accepted together, that includes the counts of those ahead of it. A minute is marked "already counted" just when that's the only reason that it isn't due. The amount is at the rate then in force, to the nearest cent.
 - Only a group's own people write its claims, and one can't be edited while it stays handed in. Only a registrar who hasn't worked on a claim accepts it, returns it, reviews its flag or deducts from it. A registrar who returns a claim says why, and it then never leaves their sight.
 - A claim's history gains one step for each change of status, with who made it and when. No step is ever edited or dropped, and nor is a review's note.
 - Only a registrar changes the terms, topics, timetable, groups, representatives, who is in a group, or someone else's name.
@@ -45,6 +49,11 @@ The Payments screen has the next run: each group's accepted claims, less its ded
 - Handing in, taking back, giving up, accepting, returning, reviewing and deducting each go through exactly when that person may do it and their screen is up to date. Accepting also needs a minute that counts, reviewing needs an open flag, and deducting needs a lost minute. So a valid request isn't refused, and one from an old screen is.
 - A deduction is for the figure that was on the flag, and saves a review too. A plain review saves nothing else.
 - A claim is only accepted for the minutes, the amount and the currency that were sent to the registrar's screen, whatever has changed since. A draft saves the people, times and note that were typed. Turning a time into a minute of the day, and which drafts are refused, are only tested.
+
+**Of "Accept all"** (src/batches.stet):
+- Only a registrar gets the list. It has every one of that day's claims that's handed in, and no others, and its total is the sum of the amounts to accept.
+- A confirmation accepts every claim that it was sent, in that order, for the minutes, the amount and the currency that it was sent, or else it changes nothing. Each has to be handed in for that day, and unchanged. It changes no other claim, and answers with their number and total.
+- Putting the list in order, which claims go apart and why, that a list which is up to date isn't refused, and the number that still wait are only tested. So is "all or none" when the server stops partway, which rests on Stet's store.
 
 **Of payments** (src/payments.stet, balances.stet and balance_rules.stet):
 - Every cent is accounted for once. In what the Payments screen is sent, a group's accepted claims, less deductions, plus repayments, equal what its runs have paid, plus what's waiting or held. Each item is listed where it belongs, with its saved amount, and each total is the sum of its items. No group that the reader may see is left out if it has an item.
@@ -69,7 +78,7 @@ The Payments screen has the next run: each group's accepted claims, less its ded
 
 - That a group learns nothing of another's claims or money from a mutation's answer or from a spreadsheet. It does learn which of its own minutes were counted elsewhere, when its claim is accepted or a join flags it, and a gap in its runs' numbers shows that there were others. Those are saved with its own rows, so the proof about queries doesn't cover them.
 - That the timetable, the funding and the terms are saved as the registrar typed them. The proofs about minutes begin from what's saved.
-- A group's estimate, and the numbers of minutes lost and gained that a flag reports. src/model.tests compares those, and each group's payments, with a plain model, on generated hearings. The causes that a flag gives are tested by examples.
+- A group's estimate, and the numbers of minutes lost and gained that a flag reports. src/model.tests compares those, the "Accept all" list and each group's payments with a plain model, on generated hearings. The causes that a flag gives are tested by examples.
 - A run's date, picking one run out for its screen, and the order of its groups.
 - The names, groups and number of minutes that a registrar is shown before a join, and each group's list after it.
 - Who may read a group's funding, representatives and accounts, and who may give a role.
@@ -80,6 +89,8 @@ The Payments screen has the next run: each group's accepted claims, less its ded
 With 1,800 claims (30 groups, 60 days, three people each), the registrar's list of claims, which is sent whole, took 0.2 s when tried by hand. It took 0.5 s once a new wait limit meant checking every one for a flag. test/crowded_day.mjs checks that thousands of claims for one day don't stall it.
 
 test/large_run.mjs checks that with 2,000 accepted claims from 30 groups, the server sends the next run, and makes it, in under two seconds each. In Chromium, by hand, the screen took 0.5 s and the run 0.3 s. A run's request lists its items, so it can have about 100,000.
+
+test/large_day.mjs checks the same two seconds for listing and accepting 200 claims together. In Chromium, by hand, the list took 0.1 s and confirming it 0.2 s. The time grows with the square of their number, so 2,000 took 6 s, during which other changes wait. The server's limits on one request's time and size stop it at a little over 2,000 claims of three people each, or 85 of a hundred people, and none is accepted then.
 
 ## The code
 
@@ -92,7 +103,7 @@ The page uses Stet's look, data_table, dialog, drafts, toasts, tabs, menus, tool
 - extra/zoomable, since a day fits the screen, and a claim's table has the exact times.
 - extra/diff_view, which compares prose or code, where a correction is two times.
 - data_table's groups, on the Payments screen, since each group's table needs its own pages, and one that owes money needs a button.
-- data_table, for the short lists of names, sittings and a claim's deductions, which have no columns to sort.
+- data_table, for the short lists of names, sittings, a claim's deductions and the claims that "Accept all" leaves out, which have no columns to sort.
 
 ## Putting it online
 Stet's pages are experimental, and `stet doc KNOWN.pages` lists their known bugs.
