@@ -33,64 +33,84 @@ The Payments screen has the next run: each group's accepted claims, less its ded
 
 ## What's proved
 
-**For every change that the server can make** (src/rules.stet, join_rules.stet and payment_rules.stet). The store also checks each of these before it saves anything.
+These are proved of the server's code. What the page shows and sends is only tested, and so are the spreadsheets that you pay from.
+
+Two words have a narrow meaning here. A minute *counts* on a claim if the claim was accepted for it, and it hasn't been deducted there. A *representative* is one entry in the register of names, so a person who is entered twice is two until they're joined.
+
+**Rules that every change keeps** (src/rules.stet, join_rules.stet and payment_rules.stet). The server also checks each one before it saves anything.
 - An accepted claim never changes, and nor does its currency. No claim, group or representative is removed.
-- No minute counts twice for a representative, within a claim or across claims and groups. Here and below, a minute that's deducted from a claim no longer counts on it. A representative here is one entry in the register. Matching a typed name to an entry is only tested.
-- Once two entries are joined, no claim is accepted for a minute that either has counted, and every count after a minute's first is flagged. A join is never undone, and nor is what it has flagged, which says who made it and when.
-- A claim is accepted for exactly the minutes that are due: those that it lists, that are eligible by the timetable, funding and wait limit then in force, and whose every earlier count for that person has been deducted. Where claims are accepted together, that includes the counts of those ahead of it. A minute is marked "already counted" just when that's the only reason that it isn't due. The amount is at the rate then in force, to the nearest cent.
-- Only a group's own people write its claims, and one can't be edited while it stays handed in. Only a registrar who hasn't worked on a claim accepts it, returns it, reviews its flag or deducts from it. A registrar who returns a claim says why, and it then never leaves their sight.
+- No minute counts twice for a representative, within a claim or across claims and groups.
+- A claim is accepted for exactly the minutes that it lists, that are eligible, and that don't already count for that person. Eligibility goes by the timetable, funding and wait limit at that moment. Claims that are accepted together are taken in turn.
+- A minute is marked "already counted" just when that's the only reason to leave it out.
+- A claim's amount is its minutes at the rate when it's accepted, to the nearest cent.
+- Once two names are joined, no claim is accepted for a minute that counts under either. Wherever a minute already counts more than once, all but the first are flagged. A join is never undone, and nor are its flags, which say who made it and when.
+- Only a group's own people write its claims, and one can't be edited while it stays handed in.
+- Only a registrar who hasn't worked on a claim accepts it, returns it, reviews its flag or deducts from it. A returned claim says why, and never leaves the registrar's sight.
 - A claim's history gains one step for each change of status, with who made it and when. No step is ever edited or dropped, and nor is a review's note.
 - Only a registrar changes the terms, topics, timetable, groups, representatives, who is in a group, or someone else's name.
-- A deduction, a repayment and a run never change, and each says who made it and when. Only a registrar makes one. An item goes into a run only as that's made, and nothing is in two.
-- A deduction is of exactly the minutes that still count on the claim and are doubled or no longer eligible. Its amount is the worth of all the minutes ever deducted from that claim, less its earlier deductions. Adding up those minutes is only tested. That no more is deducted than was accepted is checked on every call, and isn't proved.
 - Each change to the timetable adds a line to that day's log, with the old and new sitting, who changed it, and a reason for a correction or a removal. No line is ever edited.
+- Only a registrar makes a deduction, a repayment or a run. Each says who made it and when, and never changes. Nothing is added to a run later, and nothing is in two.
+- A deduction takes exactly the claim's lost minutes: those that count on it, but that a join has flagged or that are no longer eligible. Its amount is the worth of all the minutes ever deducted from that claim, less its earlier deductions. Adding up those minutes is only tested. That no more is deducted than was accepted is checked on every call, and isn't proved.
 
-**Of the mutations on a claim** (src/claims.stet, decisions.stet and flags.stet):
-- Handing in, taking back, giving up, accepting, returning, reviewing and deducting each go through exactly when that person may do it and their screen is up to date. Accepting also needs a minute that counts, reviewing needs an open flag, and deducting needs a lost minute. So a valid request isn't refused, and one from an old screen is.
-- A deduction is for the figure that was on the flag, and saves a review too. A plain review saves nothing else.
-- A claim is only accepted for the minutes, the amount and the currency that were sent to the registrar's screen, whatever has changed since. A draft saves the people, times and note that were typed. Turning a time into a minute of the day, and which drafts are refused, are only tested.
+**Acting on one claim** (src/claims.stet, decisions.stet and flags.stet):
+- Handing in, taking back, giving up, accepting, returning, reviewing and deducting each go through exactly when that person may do it and their screen is up to date. Accepting also needs a minute to accept, reviewing needs an open flag, and deducting needs a lost minute. That the first three then set the right status, and leave the claim's lines alone, is only tested.
+- A claim is only accepted for the minutes, the amount and the currency that were sent to the registrar's screen.
+- A deduction is for the figure that was on the flag, and is also a review. A plain review deducts nothing.
+- A draft saves the people, times and note that were typed. Turning a time into a minute of the day, and which drafts are refused, are only tested.
 
-**Of "Accept all"** (src/batches.stet):
-- Only a registrar gets the list. It has every one of that day's claims that's handed in, and no others, and its total is the sum of the amounts to accept.
-- A confirmation accepts every claim that it was sent, in that order, for the minutes, the amount and the currency that it was sent, or else it changes nothing. Each has to be handed in for that day, and unchanged. It changes no other claim, and answers with their number and total.
-- Putting the list in order, which claims go apart and why, that a list which is up to date isn't refused, and the number that still wait are only tested. So is "all or none" when the server stops partway, which rests on Stet's store.
+**"Accept all"** (src/batches.stet):
+- Only a registrar gets the list. It has all of that day's handed-in claims and no others, and its total is the sum of its amounts.
+- Confirming accepts every claim that the page sends, in that order and for the minutes, amount and currency that it sends, or else changes nothing. Each has to be unchanged, and still handed in for that day. No other claim changes, and the reply has the right number and total.
+- Only tested: the list's order, which claims go apart and why, that the list's figures are right and so aren't refused, and the number that still wait.
 
-**Of payments** (src/payments.stet, balances.stet and balance_rules.stet):
-- Every cent is accounted for once. In what the Payments screen is sent, a group's accepted claims, less deductions, plus repayments, equal what its runs have paid, plus what's waiting or held. Each item is listed where it belongs, with its saved amount, and each total is the sum of its items. No group that the reader may see is left out if it has an item.
-- An item is held just when it hasn't been in a run, and it's an unpaid claim with an open flag, or one of that claim's deductions.
+**Payments** (src/payments.stet, balances.stet and balance_rules.stet). An *item* is an accepted claim, a deduction or a repayment.
+- Every cent is accounted for once. A group's accepted claims, less deductions, plus repayments, equal what its runs have paid, plus what's waiting or held.
+- The Payments screen is sent every item that its reader may see, in the right list and with its saved amount. Each total is the sum of its items.
+- A claim is held just when it hasn't been in a run and has an open flag. Its deductions are held with it, and nothing else is.
 - A run goes through exactly when a registrar asks, their screen is up to date, and it isn't empty. It takes all that's waiting for each group whose total isn't below zero, and nothing else.
 - A repayment goes through exactly when a registrar asks, their screen is up to date, and it's from 0.01 up to what the group owes. It's saved as it was typed.
 
-**Of a join** (src/joins.stet and doubles.stet):
-- It goes through exactly when a registrar asks, and their screen has what they'd be offered now. It joins just those two people, and touches no claim.
-- It flags exactly that person's counts that an earlier one has too, and adds to the flags of just those claims where one of them is new. "Earlier" goes by the turn that's saved as a claim is accepted, or by the time for one that an older build accepted. Saving that turn is only tested.
+**Joining two names** (src/joins.stet and doubles.stet):
+- A join goes through exactly when a registrar confirms what they'd be offered now. It joins just those two people, and changes no claim. That a join is offered when it should be, and what the offer says, are only tested.
+- It flags only that person's minutes that count more than once, and adds to a claim's flag only where it finds a new one. The claim that was accepted first keeps the minute. Saving which was first is only tested.
 
-**Of the queries** (src/statements.stet, ledger.stet and privacy.stet):
-- A claim's screen and the lists of claims send exactly the flag that's due. It's open if any minute that the claim lists has changed between heard, an eligible wait and ineligible since its newest review, or since it was accepted if it has none, or if a join has flagged one of its minutes since then. Otherwise it's reviewed if such a minute differs from when it was accepted, a join has ever flagged one, or it has a deduction. The full list leaves out none of the reader's claims, apart from discarded drafts.
-- They send an accepted claim's minutes and amount as they were accepted, and whether it's unpaid, held or paid, with its run. A claim's screen is sent the newest reason that it was returned for, and who gave it.
-- No query's reply or refusal depends on another group's claims, reviews, flagged minutes, deductions, repayments or payments, on a run that the reader's group wasn't in, or for a registrar, on a draft. That covers each query that reads the hearing's data, apart from the registrar's list of accounts. A new query has to be added to src/privacy.stet by hand.
+**What a screen is sent** (src/statements.stet, ledger.stet and privacy.stet):
+- An accepted claim's flag is open just when one of two things has happened since its newest review, or since it was accepted if it has none. Either a minute that it lists now differs, as between heard, an eligible wait and ineligible, or a join has flagged one.
+- Otherwise it's shown as reviewed if such a minute differs from when it was accepted, a join has ever flagged one, or it has a deduction. Any other claim has no flag.
+- An accepted claim comes with the minutes and amount that it was accepted for, and whether it's unpaid, held or paid, with its run. A claim's own screen is sent the newest reason that it was returned for, and who gave it.
+- The full list leaves out none of the reader's claims, apart from discarded drafts.
+- Nothing that a group's screens load, or are refused, depends on another group's claims, flags or money, or on a run that it wasn't in. Nothing that a registrar's screens load depends on a draft. That leaves out the registrar's list of accounts, and a new query has to be added to src/privacy.stet by hand.
+- That proof doesn't cover what's saved on a group's own claims and runs. From those it does learn which of its minutes were counted elsewhere, and a gap in its runs' numbers shows that there were others.
 
-**Of the function that marks minutes,** which the page uses too (share/eligibility.stet): given a day's funded sittings, the attendance and what's already been counted, a minute counts exactly when they were there, it hasn't been counted, and a topic was being heard or it lies in a gap between two that's within the limit. The total has each such minute once.
+**Marking minutes,** which the page does with the same code (share/eligibility.stet):
+- A minute is marked as eligible exactly when the person was there, it doesn't count elsewhere, and a funded topic was being heard or it lies in a gap between two that's within the limit. The total has each such minute once.
 
-**Where the proofs stop.** They take Stet's store and its accounts on trust, including who is signed in, their role, and that a later id sorts after an earlier one, which is how the newest review is found. A person there is an account, so they don't stop someone who has two. They say nothing of a call that panics, or of how long a reply takes. The rules are about this build's changes, so of rows that another build saved, only "no minute counts twice" is checked, when the server starts.
+**Where the proofs stop:**
+- They take Stet's store and its accounts on trust: who is signed in, their role, that a crash saves all of a change or none, and that later ids sort after earlier ones, which is how the newest review is found.
+- They go by accounts, so they don't stop someone who has two.
+- They say nothing of a call that panics, or that's too large or too slow for the server. Such a call can be refused even where this says that it goes through.
+- They're about this build's changes. In data that another build saved, only "no minute counts twice" is checked, when the server starts.
 
 ## What's only tested
 
-- That a group learns nothing of another's claims or money from a mutation's answer or from a spreadsheet. It does learn which of its own minutes were counted elsewhere, when its claim is accepted or a join flags it, and a gap in its runs' numbers shows that there were others. Those are saved with its own rows, so the proof about queries doesn't cover them.
+Besides the gaps that are named above:
+- Matching a typed name to an entry in the register.
+- That a group learns nothing of another's claims or money from the answer to a change, or from a spreadsheet.
 - That the timetable, the funding and the terms are saved as the registrar typed them. The proofs about minutes begin from what's saved.
 - A group's estimate, and the numbers of minutes lost and gained that a flag reports. src/model.tests compares those, the "Accept all" list and each group's payments with a plain model, on generated hearings. The causes that a flag gives are tested by examples.
+- That the right group's and representatives' names are shown beside a claim or a payment.
 - A run's date, picking one run out for its screen, and the order of its groups.
-- The names, groups and number of minutes that a registrar is shown before a join, and each group's list after it.
+- Each group's list of representatives after a join.
 - Who may read a group's funding, representatives and accounts, and who may give a role.
 - The limits on what's typed, such as a time that's still to come.
-- People acting at once, lost replies, crashes and restarts.
-- Everything on the page, including the totals over groups, and the spreadsheets' cells.
+- People acting at once, lost replies, crashes and restarts, including "all or none" when the server stops partway through "Accept all".
+- The totals over groups, which the page adds up.
 
 With 1,800 claims (30 groups, 60 days, three people each), the registrar's list of claims, which is sent whole, took 0.2 s when tried by hand. It took 0.5 s once a new wait limit meant checking every one for a flag. test/crowded_day.mjs checks that thousands of claims for one day don't stall it.
 
 test/large_run.mjs checks that with 2,000 accepted claims from 30 groups, the server sends the next run, and makes it, in under two seconds each. In Chromium, by hand, the screen took 0.5 s and the run 0.3 s. A run's request lists its items, so it can have about 100,000.
 
-test/large_day.mjs checks the same two seconds for listing and accepting 200 claims together. In Chromium, by hand, the list took 0.1 s and confirming it 0.2 s. The time grows with the square of their number, so 2,000 took 6 s, during which other changes wait. The server's limits on one request's time and size stop it at a little over 2,000 claims of three people each, or 85 of a hundred people, and none is accepted then.
+test/large_day.mjs checks the same two seconds for listing and accepting 200 claims together. In Chromium, by hand, the list took 0.1 s and confirming it 0.2 s. The time grows with the square of their number, so 2,000 took 6 s, during which other changes wait. The server's limits on one request's time and size stop it at a little over 2,000 claims of three people each, or 85 of a hundred people, and none is accepted then. A day with many sittings reaches the limit on size much sooner: with 40, it refused 200 claims of three people each.
 
 ## The code
 
