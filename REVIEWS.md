@@ -35,3 +35,44 @@ On the built server, by calls and in Chromium:
 - A stranger and another group calling for claims, lists and spreadsheets.
 - Odd names, notes, dates, times, amounts and line ids, formulas in the spreadsheets, long tables' later pages, and a phone's width.
 - 1,970 claims over 60 days of 24 sittings each. No call took over two seconds, even with every claim to check for a flag.
+
+## 2027-01-09, a second look at the same code (2f8eb3c)
+
+Two more small bugs, both on the page. I found no wrong sum, no lost data and no leak between groups. The two bugs above are still open.
+
+### Bugs
+
+**1. A sitting's start moves while it's being recorded, and is saved with no warning.**
+- Input: a day's last sitting ends at 16:00, so the form offers 16:00 as "From". A registrar leaves that, chooses Land, and types 17:00 as "To". Another registrar now records Water, 16:00–16:45. The first presses "Record".
+- Right answer: Land is recorded for 16:00–17:00, as the form was filled in, since two topics may be heard at once. Or else the press is stopped once, as "Save correction" is after someone else's change. Every claim for that day is checked against this time.
+- What it did: "From" turned to 16:45 with no message, and it recorded Land for 16:45–17:00, which is 45 minutes short. The field does show the new time, if they look at it again. It also moves if one registrar fills in the form and then corrects the last sitting's end. A start that was typed by hand stays.
+
+**2. The search on the Claims screen misses words that its rows show.**
+- Input: accept River's claim for Rosa, 09:00–11:00, and make run 1. Correct the sitting to end at 10:30. Its row now reads "Flagged", "$100.00" and "Paid, run 1". Search for "Flagged", then "run 1", then "$100.00".
+- Right answer: each finds that claim, as "Handed in", "Held" and "Reviewed" find theirs. A registrar who searches for "Flagged" before a run would otherwise take it that none is.
+- What it did: each found no rows. "open", which no row shows, finds the flagged ones. The Flag filter works.
+
+### For the owner to decide
+
+I tried each of these. NOTES.md allows the first five, and doesn't mention the last.
+
+1. **Should there be a way to stop a claim that was accepted by mistake?** With the rate mistyped as 500, a two-hour claim was accepted for $1,000.00. Once the rate was back at 50, the claim had no flag, so it couldn't be held or deducted from, and it was waiting for the next run. A run can't leave out a claim or a group, so paying anyone else takes it too. The same would go for someone who turns out not to have been there.
+2. **Should a run warn of an open flag on a claim that's already paid?** River was paid $100.00, and a correction then took $50.00 of that. Neither the Payments screen nor "Pay $100.00 to 1 group?" mentioned it, and River's next claim was paid in full. Deducting afterwards left River owing $50.00, which after the last run has to be asked for.
+3. **Should a group still be told of gained minutes once the flag is reviewed?** A correction gave Farm's claim two more hours, and the registrar reviewed the flag, as they must to release its payment. Farm's Overview then had "Flagged 0" and nothing that needed attention. Only that claim's own screen offered the other $100.00.
+4. **Should a record keep the name that its author had then?** A registrar called Reg accepted a claim and made a run, and then renamed their own account "Admin". The history and the run now both say "Admin", who is someone else, and neither shows an address. A participant can likewise take an invisible name, which leaves "Handed in by" blank.
+5. **Should the registrar be asked before a new name is taken for an old one?** River had "Li Na". Adding "Lina" to Farm put Li Na on Farm's list, with no question, so two people would share one set of minutes. The only signs are the spelling and "Also acts for River".
+6. **Should the registrar be told that an invitation bounced?** The relay refused one address for good. Inviting had succeeded, and the server gave up after three tries with a line in its log, which no screen reports.
+
+### What I tried
+
+On the built server, by calls and in Chromium, keeping to what the first review left:
+- Accounts: inviting again, withdrawing, odd addresses, a registrar acting on an invited admin, two admins demoting each other at once, and `ADMIN_EMAIL` set to a new or a member's address.
+- Mail: none set up, and a relay that was down across a restart and refused one address among good ones.
+- The data folder: each file cut short or missing, reached through a link, and opened by two servers. It either kept every run or refused to start. Data from the build before joins, with two names that now clash, upgraded as README.md says, and then joined, deducted and paid correctly.
+- Typing that's left in a claim's form: in two tabs, across a colleague's edit, a representative's removal, a move to another group, and someone else signing in.
+- Dialogs left open across Back, a new sign-in and a restart. Two registrars changing the funding, correcting a sitting or recording a repayment at once. Double clicks, fifteen tabs, and a repeated call after a kill.
+- Rates typed in four languages, browsers in far time zones, and the Claims table's search, filters, order and odd addresses.
+- Another group's calls to change a claim, which are answered just as for one that doesn't exist.
+- A claim of 100 people on a day of 30 sittings. Showing, accepting and deducting from it each took under two seconds.
+
+I couldn't try out/backup, since this copy of Stet lacks the tool that `stet deploy docker` needs.
