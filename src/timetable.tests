@@ -1,9 +1,10 @@
-import test_tabs { css }
-import server/scenarios { TestClient }
+import test_tabs { BrowserTab, css }
+import server/scenarios { TestClient, wait }
 import ../share/clock { at }
 import ../share/words { Name }
 import ./account { joined, signed_in }
 import ./main { play }
+import ./people { invited }
 import ./terms { set_terms }
 
 with scenarios
@@ -144,5 +145,41 @@ test "a sitting is drawn at its place on the clock" with test_tabs {
     expect tab.texts(css(".lane-name")) == ["Water", "Air"]
     expect tab.attribute(css(".bar.tint-1"), "aria-label") == "Air: 10:30–12:00 (1 h 30 min)"
     expect tab.attribute(css(".bar.tint-1"), "style") == "--row: 0; left: 62.5%; width: 37.5%;"
+  })
+}
+
+// ## The start that the form offers
+
+// Water was heard from 15:00 to 16:00, and Land hasn't been heard yet.
+fn open_form(registrar: TestClient) -> BrowserTab {
+  record_day(registrar, monday, ["15:00-16:00 Water"])
+  _ = topic_id(registrar, "Land")
+  registrar.open_tab("/timetable/{monday}")
+}
+
+fn recorded(client: TestClient, topic: Str) -> List<Text> {
+  sittings = client.send(Server.timetable.day(monday)).sittings
+  sittings.filter(it => it.heard.topic.name == topic).map(it => it.heard.span.label())
+}
+
+test "a start that was left standing stays when the day's last end moves" with test_tabs {
+  play(() => {
+    (admin, colleague) = (signed_in("admin"), invited("reg", :registrar).0)
+    tab = open_form(admin)
+    tab.type("Topic", "Land")
+    tab.type("To", "17:00")
+    if each(true, false) {
+      record_day(colleague, monday, ["16:00-16:45 Water"])
+      wait(20s)
+    } else {
+      tab.click("Correct Water 15:00–16:00")
+      tab.type("Ended", "16:45")
+      tab.type("Reason", "It ran on.")
+      tab.click("Save correction")
+    }
+
+    expect tab.has_text(css(".sittings"), "16:45") and tab.value("From") == "16:00"
+    tab.click("Record")
+    expect recorded(admin, "Land") == ["16:00–17:00"] and tab.value("From") == "17:00"
   })
 }
