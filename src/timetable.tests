@@ -1,6 +1,6 @@
 import test_tabs { BrowserTab, css }
 import server/scenarios { TestClient, wait }
-import ../share/clock { at }
+import ../share/clock { at, clock_text }
 import ../share/words { Name }
 import ./account { joined, signed_in }
 import ./main { play }
@@ -181,5 +181,71 @@ test "a start that was left standing stays when the day's last end moves" with t
     expect tab.has_text(css(".sittings"), "16:45") and tab.value("From") == "16:00"
     tab.click("Record")
     expect recorded(admin, "Land") == ["16:00–17:00"] and tab.value("From") == "17:00"
+  })
+}
+
+type Hour = Int where 10 <= it <= 20
+
+type FormStep = choose_land | type_from(Hour) | type_to(Hour) | move_end(Hour) | reload | record
+
+type FormSteps = List<FormStep> where it.size <= 6
+
+// What a registrar takes the form to hold. `from` is none until they've touched it.
+data Filled { is_land: Bool = false, from: Int? = none, to: Int? = none }
+
+fn last_end(water_end: Int, lands: [Span]) -> Int {
+  max(water_end, lands.map(it => it.to).max() else 0)
+}
+
+test "a sitting is recorded with just the times that were filled in or left standing" (
+  steps: FormSteps,
+) with test_tabs {
+  play(() => {
+    admin = signed_in("admin")
+    record_day(admin, monday, ["09:00-16:00 Water"])
+    (land, tab) = (topic_id(admin, "Land"), admin.open_tab("/timetable/{monday}"))
+    var form = Filled {}, water_end = 16 * 60, lands = List<Span>()
+    for step in steps + [:type_to(20), :move_end(11), :reload, :choose_land, :record] {
+      from = form.from else last_end(water_end, lands)
+      match step {
+        :choose_land => {
+          tab.type("Topic", "Land")
+          form = Filled { ..form, is_land: true, from }
+        }
+        :type_from(hour) => {
+          tab.type("From", "{hour}:30")
+          form.from = hour * 60 + 30
+        }
+        :type_to(hour) => {
+          tab.type("To", "{hour}:00")
+          form = Filled { ..form, from, to: hour * 60 }
+        }
+        :move_end(hour) => if hour * 60 != water_end {
+          correct_sitting(admin, monday, "09:00", "09:00-{hour}:00 Water")
+          water_end = hour * 60
+          wait(20s)
+        }
+        :reload => {
+          tab.reload()
+          wait(2s)
+          if tab.is_visible("Continue here") { tab.click("Continue here") }
+        }
+        :record => {
+          tab.click("Record")
+          if form.is_land and form.to is some(to) and from < to {
+            span = Span { from, to }
+            if not lands.any(it => it.overlaps(span)) {
+              lands.push(span)
+              form = Filled {}
+            }
+          }
+        }
+      }
+
+      expect tab.value("Topic") == if form.is_land { land } else { "" }
+      expect tab.value("From") == clock_text(form.from else last_end(water_end, lands))
+      expect tab.value("To") == (form.to.map(it => clock_text(it)) else "")
+      expect recorded(admin, "Land") == lands.map(it => it.label()).sorted()
+    }
   })
 }
