@@ -31,6 +31,7 @@ None.
 - A claim that's returned never leaves the registrar's sight, and always says why. A claim's history never loses a step.
 - An accepted claim never changes, and is never removed.
 - A correction that affects an accepted claim flags it.
+- A sitting is recorded with just the times that the registrar filled in or left standing.
 - Every change to the timetable is logged, and the log is never edited.
 
 ### Accepting a day's claims together
@@ -48,9 +49,10 @@ None.
 
 ## Other rules that people will notice
 - A claim is for one day, which can't be changed. It has from 1 to 100 lines, and a group may make several claims for a day.
-- What's typed in a claim's form stays on that device until it's saved or canceled, even after signing out. It's only shown to that account.
+- What's typed in a claim's form, or a new sitting's, stays on that device until it's saved or canceled, even after signing out. It's only shown to that account.
 - Times are whole minutes on the hearing room's clock, from 00:00 to 23:59. Nothing runs past midnight, and a change of the clocks during a sitting isn't allowed for.
 - Nobody can record or claim a time that's still to come in the hearing's time zone. That's checked when the time is saved, and not again if the zone is changed. There's no deadline for claiming.
+- The form for a new sitting offers the day's latest end as its start, and follows that until anything is chosen or typed in it. If that end has moved by the time a half-filled form is opened again, the form starts afresh, and "Continue here" brings back all that it had.
 - Two topics may be heard at once, but a topic can't overlap itself. A correction or a removal needs a reason, which everyone can read.
 - A wait counts even if a topic that the group isn't funded for is heard during it.
 - None of a wait that's over the limit counts. A break in the middle of one topic is a wait too.

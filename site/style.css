@@ -33,6 +33,7 @@ fieldset[name=code] { display: contents }
 .inline-form { max-width: none; display: flex; flex-wrap: wrap; gap: 0.75rem; align-items: start }
 .inline-form > :first-child { flex: 1 1 10rem }
 .inline-form > button { margin-top: 1.65rem }
+.inline-form button + button { margin-inline-start: 0.5rem }
 .inline-form > .form-error { flex-basis: 100% }
 .short-form { max-width: 28rem }
 

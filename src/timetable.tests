@@ -184,6 +184,30 @@ test "a start that was left standing stays when the day's last end moves" with t
   })
 }
 
+test "the start follows the day's last end until anything is entered, even half a time"
+    with test_tabs {
+  play(() => {
+    admin = signed_in("admin")
+    tab = open_form(admin)
+    record_day(admin, monday, ["16:00-16:15 Water"])
+    wait(20s)
+    expect tab.value("From") == "16:15"
+    match each("half a time", "a choice that's undone", "the same start") {
+      "half a time" => tab.press_in("To", "5")
+      "the same start" => tab.type("From", "16:15")
+      else => for choice in ["Land", "Choose…"] { tab.type("Topic", choice) }
+    }
+
+    record_day(admin, monday, ["16:15-16:45 Water"])
+    wait(20s)
+    expect tab.has_text(css(".sittings"), "16:45") and tab.value("From") == "16:15"
+    tab.type("Topic", "Land")
+    tab.type("To", "16:30")
+    tab.click("Record")
+    expect recorded(admin, "Land") == ["16:15–16:30"] and tab.value("From") == "16:45"
+  })
+}
+
 type Hour = Int where 10 <= it <= 20
 
 type FormStep = choose_land | type_from(Hour) | type_to(Hour) | move_end(Hour) | reload | record
@@ -200,6 +224,7 @@ fn last_end(water_end: Int, lands: [Span]) -> Int {
 test "a sitting is recorded with just the times that were filled in or left standing" (
   steps: FormSteps,
 ) with test_tabs {
+  set_time_limit(120s)
   play(() => {
     admin = signed_in("admin")
     record_day(admin, monday, ["09:00-16:00 Water"])

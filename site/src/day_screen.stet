@@ -7,6 +7,7 @@ import ../../src/account
 import ../../src/groups
 import ../../src/ledger
 import ../../src/timetable { Amendment, Heard, Sitting }
+import ../../src/topics
 import ./accept_all { AcceptAllButton }
 import ./claim_summaries { ClaimList }
 import ./layout { Shell }
@@ -17,6 +18,7 @@ import ./timeline { Timeline, TopicLanes, hours_around }
 view DayScreen(date: Date) at "/timetable/{date}" in Shell {
   live me = await Server.account.me()
   live day = await Server.timetable.day(date)
+  live all_topics = await Server.topics.list()
   live group = await Server.groups.mine()
   live book = await Server.ledger.on_day(date)
   live funded = @group?.details.topic_ids
@@ -51,7 +53,9 @@ view DayScreen(date: Date) at "/timetable/{date}" in Shell {
           <SittingRow date={date} sitting={sitting} may_edit={@me.is_registrar}/>
         }
       </ul>
-      if @me.is_registrar { <RecordForm date={date} sittings={@day.sittings}/> }
+      if @me.is_registrar {
+        <RecordForm date={date} sittings={@day.sittings} all_topics={@all_topics}/>
+      }
       if not @book.lines.is_empty() {
         <h2>"Claims for this day"</h2>
         <ClaimList

@@ -1,41 +1,56 @@
 // The forms in which the registrar records, corrects and removes a sitting.
 import calls { Seen }
+import drafts
 import editing { Draft }
 import time { Date }
 import widgets/dialog
-import ../../share/clock { clock_text }
-import ../../src/timetable { Sitting }
-import ../../src/topics
+import ../../share/clock { clock_time }
+import ../../src/timetable { Entry, Sitting }
+import ../../src/topics { Topic }
 import ./layout { Field }
 
-// A sitting usually starts when the last one ended, so the form offers that time.
-pub view RecordForm(date: Date, sittings: [Sitting]) {
-  live all_topics = Server.topics.list()
-  live last_end = sittings.map(sitting => sitting.heard.span.to).max() else (9 * 60)
+// A sitting usually starts when the last one ended, so the form offers that time. It's a preset,
+// which stops following the timetable once anything has been entered.
+pub view RecordForm(date: Date, sittings: [Sitting], all_topics: [Topic]) {
+  // A browser reports no entry while a time is only half typed, so a key holds the offer too.
+  var held: Int? = none
+  live offered = @held else (sittings.map(sitting => sitting.heard.span.to).max() else (9 * 60))
+  var draft = Draft<Entry>.blank().preset((edit entry) => entry.from.set(clock_time(@offered)))
 
-  if @all_topics is some([]) {
+  if all_topics.is_empty() {
     <p>"Before you record a sitting, " <a href="/hearing">"add the hearing's topics"</a> "."</p>
   } else {
-    // allow(unchecked-edit): this only adds a sitting, and its start is just a suggestion.
     <form
       class="inline-form"
+      edits={edit @draft}
+      key={date}
       on.submit={
         await Server.timetable.record(date, form)
         form.reset()
       }
+      on.reset={@held = none}
     >
       <div>
         <label>
           "Topic"
-          <select name="topic_id" required>
+          <select value={edit @draft.topic_id} required>
             <option value="">"Choose…"</option>
-            for topic in @all_topics else [] { <option value={topic.id}>{topic.name}</option> }
+            for topic in all_topics { <option value={topic.id}>{topic.name}</option> }
           </select>
         </label>
       </div>
-      <Field label="From" name="from" type="time" value={clock_text(@last_end)} required/>
-      <Field label="To" name="to" type="time" required/>
+      <Field label="From" type="time" value={edit @draft.from} required/>
+      <Field
+        label="To"
+        type="time"
+        value={edit @draft.to}
+        required
+        on.keydown={if event.key is not ("Tab" | "Shift") { @held = @offered }}
+      />
       <button class="primary">"Record"</button>
+
+      // Without this, a reload would put back what was entered beside a newer offer.
+      <drafts.Autosave name="sitting"/>
     </form>
   }
 }
