@@ -3,10 +3,12 @@ import test_tabs { BrowserTab, css }
 import server/scenarios { TestClient, kill, move_clock, start, wait }
 import ../share/clock { clock_text }
 import ../share/tally { total_minutes }
+import ../share/words { Note }
 import ./account { signed_in }
 import ./claim_row { Step }
+import ./claims { Sheet }
 import ./hearing { Hearing, Party, accept_as, offer_to, seen_by }
-import ./joins { accepted, join_as, loss, water_hearing }
+import ./joins { accepted, id_on_list, join_as, loss, water_hearing }
 import ./main { play }
 import ./payments { run_as }
 import ./people { id_of, invited }
@@ -14,6 +16,7 @@ import ./terms { set_terms }
 import ./timetable { correct_sitting, monday, record_day, tuesday }
 import ./ledger { rows }
 import ./statements
+import ./representatives
 
 with scenarios
 
@@ -492,5 +495,56 @@ test "a long list comes in pages, and all of them are accepted" with test_tabs {
     expect rows(tab, 4) == ["River, claim 51 | Rosa | 1 | $0.83"] and accepted_count(registrar) == 0
     tab.click("Accept 51 claims")
     expect tab.is_visible("Accepted 51 claims for $42.33. 0 claims still wait.")
+  })
+}
+
+// ## Claims that need a look
+
+fn hand_in_noted(party: Party, lines: [Str], note: Note) -> ClaimId {
+  id = party.client.send(Server.claims.start(monday, Sheet { ..party.sheet(lines), note }))
+  party.client.send(Server.claims.hand_in(seen_by(party.client, id)))
+  id
+}
+
+fn take_off_list(registrar: TestClient, party: Party, name: Str) {
+  registrar.send(Server.representatives.remove(party.group_id, id_on_list(party, name)))
+}
+
+test "the list shows a claim's note, and who has left its group, and still accepts it"
+    with test_tabs {
+  play(() => {
+    Hearing { registrar, river, farm } = two_days()
+    _ = hand_in_noted(river, ["09:00-11:00 Tom"], "Do not accept yet")
+    _ = (
+      river.hand_in(["09:00-10:00 Rosa"]),
+      hand_in_noted(farm, ["09:00-09:30 Femi"], "Came by bus"),
+    )
+    take_off_list(registrar, river, "Tom")
+    tab = open_list(registrar)
+    expect rows(tab, 4) == [
+      "River, claim 1 Do not accept yet | Tom Tom is no longer one of River's representatives. | 120 | $100.00",
+      "River, claim 2 | Rosa | 60 | $50.00",
+      "Farm, claim 1 Came by bus | Femi | 30 | $25.00",
+    ]
+    expect tab.texts(css("dialog .alert strong")) == ["2 claims need a look."]
+    take_off_list(registrar, river, "Rosa")  // This doesn't make the list out of date.
+    tab.click("Accept 3 claims")
+    expect tab.is_visible("Accepted 3 claims for $175.00. 0 claims still wait.")
+  })
+}
+
+test "a claim that needs a look is counted even if it's on a later page" with test_tabs {
+  play(() => {
+    Hearing { registrar, river, .. } = two_days()
+    for i in 0..59 {
+      _ = river.hand_in(["{clock_text(540 + i)}-{clock_text(541 + i)} Rosa"])
+    }
+
+    has_note = each(true, false)
+    _ = hand_in_noted(river, ["09:00-10:00 Tom"], if has_note { "Check this one" } else { "" })
+    tab = open_list(registrar)
+    expect tab.is_visible("1 claim needs a look.") == has_note
+    expect tab.screen().contains("a look") == has_note
+      and not tab.screen().contains("Check this one")
   })
 }
