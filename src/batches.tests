@@ -15,7 +15,7 @@ import ./people { id_of, invited }
 import ./terms { set_terms }
 import ./timetable { correct_sitting, monday, record_day, tuesday }
 import ./ledger { rows }
-import ./statements
+import ./statements { open_claim }
 import ./representatives
 
 with scenarios
@@ -546,5 +546,65 @@ test "a claim that needs a look is counted even if it's on a later page" with te
     expect tab.is_visible("1 claim needs a look.") == has_note
     expect tab.screen().contains("a look") == has_note
       and not tab.screen().contains("Check this one")
+  })
+}
+
+table Remark | text: Note {
+  nothing    | ""
+  spaces     | " \n"
+  short      | "Do <b>not</b> accept"
+  longest    | "{"long ".repeat(199)}note."
+}
+
+// Each group has two people, and Rosa acts for both.
+data Written { is_rivers: Bool, has_rosa: Bool, has_other: Bool, remark: Remark }
+
+type WrittenClaims = List<Written> where it.size <= 3
+type Departure = rosa_from_river | rosa_from_farm | tom_from_river | gil_from_farm | gil_is_tom
+
+test "the list has just the notes and the warnings that the claims' own screens have" (
+  written: WrittenClaims,
+  departure: Departure,
+) with test_tabs {
+  set_time_limit(120s)
+  play(() => {
+    Hearing { registrar, river, farm } = water_hearing(["Rosa", "Tom"], ["Rosa", "Gil"])
+    everyone = [true, false].map(is_rivers => {
+      Written { is_rivers, has_rosa: true, has_other: true, remark: :nothing }
+    })
+
+    var ids = List<ClaimId>()
+    for i, it in written + everyone {
+      (party, other) = if it.is_rivers { (copy river, "Tom") } else { (copy farm, "Gil") }
+      times = "09:{i}0-09:{i}9"
+      var lines = List<Text>()
+      if it.has_rosa { lines.push("{times} Rosa") }
+      if it.has_other or not it.has_rosa { lines.push("{times} {other}") }
+      ids.push(hand_in_noted(party, lines.map(line => line[..]), it.remark.text))
+    }
+
+    _ = hand_in_noted(river, ["13:00-14:00 Rosa"], "This is listed apart, so it isn't counted.")
+    match departure {
+      :rosa_from_river => take_off_list(registrar, river, "Rosa")
+      :rosa_from_farm => take_off_list(registrar, farm, "Rosa")
+      :tom_from_river => take_off_list(registrar, river, "Tom")
+      :gil_from_farm => take_off_list(registrar, farm, "Gil")
+      :gil_is_tom => join_as(registrar, farm, "Gil", "Tom")
+    }
+
+    list = open_list(registrar)
+    var count = 0
+    for i, id in ids {
+      (own, row) = (open_claim(registrar, id), "dialog tbody tr:nth-child({i + 1})")
+      (notes, warnings) = (own.texts(css("section > blockquote")), own.texts(css("p.alert")))
+      group = if id.group_id == river.group_id { "River" } else { "Farm" }
+      expect list.texts(css("{row} blockquote")) == notes
+      expect list.texts(css("{row} .warning"))
+        == warnings.map(it => it.replace("this group", group))
+      if not notes.is_empty() or not warnings.is_empty() { count += 1 }
+    }
+
+    heading = "{count.with_noun("claim needs", "claims need")} a look."
+    expect list.texts(css("dialog .alert strong")) == if count == 0 { [] } else { [heading] }
   })
 }
