@@ -74,6 +74,7 @@ None.
 - A claim with no eligible minutes can be handed in, but not accepted.
 - If two claims on an "Accept all" list have the same minute for one person, the one that was handed in first gets it. So the later one may be listed for less than its own screen shows.
 - "Accept all" lists a claim apart if the registrar worked on it, or if it has no eligible minutes, or none that another claim doesn't count first. Such a claim takes no minute from the others, and a change to it doesn't stop them.
+- A claim that "Accept all" will accept "needs a look" if it has a note that isn't blank, or anyone who is no longer on its group's list. Its row shows those, and a line above the list counts such claims on every page. They're accepted like the rest, and taking someone off a list doesn't make the screen out of date.
 - The list stays as it was shown until the registrar looks again. Afterwards, the claims that "still wait" are all of that day's that are handed in, including any that came meanwhile.
 - A claim that's taken back is a private draft again, unless it has ever been returned. Then it's "Returned" again, with the newest reason and the registrar who gave it, and its history shows that the group took it back. It stays in the registrar's sight while the group edits it, and can be withdrawn but not discarded.
 - A returned claim that an earlier build let its group take back stays a draft, or discarded. Once it's handed in again, it counts as one that has been returned.

@@ -20,7 +20,7 @@ Anyone can make an account, but sees only the terms and the timetable until a re
 
 ## Accepting a day's claims together
 
-A day's screen has an "Accept all" button while any of its claims is handed in. It lists them in the order that they were last handed in, with what each will be accepted for, and lists apart those that it won't accept. If two have the same person at the same time, the first gets those minutes. So to give them to the other, accept that one by itself first.
+A day's screen has an "Accept all" button while any of its claims is handed in. It lists them in the order that they were last handed in, with what each will be accepted for, and lists apart those that it won't accept. Each that it will accept shows its note, and anyone who is no longer one of the group's representatives, and a line above the list says how many need a look for that. If two have the same person at the same time, the first gets those minutes. So to give them to the other, accept that one by itself first.
 
 ## Paying the groups
 

@@ -119,6 +119,8 @@ h1 .badge { vertical-align: middle; letter-spacing: normal; font-family: var(--f
 .batch form { max-width: none; grid-template-columns: minmax(0, 1fr) }
 .batch :is(h3, p, ul) { max-width: none; margin-block: 0 }
 .batch td small { display: block; color: var(--muted-foreground) }
+.batch td :is(blockquote, p) { margin: 0.25rem 0; font-weight: normal }
+.batch td blockquote { padding: 0 0.6rem; border-inline-start: 2px solid var(--warning); font-style: italic; color: inherit }
 .batch .total { text-align: end }
 
 /* Payments */

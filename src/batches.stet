@@ -13,9 +13,11 @@ import ./claims { ClaimId, version_of }
 import ./decisions { Offer, as_accepted, next_turn, offer_of }
 import ./ledger { names_on }
 import ./state { State }
+import ./statements
 
-// A claim that will be accepted, for the minutes and the amount in its `offer`.
-pub data Line { offer: Offer, group_name: Text, names: List<Text> }
+// A claim that will be accepted, for the minutes and the amount in its `offer`. `unlisted` is
+// those of its `names` who are no longer among the group's representatives.
+pub data Line { offer: Offer, group_name: Text, names: List<Text>, unlisted: List<Text> }
 
 // A claim that will stay handed in.
 pub data LeftOut { id: ClaimId, group_name: Text, names: List<Text>, reason: Text }
@@ -44,10 +46,16 @@ export query list(user: User, db: State, date: Date) -> Batch {
     offer: offer_for(db, it),
     group_name: db.group(it.key.0).name,
     names: names_on(db, it.award.tallies),
+    unlisted: unlisted_on(db, it),
   })
 
   total = Money.units(lines.sum(it => it.offer.amount.units))
   Batch { lines, left_out: plan.left_out, total, currency: db.terms.currency }
+}
+
+fn unlisted_on(db: State, due: Due) -> List<Text> {
+  people = statements.attendees(db, due.key.0, due.award.tallies)
+  people.filter(it => not it.is_listed).map(it => it.name)
 }
 
 spec fn Line.key(self) -> ClaimKey { @offer.version.id.key() }

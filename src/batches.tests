@@ -522,7 +522,7 @@ test "the list shows a claim's note, and who has left its group, and still accep
     take_off_list(registrar, river, "Tom")
     tab = open_list(registrar)
     expect rows(tab, 4) == [
-      "River, claim 1 Do not accept yet | Tom Tom is no longer one of River's representatives. | 120 | $100.00",
+      "River, claim 1 Do not accept yet Tom is no longer one of River's representatives. | Tom | 120 | $100.00",
       "River, claim 2 | Rosa | 60 | $50.00",
       "Farm, claim 1 Came by bus | Femi | 30 | $25.00",
     ]

@@ -150,7 +150,7 @@ pub fn is_accepted_as_shown(
 }
 
 // An accepted claim's tallies have the ids that it was accepted with, and its flag's have today's.
-fn attendees(db: State, group_id: Str, tallies: [Tally]) -> List<Attendee> {
+pub fn attendees(db: State, group_id: Str, tallies: [Tally]) -> List<Attendee> {
   ids = tallies.map(tally => tally.representative_id)
   roster = db.group(group_id).representative_ids
   Set.of(ids + ids.map(id => db.person(id))).keys().map(id => Attendee {

@@ -63,11 +63,21 @@ fn summary(receipt: Receipt) -> Text {
 
 view BatchLists(batch: Batch) {
   live total = money_text(batch.total, batch.currency)
+  live to_look_at =
+    batch.lines.count(line => note_on(line) is not none or not line.unlisted.is_empty())
 
   if batch.lines.is_empty() {
     <h2>"None of this day's claims can be accepted"</h2>
   } else {
     <h2>"Accept {count_text(batch.lines.size)} for {@total}?"</h2>
+    if @to_look_at > 0 {
+      <div class="alert warning">
+        <div>
+          <strong>"{@to_look_at.with_noun("claim needs", "claims need")} a look."</strong>
+          " The list shows each note, and anyone who is no longer a representative."
+        </div>
+      </div>
+    }
     <LineTable batch={batch}/>
     <p class="total">"Total " <strong>{@total}</strong></p>
   }
@@ -80,6 +90,11 @@ view BatchLists(batch: Batch) {
   if not batch.lines.is_empty() { <p>"Accepting can't be undone."</p> }
 }
 
+fn note_on(line: Line) -> Text? {
+  note = line.offer.version.sheet.note
+  if note.is_blank() { none } else { Text(note) }
+}
+
 view LeftOutRow(left_out: LeftOut) {
   <li>
     <div>
@@ -90,7 +105,17 @@ view LeftOutRow(left_out: LeftOut) {
 }
 
 // `repeated` is the minutes that other claims count first.
-data Row { id: ClaimId, label: Text, names: Text, minutes: Int, repeated: Int, amount: Money }
+data Row {
+  id: ClaimId,
+  group_name: Text,
+  label: Text,
+  note: Text?,
+  names: Text,
+  unlisted: List<Text>,
+  minutes: Int,
+  repeated: Int,
+  amount: Money,
+}
 
 Row is fields.Fields
 
@@ -98,8 +123,11 @@ fn Row.new(line: Line) -> Row {
   (id, tallies) = (line.offer.version.id, line.offer.tallies)
   Row {
     id,
+    group_name: line.group_name,
     label: "{line.group_name}, claim {id.number}",
+    note: note_on(line),
     names: line.names.join(", "),
+    unlisted: line.unlisted,
     minutes: total_minutes(tallies),
     repeated: minutes_in(marked(tallies, mark => mark is :already_counted)),
     amount: line.offer.amount,
@@ -126,7 +154,13 @@ view LineTable(batch: Batch) {
   <data_table.Table table={@table} label="Claims to accept">
     view cell(row, field) {
       match field {
-        "label" => <a href={claim_link(row.id)}>{row.label}</a>
+        "label" => {
+          <a href={claim_link(row.id)}>{row.label}</a>
+          if row.note is some(note) { <blockquote>{note}</blockquote> }
+          for name in row.unlisted {
+            <p class="warning">"{name} is no longer one of {row.group_name}'s representatives."</p>
+          }
+        }
         "minutes" => {
           "{row.minutes}"
           if row.repeated > 0 { <small>" ({row.repeated} more already counted)"</small> }
