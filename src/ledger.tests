@@ -1,8 +1,9 @@
 import test_tabs { BrowserTab, css }
-import server/scenarios { anonymous }
+import server/scenarios { anonymous, wait }
 import ./account { joined }
 import ./deductions { deduct_as }
 import ./hearing { Hearing, accept_as, seen_by, set_up }
+import ./joins { water_hearing }
 import ./main { play }
 import ./payments { run_as }
 import ./statements { open_claim }
@@ -108,5 +109,31 @@ test "an accepted claim is unpaid, held or paid, on its screen and in the list" 
         "Farmers,1,2027-02-22,Femi,110,91.67,USD,open,0.00,1",
         "Farmers,3,2027-02-22,Femi,30,25.00,USD,,0.00,",
       ]
+  })
+}
+
+// ## Searching
+
+// Gives the text of one column, in the rows that are found.
+pub fn search(tab: BrowserTab, words: Str, column: Int) -> List<Text> {
+  tab.type(css("input[type=search]"), words)
+  wait(1s)
+  tab.texts(css("tbody td:nth-child({column}):not([colspan])"))
+}
+
+test "a claim is found by its flag, its time, its amount and its run" with test_tabs {
+  play(() => {
+    Hearing { registrar, river, farm } = water_hearing(["Rosa"], ["Femi"])
+    accept_as(registrar, river.hand_in(["09:00-11:00 Rosa"]))
+    _ = (run_as(registrar), farm.hand_in(["09:00-09:20 Femi"]))
+    correct_sitting(registrar, monday, "09:00", "09:00-10:30 Water")
+    tab = registrar.open_tab("/claims")
+    for words in ["Flagged", "flagged", "$100.00", "run 1"] {
+      expect search(tab, words, 2) == ["River"]
+    }
+
+    for words in ["$16.67", "20 min", "Handed in"] { expect search(tab, words, 2) == ["Farm"] }
+    expect search(tab, "2 h", 2).has("River") and search(tab, "open", 2).is_empty()
+    expect search(river.client.open_tab("/claims"), "Flagged", 3) == ["Rosa"]
   })
 }
