@@ -1,7 +1,10 @@
 import test_tabs { BrowserTab, css }
+import text_search
+import unicode
 import server/scenarios { anonymous, wait }
 import ./account { joined }
 import ./deductions { deduct_as }
+import ./flags { review_as }
 import ./hearing { Hearing, accept_as, seen_by, set_up }
 import ./joins { water_hearing }
 import ./main { play }
@@ -135,5 +138,40 @@ test "a claim is found by its flag, its time, its amount and its run" with test_
     for words in ["$16.67", "20 min", "Handed in"] { expect search(tab, words, 2) == ["Farm"] }
     expect search(tab, "2 h", 2).has("River") and search(tab, "open", 2).is_empty()
     expect search(river.client.open_tab("/claims"), "Flagged", 3) == ["Rosa"]
+  })
+}
+
+// Searches for each cell's text, and for `unseen` words that are only behind the cells. Each search
+// has to find just the rows that show all of its words.
+pub fn check_search(tab: BrowserTab, width: Int, unseen: [Text]) {
+  (all_rows, cells) = (rows(tab, width), tab.texts(css("tbody td")))
+  expect all_rows.size > 1
+  for typed in Set.of(cells + unseen) {
+    words = unicode.words(typed)
+    showing = all_rows.filter(row => words.all(word => text_search.contains(row, word)))
+    found = if search(tab, typed, 1).is_empty() { [] } else { rows(tab, width) }
+    expect (typed, found) == (typed, showing)
+  }
+}
+
+test "the search finds just the claims whose rows show its words" with test_tabs {
+  play(() => {
+    Hearing { registrar, river, farm } = busy_hearing()
+    _ = run_as(registrar)
+    accept_as(registrar, farm.hand_in(["12:00-12:30 Femi"]))
+    if each(true, false) { review_as(registrar, ClaimId.at((copy river.group_id, 1))) }
+    (client, width) = each((copy registrar, 9), (copy river.client, 8))
+    unseen: List<Text> = [
+      "open",
+      "none",
+      "handed_in",
+      "2027-02-23",
+      "150",
+      "110",
+      "125.00",
+      "River",
+      river.group_id,
+    ]
+    check_search(client.open_tab("/claims"), width, unseen)
   })
 }

@@ -1,6 +1,8 @@
 import test_tabs { open_tab }
 import server/scenarios { TestClient, anonymous, checkpoint }
 import ./account { mailed_code, signed_in }
+import ./groups { add_group }
+import ./ledger { check_search }
 import ./main { play }
 import ./people
 import ./reset
@@ -58,5 +60,15 @@ test "an admin can disable another, even the first, but not themselves" with sce
     ann.send(Server.people.set_disabled(id_of(ann, "admin"), true))
     expect first.send(Server.people.list()) fails e and e.kind is :signed_out
     expect ann.send(Server.people.set_disabled(ann_id, true)) fails e and e.kind is :forbidden
+  })
+}
+
+test "the search finds just the people whose rows show its words" with scenarios, test_tabs {
+  play(() => {
+    (admin, (_, ann_id)) = (signed_in("admin"), invited("ann"))
+    admin.send(Server.people.set_disabled(invited("bo").1, true))
+    group_id = add_group(admin, "River", [])
+    admin.send(Server.people.invite_to_group(group_id, "Cy", "cy@example.com"))
+    check_search(admin.open_tab("/people"), 5, [ann_id, "true", "false"])
   })
 }
