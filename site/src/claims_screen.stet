@@ -3,17 +3,21 @@ import fields
 import icons { Icon }
 import locale
 import time { Date }
-import extra/data_table { FilterOption, Query }
+import extra/data_table { Column, FilterOption, Query }
 import ../../share/clock { length_text }
-import ../../share/money { Money }
+import ../../share/money { Currency, Money }
 import ../../share/status { Status }
 import ../../src/account
 import ../../src/claims { ClaimId }
 import ../../src/flags { Stage }
 import ../../src/ledger { Line }
 import ./layout { Shell }
-import ./parts { FlagBadge, StatusBadge, claim_link, money_text, progress_label }
+import ./parts { FlagBadge, StatusBadge, claim_link, flag_label, money_text, progress_label }
 
+// The words in the cells that don't just show their field. The search goes by these.
+data Words { date: Text, status: Text, flag: Text, minutes: Text, amount: Text, payment: Text }
+
+// The filters and the order go by the other fields.
 data Row {
   id: ClaimId,
   group: Text,
@@ -24,13 +28,23 @@ data Row {
   minutes: Int,
   amount: Money,
   payment: Text,
-  run: Int?,
+  words: Words,
 }
 
 Row is fields.Fields
 
-fn Row.new(line: Line) -> Row {
+fn Row.new(line: Line, currency: Currency) -> Row {
   Line { id, group_name, date, names, status, flag, minutes, amount, progress, .. } = line
+  payment: Text = if progress is some(it) { progress_label(it) } else { "" }
+  words = Words {
+    date: locale.date(date),
+    status: status.label,
+    flag: if flag is some(stage) { flag_label(stage) } else { "" },
+    minutes: length_text(minutes),
+    amount: money_text(amount, currency),
+    payment: if progress is some(:paid(run)) { "{payment}, run {run.number}" } else { payment },
+  }
+
   Row {
     id,
     group: group_name,
@@ -40,26 +54,30 @@ fn Row.new(line: Line) -> Row {
     flag,
     minutes,
     amount,
-    payment: if progress is some(it) { progress_label(it) } else { "" },
-    run: if progress is some(:paid(run)) { run.number } else { none },
+    payment,
+    words,
   }
 }
 
-fn columns_for(is_registrar: Bool) -> List<data_table.Column> {
+fn searched_by_words(column: Column) -> Column {
+  Column { ..column, searchable: false, also_shows: ["words.{column.field}"] }
+}
+
+fn columns_for(is_registrar: Bool) -> List<Column> {
   statuses = Status.all
     .filter(it => it.is_on_record or (it is :draft and not is_registrar))
     .map(it => FilterOption { value: it.name, label: it.label })
   payments = ["Unpaid", "Held", "Paid"].map(it => FilterOption { value: it, label: it })
   all_columns = [
-    data_table.column("date", "Hearing day"),
+    searched_by_words(data_table.column("date", "Hearing day")),
     data_table.column("group", "Group", filter: true, cell_class: "wrap"),
     data_table.column("id.number", "Claim"),
     data_table.column("names", "Representatives", sortable: false, cell_class: "wrap"),
-    data_table.column("status", "Status", options: statuses),
-    data_table.column("flag", "Flag", filter: true),
-    data_table.column("minutes", "Eligible"),
-    data_table.column("amount", "Amount"),
-    data_table.column("payment", "Payment", options: payments),
+    searched_by_words(data_table.column("status", "Status", options: statuses)),
+    searched_by_words(data_table.column("flag", "Flag", filter: true)),
+    searched_by_words(data_table.column("minutes", "Eligible")),
+    searched_by_words(data_table.column("amount", "Amount")),
+    searched_by_words(data_table.column("payment", "Payment", options: payments)),
   ]
 
   all_columns.filter(column => is_registrar or column.field != "group")
@@ -74,7 +92,7 @@ view ClaimsScreen(
 ) at "/claims" in Shell {
   live me = await Server.account.me()
   live book = await Server.ledger.list()
-  live rows = @book.lines.map(line => Row(line))
+  live rows = @book.lines.map(line => Row(line, @book.currency))
   live columns = columns_for(@me.is_registrar)
   live query = Query {
     search: @search,
@@ -106,14 +124,12 @@ view ClaimsScreen(
   <data_table.DataTable table={@table} label="Claims" empty="There are no claims yet.">
     view cell(row, field) {
       match field {
-        "date" => <a class="row-link" href={claim_link(row.id)}>{locale.date(row.date)}</a>
+        "date" => <a class="row-link" href={claim_link(row.id)}>{row.words.date}</a>
         "status" => <StatusBadge status={row.status}/>
         "flag" => <FlagBadge flag={row.flag}/>
-        "minutes" => "{length_text(row.minutes)}"
-        "amount" => <span class.muted={row.status is not :accepted}>
-          {money_text(row.amount, @book.currency)}
-        </span>
-        "payment" if row.run is some(number) => "{row.payment}, run {number}"
+        "minutes" => "{row.words.minutes}"
+        "amount" => <span class.muted={row.status is not :accepted}>{row.words.amount}</span>
+        "payment" => "{row.words.payment}"
         else => "{@table.cell_text(row, field)}"
       }
     }

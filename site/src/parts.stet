@@ -33,11 +33,16 @@ table tone(status: Status) -> Literal {
 
 pub view StatusBadge(status: Status) { <span class="badge {tone(status)}">{status.label}</span> }
 
+pub table flag_label(stage: Stage) -> Str {
+  :open     => "Flagged"
+  :reviewed => "Reviewed"
+}
+
 pub view FlagBadge(flag: Stage?) {
-  match flag {
-    some(:open) => <span class="badge danger"><Icon name={icons.flag}/>"Flagged"</span>
-    some(:reviewed) => <span class="badge"><Icon name={icons.flag}/>"Reviewed"</span>
-    none => {}
+  if flag is some(stage) {
+    <span class="badge" class.danger={stage is :open}>
+      <Icon name={icons.flag}/>{flag_label(stage)}
+    </span>
   }
 }
 

@@ -8,19 +8,29 @@ import ../../src/people { Person }
 import ../../src/roles { Role }
 import ./layout { Field, Shell }
 
-data Row { person: Person }
+// A badge is empty unless it's shown. They're fields so that the search finds them.
+data Row { person: Person, invited: Text, disabled: Text, waiting: Text }
 
 Row is fields.Fields
+
+fn Row.new(person: Person) -> Row {
+  Row {
+    person,
+    invited: if person.is_invited { "Invited" } else { "" },
+    disabled: if person.is_disabled { "Disabled" } else { "" },
+    waiting: if person.is_waiting { "No group yet" } else { "" },
+  }
+}
 
 view PeopleScreen() at "/people" in Shell {
   live everyone = await Server.people.list()
   live me = await Server.account.me()
-  live rows = @everyone.map(person => Row { person })
+  live rows = @everyone.map(person => Row(person))
   live columns = [
-    data_table.column("person.name", "Name"),
+    data_table.column("person.name", "Name", also_shows: ["invited", "disabled"]),
     data_table.column("person.email", "Email"),
     data_table.column("person.role", "Role"),
-    data_table.column("person.group_name", "Group", cell_class: "wrap"),
+    data_table.column("person.group_name", "Group", cell_class: "wrap", also_shows: ["waiting"]),
     data_table.actions_column("Actions"),
   ]
   live table = data_table.table(@rows, row => row.person.id, @columns, default_sort: "person.name")
@@ -37,12 +47,10 @@ view PeopleScreen() at "/people" in Shell {
       match field {
         "person.name" => {
           "{person.name} "
-          if person.is_invited { <span class="badge">"Invited"</span> }
-          if person.is_disabled { <span class="badge danger">"Disabled"</span> }
+          if person.is_invited { <span class="badge">{row.invited}</span> }
+          if person.is_disabled { <span class="badge danger">{row.disabled}</span> }
         }
-        "person.group_name" if person.is_waiting => <span class="badge warning">
-          "No group yet"
-        </span>
+        "person.group_name" if person.is_waiting => <span class="badge warning">{row.waiting}</span>
         "actions" => if person.may_change { <Actions person={person} is_admin={@me.is_admin}/> }
         else => "{@table.cell_text(row, field)}"
       }
