@@ -1,53 +1,55 @@
 #!/usr/bin/env node
-// With 200 claims from 30 groups handed in for one day, listing them and accepting them all each
-// have to take under two seconds.
+// With hundreds of claims from 30 groups handed in for one day, listing them and accepting them all
+// each have to take under two seconds, even if the day has many sittings.
 import assert from "node:assert/strict";
-import { admin, invitedAnn, server } from "./support/server.mjs";
+import { acceptedCount, confirm, setUpHearing, shortSittings } from "./support/days.mjs";
+import { admin, server } from "./support/server.mjs";
 
-const [claimCount, groupCount, limitMs] = [200, 30, 2000];
-const date = "2026-03-02";
+const limitMs = 2000;
+
+// `minutes` and `amount` are what each claim is due.
+const days = [
+  { date: "2026-03-02", sittings: [["09:00", "11:00"]], claimCount: 200, minutes: 360, amount: 300 },
+  { date: "2026-03-09", sittings: shortSittings(40), claimCount: 200, minutes: 1434, amount: 1195 },
+  { date: "2026-03-16", sittings: shortSittings(24), claimCount: 300, minutes: 858, amount: 715 },
+];
+
+function minutesOf(offer) {
+  const stretches = offer.tallies.flatMap((it) => it.stretches);
+  const counted = stretches.filter((it) => ["heard", "wait"].includes(it.mark));
+  return counted.reduce((sum, { span }) => sum + span.to - span.from, 0);
+}
+
+// On a day of short sittings, this turns one heard minute into a wait, and changes no amount.
+async function shortenFirstSitting(registrar, date) {
+  const { id, entry } = (await registrar("timetable/day", { date })).sittings[0];
+  const change = { was: entry, now: { ...entry, to: "09:09" } };
+  await registrar("timetable/correct", { date, id, change, reason: "It ended early." });
+}
 
 try {
-  // Setting up has no limit of its own, since other scripts share the machine.
-  const registrar = await admin(60_000);
-  const topic_id = await registrar("topics/add", { name: "Water" });
-  await registrar("timetable/record", { date, entry: { topic_id, from: "09:00", to: "11:00" } });
-
-  // Ann writes every claim, and moves from group to group.
-  let ann, person_id;
-  const ids = [];
-  for (let group = 0; group < groupCount; group++) {
-    const details = { name: `Group ${group}`, topic_ids: [topic_id] };
-    const group_id = await registrar("groups/add", { details });
-    if (ann) await registrar("seats/add", { group_id, person_id });
-    ann ??= await invitedAnn(registrar, group_id, 60_000);
-    person_id ??= (await registrar("seats/list", { group_id }))[0].person_id;
-
-    for (let claim = group; claim < claimCount; claim += groupCount) {
-      const attendance = [];
-      for (const id of [0, 1, 2]) {
-        const name = `Person ${claim}.${id}`;
-        const representative_id = await registrar("representatives/add", { group_id, name });
-        attendance.push({ id, representative_id, arrived: "09:00", left: "11:00" });
-      }
-
-      const sheet = { attendance, note: "" };
-      const id = await ann("claims/start", { date, sheet });
-      await ann("claims/hand_in", { seen: { id, step_count: 0, sheet } });
-      ids.push(id);
+  const fillDay = await setUpHearing();
+  const registrar = await admin(limitMs);
+  for (const day of days) {
+    const { date, claimCount, minutes, amount } = day;
+    const ids = await fillDay(day);
+    if (day.sittings.length > 1) {
+      const stale = await registrar("batches/list", { date });
+      await shortenFirstSitting(registrar, date);
+      await assert.rejects(confirm(registrar, date, stale.lines), /Look again/);
+      assert.equal(await acceptedCount(registrar, date), 0);
     }
 
-    await registrar("seats/remove", { group_id, person_id });
+    const { lines, total } = await registrar("batches/list", { date });
+    assert.deepEqual(
+      lines.map(({ offer }) => [offer.version.id, minutesOf(offer), offer.amount]),
+      ids.map((id) => [id, minutes, amount]),
+    );
+    assert.equal(total, claimCount * amount);
+    const receipt = await confirm(registrar, date, lines);
+    assert.deepEqual(receipt, { accepted: claimCount, total, currency: "usd", waiting: 0 });
+    assert.equal(await acceptedCount(registrar, date), claimCount);
   }
-
-  const timed = await admin(limitMs);
-  const { lines, total } = await timed("batches/list", { date });
-  assert.deepEqual(lines.map((it) => it.offer.version.id), ids);
-  assert.equal(total, 60_000);
-  const receipt = await timed("batches/accept", { date, seen: lines.map((it) => it.offer) });
-  assert.deepEqual(receipt, { accepted: claimCount, total: 60_000, currency: "usd", waiting: 0 });
-  const book = await timed("ledger/on_day", { date });
-  assert.equal(book.lines.filter((it) => it.status === "accepted").length, claimCount);
 } finally {
   server.kill();
 }

@@ -33,7 +33,8 @@ function newClient(limitMs) {
     });
 
     const [body, ms] = [await reply.text(), Date.now() - began];
-    if (!reply.ok || ms > limitMs) throw new Error(`${name} gave ${reply.status} after ${ms} ms`);
+    if (!reply.ok) throw new Error(`${name} gave ${reply.status}: ${body}`);
+    if (ms > limitMs) throw new Error(`${name} took ${ms} ms`);
     cookie = reply.headers.getSetCookie().map((it) => it.split(";")[0]).join("; ") || cookie;
     return JSON.parse(body || "null");
   };
