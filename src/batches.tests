@@ -1,12 +1,12 @@
 import tasks
 import test_tabs { BrowserTab, css }
 import server/scenarios { TestClient, kill, move_clock, start, wait }
-import ../share/clock { clock_text }
+import ../share/clock { clock_text, clock_time }
 import ../share/tally { total_minutes }
 import ../share/words { Note }
 import ./account { signed_in }
 import ./claim_row { Step }
-import ./claims { Sheet }
+import ./claims { Attendance, Sheet, Version }
 import ./hearing { Hearing, Party, accept_as, offer_to, seen_by }
 import ./joins { accepted, id_on_list, join_as, loss, water_hearing }
 import ./main { play }
@@ -495,6 +495,39 @@ test "a long list comes in pages, and all of them are accepted" with test_tabs {
     expect rows(tab, 4) == ["River, claim 51 | Rosa | 1 | $0.83"] and accepted_count(registrar) == 0
     tab.click("Accept 51 claims")
     expect tab.is_visible("Accepted 51 claims for $42.33. 0 claims still wait.")
+  })
+}
+
+// These are the claims that make a list too long for the least work. Each has a minute of its own,
+// a hundred lines, and a note whose characters take six bytes each to send.
+test "a list that's too long is refused with advice, and none is accepted" with test_tabs {
+  set_time_limit(5m)
+  play(() => {
+    Hearing { registrar, river, .. } = two_days()
+    record_day(registrar, monday, ["11:00-18:00 Water"])
+    (rosa, tom) = (id_on_list(river, "Rosa"), id_on_list(river, "Tom"))
+    for i in 0..480 {
+      attendance = List.filled_by(100, id => {
+        (representative_id, from, to) = if id == 0 {
+          (copy rosa, 540 + i, 541 + i)
+        } else {
+          (copy tom, 0, 1439)
+        }
+
+        Attendance { id, representative_id, arrived: clock_time(from), left: clock_time(to) }
+      })
+
+      sheet = Sheet { attendance, note: "\u{1}".repeat(1000) }
+      id = river.client.send(Server.claims.start(monday, sheet))
+      river.client.send(Server.claims.hand_in(Seen.of(Version { id, step_count: 0, sheet })))
+    }
+
+    tab = open_list(registrar)
+    tab.click("Accept 480 claims")
+    expect tab.is_visible(
+      "This list is too long, so none was accepted. Accept some claims singly first."
+    )
+    expect accepted_count(registrar) == 0
   })
 }
 
