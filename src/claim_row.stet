@@ -103,6 +103,18 @@ pub fn Claim.representative_ids(self) -> List<Text> {
   @visits.map(visit => visit.representative_id)
 }
 
+// The ids that it was accepted with, if it has been.
+pub fn Claim.awarded_ids(self) -> List<Text> {
+  claim every id: Text {
+    every minute: Int {
+      if @counts(id, minute) { result.has(id) }
+    }
+  }
+
+  award = @award else return []
+  award.tallies.map(tally => tally.representative_id)
+}
+
 pub spec fn Claim.counts(self, id: Str, minute: Int) -> Bool {
   @award is some(award) and counts(award.tallies, id, minute)
 }
@@ -255,12 +267,42 @@ pub fn Filed.freed_since(self, turn: Int) -> List<Presence> {
 // doublings that the claim had then.
 pub data Review { basis: Basis, doubling_count: Int = 0, note: Text, by: Text, at: Moment }
 
-pub data ClaimIndexes { date: store.Index<Date>, accepted: store.Index<Date> }
+// `awarded` has an accepted claim under its day and each of the ids that it was accepted with.
+pub data ClaimIndexes {
+  date: store.Index<Date>,
+  accepted: store.Index<Date>,
+  awarded: store.Index<(Date, Text)>,
+}
 
 pub ClaimIndexes is store.Indexes<ClaimKey, Private<Claim>> {
   fn add_keys(edit self, _key: ClaimKey, stored: Private<Claim>) {
+    spec saved = stored.read_for_index(old @date)
+    claim every day: Date {
+      @date.has(day) == ((old @date).has(day) or day == saved.date)
+        and @accepted.has(day)
+          == ((old @accepted).has(day) or (day == saved.date and saved.status is :accepted))
+    }
+
+    claim every day: Date {
+      every id: Text {
+        @awarded.has((day, id))
+          == ((old @awarded).has((day, id)) or (day == saved.date and saved.awarded_ids().has(id)))
+      }
+    }
+
     date = stored.read_for_index(@date).date
     @date.add(date)
     if stored.read_for_index(@accepted).status is :accepted { @accepted.add(date) }
+    ids = stored.read_for_index(@awarded).awarded_ids()
+    for done, id in ids {
+      invariant every day: Date {
+        every other: Text {
+          @awarded.has((day, other))
+            == ((old @awarded).has((day, other)) or (day == date and ids[..done].has(other)))
+        }
+      }
+
+      @awarded.add((date, id))
+    }
   }
 }

@@ -223,13 +223,19 @@ fn is_what_record_gives(
       and is_in_turn(before, after, saved, award))
 
   attended = before.by_person(saved.attended())
-  taken = before.by_person(counted_on(before, saved.date)) + counted_ahead(before, after, saved)
+  ids = award.tallies.map(tally => tally.representative_id)
+  earlier = counted_on(before, saved.date, with_joined(before, ids))
+  taken = before.by_person(earlier) + counted_ahead(before, after, saved, ids)
   prove every id: Text {
     every minute: Int {
       is_present(attended, id, minute) == before.was_there(saved.visits, id, minute)
-        and is_present(taken, id, minute)
-          == (before.has_counted_for(saved.date, id, minute)
-            or any key: ClaimKey { counts_ahead(before, after, key, saved, id, minute) })
+        and if ids.has(id) {
+          is_present(taken, id, minute)
+            == (before.has_counted_for(saved.date, id, minute)
+              or any key: ClaimKey { counts_ahead(before, after, key, saved, id, minute) })
+        } else {
+          not counts(award.tallies, id, minute) and not repeats(award.tallies, id, minute)
+        }
     }
   }
 
@@ -238,15 +244,53 @@ fn is_what_record_gives(
     and claim_rules.is_earned(award, attended, taken)
 }
 
-fn counted_ahead(before: State, after: State, saved: Claim) -> List<Presence> {
+// These people's ids, and every entry that has been joined to one of them.
+fn with_joined(db: State, ids: [Text]) -> List<Text> {
   claim every id: Text {
+    if ids.has(db.person_at(id)) { result.has(id) }
+  }
+
+  ids + ids.flat_map(id => joined_to(db, id))
+}
+
+fn joined_to(db: State, kept_id: Str) -> List<Text> {
+  claim every id: Text {
+    result.has(id) == (db.representatives.row(id)?.joined_to == kept_id)
+  }
+
+  db.representatives.all_with_key(it => it.joined_to, kept_id).keys()
+}
+
+fn counted_ahead(before: State, after: State, saved: Claim, ids: [Text]) -> List<Presence> {
+  claim every id in ids {
     every minute: Int {
       is_present(result, id, minute)
         == any key: ClaimKey { counts_ahead(before, after, key, saved, id, minute) }
     }
   }
 
-  accepted_keys(after, saved.date).flat_map(key => counted_ahead_at(before, after, key, saved))
+  keys = accepted_with(after, saved.date, ids)
+  prove every id in ids {
+    every minute: Int {
+      every key: ClaimKey {
+        if counts_ahead(before, after, key, saved, id, minute) { keys.has(key) }
+      }
+    }
+  }
+
+  var counted = List<Presence>()
+  for done, key in keys {
+    invariant every id: Text {
+      every minute: Int {
+        is_present(counted, id, minute)
+          == any i in 0..done { counts_ahead(before, after, keys[i], saved, id, minute) }
+      }
+    }
+
+    counted.append(counted_ahead_at(before, after, key, saved))
+  }
+
+  counted
 }
 
 fn counted_ahead_at(before: State, after: State, key: ClaimKey, saved: Claim) -> List<Presence> {
@@ -262,23 +306,37 @@ fn counted_ahead_at(before: State, after: State, key: ClaimKey, saved: Claim) ->
   other.award?.counted() else []
 }
 
-fn accepted_keys(db: State, date: Date) -> List<ClaimKey> {
+// The day's accepted claims that have any of these ids. One change can accept hundreds of claims,
+// so a rule on each of them mustn't read all the rest.
+fn accepted_with(db: State, date: Date, ids: [Text]) -> List<ClaimKey> {
   claim every key: ClaimKey {
-    result.has(key) == (db.claim_at(key) is some(it) and it.status is :accepted and it.date == date)
+    result.has(key)
+      == (db.claim_at(key) is some(it)
+        and it.date == date
+        and any id in ids { it.awarded_ids().has(id) })
   }
 
-  db.claims.all_with_key(it => it.accepted, date).keys()
+  Set.of(ids.flat_map(id => awarded_to(db, date, id))).keys()
 }
 
-// Every minute of this day that still counts on any group's accepted claim.
-fn counted_on(db: State, date: Date) -> List<Presence> {
-  claim every id: Text {
+fn awarded_to(db: State, date: Date, id: Text) -> List<ClaimKey> {
+  claim every key: ClaimKey {
+    result.has(key)
+      == (db.claim_at(key) is some(it) and it.date == date and it.awarded_ids().has(id))
+  }
+
+  db.claims.all_with_key(it => it.awarded, (date, id)).keys()
+}
+
+// Has each of these ids' minutes that still counts on any group's accepted claim for this day.
+fn counted_on(db: State, date: Date, ids: [Text]) -> List<Presence> {
+  claim every id in ids {
     every minute: Int {
       is_present(result, id, minute) == db.has_counted(date, id, minute)
     }
   }
 
-  keys = accepted_keys(db, date)
+  keys = accepted_with(db, date, ids)
   var counted = List<Presence>()
   for done, key in keys {
     invariant every id: Text {
@@ -327,7 +385,7 @@ pub spec fn shares_a_minute(db: State, key: ClaimKey, date: Date) -> Bool {
 fn is_counted_elsewhere(db: State, key: ClaimKey, date: Date) -> Bool {
   claim result == shares_a_minute(db, key, date)
 
-  keys = accepted_keys(db, date)
+  keys = accepted_with(db, date, opened(db.claims.get(key) else return false).awarded_ids())
   own = counted_at(db, key)
   keys.any(other_key => other_key != key and share_a_minute(own, counted_at(db, other_key)))
 }

@@ -66,11 +66,14 @@ pub GroupIndexes is store.Indexes<Text, Group> {
 // another gives up its name, and is only kept for the claims that have its id.
 pub data Representative { name: Name, joined_to: Text? = none }
 
-pub data RepresentativeIndexes { name: store.Index<Text> }
+pub data RepresentativeIndexes { name: store.Index<Text>, joined_to: store.Index<Text> }
 
 pub RepresentativeIndexes is store.Indexes<Text, Representative> {
   fn add_keys(edit self, _id: Text, person: Representative) {
-    if person.joined_to is none { @name.add_unique(name_key(person.name)) }
+    match person.joined_to {
+      none => @name.add_unique(name_key(person.name))
+      some(kept_id) => @joined_to.add(kept_id)
+    }
   }
 }
 
