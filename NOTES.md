@@ -35,8 +35,8 @@ None.
 - Every change to the timetable is logged, and the log is never edited.
 
 ### Accepting a day's claims together
-- Only a registrar sees the list of a day's handed-in claims, or confirms it. They're listed and accepted in the order that they were last handed in, each for the minutes and the amount on the list.
-- One confirmation accepts all of the claims that it listed for acceptance, or none of them, even if the server stops partway. It changes no other claim.
+- Only a registrar sees the list of a day's handed-in claims, or confirms it. They're listed and accepted in the order that they were last handed in, each for the minutes, the amount and the currency on the list.
+- One confirmation accepts all of the claims that it listed for acceptance, or none of them, however long the list is, and even if the server stops partway. It changes no other claim.
 - None is accepted if any of those claims, or its figures, has changed since the list was shown. A list with none to accept is refused.
 
 ### Payments

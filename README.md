@@ -22,6 +22,8 @@ Anyone can make an account, but sees only the terms and the timetable until a re
 
 A day's screen has an "Accept all" button while any of its claims is handed in. It lists them in the order that they were last handed in, with what each will be accepted for, and lists apart those that it won't accept. Each that it will accept shows its note, and anyone who is no longer one of the group's representatives, and a line above the list says how many need a look for that. If two have the same person at the same time, the first gets those minutes. So to give them to the other, accept that one by itself first.
 
+**How long the list can be.** Confirming sends back each person's minutes, stretch by stretch, and that may come to 8 MB. With three people on each claim, there all day, that's about 680 claims on a day of 40 sittings, 1,100 on one of 24, or 8,000 on a day with one. With a hundred people on each, it's 20 claims on a day of 40 sittings. Long notes take room too. The server also gives up after ten seconds' work, which a shorter list only reaches if hundreds of its claims have the same people: 1,400 claims for the same twenty did. Beyond either limit none is accepted, and the screen says to accept some claims singly first. It says so on confirming, or in place of a list that's well over the size.
+
 ## Paying the groups
 
 The Payments screen has the next run: each group's accepted claims, less its deductions, plus its repayments. Make the run, download its spreadsheet, and pay from that. The app moves no money itself, and a run can't be undone.
@@ -59,9 +61,9 @@ Two words have a narrow meaning here. A minute *counts* on a claim if the claim 
 - A draft saves the people, times and note that were typed. Turning a time into a minute of the day, and which drafts are refused, are only tested.
 
 **"Accept all"** (src/batches.stet):
-- Only a registrar gets the list. It has all of that day's handed-in claims and no others, and its total is the sum of its amounts.
+- Only a registrar gets the list, and they're only refused it as too long. It has all of that day's handed-in claims and no others, and its total is the sum of its amounts.
 - Confirming accepts every claim that the page sends, in that order and for the minutes, amount and currency that it sends, or else changes nothing. Each has to be unchanged, and still handed in for that day. No other claim changes, and the reply has the right number and total.
-- Only tested: the list's order, which claims go apart and why, that the list's figures are right and so aren't refused, and the number that still wait.
+- Only tested: which lists are too long, the list's order, its notes and former representatives, which claims go apart and why, that the list's figures are right and so aren't refused, and the number that still wait.
 
 **Payments** (src/payments.stet, balances.stet and balance_rules.stet). An *item* is an accepted claim, a deduction or a repayment.
 - Every cent is accounted for once. A group's accepted claims, less deductions, plus repayments, equal what its runs have paid, plus what's waiting or held.
@@ -110,7 +112,7 @@ With 1,800 claims (30 groups, 60 days, three people each), the registrar's list 
 
 test/large_run.mjs checks that with 2,000 accepted claims from 30 groups, the server sends the next run, and makes it, in under two seconds each. In Chromium, by hand, the screen took 0.5 s and the run 0.3 s. A run's request lists its items, so it can have about 100,000.
 
-test/large_day.mjs checks the same two seconds for listing and accepting 200 claims together. In Chromium, by hand, the list took 0.1 s and confirming it 0.2 s. The time grows with the square of their number, so 2,000 took 6 s, during which other changes wait. The server's limits on one request's time and size stop it at a little over 2,000 claims of three people each, or 85 of a hundred people, and none is accepted then. A day with many sittings reaches the limit on size much sooner: with 40, it refused 200 claims of three people each.
+test/large_day.mjs checks the same two seconds for listing and accepting 200 claims together on a day of 40 sittings, and 300 on one of 24. In Chromium, by hand, each step took about 0.2 s. test/longest_lists.mjs confirms lists that fill the 8 MB, which took under two seconds by hand. Other changes wait meanwhile.
 
 ## The code
 
@@ -134,7 +136,7 @@ A new build won't start if it takes two saved names for the same one, as it may 
 
 For a hosting service, run `stet release --verify --target x86_64-linux-gnu` and then `stet deploy docker`, which adds a Dockerfile and out/backup. Ship everything in out/, and give it these settings. `stet doc DEPLOY BACKUPS` has the rest.
 - HOST=0.0.0.0 serves other machines, and PORT is 8080 by default. HOSTS lists the names that people call it by, separated by commas, such as notes.example.com or a router's nas.lan or nas.fritz.box. The server refuses any other, apart from an address or a local name such as localhost.
-- STET_BEHIND_PROXY=https says that a proxy in front of it handles TLS. With no proxy, as on a local network, set it to `none`. Passwords and cookies then travel unencrypted.
+- STET_BEHIND_PROXY=https says that a proxy in front of it handles TLS. With no proxy, as on a local network, set it to `none`. Passwords and cookies then travel unencrypted. Have a proxy let through requests of 8 MB, or "Accept all" stops at its limit instead.
 - DATA is the folder that it saves in, which has to be on a disk that lasts. After the first start, set DATA_THERE=1, so that it won't start empty if that disk is missing. Back it up with `out/backup --from FOLDER --to NEW_FOLDER`, and never with cp.
 - ADMIN_EMAIL and ADMIN_PASSWORD add an admin. Use an address that's yours, since its mail can reset the password. If no admin can sign in, a new address adds another.
 - SMTP is the mail relay's HOST:PORT, and SMTP_LOGIN is user:password@HOST if it needs a login. MAIL_FROM is the sender's address, and SITE_URL is where a mail's links lead.

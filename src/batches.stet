@@ -3,6 +3,7 @@ import calls { Seen }
 import time { Date }
 import server/backend { Tx, User }
 import server/private_rows { Private }
+import ../share/list_limit { max_stretches, too_long }
 import ../share/money { Currency, Money }
 import ../share/tally { Presence, counts, is_present, repeats_a_minute }
 import ./access
@@ -25,7 +26,11 @@ pub data LeftOut { id: ClaimId, group_name: Text, names: List<Text>, reason: Tex
 pub data Batch { lines: List<Line>, left_out: List<LeftOut>, total: Money, currency: Currency }
 
 export query list(user: User, db: State, date: Date) -> Batch {
-  claim succeeds == (user.role >= 1)
+  // Only a registrar gets it, and they're only refused one that's too long.
+  claim if succeeds { user.role >= 1 }
+  claim if fails e {
+    user.role < 1 or (e is calls.CallError(it) and it.message == too_long)
+  }
 
   // It has each of the day's claims that's handed in, and no others.
   claim if succeeds {
@@ -49,6 +54,7 @@ export query list(user: User, db: State, date: Date) -> Batch {
     unlisted: unlisted_on(db, it),
   })
 
+  prove every i, it in plan.due { lines[i].key() == it.key }
   total = Money.units(lines.sum(it => it.offer.amount.units))
   Batch { lines, left_out: plan.left_out, total, currency: db.terms.currency }
 }
@@ -279,10 +285,17 @@ fn plan_for(db: State, user: User, waiting: [(ClaimKey, Claim)], counted: [Prese
     every j in 0..i { waiting[j].0 != it.0 }
   }
 
-  claim result.covers(waiting) and are_in_turn(db, result.due, counted)
-  claim every it in result.due { may_accept(db, user, it) }
+  claim if succeeds {
+    result.covers(waiting) and are_in_turn(db, result.due, counted)
+  }
 
-  var plan = Plan {}, taken: List<Presence> = counted
+  claim if succeeds {
+    every it in result.due { may_accept(db, user, it) }
+  }
+
+  claim if fails e { e.message == too_long }
+
+  var plan = Plan {}, taken: List<Presence> = counted, stretch_count = 0
   for done, (key, saved) in waiting {
     invariant plan.covers(waiting[..done])
     invariant are_in_turn(db, plan.due, counted)
@@ -299,6 +312,9 @@ fn plan_for(db: State, user: User, waiting: [(ClaimKey, Claim)], counted: [Prese
       (group_name, names) = (db.group(key.0).name, names_on(db, award.tallies))
       plan.left_out.push(LeftOut { id: ClaimId.at(key), group_name, names, reason })
     } else {
+      // Finishing such a list could take so long that the registrar would get no answer at all.
+      stretch_count += award.tallies.sum(it => it.stretches.size)
+      if stretch_count > max_stretches { fail calls.invalid(too_long) }
       taken.append(award.counted())
       plan.due.push(Due { key, saved, award })
     }

@@ -2,6 +2,7 @@
 import server/backend
 import server/http
 import server/verbs { Verbs }
+import ../share/list_limit { max_confirmation_bytes }
 import ./account
 import ./account_mail
 import ./batches
@@ -33,9 +34,7 @@ pub fn config() -> http.Config {
 // A file's add_routes serves its queries and mutations.
 pub fn add(edit router: backend.Router) {
   account.add_routes(edit router)
-  batches.add_routes(edit router)
   claims.add_routes(edit router)
-  decisions.add_routes(edit router)
   flags.add_routes(edit router)
   groups.add_routes(edit router)
   joins.add_routes(edit router)
@@ -50,6 +49,13 @@ pub fn add(edit router: backend.Router) {
   timetable.add_routes(edit router)
   topics.add_routes(edit router)
   worksheets.add_routes(edit router)
+
+  // These are sent back all the minutes that the registrar was shown, so they need more room.
+  router.with(http.Options { max_body: max_confirmation_bytes }, group => {
+    batches.add_routes(edit group)
+    decisions.add_routes(edit group)
+  })
+
   router.read("GET /accepted-claims.csv", ledger.accepted_sheet)
   router.read("GET /runs/:number/payments.csv", payments.run_sheet)
   backend.add_sign_out(edit router, database)

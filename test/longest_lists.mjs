@@ -43,6 +43,18 @@ try {
     assert.equal((await confirm(registrar, date, rest.lines)).waiting, 0);
     assert.equal(await acceptedCount(registrar, date), claimCount);
   }
+
+  // One that's far too long isn't even shown. Each of its claims is longer than other calls may be,
+  // and has to go through singly.
+  const date = "2026-03-06";
+  const ids = await fillDay({ date, sittings: everyOtherMinute, claimCount: 5, peopleEach: 100 });
+  await assert.rejects(registrar("batches/list", { date }), /This list is too long/);
+  for (const id of ids.slice(0, 2)) {
+    await registrar("decisions/accept", { seen: (await registrar("statements/one", { id })).offer });
+  }
+
+  const { lines } = await registrar("batches/list", { date });
+  assert.equal((await confirm(registrar, date, lines)).accepted, 3);
 } finally {
   server.kill();
 }

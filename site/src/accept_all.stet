@@ -6,6 +6,7 @@ import time { Date }
 import extra/data_table { Query }
 import widgets/dialog
 import widgets/toasts
+import ../../share/list_limit { too_long }
 import ../../share/money { Money }
 import ../../share/tally { marked, minutes_in, total_minutes }
 import ../../src/batches { Batch, LeftOut, Line, Receipt }
@@ -22,6 +23,8 @@ pub view AcceptAllButton(date: Date, has_waiting: Bool) {
     // allow(unchecked-edit): The list is never refreshed while it's shown.
     seen = Seen.of(batch.lines.map(line => line.offer))
     receipt = await Server.batches.accept(date, seen) catch e {
+      // The server refused it for its size or its work, and so saved nothing.
+      if e.status is some(413 | 422) { fail calls.invalid(too_long) }
       if e.code != "changed_elsewhere" { fail e }
       wants_fresh = await dialog.confirm("The list has changed", e.message, accept: "Look again")
       @shown = none
