@@ -11,10 +11,19 @@ pub type Reason = Text
 
 pub type Note = Text where it.char_count() <= 1_000, "Keep the note to 1,000 characters."
 
+fn is_unseen(c: Char) -> Bool { c.is_space() or unicode.is_default_ignorable(c) }
+
+// Whether it has nothing but spacing and invisible characters.
+pub fn is_blank(text: Str) -> Bool {
+  claim if text.is_empty() { result }
+
+  unicode.trim_where(text, is_unseen).is_empty()
+}
+
 // Two names are the same if they differ only in case, in the kind of apostrophe or dash, or in
 // spacing, including what can't be seen.
 pub fn name_key(name: Str) -> Text {
-  visible = unicode.split_where(name, c => c.is_space() or unicode.is_default_ignorable(c)).join("")
+  visible = unicode.split_where(name, is_unseen).join("")
 
   // Turkish pairs ı with I, and i with İ. Unicode's rules don't, and turn İ into an i and a dot.
   var key = unicode.name_key(visible).replace("ı", "i").replace("i\u{307}", "i")

@@ -72,3 +72,20 @@ test "names whose letters, accents or numbers differ stay apart" {
   ]
   expect Set.of(names.map(name => name_key(name))).size == names.size
 }
+
+test "a text is blank just when it has no letter, however it's spaced" (
+  typed: List<Typed>,
+  gaps: List<Gap>,
+) {
+  spacing = gaps.map(gap => gap.text).join("")
+  letters = typed.map(it => { "{it.gap.text}{it.letter.small}" }).join("")
+  expect is_blank("{spacing}{letters}{spacing}") == typed.is_empty()
+}
+
+test "a character is blank just when names are compared without it" {
+  for code in 0..0x1_0000 {
+    for c in [Char.of(code), Char.of(0xe_0000 + code)] {
+      if c is some(it) { expect is_blank("{it}") == (name_key("a{it}1") == "a1") }
+    }
+  }
+}

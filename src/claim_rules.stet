@@ -3,6 +3,7 @@ import ../share/clock { Span, covers, minutes_per_day }
 import ../share/eligibility { Entitlement, Stretch, is_counted, is_eligible, is_repeat }
 import ../share/money { worth }
 import ../share/tally { Presence, Tally, are_exact, repeats_a_minute, spans_of, total_minutes }
+import ../share/words { is_blank }
 import ./claim_row { Assessment, Basis, Claim, Deduction, Doubling, Filed, cost_of }
 
 // Whether a group could have made this change. `was` is none for a new claim.
@@ -31,7 +32,7 @@ pub fn is_decision(was: Claim?, now: Claim, user_id: Str) -> Bool {
   earlier.status is :handed_in
     and now.status is :accepted | :returned
     and now.history.last() is some(step)
-    and (now.status is :accepted or not step.comment.is_empty())
+    and (now.status is :accepted or not is_blank(step.comment))
     and not earlier.author_ids.has(user_id)
     and (now.date, now.visits, now.note, now.author_ids)
       == (earlier.date, earlier.visits, earlier.note, earlier.author_ids)
@@ -67,7 +68,7 @@ pub fn is_deduction(filed: Filed, today: Basis, made: Deduction, user_id: Str, a
   not filed.saved.author_ids.has(user_id)
     and made.by == user_id
     and made.at == at
-    and not made.note.is_empty()
+    and not is_blank(made.note)
     and not made.minutes.is_empty()
     and made.minutes == filed.lost(today.entitlement())
     and made.amount == cost_of(made.minutes, filed.deductions, award.hourly_rate)

@@ -8,7 +8,7 @@ import server/private_rows { Private }
 import ../share/eligibility { differs_at, is_eligible }
 import ../share/money { Money }
 import ../share/tally { Presence, Tally, minutes_in, tallies_for, total_minutes, without }
-import ../share/words { Reason }
+import ../share/words { Reason, is_blank }
 import ./access
 import ./account
 import ./assessment
@@ -189,7 +189,7 @@ fn add_review(edit db: State, key: ClaimKey, id: Text, made: Review) {
     and saved.status is :accepted
     and not saved.author_ids.has(made.by)
     and made.basis == db.basis(key.0, saved.date)
-  proved require not made.note.is_empty() and made.doubling_count == db.doublings_at(key).size
+  proved require not is_blank(made.note) and made.doubling_count == db.doublings_at(key).size
   claim identical(db, State { ..old db, reviews: db.reviews })
   claim adds_review(old db, db, key, made.by)
 
@@ -207,7 +207,7 @@ spec fn adds_review(before: State, after: State, key: ClaimKey, user_id: Str) ->
       and stored.owner == key.0
       and stored.read(private_rows.read_as(stored.owner)) is some(made)
       and made.by == user_id
-      and not made.note.is_empty()
+      and not is_blank(made.note)
       and made.basis == before.basis(key.0, saved.date)
       and made.doubling_count == before.doublings_at(key).size
   }

@@ -62,7 +62,7 @@ fn are_repayments_kept(before: State, after: State, user_id: Str, at: Moment) ->
     now?.owner == group_id
       and adds_one(repayments_by(before, group_id), later)
       and made.amount >= 0.01
-      and not made.note.is_empty()
+      and not is_blank(made.note)
       and made.by == user_id
       and made.at == at
   })

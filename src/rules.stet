@@ -38,6 +38,19 @@ fn is_record_untouched(before: State, after: State) -> Bool {
     and paid.all_changes(before.paid, (_, _, _) => false)
 }
 
+// An earlier build may have saved a blank one, which can stay until it's changed.
+fn are_names_visible(before: State, after: State) -> Bool {
+  (after.terms.title == before.terms.title or not is_blank(after.terms.title))
+    and after.names.all_new_values(before.names, name => name, name => not is_blank(name))
+    and after.topics.all_new_values(before.topics, it => it.name, name => not is_blank(name))
+    and after.groups.all_new_values(before.groups, it => it.name, name => not is_blank(name))
+    and after.representatives.all_new_values(
+      before.representatives,
+      it => it.name,
+      name => not is_blank(name),
+    )
+}
+
 fn is_logged(before: State, after: State, user_id: Str) -> Bool {
   has_new_line = after.sittings.all_changes(before.sittings, (key, was, became) => {
     after.amendments.all().under(key.0).keys().any(line_key => {
@@ -46,7 +59,7 @@ fn is_logged(before: State, after: State, user_id: Str) -> Bool {
         and line.was == was
         and line.became == became
         and line.by == user_id
-        and (was is none or not line.reason.is_empty())
+        and (was is none or not is_blank(line.reason))
     })
   })
 
@@ -106,7 +119,7 @@ fn are_reviews_fair(before: State, after: State, user_id: Str) -> Bool {
       and saved.status is :accepted
       and not saved.author_ids.has(user_id)
       and review.by == user_id
-      and not review.note.is_empty()
+      and not is_blank(review.note)
       and review.basis == before.basis(key.0, saved.date)
       and review.doubling_count == doublings_on(before, (key.0, key.1)).size
   })

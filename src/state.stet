@@ -17,7 +17,7 @@ import ../share/tally {
   Presence, Tally, minutes_in, share_a_minute, counts, is_present, repeats, total_minutes,
   repeats_a_minute,
 }
-import ../share/words { Name, name_key }
+import ../share/words { Name, is_blank, name_key }
 import ./claim_row {
   Assessment, Basis, Claim, ClaimIndexes, ClaimKey, Deduction, Doubling, Filed, Review, Visit,
   is_deducted, is_flagged, was_there,
@@ -231,6 +231,10 @@ pub State is saved_state.Stored {
     kept_name =
       tx.keeps_rule("only a registrar can set someone else's name", only_own_name or is_registrar)
     proved require kept_name
+
+    kept_visible =
+      tx.keeps_rule("a name is never newly saved blank", are_names_visible(before, after))
+    proved require kept_visible
 
     may_change_record = is_registrar or is_record_untouched(before, after)
     kept_record = tx.keeps_rule("only a registrar changes the hearing's record", may_change_record)

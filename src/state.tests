@@ -114,6 +114,32 @@ test "only a registrar can set someone else's name" {
   expect is_only_for_registrar(db => db.names.put("bo", "Bo"))
 }
 
+const unseen = "\u{200b}"
+
+test "a name is never newly saved blank, but one that's already so can stay" {
+  kind = each("account", "topic", "group", "representative", "hearing")
+  expect broken_rule("reg", db => make_blank(edit db, kind)) == "a name is never newly saved blank"
+
+  var earlier = sample_state()
+  make_blank(edit earlier, kind)
+  broken = broken_from(earlier, "reg", db => {
+    db.terms.wait_limit = 60
+    _ = db.groups.update("river", group => group.representative_ids.push("rosa"))
+  })
+
+  expect broken is none
+}
+
+fn make_blank(edit db: State, kind: Str) {
+  match kind {
+    "account" => db.names.put("ann", unseen)
+    "topic" => db.topics.put("air", Topic { name: unseen, hue: 2 })
+    "group" => db.groups.put("river", Group { name: unseen, topic_ids: ["water"] })
+    "representative" => db.representatives.put("rosa", Representative { name: unseen })
+    else => db.terms.title = unseen
+  }
+}
+
 test "only a registrar changes the hearing's record" {
   expect is_only_for_registrar(db => db.representatives.put("new", Representative { name: "New" }))
   expect is_only_for_registrar(db => db.groups.put("new", Group { name: "New", topic_ids: [] }))
@@ -142,7 +168,7 @@ test "a line of the log says what changed, who changed it and why" {
     "was" => line.was = none
     "became" => line.became = water("09:05-11:00")
     "author" => line.by = "someone else"
-    "reason" => line.reason = ""
+    "reason" => line.reason = each("", unseen)
     else => date = tuesday
   }
 
@@ -267,7 +293,7 @@ test "a claim's history has every step, and loses none" {
   var tampered = copy again
   match each("restarted", "reason", "no step", "status", "author", "time", "edit") {
     "restarted" => tampered.history = [step(:handed_in, "ann")]
-    "reason" => tampered.history[1].comment = ""
+    "reason" => tampered.history[1].comment = each("", unseen)
     "no step" => tampered.history = returned().history
     "status" => tampered.history[2].status = :accepted
     "author" => tampered.history[2].by = "al"
@@ -386,7 +412,7 @@ test "a flag is reviewed impartially, and by today's record" {
   var review = fair_review(sample_state()), key = ("farm", 1, "2"), owner = "farm"
   match each("author", "silent", "basis", "joins", "owner", "not accepted", "no claim") {
     "author" => review.by = "someone else"
-    "silent" => review.note = ""
+    "silent" => review.note = each("", unseen)
     "basis" => review.basis.wait_limit = 60
     "joins" => review.doubling_count = 1
     "owner" => owner = "river"
@@ -482,6 +508,7 @@ test "a deduction is made impartially, for just what's lost" {
     deduction("09:50-09:53", 2.50),
     deduction("09:50-10:00", 8.33),
     Deduction { ..deduction(), note: "" },
+    Deduction { ..deduction(), note: unseen },
     Deduction { ..deduction(), by: "someone else" },
     Deduction { ..deduction(), at: Moment.epoch() + 1h },
   )
@@ -597,6 +624,7 @@ test "a repayment never changes, and says who recorded it" {
   other = each(
     Repayment { ..first, amount: 0.00 },
     Repayment { ..first, note: "" },
+    Repayment { ..first, note: unseen },
     Repayment { ..first, by: "someone else" },
     Repayment { ..first, at: Moment.epoch() + 1h },
   )
