@@ -49,6 +49,7 @@ Two words have a narrow meaning here. A minute *counts* on a claim if the claim 
 - Only a group's own people write its claims, and one can't be edited while it stays handed in.
 - Only a registrar who hasn't worked on a claim accepts it, returns it, reviews its flag or deducts from it. A returned claim says why, and never leaves the registrar's sight.
 - A claim's history gains one step for each change of status, with who made it and when. No step is ever edited or dropped, and nor is a review's note.
+- No name is newly saved blank, and nor is the reason for a return, a correction or a removal, or the note on a review, a deduction or a repayment. Which characters count as blank is only tested.
 - Only a registrar changes the terms, topics, timetable, groups, representatives, who is in a group, or someone else's name.
 - Each change to the timetable adds a line to that day's log, with the old and new sitting, who changed it, and a reason for a correction or a removal. No line is ever edited.
 - Only a registrar makes a deduction, a repayment or a run. Each says who made it and when, and never changes. Nothing is added to a run later, and nothing is in two.
@@ -104,6 +105,8 @@ Besides the gaps that are named above:
 - A run's date, picking one run out for its screen, and the order of its groups.
 - Each group's list of representatives after a join.
 - Who may read a group's funding, representatives and accounts, and who may give a role.
+- That the form for a sitting sends just the times that were filled in or left standing, and that a search finds just the rows that show its words.
+- That data in which an earlier build saved blank names still opens, and that they can be changed. src/blanks.tests starts the server on such data, from test/blank_data.
 - The limits on what's typed, such as a time that's still to come.
 - People acting at once, lost replies, crashes and restarts, including "all or none" when the server stops partway through "Accept all".
 - The totals over groups, which the page adds up.

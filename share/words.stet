@@ -1,13 +1,22 @@
 // The kinds of text that people type. A form shows the message that follows each `where`.
+import calls
 import unicode
 
-pub type Name = Text
+// An earlier build saved names that are all invisible. They still have to be read, shown and
+// edited.
+pub type SavedName = Text
   where not unicode.trim(it).is_empty() and it.char_count() <= 100,
     "Enter a name of up to 100 characters."
 
+pub type Name = SavedName where not is_blank(it), "Enter a name of up to 100 characters."
+
+// For what's made of a saved name in a form that edits it.
+pub fn checked_name(edited: SavedName, field: Str? = none) -> Name {
+  Name.of(edited) else fail calls.invalid("Enter a name of up to 100 characters.", field)
+}
+
 pub type Reason = Text
-  where not unicode.trim(it).is_empty() and it.char_count() <= 1_000,
-    "Explain in up to 1,000 characters."
+  where not is_blank(it) and it.char_count() <= 1_000, "Explain in up to 1,000 characters."
 
 pub type Note = Text where it.char_count() <= 1_000, "Keep the note to 1,000 characters."
 

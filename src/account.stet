@@ -2,7 +2,7 @@
 import calls { Edit }
 import server/backend { Password, Session, User }
 import ../share/joining { anyone_may_join }
-import ../share/words { Name }
+import ../share/words { Name, SavedName, checked_name }
 import ./access
 import ./account_mail
 import ./roles { Role }
@@ -10,11 +10,11 @@ import ./state { database, State }
 
 pub fn name_of(db: State, user_id: Str) -> Text { db.names.get(user_id) else "" }
 
-fn own_name(db: State, user: User) -> Name {
+fn own_name(db: State, user: User) -> SavedName {
   db.names.get(user.id) else panic("every account is given a name")
 }
 
-pub data Me { name: Name, is_registrar: Bool, is_admin: Bool, group_id: Text? }
+pub data Me { name: SavedName, is_registrar: Bool, is_admin: Bool, group_id: Text? }
 
 export query me(user: User, db: State) -> Me {
   Me {
@@ -26,8 +26,8 @@ export query me(user: User, db: State) -> Me {
 }
 
 // The first admin starts out as "Admin", and their name goes on each decision.
-export mutation rename(user: User, edit db: State, change: Edit<Name>) -> Name {
-  name = change.over(own_name(db, user))
+export mutation rename(user: User, edit db: State, change: Edit<SavedName>) -> SavedName {
+  name = checked_name(change.over(own_name(db, user)))
   db.names.put(user.id, name)
   name
 }

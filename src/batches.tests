@@ -584,6 +584,7 @@ test "a claim that needs a look is counted even if it's on a later page" with te
 
 table Remark | text: Note {
   nothing    | ""
+  invisible  | "\u{200b}"
   spaces     | " \n"
   short      | "Do <b>not</b> accept"
   longest    | "{"long ".repeat(199)}note."

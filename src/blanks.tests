@@ -1,11 +1,17 @@
 // Names, reasons and notes that have nothing to see.
-import test_tabs { css }
-import server/scenarios
-import ./hearing { Hearing }
-import ./joins { id_on_list, water_hearing }
+import calls { Seen }
+import test_tabs { BrowserTab, css }
+import server/scenarios { TestClient, anonymous, checkpoint }
+import ./account { mailed_code, signed_in }
+import ./claims { ClaimId }
+import ./hearing { Hearing, accept_as }
+import ./joins { Proposal, id_on_list, water_hearing }
+import ./ledger
 import ./main { play }
 import ./representatives
+import ./reset
 import ./statements { open_claim }
+import ./terms
 
 with scenarios, test_tabs
 
@@ -48,5 +54,97 @@ test "a name with something invisible in it is still taken, for the same person"
     Hearing { registrar, river, farm } = water_hearing(["Z\u{200b}oë"], [])
     expect registrar.send(Server.representatives.add(farm.group_id, "Zoë"))
       == id_on_list(river, "Z\u{200b}oë")
+  })
+}
+
+// ## What an earlier build saved
+
+// Build 271f84d saved this. The hearing, its only topic, group and representative, and Ann's
+// account are each named U+200B. Her claim for 09:00–11:00 was returned with that as its reason.
+const state_0: [u8] = embed "../test/blank_data/state.0"
+const state_1: [u8] = embed "../test/blank_data/state.1"
+const state_end: [u8] = embed "../test/blank_data/state.end"
+
+fn play_on_blank_data(scene: fn(TestClient, TestClient, ClaimId)) {
+  files: [(Str, [u8])] = [
+    ("data/state.0", state_0),
+    ("data/state.1", state_1),
+    ("data/state.end", state_end),
+  ]
+  play(files: files, () => {
+    (registrar, ann) = (with_new_password("admin"), with_new_password("ann"))
+    scene(registrar, ann, ann.send(Server.ledger.list()).lines[0].id)
+  })
+}
+
+// No password in a scene matches a hash that was made outside one.
+fn with_new_password(name: Str) -> TestClient {
+  since = checkpoint()
+  anonymous().send(Server.reset.send_link("{name}@example.com"))
+  anonymous().send(Server.reset.set_password(mailed_code(name, since), "a-password"))
+  signed_in(name)
+}
+
+test "a claim that was returned with a blank reason is handed in again, and accepted" {
+  play_on_blank_data((registrar, ann, id) => {
+    tab = open_claim(ann, id)
+    expect tab.texts(css("h1 .badge")) == ["Returned"]
+      and tab.is_visible("Admin returned this claim")
+    tab.click("Hand in")
+    accept_as(registrar, id)
+    line = registrar.send(Server.ledger.list()).lines[0]
+    expect line.status is :accepted and line.amount == 100.00
+  })
+}
+
+// A form doesn't save the blank name that it began with, or another blank one.
+fn rename(tab: BrowserTab, field: Str, button: Str, name: Str) {
+  for blank in blanks {
+    tab.type(field, blank)
+    tab.click(button)
+    expect tab.is_visible(enter_a_name)
+  }
+
+  tab.type(field, name)
+  tab.click(button)
+  expect not tab.is_visible(enter_a_name)
+}
+
+test "each blank name can be given a proper one, and no other" {
+  play_on_blank_data((registrar, ann, id) => {
+    rename(ann.open_tab("/account"), "Your name", "Save name", "Ann")
+    tab = registrar.open_tab("/hearing")
+    tab.click(css(".list button", text: "Rename"))
+    rename(tab, "Name", "Save name", "Water")
+    tab.click("Change terms")
+    rename(tab, "Name of the hearing", "Save terms", "Pipeline review")
+    tab.visit("/groups/{id.group_id}")
+    tab.click(css(".roster button", text: "Rename"))
+    rename(tab, "Name", "Save name", "Rosa")
+    tab.click("Change name or funding")
+    rename(tab, "Name of the group", "Save", "River")
+
+    statement = ann.send(Server.statements.one(id))
+    expect statement.group_name == "River" and statement.attendees[0].name == "Rosa"
+    expect statement.history[0].by == "Ann" and statement.heard_now[0].topic.name == "Water"
+    expect ann.send(Server.terms.current()).title == "Pipeline review"
+  })
+}
+
+test "someone with a blank name can be joined to another, but nobody can be joined to them" {
+  play_on_blank_data((registrar, _, id) => {
+    tom = registrar.send(Server.representatives.add(id.group_id, "Tom"))
+    tab = registrar.open_tab("/groups/{id.group_id}")
+    tab.click("Rename Tom")
+    tab.type("Name", blanks[0])
+    tab.click("Save name")
+    expect tab.is_visible(enter_a_name) and tab.count(css("dialog")) == 0
+
+    blank = registrar.send(Server.representatives.list(id.group_id))[0].id
+    offered = registrar.send(Server.joins.proposal(blank, "Tom")) else panic("Tom is someone else")
+    backward = Proposal { ..offered, renamed: offered.kept, kept: offered.renamed }
+    expect registrar.send(Server.joins.join(Seen.of(backward))) fails e and e.kind is :invalid
+    registrar.send(Server.joins.join(Seen.of(offered)))
+    expect registrar.send(Server.representatives.list(id.group_id)).map(it => it.id) == [tom]
   })
 }

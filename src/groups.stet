@@ -1,13 +1,13 @@
 // The community groups, and the topics that each is funded for.
 import calls { Edit }
 import server/backend { Staff, Tx, User }
-import ../share/words { Name, name_key }
+import ../share/words { SavedName, checked_name, name_key }
 import ./access
 import ./state { State }
 import ./topics { Topic }
 
 // What the registrar types.
-pub data Details { name: Name, topic_ids: List<Text> }
+pub data Details { name: SavedName, topic_ids: List<Text> }
 
 pub data Group { key id: Text, details: Details, topics: List<Topic>, representatives: List<Text> }
 
@@ -48,6 +48,7 @@ pub fn find(db: State, id: Str) -> state.Group {
 }
 
 fn check_details(db: State, id: Str, details: Details) {
+  _ = checked_name(details.name, field: "name")
   if db.groups.find(it => it.name, name_key(details.name)) is some((other_id, other))
       and other_id != id {
     fail calls.invalid("There's already a group called {other.name}.", field: "name")

@@ -4,7 +4,7 @@ import calls { Seen }
 import server/backend { Tx, User }
 import server/private_rows { Private }
 import ../share/tally { minutes_in }
-import ../share/words { Name }
+import ../share/words { SavedName, is_blank }
 import ./access
 import ./claim_row { ClaimKey, Doubling, Filed, is_flagged }
 import ./claim_rules
@@ -12,17 +12,18 @@ import ./doubles { is_found }
 import ./representatives
 import ./state { Group, Representative, State }
 
-pub data Person { id: Text, name: Name, group_names: List<Text> }
+pub data Person { id: Text, name: SavedName, group_names: List<Text> }
 
 // What a registrar confirms. The name that stays is `kept`'s, and `minutes` is how many accepted
 // minutes the join will flag as counted twice.
 pub data Proposal { renamed: Person, kept: Person, minutes: Int }
 
-// Gives none unless `id` is one person in the register, and `name` is another's.
-export query proposal(user: User, db: State, id: Text, name: Name) -> Proposal? {
+// Gives none unless `id` is one person in the register, and `name` is another's. That name
+// would stay, so it can't be a blank one.
+export query proposal(user: User, db: State, id: Text, name: SavedName) -> Proposal? {
   access.check_is_registrar(user)
   (renamed, kept_id) = (try db.representatives.get(id), try representatives.id_named(db, name))
-  if renamed.joined_to is not none or kept_id == id { return none }
+  if renamed.joined_to is not none or kept_id == id or is_blank(name) { return none }
   found = doubles.findings(filed_claims(db, user), db.entries_of(id) + db.entries_of(kept_id))
   minutes = found.sum(finding => minutes_in(finding.minutes))
   Proposal { renamed: shown(db, id), kept: shown(db, kept_id), minutes }
@@ -54,7 +55,8 @@ export mutation join(user: User, edit db: State, edit tx: Tx, seen: Seen<Proposa
   claim succeeds
     == (user.role >= 1 and proposal(user, old db, renamed_id, seen.value.kept.name) == seen.value)
 
-  // It makes one person of just those two, and touches no claim.
+  // It makes one person of just those two, under a name that isn't blank, and touches no claim.
+  claim if succeeds { not is_blank(seen.value.kept.name) }
   claim if succeeds { are_joined(old db, db, renamed_id, kept_id) }
   claim identical(tx, old tx) and identical(db, State {
     ..old db,
@@ -63,9 +65,7 @@ export mutation join(user: User, edit db: State, edit tx: Tx, seen: Seen<Proposa
     doublings: db.doublings,
   })
 
-  claim every id: Text {
-    (db.groups.row(id) is none) == ((old db).groups.row(id) is none)
-  }
+  claim every id: Text { db.groups.row(id)?.name == (old db).groups.row(id)?.name }
 
   // It flags each of their counts that an earlier one has too, and nothing else.
   claim if succeeds {
@@ -113,9 +113,7 @@ fn join_entries(edit db: State, renamed_id: Str, kept_id: Str) {
 
 fn join_listings(edit db: State, renamed_id: Str, kept_id: Str) {
   claim identical(db, State { ..old db, groups: db.groups })
-  claim every id: Text {
-    (db.groups.row(id) is none) == ((old db).groups.row(id) is none)
-  }
+  claim every id: Text { db.groups.row(id)?.name == (old db).groups.row(id)?.name }
 
   for group_id in db.groups.all().keys() {
     var group = db.group(group_id)

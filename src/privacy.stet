@@ -5,7 +5,7 @@ part privacy_lemmas
 import time { Date }
 import server/backend { Now, Staff, User }
 import server/private_rows { Private }
-import ../share/words { Name }
+import ../share/words { SavedName }
 import ./access { deductions_at, doublings_at, repayments_at, review_at, run_at, visible_at }
 import ./account
 import ./assessment
@@ -229,8 +229,13 @@ pub fn worksheet_is_alike(a: State, b: State, user: User, date: Date) -> ProofOn
   agree(a, b, db => worksheets.for_day(user, db, date))
 }
 
-pub fn proposal_is_alike(a: State, b: State, user: User, id: Text, name: Name) -> ProofOnly<Bool>
-    fails nothing {
+pub fn proposal_is_alike(
+  a: State,
+  b: State,
+  user: User,
+  id: Text,
+  name: SavedName,
+) -> ProofOnly<Bool> fails nothing {
   proved require look_alike(a, b, user)
   claim result
 

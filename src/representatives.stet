@@ -2,13 +2,13 @@
 // for the whole hearing, so that nobody can be counted twice under two spellings or for two groups.
 import calls { Edit }
 import server/backend { Staff, Tx, User }
-import ../share/words { Name, name_key }
+import ../share/words { Name, SavedName, checked_name, is_blank, name_key }
 import ./access
 import ./groups
 import ./state { State }
 
 // Only a registrar is told which other groups someone acts for.
-pub data Representative { key id: Text, name: Name, also_for: List<Text> = [] }
+pub data Representative { key id: Text, name: SavedName, also_for: List<Text> = [] }
 
 export query list(user: User, db: State, group_id: Text) -> List<Representative> {
   roster = access.group(db, user, group_id).representative_ids
@@ -30,7 +30,8 @@ fn other_groups(db: State, id: Str, group_id: Str) -> List<Text> {
 }
 
 export query all_names(_: Staff, db: State) -> List<Text> {
-  db.representatives.all_by(it => it.name).map(row => Text(row.value().name))
+  names = db.representatives.all_by(it => it.name).map(row => Text(row.value().name))
+  names.filter(name => not is_blank(name))
 }
 
 // A name that's already in the register means that same person.
@@ -48,13 +49,13 @@ export mutation add(_: Staff, edit db: State, edit tx: Tx, group_id: Text, name:
 }
 
 // The page first asks `joins.proposal` if the name is taken, and offers a join if so.
-export mutation rename(_: Staff, edit db: State, id: Text, change: Edit<Name>) -> Name {
+export mutation rename(_: Staff, edit db: State, id: Text, change: Edit<SavedName>) -> SavedName {
   saved = db.representatives.get(id) else fail calls.not_found("There's no such representative.")
   if saved.joined_to is not none {
     fail calls.invalid("{saved.name} has been joined to {db.representative_name(id)}.")
   }
 
-  name = change.over(saved.name)
+  name = checked_name(change.over(saved.name))
   if id_named(db, name) is some(other_id) and other_id != id {
     fail calls.invalid("Another representative has that name. Save it again to join the two.")
   }

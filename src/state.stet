@@ -17,7 +17,7 @@ import ../share/tally {
   Presence, Tally, minutes_in, share_a_minute, counts, is_present, repeats, total_minutes,
   repeats_a_minute,
 }
-import ../share/words { Name, is_blank, name_key }
+import ../share/words { SavedName, is_blank, name_key }
 import ./claim_row {
   Assessment, Basis, Claim, ClaimIndexes, ClaimKey, Deduction, Doubling, Filed, Review, Visit,
   is_deducted, is_flagged, was_there,
@@ -28,7 +28,7 @@ import ./payment_rows { ItemId, ItemKey, Paid, Repayment, Run }
 import ./roles { Role }
 
 pub data Terms {
-  title: Name = "Pipeline review",
+  title: SavedName = "Pipeline review",
   wait_limit: WaitLimit = 15,
   hourly_rate: Rate = 50.00,
   currency: Currency = :usd,
@@ -39,7 +39,7 @@ pub data Terms {
 pub Terms is Json
 
 // A subject of the hearing, such as water. `hue` picks its color on the page.
-pub data Topic { name: Name, hue: Int }
+pub data Topic { name: SavedName, hue: Int }
 
 pub data TopicIndexes { name: store.Index<Text> }
 
@@ -54,7 +54,7 @@ pub data Sitting { topic_id: Text, span: Span }
 pub data Amendment { was: Sitting?, became: Sitting?, reason: Text, by: Text, at: Moment }
 
 // `topic_ids` is what it's funded for.
-pub data Group { name: Name, topic_ids: List<Text>, representative_ids: List<Text> = [] }
+pub data Group { name: SavedName, topic_ids: List<Text>, representative_ids: List<Text> = [] }
 
 pub data GroupIndexes { name: store.Index<Text> }
 
@@ -64,7 +64,7 @@ pub GroupIndexes is store.Indexes<Text, Group> {
 
 // Someone who attends the hearing, for one group or for several. An entry that has been joined to
 // another gives up its name, and is only kept for the claims that have its id.
-pub data Representative { name: Name, joined_to: Text? = none }
+pub data Representative { name: SavedName, joined_to: Text? = none }
 
 pub data RepresentativeIndexes { name: store.Index<Text>, joined_to: store.Index<Text> }
 
@@ -79,7 +79,7 @@ pub RepresentativeIndexes is store.Indexes<Text, Representative> {
 
 pub type State {
   // By account id. Show these to others, and not email addresses.
-  pub names: store.Table<Text, Name> = store.Table(),
+  pub names: store.Table<Text, SavedName> = store.Table(),
   pub terms: Terms = Terms {},
   pub topics: store.Table<Text, Topic, store.InMemory, TopicIndexes> = store.Table(),
   pub sittings: store.Table<(Date, Text), Sitting> = store.Table(),
@@ -162,7 +162,7 @@ pub spec fn State.counts_at(self, key: ClaimKey, id: Str, minute: Int) -> Bool {
     and not is_deducted(@deductions_at(key), id, minute)
 }
 
-pub fn State.representative_name(self, id: Str) -> Name {
+pub fn State.representative_name(self, id: Str) -> SavedName {
   @representatives.get(@person(id))?.name else panic("nobody is removed from the register")
 }
 

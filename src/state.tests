@@ -15,7 +15,7 @@ fn sample_state() -> State {
   sample.amendments.insert((monday, "1"), log_line(none, water("09:10-11:00")))
   sample.representatives.insert("rosa", Representative { name: "Rosa" })
   for id in ["river", "farm"] {
-    sample.groups.insert(id, Group { name: Name.of(id) else never, topic_ids: ["water"] })
+    sample.groups.insert(id, Group { name: SavedName.of(id) else never, topic_ids: ["water"] })
   }
 
   for id in ["ann", "al"] { sample.seats.insert(id, "river") }

@@ -4,6 +4,7 @@ import time { Date }
 import tzdata
 import server/backend { Now, User }
 import ../share/clock { Span, clock_text, minute_of }
+import ../share/words { checked_name }
 import ./access
 import ./state { State, Terms }
 
@@ -17,6 +18,7 @@ export query time_zones(_: User) -> List<Text> { tzdata.names() }
 export mutation change(user: User, edit db: State, change: Edit<Terms>) -> Terms {
   access.check_is_registrar(user)
   terms = change.over(db.terms)
+  _ = checked_name(terms.title, field: "title")
   if tzdata.load(terms.time_zone) is none {
     fail calls.invalid("Choose a time zone from the list.", field: "time_zone")
   }

@@ -1,10 +1,10 @@
 // The subjects that the hearing deals with. Everyone sees them, and the registrar keeps them.
 import calls { Edit, Seen }
 import server/backend { Staff, Tx, User }
-import ../share/words { Name, name_key }
+import ../share/words { Name, SavedName, checked_name, name_key }
 import ./state { State }
 
-pub data Topic { key id: Text, name: Name, hue: Int }
+pub data Topic { key id: Text, name: SavedName, hue: Int }
 
 const hue_count = 8  // site/style.css has a color for each.
 
@@ -20,9 +20,9 @@ export mutation add(_: Staff, edit db: State, edit tx: Tx, name: Name) -> Text {
   id
 }
 
-export mutation rename(_: Staff, edit db: State, id: Text, change: Edit<Name>) -> Name {
+export mutation rename(_: Staff, edit db: State, id: Text, change: Edit<SavedName>) -> SavedName {
   topic = find(db, id)
-  name = change.over(topic.name)
+  name = checked_name(change.over(topic.name))
   check_name_is_free(db, id, name)
   db.topics.put(id, state.Topic { name, hue: topic.hue })
   name

@@ -9,6 +9,7 @@ import widgets/toasts
 import ../../share/list_limit { too_long }
 import ../../share/money { Money }
 import ../../share/tally { marked, minutes_in, total_minutes }
+import ../../share/words { is_blank }
 import ../../src/batches { Batch, LeftOut, Line, Receipt }
 import ../../src/claims { ClaimId }
 import ./parts { claim_link, money_text }
@@ -95,7 +96,7 @@ view BatchLists(batch: Batch) {
 
 fn note_on(line: Line) -> Text? {
   note = line.offer.version.sheet.note
-  if note.is_blank() { none } else { Text(note) }
+  if is_blank(note) { none } else { Text(note) }
 }
 
 view LeftOutRow(left_out: LeftOut) {

@@ -1,7 +1,7 @@
 // A user's own account.
 import editing { Draft }
 import widgets/toasts
-import ../../share/words { Name }
+import ../../share/words { SavedName }
 import ../../src/account
 import ./layout { Field, Shell }
 
@@ -42,7 +42,7 @@ view AccountScreen() at "/account" in Shell {
   </form>
 }
 
-view NameForm(name: Name) {
+view NameForm(name: SavedName) {
   var draft = Draft.of(name)
 
   <form

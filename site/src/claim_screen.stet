@@ -2,6 +2,7 @@
 import locale
 import widgets/tabs
 import ../../share/clock { length_text }
+import ../../share/words { is_blank }
 import ../../src/account
 import ../../src/claims { ClaimId }
 import ../../src/statements { HistoryLine, Statement }
@@ -57,7 +58,7 @@ view ClaimScreen(group_id: Text, number: Int) at "/claims/{group_id}/{number}" i
     </section>
     <section>
       note = @statement.offer.version.sheet.note
-      if not note.is_blank() {
+      if not is_blank(note) {
         <h2>"The group's note"</h2>
         <blockquote>{note}</blockquote>
       }

@@ -2,10 +2,10 @@
 import calls
 import locale
 import widgets/dialog
-import ../../share/words { Name }
+import ../../share/words { SavedName }
 import ../../src/joins { Person, Proposal }
 
-pub view JoinDialog(id: Text, name: Name, on.close) {
+pub view JoinDialog(id: Text, name: SavedName, on.close) {
   live proposal = Server.joins.proposal(id, name)
 
   <dialog.Dialog aria-label="Join these two people" on.close={on.close()}>

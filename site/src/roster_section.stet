@@ -3,7 +3,7 @@ import editing { Draft }
 import locale
 import text_search
 import widgets/combobox
-import ../../share/words { Name }
+import ../../share/words { SavedName }
 import ../../src/joins
 import ../../src/representatives { Representative }
 import ./join_dialog { JoinDialog }
@@ -26,7 +26,7 @@ pub view RosterSection(group_id: Text, roster: [Representative], may_edit: Bool)
 
 view RosterRow(group_id: Text, person: Representative, may_edit: Bool) {
   var is_renaming = false
-  var taken: Name? = none
+  var taken: SavedName? = none
 
   <li tabindex="-1">
     if @is_renaming {
@@ -94,7 +94,7 @@ view AddForm(group_id: Text) {
   </form>
 }
 
-view RenameForm(person: Representative, on.taken: Name, on.close) {
+view RenameForm(person: Representative, on.taken: SavedName, on.close) {
   var draft = Draft.of(person.name)
 
   <form
