@@ -85,7 +85,7 @@ None.
 - A search on the Claims or People screen finds the rows that show every word that was typed, in any of their cells and even as part of a longer word. A day is found only as its row writes it.
 - Each group's claims are numbered from 1. A discarded draft leaves a gap.
 - Representatives whose names differ only in case, spacing, invisible characters, or the kind of apostrophe (' ‘ ’ ʼ) or dash (- ‐ ‑ – —) are the same person, as "J. R. O'Neil" and "j.r. o’neil" are. "ONeil" is someone else. Two people who share a name need something to tell them apart. Groups' and topics' names are compared in the same way.
-- A blank name, reason or note that an earlier build saved stays until it's changed. The form for a group's name and funding, or for the hearing's terms, isn't saved until such a name is replaced. Someone with a blank name can be joined to another, but nobody can be joined to them. A claim's note that's blank isn't shown.
+- A blank name, reason or note that an earlier build saved stays until it's changed. The form for a group's name and funding, or for the hearing's terms, isn't saved until such a name is replaced. Someone with a blank name can be joined to another, but nobody can be joined to them. If they're on no group's list, a registrar can rename them from any group's screen. A claim's note that's blank isn't shown.
 - Renaming someone to a name that's taken offers to join the two. The taken name stays, and the old one is free again. They're then one person, who is listed once for each group that had either, and can be joined again. Someone who is on no group's list has to be added to one before they can be renamed.
 - On a claim that isn't accepted yet, lines under joined names count as one person's. One that was accepted under both still shows each one's minutes as they were accepted, under the one name. If the old name was chosen on a line that hadn't been saved, the person has to be chosen again.
 - Where accepted claims have counted a joined person's minute more than once, the claim that was accepted first keeps it, even if a correction has taken it from that claim, unless it was deducted there before the join. Each further count, on that claim or another, is a lost minute on its own claim's flag, at that claim's rate. It's lost only once, even if a correction takes it too. It still shows as lost if the earlier count is deducted after the join.

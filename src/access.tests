@@ -219,6 +219,7 @@ const only_for_registrars: List<Text> = [
   "/_calls/representatives/all_names",
   "/_calls/representatives/remove",
   "/_calls/representatives/rename",
+  "/_calls/representatives/unnamed",
   "/_calls/seats/add",
   "/_calls/seats/remove",
   "/_calls/terms/change",

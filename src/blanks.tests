@@ -148,3 +148,16 @@ test "someone with a blank name can be joined to another, but nobody can be join
     expect registrar.send(Server.representatives.list(id.group_id)).map(it => it.id) == [tom]
   })
 }
+
+test "someone with a blank name can be renamed even once they're on no group's list" {
+  play_on_blank_data((registrar, ann, id) => {
+    tab = registrar.open_tab("/groups/{id.group_id}")
+    expect tab.count(css(".unnamed")) == 0
+    tab.click(css(".roster button", text: "Remove"))
+    expect registrar.send(Server.representatives.all_names()).is_empty()
+    tab.click(css(".unnamed button", text: "Rename"))
+    rename(tab, "Name", "Save name", "Rosa")
+    expect tab.count(css(".unnamed")) == 0
+    expect ann.send(Server.statements.one(id)).attendees[0].name == "Rosa"
+  })
+}

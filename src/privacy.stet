@@ -290,6 +290,7 @@ pub fn the_rest_are_alike(
     agree(a, b, db => groups.one(user, db, id)),
     agree(a, b, db => representatives.all_names(staff, db)),
     agree(a, b, db => representatives.list(user, db, id)),
+    agree(a, b, db => representatives.unnamed(staff, db)),
     agree(a, b, db => seats.list(user, db, id)),
     agree(a, b, db => terms.current(user, db)),
     agree(a, b, db => terms.today(user, now, db)),

@@ -34,6 +34,14 @@ export query all_names(_: Staff, db: State) -> List<Text> {
   names.filter(name => not is_blank(name))
 }
 
+// An earlier build may have saved someone with a blank name. If they're on no group's list, they
+// can't be added to one by that name, so this is the way to rename them.
+export query unnamed(_: Staff, db: State) -> Representative? {
+  id = try id_named(db, "")
+  if db.groups.all().values().any(group => group.representative_ids.has(id)) { return none }
+  Representative { id, name: db.representative_name(id) }
+}
+
 // A name that's already in the register means that same person.
 export mutation add(_: Staff, edit db: State, edit tx: Tx, group_id: Text, name: Name) -> Text {
   var group = groups.find(db, group_id)

@@ -20,11 +20,20 @@ pub view RosterSection(group_id: Text, roster: [Representative], may_edit: Bool)
         <RosterRow group_id={group_id} person={person} may_edit={may_edit}/>
       }
     </ul>
-    if may_edit { <AddForm group_id={group_id}/> }
+    if may_edit { <AddForm group_id={group_id}/><Unnamed/> }
   </section>
 }
 
-view RosterRow(group_id: Text, person: Representative, may_edit: Bool) {
+view Unnamed() {
+  live found = Server.representatives.unnamed()
+
+  if @found is some(some(person)) {
+    <p class="muted">"Someone who is on no group's list has a blank name."</p>
+    <ul class="list unnamed"><RosterRow group_id={none} person={person} may_edit={true}/></ul>
+  }
+}
+
+view RosterRow(group_id: Text?, person: Representative, may_edit: Bool) {
   var is_renaming = false
   var taken: SavedName? = none
 
@@ -46,13 +55,15 @@ view RosterRow(group_id: Text, person: Representative, may_edit: Bool) {
         >
           "Rename"
         </button>
-        <button
-          class="ghost small"
-          aria-label="Remove {person.name}"
-          on.click={await Server.representatives.remove(group_id, person.id)}
-        >
-          "Remove"
-        </button>
+        if group_id is some(id) {
+          <button
+            class="ghost small"
+            aria-label="Remove {person.name}"
+            on.click={await Server.representatives.remove(id, person.id)}
+          >
+            "Remove"
+          </button>
+        }
       }
     }
     if @taken is some(name) {
