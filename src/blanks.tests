@@ -36,6 +36,23 @@ test "an invisible name is refused, on adding and on renaming" {
   })
 }
 
+test "an invisible name is refused for a new topic, group or account" {
+  play(() => {
+    (path, opener, field, button): (Str, Str?, Str, Str) = each(
+      ("/hearing", none, "New topic", "Add topic"),
+      ("/groups", "Add a group", "Name of the group", "Add group"),
+      ("/people", none, "Their name", "Invite"),
+    )
+
+    tab = signed_in("admin").open_tab(path)
+    if opener is some(label) { tab.click(label) }
+    if path == "/people" { tab.type("Their email", "ann@example.com") }
+    tab.type(field, each(blanks))
+    tab.click(button)
+    expect tab.is_visible(enter_a_name)
+  })
+}
+
 test "a claim isn't returned for an invisible reason" {
   play(() => {
     Hearing { registrar, river, .. } = water_hearing(["Rosa"], [])
