@@ -82,7 +82,7 @@ None.
 - A claim that's taken back is a private draft again, unless it has ever been returned. Then it's "Returned" again, with the newest reason and the registrar who gave it, and its history shows that the group took it back. It stays in the registrar's sight while the group edits it, and can be withdrawn but not discarded.
 - A returned claim that an earlier build let its group take back stays a draft, or discarded. Once it's handed in again, it counts as one that has been returned.
 - There's no limit on a group's claims. One account can fill the registrar's lists with thousands, which have to be returned one by one and stay listed. Disabling the account stops it.
-- A search on the Claims or People screen finds the rows that show every word that was typed, in any of their cells and even as part of a longer word. A day is found only as its row writes it.
+- A search on the Claims or People screen finds the rows that show every word that was typed, in any of their cells and even as part of a longer word. A day is found only as its row writes it, and a column that has been hidden isn't searched.
 - Each group's claims are numbered from 1. A discarded draft leaves a gap.
 - Representatives whose names differ only in case, spacing, invisible characters, or the kind of apostrophe (' ‘ ’ ʼ) or dash (- ‐ ‑ – —) are the same person, as "J. R. O'Neil" and "j.r. o’neil" are. "ONeil" is someone else. Two people who share a name need something to tell them apart. Groups' and topics' names are compared in the same way.
 - A blank name, reason or note that an earlier build saved stays until it's changed. The form for a group's name and funding, or for the hearing's terms, isn't saved until such a name is replaced. Someone with a blank name can be joined to another, but nobody can be joined to them. If they're on no group's list, a registrar can rename them from any group's screen. A claim's note that's blank isn't shown.

@@ -1,4 +1,4 @@
-import test_tabs { BrowserTab, css }
+import test_tabs { BrowserTab, css, role }
 import text_search
 import unicode
 import server/scenarios { anonymous, wait }
@@ -173,5 +173,21 @@ test "the search finds just the claims whose rows show its words" with test_tabs
       river.group_id,
     ]
     check_search(client.open_tab("/claims"), width, unseen)
+  })
+}
+
+pub fn toggle_column(tab: BrowserTab, label: Str) {
+  tab.click("Columns")
+  tab.click(role(:checkbox, label))
+  tab.press("escape")
+}
+
+test "a column that's hidden isn't searched until it's shown again" with test_tabs {
+  play(() => {
+    tab = busy_hearing().registrar.open_tab("/claims")
+    for label in ["Flag", "Representatives"] { toggle_column(tab, label) }
+    expect search(tab, "Flagged", 2).is_empty() and search(tab, "Femi", 2).is_empty()
+    toggle_column(tab, "Flag")
+    expect search(tab, "Flagged", 2) == ["River Keepers"]
   })
 }

@@ -2,7 +2,7 @@ import test_tabs { open_tab }
 import server/scenarios { TestClient, anonymous, checkpoint }
 import ./account { mailed_code, signed_in }
 import ./groups { add_group }
-import ./ledger { check_search }
+import ./ledger { check_search, toggle_column }
 import ./main { play }
 import ./people
 import ./reset
@@ -69,6 +69,9 @@ test "the search finds just the people whose rows show its words" with scenarios
     admin.send(Server.people.set_disabled(invited("bo").1, true))
     group_id = add_group(admin, "River", [])
     admin.send(Server.people.invite_to_group(group_id, "Cy", "cy@example.com"))
-    check_search(admin.open_tab("/people"), 5, [ann_id, "true", "false"])
+    tab = admin.open_tab("/people")
+    hides_group = each(true, false)
+    if hides_group { toggle_column(tab, "Group") }
+    check_search(tab, if hides_group { 4 } else { 5 }, [ann_id, "true", "false", "River", "yet"])
   })
 }

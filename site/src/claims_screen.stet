@@ -12,7 +12,9 @@ import ../../src/claims { ClaimId }
 import ../../src/flags { Stage }
 import ../../src/ledger { Line }
 import ./layout { Shell }
-import ./parts { FlagBadge, StatusBadge, claim_link, flag_label, money_text, progress_label }
+import ./parts {
+  FlagBadge, StatusBadge, claim_link, flag_label, money_text, progress_label, searching_only_shown,
+}
 
 // The words in the cells that don't just show their field. The search goes by these.
 data Words { date: Text, status: Text, flag: Text, minutes: Text, amount: Text, payment: Text }
@@ -93,7 +95,8 @@ view ClaimsScreen(
   live me = await Server.account.me()
   live book = await Server.ledger.list()
   live rows = @book.lines.map(line => Row(line, @book.currency))
-  live columns = columns_for(@me.is_registrar)
+  live choices = data_table.column_choices()
+  live columns = searching_only_shown(@choices.arrange(columns_for(@me.is_registrar)))
   live query = Query {
     search: @search,
     filter: @filter,
@@ -108,6 +111,7 @@ view ClaimsScreen(
     @columns,
     @query,
     default_sort: "-date",
+    choices: @choices,
     on.query: (@search, @filter, @sort, @page, @page_size) = value.parts(),
   )
 

@@ -2,6 +2,7 @@
 import icons { Icon }
 import locale
 import time { Date }
+import extra/data_table { Column }
 import ../../share/money { Currency, Money }
 import ../../share/status { Status }
 import ../../src/balances { Progress }
@@ -56,6 +57,15 @@ pub view ProgressBadge(progress: Progress) {
   <span class="badge" class.warning={progress is :held} class.success={progress is :paid(_)}>
     {progress_label(progress)}
   </span>
+}
+
+// A table would otherwise search even the columns that someone has hidden.
+pub fn searching_only_shown(arranged: [Column]) -> List<Column> {
+  arranged.map(it => if it.hidden {
+    Column { ..it, searchable: false, also_shows: [] }
+  } else {
+    copy it
+  })
 }
 
 pub fn money_text(amount: Money, currency: Currency) -> Text { locale.money(amount, currency.code) }

@@ -7,6 +7,7 @@ import ../../src/account
 import ../../src/people { Person }
 import ../../src/roles { Role }
 import ./layout { Field, Shell }
+import ./parts { searching_only_shown }
 
 // A badge is empty unless it's shown. They're fields so that the search finds them.
 data Row { person: Person, invited: Text, disabled: Text, waiting: Text }
@@ -26,14 +27,22 @@ view PeopleScreen() at "/people" in Shell {
   live everyone = await Server.people.list()
   live me = await Server.account.me()
   live rows = @everyone.map(person => Row(person))
-  live columns = [
+  live choices = data_table.column_choices()
+  live declared = [
     data_table.column("person.name", "Name", also_shows: ["invited", "disabled"]),
     data_table.column("person.email", "Email"),
     data_table.column("person.role", "Role"),
     data_table.column("person.group_name", "Group", cell_class: "wrap", also_shows: ["waiting"]),
     data_table.actions_column("Actions"),
   ]
-  live table = data_table.table(@rows, row => row.person.id, @columns, default_sort: "person.name")
+  live columns = searching_only_shown(@choices.arrange(@declared))
+  live table = data_table.table(
+    @rows,
+    row => row.person.id,
+    @columns,
+    default_sort: "person.name",
+    choices: @choices,
+  )
 
   <title>"People"</title>
   <header>
