@@ -237,24 +237,42 @@ fn is_what_record_gives(
 
   attended = before.by_person(saved.attended())
   ids = award.tallies.map(tally => tally.representative_id)
-  earlier = counted_on(before, saved.date, with_joined(before, ids))
-  taken = before.by_person(earlier) + counted_ahead(before, after, saved, ids)
+  taken = counted_for(before, saved.date, ids) + counted_ahead(before, after, saved, ids)
   prove every id: Text {
     every minute: Int {
       is_present(attended, id, minute) == before.was_there(saved.visits, id, minute)
-        and if ids.has(id) {
-          is_present(taken, id, minute)
-            == (before.has_counted_for(saved.date, id, minute)
-              or any key: ClaimKey { counts_ahead(before, after, key, saved, id, minute) })
-        } else {
-          not counts(award.tallies, id, minute) and not repeats(award.tallies, id, minute)
-        }
+        and (ids.has(id)
+          or not (counts(award.tallies, id, minute) or repeats(award.tallies, id, minute)))
     }
+  }
+
+  prove every id in ids {
+    every minute: Int {
+      is_present(taken, id, minute)
+        == (before.has_counted_for(saved.date, id, minute)
+          or any key: ClaimKey { counts_ahead(before, after, key, saved, id, minute) })
+    }
+  }
+
+  // Anyone else's minutes make no difference, since the award has none of theirs.
+  prove is_in_turn(before, after, saved, award) == every id: Text {
+    every minute: Int { award.allows_for(is_present(taken, id, minute), id, minute) }
   }
 
   award.basis == before.basis(group_id, saved.date)
     and award.hourly_rate == before.terms.hourly_rate
     and claim_rules.is_earned(award, attended, taken)
+}
+
+// Has each minute of this day that counts for one of these people, under any of their names.
+fn counted_for(db: State, date: Date, ids: [Text]) -> List<Presence> {
+  claim every id in ids {
+    every minute: Int {
+      is_present(result, id, minute) == db.has_counted_for(date, id, minute)
+    }
+  }
+
+  db.by_person(counted_on(db, date, with_joined(db, ids)))
 }
 
 // These people's ids, and every entry that has been joined to one of them.
