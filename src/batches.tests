@@ -7,6 +7,8 @@ import ../share/words { Note }
 import ./account { signed_in }
 import ./claim_row { Step }
 import ./claims { Attendance, Sheet, Version }
+import ./deductions { deduct_as }
+import ./flags { flag_for, review_as }
 import ./hearing { Hearing, Party, accept_as, offer_to, seen_by }
 import ./joins { accepted, id_on_list, join_as, loss, water_hearing }
 import ./main { play }
@@ -303,6 +305,37 @@ test "they're accepted in the list's order, so a join flags the one that was han
     expect confirm(registrar, mondays(registrar)) == (2, 125.00, 0)
     join_as(registrar, farm, "Gil", "Tom")
     expect loss(registrar, gils) is none and loss(registrar, toms) == (:open, 30, 25.00)
+  })
+}
+
+test "a join flags the claim that was accepted later, whichever way each was accepted" {
+  play(() => {
+    Hearing { registrar, river, farm } = water_hearing(["Tom"], ["Tomm"])
+    (farms, rivers) = (farm.hand_in(["09:00-10:00 Tomm"]), river.hand_in(["09:30-11:00 Tom"]))
+    (earlier, later) = each((rivers, farms), (farms, rivers))
+    accept_as(registrar, earlier)
+    _ = confirm(registrar, mondays(registrar))
+    join_as(registrar, farm, "Tomm", "Tom")
+    expect loss(registrar, earlier) is none and loss(registrar, later) == (:open, 30, 25.00)
+    expect registrar.send(Server.statements.one(later)).progress == :held
+  })
+}
+
+test "minutes that a deduction has freed go to the claims on the list, in turn" {
+  play(() => {
+    Hearing { registrar, river, farm } = water_hearing(["Rosa"], ["Rosa"])
+    first = accepted(registrar, river, ["09:00-11:00 Rosa"])
+    correct_sitting(registrar, monday, "09:00", "09:00-10:00 Water")
+    expect deduct_as(registrar, first) == 50.00
+    correct_sitting(registrar, monday, "09:00", "09:00-11:00 Water")
+    _ = (farm.hand_in(["09:00-10:40 Rosa"]), river.hand_in(["09:00-11:00 Rosa"]))
+    batch = mondays(registrar)
+    expect listed(batch) == ["Farm 1, Rosa: 40 min, 33.33", "River 2, Rosa: 20 min, 16.67"]
+    _ = confirm(registrar, batch)
+    expect flag_for(registrar, first) is some(flag)
+      and (flag.stage, flag.lost, flag.gained) == (:open, 0, 0)
+    review_as(registrar, first)
+    expect run_as(registrar) == ["Run 1: Farm 33.33", "Run 1: River 66.67"]
   })
 }
 

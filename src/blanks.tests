@@ -1,22 +1,26 @@
-// Names, reasons and notes that have nothing to see.
+// Names, reasons and notes that have nothing to see, or are too long.
 import calls { Seen }
 import test_tabs { BrowserTab, css }
 import server/scenarios { TestClient, anonymous, checkpoint }
 import ./account { mailed_code, signed_in }
 import ./claims { ClaimId }
+import ./deductions { deduct_as }
 import ./hearing { Hearing, accept_as }
-import ./joins { Proposal, id_on_list, water_hearing }
+import ./joins { Proposal, accepted, id_on_list, water_hearing }
 import ./ledger
 import ./main { play }
+import ./payments { run_as }
 import ./representatives
 import ./reset
 import ./statements { open_claim }
 import ./terms
+import ./timetable { correct_sitting, monday }
 
 with scenarios, test_tabs
 
 const blanks: [Str] = ["\u{200b}", "\u{3164}", "\u{2060} \u{ad}"]
 const enter_a_name = "Enter a name of up to 100 characters."
+const explain = "Explain in up to 1,000 characters."
 
 test "an invisible name is refused, on adding and on renaming" {
   play(() => {
@@ -61,8 +65,91 @@ test "a claim isn't returned for an invisible reason" {
     tab.click("Return")
     tab.type("What should the group change?", each(blanks))
     tab.click("Return claim")
-    expect tab.is_visible("Explain in up to 1,000 characters.")
+    expect tab.is_visible(explain)
     expect registrar.send(Server.statements.one(id)).status is :handed_in
+  })
+}
+
+test "a reason can have 1,000 letters, however many bytes they take" {
+  play(() => {
+    Hearing { registrar, river, .. } = water_hearing(["Rosa"], [])
+    id = river.hand_in(["09:00-11:00 Rosa"])
+    tab = open_claim(registrar, id)
+    tab.click("Return")
+    tab.type("What should the group change?", "é".repeat(1_001))
+    tab.click("Return claim")
+    expect tab.is_visible(explain)
+    expect registrar.send(Server.statements.one(id)).status is :handed_in
+    tab.type("What should the group change?", "é".repeat(1_000))
+    tab.click("Return claim")
+    expect river.client.send(Server.statements.one(id)).last_return?.comment == "é".repeat(1_000)
+  })
+}
+
+test "a new name can have 100 letters, however many bytes they take" {
+  play(() => {
+    Hearing { registrar, river, .. } = water_hearing([], [])
+    (path, field, button): (Text, Str, Str) = each(
+      ("/groups/{river.group_id}", "New representative", "Add representative"),
+      ("/hearing", "New topic", "Add topic"),
+      ("/groups", "Name of the group", "Add group"),
+    )
+
+    tab = registrar.open_tab(path)
+    if path == "/groups" { tab.click("Add a group") }
+    tab.type(field, "é".repeat(101))
+    tab.click(button)
+    expect tab.is_visible(enter_a_name)
+    tab.type(field, "é".repeat(100))
+    tab.click(button)
+    tab.reload()
+    expect tab.is_visible("é".repeat(100)) and not tab.is_visible(enter_a_name)
+  })
+}
+
+test "a dialog stays open if its note is invisible, and Cancel saves nothing" {
+  play(() => {
+    Hearing { registrar, river, farm } = water_hearing(["Rosa"], ["Femi"])
+    rivers = accepted(registrar, river, ["09:00-11:00 Rosa"])
+    correct_sitting(registrar, monday, "09:00", "09:00-10:00 Water")
+    farms = farm.hand_in(["09:00-10:00 Femi"])
+    (claims, day) =
+      (registrar.send(Server.ledger.list()), registrar.send(Server.timetable.day(monday)))
+    for (tab, opener, button) in [
+      (open_claim(registrar, farms), "Return", "Return claim"),
+      (open_claim(registrar, rivers), "Review", "Save note"),
+      (open_claim(registrar, rivers), "Deduct", "Deduct $50.00"),
+      (registrar.open_tab("/timetable/{monday}"), "Remove Water 09:00–10:00", "Remove sitting"),
+    ] {
+      tab.click(opener)
+      tab.type(css("dialog textarea"), "\u{200b}")
+      tab.click(button)
+      expect tab.has_text(css("dialog"), explain)
+      tab.type(css("dialog textarea"), "A proper text.")
+      tab.click("Cancel")
+      expect tab.count(css("dialog")) == 0
+      expect registrar.send(Server.ledger.list()) == claims
+      expect registrar.send(Server.timetable.day(monday)) == day
+    }
+  })
+}
+
+test "a repayment whose note is invisible keeps its amount until the note is mended" {
+  play(() => {
+    Hearing { registrar, river, .. } = water_hearing(["Rosa"], [])
+    id = accepted(registrar, river, ["09:00-11:00 Rosa"])
+    _ = run_as(registrar)
+    correct_sitting(registrar, monday, "09:00", "09:00-10:00 Water")
+    expect deduct_as(registrar, id) == 50.00
+    tab = registrar.open_tab("/payments")
+    tab.click("Record a repayment by River")
+    tab.type("Amount repaid", "20")
+    tab.type("Note", "\u{200b}")
+    tab.click("Record repayment")
+    expect tab.has_text(css("dialog"), explain)
+    tab.type("Note", "Cheque")
+    tab.click("Record repayment")
+    expect tab.count(css("dialog")) == 0 and tab.is_visible("Owes $30.00")
   })
 }
 

@@ -2,7 +2,8 @@ import test_tabs { css }
 import server/scenarios { TestClient, kill, start }
 import ./account { signed_in }
 import ./groups { set_funding }
-import ./hearing { accept_as, set_up }
+import ./hearing { Hearing, accept_as, set_up }
+import ./joins { accepted, water_hearing }
 import ./main { play }
 import ./people { id_of }
 import ./statements { open_claim, totals }
@@ -27,8 +28,8 @@ test "each kind of change flags an accepted claim, and leaves it as it was" {
     (river, registrar) = (hearing.river, hearing.registrar)
     id = river.hand_in(["08:30-12:00 Rosa"])
     accept_as(registrar, id)
-    accepted = river.client.send(Server.statements.one(id))
-    expect accepted.flag is none
+    earlier = river.client.send(Server.statements.one(id))
+    expect earlier.flag is none
 
     expected: (Cause, Int, Int) = match each("shorter", "added", "removed", "funding", "limit") {
       "shorter" => {
@@ -60,7 +61,7 @@ test "each kind of change flags an accepted claim, and leaves it as it was" {
     flag = later.flag else panic("it isn't flagged")
     expect flag.stage is :open and flag.causes == [expected.0]
     expect (flag.lost, flag.gained) == (expected.1, expected.2)
-    expect later.figures == accepted.figures and later.status is :accepted
+    expect later.figures == earlier.figures and later.status is :accepted
   })
 }
 
@@ -121,6 +122,34 @@ test "a flag goes by its latest review" {
     correct_sitting(registrar, monday, "09:10", "09:00-10:00 Water")
     review_as(registrar, id)
     expect flag_for(registrar, id) is none
+  })
+}
+
+test "a flag names each of its causes, and says when the record has been put back" with test_tabs {
+  play(() => {
+    Hearing { registrar, river, .. } = water_hearing(["Rosa"], [])
+    id = accepted(registrar, river, ["09:00-11:00 Rosa"])
+    correct_sitting(registrar, monday, "09:00", "09:00-10:00 Water")
+    set_funding(registrar, river.group_id, ["Water", "Land"])
+    set_terms(registrar, terms => terms.wait_limit = 5)
+    expect open_claim(registrar, id).texts(css(".flag p"))[0]
+      == "There's been a change to the timetable, the group's funding, and the wait limit since this claim was accepted. The claim stands as it was."
+    review_as(registrar, id)
+
+    correct_sitting(registrar, monday, "09:00", "09:00-11:00 Water")
+    set_funding(registrar, river.group_id, ["Water"])
+    set_terms(registrar, terms => terms.wait_limit = 15)
+    tab = open_claim(registrar, id)
+    expect tab.texts(css(".flag :is(strong, p)")) == [
+      "Flagged for the registrar",
+      "The record is back to how it was when this claim was accepted.",
+      "Its payment is held until the flag is reviewed.",
+    ]
+    expect tab.texts(css("hgroup .badge")) == ["Accepted", "Held"]
+    review_as(registrar, id)
+    tab.reload()
+    expect tab.count(css(".flag")) == 0
+      and tab.texts(css("hgroup .badge")) == ["Accepted", "Unpaid"]
   })
 }
 

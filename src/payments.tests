@@ -1,3 +1,4 @@
+import calls { Edit }
 import tasks
 import test_tabs { BrowserTab, css }
 import time { Date }
@@ -8,15 +9,17 @@ import ./balances { Item }
 import ./claims { ClaimId }
 import ./deductions { deduct_as }
 import ./flags { flag_for, review_as }
-import ./groups { set_funding }
+import ./groups { Details, set_funding }
 import ./hearing { Hearing, Party, accept_as, add_party }
-import ./joins { accepted, join_as, loss, water_hearing }
+import ./joins { accepted, id_on_list, join_as, loss, water_hearing }
 import ./main { play }
 import ./people { invited }
 import ./terms { set_terms }
-import ./timetable { correct_sitting, monday, record_day, tuesday }
+import ./timetable { correct_sitting, monday, record_day, topic_id, tuesday }
 import ./ledger { rows }
-import ./statements { totals }
+import ./representatives
+import ./statements { open_claim, totals }
+import ./topics
 
 with scenarios
 
@@ -221,6 +224,27 @@ test "a run says who made it and when, and keeps the date that it was at the hea
     expect run.date == Date { year: 2027, month: 2, day: 28 } and run.by == "reg"
     expect sheet_of(registrar, 1) == ["1,2027-02-28,River,100.00,0.00,0.00,100.00,USD"]
     expect began <= run.at <= Clock.now()
+  })
+}
+
+test "new names show on a past run and a paid claim, and change no amount" with test_tabs {
+  play(() => {
+    Hearing { registrar, river, farm } = water_hearing(["Rosa"], ["Tom"])
+    id = accepted(registrar, river, ["09:00-11:00 Rosa"])
+    _ = (accepted(registrar, farm, ["09:00-10:00 Tom"]), run_as(registrar))
+    farms = "1,2027-03-01,Farm,50.00,0.00,0.00,50.00,USD"
+    expect sheet_of(registrar, 1) == [farms, "1,2027-03-01,River,100.00,0.00,0.00,100.00,USD"]
+
+    details = registrar.send(Server.groups.one(river.group_id)).details
+    renaming = Edit.of(details, Details { ..details, name: "Delta" })
+    _ = registrar.send(Server.groups.change(river.group_id, renaming))
+    (rosa, water) = (id_on_list(river, "Rosa"), topic_id(registrar, "Water"))
+    _ = registrar.send(Server.representatives.rename(rosa, Edit.of("Rosa", "Rose")))
+    _ = registrar.send(Server.topics.rename(water, Edit.of("Water", "Wells")))
+    expect sheet_of(registrar, 1) == ["1,2027-03-01,Delta,100.00,0.00,0.00,100.00,USD", farms]
+    tab = open_claim(river.client, id)
+    expect ["Delta", "Rose", "Wells"].all(name => tab.screen().contains(name))
+    expect totals(tab) == ["2 h", "2 h", "$100.00"] and flag_for(registrar, id) is none
   })
 }
 
