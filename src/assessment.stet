@@ -2,9 +2,8 @@
 import time { Date }
 import server/backend { User }
 import ../share/money { worth }
-import ../share/tally {
-  Presence, Tally, counts, is_present, without, repeats_a_minute, tallies_for, total_minutes,
-}
+import ../share/tally { Presence, is_present, without, tallies_for, total_minutes }
+import ./acceptance
 import ./access
 import ./claim_row { Assessment, Claim, ClaimKey, Filed, is_deducted }
 import ./state { State }
@@ -12,22 +11,18 @@ import ./state { State }
 // A registrar's answer allows for every group's accepted claims and deductions. A group's allows
 // only for its own, since the difference would show what another group has claimed.
 pub fn assess(db: State, user: User, group_id: Str, saved: Claim) -> Assessment {
-  claim if user.role >= 1 { db.is_due(group_id, saved.date, saved.visits, result) }
-  claim if user.role >= 1 { is_apart(db, saved.date, result.tallies) }
-  claim if user.role >= 1 { is_new_under_any_name(db, saved.date, result.tallies) }
+  // A registrar's is what the claim is due with no other ahead of it.
+  claim acceptance.is_assessed(db, group_id, saved.date, saved.visits, result)
+  claim if user.role >= 1 { acceptance.is_in_turn(db, db, saved, result) }
 
   assess_given(db, group_id, saved, taken_on(db, user, saved.date))
 }
 
 // `taken` is the minutes that other claims count, under the ids that people go by now.
 pub fn assess_given(db: State, group_id: Str, saved: Claim, taken: [Presence]) -> Assessment {
-  claim db.is_assessed(group_id, saved.date, saved.visits, result)
-  claim not repeats_a_minute(result.tallies)
+  claim acceptance.is_assessed(db, group_id, saved.date, saved.visits, result)
   claim every id: Text {
-    every minute: Int {
-      result.allows_for(is_present(taken, id, minute), id, minute)
-        and (db.person_at(id) == id or not counts(result.tallies, id, minute))
-    }
+    every minute: Int { result.allows_for(is_present(taken, id, minute), id, minute) }
   }
 
   basis = db.basis(group_id, saved.date)
@@ -203,33 +198,4 @@ fn freed_by(claims: [Filed], turn: Int) -> List<Presence> {
   }
 
   claims.flat_map(it => it.freed_since(turn))
-}
-
-// Nobody is paid twice for a minute, on these tallies or on any group's accepted claim.
-pub spec fn is_apart(db: State, date: Date, tallies: [Tally]) -> Bool {
-  not repeats_a_minute(tallies) and every key: ClaimKey {
-    every id: Text {
-      every minute: Int {
-        if db.claim_at(key) is some(other) and other.date == date and other.counts(id, minute) {
-          not counts(tallies, id, minute) or is_deducted(db.deductions_at(key), id, minute)
-        }
-      }
-    }
-  }
-}
-
-// Nor for one that's counted under a name that has been joined to theirs.
-pub spec fn is_new_under_any_name(db: State, date: Date, tallies: [Tally]) -> Bool {
-  opaque
-
-  every one: Text {
-    every other: Text {
-      every minute: Int {
-        if counts(tallies, one, minute) and db.person_at(one) == db.person_at(other) {
-          not db.has_counted(date, other, minute)
-            and (one == other or not counts(tallies, other, minute))
-        }
-      }
-    }
-  }
 }

@@ -5,11 +5,11 @@ import server/backend { Tx, User }
 import server/private_rows { Private }
 import ../share/list_limit { max_stretches, too_long }
 import ../share/money { Currency, Money }
-import ../share/tally { Presence, counts, is_present, repeats_a_minute }
+import ../share/tally { Presence, counts, is_present }
+import ./acceptance
 import ./access
 import ./assessment
 import ./claim_row { Assessment, Claim, ClaimKey }
-import ./claim_rules
 import ./claims { ClaimId, version_of }
 import ./decisions { Offer, as_accepted, next_turn, offer_of }
 import ./ledger { names_on }
@@ -111,10 +111,11 @@ export mutation accept(
     result.accepted == offers.size and result.total.units == offers.sum(it => it.amount.units)
   }
 
-  // The proof of `State.rules` goes by this, and doesn't look inside.
+  // Each is accepted fairly. The proof of `State.rules` goes by this, and doesn't look inside.
   claim if succeeds {
-    user.role >= 1
-      and every offer in offers { is_fair(old db, db, offer.version.id.key(), user.id, tx.now) }
+    every offer in offers {
+      acceptance.is_fair(old db, db, offer.version.id.key(), user, tx.now)
+    }
   }
 
   access.check_is_registrar(user)
@@ -146,7 +147,7 @@ export mutation accept(
 
   first_turn = next_turn(db, date)
   save(edit db, due, first_turn, user.id, tx.now)
-  prove every i in 0..due.size { is_fair(old db, db, due[i].key, user.id, tx.now) } by {
+  prove every i in 0..due.size { acceptance.is_fair(old db, db, due[i].key, user, tx.now) } by {
     saves_in_turn(old db, db, user.id, tx.now, date, counted, due, first_turn, i)
   }
 
@@ -157,20 +158,6 @@ export mutation accept(
     currency: db.terms.currency,
     waiting: waiting.size - due.size,
   }
-}
-
-// Whether the claim under `key` was accepted as a single one would be, and shares no minute.
-spec fn is_fair(before: State, after: State, key: ClaimKey, user_id: Str, at: Moment) -> Bool {
-  after.claims.row(key)?.owner == key.0
-    and before.claim_at(key) is some(was)
-    and after.claim_at(key) is some(now)
-    and claim_rules.is_decision(was, now, user_id)
-    and claim_rules.keeps_history(was, now, user_id, at)
-    and now.award is some(award)
-    and before.is_assessed(key.0, now.date, now.visits, award)
-    and not repeats_a_minute(award.tallies)
-    and state.is_in_turn(before, after, now, award)
-    and not state.shares_a_minute(after, key, now.date)
 }
 
 spec fn has_saved(
@@ -249,18 +236,16 @@ spec fn is_given(due: [Due], count: Int, id: Str, minute: Int) -> Bool {
 spec fn may_accept(db: State, user: User, due: Due) -> Bool {
   access.may(user, due.saved, :accept)
     and due.award.minutes != 0
-    and db.is_assessed(due.key.0, due.saved.date, due.saved.visits, due.award)
-    and not repeats_a_minute(due.award.tallies)
+    and acceptance.is_assessed(db, due.key.0, due.saved.date, due.saved.visits, due.award)
 }
 
 // Whether each of these comes once, and allows for `counted` and for those before it.
-spec fn are_in_turn(db: State, due: [Due], counted: [Presence]) -> Bool {
+spec fn are_in_turn(due: [Due], counted: [Presence]) -> Bool {
   every i, it in due {
     (every j in 0..i { due[j].key != it.key }) and every id: Text {
       every minute: Int {
         is_taken = is_present(counted, id, minute) or is_given(due, i, id, minute)
         it.award.allows_for(is_taken, id, minute)
-          and (db.person_at(id) == id or not counts(it.award.tallies, id, minute))
       }
     }
   }
@@ -285,9 +270,7 @@ fn plan_for(db: State, user: User, waiting: [(ClaimKey, Claim)], counted: [Prese
     every j in 0..i { waiting[j].0 != it.0 }
   }
 
-  claim if succeeds {
-    result.covers(waiting) and are_in_turn(db, result.due, counted)
-  }
+  claim if succeeds { result.covers(waiting) and are_in_turn(result.due, counted) }
 
   claim if succeeds {
     every it in result.due { may_accept(db, user, it) }
@@ -298,7 +281,7 @@ fn plan_for(db: State, user: User, waiting: [(ClaimKey, Claim)], counted: [Prese
   var plan = Plan {}, taken: List<Presence> = counted, stretch_count = 0
   for done, (key, saved) in waiting {
     invariant plan.covers(waiting[..done])
-    invariant are_in_turn(db, plan.due, counted)
+    invariant are_in_turn(plan.due, counted)
     invariant every it in plan.due { may_accept(db, user, it) }
     invariant every id: Text {
       every minute: Int {
@@ -346,7 +329,8 @@ proof fn saves_in_turn(
   first_turn: Int,
   i: Int,
 ) {
-  require 0 <= i < due.size and are_in_turn(before, due, counted)
+  require 0 <= i < due.size and are_in_turn(due, counted)
+  require acceptance.is_assessed(before, due[i].key.0, date, due[i].saved.visits, due[i].award)
   require has_saved(before, after, due, first_turn, by, at)
   require every it in due {
     identical(before.claim_at(it.key), some(it.saved))
@@ -361,8 +345,8 @@ proof fn saves_in_turn(
   }
 
   claim after.claim_at(due[i].key) is some(now)
-    and state.is_in_turn(before, after, now, due[i].award)
-  claim not state.shares_a_minute(after, due[i].key, date)
+    and acceptance.is_in_turn(before, after, now, due[i].award)
+  claim not acceptance.shares_a_minute(after, due[i].key, date)
 
   own = due[i]
   now = after.claim_at(own.key) else return

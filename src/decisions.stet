@@ -6,10 +6,10 @@ import server/private_rows { Private }
 import ../share/money { Currency, Money }
 import ../share/tally { Tally, total_minutes }
 import ../share/words { Reason }
+import ./acceptance
 import ./access
 import ./assessment
 import ./claim_row { Assessment, Claim, ClaimKey, Step }
-import ./claim_rules
 import ./claims { Version, may_go_ahead, version_of }
 import ./state { State }
 
@@ -40,26 +40,10 @@ export mutation accept(user: User, edit db: State, edit tx: Tx, seen: Seen<Offer
       and award.amount == seen.value.amount
   }
 
-  claim if succeeds {
-    db.claim_at(key) is some(now)
-      and assessment.is_new_under_any_name(old db, now.date, seen.value.tallies)
-  }
-
-  // The proof of `State.rules` goes by these, and doesn't look inside.
+  // It's accepted fairly, and nothing else changes. The proof of `State.rules` goes by these.
+  claim if succeeds { acceptance.is_fair(old db, db, key, user, tx.now) }
   claim identical(tx, old tx) and identical(db, State { ..old db, claims: db.claims })
   claim db.claims.differs_only_at(old db.claims, key)
-  claim if succeeds {
-    user.role >= 1
-      and db.claims.row(key)?.owner == key.0
-      and (old db).claim_at(key) is some(was)
-      and db.claim_at(key) is some(now)
-      and claim_rules.is_decision(was, now, user.id)
-      and claim_rules.keeps_history(was, now, user.id, tx.now)
-      and now.award is some(award)
-      and (old db).is_due(key.0, now.date, now.visits, award)
-      and state.is_in_turn(old db, db, now, award)
-      and assessment.is_apart(old db, now.date, award.tallies)
-  }
 
   id = seen.value.version.id
   saved = access.claim_for(db, user, id.key(), :accept)
@@ -75,19 +59,7 @@ export mutation accept(user: User, edit db: State, edit tx: Tx, seen: Seen<Offer
   decided = as_accepted(saved, award, next_turn(db, saved.date), user.id, tx.now)
   spec now = decided
   db.claims.put(id.key(), Private(id.group_id, decided))
-
-  // It's the only claim that has changed, so none is ahead of it.
-  prove every other: ClaimKey {
-    identical(db.claim_at(other), if other == key { some(now) } else { (old db).claim_at(other) })
-  }
-
-  prove every other: ClaimKey {
-    every person_id: Text {
-      every minute: Int {
-        not state.counts_ahead(old db, db, other, now, person_id, minute)
-      }
-    }
-  }
+  proof saves_alone(old db, db, key, now, award)
 }
 
 pub fn next_turn(db: State, date: Date) -> Int { db.claims.count_by(it => it.accepted, date) + 1 }
@@ -133,4 +105,36 @@ export mutation send_back(
   saved.status = :returned
   saved.history.push(Step { status: :returned, by: user.id, at: tx.now, comment: reason })
   db.claims.put(id.key(), Private(id.group_id, saved))
+}
+
+// If no other claim changes, none is ahead of this one, and none has a minute that it has.
+proof fn saves_alone(before: State, after: State, key: ClaimKey, now: Claim, award: Assessment) {
+  require identical(after, State { ..before, claims: after.claims })
+  require after.claims.differs_only_at(before.claims, key)
+  require identical(after.claim_at(key), some(now)) and identical(now.award, some(award))
+  require acceptance.is_assessed(before, key.0, now.date, now.visits, award)
+  require every id: Text {
+    every minute: Int {
+      award.allows_for(before.has_counted_for(now.date, id, minute), id, minute)
+    }
+  }
+
+  claim acceptance.is_in_turn(before, after, now, award)
+  claim not acceptance.shares_a_minute(after, key, now.date)
+
+  prove every other: ClaimKey {
+    every id: Text {
+      every minute: Int {
+        not state.counts_ahead(before, after, other, now, id, minute)
+          and (other == key
+            or after.counts_at(other, id, minute) == before.counts_at(other, id, minute))
+      }
+    }
+  }
+
+  prove every id: Text {
+    every minute: Int {
+      if after.counts_at(key, id, minute) { not before.has_counted(now.date, id, minute) }
+    }
+  }
 }

@@ -133,79 +133,6 @@ fn follows_record(before: State, after: State) -> Bool {
   })
 }
 
-// Whether these lines have this person at this minute, under any of their names.
-spec fn State.was_there(self, visits: [Visit], person_id: Str, minute: Int) -> Bool {
-  opaque
-
-  any id: Text {
-    @person_at(id) == person_id and was_there(visits, id, minute)
-  }
-}
-
-// All that has to be true of the figures that a claim is accepted with, whatever other claims
-// count.
-pub spec fn State.is_assessed(
-  self,
-  group_id: Str,
-  date: Date,
-  visits: [Visit],
-  award: Assessment,
-) -> Bool {
-  opaque
-
-  // Each minute that's attended and eligible either counts, or says that it has been counted.
-  has_exact_marks = every id: Text {
-    every minute: Int {
-      (counts(award.tallies, id, minute) or repeats(award.tallies, id, minute))
-        == (@was_there(visits, id, minute) and is_eligible(award.basis.entitlement(), minute))
-    }
-  }
-
-  has_everyone = every visit in visits {
-    any tally in award.tallies {
-      tally.representative_id == @person_at(visit.representative_id)
-    }
-  }
-
-  award.basis == @basis(group_id, date)
-    and has_exact_marks
-    and has_everyone
-    and not repeats_a_minute(award.tallies)
-    and award.minutes == total_minutes(award.tallies)
-    and award.minutes >= 0
-    and award.hourly_rate == @terms.hourly_rate
-    and award.amount == worth(award.minutes, award.hourly_rate)
-}
-
-// The figures of a claim that's accepted by itself.
-pub spec fn State.is_due(
-  self,
-  group_id: Str,
-  date: Date,
-  visits: [Visit],
-  award: Assessment,
-) -> Bool {
-  @is_assessed(group_id, date, visits, award) and every id: Text {
-    every minute: Int {
-      award.allows_for(@has_counted_for(date, id, minute), id, minute)
-    }
-  }
-}
-
-// One change may accept several of a day's claims. Each has to allow for the minutes of those ahead
-// of it, as well as for those that were counted already.
-pub spec fn is_in_turn(before: State, after: State, saved: Claim, award: Assessment) -> Bool {
-  opaque
-
-  every id: Text {
-    every minute: Int {
-      is_taken = before.has_counted_for(saved.date, id, minute)
-        or any key: ClaimKey { counts_ahead(before, after, key, saved, id, minute) }
-      award.allows_for(is_taken, id, minute)
-    }
-  }
-}
-
 // Whether the change has accepted the claim under `key` for this minute, before `saved`'s turn.
 pub spec fn counts_ahead(
   before: State,
@@ -232,15 +159,15 @@ fn is_what_record_gives(
   award: Assessment,
 ) -> Bool {
   claim result
-    == (before.is_assessed(group_id, saved.date, saved.visits, award)
-      and is_in_turn(before, after, saved, award))
+    == (acceptance.is_assessed(before, group_id, saved.date, saved.visits, award)
+      and acceptance.is_in_turn(before, after, saved, award))
 
   attended = before.by_person(saved.attended())
   ids = award.tallies.map(tally => tally.representative_id)
   taken = counted_for(before, saved.date, ids) + counted_ahead(before, after, saved, ids)
   prove every id: Text {
     every minute: Int {
-      is_present(attended, id, minute) == before.was_there(saved.visits, id, minute)
+      is_present(attended, id, minute) == acceptance.attended(before, saved.visits, id, minute)
         and (ids.has(id)
           or not (counts(award.tallies, id, minute) or repeats(award.tallies, id, minute)))
     }
@@ -255,7 +182,7 @@ fn is_what_record_gives(
   }
 
   // Anyone else's minutes make no difference, since the award has none of theirs.
-  prove is_in_turn(before, after, saved, award) == every id: Text {
+  prove acceptance.is_in_turn(before, after, saved, award) == every id: Text {
     every minute: Int { award.allows_for(is_present(taken, id, minute), id, minute) }
   }
 
@@ -400,21 +327,8 @@ fn counts_once(before: State, after: State) -> Bool {
   })
 }
 
-// Whether another of this day's claims counts a minute that the one under `key` does.
-pub spec fn shares_a_minute(db: State, key: ClaimKey, date: Date) -> Bool {
-  opaque
-
-  any other_key: ClaimKey {
-    other_key != key and db.claim_at(other_key)?.date == date and any id: Text {
-      any minute: Int {
-        db.counts_at(key, id, minute) and db.counts_at(other_key, id, minute)
-      }
-    }
-  }
-}
-
 fn is_counted_elsewhere(db: State, key: ClaimKey, date: Date) -> Bool {
-  claim result == shares_a_minute(db, key, date)
+  claim result == acceptance.shares_a_minute(db, key, date)
 
   keys = accepted_with(db, date, opened(db.claims.get(key) else return false).awarded_ids())
   own = counted_at(db, key)

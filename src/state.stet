@@ -11,16 +11,16 @@ import server/private_rows { Private }
 import server/saved_state
 import server/store
 import ../share/clock { Span }
-import ../share/eligibility { WaitLimit, is_eligible }
-import ../share/money { Currency, Rate, worth }
+import ../share/eligibility { WaitLimit }
+import ../share/money { Currency, Rate }
 import ../share/tally {
-  Presence, Tally, minutes_in, share_a_minute, counts, is_present, repeats, total_minutes,
-  repeats_a_minute,
+  Presence, minutes_in, share_a_minute, counts, is_present, repeats, repeats_a_minute,
 }
 import ../share/words { SavedName, is_blank, name_key }
+import ./acceptance
 import ./claim_row {
-  Assessment, Basis, Claim, ClaimIndexes, ClaimKey, Deduction, Doubling, Filed, Review, Visit,
-  is_deducted, is_flagged, was_there,
+  Assessment, Basis, Claim, ClaimIndexes, ClaimKey, Deduction, Doubling, Filed, Review, is_deducted,
+  is_flagged,
 }
 import ./claim_rules
 import ./doubles { Finding, needs_flag, place_at }

@@ -3,9 +3,10 @@
 
 import ../share/clock { span }
 import ../share/eligibility { Mark, Stretch, counted_minutes }
-import ../share/money { Money }
+import ../share/money { Money, worth }
 import ../share/status { Action, Status, status_after }
-import ./claim_row { Step }
+import ../share/tally { Tally }
+import ./claim_row { Step, Visit }
 import ./timetable { monday, tuesday }
 
 fn sample_state() -> State {
