@@ -88,7 +88,7 @@ pub spec fn is_in_turn(before: State, after: State, saved: Claim, award: Assessm
 
   every id: Text {
     every minute: Int {
-      is_taken = before.has_counted_for(saved.date, id, minute)
+      is_taken = before.counts_for_person(saved.date, id, minute)
         or any key: ClaimKey { counts_ahead(before, after, key, saved, id, minute) }
       award.allows_for(is_taken, id, minute)
     }

@@ -87,7 +87,7 @@ pub fn taken_on(db: State, user: User, date: Date) -> List<Presence> {
   claim every id: Text {
     every minute: Int {
       if user.role >= 1 {
-        is_present(result, id, minute) == db.has_counted_for(date, id, minute)
+        is_present(result, id, minute) == db.counts_for_person(date, id, minute)
       }
     }
   }
@@ -95,7 +95,7 @@ pub fn taken_on(db: State, user: User, date: Date) -> List<Presence> {
   prove every id: Text {
     every minute: Int {
       if user.role >= 1 {
-        is_taken(db, user, date, id, minute) == db.has_counted(date, id, minute)
+        is_taken(db, user, date, id, minute) == db.counts_for_entry(date, id, minute)
       }
     }
   }

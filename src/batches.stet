@@ -340,7 +340,7 @@ proof fn saves_in_turn(
 
   require every id: Text {
     every minute: Int {
-      is_present(counted, id, minute) == before.has_counted_for(date, id, minute)
+      is_present(counted, id, minute) == before.counts_for_person(date, id, minute)
     }
   }
 
@@ -388,7 +388,7 @@ proof fn saves_in_turn(
 
   prove every id: Text {
     every minute: Int {
-      if counts(own.award.tallies, id, minute) { not before.has_counted(date, id, minute) }
+      if counts(own.award.tallies, id, minute) { not before.counts_for_entry(date, id, minute) }
     }
   }
 }

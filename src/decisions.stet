@@ -115,7 +115,7 @@ proof fn saves_alone(before: State, after: State, key: ClaimKey, now: Claim, awa
   require acceptance.is_assessed(before, key.0, now.date, now.visits, award)
   require every id: Text {
     every minute: Int {
-      award.allows_for(before.has_counted_for(now.date, id, minute), id, minute)
+      award.allows_for(before.counts_for_person(now.date, id, minute), id, minute)
     }
   }
 
@@ -134,7 +134,7 @@ proof fn saves_alone(before: State, after: State, key: ClaimKey, now: Claim, awa
 
   prove every id: Text {
     every minute: Int {
-      if after.counts_at(key, id, minute) { not before.has_counted(now.date, id, minute) }
+      if after.counts_at(key, id, minute) { not before.counts_for_entry(now.date, id, minute) }
     }
   }
 }

@@ -1,12 +1,6 @@
 // What a join has to flag, and the tests behind the two rules on joins in `State.rules`.
 part of state
 
-// For proofs only: what joins have found on the claim under this key, whoever is asking.
-pub spec fn State.doublings_at(self, key: ClaimKey) -> List<Doubling> {
-  stored = @doublings.row(key) else return []
-  stored.read(private_rows.read_as(stored.owner)) else []
-}
-
 // Whether the claim under `key` counts this minute for this entry, and an earlier count of the same
 // person's has it too, on that claim or another.
 pub spec fn State.is_doubled(self, key: ClaimKey, id: Str, minute: Int) -> Bool {
@@ -113,12 +107,6 @@ pub fn State.findings(self, claims: [Filed], person_id: Str) -> List<Finding> {
 }
 
 // ## The rules
-
-fn doublings_on(db: State, key: ClaimKey) -> List<Doubling> {
-  claim identical(result, db.doublings_at(key))
-
-  opened(db.doublings.get(key) else return [])
-}
 
 fn are_joins_kept(before: State, after: State, user_id: Str, at: Moment) -> Bool {
   stay_joined = after.representatives.all_changes(before.representatives, (_, was, now) => {

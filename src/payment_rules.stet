@@ -1,23 +1,6 @@
 // The tests behind the rules on money in `State.rules`.
 part of state
 
-// For proofs only: what has been deducted from the claim under this key, whoever is asking.
-pub spec fn State.deductions_at(self, key: ClaimKey) -> List<Deduction> {
-  stored = @deductions.row(key) else return []
-  stored.read(private_rows.read_as(stored.owner)) else []
-}
-
-fn deductions_on(db: State, key: ClaimKey) -> List<Deduction> {
-  claim identical(result, db.deductions_at(key))
-
-  opened(db.deductions.get(key) else return [])
-}
-
-fn filed_at(db: State, key: ClaimKey) -> Filed? {
-  saved = opened(try db.claims.get(key))
-  Filed { key, saved, doublings: doublings_on(db, key), deductions: deductions_on(db, key) }
-}
-
 fn are_deductions_kept(before: State, after: State) -> Bool {
   after.deductions.all_changes(before.deductions, (key, _, now) => {
     now?.owner == key.0 and adds_one(deductions_on(before, key), deductions_on(after, key))
@@ -44,15 +27,6 @@ fn are_deductions_covered(before: State, after: State) -> Bool {
       and made.sum(it => it.amount) <= award.amount
       and made.sum(it => minutes_in(it.minutes)) <= award.minutes
   })
-}
-
-spec fn State.repayments_at(self, group_id: Str) -> List<Repayment> {
-  stored = @repayments.row(group_id) else return []
-  stored.read(private_rows.read_as(stored.owner)) else []
-}
-
-fn repayments_by(db: State, group_id: Str) -> List<Repayment> {
-  opened(db.repayments.get(group_id) else return [])
 }
 
 fn are_repayments_kept(before: State, after: State, user_id: Str, at: Moment) -> Bool {

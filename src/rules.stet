@@ -1,5 +1,5 @@
-// The tests behind `State.rules` and `State.invariants`. Each compares the State before a change
-// with the State after it.
+// The tests behind the store's rules on the hearing's record, on claims and on their reviews. Each
+// compares the State before a change with the State after it.
 part of state
 
 // The record is everything but people's names and the claims.
@@ -133,24 +133,6 @@ fn follows_record(before: State, after: State) -> Bool {
   })
 }
 
-// Whether the change has accepted the claim under `key` for this minute, before `saved`'s turn.
-pub spec fn counts_ahead(
-  before: State,
-  after: State,
-  key: ClaimKey,
-  saved: Claim,
-  id: Str,
-  minute: Int,
-) -> Bool {
-  opaque
-
-  before.claim_at(key)?.award is none
-    and after.claim_at(key) is some(other)
-    and other.date == saved.date
-    and other.turn < saved.turn
-    and other.counts(id, minute)
-}
-
 fn is_what_record_gives(
   before: State,
   after: State,
@@ -164,7 +146,8 @@ fn is_what_record_gives(
 
   attended = before.by_person(saved.attended())
   ids = award.tallies.map(tally => tally.representative_id)
-  taken = counted_for(before, saved.date, ids) + counted_ahead(before, after, saved, ids)
+  taken =
+    minutes_of_people(before, saved.date, ids) + minutes_in_earlier_turns(before, after, saved, ids)
   prove every id: Text {
     every minute: Int {
       is_present(attended, id, minute) == acceptance.attended(before, saved.visits, id, minute)
@@ -176,7 +159,7 @@ fn is_what_record_gives(
   prove every id in ids {
     every minute: Int {
       is_present(taken, id, minute)
-        == (before.has_counted_for(saved.date, id, minute)
+        == (before.counts_for_person(saved.date, id, minute)
           or any key: ClaimKey { counts_ahead(before, after, key, saved, id, minute) })
     }
   }
@@ -191,134 +174,6 @@ fn is_what_record_gives(
     and claim_rules.is_earned(award, attended, taken)
 }
 
-// Has each minute of this day that counts for one of these people, under any of their names.
-fn counted_for(db: State, date: Date, ids: [Text]) -> List<Presence> {
-  claim every id in ids {
-    every minute: Int {
-      is_present(result, id, minute) == db.has_counted_for(date, id, minute)
-    }
-  }
-
-  db.by_person(counted_on(db, date, with_joined(db, ids)))
-}
-
-// These people's ids, and every entry that has been joined to one of them.
-fn with_joined(db: State, ids: [Text]) -> List<Text> {
-  claim every id: Text {
-    if ids.has(db.person_at(id)) { result.has(id) }
-  }
-
-  ids + ids.flat_map(id => joined_to(db, id))
-}
-
-fn joined_to(db: State, kept_id: Str) -> List<Text> {
-  claim every id: Text {
-    result.has(id) == (db.representatives.row(id)?.joined_to == kept_id)
-  }
-
-  db.representatives.all_with_key(it => it.joined_to, kept_id).keys()
-}
-
-fn counted_ahead(before: State, after: State, saved: Claim, ids: [Text]) -> List<Presence> {
-  claim every id in ids {
-    every minute: Int {
-      is_present(result, id, minute)
-        == any key: ClaimKey { counts_ahead(before, after, key, saved, id, minute) }
-    }
-  }
-
-  keys = accepted_with(after, saved.date, ids)
-  prove every id in ids {
-    every minute: Int {
-      every key: ClaimKey {
-        if counts_ahead(before, after, key, saved, id, minute) { keys.has(key) }
-      }
-    }
-  }
-
-  var counted = List<Presence>()
-  for done, key in keys {
-    invariant every id: Text {
-      every minute: Int {
-        is_present(counted, id, minute)
-          == any i in 0..done { counts_ahead(before, after, keys[i], saved, id, minute) }
-      }
-    }
-
-    counted.append(counted_ahead_at(before, after, key, saved))
-  }
-
-  counted
-}
-
-fn counted_ahead_at(before: State, after: State, key: ClaimKey, saved: Claim) -> List<Presence> {
-  claim every id: Text {
-    every minute: Int {
-      is_present(result, id, minute) == counts_ahead(before, after, key, saved, id, minute)
-    }
-  }
-
-  if before.claims.get(key) is some(was) and opened(was).award is not none { return [] }
-  other = opened(after.claims.get(key) else return [])
-  if other.date != saved.date or other.turn >= saved.turn { return [] }
-  other.award?.counted() else []
-}
-
-// The day's accepted claims that have any of these ids. One change can accept hundreds of claims,
-// so a rule on each of them mustn't read all the rest.
-fn accepted_with(db: State, date: Date, ids: [Text]) -> List<ClaimKey> {
-  claim every key: ClaimKey {
-    result.has(key)
-      == (db.claim_at(key) is some(it)
-        and it.date == date
-        and any id in ids { it.awarded_ids().has(id) })
-  }
-
-  Set.of(ids.flat_map(id => awarded_to(db, date, id))).keys()
-}
-
-fn awarded_to(db: State, date: Date, id: Text) -> List<ClaimKey> {
-  claim every key: ClaimKey {
-    result.has(key)
-      == (db.claim_at(key) is some(it) and it.date == date and it.awarded_ids().has(id))
-  }
-
-  db.claims.all_with_key(it => it.awarded, (date, id)).keys()
-}
-
-// Has each of these ids' minutes that still counts on any group's accepted claim for this day.
-fn counted_on(db: State, date: Date, ids: [Text]) -> List<Presence> {
-  claim every id in ids {
-    every minute: Int {
-      is_present(result, id, minute) == db.has_counted(date, id, minute)
-    }
-  }
-
-  keys = accepted_with(db, date, ids)
-  var counted = List<Presence>()
-  for done, key in keys {
-    invariant every id: Text {
-      every minute: Int {
-        is_present(counted, id, minute) == any i in 0..done { db.counts_at(keys[i], id, minute) }
-      }
-    }
-
-    counted.append(counted_at(db, key))
-  }
-
-  counted
-}
-
-fn counted_at(db: State, key: ClaimKey) -> List<Presence> {
-  claim every id: Text {
-    every minute: Int {
-      is_present(result, id, minute) == db.counts_at(key, id, minute)
-    }
-  }
-
-  filed_at(db, key)?.counted() else []
-}
-
 fn counts_once(before: State, after: State) -> Bool {
   after.claims.all_changes(before.claims, (key, _, now) => {
     saved = opened(now else return true)
@@ -330,13 +185,7 @@ fn counts_once(before: State, after: State) -> Bool {
 fn is_counted_elsewhere(db: State, key: ClaimKey, date: Date) -> Bool {
   claim result == acceptance.shares_a_minute(db, key, date)
 
-  keys = accepted_with(db, date, opened(db.claims.get(key) else return false).awarded_ids())
-  own = counted_at(db, key)
-  keys.any(other_key => other_key != key and share_a_minute(own, counted_at(db, other_key)))
-}
-
-// The rules have to read every group's claims. A claim in main.stet stops anything else from
-// calling this.
-fn opened<T: Copy>(stored: Private<T>) -> T {
-  stored.read(private_rows.read_as(stored.owner)) else panic("its owner can read it")
+  keys = claims_with_any_entry(db, date, opened(db.claims.get(key) else return false).awarded_ids())
+  own = minutes_on_claim(db, key)
+  keys.any(other_key => other_key != key and share_a_minute(own, minutes_on_claim(db, other_key)))
 }

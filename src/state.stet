@@ -3,6 +3,8 @@
 part rules
 part join_rules
 part payment_rules
+part counted_minutes
+part opened_rows
 
 import json { Json }
 import time { Date }
@@ -128,39 +130,8 @@ pub fn State.basis(self, group_id: Str, date: Date) -> Basis {
   Basis { sittings: @sittings_on(date), topic_ids, wait_limit: @terms.wait_limit }
 }
 
-// For proofs only: the claim that's saved under this key, whoever is asking.
-pub spec fn State.claim_at(self, key: ClaimKey) -> Claim? {
-  stored = try @claims.row(key)
-  try stored.read(private_rows.read_as(stored.owner))
-}
-
 // For proofs only: the person that this entry in the register stands for.
 pub spec fn State.person_at(self, id: Str) -> Text { @representatives.row(id)?.joined_to else id }
-
-// Whether any group's accepted claim counts this minute for this person, under any of their names.
-pub spec fn State.has_counted_for(self, date: Date, person_id: Str, minute: Int) -> Bool {
-  opaque
-
-  any id: Text {
-    @person_at(id) == person_id and @has_counted(date, id, minute)
-  }
-}
-
-// Whether any group's accepted claim counts this minute for this entry.
-pub spec fn State.has_counted(self, date: Date, id: Str, minute: Int) -> Bool {
-  opaque
-
-  any key: ClaimKey { @claim_at(key)?.date == date and @counts_at(key, id, minute) }
-}
-
-// Whether the claim under this key was accepted for this minute, and it hasn't been deducted there.
-pub spec fn State.counts_at(self, key: ClaimKey, id: Str, minute: Int) -> Bool {
-  opaque
-
-  @claim_at(key) is some(saved)
-    and saved.counts(id, minute)
-    and not is_deducted(@deductions_at(key), id, minute)
-}
 
 pub fn State.representative_name(self, id: Str) -> SavedName {
   @representatives.get(@person(id))?.name else panic("nobody is removed from the register")
