@@ -66,7 +66,7 @@ Two words have a narrow meaning here. A minute *counts* on a claim if the claim 
 - Confirming accepts every claim that the page sends, in that order and for the minutes, amount and currency that it sends, or else changes nothing. Each has to be unchanged, and still handed in for that day. No other claim changes, and the reply has the right number and total.
 - Only tested: which lists are too long, the list's order, its notes and former representatives, which claims go apart and why, that the list's figures are right and so aren't refused, and the number that still wait.
 
-**Payments** (src/payments.stet, balances.stet and balance_rules.stet). An *item* is an accepted claim, a deduction or a repayment.
+**Payments** (src/payments.stet, balances.stet and balance_spec.stet). An *item* is an accepted claim, a deduction or a repayment.
 - Every cent is accounted for once. A group's accepted claims, less deductions, plus repayments, equal what its runs have paid, plus what's waiting or held.
 - The Payments screen is sent every item that its reader may see, in the right list and with its saved amount. Each total is the sum of its items.
 - A claim is held just when it hasn't been in a run and has an open flag. Its deductions are held with it, and nothing else is.
@@ -120,7 +120,7 @@ test/large_day.mjs checks the same two seconds for listing and accepting 200 cla
 ## The code
 
 - share/ has what both sides use. Start at share/eligibility.stet, which says which minutes count.
-- src/ is the server. state.stet, claim_row.stet and payment_rows.stet are the saved data, rules.stet, claim_rules.stet, join_rules.stet and payment_rules.stet are the rules on it, and access.stet says who may see and do what. balances.stet works out each group's money. privacy.stet, its lemmas and balance_rules.stet are only proofs.
+- src/ is the server. state.stet, claim_row.stet and payment_rows.stet are the saved data, rules.stet, claim_rules.stet, join_rules.stet and payment_rules.stet are the rules on it, and access.stet says who may see and do what. balances.stet works out each group's money. privacy.stet, its lemmas and balance_spec.stet are only proofs.
 - site/src/ is the page, with a file for each screen. The .tests files in src/ drive it as several people would.
 
 The page uses Stet's look, data_table, dialog, drafts, toasts, tabs, menus, tooltips and combobox. These parts were left out:

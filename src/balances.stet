@@ -1,6 +1,6 @@
 // Where each group's money stands. Only the items and their runs are saved, so every total is
 // worked out from the same list, and none can drift from it.
-part balance_rules
+part balance_spec
 
 import time { Date }
 import server/backend { User }

@@ -2,6 +2,21 @@
 // compares the State before a change with the State after it.
 part of state
 
+// ## Names, and the hearing's record
+
+// An earlier build may have saved a blank one, which can stay until it's changed.
+fn are_names_visible(before: State, after: State) -> Bool {
+  (after.terms.title == before.terms.title or not is_blank(after.terms.title))
+    and after.names.all_new_values(before.names, name => name, name => not is_blank(name))
+    and after.topics.all_new_values(before.topics, it => it.name, name => not is_blank(name))
+    and after.groups.all_new_values(before.groups, it => it.name, name => not is_blank(name))
+    and after.representatives.all_new_values(
+      before.representatives,
+      it => it.name,
+      name => not is_blank(name),
+    )
+}
+
 // The record is everything but people's names and the claims.
 fn is_record_untouched(before: State, after: State) -> Bool {
   // A new table won't compile until it's listed here.
@@ -38,19 +53,6 @@ fn is_record_untouched(before: State, after: State) -> Bool {
     and paid.all_changes(before.paid, (_, _, _) => false)
 }
 
-// An earlier build may have saved a blank one, which can stay until it's changed.
-fn are_names_visible(before: State, after: State) -> Bool {
-  (after.terms.title == before.terms.title or not is_blank(after.terms.title))
-    and after.names.all_new_values(before.names, name => name, name => not is_blank(name))
-    and after.topics.all_new_values(before.topics, it => it.name, name => not is_blank(name))
-    and after.groups.all_new_values(before.groups, it => it.name, name => not is_blank(name))
-    and after.representatives.all_new_values(
-      before.representatives,
-      it => it.name,
-      name => not is_blank(name),
-    )
-}
-
 fn is_logged(before: State, after: State, user_id: Str) -> Bool {
   has_new_line = after.sittings.all_changes(before.sittings, (key, was, became) => {
     after.amendments.all().under(key.0).keys().any(line_key => {
@@ -81,6 +83,8 @@ fn has_accepted_claim(db: State) -> Bool {
     .any(key => db.claims.get(key) is some(stored) and opened(stored).status is :accepted)
 }
 
+// ## Claims
+
 fn are_steps_allowed(before: State, after: State, user_id: Str, is_registrar: Bool) -> Bool {
   after.claims.all_changes(before.claims, (key, was, now) => {
     stored = now else return false
@@ -107,21 +111,6 @@ fn are_returns_in_sight(before: State, after: State) -> Bool {
       or earlier.status is :draft | :discarded
       or (earlier.status is :handed_in
         and not earlier.history.any(step => step.status is :returned))
-  })
-}
-
-// A review closes a flag, so it's a decision on the claim, and has to be of today's record.
-fn are_reviews_fair(before: State, after: State, user_id: Str) -> Bool {
-  after.reviews.all_changes(before.reviews, (key, _, now) => {
-    stored = now else return false
-    (review, saved) = (opened(stored), opened(before.claims.get((key.0, key.1)) else return false))
-    stored.owner == key.0
-      and saved.status is :accepted
-      and not saved.author_ids.has(user_id)
-      and review.by == user_id
-      and not is_blank(review.note)
-      and review.basis == before.basis(key.0, saved.date)
-      and review.doubling_count == doublings_on(before, (key.0, key.1)).size
   })
 }
 
@@ -174,6 +163,7 @@ fn is_what_record_gives(
     and claim_rules.is_earned(award, attended, taken)
 }
 
+// This one is behind `State.invariants`.
 fn counts_once(before: State, after: State) -> Bool {
   after.claims.all_changes(before.claims, (key, _, now) => {
     saved = opened(now else return true)
@@ -188,4 +178,21 @@ fn is_counted_elsewhere(db: State, key: ClaimKey, date: Date) -> Bool {
   keys = claims_with_any_entry(db, date, opened(db.claims.get(key) else return false).awarded_ids())
   own = minutes_on_claim(db, key)
   keys.any(other_key => other_key != key and share_a_minute(own, minutes_on_claim(db, other_key)))
+}
+
+// ## Reviews of a flag
+
+// A review closes a flag, so it's a decision on the claim, and has to be of today's record.
+fn are_reviews_fair(before: State, after: State, user_id: Str) -> Bool {
+  after.reviews.all_changes(before.reviews, (key, _, now) => {
+    stored = now else return false
+    (review, saved) = (opened(stored), opened(before.claims.get((key.0, key.1)) else return false))
+    stored.owner == key.0
+      and saved.status is :accepted
+      and not saved.author_ids.has(user_id)
+      and review.by == user_id
+      and not is_blank(review.note)
+      and review.basis == before.basis(key.0, saved.date)
+      and review.doubling_count == doublings_on(before, (key.0, key.1)).size
+  })
 }

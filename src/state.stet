@@ -194,9 +194,12 @@ pub State is saved_state.Stored {
   staff_role = Role.registrar.rank()  // The lowest rank for an export that takes `Staff`.
 
   // These run after every change, whichever mutation, job or sign-up made it. If one is broken,
-  // nothing is saved. Each `proved require` shows that no export ever breaks that rule.
+  // nothing is saved, and the log names the first. Each `proved require` shows that no export ever
+  // breaks that rule.
   fn rules(before: State, after: State, edit tx: saved_state.Tx) {
     is_registrar = tx.role >= Role.registrar.rank()
+
+    // ## Names, and the hearing's record (rules.stet)
 
     only_own_name = after.names.all_changes(before.names, (id, _, _) => id == tx.user_id)
     kept_name =
@@ -214,6 +217,12 @@ pub State is saved_state.Stored {
     is_in_log = is_logged(before, after, tx.user_id)
     kept_log = tx.keeps_rule("the timetable's log has every change", is_in_log)
     proved require kept_log
+
+    is_intact = keeps_what_claims_refer_to(before, after)
+    kept_intact = tx.keeps_rule("a claim keeps its currency, its group and its people", is_intact)
+    proved require kept_intact
+
+    // ## Claims (rules.stet)
 
     are_accepted_fixed =
       after.claims.all_old_rows(before.claims, row => opened(row).status is not :accepted)
@@ -235,17 +244,11 @@ pub State is saved_state.Stored {
     kept_in_sight = tx.keeps_rule("a returned claim stays in the registrar's sight", is_in_sight)
     proved require kept_in_sight
 
-    is_intact = keeps_what_claims_refer_to(before, after)
-    kept_intact = tx.keeps_rule("a claim keeps its currency, its group and its people", is_intact)
-    proved require kept_intact
+    is_earned = follows_record(before, after)
+    kept_earned = tx.keeps_rule("a claim is accepted for just what the record gives", is_earned)
+    proved require kept_earned
 
-    is_lasting = are_joins_kept(before, after, tx.user_id, tx.now)
-    kept_joins = tx.keeps_rule("a join is never undone, and nor is what it has flagged", is_lasting)
-    proved require kept_joins
-
-    are_all_flagged = are_doubles_flagged(before, after)
-    kept_doubles = tx.keeps_rule("a join flags every count after a minute's first", are_all_flagged)
-    proved require kept_doubles
+    // ## Reviews of a flag (rules.stet)
 
     are_reviews_fixed = after.reviews.all_old_rows(before.reviews, _ => false)
     kept_reviews = tx.keeps_rule("a note on a flag never changes", are_reviews_fixed)
@@ -256,9 +259,17 @@ pub State is saved_state.Stored {
       tx.keeps_rule("a flag is reviewed impartially, and by today's record", is_impartial)
     proved require kept_impartial
 
-    is_earned = follows_record(before, after)
-    kept_earned = tx.keeps_rule("a claim is accepted for just what the record gives", is_earned)
-    proved require kept_earned
+    // ## Joins (join_rules.stet)
+
+    is_lasting = are_joins_kept(before, after, tx.user_id, tx.now)
+    kept_joins = tx.keeps_rule("a join is never undone, and nor is what it has flagged", is_lasting)
+    proved require kept_joins
+
+    are_all_flagged = are_doubles_flagged(before, after)
+    kept_doubles = tx.keeps_rule("a join flags every count after a minute's first", are_all_flagged)
+    proved require kept_doubles
+
+    // ## Deductions, repayments and runs (payment_rules.stet)
 
     are_deductions_fixed = are_deductions_kept(before, after)
     kept_deductions = tx.keeps_rule("a deduction never changes", are_deductions_fixed)
