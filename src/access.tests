@@ -3,25 +3,25 @@ import server/access_test { Customer }
 import server/scenarios { TestClient, anonymous }
 import server/two_worlds
 import ../share/words { Name }
-import ./account { joined, signed_in }
 import ./batches
 import ./claims { ClaimId, Version }
 import ./decisions { Offer }
 import ./deductions { deduct_as }
 import ./flags { Flag, flag_for, review_as }
 import ./groups { add_group, set_funding }
-import ./hearing { Hearing, Party, accept_as, add_party, offer_to, seen_by, set_up }
 import ./joins { id_on_list, join_as }
+import ./ledger
 import ./main { play }
 import ./payments { Outline, next_run, repay_as, run_as }
-import ./people { id_of, invited }
-import ./seats { seated }
+import ./people
+import ./representatives
+import ./seats
+import ./statements
 import ./terms { set_terms }
 import ./timetable { monday, record_day }
-import ./representatives
-import ./statements
 import ./worksheets
-import ./ledger
+import ./scenes/accounts { id_of, invited, joined, seated, signed_in }
+import ./scenes/hearing { Hearing, Party, accept_as, add_party, offer_to, seen_by, set_up }
 
 // This fails if a user can see or change what's another's, or use what's only for staff. It finds
 // each export by itself. What's listed as shared is the hearing's public record.

@@ -4,21 +4,22 @@ import server/scenarios { TestClient, kill, move_clock, start, wait }
 import ../share/clock { clock_text, clock_time }
 import ../share/tally { total_minutes }
 import ../share/words { Note }
-import ./account { signed_in }
 import ./claim_row { Step }
 import ./claims { Attendance, Sheet, Version }
 import ./deductions { deduct_as }
 import ./flags { flag_for, review_as }
-import ./hearing { Hearing, Party, accept_as, offer_to, seen_by }
 import ./joins { accepted, id_on_list, join_as, loss, water_hearing }
+import ./ledger
 import ./main { play }
 import ./payments { run_as }
-import ./people { id_of, invited }
+import ./people
+import ./representatives
+import ./statements
 import ./terms { set_terms }
 import ./timetable { correct_sitting, monday, record_day, tuesday }
-import ./ledger { rows }
-import ./statements { open_claim }
-import ./representatives
+import ./scenes/accounts { id_of, invited, signed_in }
+import ./scenes/hearing { Hearing, Party, accept_as, offer_to, seen_by }
+import ./scenes/screens { open_claim, rows }
 
 with scenarios
 

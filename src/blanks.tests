@@ -2,19 +2,20 @@
 import calls { Seen }
 import test_tabs { BrowserTab, css }
 import server/scenarios { TestClient, anonymous, checkpoint }
-import ./account { mailed_code, signed_in }
 import ./claims { ClaimId }
 import ./deductions { deduct_as }
-import ./hearing { Hearing, accept_as }
 import ./joins { Proposal, accepted, id_on_list, water_hearing }
 import ./ledger
 import ./main { play }
 import ./payments { run_as }
 import ./representatives
 import ./reset
-import ./statements { open_claim }
+import ./statements
 import ./terms
 import ./timetable { correct_sitting, monday }
+import ./scenes/accounts { mailed_code, signed_in }
+import ./scenes/hearing { Hearing, accept_as }
+import ./scenes/screens { open_claim }
 
 with scenarios, test_tabs
 

@@ -1,10 +1,10 @@
 import server/scenarios { anonymous, kill }
-import ./account { joined }
-import ./hearing { offer_to, set_up, seen_by }
-import ./main { play }
-import ./timetable { monday }
-import ./representatives
 import ./decisions
+import ./main { play }
+import ./representatives
+import ./timetable { monday }
+import ./scenes/accounts { joined }
+import ./scenes/hearing { offer_to, seen_by, set_up }
 
 with scenarios
 

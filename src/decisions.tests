@@ -1,12 +1,12 @@
 import tasks
 import server/scenarios
-import ./account { signed_in }
-import ./hearing { accept_as, offer_to, seen_by, set_up }
 import ./main { play }
-import ./people { id_of }
+import ./people
+import ./statements
 import ./terms { set_terms }
 import ./timetable { correct_sitting, monday, record_day, tuesday }
-import ./statements
+import ./scenes/accounts { id_of, signed_in }
+import ./scenes/hearing { accept_as, offer_to, seen_by, set_up }
 
 with scenarios
 

@@ -5,17 +5,18 @@ import test_tabs { css }
 import server/scenarios { TestClient, kill, start, wait }
 import ../share/money { Money }
 import ../share/words { Reason }
-import ./account { signed_in }
 import ./claims { ClaimId }
 import ./flags { flag_for, review_as }
 import ./groups { set_funding }
-import ./hearing { Hearing, Party, accept_as, offer_to }
 import ./joins { accepted, join_as, loss, proposed, water_hearing }
 import ./main { play }
-import ./people { id_of, invited }
+import ./people
+import ./statements
 import ./terms { set_terms }
 import ./timetable { correct_sitting, monday }
-import ./statements { open_claim, totals }
+import ./scenes/accounts { id_of, invited, signed_in }
+import ./scenes/hearing { Hearing, Party }
+import ./scenes/screens { open_claim, totals }
 
 with scenarios
 

@@ -1,15 +1,16 @@
 import test_tabs { css }
 import server/scenarios { TestClient, kill, start }
-import ./account { signed_in }
 import ./groups { set_funding }
-import ./hearing { Hearing, accept_as, set_up }
 import ./joins { accepted, water_hearing }
 import ./main { play }
-import ./people { id_of }
-import ./statements { open_claim, totals }
+import ./people
+import ./representatives
+import ./statements
 import ./terms { set_terms }
 import ./timetable { correct_sitting, monday, record_day, sitting_at, tuesday }
-import ./representatives
+import ./scenes/accounts { id_of, signed_in }
+import ./scenes/hearing { Hearing, accept_as, set_up }
+import ./scenes/screens { open_claim, totals }
 
 with scenarios
 

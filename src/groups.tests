@@ -1,9 +1,9 @@
 import test_tabs { css }
 import server/scenarios { TestClient }
 import ../share/words { Name }
-import ./account { joined, signed_in }
 import ./main { play }
 import ./timetable { monday, record_day, topic_id }
+import ./scenes/accounts { joined, signed_in }
 
 with scenarios
 

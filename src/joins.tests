@@ -5,17 +5,17 @@ import server/scenarios { TestClient, kill, start, wait }
 import ../share/clock { clock_text }
 import ../share/money { Money }
 import ../share/words { Name }
-import ./account { signed_in }
 import ./claims { ClaimId }
+import ./decisions
 import ./flags { Stage, flag_for, review_as }
-import ./hearing { Hearing, Party, accept_as, add_party, offer_to, seen_by }
+import ./ledger
 import ./main { play }
-import ./people { invited }
+import ./statements
 import ./terms { set_terms }
 import ./timetable { correct_sitting, monday, record_day, tuesday }
-import ./ledger
-import ./statements { open_claim, totals }
-import ./decisions
+import ./scenes/accounts { invited, signed_in }
+import ./scenes/hearing { Hearing, Party, accept_as, add_party, offer_to }
+import ./scenes/screens { open_claim, totals }
 
 with scenarios
 

@@ -1,17 +1,15 @@
-import test_tabs { BrowserTab, css, role }
-import text_search
-import unicode
-import server/scenarios { anonymous, wait }
-import ./account { joined }
+import test_tabs { css }
+import server/scenarios { anonymous }
+import ./decisions
 import ./deductions { deduct_as }
 import ./flags { review_as }
-import ./hearing { Hearing, accept_as, seen_by, set_up }
 import ./joins { water_hearing }
 import ./main { play }
 import ./payments { run_as }
-import ./statements { open_claim }
 import ./timetable { correct_sitting, monday, record_day, tuesday }
-import ./decisions
+import ./scenes/accounts { joined }
+import ./scenes/hearing { Hearing, accept_as, seen_by, set_up }
+import ./scenes/screens { check_search, open_claim, rows, search, toggle_column }
 
 with scenarios
 
@@ -30,10 +28,6 @@ pub fn busy_hearing() -> Hearing {
   registrar.send(Server.decisions.send_back(seen_by(registrar, returned), "She left at noon."))
   correct_sitting(registrar, monday, "09:00", "09:05-10:00 Water")
   hearing
-}
-
-pub fn rows(tab: BrowserTab, width: Int) -> List<Text> {
-  tab.texts(css("tbody td")).chunks(width).map(cells => cells.join(" | "))
 }
 
 test "a group's list has its own claims, and the registrar's has all but the drafts"
@@ -117,13 +111,6 @@ test "an accepted claim is unpaid, held or paid, on its screen and in the list" 
 
 // ## Searching
 
-// Gives the text of one column, in the rows that are found.
-pub fn search(tab: BrowserTab, words: Str, column: Int) -> List<Text> {
-  tab.type(css("input[type=search]"), words)
-  wait(1s)
-  tab.texts(css("tbody td:nth-child({column}):not([colspan])"))
-}
-
 test "a claim is found by its flag, its time, its amount and its run" with test_tabs {
   play(() => {
     Hearing { registrar, river, farm } = water_hearing(["Rosa"], ["Femi"])
@@ -139,19 +126,6 @@ test "a claim is found by its flag, its time, its amount and its run" with test_
     expect search(tab, "2 h", 2).has("River") and search(tab, "open", 2).is_empty()
     expect search(river.client.open_tab("/claims"), "Flagged", 3) == ["Rosa"]
   })
-}
-
-// Searches for each cell's text, and for `unseen` words that are only behind the cells. Each search
-// has to find just the rows that show all of its words.
-pub fn check_search(tab: BrowserTab, width: Int, unseen: [Text]) {
-  (all_rows, cells) = (rows(tab, width), tab.texts(css("tbody td")))
-  expect all_rows.size > 1
-  for typed in Set.of(cells + unseen) {
-    words = unicode.words(typed)
-    showing = all_rows.filter(row => words.all(word => text_search.contains(row, word)))
-    found = if search(tab, typed, 1).is_empty() { [] } else { rows(tab, width) }
-    expect (typed, found) == (typed, showing)
-  }
 }
 
 test "the search finds just the claims whose rows show its words" with test_tabs {
@@ -174,12 +148,6 @@ test "the search finds just the claims whose rows show its words" with test_tabs
     ]
     check_search(client.open_tab("/claims"), width, unseen)
   })
-}
-
-pub fn toggle_column(tab: BrowserTab, label: Str) {
-  tab.click("Columns")
-  tab.click(role(:checkbox, label))
-  tab.press("escape")
 }
 
 test "a column that's hidden isn't searched until it's shown again" with test_tabs {

@@ -8,19 +8,19 @@ import ../share/clock { clock_text }
 import ../share/money { Money }
 import ../share/tally { total_minutes }
 import ../share/words { Name }
-import ./account { signed_in }
 import ./batches { confirm }
 import ./claims { ClaimId }
 import ./deductions { deduct_as }
 import ./flags { Stage, flag_for, review_as }
 import ./groups { set_funding }
-import ./hearing { Party, accept_as, add_party }
 import ./joins { proposed }
+import ./ledger
 import ./main { play }
 import ./payments { repay_as, run_as }
 import ./terms { set_terms }
-import ./timetable { monday, record_day, topic_id }
-import ./ledger
+import ./timetable { monday, record_day }
+import ./scenes/accounts { signed_in }
+import ./scenes/hearing { Party, accept_as, add_party }
 
 // ## The model
 

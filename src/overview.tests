@@ -1,12 +1,12 @@
 // The first screen, as each kind of person sees it.
 import test_tabs { css }
 import server/scenarios
-import ./account { joined, signed_in }
 import ./ledger { busy_hearing }
 import ./main { play }
 import ./payments { mixed_hearing }
-import ./statements { totals }
 import ./timetable { topic_id }
+import ./scenes/accounts { joined, signed_in }
+import ./scenes/screens { totals }
 
 with scenarios, test_tabs
 

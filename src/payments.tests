@@ -4,22 +4,22 @@ import test_tabs { BrowserTab, css }
 import time { Date }
 import server/scenarios { TestClient, anonymous, kill, start, wait }
 import ../share/clock { clock_text }
-import ./account { joined }
 import ./balances { Item }
 import ./claims { ClaimId }
 import ./deductions { deduct_as }
 import ./flags { flag_for, review_as }
 import ./groups { Details, set_funding }
-import ./hearing { Hearing, Party, accept_as, add_party }
 import ./joins { accepted, id_on_list, join_as, loss, water_hearing }
+import ./ledger
 import ./main { play }
-import ./people { invited }
+import ./representatives
+import ./statements
 import ./terms { set_terms }
 import ./timetable { correct_sitting, monday, record_day, topic_id, tuesday }
-import ./ledger { rows }
-import ./representatives
-import ./statements { open_claim, totals }
 import ./topics
+import ./scenes/accounts { invited, joined }
+import ./scenes/hearing { Hearing, Party, accept_as }
+import ./scenes/screens { open_claim, rows, totals }
 
 with scenarios
 

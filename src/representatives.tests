@@ -1,10 +1,9 @@
 import test_tabs { css }
 import server/scenarios
-import ./account { signed_in }
 import ./groups { add_group }
-import ./hearing { accept_as, offer_to, set_up }
 import ./main { play }
-import ./seats { seated }
+import ./scenes/accounts { seated, signed_in }
+import ./scenes/hearing { accept_as, offer_to, set_up }
 
 with scenarios
 

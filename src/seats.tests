@@ -1,19 +1,12 @@
 import test_tabs { css }
-import server/scenarios { TestClient, anonymous, checkpoint }
-import ./account { joined, mailed_code, signed_in }
+import server/scenarios { anonymous, checkpoint }
 import ./groups { add_group }
 import ./main { play }
-import ./people { id_of, invited }
+import ./people
 import ./reset
+import ./scenes/accounts { id_of, invited, joined, mailed_code, seated, signed_in }
 
 with scenarios
-
-// Returns someone who has joined, and whom the registrar has put in the group.
-pub fn seated(registrar: TestClient, name: Str, group_id: Str) -> TestClient {
-  person = joined(name)
-  registrar.send(Server.seats.add(group_id, id_of(registrar, name)))
-  person
-}
 
 test "the registrar puts people in a group, and takes one out" with test_tabs {
   play(() => {

@@ -1,20 +1,15 @@
-import test_tabs { BrowserTab, css }
-import server/scenarios { TestClient }
+import test_tabs { css }
+import server/scenarios
 import ../share/words { Reason }
-import ./account { signed_in }
-import ./hearing { accept_as, seen_by, set_up }
 import ./main { play }
-import ./people { id_of, invited }
-import ./timetable { tuesday }
+import ./people
 import ./representatives
+import ./timetable { tuesday }
+import ./scenes/accounts { id_of, invited, signed_in }
+import ./scenes/hearing { accept_as, seen_by, set_up }
+import ./scenes/screens { open_claim, totals }
 
 with scenarios, test_tabs
-
-pub fn open_claim(client: TestClient, id: ClaimId) -> BrowserTab {
-  client.open_tab("/claims/{id.group_id}/{id.number}")
-}
-
-pub fn totals(tab: BrowserTab) -> List<Text> { tab.texts(css(".stats dt + dd")) }
 
 test "a claim's screen marks and adds up every minute" {
   play(() => {

@@ -2,10 +2,9 @@ import test_tabs { BrowserTab, css }
 import server/scenarios { TestClient, wait }
 import ../share/clock { at, clock_text }
 import ../share/words { Name }
-import ./account { joined, signed_in }
 import ./main { play }
-import ./people { invited }
 import ./terms { set_terms }
+import ./scenes/accounts { invited, joined, signed_in }
 
 with scenarios
 

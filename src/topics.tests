@@ -1,7 +1,7 @@
 import test_tabs { css }
 import server/scenarios
-import ./account { joined, signed_in }
 import ./main { play }
+import ./scenes/accounts { joined, signed_in }
 
 with scenarios, test_tabs
 

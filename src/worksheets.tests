@@ -1,12 +1,12 @@
 // A claim's whole life, through the page.
 import test_tabs { BrowserTab, css }
 import server/scenarios { becomes_true, wait }
-import ./hearing { Party, accept_as, offer_to, seen_by, set_up }
 import ./claims { ClaimId }
 import ./main { play }
-import ./statements { open_claim, totals }
 import ./terms { set_terms }
 import ./timetable { correct_sitting, monday }
+import ./scenes/hearing { Party, accept_as, offer_to, seen_by, set_up }
+import ./scenes/screens { open_claim, totals }
 
 with scenarios, test_tabs
 

@@ -2,16 +2,15 @@
 import calls { Edit, Seen }
 import time { Date }
 import server/scenarios { TestClient }
-import ../share/clock { at }
-import ../share/words { Name }
-import ./account { signed_in }
-import ./claims { Attendance, ClaimId, Sheet, Version }
-import ./decisions { Offer }
-import ./groups { add_group }
-import ./seats { seated }
-import ./timetable { monday, record_day }
-import ./representatives
-import ./statements
+import ../../share/clock { at }
+import ../../share/words { Name }
+import ../claims { Attendance, ClaimId, Sheet, Version }
+import ../decisions { Offer }
+import ../groups { add_group }
+import ../representatives
+import ../statements
+import ../timetable { monday, record_day }
+import ./accounts { seated, signed_in }
 
 pub data Party { client: TestClient, group_id: Text }
 pub data Hearing { registrar: TestClient, river: Party, farm: Party }
