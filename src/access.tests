@@ -8,7 +8,6 @@ import ./claims { ClaimId, Version }
 import ./decisions { Offer }
 import ./deductions { deduct_as }
 import ./flags { Flag, flag_for, review_as }
-import ./groups { add_group, set_funding }
 import ./joins { id_on_list, join_as }
 import ./ledger
 import ./main { play }
@@ -17,11 +16,10 @@ import ./people
 import ./representatives
 import ./seats
 import ./statements
-import ./terms { set_terms }
-import ./timetable { monday, record_day }
 import ./worksheets
 import ./scenes/accounts { id_of, invited, joined, seated, signed_in }
 import ./scenes/hearing { Hearing, Party, accept_as, add_party, offer_to, seen_by, set_up }
+import ./scenes/record { add_group, monday, record_day, set_funding, set_terms }
 
 // This fails if a user can see or change what's another's, or use what's only for staff. It finds
 // each export by itself. What's listed as shared is the hearing's public record.

@@ -15,10 +15,9 @@ import ./payments { run_as }
 import ./people
 import ./representatives
 import ./statements
-import ./terms { set_terms }
-import ./timetable { correct_sitting, monday, record_day, tuesday }
 import ./scenes/accounts { id_of, invited, signed_in }
 import ./scenes/hearing { Hearing, Party, accept_as, offer_to, seen_by }
+import ./scenes/record { correct_sitting, monday, record_day, set_terms, tuesday }
 import ./scenes/screens { open_claim, rows }
 
 with scenarios

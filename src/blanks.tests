@@ -12,9 +12,10 @@ import ./representatives
 import ./reset
 import ./statements
 import ./terms
-import ./timetable { correct_sitting, monday }
+import ./timetable
 import ./scenes/accounts { mailed_code, signed_in }
 import ./scenes/hearing { Hearing, accept_as }
+import ./scenes/record { correct_sitting, monday }
 import ./scenes/screens { open_claim }
 
 with scenarios, test_tabs

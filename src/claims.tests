@@ -2,9 +2,9 @@ import server/scenarios { anonymous, kill }
 import ./decisions
 import ./main { play }
 import ./representatives
-import ./timetable { monday }
 import ./scenes/accounts { joined }
 import ./scenes/hearing { offer_to, seen_by, set_up }
+import ./scenes/record { monday }
 
 with scenarios
 

@@ -3,10 +3,9 @@ import server/scenarios
 import ./main { play }
 import ./people
 import ./statements
-import ./terms { set_terms }
-import ./timetable { correct_sitting, monday, record_day, tuesday }
 import ./scenes/accounts { id_of, signed_in }
 import ./scenes/hearing { accept_as, offer_to, seen_by, set_up }
+import ./scenes/record { correct_sitting, monday, record_day, set_terms, tuesday }
 
 with scenarios
 

@@ -7,15 +7,13 @@ import ../share/money { Money }
 import ../share/words { Reason }
 import ./claims { ClaimId }
 import ./flags { flag_for, review_as }
-import ./groups { set_funding }
 import ./joins { accepted, join_as, loss, proposed, water_hearing }
 import ./main { play }
 import ./people
 import ./statements
-import ./terms { set_terms }
-import ./timetable { correct_sitting, monday }
 import ./scenes/accounts { id_of, invited, signed_in }
 import ./scenes/hearing { Hearing, Party }
+import ./scenes/record { correct_sitting, monday, set_funding, set_terms }
 import ./scenes/screens { open_claim, totals }
 
 with scenarios

@@ -2,7 +2,7 @@ import ../share/clock { span }
 import ../share/eligibility { Stretch }
 import ../share/tally { Tally }
 import ./claim_row { Assessment, Basis, Step }
-import ./timetable { monday }
+import ./scenes/record { monday }
 
 // A claim that counts 09:00–10:00 for this entry.
 fn accepted(id: Str, turn: Int, after: Duration) -> Claim {

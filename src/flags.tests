@@ -1,15 +1,16 @@
 import test_tabs { css }
 import server/scenarios { TestClient, kill, start }
-import ./groups { set_funding }
 import ./joins { accepted, water_hearing }
 import ./main { play }
 import ./people
 import ./representatives
 import ./statements
-import ./terms { set_terms }
-import ./timetable { correct_sitting, monday, record_day, sitting_at, tuesday }
+import ./timetable
 import ./scenes/accounts { id_of, signed_in }
 import ./scenes/hearing { Hearing, accept_as, set_up }
+import ./scenes/record {
+  correct_sitting, monday, record_day, set_funding, set_terms, sitting_at, tuesday,
+}
 import ./scenes/screens { open_claim, totals }
 
 with scenarios

@@ -1,22 +1,10 @@
 import test_tabs { css }
-import server/scenarios { TestClient }
-import ../share/words { Name }
+import server/scenarios
 import ./main { play }
-import ./timetable { monday, record_day, topic_id }
 import ./scenes/accounts { joined, signed_in }
+import ./scenes/record { add_group, monday, record_day, topic_id }
 
 with scenarios
-
-pub fn add_group(registrar: TestClient, name: Name, funded: [Str]) -> Text {
-  topic_ids = funded.map(topic => topic_id(registrar, topic))
-  registrar.send(Server.groups.add(Details { name, topic_ids }))
-}
-
-pub fn set_funding(registrar: TestClient, id: Str, funded: [Str]) {
-  saved = registrar.send(Server.groups.one(id)).details
-  changed = Details { ..saved, topic_ids: funded.map(topic => topic_id(registrar, topic)) }
-  _ = registrar.send(Server.groups.change(id, Edit.of(saved, changed)))
-}
 
 test "the registrar adds a group, and changes its funding" with test_tabs {
   play(() => {

@@ -11,10 +11,9 @@ import ./flags { Stage, flag_for, review_as }
 import ./ledger
 import ./main { play }
 import ./statements
-import ./terms { set_terms }
-import ./timetable { correct_sitting, monday, record_day, tuesday }
 import ./scenes/accounts { invited, signed_in }
 import ./scenes/hearing { Hearing, Party, accept_as, add_party, offer_to }
+import ./scenes/record { correct_sitting, monday, record_day, set_terms, tuesday }
 import ./scenes/screens { open_claim, totals }
 
 with scenarios

@@ -6,9 +6,9 @@ import ./flags { review_as }
 import ./joins { water_hearing }
 import ./main { play }
 import ./payments { run_as }
-import ./timetable { correct_sitting, monday, record_day, tuesday }
 import ./scenes/accounts { joined }
 import ./scenes/hearing { Hearing, accept_as, seen_by, set_up }
+import ./scenes/record { correct_sitting, monday, record_day, tuesday }
 import ./scenes/screens { check_search, open_claim, rows, search, toggle_column }
 
 with scenarios

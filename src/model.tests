@@ -12,15 +12,14 @@ import ./batches { confirm }
 import ./claims { ClaimId }
 import ./deductions { deduct_as }
 import ./flags { Stage, flag_for, review_as }
-import ./groups { set_funding }
 import ./joins { proposed }
 import ./ledger
 import ./main { play }
 import ./payments { repay_as, run_as }
-import ./terms { set_terms }
-import ./timetable { monday, record_day }
+import ./timetable
 import ./scenes/accounts { signed_in }
 import ./scenes/hearing { Party, accept_as, add_party }
+import ./scenes/record { monday, record_day, set_funding, set_terms }
 
 // ## The model
 

@@ -4,8 +4,8 @@ import server/scenarios
 import ./ledger { busy_hearing }
 import ./main { play }
 import ./payments { mixed_hearing }
-import ./timetable { topic_id }
 import ./scenes/accounts { joined, signed_in }
+import ./scenes/record { topic_id }
 import ./scenes/screens { totals }
 
 with scenarios, test_tabs

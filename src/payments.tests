@@ -8,17 +8,18 @@ import ./balances { Item }
 import ./claims { ClaimId }
 import ./deductions { deduct_as }
 import ./flags { flag_for, review_as }
-import ./groups { Details, set_funding }
+import ./groups { Details }
 import ./joins { accepted, id_on_list, join_as, loss, water_hearing }
 import ./ledger
 import ./main { play }
 import ./representatives
 import ./statements
-import ./terms { set_terms }
-import ./timetable { correct_sitting, monday, record_day, topic_id, tuesday }
 import ./topics
 import ./scenes/accounts { invited, joined }
 import ./scenes/hearing { Hearing, Party, accept_as }
+import ./scenes/record {
+  correct_sitting, monday, record_day, set_funding, set_terms, topic_id, tuesday,
+}
 import ./scenes/screens { open_claim, rows, totals }
 
 with scenarios

@@ -1,10 +1,10 @@
 import test_tabs
 import server/scenarios { anonymous, checkpoint }
-import ./groups { add_group }
 import ./main { play }
 import ./people
 import ./reset
 import ./scenes/accounts { id_of, invited, mailed_code, signed_in }
+import ./scenes/record { add_group }
 import ./scenes/screens { check_search, toggle_column }
 
 test "an admin invites someone as a registrar, demotes them, and disables them"

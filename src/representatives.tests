@@ -1,9 +1,9 @@
 import test_tabs { css }
 import server/scenarios
-import ./groups { add_group }
 import ./main { play }
 import ./scenes/accounts { seated, signed_in }
 import ./scenes/hearing { accept_as, offer_to, set_up }
+import ./scenes/record { add_group }
 
 with scenarios
 

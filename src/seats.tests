@@ -1,10 +1,11 @@
 import test_tabs { css }
 import server/scenarios { anonymous, checkpoint }
-import ./groups { add_group }
+import ./groups
 import ./main { play }
 import ./people
 import ./reset
 import ./scenes/accounts { id_of, invited, joined, mailed_code, seated, signed_in }
+import ./scenes/record { add_group }
 
 with scenarios
 

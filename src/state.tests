@@ -7,7 +7,7 @@ import ../share/money { Money, worth }
 import ../share/status { Action, Status, status_after }
 import ../share/tally { Tally }
 import ./claim_row { Step, Visit }
-import ./timetable { monday, tuesday }
+import ./scenes/record { monday, tuesday }
 
 fn sample_state() -> State {
   var sample = State {}

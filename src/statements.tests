@@ -4,9 +4,9 @@ import ../share/words { Reason }
 import ./main { play }
 import ./people
 import ./representatives
-import ./timetable { tuesday }
 import ./scenes/accounts { id_of, invited, signed_in }
 import ./scenes/hearing { accept_as, seen_by, set_up }
+import ./scenes/record { tuesday }
 import ./scenes/screens { open_claim, totals }
 
 with scenarios, test_tabs

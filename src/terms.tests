@@ -1,16 +1,10 @@
 import test_tabs { css }
-import server/scenarios { TestClient }
+import server/scenarios
 import ./main { play }
 import ./scenes/accounts { joined, signed_in }
+import ./scenes/record { set_terms }
 
 with scenarios, test_tabs
-
-pub fn set_terms(registrar: TestClient, make_change: fn(edit Terms)) {
-  saved = registrar.send(Server.terms.current())
-  var changed = copy saved
-  make_change(edit changed)
-  _ = registrar.send(Server.terms.change(Edit.of(saved, changed)))
-}
 
 test "the registrar sets the terms, and a participant reads them" {
   play(() => {

@@ -1,44 +1,13 @@
 import test_tabs { BrowserTab, css }
 import server/scenarios { TestClient, wait }
 import ../share/clock { at, clock_text }
-import ../share/words { Name }
 import ./main { play }
-import ./terms { set_terms }
 import ./scenes/accounts { invited, joined, signed_in }
+import ./scenes/record {
+  correct_sitting, monday, record_day, set_terms, sitting_at, topic_id, tuesday,
+}
 
 with scenarios
-
-// Scenes start on 1 March 2027, just after 09:00 UTC, so these days have passed.
-pub const monday = Date { year: 2027, month: 2, day: 22 }
-pub const tuesday = Date { year: 2027, month: 2, day: 23 }
-
-// Finds the topic with this name, or else adds it.
-pub fn topic_id(registrar: TestClient, name: Name) -> Text {
-  found = registrar.send(Server.topics.list()).first_where(topic => topic.name == name)
-  found?.id else registrar.send(Server.topics.add(name))
-}
-
-// Reads a line such as "09:00-10:30 Water".
-fn entry_for(registrar: TestClient, line: Str) -> Entry {
-  Entry { topic_id: topic_id(registrar, line[12..]), from: at(line[..5]), to: at(line[6..11]) }
-}
-
-pub fn record_day(registrar: TestClient, date: Date, lines: [Str]) {
-  for line in lines {
-    registrar.send(Server.timetable.record(date, entry_for(registrar, line)))
-  }
-}
-
-pub fn sitting_at(client: TestClient, date: Date, start: Str) -> Sitting {
-  sittings = client.send(Server.timetable.day(date)).sittings
-  sittings.first_where(it => it.entry.from == at(start)) else panic("none starts then")
-}
-
-pub fn correct_sitting(registrar: TestClient, date: Date, start: Str, line: Str) {
-  sitting = sitting_at(registrar, date, start)
-  change = Edit.of(sitting.entry, entry_for(registrar, line))
-  _ = registrar.send(Server.timetable.correct(date, sitting.id, change, "Checked the transcript."))
-}
 
 test "topics may be heard together, but one can't overlap itself or end before it starts" {
   play(() => {

@@ -3,9 +3,8 @@ import test_tabs { BrowserTab, css }
 import server/scenarios { becomes_true, wait }
 import ./claims { ClaimId }
 import ./main { play }
-import ./terms { set_terms }
-import ./timetable { correct_sitting, monday }
 import ./scenes/hearing { Party, accept_as, offer_to, seen_by, set_up }
+import ./scenes/record { correct_sitting, monday, set_terms }
 import ./scenes/screens { open_claim, totals }
 
 with scenarios, test_tabs

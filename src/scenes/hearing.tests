@@ -6,11 +6,10 @@ import ../../share/clock { at }
 import ../../share/words { Name }
 import ../claims { Attendance, ClaimId, Sheet, Version }
 import ../decisions { Offer }
-import ../groups { add_group }
 import ../representatives
 import ../statements
-import ../timetable { monday, record_day }
 import ./accounts { seated, signed_in }
+import ./record { add_group, monday, record_day }
 
 pub data Party { client: TestClient, group_id: Text }
 pub data Hearing { registrar: TestClient, river: Party, farm: Party }
