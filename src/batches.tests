@@ -8,7 +8,7 @@ import ./claim_row { Step }
 import ./claims { Attendance, Sheet, Version }
 import ./deductions { deduct_as }
 import ./flags { flag_for, review_as }
-import ./joins { accepted, id_on_list, join_as, loss, water_hearing }
+import ./joins { hand_in_and_accept, id_on_list, join_as, loss, water_hearing }
 import ./ledger
 import ./main { play }
 import ./payments { run_as }
@@ -129,7 +129,7 @@ test "a claim with no eligible minutes is listed apart, and others aren't listed
 fn overlapping_day() -> Hearing {
   hearing = two_days()
   Hearing { registrar, river, farm } = hearing
-  _ = accepted(registrar, river, ["09:00-09:30 Rosa"])
+  _ = hand_in_and_accept(registrar, river, ["09:00-09:30 Rosa"])
   _ = farm.hand_in(["09:00-10:00 Rosa", "09:00-10:00 Gil"])
   _ = river.hand_in(["09:15-09:45 Rosa"])
   _ = river.hand_in(["09:00-10:12 Rosa", "09:30-10:06 Tom"])
@@ -255,7 +255,7 @@ test "none is accepted if one of the claims, or its figures, has changed" {
       }
       "returned" => other.send(Server.decisions.send_back(version, "She left at 11."))
       "accepted" => accept_as(other, femis)
-      "overlap" => _ = accepted(other, farm, ["10:59-11:00 Rosa"])
+      "overlap" => _ = hand_in_and_accept(other, farm, ["10:59-11:00 Rosa"])
       else => join_as(other, farm, "Femi", "Rosa")
     }
 
@@ -324,7 +324,7 @@ test "a join flags the claim that was accepted later, whichever way each was acc
 test "minutes that a deduction has freed go to the claims on the list, in turn" {
   play(() => {
     Hearing { registrar, river, farm } = water_hearing(["Rosa"], ["Rosa"])
-    first = accepted(registrar, river, ["09:00-11:00 Rosa"])
+    first = hand_in_and_accept(registrar, river, ["09:00-11:00 Rosa"])
     correct_sitting(registrar, monday, "09:00", "09:00-10:00 Water")
     expect deduct_as(registrar, first) == 50.00
     correct_sitting(registrar, monday, "09:00", "09:00-11:00 Water")
@@ -566,12 +566,6 @@ test "a list that's too long is refused with advice, and none is accepted" with 
 
 // ## Claims that need a look
 
-fn hand_in_noted(party: Party, lines: [Str], note: Note) -> ClaimId {
-  id = party.client.send(Server.claims.start(monday, Sheet { ..party.sheet(lines), note }))
-  party.client.send(Server.claims.hand_in(seen_by(party.client, id)))
-  id
-}
-
 fn take_off_list(registrar: TestClient, party: Party, name: Str) {
   registrar.send(Server.representatives.remove(party.group_id, id_on_list(party, name)))
 }
@@ -580,10 +574,10 @@ test "the list shows a claim's note, and who has left its group, and still accep
     with test_tabs {
   play(() => {
     Hearing { registrar, river, farm } = two_days()
-    _ = hand_in_noted(river, ["09:00-11:00 Tom"], "Do not accept yet")
+    _ = river.hand_in(["09:00-11:00 Tom"], note: "Do not accept yet")
     _ = (
       river.hand_in(["09:00-10:00 Rosa"]),
-      hand_in_noted(farm, ["09:00-09:30 Femi"], "Came by bus"),
+      farm.hand_in(["09:00-09:30 Femi"], note: "Came by bus"),
     )
     take_off_list(registrar, river, "Tom")
     tab = open_list(registrar)
@@ -607,7 +601,7 @@ test "a claim that needs a look is counted even if it's on a later page" with te
     }
 
     has_note = each(true, false)
-    _ = hand_in_noted(river, ["09:00-10:00 Tom"], if has_note { "Check this one" } else { "" })
+    _ = river.hand_in(["09:00-10:00 Tom"], note: if has_note { "Check this one" } else { "" })
     tab = open_list(registrar)
     expect tab.is_visible("1 claim needs a look.") == has_note
     expect tab.screen().contains("a look") == has_note
@@ -647,10 +641,10 @@ test "the list has just the notes and the warnings that the claims' own screens 
       var lines = List<Text>()
       if it.has_rosa { lines.push("{times} Rosa") }
       if it.has_other or not it.has_rosa { lines.push("{times} {other}") }
-      ids.push(hand_in_noted(party, lines.map(line => line[..]), it.remark.text))
+      ids.push(party.hand_in(lines.map(line => line[..]), note: it.remark.text))
     }
 
-    _ = hand_in_noted(river, ["13:00-14:00 Rosa"], "This is listed apart, so it isn't counted.")
+    _ = river.hand_in(["13:00-14:00 Rosa"], note: "This is listed apart, so it isn't counted.")
     match departure {
       :rosa_from_river => take_off_list(registrar, river, "Rosa")
       :rosa_from_farm => take_off_list(registrar, farm, "Rosa")

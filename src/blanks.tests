@@ -4,7 +4,7 @@ import test_tabs { BrowserTab, css }
 import server/scenarios { TestClient, anonymous, checkpoint }
 import ./claims { ClaimId }
 import ./deductions { deduct_as }
-import ./joins { Proposal, accepted, id_on_list, water_hearing }
+import ./joins { Proposal, hand_in_and_accept, id_on_list, water_hearing }
 import ./ledger
 import ./main { play }
 import ./payments { run_as }
@@ -112,7 +112,7 @@ test "a new name can have 100 letters, however many bytes they take" {
 test "a dialog stays open if its note is invisible, and Cancel saves nothing" {
   play(() => {
     Hearing { registrar, river, farm } = water_hearing(["Rosa"], ["Femi"])
-    rivers = accepted(registrar, river, ["09:00-11:00 Rosa"])
+    rivers = hand_in_and_accept(registrar, river, ["09:00-11:00 Rosa"])
     correct_sitting(registrar, monday, "09:00", "09:00-10:00 Water")
     farms = farm.hand_in(["09:00-10:00 Femi"])
     (claims, day) =
@@ -139,7 +139,7 @@ test "a dialog stays open if its note is invisible, and Cancel saves nothing" {
 test "a repayment whose note is invisible keeps its amount until the note is mended" {
   play(() => {
     Hearing { registrar, river, .. } = water_hearing(["Rosa"], [])
-    id = accepted(registrar, river, ["09:00-11:00 Rosa"])
+    id = hand_in_and_accept(registrar, river, ["09:00-11:00 Rosa"])
     _ = run_as(registrar)
     correct_sitting(registrar, monday, "09:00", "09:00-10:00 Water")
     expect deduct_as(registrar, id) == 50.00

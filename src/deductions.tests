@@ -7,7 +7,7 @@ import ../share/money { Money }
 import ../share/words { Reason }
 import ./claims { ClaimId }
 import ./flags { flag_for, review_as }
-import ./joins { accepted, join_as, loss, proposed, water_hearing }
+import ./joins { hand_in_and_accept, join_as, loss, proposed, water_hearing }
 import ./main { play }
 import ./people
 import ./statements
@@ -33,7 +33,7 @@ fn deductions_on(client: TestClient, id: ClaimId) -> List<Text> {
 test "deductions at the claim's own rate add up to its amount, and leave it as it was" {
   play(() => {
     Hearing { registrar, river, .. } = water_hearing(["Rosa"], [])
-    id = accepted(registrar, river, ["09:00-10:00 Rosa"])
+    id = hand_in_and_accept(registrar, river, ["09:00-10:00 Rosa"])
     figures = river.client.send(Server.statements.one(id)).figures
     set_terms(registrar, terms => terms.hourly_rate = 80.00)
 
@@ -59,7 +59,7 @@ test "deductions at the claim's own rate add up to its amount, and leave it as i
 test "a plain review deducts nothing, and the minutes can be deducted later" {
   play(() => {
     Hearing { registrar, river, .. } = water_hearing(["Rosa"], [])
-    id = accepted(registrar, river, ["09:00-11:00 Rosa"])
+    id = hand_in_and_accept(registrar, river, ["09:00-11:00 Rosa"])
     correct_sitting(registrar, monday, "09:00", "09:00-10:30 Water")
     review_as(registrar, id)
     expect loss(registrar, id) == (:reviewed, 30, 25.00) and deductions_on(registrar, id).is_empty()
@@ -72,7 +72,7 @@ test "a plain review deducts nothing, and the minutes can be deducted later" {
 test "a deduction and its flag stay when the correction is undone" {
   play(() => {
     Hearing { registrar, river, .. } = water_hearing(["Rosa"], [])
-    id = accepted(registrar, river, ["09:00-11:00 Rosa"])
+    id = hand_in_and_accept(registrar, river, ["09:00-11:00 Rosa"])
     correct_sitting(registrar, monday, "09:00", "09:00-10:30 Water")
     _ = deduct_as(registrar, id)
     correct_sitting(registrar, monday, "09:00", "09:00-11:00 Water")
@@ -90,7 +90,7 @@ test "a deduction and its flag stay when the correction is undone" {
 test "a minute that's both doubled and taken by a correction is deducted once for each count" {
   play(() => {
     Hearing { registrar, river, .. } = water_hearing(["Tomm", "Tom"], [])
-    id = accepted(registrar, river, ["09:00-10:00 Tomm", "09:40-11:00 Tom"])
+    id = hand_in_and_accept(registrar, river, ["09:00-10:00 Tomm", "09:40-11:00 Tom"])
     join_as(registrar, river, "Tomm", "Tom")
     expect deduct_as(registrar, id) == 16.67
     correct_sitting(registrar, monday, "09:00", "09:50-11:00 Water")
@@ -101,7 +101,7 @@ test "a minute that's both doubled and taken by a correction is deducted once fo
 test "a deduction is refused to a participant, and to a registrar who worked on the claim" {
   play(() => {
     Hearing { registrar, river, farm } = water_hearing(["Rosa"], [])
-    id = accepted(registrar, river, ["09:00-11:00 Rosa"])
+    id = hand_in_and_accept(registrar, river, ["09:00-11:00 Rosa"])
     correct_sitting(registrar, monday, "09:00", "09:00-10:30 Water")
     seen = Seen.of(flag_for(registrar, id) else panic("it isn't flagged"))
     expect river.client.send(Server.flags.deduct(seen, "Mine.")) fails e and e.kind is :forbidden
@@ -116,7 +116,7 @@ test "a deduction is refused to a participant, and to a registrar who worked on 
 test "a deduction from a screen that's out of date is refused" {
   play(() => {
     Hearing { registrar, river, .. } = water_hearing(["Rosa"], [])
-    id = accepted(registrar, river, ["09:00-11:00 Rosa"])
+    id = hand_in_and_accept(registrar, river, ["09:00-11:00 Rosa"])
     correct_sitting(registrar, monday, "09:00", "09:00-10:30 Water")
     stale = Seen.of(flag_for(registrar, id) else panic("it isn't flagged"))
     match each("corrected", "moved", "reviewed") {
@@ -134,7 +134,7 @@ test "a deduction from a screen that's out of date is refused" {
 test "of two registrars who deduct at once, just one goes through" {
   play(() => {
     Hearing { registrar, river, .. } = water_hearing(["Rosa"], [])
-    id = accepted(registrar, river, ["09:00-11:00 Rosa"])
+    id = hand_in_and_accept(registrar, river, ["09:00-11:00 Rosa"])
     correct_sitting(registrar, monday, "09:00", "09:00-10:30 Water")
     seen = Seen.of(flag_for(registrar, id) else panic("it isn't flagged"))
     registrars = [copy registrar, invited("reg", :registrar).0]
@@ -167,13 +167,13 @@ fn deduct_from(registrar: TestClient, id: ClaimId, time: Str) {
 test "a group can claim its deducted minutes again, even after being told that they were counted" {
   play(() => {
     Hearing { registrar, river, .. } = water_hearing(["Rosa"], [])
-    first = accepted(registrar, river, ["09:00-11:00 Rosa"])
+    first = hand_in_and_accept(registrar, river, ["09:00-11:00 Rosa"])
     deduct_from(registrar, first, "10:30")
     expect flag_for(river.client, first)?.gained == 30
     expect would_get(registrar, river, "09:00-11:00 Rosa") == (30, 30)
 
     // This claim has 09:00–10:30 as "already counted".
-    _ = accepted(registrar, river, ["09:00-11:00 Rosa"])
+    _ = hand_in_and_accept(registrar, river, ["09:00-11:00 Rosa"])
     expect would_get(registrar, river, "09:00-11:00 Rosa") == (0, 0)
     deduct_from(registrar, first, "10:20")
     expect would_get(registrar, river, "09:00-11:00 Rosa") == (10, 10)
@@ -183,8 +183,8 @@ test "a group can claim its deducted minutes again, even after being told that t
 test "another group can have a deducted minute, but isn't told of it, by a flag or an estimate" {
   play(() => {
     Hearing { registrar, river, farm } = water_hearing(["Rosa"], ["Rosa"])
-    rivers = accepted(registrar, river, ["09:00-10:00 Rosa"])
-    farms = accepted(registrar, farm, ["09:00-11:00 Rosa"])
+    rivers = hand_in_and_accept(registrar, river, ["09:00-10:00 Rosa"])
+    farms = hand_in_and_accept(registrar, farm, ["09:00-11:00 Rosa"])
     set_funding(registrar, river.group_id, [])
     review_as(registrar, rivers)
     expect would_get(registrar, farm, "09:00-11:00 Rosa") == (0, 0)
@@ -197,10 +197,10 @@ test "another group can have a deducted minute, but isn't told of it, by a flag 
 test "a group that's told of a count after its own deduction remembers that" {
   play(() => {
     Hearing { registrar, river, farm } = water_hearing(["Rosa"], ["Rosa"])
-    deduct_from(registrar, accepted(registrar, river, ["09:00-11:00 Rosa"]), "10:00")
-    _ = accepted(registrar, farm, ["10:00-10:40 Rosa"])
+    deduct_from(registrar, hand_in_and_accept(registrar, river, ["09:00-11:00 Rosa"]), "10:00")
+    _ = hand_in_and_accept(registrar, farm, ["10:00-10:40 Rosa"])
     expect would_get(registrar, river, "09:00-11:00 Rosa") == (60, 20)
-    _ = accepted(registrar, river, ["09:00-10:50 Rosa"])
+    _ = hand_in_and_accept(registrar, river, ["09:00-10:50 Rosa"])
     expect would_get(registrar, river, "09:00-11:00 Rosa") == (10, 10)
   })
 }
@@ -208,8 +208,8 @@ test "a group that's told of a count after its own deduction remembers that" {
 test "a minute is free only once every count of it has been deducted" {
   play(() => {
     Hearing { registrar, river, farm } = water_hearing(["Tomm"], ["Tom"])
-    rivers = accepted(registrar, river, ["09:00-10:00 Tomm"])
-    farms = accepted(registrar, farm, ["09:30-11:00 Tom"])
+    rivers = hand_in_and_accept(registrar, river, ["09:00-10:00 Tomm"])
+    farms = hand_in_and_accept(registrar, farm, ["09:30-11:00 Tom"])
     join_as(registrar, river, "Tomm", "Tom")
     if each(true, false) {
       expect deduct_as(registrar, farms) == 25.00 and flag_for(farm.client, farms)?.gained == 0
@@ -230,8 +230,8 @@ test "a minute is free only once every count of it has been deducted" {
 test "a join ignores a count that has been deducted, whether it was the first or the second" {
   play(() => {
     Hearing { registrar, river, farm } = water_hearing(["Tomm"], ["Tom"])
-    rivers = accepted(registrar, river, ["09:00-10:00 Tomm"])
-    farms = accepted(registrar, farm, ["09:30-11:00 Tom"])
+    rivers = hand_in_and_accept(registrar, river, ["09:00-10:00 Tomm"])
+    farms = hand_in_and_accept(registrar, farm, ["09:30-11:00 Tom"])
     (party, id, other_id) = each((river, rivers, farms), (farm, farms, rivers))
     set_funding(registrar, party.group_id, [])
     _ = deduct_as(registrar, id)
@@ -246,7 +246,7 @@ test "a join ignores a count that has been deducted, whether it was the first or
 test "the registrar sees the figure first, and the group sees who, when and why" with test_tabs {
   play(() => {
     Hearing { registrar, river, .. } = water_hearing(["Rosa"], [])
-    id = accepted(registrar, river, ["09:00-10:00 Rosa"])
+    id = hand_in_and_accept(registrar, river, ["09:00-10:00 Rosa"])
     correct_sitting(registrar, monday, "09:00", "09:20-11:00 Water")
     _ = deduct_as(registrar, id, "It began late.")
     correct_sitting(registrar, monday, "09:20", "09:40-11:00 Water")
@@ -276,7 +276,7 @@ test "the registrar sees the figure first, and the group sees who, when and why"
 test "Deduct is stopped once if the figure changes while the note is typed" with test_tabs {
   play(() => {
     Hearing { registrar, river, .. } = water_hearing(["Rosa"], [])
-    id = accepted(registrar, river, ["09:00-11:00 Rosa"])
+    id = hand_in_and_accept(registrar, river, ["09:00-11:00 Rosa"])
     correct_sitting(registrar, monday, "09:00", "09:00-10:30 Water")
     office = open_claim(registrar, id)
     office.click("Deduct")

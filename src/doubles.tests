@@ -4,8 +4,8 @@ import ../share/tally { Tally }
 import ./claim_row { Assessment, Basis, Step }
 import ./scenes/record { monday }
 
-// A claim that counts 09:00–10:00 for this entry.
-fn accepted(id: Str, turn: Int, after: Duration) -> Claim {
+// An accepted claim that counts 09:00–10:00 for this entry.
+fn hour_for(id: Str, turn: Int, after: Duration) -> Claim {
   stretches: List<Stretch> = [Stretch { span: span("09:00-10:00"), mark: :heard }]
   award = Assessment {
     basis: Basis { sittings: [], topic_ids: [], wait_limit: 0 },
@@ -30,12 +30,12 @@ fn accepted(id: Str, turn: Int, after: Duration) -> Claim {
 
 test "the claim that was accepted first keeps a minute, whatever the clock or its key says" {
   (first, second) = each(
-    (accepted("tomm", 1, 5s), accepted("tom", 2, 5s)),
-    (accepted("tomm", 1, 5s), accepted("tom", 2, 1s)),
+    (hour_for("tomm", 1, 5s), hour_for("tom", 2, 5s)),
+    (hour_for("tomm", 1, 5s), hour_for("tom", 2, 1s)),
 
     // An earlier build saved no turn.
-    (accepted("tomm", 0, 1s), accepted("tom", 0, 5s)),
-    (accepted("tomm", 0, 5s), accepted("tom", 2, 1s)),
+    (hour_for("tomm", 0, 1s), hour_for("tom", 0, 5s)),
+    (hour_for("tomm", 0, 5s), hour_for("tom", 2, 1s)),
   )
 
   claims = [

@@ -1,6 +1,6 @@
 import test_tabs { css }
 import server/scenarios { TestClient, kill, start }
-import ./joins { accepted, water_hearing }
+import ./joins { hand_in_and_accept, water_hearing }
 import ./main { play }
 import ./people
 import ./representatives
@@ -130,7 +130,7 @@ test "a flag goes by its latest review" {
 test "a flag names each of its causes, and says when the record has been put back" with test_tabs {
   play(() => {
     Hearing { registrar, river, .. } = water_hearing(["Rosa"], [])
-    id = accepted(registrar, river, ["09:00-11:00 Rosa"])
+    id = hand_in_and_accept(registrar, river, ["09:00-11:00 Rosa"])
     correct_sitting(registrar, monday, "09:00", "09:00-10:00 Water")
     set_funding(registrar, river.group_id, ["Water", "Land"])
     set_terms(registrar, terms => terms.wait_limit = 5)

@@ -26,7 +26,7 @@ pub fn water_hearing(river_names: [Name], farm_names: [Name]) -> Hearing {
   Hearing { registrar, river, farm: add_party(registrar, "Farm", "bo", ["Water"], farm_names) }
 }
 
-pub fn accepted(registrar: TestClient, party: Party, lines: [Str]) -> ClaimId {
+pub fn hand_in_and_accept(registrar: TestClient, party: Party, lines: [Str]) -> ClaimId {
   id = party.hand_in(lines)
   accept_as(registrar, id)
   id
@@ -61,8 +61,8 @@ fn renamed(registrar: TestClient, party: Party, name: Str, new_name: Str) -> Bro
 test "a man who was paid under two names counts once when his name is mended" with test_tabs {
   play(() => {
     Hearing { registrar, river, farm } = water_hearing(["Tomm Okafor"], ["Tom Okafor"])
-    first = accepted(registrar, river, ["09:00-11:00 Tomm Okafor"])
-    second = accepted(registrar, farm, ["09:00-11:00 Tom Okafor"])
+    first = hand_in_and_accept(registrar, river, ["09:00-11:00 Tomm Okafor"])
+    second = hand_in_and_accept(registrar, farm, ["09:00-11:00 Tom Okafor"])
     tab = renamed(registrar, river, "Tomm Okafor", "Tom Okafor")
     tab.click("Join them")
     expect tab.texts(css(".roster span")) == ["Tom Okafor"]
@@ -96,7 +96,7 @@ test "a join leaves one person on each list that had either, and frees the old n
 test "a claim isn't accepted for a minute that was counted under the other name" {
   play(() => {
     Hearing { registrar, river, farm } = water_hearing(["Tomm"], ["Tom"])
-    first = accepted(registrar, river, ["09:00-10:00 Tomm"])
+    first = hand_in_and_accept(registrar, river, ["09:00-10:00 Tomm"])
     id = farm.hand_in(["09:30-11:00 Tom"])
     stale = offer_to(registrar, id)
     expect stale.amount == 75.00
@@ -140,7 +140,7 @@ test "a sheet that was filled in before two joins still names the same person" {
   play(() => {
     Hearing { registrar, river, .. } = water_hearing(["Thom", "Tomm", "Tom"], [])
     sheet = river.sheet(["09:30-10:30 Thom"])
-    _ = accepted(registrar, river, ["09:00-10:00 Thom", "10:30-11:00 Tomm"])
+    _ = hand_in_and_accept(registrar, river, ["09:00-10:00 Thom", "10:30-11:00 Tomm"])
     join_as(registrar, river, "Thom", "Tomm")
     join_as(registrar, river, "Tomm", "Tom")
     _ = river.client.send(Server.claims.start(monday, sheet))
@@ -195,9 +195,9 @@ pub fn loss(client: TestClient, id: ClaimId) -> (Stage, Int, Money)? {
 // at $60.
 fn paid_twice() -> (Hearing, ClaimId, ClaimId) {
   hearing = water_hearing(["Tomm Okafor"], ["Tom Okafor"])
-  first = accepted(hearing.registrar, hearing.river, ["09:00-10:30 Tomm Okafor"])
+  first = hand_in_and_accept(hearing.registrar, hearing.river, ["09:00-10:30 Tomm Okafor"])
   set_terms(hearing.registrar, terms => terms.hourly_rate = 60.00)
-  second = accepted(hearing.registrar, hearing.farm, ["10:00-11:00 Tom Okafor"])
+  second = hand_in_and_accept(hearing.registrar, hearing.farm, ["10:00-11:00 Tom Okafor"])
   (hearing, first, second)
 }
 
@@ -254,7 +254,7 @@ test "a minute is lost once, even if a correction takes it too" {
 test "a claim that was accepted under both names loses the overlap, and stands" with test_tabs {
   play(() => {
     Hearing { registrar, river, .. } = water_hearing(["Tomm", "Tom"], [])
-    id = accepted(registrar, river, ["09:00-10:00 Tomm", "09:40-11:00 Tom"])
+    id = hand_in_and_accept(registrar, river, ["09:00-10:00 Tomm", "09:40-11:00 Tom"])
     join_as(registrar, river, "Tomm", "Tom")
     tab = open_claim(river.client, id)
     expect totals(tab) == ["2 h 20 min", "2 h 20 min", "$116.67"] and listed(river) == ["Tom"]
@@ -272,9 +272,9 @@ test "a second join flags only the minutes that it newly finds" {
   play(() => {
     Hearing { registrar, river, farm } = water_hearing(["Thom"], ["Tomm"])
     hill = add_party(registrar, "Hill", "cy", ["Water"], ["Tom"])
-    first = accepted(registrar, hill, ["09:00-10:00 Tom"])
-    second = accepted(registrar, farm, ["09:00-10:00 Tomm"])
-    third = accepted(registrar, river, ["09:00-10:00 Thom"])
+    first = hand_in_and_accept(registrar, hill, ["09:00-10:00 Tom"])
+    second = hand_in_and_accept(registrar, farm, ["09:00-10:00 Tomm"])
+    third = hand_in_and_accept(registrar, river, ["09:00-10:00 Thom"])
     join_as(registrar, river, "Thom", "Tomm")
     expect [copy first, copy second].all(id => loss(registrar, id) is none)
     expect loss(registrar, third) == (:open, 60, 50.00)
@@ -290,8 +290,8 @@ test "a second join flags only the minutes that it newly finds" {
 test "a join opens a reviewed flag again, and a review from before it is refused" {
   play(() => {
     Hearing { registrar, river, farm } = water_hearing(["Thom", "Tomm"], ["Tom"])
-    _ = accepted(registrar, river, ["09:00-09:30 Thom", "10:00-10:12 Tomm"])
-    id = accepted(registrar, farm, ["09:00-11:00 Tom"])
+    _ = hand_in_and_accept(registrar, river, ["09:00-09:30 Thom", "10:00-10:12 Tomm"])
+    id = hand_in_and_accept(registrar, farm, ["09:00-11:00 Tom"])
     join_as(registrar, river, "Thom", "Tom")
     stale = Seen.of(flag_for(registrar, id) else panic("it isn't flagged"))
     if each(true, false) { review_as(registrar, id) }
@@ -309,8 +309,8 @@ test "the same time on another day, or someone else's, isn't counted twice" {
     Hearing { registrar, river, farm } = water_hearing(["Tomm"], ["Tom", "Rosa"])
     record_day(registrar, tuesday, ["09:00-11:00 Water"])
     accept_as(registrar, river.hand_in(["09:00-10:00 Tomm"], tuesday))
-    _ = accepted(registrar, river, ["10:00-11:00 Tomm"])
-    _ = accepted(registrar, farm, ["09:00-10:00 Tom", "10:00-11:00 Rosa"])
+    _ = hand_in_and_accept(registrar, river, ["10:00-11:00 Tomm"])
+    _ = hand_in_and_accept(registrar, farm, ["09:00-10:00 Tom", "10:00-11:00 Rosa"])
     expect proposed(registrar, river, "Tomm", "Tom").minutes == 0
     join_as(registrar, river, "Tomm", "Tom")
     expect registrar.send(Server.ledger.list()).lines.all(it => it.flag is none)
@@ -320,9 +320,9 @@ test "the same time on another day, or someone else's, isn't counted twice" {
 test "a join is refused if an acceptance has changed what it will flag" {
   play(() => {
     Hearing { registrar, river, farm } = water_hearing(["Tomm"], ["Tom"])
-    _ = accepted(registrar, river, ["09:00-10:00 Tomm"])
+    _ = hand_in_and_accept(registrar, river, ["09:00-10:00 Tomm"])
     stale = proposed(registrar, river, "Tomm", "Tom")
-    id = accepted(invited("reg", :registrar).0, farm, ["09:30-11:00 Tom"])
+    id = hand_in_and_accept(invited("reg", :registrar).0, farm, ["09:30-11:00 Tom"])
     expect (stale.minutes, proposed(registrar, river, "Tomm", "Tom").minutes) == (0, 30)
     expect registrar.send(Server.joins.join(Seen.of(stale))) fails e and e.message == look_again
     expect listed(river) == ["Tomm"] and loss(registrar, id) is none
@@ -334,7 +334,7 @@ test "a join is refused if an acceptance has changed what it will flag" {
 test "of a join and an acceptance that would double a minute, just one goes through" {
   play(() => {
     Hearing { registrar, river, farm } = water_hearing(["Tomm"], ["Tom"])
-    _ = accepted(registrar, river, ["09:00-10:00 Tomm"])
+    _ = hand_in_and_accept(registrar, river, ["09:00-10:00 Tomm"])
     id = farm.hand_in(["09:30-11:00 Tom"])
     requests = [
       Server.joins.join(Seen.of(proposed(registrar, river, "Tomm", "Tom"))),
@@ -386,10 +386,10 @@ test "the registrar is shown both people and what will be flagged, and can back 
 test "Join is stopped once if a claim is accepted while it's being confirmed" with test_tabs {
   play(() => {
     Hearing { registrar, river, farm } = water_hearing(["Tomm"], ["Tom"])
-    _ = accepted(registrar, river, ["09:00-10:00 Tomm"])
+    _ = hand_in_and_accept(registrar, river, ["09:00-10:00 Tomm"])
     tab = renamed(registrar, river, "Tomm", "Tom")
     expect tab.has_text(css(".join"), "will flag 0 accepted minutes")
-    _ = accepted(invited("reg", :registrar).0, farm, ["09:30-11:00 Tom"])
+    _ = hand_in_and_accept(invited("reg", :registrar).0, farm, ["09:30-11:00 Tom"])
     wait(each(0s, 20s))
     tab.click("Join them")
     expect tab.has_text(css(".join"), "changed since") and listed(river) == ["Tomm"]

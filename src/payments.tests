@@ -9,7 +9,7 @@ import ./claims { ClaimId }
 import ./deductions { deduct_as }
 import ./flags { flag_for, review_as }
 import ./groups { Details }
-import ./joins { accepted, id_on_list, join_as, loss, water_hearing }
+import ./joins { hand_in_and_accept, id_on_list, join_as, loss, water_hearing }
 import ./ledger
 import ./main { play }
 import ./representatives
@@ -59,9 +59,9 @@ test "a run pays each group what's accepted, once, and a group sees only its own
   play(() => {
     Hearing { registrar, river, farm } = water_hearing(["Rosa", "Tom"], ["Femi"])
     expect has_nothing_to_pay(registrar)
-    _ = accepted(registrar, river, ["09:00-11:00 Rosa"])
-    _ = accepted(registrar, river, ["09:00-09:20 Tom"])
-    _ = accepted(registrar, farm, ["10:00-11:00 Femi"])
+    _ = hand_in_and_accept(registrar, river, ["09:00-11:00 Rosa"])
+    _ = hand_in_and_accept(registrar, river, ["09:00-09:20 Tom"])
+    _ = hand_in_and_accept(registrar, farm, ["10:00-11:00 Femi"])
     later = river.hand_in(["09:20-10:00 Tom"])
     expect run_as(registrar) == ["Run 1: Farm 50.00", "Run 1: River 116.67"]
     expect has_nothing_to_pay(registrar)
@@ -89,7 +89,7 @@ pub fn wrong_group_paid() -> Hearing {
   hearing = water_hearing(["Rosa", "Tom"], ["Rosa", "Femi"])
   (registrar, river, farm) = (hearing.registrar, hearing.river, hearing.farm)
   set_funding(registrar, farm.group_id, ["Land"])
-  rivers = accepted(registrar, river, ["09:00-11:00 Rosa"])
+  rivers = hand_in_and_accept(registrar, river, ["09:00-11:00 Rosa"])
   expect run_as(registrar) == ["Run 1: River 100.00"]
   correct_sitting(registrar, monday, "09:00", "09:00-11:00 Land")
   farms = farm.hand_in(["09:00-11:00 Rosa"])
@@ -136,7 +136,7 @@ test "the right group is paid once the wrong one's minutes are deducted, and the
 test "an unpaid claim is held with its deductions while its flag is open" {
   play(() => {
     Hearing { registrar, river, .. } = water_hearing(["Rosa"], [])
-    id = accepted(registrar, river, ["09:00-10:00 Rosa"])
+    id = hand_in_and_accept(registrar, river, ["09:00-10:00 Rosa"])
     correct_sitting(registrar, monday, "09:00", "09:20-11:00 Water")
     expect amounts(balance_of(river).held) == [50.00] and has_nothing_to_pay(registrar)
     expect deduct_as(registrar, id) == 16.67 and balance_of(river).total == 33.33
@@ -156,8 +156,8 @@ test "an unpaid claim is held with its deductions while its flag is open" {
 test "a plain review lets a held claim be paid in full" {
   play(() => {
     Hearing { registrar, river, .. } = water_hearing(["Rosa", "Tom"], [])
-    id = accepted(registrar, river, ["09:00-10:00 Rosa"])
-    _ = accepted(registrar, river, ["10:00-10:30 Tom"])
+    id = hand_in_and_accept(registrar, river, ["09:00-10:00 Rosa"])
+    _ = hand_in_and_accept(registrar, river, ["10:00-10:30 Tom"])
     correct_sitting(registrar, monday, "09:00", "09:20-11:00 Water")
     expect run_as(registrar) == ["Run 1: River 25.00"]
     review_as(registrar, id)
@@ -168,7 +168,7 @@ test "a plain review lets a held claim be paid in full" {
 test "a paid claim's deduction isn't held, and claiming the minutes again cancels it" {
   play(() => {
     Hearing { registrar, river, .. } = water_hearing(["Rosa"], [])
-    first = accepted(registrar, river, ["09:00-11:00 Rosa"])
+    first = hand_in_and_accept(registrar, river, ["09:00-11:00 Rosa"])
     _ = run_as(registrar)
     correct_sitting(registrar, monday, "09:00", "09:00-10:30 Water")
     expect deduct_as(registrar, first) == 25.00
@@ -177,7 +177,7 @@ test "a paid claim's deduction isn't held, and claiming the minutes again cancel
       and (flag.stage, flag.lost, flag.gained) == (:open, 0, 30)
     expect balance_of(river).total == -25.00
 
-    second = accepted(registrar, river, ["09:00-11:00 Rosa"])
+    second = hand_in_and_accept(registrar, river, ["09:00-11:00 Rosa"])
     figures = river.client.send(Server.statements.one(second)).figures
     expect (figures.minutes, figures.amount) == (30, 25.00)
     expect run_as(registrar) == ["Run 2: River 0.00"]
@@ -191,8 +191,8 @@ test "a paid claim's deduction isn't held, and claiming the minutes again cancel
 test "a man who was counted under two names is paid for once" {
   play(() => {
     Hearing { registrar, river, farm } = water_hearing(["Tomm"], ["Tom"])
-    rivers = accepted(registrar, river, ["09:00-10:00 Tomm"])
-    farms = accepted(registrar, farm, ["09:30-11:00 Tom"])
+    rivers = hand_in_and_accept(registrar, river, ["09:00-10:00 Tomm"])
+    farms = hand_in_and_accept(registrar, farm, ["09:30-11:00 Tom"])
     if each(true, false) {
       join_as(registrar, river, "Tomm", "Tom")
       expect deduct_as(registrar, farms) == 25.00
@@ -215,7 +215,7 @@ test "a man who was counted under two names is paid for once" {
 test "a run says who made it and when, and keeps the date that it was at the hearing" {
   play(() => {
     Hearing { registrar, river, .. } = water_hearing(["Rosa"], [])
-    _ = accepted(registrar, river, ["09:00-11:00 Rosa"])
+    _ = hand_in_and_accept(registrar, river, ["09:00-11:00 Rosa"])
     set_terms(registrar, it => it.time_zone = "Pacific/Honolulu")
     (other, _) = invited("reg", :registrar)
     began = Clock.now()
@@ -231,8 +231,8 @@ test "a run says who made it and when, and keeps the date that it was at the hea
 test "new names show on a past run and a paid claim, and change no amount" with test_tabs {
   play(() => {
     Hearing { registrar, river, farm } = water_hearing(["Rosa"], ["Tom"])
-    id = accepted(registrar, river, ["09:00-11:00 Rosa"])
-    _ = (accepted(registrar, farm, ["09:00-10:00 Tom"]), run_as(registrar))
+    id = hand_in_and_accept(registrar, river, ["09:00-11:00 Rosa"])
+    _ = (hand_in_and_accept(registrar, farm, ["09:00-10:00 Tom"]), run_as(registrar))
     farms = "1,2027-03-01,Farm,50.00,0.00,0.00,50.00,USD"
     expect sheet_of(registrar, 1) == [farms, "1,2027-03-01,River,100.00,0.00,0.00,100.00,USD"]
 
@@ -252,15 +252,15 @@ test "new names show on a past run and a paid claim, and change no amount" with 
 test "a run is refused to a participant, and from a screen that's out of date" {
   play(() => {
     Hearing { registrar, river, farm } = water_hearing(["Rosa", "Tom"], ["Femi"])
-    _ = accepted(registrar, river, ["09:00-11:00 Rosa"])
+    _ = hand_in_and_accept(registrar, river, ["09:00-11:00 Rosa"])
     expect run_as(river.client) fails e and e.kind is :forbidden
     stale = next_run(registrar)
     match each("flagged", "accepted", "replaced") {
       "flagged" => correct_sitting(registrar, monday, "09:00", "09:00-10:30 Water")
-      "accepted" => _ = accepted(registrar, farm, ["09:00-10:00 Femi"])
+      "accepted" => _ = hand_in_and_accept(registrar, farm, ["09:00-10:00 Femi"])
       else => {
         _ = run_as(registrar)
-        _ = accepted(registrar, river, ["09:00-11:00 Tom"])  // It comes to the same total.
+        _ = hand_in_and_accept(registrar, river, ["09:00-11:00 Tom"])  // It comes to the same total.
       }
     }
 
@@ -273,7 +273,7 @@ test "a run is refused to a participant, and from a screen that's out of date" {
 test "of two registrars who confirm the same run at once, just one makes it" {
   play(() => {
     Hearing { registrar, river, .. } = water_hearing(["Rosa"], [])
-    _ = accepted(registrar, river, ["09:00-11:00 Rosa"])
+    _ = hand_in_and_accept(registrar, river, ["09:00-11:00 Rosa"])
     (registrars, seen) = ([copy registrar, invited("reg", :registrar).0], next_run(registrar))
     simulate(only: [], () => {
       replies = tasks.map_index(2, i => registrars[i].post_call(Server.payments.make_run(seen)))
@@ -300,12 +300,12 @@ pub fn partly_repaid() -> Hearing {
   (registrar, river) = (hearing.registrar, hearing.river)
   _ = run_as(registrar)
   record_day(registrar, monday, ["13:00-14:00 Water"])
-  _ = accepted(registrar, river, ["13:00-13:36 Rosa"])
+  _ = hand_in_and_accept(registrar, river, ["13:00-13:36 Rosa"])
   expect balance_of(river).total == -70.00 and has_nothing_to_pay(registrar)
   expect repay_as(registrar, river, 70.01) fails e and e.message == "River only owes 70.00 USD."
   repay_as(registrar, river, 40.00)
   expect balance_of(river).total == -30.00 and has_nothing_to_pay(registrar)
-  _ = accepted(registrar, river, ["13:00-14:00 Tom"])
+  _ = hand_in_and_accept(registrar, river, ["13:00-14:00 Tom"])
   hearing
 }
 
@@ -366,7 +366,7 @@ test "a run's screen has each group's items and total, and a group has only its 
     with test_tabs {
   play(() => {
     Hearing { registrar, river, farm } = partly_repaid()
-    _ = accepted(registrar, farm, ["09:00-09:30 Femi"])
+    _ = hand_in_and_accept(registrar, farm, ["09:00-09:30 Femi"])
     _ = run_as(registrar)
     office = registrar.open_tab("/payments/3")
     expect office.is_visible("Made by Admin on Mar 1, 2027, 9:00 AM")
@@ -395,7 +395,7 @@ pub fn mixed_hearing() -> Hearing {
   hearing = wrong_group_paid()
   (registrar, farm) = (hearing.registrar, hearing.farm)
   record_day(registrar, tuesday, ["09:00-10:00 Land"])
-  _ = accepted(registrar, farm, ["09:00-09:30 Femi"])
+  _ = hand_in_and_accept(registrar, farm, ["09:00-09:30 Femi"])
   accept_as(registrar, farm.hand_in(["09:00-10:00 Femi"], tuesday))
   correct_sitting(registrar, tuesday, "09:00", "09:10-10:00 Land")
   hearing
@@ -433,13 +433,13 @@ test "a group's Payments screen has only its own part" with test_tabs {
     Hearing { registrar, river, farm } = water_hearing(["Rosa", "Tom"], ["Femi"])
     tab = farm.client.open_tab("/payments")
     expect tab.is_visible("There's nothing to pay.") and tab.is_visible("There are no past runs.")
-    _ = accepted(registrar, river, ["09:00-11:00 Rosa"])
-    _ = accepted(registrar, farm, ["10:00-11:00 Femi"])
+    _ = hand_in_and_accept(registrar, river, ["09:00-11:00 Rosa"])
+    _ = hand_in_and_accept(registrar, farm, ["10:00-11:00 Femi"])
     _ = run_as(registrar)
-    _ = accepted(registrar, river, ["09:20-10:00 Tom"])
+    _ = hand_in_and_accept(registrar, river, ["09:20-10:00 Tom"])
     _ = run_as(registrar)
-    _ = accepted(registrar, river, ["10:00-11:00 Tom"])
-    _ = accepted(registrar, farm, ["09:00-09:06 Femi"])
+    _ = hand_in_and_accept(registrar, river, ["10:00-11:00 Tom"])
+    _ = hand_in_and_accept(registrar, farm, ["09:00-09:06 Femi"])
 
     tab.reload()
     expect shown_in(tab, "next") == ["Farm", "$5.00", "Claim 2", "$5.00"]
@@ -454,8 +454,8 @@ test "a run isn't made if a correction flags one of its claims while it's being 
     with test_tabs {
   play(() => {
     Hearing { registrar, river, farm } = water_hearing(["Rosa"], ["Femi"])
-    _ = accepted(registrar, river, ["09:00-11:00 Rosa"])
-    _ = accepted(registrar, farm, ["09:00-10:00 Femi"])
+    _ = hand_in_and_accept(registrar, river, ["09:00-11:00 Rosa"])
+    _ = hand_in_and_accept(registrar, farm, ["09:00-10:00 Femi"])
     tab = registrar.open_tab("/payments")
     tab.click("Make a run")
     correct_sitting(invited("reg", :registrar).0, monday, "09:00", "09:00-10:30 Water")
@@ -472,7 +472,7 @@ test "a run isn't made if a correction flags one of its claims while it's being 
 test "a run whose reply is lost is made once" with test_tabs {
   play(() => {
     Hearing { registrar, river, .. } = water_hearing(["Rosa"], [])
-    _ = accepted(registrar, river, ["09:00-11:00 Rosa"])
+    _ = hand_in_and_accept(registrar, river, ["09:00-11:00 Rosa"])
     tab = registrar.open_tab("/payments")
     tab.click("Make a run")
     tab.set_network(:lost_reply(1))
@@ -521,7 +521,7 @@ test "a long list of items comes in pages, under the total for all of them" with
   play(() => {
     Hearing { registrar, river, .. } = water_hearing(["Rosa"], [])
     for i in 0..11 {
-      _ = accepted(registrar, river, ["09:00-{clock_text(546 + i * 6)} Rosa"])
+      _ = hand_in_and_accept(registrar, river, ["09:00-{clock_text(546 + i * 6)} Rosa"])
     }
 
     tab = river.client.open_tab("/payments")

@@ -3,7 +3,7 @@ import calls { Edit, Seen }
 import time { Date }
 import server/scenarios { TestClient }
 import ../../share/clock { at }
-import ../../share/words { Name }
+import ../../share/words { Name, Note }
 import ../claims { Attendance, ClaimId, Sheet, Version }
 import ../decisions { Offer }
 import ../representatives
@@ -62,8 +62,8 @@ pub fn Party.sheet(self, lines: [Str]) -> Sheet {
   Sheet { attendance }
 }
 
-pub fn Party.draft(self, lines: [Str], date: Date = monday) -> ClaimId {
-  @client.send(Server.claims.start(date, @sheet(lines)))
+pub fn Party.draft(self, lines: [Str], date: Date = monday, note: Note = "") -> ClaimId {
+  @client.send(Server.claims.start(date, Sheet { ..@sheet(lines), note }))
 }
 
 pub fn Party.revise(self, id: ClaimId, lines: [Str]) {
@@ -71,8 +71,8 @@ pub fn Party.revise(self, id: ClaimId, lines: [Str]) {
   _ = @client.send(Server.claims.revise(id, change))
 }
 
-pub fn Party.hand_in(self, lines: [Str], date: Date = monday) -> ClaimId {
-  id = @draft(lines, date)
+pub fn Party.hand_in(self, lines: [Str], date: Date = monday, note: Note = "") -> ClaimId {
+  id = @draft(lines, date, note)
   @client.send(Server.claims.hand_in(seen_by(@client, id)))
   id
 }
