@@ -6,19 +6,19 @@ import ../share/words { Name }
 import ./batches
 import ./claims { ClaimId, Version }
 import ./decisions { Offer }
-import ./deductions { deduct_as }
-import ./flags { Flag, flag_for, review_as }
-import ./joins { id_on_list, join_as }
+import ./flags { Flag }
+import ./joins
 import ./ledger
 import ./main { play }
-import ./payments { Outline, next_run, repay_as, run_as }
+import ./payments { Outline }
 import ./people
 import ./representatives
 import ./seats
 import ./statements
 import ./worksheets
 import ./scenes/accounts { id_of, invited, joined, seated, signed_in }
-import ./scenes/hearing { Hearing, Party, accept_as, add_party, offer_to, seen_by, set_up }
+import ./scenes/actions { Party, accept_as, deduct_as, flag_for, id_on_list, join_as, next_run, offer_to, repay_as, review_as, run_as, seen_by }
+import ./scenes/hearing { Hearing, add_party, set_up }
 import ./scenes/record { add_group, monday, record_day, set_funding, set_terms }
 
 // This fails if a user can see or change what's another's, or use what's only for staff. It finds

@@ -6,17 +6,17 @@ import ../share/tally { total_minutes }
 import ../share/words { Note }
 import ./claim_row { Step }
 import ./claims { Attendance, Sheet, Version }
-import ./deductions { deduct_as }
-import ./flags { flag_for, review_as }
-import ./joins { hand_in_and_accept, id_on_list, join_as, loss, water_hearing }
 import ./ledger
 import ./main { play }
-import ./payments { run_as }
 import ./people
 import ./representatives
 import ./statements
 import ./scenes/accounts { id_of, invited, signed_in }
-import ./scenes/hearing { Hearing, Party, accept_as, offer_to, seen_by }
+import ./scenes/actions {
+  Party, accept_as, confirm, deduct_as, flag_for, hand_in_and_accept, id_on_list, join_as, loss,
+  mondays, offer_to, offers_in, review_as, run_as, seen_by,
+}
+import ./scenes/hearing { Hearing, water_hearing }
 import ./scenes/record { correct_sitting, monday, record_day, set_terms, tuesday }
 import ./scenes/screens { open_claim, rows }
 
@@ -36,8 +36,6 @@ fn hand_in_three(river: Party, farm: Party) -> List<ClaimId> {
     river.hand_in(["09:00-09:20 Tom"]),
   ]
 }
-
-fn mondays(registrar: TestClient) -> Batch { registrar.send(Server.batches.list(monday)) }
 
 fn listed(batch: Batch) -> List<Text> {
   batch.lines.map(line => {
@@ -167,14 +165,6 @@ test "a claim that the registrar worked on is listed apart, and takes no minute 
 }
 
 // ## Confirming it
-
-fn offers_in(batch: Batch) -> Seen<List<Offer>> { Seen.of(batch.lines.map(it => it.offer)) }
-
-// Gives how many were accepted, for how much, and how many still wait.
-pub fn confirm(registrar: TestClient, batch: Batch) -> (Int, Money, Int) {
-  receipt = registrar.send(Server.batches.accept(monday, offers_in(batch)))
-  (receipt.accepted, receipt.total, receipt.waiting)
-}
 
 fn statuses(registrar: TestClient) -> List<Text> {
   lines = registrar.send(Server.ledger.list()).lines

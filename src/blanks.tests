@@ -3,18 +3,17 @@ import calls { Seen }
 import test_tabs { BrowserTab, css }
 import server/scenarios { TestClient, anonymous, checkpoint }
 import ./claims { ClaimId }
-import ./deductions { deduct_as }
-import ./joins { Proposal, hand_in_and_accept, id_on_list, water_hearing }
+import ./joins { Proposal }
 import ./ledger
 import ./main { play }
-import ./payments { run_as }
 import ./representatives
 import ./reset
 import ./statements
 import ./terms
 import ./timetable
 import ./scenes/accounts { mailed_code, signed_in }
-import ./scenes/hearing { Hearing, accept_as }
+import ./scenes/actions { accept_as, deduct_as, hand_in_and_accept, id_on_list, run_as }
+import ./scenes/hearing { Hearing, water_hearing }
 import ./scenes/record { correct_sitting, monday }
 import ./scenes/screens { open_claim }
 

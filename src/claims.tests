@@ -3,7 +3,8 @@ import ./decisions
 import ./main { play }
 import ./representatives
 import ./scenes/accounts { joined }
-import ./scenes/hearing { offer_to, seen_by, set_up }
+import ./scenes/actions { offer_to, seen_by }
+import ./scenes/hearing { set_up }
 import ./scenes/record { monday }
 
 with scenarios

@@ -4,7 +4,8 @@ import ./main { play }
 import ./people
 import ./statements
 import ./scenes/accounts { id_of, signed_in }
-import ./scenes/hearing { accept_as, offer_to, seen_by, set_up }
+import ./scenes/actions { accept_as, offer_to, seen_by }
+import ./scenes/hearing { set_up }
 import ./scenes/record { correct_sitting, monday, record_day, set_terms, tuesday }
 
 with scenarios

@@ -3,27 +3,20 @@ import calls { Seen }
 import tasks
 import test_tabs { css }
 import server/scenarios { TestClient, kill, start, wait }
-import ../share/money { Money }
-import ../share/words { Reason }
 import ./claims { ClaimId }
-import ./flags { flag_for, review_as }
-import ./joins { hand_in_and_accept, join_as, loss, proposed, water_hearing }
+import ./flags
 import ./main { play }
 import ./people
 import ./statements
 import ./scenes/accounts { id_of, invited, signed_in }
-import ./scenes/hearing { Hearing, Party }
+import ./scenes/actions {
+  Party, deduct_as, flag_for, hand_in_and_accept, join_as, loss, proposed, review_as,
+}
+import ./scenes/hearing { Hearing, water_hearing }
 import ./scenes/record { correct_sitting, monday, set_funding, set_terms }
 import ./scenes/screens { open_claim, totals }
 
 with scenarios
-
-// Gives the amount.
-pub fn deduct_as(registrar: TestClient, id: ClaimId, note: Reason = "Overpaid.") -> Money {
-  flag = flag_for(registrar, id) else panic("it isn't flagged")
-  registrar.send(Server.flags.deduct(Seen.of(flag), note))
-  flag.lost_amount
-}
 
 fn deductions_on(client: TestClient, id: ClaimId) -> List<Text> {
   made = flag_for(client, id)?.deductions else []

@@ -1,28 +1,19 @@
 import test_tabs { css }
-import server/scenarios { TestClient, kill, start }
-import ./joins { hand_in_and_accept, water_hearing }
+import server/scenarios { kill, start }
 import ./main { play }
 import ./people
 import ./representatives
 import ./statements
 import ./timetable
 import ./scenes/accounts { id_of, signed_in }
-import ./scenes/hearing { Hearing, accept_as, set_up }
+import ./scenes/actions { accept_as, flag_for, hand_in_and_accept, review_as }
+import ./scenes/hearing { Hearing, set_up, water_hearing }
 import ./scenes/record {
   correct_sitting, monday, record_day, set_funding, set_terms, sitting_at, tuesday,
 }
 import ./scenes/screens { open_claim, totals }
 
 with scenarios
-
-pub fn flag_for(client: TestClient, id: ClaimId) -> Flag? {
-  client.send(Server.statements.one(id)).flag
-}
-
-pub fn review_as(registrar: TestClient, id: ClaimId, note: Reason = "Noted.") {
-  flag = flag_for(registrar, id) else panic("it isn't flagged")
-  registrar.send(Server.flags.review(Seen.of(flag), note))
-}
 
 test "each kind of change flags an accepted claim, and leaves it as it was" {
   play(() => {

@@ -3,47 +3,23 @@ import tasks
 import test_tabs { BrowserTab, css }
 import server/scenarios { TestClient, kill, start, wait }
 import ../share/clock { clock_text }
-import ../share/money { Money }
 import ../share/words { Name }
 import ./claims { ClaimId }
 import ./decisions
-import ./flags { Stage, flag_for, review_as }
+import ./flags
 import ./ledger
 import ./main { play }
 import ./statements
-import ./scenes/accounts { invited, signed_in }
-import ./scenes/hearing { Hearing, Party, accept_as, add_party, offer_to }
+import ./scenes/accounts { invited }
+import ./scenes/actions {
+  Party, accept_as, flag_for, hand_in_and_accept, id_on_list, join_as, loss, offer_to, proposed,
+  review_as,
+}
+import ./scenes/hearing { Hearing, add_party, water_hearing }
 import ./scenes/record { correct_sitting, monday, record_day, set_terms, tuesday }
 import ./scenes/screens { open_claim, totals }
 
 with scenarios
-
-// Water was heard from 09:00 to 11:00, both groups are funded for it, and the rate is $50.
-pub fn water_hearing(river_names: [Name], farm_names: [Name]) -> Hearing {
-  registrar = signed_in("admin")
-  record_day(registrar, monday, ["09:00-11:00 Water"])
-  river = add_party(registrar, "River", "ann", ["Water"], river_names)
-  Hearing { registrar, river, farm: add_party(registrar, "Farm", "bo", ["Water"], farm_names) }
-}
-
-pub fn hand_in_and_accept(registrar: TestClient, party: Party, lines: [Str]) -> ClaimId {
-  id = party.hand_in(lines)
-  accept_as(registrar, id)
-  id
-}
-
-pub fn id_on_list(party: Party, name: Str) -> Text {
-  party.sheet(["09:00-10:00 {name}"]).attendance[0].representative_id
-}
-
-// What the registrar is offered on giving someone on this group's list a name that's taken.
-pub fn proposed(registrar: TestClient, party: Party, name: Str, taken: Name) -> Proposal {
-  registrar.send(Server.joins.proposal(id_on_list(party, name), taken)) else panic("there's none")
-}
-
-pub fn join_as(registrar: TestClient, party: Party, name: Str, taken: Name) {
-  registrar.send(Server.joins.join(Seen.of(proposed(registrar, party, name, taken))))
-}
 
 fn listed(party: Party) -> List<Text> {
   party.client.send(Server.representatives.list(party.group_id)).map(it => Text(it.name))
@@ -186,10 +162,6 @@ test "a participant can't ask for a join" {
 }
 
 // ## Minutes that had been counted twice
-
-pub fn loss(client: TestClient, id: ClaimId) -> (Stage, Int, Money)? {
-  flag_for(client, id).map(flag => (flag.stage, flag.lost, flag.lost_amount))
-}
 
 // River has been given Tomm's 09:00–10:30 at $50, and then Farm has been given Tom's 10:00–11:00
 // at $60.

@@ -1,34 +1,13 @@
 import test_tabs { css }
 import server/scenarios { anonymous }
-import ./decisions
-import ./deductions { deduct_as }
-import ./flags { review_as }
-import ./joins { water_hearing }
 import ./main { play }
-import ./payments { run_as }
 import ./scenes/accounts { joined }
-import ./scenes/hearing { Hearing, accept_as, seen_by, set_up }
-import ./scenes/record { correct_sitting, monday, record_day, tuesday }
+import ./scenes/actions { accept_as, deduct_as, review_as, run_as }
+import ./scenes/hearing { Hearing, busy_hearing, water_hearing }
+import ./scenes/record { correct_sitting, monday }
 import ./scenes/screens { check_search, open_claim, rows, search, toggle_column }
 
 with scenarios
-
-// The River Keepers have a flagged claim, one that's waiting, a draft and a discarded draft. The
-// Farmers have one that's accepted and one that was returned.
-pub fn busy_hearing() -> Hearing {
-  hearing = set_up()
-  (registrar, river, farm) = (hearing.registrar, hearing.river, hearing.farm)
-  record_day(registrar, tuesday, ["09:00-10:30 Water"])
-  accept_as(registrar, river.hand_in(["09:00-11:00 Rosa", "09:00-09:30 Tom"]))
-  accept_as(registrar, farm.hand_in(["10:00-12:00 Femi"]))
-  _ = river.hand_in(["09:00-12:00 Rosa"], tuesday)
-  _ = river.draft(["13:00-13:30 Tom"])
-  river.client.send(Server.claims.give_up(seen_by(river.client, river.draft(["13:00-14:00 Tom"]))))
-  returned = farm.hand_in(["12:00-13:00 Rosa"])
-  registrar.send(Server.decisions.send_back(seen_by(registrar, returned), "She left at noon."))
-  correct_sitting(registrar, monday, "09:00", "09:05-10:00 Water")
-  hearing
-}
 
 test "a group's list has its own claims, and the registrar's has all but the drafts"
     with test_tabs {

@@ -8,17 +8,17 @@ import ../share/clock { clock_text }
 import ../share/money { Money }
 import ../share/tally { total_minutes }
 import ../share/words { Name }
-import ./batches { confirm }
+import ./batches
 import ./claims { ClaimId }
-import ./deductions { deduct_as }
-import ./flags { Stage, flag_for, review_as }
-import ./joins { proposed }
+import ./flags { Stage }
+import ./joins
 import ./ledger
 import ./main { play }
-import ./payments { repay_as, run_as }
+import ./payments
 import ./timetable
 import ./scenes/accounts { signed_in }
-import ./scenes/hearing { Party, accept_as, add_party }
+import ./scenes/actions { Party, accept_as, confirm, deduct_as, flag_for, proposed, repay_as, review_as, run_as }
+import ./scenes/hearing { add_party }
 import ./scenes/record { monday, record_day, set_funding, set_terms }
 
 // ## The model

@@ -1,10 +1,9 @@
 // The first screen, as each kind of person sees it.
 import test_tabs { css }
 import server/scenarios
-import ./ledger { busy_hearing }
 import ./main { play }
-import ./payments { mixed_hearing }
 import ./scenes/accounts { joined, signed_in }
+import ./scenes/hearing { busy_hearing, mixed_hearing }
 import ./scenes/record { topic_id }
 import ./scenes/screens { totals }
 

@@ -6,37 +6,22 @@ import server/scenarios { TestClient, anonymous, kill, start, wait }
 import ../share/clock { clock_text }
 import ./balances { Item }
 import ./claims { ClaimId }
-import ./deductions { deduct_as }
-import ./flags { flag_for, review_as }
 import ./groups { Details }
-import ./joins { hand_in_and_accept, id_on_list, join_as, loss, water_hearing }
 import ./ledger
 import ./main { play }
 import ./representatives
 import ./statements
 import ./topics
 import ./scenes/accounts { invited, joined }
-import ./scenes/hearing { Hearing, Party, accept_as }
-import ./scenes/record {
-  correct_sitting, monday, record_day, set_funding, set_terms, topic_id, tuesday,
+import ./scenes/actions {
+  Party, accept_as, deduct_as, flag_for, hand_in_and_accept, id_on_list, join_as, loss, next_run,
+  outline_for, repay_as, review_as, run_as,
 }
+import ./scenes/hearing { Hearing, mixed_hearing, water_hearing, wrong_group_paid }
+import ./scenes/record { correct_sitting, monday, record_day, set_funding, set_terms, topic_id }
 import ./scenes/screens { open_claim, rows, totals }
 
 with scenarios
-
-pub fn next_run(client: TestClient) -> Seen<List<Outline>> {
-  Seen.of(client.send(Server.payments.list()).outlines)
-}
-
-// Makes a run, and gives what it paid each group.
-pub fn run_as(registrar: TestClient) -> List<Text> {
-  number = registrar.send(Server.payments.make_run(next_run(registrar)))
-  registrar.send(Server.payments.list()).balances.flat_map(balance => {
-    balance.payments
-      .filter(it => it.run.number == number)
-      .map(it => { "Run {number}: {balance.group_name} {it.total}" })
-  })
-}
 
 fn has_nothing_to_pay(registrar: TestClient) -> Bool {
   _ = run_as(registrar) catch e { return e.message.starts_with("There's nothing to pay") }
@@ -82,23 +67,6 @@ test "a run pays each group what's accepted, once, and a group sees only its own
     expect anonymous().get("/runs/1/payments.csv").status() == 401
     expect joined("mal").send(Server.payments.list()).balances.is_empty()
   })
-}
-
-// River was paid $100 for a sitting that turned out to be about Land, which Farm is funded for.
-pub fn wrong_group_paid() -> Hearing {
-  hearing = water_hearing(["Rosa", "Tom"], ["Rosa", "Femi"])
-  (registrar, river, farm) = (hearing.registrar, hearing.river, hearing.farm)
-  set_funding(registrar, farm.group_id, ["Land"])
-  rivers = hand_in_and_accept(registrar, river, ["09:00-11:00 Rosa"])
-  expect run_as(registrar) == ["Run 1: River 100.00"]
-  correct_sitting(registrar, monday, "09:00", "09:00-11:00 Land")
-  farms = farm.hand_in(["09:00-11:00 Rosa"])
-  expect accept_as(registrar, farms) fails e and e.kind is :invalid
-  review_as(registrar, rivers)
-  expect accept_as(registrar, farms) fails e and e.kind is :invalid
-  expect deduct_as(registrar, rivers) == 100.00
-  accept_as(registrar, farms)
-  hearing
 }
 
 fn all_sent_to(party: Party) -> Text {
@@ -260,7 +228,9 @@ test "a run is refused to a participant, and from a screen that's out of date" {
       "accepted" => _ = hand_in_and_accept(registrar, farm, ["09:00-10:00 Femi"])
       else => {
         _ = run_as(registrar)
-        _ = hand_in_and_accept(registrar, river, ["09:00-11:00 Tom"])  // It comes to the same total.
+
+        // It comes to the same total.
+        _ = hand_in_and_accept(registrar, river, ["09:00-11:00 Tom"])
       }
     }
 
@@ -285,17 +255,8 @@ test "of two registrars who confirm the same run at once, just one makes it" {
 
 // ## Repayments
 
-fn outline_for(client: TestClient, party: Party) -> Seen<Outline> {
-  found = next_run(client).value.first_where(it => it.group_id == party.group_id)
-  Seen.of(found else panic("it has nothing waiting"))
-}
-
-pub fn repay_as(registrar: TestClient, party: Party, amount: Repaid) {
-  registrar.send(Server.payments.repay(outline_for(registrar, party), amount, "By cheque."))
-}
-
 // Goes on from `wrong_group_paid`, until River has $20 to come.
-pub fn partly_repaid() -> Hearing {
+fn partly_repaid() -> Hearing {
   hearing = wrong_group_paid()
   (registrar, river) = (hearing.registrar, hearing.river)
   _ = run_as(registrar)
@@ -388,17 +349,6 @@ test "a run's screen has each group's items and total, and a group has only its 
     tab.visit("/payments/2")
     expect tab.is_visible("There's no such run, or it isn't yours.")
   })
-}
-
-// Farm has $125 to come and a claim that's held, and River owes $100.
-pub fn mixed_hearing() -> Hearing {
-  hearing = wrong_group_paid()
-  (registrar, farm) = (hearing.registrar, hearing.farm)
-  record_day(registrar, tuesday, ["09:00-10:00 Land"])
-  _ = hand_in_and_accept(registrar, farm, ["09:00-09:30 Femi"])
-  accept_as(registrar, farm.hand_in(["09:00-10:00 Femi"], tuesday))
-  correct_sitting(registrar, tuesday, "09:00", "09:10-10:00 Land")
-  hearing
 }
 
 fn shown_in(tab: BrowserTab, section: Literal) -> List<Text> {

@@ -2,7 +2,8 @@ import test_tabs { css }
 import server/scenarios
 import ./main { play }
 import ./scenes/accounts { seated, signed_in }
-import ./scenes/hearing { accept_as, offer_to, set_up }
+import ./scenes/actions { accept_as, offer_to }
+import ./scenes/hearing { set_up }
 import ./scenes/record { add_group }
 
 with scenarios

@@ -5,7 +5,8 @@ import ./main { play }
 import ./people
 import ./representatives
 import ./scenes/accounts { id_of, invited, signed_in }
-import ./scenes/hearing { accept_as, seen_by, set_up }
+import ./scenes/actions { accept_as, seen_by }
+import ./scenes/hearing { set_up }
 import ./scenes/record { tuesday }
 import ./scenes/screens { open_claim, totals }
 

@@ -3,7 +3,8 @@ import test_tabs { BrowserTab, css }
 import server/scenarios { becomes_true, wait }
 import ./claims { ClaimId }
 import ./main { play }
-import ./scenes/hearing { Party, accept_as, offer_to, seen_by, set_up }
+import ./scenes/actions { Party, accept_as, offer_to, seen_by }
+import ./scenes/hearing { set_up }
 import ./scenes/record { correct_sitting, monday, set_terms }
 import ./scenes/screens { open_claim, totals }
 

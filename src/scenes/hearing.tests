@@ -1,17 +1,13 @@
-// The hearing that the scenes about claims begin from.
-import calls { Edit, Seen }
-import time { Date }
+// The hearings that scenes begin from. Most use `water_hearing`, or `set_up` if they need waits.
 import server/scenarios { TestClient }
-import ../../share/clock { at }
-import ../../share/words { Name, Note }
-import ../claims { Attendance, ClaimId, Sheet, Version }
-import ../decisions { Offer }
+import ../../share/words { Name }
+import ../claims
+import ../decisions
 import ../representatives
-import ../statements
 import ./accounts { seated, signed_in }
-import ./record { add_group, monday, record_day }
+import ./actions { Party, accept_as, deduct_as, hand_in_and_accept, review_as, run_as, seen_by }
+import ./record { add_group, correct_sitting, monday, record_day, set_funding, tuesday }
 
-pub data Party { client: TestClient, group_id: Text }
 pub data Hearing { registrar: TestClient, river: Party, farm: Party }
 
 // The River Keepers may claim 09:00–11:30 and 13:00–14:00, which has one wait of ten minutes. The
@@ -30,6 +26,14 @@ pub fn set_up() -> Hearing {
   Hearing { registrar, river, farm }
 }
 
+// Water was heard from 09:00 to 11:00, both groups are funded for it, and the rate is $50.
+pub fn water_hearing(river_names: [Name], farm_names: [Name]) -> Hearing {
+  registrar = signed_in("admin")
+  record_day(registrar, monday, ["09:00-11:00 Water"])
+  river = add_party(registrar, "River", "ann", ["Water"], river_names)
+  Hearing { registrar, river, farm: add_party(registrar, "Farm", "bo", ["Water"], farm_names) }
+}
+
 pub fn add_party(
   registrar: TestClient,
   name: Name,
@@ -45,46 +49,49 @@ pub fn add_party(
   Party { client: seated(registrar, user, group_id), group_id }
 }
 
-// Reads lines such as "09:00-12:00 Rosa".
-pub fn Party.sheet(self, lines: [Str]) -> Sheet {
-  roster = @client.send(Server.representatives.list(@group_id))
-  var attendance = List<Attendance>()
-  for id, line in lines {
-    person = roster.first_where(it => it.name == line[12..]) else panic("they aren't on the list")
-    attendance.push(Attendance {
-      id,
-      representative_id: person.id,
-      arrived: at(line[..5]),
-      left: at(line[6..11]),
-    })
-  }
+// ## Hearings that have claims
 
-  Sheet { attendance }
+// The River Keepers have a flagged claim, one that's waiting, a draft and a discarded draft. The
+// Farmers have one that's accepted and one that was returned.
+pub fn busy_hearing() -> Hearing {
+  hearing = set_up()
+  (registrar, river, farm) = (hearing.registrar, hearing.river, hearing.farm)
+  record_day(registrar, tuesday, ["09:00-10:30 Water"])
+  accept_as(registrar, river.hand_in(["09:00-11:00 Rosa", "09:00-09:30 Tom"]))
+  accept_as(registrar, farm.hand_in(["10:00-12:00 Femi"]))
+  _ = river.hand_in(["09:00-12:00 Rosa"], tuesday)
+  _ = river.draft(["13:00-13:30 Tom"])
+  river.client.send(Server.claims.give_up(seen_by(river.client, river.draft(["13:00-14:00 Tom"]))))
+  returned = farm.hand_in(["12:00-13:00 Rosa"])
+  registrar.send(Server.decisions.send_back(seen_by(registrar, returned), "She left at noon."))
+  correct_sitting(registrar, monday, "09:00", "09:05-10:00 Water")
+  hearing
 }
 
-pub fn Party.draft(self, lines: [Str], date: Date = monday, note: Note = "") -> ClaimId {
-  @client.send(Server.claims.start(date, Sheet { ..@sheet(lines), note }))
+// River was paid $100 for a sitting that turned out to be about Land, which Farm is funded for.
+pub fn wrong_group_paid() -> Hearing {
+  hearing = water_hearing(["Rosa", "Tom"], ["Rosa", "Femi"])
+  (registrar, river, farm) = (hearing.registrar, hearing.river, hearing.farm)
+  set_funding(registrar, farm.group_id, ["Land"])
+  rivers = hand_in_and_accept(registrar, river, ["09:00-11:00 Rosa"])
+  expect run_as(registrar) == ["Run 1: River 100.00"]
+  correct_sitting(registrar, monday, "09:00", "09:00-11:00 Land")
+  farms = farm.hand_in(["09:00-11:00 Rosa"])
+  expect accept_as(registrar, farms) fails e and e.kind is :invalid
+  review_as(registrar, rivers)
+  expect accept_as(registrar, farms) fails e and e.kind is :invalid
+  expect deduct_as(registrar, rivers) == 100.00
+  accept_as(registrar, farms)
+  hearing
 }
 
-pub fn Party.revise(self, id: ClaimId, lines: [Str]) {
-  change = Edit.of(seen_by(@client, id).value.sheet, @sheet(lines))
-  _ = @client.send(Server.claims.revise(id, change))
-}
-
-pub fn Party.hand_in(self, lines: [Str], date: Date = monday, note: Note = "") -> ClaimId {
-  id = @draft(lines, date, note)
-  @client.send(Server.claims.hand_in(seen_by(@client, id)))
-  id
-}
-
-pub fn seen_by(client: TestClient, id: ClaimId) -> Seen<Version> {
-  Seen.of(offer_to(client, id).version)
-}
-
-pub fn offer_to(client: TestClient, id: ClaimId) -> Offer {
-  client.send(Server.statements.one(id)).offer
-}
-
-pub fn accept_as(registrar: TestClient, id: ClaimId) {
-  registrar.send(Server.decisions.accept(Seen.of(offer_to(registrar, id))))
+// Farm has $125 to come and a claim that's held, and River owes $100.
+pub fn mixed_hearing() -> Hearing {
+  hearing = wrong_group_paid()
+  (registrar, farm) = (hearing.registrar, hearing.farm)
+  record_day(registrar, tuesday, ["09:00-10:00 Land"])
+  _ = hand_in_and_accept(registrar, farm, ["09:00-09:30 Femi"])
+  accept_as(registrar, farm.hand_in(["09:00-10:00 Femi"], tuesday))
+  correct_sitting(registrar, tuesday, "09:00", "09:10-10:00 Land")
+  hearing
 }
