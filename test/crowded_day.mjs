@@ -1,6 +1,7 @@
 #!/usr/bin/env node
 // One group makes thousands of the largest claims for one day. The built server still has to answer
 // everyone, since the registrar's first screen is where they'd go to deal with it.
+import { acceptSingly, clock, confirm, handIn } from "./support/days.mjs";
 import { admin, invitedAnn, server } from "./support/server.mjs";
 
 const claimCount = 3000;
@@ -22,14 +23,11 @@ try {
 
   const line = { representative_id, arrived: "09:00", left: "10:00" };
   const sheet = { attendance: Array.from({ length: 100 }, (_, id) => ({ id, ...line })), note: "" };
-  for (let i = 0; i < claimCount; i++) {
-    const id = await ann("claims/start", { date, sheet });
-    await ann("claims/hand_in", { seen: { id, step_count: 0, sheet } });
-  }
+  for (let i = 0; i < claimCount; i++) await handIn(ann, date, sheet);
 
   // Everything that reads or decides claims has to keep to the limit, for either of them.
   const id = { group_id, number: 1 };
-  await registrar("decisions/accept", { seen: (await registrar("statements/one", { id })).offer });
+  await acceptSingly(registrar, id);
   await registrar("groups/change", {
     id: group_id,
     change: { was: details, now: { ...details, topic_ids: [] } },
@@ -61,21 +59,18 @@ try {
     id: group_id,
     change: { was: { ...details, topic_ids: [] }, now: details },
   });
-  const clock = (minute) => new Date(minute * 60_000).toISOString().slice(11, 16);
   for (let minute = 600; minute < 800; minute++) {
     const attendance = [
       { id: 0, representative_id: kept_id, arrived: clock(minute), left: clock(minute + 1) },
     ];
-    const short = { attendance, note: "" };
-    const id = await ann("claims/start", { date, sheet: short });
-    await ann("claims/hand_in", { seen: { id, step_count: 0, sheet: short } });
+    await handIn(ann, date, { attendance, note: "" });
   }
 
   // The deduction has freed 09:00–10:00, so one of the thousands is accepted too.
   const batch = await registrar("batches/list", { date });
   expectSize(batch.lines, 201);
   expectSize(batch.left_out, claimCount - 2);
-  await registrar("batches/accept", { date, seen: batch.lines.map((it) => it.offer) });
+  await confirm(registrar, date, batch.lines);
 } finally {
   server.kill();
 }

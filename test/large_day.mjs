@@ -2,7 +2,7 @@
 // With hundreds of claims from 30 groups handed in for one day, listing them and accepting them all
 // each have to take under two seconds, even if the day has many sittings.
 import assert from "node:assert/strict";
-import { acceptedCount, confirm, setUpHearing, shortSittings } from "./support/days.mjs";
+import { acceptedCount, confirm, fillDay, setUpHearing, shortSittings } from "./support/days.mjs";
 import { admin, server } from "./support/server.mjs";
 
 const limitMs = 2000;
@@ -28,11 +28,11 @@ async function shortenFirstSitting(registrar, date) {
 }
 
 try {
-  const fillDay = await setUpHearing();
+  const hearing = await setUpHearing();
   const registrar = await admin(limitMs);
   for (const day of days) {
     const { date, claimCount, minutes, amount } = day;
-    const ids = await fillDay(day);
+    const ids = await fillDay(hearing, day);
     if (day.sittings.length > 1) {
       const stale = await registrar("batches/list", { date });
       await shortenFirstSitting(registrar, date);

@@ -3,7 +3,9 @@
 // be accepted in full, and one that has a claim more has to be refused as too large, with none
 // accepted. What's left of that one then has to go through, beside all that's accepted by then.
 import assert from "node:assert/strict";
-import { acceptedCount, clock, confirm, setUpHearing, shortSittings } from "./support/days.mjs";
+import {
+  acceptSingly, acceptedCount, clock, confirm, fillDay, setUpHearing, shortSittings,
+} from "./support/days.mjs";
 import { admin, server } from "./support/server.mjs";
 
 const maxBytes = 8_000_000;
@@ -28,11 +30,11 @@ function countThatFits(date, lines) {
 }
 
 try {
-  const fillDay = await setUpHearing();
+  const hearing = await setUpHearing();
   const registrar = await admin(limitMs);
   for (const day of days) {
     const { date, claimCount } = day;
-    await fillDay(day);
+    await fillDay(hearing, day);
     const { lines } = await registrar("batches/list", { date });
     const count = countThatFits(date, lines);
     assert.ok(count > 0, `the list for ${date} has to be over the limit`);
@@ -47,11 +49,10 @@ try {
   // One that's far too long isn't even shown. Each of its claims is longer than other calls may be,
   // and has to go through singly.
   const date = "2026-03-06";
-  const ids = await fillDay({ date, sittings: everyOtherMinute, claimCount: 5, peopleEach: 100 });
+  const day = { date, sittings: everyOtherMinute, claimCount: 5, peopleEach: 100 };
+  const ids = await fillDay(hearing, day);
   await assert.rejects(registrar("batches/list", { date }), /This list is too long/);
-  for (const id of ids.slice(0, 2)) {
-    await registrar("decisions/accept", { seen: (await registrar("statements/one", { id })).offer });
-  }
+  for (const id of ids.slice(0, 2)) await acceptSingly(registrar, id);
 
   const { lines } = await registrar("batches/list", { date });
   assert.equal((await confirm(registrar, date, lines)).accepted, 3);

@@ -1,7 +1,7 @@
 // Fills hearing days with claims, on the server that server.mjs starts.
 import { admin, invitedAnn } from "./server.mjs";
 
-const groupCount = 30;
+export const groupCount = 30;
 const setUpMs = 60_000; // Setting up has no limit of its own, since other scripts share the machine.
 
 export function clock(minute) {
@@ -13,7 +13,8 @@ export function shortSittings(count) {
   return Array.from({ length: count }, (_, i) => [clock(540 + i * 12), clock(550 + i * 12)]);
 }
 
-// Adds the groups, which are all funded for Water, and gives a function that fills one day.
+// Adds thirty groups, which are all funded for Water. Ann writes every claim, so `forEachGroup`
+// moves her from group to group.
 export async function setUpHearing() {
   const registrar = await admin(setUpMs);
   const topic_id = await registrar("topics/add", { name: "Water" });
@@ -23,39 +24,62 @@ export async function setUpHearing() {
     groupIds.push(await registrar("groups/add", { details }));
   }
 
-  // Ann writes every claim, and moves from group to group.
   const ann = await invitedAnn(registrar, groupIds[0], setUpMs);
   const { person_id } = (await registrar("seats/list", { group_id: groupIds[0] }))[0];
   await registrar("seats/remove", { group_id: groupIds[0], person_id });
 
-  // Each claim has its own people, from 09:00 to 17:00. Gives their ids, as they were handed in.
-  return async ({ date, sittings, claimCount, peopleEach = 3, note = "" }) => {
-    for (const [from, to] of sittings) {
-      await registrar("timetable/record", { date, entry: { topic_id, from, to } });
-    }
-
-    const ids = [];
+  async function forEachGroup(act) {
     for (const [group, group_id] of groupIds.entries()) {
       await registrar("seats/add", { group_id, person_id });
-      for (let claim = group; claim < claimCount; claim += groupCount) {
-        const attendance = [];
-        for (let id = 0; id < peopleEach; id++) {
-          const name = `Person ${claim}.${id} on ${date}`;
-          const representative_id = await registrar("representatives/add", { group_id, name });
-          attendance.push({ id, representative_id, arrived: "09:00", left: "17:00" });
-        }
-
-        const sheet = { attendance, note };
-        const id = await ann("claims/start", { date, sheet });
-        await ann("claims/hand_in", { seen: { id, step_count: 0, sheet } });
-        ids.push(id);
-      }
-
+      await act(group, group_id);
       await registrar("seats/remove", { group_id, person_id });
     }
+  }
 
-    return ids;
-  };
+  return { registrar, ann, topic_id, forEachGroup };
+}
+
+export async function recordDay({ registrar, topic_id }, date, sittings) {
+  for (const [from, to] of sittings) {
+    await registrar("timetable/record", { date, entry: { topic_id, from, to } });
+  }
+}
+
+// Adds `count` people to the group, and gives a line for each from 09:00 to 17:00.
+export async function addAttendees(registrar, group_id, count, nameOf) {
+  const attendance = [];
+  for (let id = 0; id < count; id++) {
+    const name = nameOf(id);
+    const representative_id = await registrar("representatives/add", { group_id, name });
+    attendance.push({ id, representative_id, arrived: "09:00", left: "17:00" });
+  }
+
+  return attendance;
+}
+
+// Each claim has its own people. Gives the claims' ids, as they were handed in.
+export async function fillDay(hearing, { date, sittings, claimCount, peopleEach = 3, note = "" }) {
+  await recordDay(hearing, date, sittings);
+  const ids = [];
+  await hearing.forEachGroup(async (group, group_id) => {
+    for (let claim = group; claim < claimCount; claim += groupCount) {
+      const nameOf = (id) => `Person ${claim}.${id} on ${date}`;
+      const attendance = await addAttendees(hearing.registrar, group_id, peopleEach, nameOf);
+      ids.push(await handIn(hearing.ann, date, { attendance, note }));
+    }
+  });
+
+  return ids;
+}
+
+export async function handIn(client, date, sheet) {
+  const id = await client("claims/start", { date, sheet });
+  await client("claims/hand_in", { seen: { id, step_count: 0, sheet } });
+  return id;
+}
+
+export async function acceptSingly(registrar, id) {
+  await registrar("decisions/accept", { seen: (await registrar("statements/one", { id })).offer });
 }
 
 // Confirms these lines of a list, as the page does.
