@@ -163,7 +163,7 @@ fn try_everything(client: TestClient, id: ClaimId, model: Offer) {
   flag = Flag {
     id,
     stage: :open,
-    causes: [],
+    record: :put_back,
     joins: [],
     lost: 0,
     lost_amount: 0.00,

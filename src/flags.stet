@@ -42,34 +42,60 @@ spec fn is_affected(saved: Claim, earlier: Basis, later: Basis) -> Bool {
   }
 }
 
-pub fn stage_of(db: State, user: User, key: ClaimKey, saved: Claim) -> Stage? {
-  claim result == stage_due(db, user, key, saved)
-
-  award = try saved.award
-  (review, doublings) = (access.last_review(db, user, key), access.doublings(db, user, key))
-  stage = stage_for(saved, award.basis, review?.basis, db.basis(key.0, saved.date))
-  if doublings.size > (review?.doubling_count else 0) { return :open }
-  is_lasting = not doublings.is_empty() or not access.deductions(db, user, key).is_empty()
-  if stage is none and is_lasting { :reviewed } else { stage }
+// All that an accepted claim can be flagged for. The first two say whether today's record marks any
+// of its minutes differently. A claim that has no review goes by its acceptance for both.
+pub data Grounds {
+  differs_from_accepted: Bool,
+  differs_from_reviewed: Bool,
+  has_unreviewed_join: Bool,
+  has_join_or_deduction: Bool,
 }
 
-// The stage that the record alone would give it.
-fn stage_for(saved: Claim, accepted: Basis, reviewed: Basis?, now: Basis) -> Stage? {
-  // If any attended minute has become eligible, or has stopped being so, the claim is flagged. It's
-  // only shown as reviewed if the reviewer saw that minute as it is now.
-  claim every visit in saved.visits {
-    every minute in visit.span.from..visit.span.to {
-      is_now = is_eligible(now.entitlement(), minute)
-      (result is not none or is_eligible(accepted.entitlement(), minute) == is_now)
-        and (result != :reviewed
-          or (reviewed is some(seen) and is_eligible(seen.entitlement(), minute) == is_now))
+// Gives none unless it's accepted.
+pub fn grounds_for(db: State, user: User, key: ClaimKey, saved: Claim) -> Grounds? {
+  (award, today) = (try saved.award, db.basis(key.0, saved.date))
+  (review, doublings) = (access.last_review(db, user, key), access.doublings(db, user, key))
+  differs_from_accepted = affects(saved, award.basis, today)
+  Grounds {
+    differs_from_accepted,
+    differs_from_reviewed: review.map(it => affects(saved, it.basis, today))
+      else differs_from_accepted,
+    has_unreviewed_join: doublings.size > (review?.doubling_count else 0),
+    has_join_or_deduction: not doublings.is_empty()
+      or not access.deductions(db, user, key).is_empty(),
+  }
+}
+
+fn Grounds.stage(self) -> Stage? {
+  if @differs_from_reviewed or @has_unreviewed_join { return :open }
+  if @differs_from_accepted or @has_join_or_deduction { :reviewed } else { none }
+}
+
+pub fn stage_of(db: State, user: User, key: ClaimKey, saved: Claim) -> Stage? {
+  spec review = access.last_review(db, user, key)
+  claim result == stage_due(db, user, key, saved)
+
+  // If any attended minute has become eligible, or has stopped being so, the claim is flagged. The
+  // flag is open unless the newest reviewer saw that minute as it is now.
+  claim if saved.award is some(award) {
+    every visit in saved.visits {
+      every minute in visit.span.from..visit.span.to {
+        is_now = is_eligible(db.basis(key.0, saved.date).entitlement(), minute)
+        (result is not none or is_eligible(award.basis.entitlement(), minute) == is_now)
+          and (result == :open
+            or is_eligible((review?.basis else award.basis).entitlement(), minute) == is_now)
+      }
     }
   }
 
-  claim if reviewed is none { result != :reviewed and (accepted != now or result is none) }
+  // One that nobody has answered isn't shown as reviewed, and isn't flagged if nothing has changed.
+  claim if review is none and access.deductions_at(db, user, key).is_empty() {
+    is_unchanged = saved.award?.basis == db.basis(key.0, saved.date)
+      and access.doublings_at(db, user, key).is_empty()
+    result != :reviewed and (result is none or not is_unchanged)
+  }
 
-  if affects(saved, reviewed else accepted, now) { return :open }
-  if affects(saved, accepted, now) { :reviewed } else { none }
+  (try grounds_for(db, user, key, saved)).stage()
 }
 
 fn affects(saved: Claim, earlier: Basis, later: Basis) -> Bool {
@@ -82,20 +108,23 @@ fn affects(saved: Claim, earlier: Basis, later: Basis) -> Bool {
 
 pub type Cause = timetable | funding | wait_limit
 
+// What the record has to do with a flag. It's `unrelated` if the claim is only flagged for a join
+// or a deduction, and `put_back` if a change has been undone since it was reviewed.
+pub type RecordChange = unrelated | changed(List<Cause>) | put_back
+
 // A join that found these minutes of the claim to be counted twice. `by` is a registrar's name.
 pub data Join { by: Text, at: Moment, minutes: List<Presence> }
 
 // A deduction as it's shown. `by` is a registrar's name.
 pub data Deducted { minutes: Int, amount: Money, note: Text, by: Text, at: Moment }
 
-// `causes` is what has changed in the record, or none if the claim is only flagged for its `joins`
-// or `deductions`. `lost` is the minutes that still count on it, but count twice or are no longer
-// eligible, and `lost_amount` is what deducting them would take. `gained` is those that now are
-// eligible, and that no claim counts. `tallies` is how the claim would be marked today.
+// `lost` is the minutes that still count on the claim, but count twice or are no longer eligible,
+// and `lost_amount` is what deducting them would take. `gained` is those that now are eligible, and
+// that no claim counts. `tallies` is how the claim would be marked today.
 pub data Flag {
   id: ClaimId,
   stage: Stage,
-  causes: List<Cause>?,
+  record: RecordChange,
   joins: List<Join>,
   deductions: List<Deducted> = [],
   lost: Int,
@@ -117,20 +146,17 @@ pub fn flag_on(db: State, user: User, key: ClaimKey, saved: Claim) -> Flag? {
       and flag.lost_amount == cost_of(minutes, filed.deductions, award.hourly_rate)
   }
 
-  (stage, award) = (try stage_of(db, user, key, saved), try saved.award)
+  grounds = try grounds_for(db, user, key, saved)
+  (stage, award) = (try grounds.stage(), try saved.award)
   now = db.basis(key.0, saved.date)
   (day, attended) = (now.entitlement(), db.by_person(saved.attended()))
   taken = assessment.taken_on(db, user, saved.date)
-  (reviewed, filed) = (access.last_review(db, user, key)?.basis, access.filed(db, user, key, saved))
+  filed = access.filed(db, user, key, saved)
   (kept, lost) = (db.by_person(filed.kept()), filed.lost(day))
   Flag {
     id: ClaimId.at(key),
     stage,
-    causes: if stage_for(saved, award.basis, reviewed, now) is not none {
-      Cause.all.filter(cause => has_changed(cause, award.basis, now))
-    } else {
-      none
-    },
+    record: record_change(grounds, award.basis, now),
     joins: filed.doublings.map(it => {
       Join { by: account.name_of(db, it.by), at: it.at, minutes: db.by_person(it.minutes) }
     }),
@@ -145,6 +171,12 @@ pub fn flag_on(db: State, user: User, key: ClaimKey, saved: Claim) -> Flag? {
 fn shown(db: State, deduction: Deduction) -> Deducted {
   Deduction { minutes, amount, note, by, at, .. } = deduction
   Deducted { minutes: minutes_in(minutes), amount, note, by: account.name_of(db, by), at }
+}
+
+fn record_change(grounds: Grounds, accepted: Basis, now: Basis) -> RecordChange {
+  if not grounds.differs_from_accepted and not grounds.differs_from_reviewed { return :unrelated }
+  causes = Cause.all.filter(cause => has_changed(cause, accepted, now))
+  if causes.is_empty() { :put_back } else { :changed(causes) }
 }
 
 fn has_changed(cause: Cause, earlier: Basis, later: Basis) -> Bool {

@@ -52,7 +52,7 @@ test "each kind of change flags an accepted claim, and leaves it as it was" {
     start([])
     later = river.client.send(Server.statements.one(id))
     flag = later.flag else panic("it isn't flagged")
-    expect flag.stage is :open and flag.causes == [expected.0]
+    expect flag.stage is :open and flag.record == :changed([expected.0])
     expect (flag.lost, flag.gained) == (expected.1, expected.2)
     expect later.figures == earlier.figures and later.status is :accepted
   })

@@ -212,14 +212,14 @@ test "a minute is lost once, even if a correction takes it too" {
     correct_sitting(registrar, monday, "09:00", "09:00-10:15 Water")
     expect loss(registrar, first) == (:open, 15, 12.50)
     expect loss(registrar, second) == (:open, 60, 60.00)
-    expect flag_for(registrar, second)?.causes == [:timetable]
+    expect flag_for(registrar, second)?.record == :changed([:timetable])
 
     correct_sitting(registrar, monday, "09:00", "09:00-11:00 Water")
     expect loss(registrar, first) is none and loss(registrar, second) == (:reviewed, 30, 30.00)
 
     // A change that touches none of its minutes isn't given as a cause.
     correct_sitting(registrar, monday, "09:00", "08:00-11:00 Water")
-    expect flag_for(registrar, second) is some(flag) and flag.causes is none
+    expect flag_for(registrar, second) is some(flag) and flag.record is :unrelated
   })
 }
 

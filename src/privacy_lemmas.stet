@@ -63,14 +63,24 @@ proof fn same_figures(a: State, b: State, user: User, group_id: Str, saved: Clai
   unfold assessment.assess
 }
 
+proof fn same_grounds(a: State, b: State, user: User, key: ClaimKey, saved: Claim) {
+  require look_alike(a, b, user)
+  claim if flags.grounds_for(a, user, key, saved) returns one {
+    if flags.grounds_for(b, user, key, saved) returns other { identical(one, other) }
+  }
+
+  same_reviews(a, b, user, key)  // They depend on nothing else that's private.
+  unfold access.last_review
+  unfold flags.grounds_for
+}
+
 proof fn same_stage(a: State, b: State, user: User, key: ClaimKey, saved: Claim) {
   require look_alike(a, b, user)
   claim if flags.stage_of(a, user, key, saved) returns one {
     if flags.stage_of(b, user, key, saved) returns other { identical(one, other) }
   }
 
-  same_reviews(a, b, user, key)  // The stage depends on nothing else that's private.
-  unfold access.last_review
+  same_grounds(a, b, user, key, saved)
   unfold flags.stage_of
 }
 
@@ -80,7 +90,7 @@ proof fn same_flag(a: State, b: State, user: User, key: ClaimKey, saved: Claim) 
     if flags.flag_on(b, user, key, saved) returns other { identical(one, other) }
   }
 
-  same_stage(a, b, user, key, saved)
+  same_grounds(a, b, user, key, saved)
   same_taken(a, b, user, saved.date)
   unfold flags.flag_on
 }

@@ -19,11 +19,7 @@ table cause_text(cause: Cause) -> Str {
   :wait_limit => "the wait limit"
 }
 
-fn summary(causes: [Cause]) -> Text {
-  if causes.is_empty() {
-    return "The record is back to how it was when this claim was accepted."
-  }
-
+fn change_summary(causes: [Cause]) -> Text {
   changed = locale.list(causes.map(cause => Text(cause_text(cause))))
   "There's been a change to {changed} since this claim was accepted. The claim stands as it was."
 }
@@ -45,9 +41,13 @@ pub view FlagNotice(statement: Statement, flag: Flag, is_group: Bool) {
       <strong>
         if flag.stage is :open { "Flagged for the registrar" } else { "Flagged, and reviewed" }
       </strong>
-      if flag.causes is some(causes) { <p>{summary(causes)}</p> }
+      match flag.record {
+        :changed(causes) => <p>{change_summary(causes)}</p>
+        :put_back => <p>"The record is back to how it was when this claim was accepted."</p>
+        :unrelated => {}
+      }
       for i, join in flag.joins key i { <p>{join_summary(join, statement.attendees)}</p> }
-      if flag.causes is none { <p>"The claim stands as it was."</p> }
+      if flag.record is :unrelated { <p>"The claim stands as it was."</p> }
       if statement.progress == :held { <p>"Its payment is held until the flag is reviewed."</p> }
       <ul>
         if flag.lost > 0 {
