@@ -62,7 +62,10 @@ export mutation accept(user: User, edit db: State, edit tx: Tx, seen: Seen<Offer
   proof saves_alone(old db, db, key, now, award)
 }
 
-pub fn next_turn(db: State, date: Date) -> Int { db.claims.count_by(it => it.accepted, date) + 1 }
+// A day's claims take turns from 1 as they're accepted, so this is how many have been.
+pub fn last_turn(db: State, date: Date) -> Int { db.claims.count_by(it => it.accepted, date) }
+
+pub fn next_turn(db: State, date: Date) -> Int { last_turn(db, date) + 1 }
 
 // Whether `now` is `was`, with this award and the step that says who accepted it.
 pub spec fn is_accepted_as(was: Claim, now: Claim, award: Assessment, by: Str, at: Moment) -> Bool {

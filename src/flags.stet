@@ -15,6 +15,7 @@ import ./assessment
 import ./claim_row { Basis, Claim, ClaimKey, Deduction, Review, cost_of }
 import ./claim_rules
 import ./claims { ClaimId }
+import ./decisions { last_turn }
 import ./state { State }
 
 // A flag is `open` until a registrar notes what was done about it, and opens again if the claim is
@@ -202,30 +203,27 @@ export mutation review(user: User, edit db: State, edit tx: Tx, seen: Seen<Flag>
   claim if succeeds { adds_review(old db, db, seen_key, user.id) }
 
   key = seen.value.id.key()
-  saved = access.claim_for(db, user, key, :review)
-  flag = flag_on(db, user, key, saved) else fail calls.invalid("This claim is no longer flagged.")
+  (saved, flag) = flag_to_answer(db, user, key)
   if flag.stage is :reviewed { fail calls.invalid("This flag has already been reviewed.") }
   seen.check_unchanged(flag)
-  (basis, doubling_count) = (db.basis(key.0, saved.date), flag.joins.size)
-  add_review(edit db, key, tx.new_id(), Review {
-    basis,
-    doubling_count,
-    note,
-    by: user.id,
-    at: tx.now,
-  })
+  add_review(edit db, edit tx, user, key, saved, note)
 }
 
-fn add_review(edit db: State, key: ClaimKey, id: Text, made: Review) {
-  proved require db.claim_at(key) is some(saved)
-    and saved.status is :accepted
-    and not saved.author_ids.has(made.by)
-    and made.basis == db.basis(key.0, saved.date)
-  proved require not is_blank(made.note) and made.doubling_count == db.doublings_at(key).size
-  claim identical(db, State { ..old db, reviews: db.reviews })
-  claim adds_review(old db, db, key, made.by)
+// Gives the claim too, if this user may review it.
+fn flag_to_answer(db: State, user: User, key: ClaimKey) -> (Claim, Flag) {
+  saved = access.claim_for(db, user, key, :review)
+  flag = flag_on(db, user, key, saved) else fail calls.invalid("This claim is no longer flagged.")
+  (saved, flag)
+}
 
-  db.reviews.insert((key.0, key.1, id), Private(key.0, made))
+fn add_review(edit db: State, edit tx: Tx, user: User, key: ClaimKey, saved: Claim, note: Reason) {
+  proved require identical(access.allowed_at(db, user, key, :review), some(saved))
+  claim identical(db, State { ..old db, reviews: db.reviews })
+  claim adds_review(old db, db, key, user.id)
+
+  (basis, doubling_count) = (db.basis(key.0, saved.date), access.doublings(db, user, key).size)
+  made = Review { basis, doubling_count, note, by: user.id, at: tx.now }
+  db.reviews.insert((key.0, key.1, tx.new_id()), Private(key.0, made))
 }
 
 // Whether this user has reviewed the claim under `key`, by today's record, and no other review has
@@ -285,8 +283,7 @@ export mutation deduct(user: User, edit db: State, edit tx: Tx, seen: Seen<Flag>
   }
 
   key = seen.value.id.key()
-  saved = access.claim_for(db, user, key, :review)
-  flag = flag_on(db, user, key, saved) else fail calls.invalid("This claim is no longer flagged.")
+  (saved, flag) = flag_to_answer(db, user, key)
   seen.check_unchanged(flag, "This flag has changed since you saw it. Check it, and press again.")
   if flag.lost == 0 {
     fail calls.invalid("This claim has no lost minutes to deduct.")
@@ -294,10 +291,9 @@ export mutation deduct(user: User, edit db: State, edit tx: Tx, seen: Seen<Flag>
 
   (filed, basis) = (access.filed(db, user, key, saved), db.basis(key.0, saved.date))
   minutes = filed.lost(basis.entitlement())
-  turn = db.claims.count_by(it => it.accepted, saved.date)
+  turn = last_turn(db, saved.date)
   made = Deduction { minutes, amount: flag.lost_amount, note, by: user.id, at: tx.now, turn }
   prove claim_rules.is_deduction(filed, basis, made, user.id, tx.now)
-  review = Review { basis, doubling_count: flag.joins.size, note, by: user.id, at: tx.now }
-  add_review(edit db, key, tx.new_id(), review)
+  add_review(edit db, edit tx, user, key, saved, note)
   db.deductions.put(key, Private(key.0, filed.deductions + [made]))
 }
