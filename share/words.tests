@@ -1,3 +1,5 @@
+import json { Json }
+
 // Letters from several alphabets, with those whose capitals are irregular.
 table Letter | small: Str | capital: Str {
   a          | "a"        | "A"
@@ -79,7 +81,9 @@ test "a text is blank just when it has no letter, however it's spaced" (
 ) {
   spacing = gaps.map(gap => gap.text).join("")
   letters = typed.map(it => { "{it.gap.text}{it.letter.small}" }).join("")
-  expect is_blank("{spacing}{letters}{spacing}") == typed.is_empty()
+  text = "{spacing}{letters}{spacing}"
+  expect is_blank(text) == typed.is_empty()
+  expect (name_key(text) == blank_name_key) == typed.is_empty()
 }
 
 test "a character is blank just when names are compared without it" {
@@ -88,4 +92,15 @@ test "a character is blank just when names are compared without it" {
       if c is some(it) { expect is_blank("{it}") == (name_key("a{it}1") == "a1") }
     }
   }
+}
+
+fn refusal_of<T: Json + Owned>(text: Str) -> Text? {
+  _ = json.decode<T>(json.encode(text)) catch e { return "{e.reason}" }
+  none
+}
+
+test "a name is refused in the same words, whether it's new or edited, blank or too long" {
+  message = refusal_of<SavedName>("a".repeat(101)) else panic("it's too long")
+  expect refusal_of<Name>("\u{200b}") == message and refusal_of<SavedName>("\u{200b}") is none
+  expect checked_name("\u{200b}") fails e and e.message == message
 }

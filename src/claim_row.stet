@@ -27,6 +27,8 @@ pub spec fn was_there(visits: [Visit], id: Str, minute: Int) -> Bool {
 pub data Step { status: Status, by: Text, at: Moment, comment: Text = "" }
 
 // A group that takes a claim back may make it "Returned" too, but only a registrar gives a reason.
+// This mustn't ask `is_blank`, as the store's rule on new returns does. An earlier build let a
+// registrar give an invisible reason, and that return would then be shown as the group's take-back.
 pub fn Step.is_registrars_return(self) -> Bool { @status is :returned and not @comment.is_empty() }
 
 // All of the record that decides which minutes one group may claim on one day.

@@ -1,12 +1,13 @@
 // The community groups, and the topics that each is funded for.
 import calls { Edit }
 import server/backend { Staff, Tx, User }
-import ../share/words { SavedName, checked_name, name_key }
+import ../share/words { Name, SavedName, checked_name, name_key }
 import ./access
 import ./state { State }
 import ./topics { Topic }
 
-// What the registrar types.
+// What the registrar types for a new group, and what they edit of a saved one.
+pub data NewGroup { name: Name, topic_ids: List<Text> }
 pub data Details { name: SavedName, topic_ids: List<Text> }
 
 pub data Group { key id: Text, details: Details, topics: List<Topic>, representatives: List<Text> }
@@ -26,9 +27,9 @@ export query mine(user: User, db: State) -> Group? {
   shown(db, id, access.group(db, user, id))
 }
 
-export mutation add(_: Staff, edit db: State, edit tx: Tx, details: Details) -> Text {
+export mutation add(_: Staff, edit db: State, edit tx: Tx, details: NewGroup) -> Text {
   id = tx.new_id()
-  check_details(db, id, details)
+  check_details(db, id, details.name, details.topic_ids)
   db.groups.insert(id, state.Group { name: details.name, topic_ids: details.topic_ids })
   id
 }
@@ -36,8 +37,9 @@ export mutation add(_: Staff, edit db: State, edit tx: Tx, details: Details) -> 
 export mutation change(_: Staff, edit db: State, id: Text, change: Edit<Details>) -> Details {
   var group = find(db, id)
   details = change.over(details_of(group))
-  check_details(db, id, details)
-  (group.name, group.topic_ids) = (details.name, details.topic_ids)
+  name = checked_name(details.name, field: "name")
+  check_details(db, id, name, details.topic_ids)
+  (group.name, group.topic_ids) = (name, details.topic_ids)
   db.groups.put(id, group)
   details
 }
@@ -47,17 +49,13 @@ pub fn find(db: State, id: Str) -> state.Group {
   db.groups.get(id) else fail calls.not_found("There's no such group.")
 }
 
-fn check_details(db: State, id: Str, details: Details) {
-  _ = checked_name(details.name, field: "name")
-  if db.groups.find(it => it.name, name_key(details.name)) is some((other_id, other))
-      and other_id != id {
+fn check_details(db: State, id: Str, name: Name, topic_ids: [Text]) {
+  if db.groups.find(it => it.name, name_key(name)) is some((other_id, other)) and other_id != id {
     fail calls.invalid("There's already a group called {other.name}.", field: "name")
   }
 
-  for topic_id in details.topic_ids { _ = topics.find(db, topic_id) }
-  if Set.of(details.topic_ids).size < details.topic_ids.size {
-    fail calls.invalid("Choose each topic only once.")
-  }
+  for topic_id in topic_ids { _ = topics.find(db, topic_id) }
+  if Set.of(topic_ids).size < topic_ids.size { fail calls.invalid("Choose each topic only once.") }
 }
 
 fn details_of(group: state.Group) -> Details {

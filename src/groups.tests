@@ -33,7 +33,7 @@ test "the registrar adds a group, and changes its funding" with test_tabs {
 test "a group is only funded for topics that exist, and once for each" {
   play(() => {
     admin = signed_in("admin")
-    expect admin.send(Server.groups.add(Details { name: "A", topic_ids: ["x"] })) fails e
+    expect admin.send(Server.groups.add(NewGroup { name: "A", topic_ids: ["x"] })) fails e
       and e.message == "That topic has been removed."
     expect add_group(admin, "A", ["Water", "Water"]) fails e
       and e.message == "Choose each topic only once."

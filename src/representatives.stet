@@ -2,7 +2,7 @@
 // for the whole hearing, so that nobody can be counted twice under two spellings or for two groups.
 import calls { Edit }
 import server/backend { Staff, Tx, User }
-import ../share/words { Name, SavedName, checked_name, is_blank, name_key }
+import ../share/words { Name, SavedName, blank_name_key, checked_name, is_blank, name_key }
 import ./access
 import ./groups
 import ./state { State }
@@ -34,10 +34,11 @@ export query all_names(_: Staff, db: State) -> List<Text> {
   names.filter(name => not is_blank(name))
 }
 
-// An earlier build may have saved someone with a blank name. If they're on no group's list, they
-// can't be added to one by that name, so this is the way to rename them.
+// An earlier build may have saved someone with a blank name, but only one, since all such names are
+// the same. If they're on no group's list, they can't be added to one by that name, so this is the
+// way to rename them.
 export query unnamed(_: Staff, db: State) -> Representative? {
-  id = try id_named(db, "")
+  (id, _) = try db.representatives.find(it => it.name, blank_name_key)
   if db.groups.all().values().any(group => group.representative_ids.has(id)) { return none }
   Representative { id, name: db.representative_name(id) }
 }

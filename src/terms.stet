@@ -17,8 +17,8 @@ export query time_zones(_: User) -> List<Text> { tzdata.names() }
 // allow(mass-assignment): every one of the terms is the registrar's to set.
 export mutation change(user: User, edit db: State, change: Edit<Terms>) -> Terms {
   access.check_is_registrar(user)
-  terms = change.over(db.terms)
-  _ = checked_name(terms.title, field: "title")
+  edited = change.over(db.terms)
+  terms = Terms { ..edited, title: checked_name(edited.title, field: "title") }
   if tzdata.load(terms.time_zone) is none {
     fail calls.invalid("Choose a time zone from the list.", field: "time_zone")
   }

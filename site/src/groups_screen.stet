@@ -4,7 +4,7 @@ import fields
 import router
 import extra/data_table
 import widgets/dialog
-import ../../src/groups { Details, Group }
+import ../../src/groups { Group, NewGroup }
 import ../../src/topics { Topic }
 import ./layout { Field, Shell }
 import ./parts { TopicLabel, TopicList }
@@ -49,7 +49,7 @@ view GroupsScreen() at "/groups" in Shell {
 }
 
 view NewGroupDialog(on.close) {
-  var draft = Draft<Details>.blank()
+  var draft = Draft<NewGroup>.blank()
 
   <dialog.Dialog aria-label="Add a group" on.close={on.close()}>
     <form
@@ -61,7 +61,8 @@ view NewGroupDialog(on.close) {
       }
     >
       <h2>"Add a group"</h2>
-      <GroupFields details={edit @draft}/>
+      <Field label="Name of the group" value={edit @draft.name} required/>
+      <FundedTopics topic_ids={edit @draft.topic_ids}/>
       <footer>
         <button type="button" on.click={on.close()}>"Cancel"</button>
         <button class="primary">"Add group"</button>
@@ -83,7 +84,8 @@ pub view FundingDialog(group: Group, on.close) {
       }
     >
       <h2>"Name and funding"</h2>
-      <GroupFields details={edit @draft}/>
+      <Field label="Name of the group" value={edit @draft.name} required/>
+      <FundedTopics topic_ids={edit @draft.topic_ids}/>
       <p class="muted">
         "Funding applies to every day of the hearing. Accepted claims stay as they are, and any that a change affects are flagged."
       </p>
@@ -95,16 +97,15 @@ pub view FundingDialog(group: Group, on.close) {
   </dialog.Dialog>
 }
 
-view GroupFields(edit details: Draft<Details>) {
+view FundedTopics(edit topic_ids: Draft<List<Text>>) {
   live all_topics = Server.topics.list()
 
-  <Field label="Name of the group" value={edit @details.name} required/>
   <fieldset>
     <legend>"Funded topics"</legend>
     if @all_topics is some([]) { <p class="muted">"The hearing has no topics yet."</p> }
     for topic in @all_topics else [] {
       <label>
-        <input type="checkbox" value={topic.id} checked={edit @details.topic_ids}/>
+        <input type="checkbox" value={topic.id} checked={edit @topic_ids}/>
         <TopicLabel name={topic.name} hue={topic.hue}/>
       </label>
     }

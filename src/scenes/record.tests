@@ -4,7 +4,7 @@ import time { Date }
 import server/scenarios { TestClient }
 import ../../share/clock { at }
 import ../../share/words { Name }
-import ../groups { Details }
+import ../groups { Details, NewGroup }
 import ../state { Terms }
 import ../terms
 import ../timetable { Entry, Sitting }
@@ -44,7 +44,7 @@ pub fn correct_sitting(registrar: TestClient, date: Date, start: Str, line: Str)
 
 pub fn add_group(registrar: TestClient, name: Name, funded: [Str]) -> Text {
   topic_ids = funded.map(topic => topic_id(registrar, topic))
-  registrar.send(Server.groups.add(Details { name, topic_ids }))
+  registrar.send(Server.groups.add(NewGroup { name, topic_ids }))
 }
 
 pub fn set_funding(registrar: TestClient, id: Str, funded: [Str]) {
