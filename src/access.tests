@@ -17,7 +17,10 @@ import ./seats
 import ./statements
 import ./worksheets
 import ./scenes/accounts { id_of, invited, joined, seated, signed_in }
-import ./scenes/actions { Party, accept_as, deduct_as, flag_for, id_on_list, join_as, next_run, offer_to, repay_as, review_as, run_as, seen_by }
+import ./scenes/actions {
+  Party, accept_as, deduct_as, flag_for, id_on_list, join_as, next_run, offer_to, repay_as,
+  review_as, run_as, seen_by,
+}
 import ./scenes/hearing { Hearing, add_party, set_up }
 import ./scenes/record { add_group, monday, record_day, set_funding, set_terms }
 

@@ -17,7 +17,9 @@ import ./main { play }
 import ./payments
 import ./timetable
 import ./scenes/accounts { signed_in }
-import ./scenes/actions { Party, accept_as, confirm, deduct_as, flag_for, proposed, repay_as, review_as, run_as }
+import ./scenes/actions {
+  Party, accept_as, confirm, deduct_as, flag_for, proposed, repay_as, review_as, run_as,
+}
 import ./scenes/hearing { add_party }
 import ./scenes/record { monday, record_day, set_funding, set_terms }
 

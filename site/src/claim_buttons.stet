@@ -1,13 +1,14 @@
 // What can be done to a claim. The server says which of these to offer.
-import calls { Seen }
+import calls
 import icons { Icon }
 import router
 import widgets/dialog
 import widgets/toasts
 import ../../share/clock { length_text }
-import ../../src/claims { Version }
+import ../../src/claims
 import ../../src/decisions
 import ../../src/statements { Statement }
+import ./note_dialog { NoteDialog, NoteField }
 import ./parts { money_text }
 
 pub view GroupButtons(statement: Statement) {
@@ -63,7 +64,18 @@ pub view RegistrarButtons(statement: Statement) {
   if statement.actions.has(:send_back) {
     <button on.click={@is_returning = true}><Icon name={icons.undo_2}/>"Return"</button>
     if @is_returning {
-      <ReturnDialog seen={@returning.seen} on.close={@is_returning = false}/>
+      <NoteDialog
+        label="Return this claim"
+        heading="Return this claim"
+        accept="Return claim"
+        on.submit={
+          await Server.decisions.send_back(@returning.seen, form)
+          @is_returning = false
+        }
+        on.close={@is_returning = false}
+      >
+        <NoteField label="What should the group change?" name="reason"/>
+      </NoteDialog>
     }
   }
   if statement.actions.has(:accept) {
@@ -84,24 +96,4 @@ pub view RegistrarButtons(statement: Statement) {
       <Icon name={icons.check}/>"Accept"
     </button>
   }
-}
-
-view ReturnDialog(seen: Seen<Version>, on.close) {
-  <dialog.Dialog aria-label="Return this claim" on.close={on.close()}>
-    <form
-      on.submit={
-        await Server.decisions.send_back(seen, form)
-        await on.close()
-      }
-    >
-      <h2>"Return this claim"</h2>
-      <div>
-        <label>"What should the group change?" <textarea name="reason" required></textarea></label>
-      </div>
-      <footer>
-        <button type="button" on.click={on.close()}>"Cancel"</button>
-        <button class="primary">"Return claim"</button>
-      </footer>
-    </form>
-  </dialog.Dialog>
 }

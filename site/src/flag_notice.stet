@@ -1,9 +1,8 @@
 // What a later change to the record would do to an accepted claim, and what has been deducted.
-import calls { Seen }
+import calls
 import icons { Icon }
 import locale
 import router
-import widgets/dialog
 import ../../share/clock { length_text }
 import ../../share/money { Currency }
 import ../../share/words { Note }
@@ -11,6 +10,7 @@ import ../../src/claims { Sheet }
 import ../../src/flags { Cause, Deducted, Flag, Join }
 import ../../src/statements { Attendee, Statement }
 import ./claim_chart { name_in }
+import ./note_dialog { NoteDialog, NoteField }
 import ./parts { claim_link, money_text }
 
 table cause_text(cause: Cause) -> Str {
@@ -32,6 +32,7 @@ fn join_summary(join: Join, attendees: [Attendee]) -> Text {
 
 pub view FlagNotice(statement: Statement, flag: Flag, is_group: Bool) {
   live decision = calls.deciding_on(flag)
+  live lost_amount = money_text(flag.lost_amount, statement.currency)
   var is_reviewing = false
   var is_deducting = false
 
@@ -52,9 +53,7 @@ pub view FlagNotice(statement: Statement, flag: Flag, is_group: Bool) {
       <ul>
         if flag.lost > 0 {
           label = if flag.joins.is_empty() { "No longer eligible" } else { "Lost" }
-          <li>
-            "{label}: {length_text(flag.lost)}, worth {money_text(flag.lost_amount, statement.currency)}"
-          </li>
+          <li>"{label}: {length_text(flag.lost)}, worth {@lost_amount}"</li>
         }
         if flag.gained > 0 {
           <li>"Now eligible, and not yet counted: {length_text(flag.gained)}"</li>
@@ -74,15 +73,41 @@ pub view FlagNotice(statement: Statement, flag: Flag, is_group: Bool) {
     if is_group and flag.gained > 0 { <FollowUpButton statement={statement}/> }
   </div>
   if @is_reviewing {
-    <ReviewDialog seen={@decision.seen} on.close={@is_reviewing = false}/>
+    <NoteDialog
+      label="Review this flag"
+      heading="Review this flag"
+      accept="Save note"
+      on.submit={
+        await Server.flags.review(@decision.seen, form)
+        @is_reviewing = false
+      }
+      on.close={@is_reviewing = false}
+    >
+      <NoteField
+        label="What has been decided?"
+        name="note"
+        hint="The group sees this note. A review deducts nothing, and the claim's minutes and amount don't change."
+      />
+    </NoteDialog>
   }
   if @is_deducting {
-    <DeductDialog
-      flag={flag}
-      seen={@decision.seen}
-      currency={statement.currency}
+    <NoteDialog
+      label="Deduct the lost minutes"
+      heading="Deduct {length_text(flag.lost)} for {@lost_amount}?"
+      accept="Deduct {@lost_amount}"
+      is_destructive={true}
+      on.submit={
+        await Server.flags.deduct(@decision.seen, form)
+        @is_deducting = false
+      }
       on.close={@is_deducting = false}
-    />
+    >
+      <NoteField
+        label="Why is it deducted?"
+        name="note"
+        hint="It comes off the group's next payment, and counts as a review of this flag. The group sees this note. This can't be undone."
+      />
+    </NoteDialog>
   }
 }
 
@@ -103,50 +128,6 @@ view FollowUpButton(statement: Statement) {
   >
     "Claim the extra minutes"
   </button>
-}
-
-view ReviewDialog(seen: Seen<Flag>, on.close) {
-  <dialog.Dialog aria-label="Review this flag" on.close={on.close()}>
-    <form
-      on.submit={
-        await Server.flags.review(seen, form)
-        await on.close()
-      }
-    >
-      <h2>"Review this flag"</h2>
-      <div><label>"What has been decided?" <textarea name="note" required></textarea></label></div>
-      <p class="muted">
-        "The group sees this note. A review deducts nothing, and the claim's minutes and amount don't change."
-      </p>
-      <footer>
-        <button type="button" on.click={on.close()}>"Cancel"</button>
-        <button class="primary">"Save note"</button>
-      </footer>
-    </form>
-  </dialog.Dialog>
-}
-
-view DeductDialog(flag: Flag, seen: Seen<Flag>, currency: Currency, on.close) {
-  live amount = money_text(flag.lost_amount, currency)
-
-  <dialog.Dialog aria-label="Deduct the lost minutes" on.close={on.close()}>
-    <form
-      on.submit={
-        await Server.flags.deduct(seen, form)
-        await on.close()
-      }
-    >
-      <h2>"Deduct {length_text(flag.lost)} for {@amount}?"</h2>
-      <div><label>"Why is it deducted?" <textarea name="note" required></textarea></label></div>
-      <p class="muted">
-        "It comes off the group's next payment, and counts as a review of this flag. The group sees this note. This can't be undone."
-      </p>
-      <footer>
-        <button type="button" on.click={on.close()}>"Cancel"</button>
-        <button class="danger">"Deduct {@amount}"</button>
-      </footer>
-    </form>
-  </dialog.Dialog>
 }
 
 pub view DeductionList(deductions: [Deducted], currency: Currency) {

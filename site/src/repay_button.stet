@@ -1,9 +1,9 @@
 // How a registrar records what a group has paid back.
-import calls { Seen }
-import widgets/dialog
+import calls
 import ../../share/money { Currency }
 import ../../src/payments { Outline }
 import ./layout { Field }
+import ./note_dialog { NoteDialog, NoteField }
 import ./parts { money_text }
 
 pub view RepayButton(outline: Outline, currency: Currency) {
@@ -18,31 +18,18 @@ pub view RepayButton(outline: Outline, currency: Currency) {
     "Record a repayment"
   </button>
   if @is_open {
-    <RepayDialog
-      outline={outline}
-      seen={@decision.seen}
-      currency={currency}
-      on.close={@is_open = false}
-    />
-  }
-}
-
-view RepayDialog(outline: Outline, seen: Seen<Outline>, currency: Currency, on.close) {
-  <dialog.Dialog aria-label="Record a repayment" on.close={on.close()}>
-    <form
+    <NoteDialog
+      label="Record a repayment"
+      heading="{outline.group_name} owes {money_text(-outline.total, currency)}"
+      accept="Record repayment"
       on.submit={
-        await Server.payments.repay(seen, form)
-        await on.close()
+        await Server.payments.repay(@decision.seen, form)
+        @is_open = false
       }
+      on.close={@is_open = false}
     >
-      <h2>"{outline.group_name} owes {money_text(-outline.total, currency)}"</h2>
       <Field label="Amount repaid" name="amount" inputmode="decimal" required/>
-      <div><label>"Note" <textarea name="note" required></textarea></label></div>
-      <p class="muted">"The group sees this note. A repayment can't be changed."</p>
-      <footer>
-        <button type="button" on.click={on.close()}>"Cancel"</button>
-        <button class="primary">"Record repayment"</button>
-      </footer>
-    </form>
-  </dialog.Dialog>
+      <NoteField label="Note" name="note" hint="The group sees this note. A repayment can't be changed."/>
+    </NoteDialog>
+  }
 }

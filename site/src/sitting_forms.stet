@@ -8,6 +8,7 @@ import ../../share/clock { clock_time }
 import ../../src/timetable { Entry, Sitting }
 import ../../src/topics { Topic }
 import ./layout { Field }
+import ./note_dialog { NoteDialog, NoteField }
 
 // A sitting usually starts when the last one ended, so the form offers that time. It's a preset,
 // which stops following the timetable once anything has been entered.
@@ -91,21 +92,22 @@ pub view CorrectDialog(date: Date, sitting: Sitting, on.close) {
 }
 
 pub view RemoveDialog(date: Date, name: Str, seen: Seen<Sitting>, on.close) {
-  <dialog.Dialog aria-label="Remove a sitting" on.close={on.close()}>
-    <form on.submit={await Server.timetable.remove(date, seen, form)}>
-      <h2>"Remove {name}?"</h2>
-      <ReasonField/>
-      <footer>
-        <button type="button" on.click={on.close()}>"Cancel"</button>
-        <button class="danger">"Remove sitting"</button>
-      </footer>
-    </form>
-  </dialog.Dialog>
+  <NoteDialog
+    label="Remove a sitting"
+    heading="Remove {name}?"
+    accept="Remove sitting"
+    is_destructive={true}
+    on.submit={await Server.timetable.remove(date, seen, form)}
+    on.close={on.close()}
+  >
+    <ReasonField/>
+  </NoteDialog>
 }
 
 view ReasonField() {
-  <div><label>"Reason" <textarea name="reason" required></textarea></label></div>
-  <p class="muted">
-    "Everyone sees this in the day's log. Accepted claims stay as they are, and any that it affects are flagged."
-  </p>
+  <NoteField
+    label="Reason"
+    name="reason"
+    hint="Everyone sees this in the day's log. Accepted claims stay as they are, and any that it affects are flagged."
+  />
 }
