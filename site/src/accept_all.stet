@@ -12,7 +12,7 @@ import ../../share/tally { marked, minutes_in, total_minutes }
 import ../../share/words { is_blank }
 import ../../src/batches { Batch, LeftOut, Line, Receipt }
 import ../../src/claims { ClaimId }
-import ./parts { claim_link, money_text }
+import ./parts { claim_label, claim_link, money_text }
 
 pub view AcceptAllButton(date: Date, has_waiting: Bool) {
   // This doesn't follow the server, so a claim that's handed in meanwhile can't slip onto it.
@@ -102,7 +102,7 @@ fn note_on(line: Line) -> Text? {
 view LeftOutRow(left_out: LeftOut) {
   <li>
     <div>
-      <a href={claim_link(left_out.id)}>"{left_out.group_name}, claim {left_out.id.number}"</a>
+      <a href={claim_link(left_out.id)}>{claim_label(left_out.group_name, left_out.id)}</a>
       <small>"{left_out.names.join(", ")} · {left_out.reason}"</small>
     </div>
   </li>
@@ -128,7 +128,7 @@ fn Row.new(line: Line) -> Row {
   Row {
     id,
     group_name: line.group_name,
-    label: "{line.group_name}, claim {id.number}",
+    label: claim_label(line.group_name, id),
     note: note_on(line),
     names: line.names.join(", "),
     unlisted: line.unlisted,
@@ -174,7 +174,7 @@ view LineTable(batch: Batch) {
       }
     }
   </data_table.Table>
-  if batch.lines.size > 50 {
+  if @table.page_count > 1 {
     <data_table.Footer table={@table} label="Pages of claims to accept"/>
   }
 }

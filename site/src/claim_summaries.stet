@@ -2,7 +2,7 @@
 import ../../share/clock { length_text }
 import ../../share/money { Currency }
 import ../../src/ledger { Ledger, Line }
-import ./parts { FlagBadge, StatusBadge, claim_link, money_text, short_day }
+import ./parts { FlagBadge, StatusBadge, claim_label, claim_link, money_text, short_day }
 
 // Estimates aren't added up, since two claims that are waiting may share minutes.
 pub view Standing(book: Ledger) {
@@ -30,7 +30,7 @@ pub view ClaimList(lines: [Line], currency: Currency, names_group: Bool = false,
         <div>
           <a href={claim_link(line.id)}>
             if names_group {
-              "{line.group_name}, claim {line.id.number}"
+              {claim_label(line.group_name, line.id)}
             } else {
               "Claim {line.id.number}"
             }

@@ -59,7 +59,7 @@ pub view ItemTable(
         }
       }
     </data_table.Table>
-    if items.size > 10 {
+    if @table.page_count > 1 {
       <data_table.Footer table={@table} label="Pages of {heading}"/>
     }
   </div>

@@ -71,3 +71,6 @@ pub fn searching_only_shown(arranged: [Column]) -> List<Column> {
 pub fn money_text(amount: Money, currency: Currency) -> Text { locale.money(amount, currency.code) }
 
 pub fn claim_link(id: ClaimId) -> Href { "/claims/{id.group_id}/{id.number}" }
+
+// For a list that has several groups' claims.
+pub fn claim_label(group_name: Str, id: ClaimId) -> Text { "{group_name}, claim {id.number}" }
