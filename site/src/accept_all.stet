@@ -138,8 +138,10 @@ fn Row.new(line: Line) -> Row {
   }
 }
 
+const page_size = 50
+
 view LineTable(batch: Batch) {
-  var query = Query { page_size: 50 }
+  var query = Query { page_size }
   live rows = batch.lines.map(line => Row(line))
   live columns = [
     data_table.column("label", "Claim", sortable: false, cell_class: "wrap"),
@@ -174,7 +176,7 @@ view LineTable(batch: Batch) {
       }
     }
   </data_table.Table>
-  if @table.page_count > 1 {
+  if batch.lines.size > page_size {
     <data_table.Footer table={@table} label="Pages of claims to accept"/>
   }
 }

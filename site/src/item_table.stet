@@ -7,6 +7,8 @@ import ../../src/balances { Item }
 import ../../src/claims { ClaimId }
 import ./parts { claim_link, money_text, short_day }
 
+const page_size = 10
+
 data Row { position: Int, claim_number: Int?, label: Text, details: Text, amount: Money }
 
 Row is fields.Fields
@@ -34,7 +36,7 @@ pub view ItemTable(
   currency: Currency,
   children: view(),
 ) {
-  var query = Query { page_size: 10 }
+  var query = Query { page_size }
   live rows = List.filled_by(items.size, i => Row(i, items[i]))
   live columns = [
     data_table.column("label", "Item", sortable: false),
@@ -59,7 +61,7 @@ pub view ItemTable(
         }
       }
     </data_table.Table>
-    if @table.page_count > 1 {
+    if items.size > page_size {
       <data_table.Footer table={@table} label="Pages of {heading}"/>
     }
   </div>
