@@ -1,141 +1,103 @@
 # Hearing Days Worth Claiming
 
-Community groups claim for the time that their representatives spend at a public hearing. The registrar records when each topic was really heard, and which topics each group is funded for. The app marks the eligible minutes as a claim is typed, and the registrar accepts or returns it. A later correction flags an accepted claim, and doesn't change it. The registrar can deduct what it has lost, and pays the groups in runs.
+A public hearing pays community groups for the time that their representatives spend at it, but only while their own topics are being heard. This web app checks those claims. The registrar, who keeps the hearing's record, enters when each topic was really heard and which topics each group is funded for. A group hands in its people's times, and the app marks the eligible minutes, including short waits between two of its topics. The registrar accepts or returns each claim, and the app works out what to pay. It moves no money itself, and has no budgets, receipts or travel costs.
 
-Names are matched by one simple rule, which ignores case, spacing and the kind of apostrophe or dash. It can't spot a misspelling, so "Tomm" and "Tom" are two people, and a minute can be paid under each with no notice. A registrar who finds that renames one to the other, which offers to join them, and flags whatever was counted twice.
+## From a first claim to its payment
 
-[NOTES.md](NOTES.md) has the rules.
+Start the server from this folder. It needs Stet, and Node 22.15 or later.
 
-## Starting it
+    ADMIN_EMAIL=you@example.com ADMIN_PASSWORD='a long password' stet run
 
-    ADMIN_EMAIL=you@example.com ADMIN_PASSWORD='a long password' stet run --watch
+Open http://127.0.0.1:8080, and sign in with that address and password. You're now the registrar. A new hearing pays 50 US dollars an hour, allows waits of up to 15 minutes, and keeps time in UTC.
 
-Open http://127.0.0.1:8081 and sign in. You're then the registrar, and the first screen lists what to set up. The server also starts with no settings, but has no registrar until it's given those two. `stet run` prints the mail that it would send, such as an invitation. It needs Node 22.15 or later.
+1. Under **Terms**, type `Water` as a new topic, and press **Add topic**.
+2. Under **Timetable**, choose 2 March 2026, and press **Record a day**. Record Water from `09:00` to `10:00`, and again from `10:10` to `11:00`.
+3. Under **Groups**, press **Add a group**. Name it `River`, tick Water, and press **Add group**. Type `Rosa` as a representative, and press **Add representative**.
+4. On the same screen, press **Add an account**, and invite `Ann` at `ann@example.com`. The server prints the invitation in your terminal. Open its link in a private window, set a password such as `another long password`, and sign in as Ann.
+5. As Ann, press **Claim** beside 2 March. Choose Rosa, who arrived at `08:30` and left at `11:30`, and press **Save and review**. Two of her three hours are eligible: 110 minutes of Water, and the wait of 10. That comes to **$100.00**. Press **Hand in**.
+6. As the registrar, open "River, claim 1" under **Overview**. Press **Accept**, and then **Accept claim**.
+7. Under **Payments**, press **Make a run**, and then **Make the run**. A run is one round of payments, and can't be undone. Run 1 pays River **$100.00**, and **Download** gives you the spreadsheet to pay from. Ann's claim now says "Paid in run 1".
 
-Anyone can make an account, but sees only the terms and the timetable until a registrar puts them in a group. Admins appoint registrars, and can demote or disable each other.
+The server keeps its data in the folder data/, so stop it and delete that to start afresh.
 
-    stet prove            # proves the claims in the code
-    stet test --scripts   # runs the tests, a few of which need Chromium
-    stet accept           # records the saved types, after they change
+## The registrar's other jobs
 
-## Accepting a day's claims together
+- **Accepting a day's claims together.** Press "Accept all" on the day's screen. If two claims have the same person at the same time, the one that was handed in first gets those minutes, so accept the other by itself first if it should have them. The list shows each claim's note and anyone who is no longer a representative, and says how many claims need a look for that.
+- **Correcting the timetable.** A correction never changes an accepted claim, but flags it, and holds back its payment. Review the flag to let the claim stand, or deduct the minutes that it has lost. A group that was overpaid owes the difference until later claims or a repayment cover it.
+- **Mending a misspelled name.** The app takes "Tomm" and "Tom" for two people, and would pay both for the same hour with no notice. Rename one to the other, and it offers to join them, and flags whatever was counted twice.
+- **Letting people in.** Anyone can make an account, but sees only the terms and the timetable until you put them in a group. Admins appoint registrars, and can demote or disable each other.
 
-A day's screen has an "Accept all" button while any of its claims is handed in. It lists them in the order that they were last handed in, with what each will be accepted for, and lists apart those that it won't accept. Each that it will accept shows its note, and anyone who is no longer one of the group's representatives, and a line above the list says how many need a look for that. If two have the same person at the same time, the first gets those minutes. So to give them to the other, accept that one by itself first.
-
-**How long the list can be.** Confirming sends back each person's minutes, stretch by stretch, and that may come to 8 MB. With three people on each claim, there all day, that's about 680 claims on a day of 40 sittings, 1,100 on one of 24, or 8,000 on a day with one. With a hundred people on each, it's 20 claims on a day of 40 sittings. Long notes take room too. The server also gives up after ten seconds' work, which a shorter list only reaches if hundreds of its claims have the same people: 1,400 claims for the same twenty did. Beyond either limit none is accepted, and the screen says to accept some claims singly first. It says so on confirming, or in place of a list that's well over the size.
-
-## Paying the groups
-
-The Payments screen has the next run: each group's accepted claims, less its deductions, plus its repayments. Make the run, download its spreadsheet, and pay from that. The app moves no money itself, and a run can't be undone.
-
-**If you've already paid claims by hand, record them as a first run.** Every claim that an earlier build accepted starts unpaid, so it would otherwise be paid twice. A run takes all that's waiting, so do this before you accept any more:
-1. If a claim that you've paid is "Held", review its flag, but don't deduct yet.
-2. Make a run. Of its claims, pay only those that you haven't paid already.
-3. Now deduct whatever was overpaid, which the group then owes. If it has already paid that back, or you took it off another payment, record that as a repayment.
+[NOTES.md](NOTES.md) has the rest of the rules.
 
 ## What's proved
 
-These are proved of the server's code. What the page shows and sends is only tested, and so are the spreadsheets that you pay from.
+`stet prove` shows that these hold of the server's code, for every input. Here a person is one name in the registrar's list, or several that have been joined.
 
-Two words have a narrow meaning here. A minute *counts* on a claim if the claim was accepted for it, and it hasn't been deducted there. A *representative* is one entry in the register of names, so a person who is entered twice is two until they're joined.
+**Claims**
+- A minute is eligible exactly when a funded topic was being heard, or it lies in a wait between two that's within the limit.
+- A claim is accepted for exactly the eligible minutes that its people attended, less any that another claim was given first and hasn't had deducted. Its amount is those minutes at the rate of the time, to the nearest cent.
+- Nobody is accepted twice for the same minute, on one claim or on several, unless it has been deducted in between. If a join shows that someone was, each time but the first is flagged, and nothing else is.
+- A claim is accepted only for the minutes and the money that were sent to the registrar's screen.
+- "Accept all" lists all of the day's handed-in claims. Confirming accepts every claim that the page sends back, or changes nothing.
+- Only a group's own people write its claims, and not while one is handed in. Only a registrar who hasn't worked on a claim accepts it, returns it, reviews its flag or deducts from it.
+- Handing in, taking back, giving up, accepting, returning, reviewing and deducting each go through exactly when that person may do it, their screen is up to date, and there's something to accept, review or deduct.
+- A returned claim says why, and stays in the registrar's sight.
 
-**Rules that every change keeps** (src/rules.stet, join_rules.stet and payment_rules.stet). The server also checks each one before it saves anything.
-- An accepted claim never changes, and nor does its currency. No claim, group or representative is removed.
-- No minute counts twice for a representative, within a claim or across claims and groups.
-- A claim is accepted for exactly the minutes that it lists, that are eligible, and that don't already count for that person. Eligibility goes by the timetable, funding and wait limit at that moment. Claims that are accepted together are taken in turn.
-- A minute is marked "already counted" just when that's the only reason to leave it out.
-- A claim's amount is its minutes at the rate when it's accepted, to the nearest cent.
-- Once two names are joined, no claim is accepted for a minute that counts under either. Wherever a minute already counts more than once, all but the first are flagged. A join is never undone, and nor are its flags, which say who made it and when.
-- Only a group's own people write its claims, and one can't be edited while it stays handed in.
-- Only a registrar who hasn't worked on a claim accepts it, returns it, reviews its flag or deducts from it. A returned claim says why, and never leaves the registrar's sight.
-- A claim's history gains one step for each change of status, with who made it and when. No step is ever edited or dropped, and nor is a review's note.
-- No name is newly saved blank, and nor is the reason for a return, a correction or a removal, or the note on a review, a deduction or a repayment. Which characters count as blank is only tested.
-- Only a registrar changes the terms, topics, timetable, groups, representatives, who is in a group, or someone else's name.
-- Each change to the timetable adds a line to that day's log, with the old and new sitting, who changed it, and a reason for a correction or a removal. No line is ever edited.
-- Only a registrar makes a deduction, a repayment or a run. Each says who made it and when, and never changes. Nothing is added to a run later, and nothing is in two.
-- A deduction takes exactly the claim's lost minutes: those that count on it, but that a join has flagged or that are no longer eligible. Its amount is the worth of all the minutes ever deducted from that claim, less its earlier deductions. Adding up those minutes is only tested. That no more is deducted than was accepted is checked on every call, and isn't proved.
+**Flags and money**
+- An accepted claim's flag is open exactly when one of its minutes has changed, or a join has flagged one, since it was accepted or last reviewed.
+- A deduction takes exactly the claim's lost minutes, for the amount that was on its flag.
+- Every cent is accounted for once. A group's accepted claims, less deductions, plus repayments, equal what its runs have paid, plus what's waiting or held back.
+- A run pays all that's waiting for each group that doesn't owe money, and nothing else. An unpaid claim is held back exactly while its flag is open. A repayment is never for more than the group owes.
 
-**Acting on one claim** (src/claims.stet, decisions.stet and flags.stet):
-- Handing in, taking back, giving up, accepting, returning, reviewing and deducting each go through exactly when that person may do it and their screen is up to date. Accepting also needs a minute to accept, reviewing needs an open flag, and deducting needs a lost minute. That the first three then set the right status, and leave the claim's lines alone, is only tested.
-- A claim is only accepted for the minutes, the amount and the currency that were sent to the registrar's screen.
-- A deduction is for the figure that was on the flag, and is also a review. A plain review deducts nothing.
-- A draft saves the people, times and note that were typed. Turning a time into a minute of the day, and which drafts are refused, are only tested.
+**The record and privacy**
+- Only a registrar changes the terms, the timetable, the groups or the representatives, or makes a run or records a repayment. Every change to the timetable is logged.
+- An accepted claim, a step in a claim's history, a line of the log, a review, a deduction, a repayment and a run never change. A join is never undone.
+- No name, or required reason or note, is newly saved blank.
+- What a group's screens load doesn't depend on another group's claims or money, and what a registrar's load doesn't depend on a draft. A group can still tell from its own claims that a minute was counted elsewhere, and from a gap in its runs' numbers that there were others.
 
-**"Accept all"** (src/batches.stet):
-- Only a registrar gets the list, and they're only refused it as too long. It has all of that day's handed-in claims and no others, and its total is the sum of its amounts.
-- Confirming accepts every claim that the page sends, in that order and for the minutes, amount and currency that it sends, or else changes nothing. Each has to be unchanged, and still handed in for that day. No other claim changes, and the reply has the right number and total.
-- Only tested: which lists are too long, the list's order, its notes and former representatives, which claims go apart and why, that the list's figures are right and so aren't refused, and the number that still wait.
-
-**Payments** (src/payments.stet, balances.stet and balance_spec.stet). An *item* is an accepted claim, a deduction or a repayment.
-- Every cent is accounted for once. A group's accepted claims, less deductions, plus repayments, equal what its runs have paid, plus what's waiting or held.
-- The Payments screen is sent every item that its reader may see, in the right list and with its saved amount. Each total is the sum of its items.
-- A claim is held just when it hasn't been in a run and has an open flag. Its deductions are held with it, and nothing else is.
-- A run goes through exactly when a registrar asks, their screen is up to date, and it isn't empty. It takes all that's waiting for each group whose total isn't below zero, and nothing else.
-- A repayment goes through exactly when a registrar asks, their screen is up to date, and it's from 0.01 up to what the group owes. It's saved as it was typed.
-
-**Joining two names** (src/joins.stet and doubles.stet):
-- A join goes through exactly when a registrar confirms what they'd be offered now. It joins just those two people, and changes no claim. That a join is offered when it should be, and what the offer says, are only tested.
-- It flags only that person's minutes that count more than once, and adds to a claim's flag only where it finds a new one. The claim that was accepted first keeps the minute. Saving which was first is only tested.
-
-**What a screen is sent** (src/statements.stet, ledger.stet and privacy.stet):
-- An accepted claim's flag is open just when one of two things has happened since its newest review, or since it was accepted if it has none. Either a minute that it lists now differs, as between heard, an eligible wait and ineligible, or a join has flagged one.
-- Otherwise it's shown as reviewed if such a minute differs from when it was accepted, a join has ever flagged one, or it has a deduction. Any other claim has no flag.
-- An accepted claim comes with the minutes and amount that it was accepted for, and whether it's unpaid, held or paid, with its run. A claim's own screen is sent the newest reason that it was returned for, and who gave it.
-- The full list leaves out none of the reader's claims, apart from discarded drafts.
-- Nothing that a group's screens load, or are refused, depends on another group's claims, flags or money, or on a run that it wasn't in. Nothing that a registrar's screens load depends on a draft. That leaves out the registrar's list of accounts, and a new query has to be added to src/privacy.stet by hand.
-- That proof doesn't cover what's saved on a group's own claims and runs. From those it does learn which of its minutes were counted elsewhere, and a gap in its runs' numbers shows that there were others.
-
-**Marking minutes,** which the page does with the same code (share/eligibility.stet):
-- A minute is marked as eligible exactly when the person was there, it doesn't count elsewhere, and a funded topic was being heard or it lies in a gap between two that's within the limit. The total has each such minute once.
-
-**Where the proofs stop:**
-- They take Stet's store and its accounts on trust: who is signed in, their role, that a crash saves all of a change or none, and that later ids sort after earlier ones, which is how the newest review is found.
-- They go by accounts, so they don't stop someone who has two.
-- They say nothing of a call that panics, or that's too large or too slow for the server. Such a call can be refused even where this says that it goes through.
-- They're about this build's changes. In data that another build saved, only "no minute counts twice" is checked, when the server starts.
+The proofs take Stet's store and its accounts on trust, and can't stop someone who has two accounts. They say nothing of a call that panics, or that's too large or too slow. In data that another build saved, the server only checks that no minute was accepted twice under one name.
 
 ## What's only tested
 
-Besides the gaps that are named above:
-- Matching a typed name to an entry in the register.
-- That a group learns nothing of another's claims or money from the answer to a change, or from a spreadsheet.
-- That the timetable, the funding and the terms are saved as the registrar typed them. The proofs about minutes begin from what's saved.
-- A group's estimate, and the numbers of minutes lost and gained that a flag reports. src/model.tests compares those, the "Accept all" list and each group's payments with a plain model, on generated hearings. The causes that a flag gives are tested by examples.
-- That the right group's and representatives' names are shown beside a claim or a payment.
-- A run's date, picking one run out for its screen, and the order of its groups.
-- Each group's list of representatives after a join.
-- Who may read a group's funding, representatives and accounts, and who may give a role.
-- That the form for a sitting sends just the times that were filled in or left standing, and that a search finds just the rows that show its words.
-- That data in which an earlier build saved blank names still opens, and that they can be changed. src/blanks.tests starts the server on such data, from test/blank_data.
-- The limits on what's typed, such as a time that's still to come.
-- People acting at once, lost replies, crashes and restarts, including "all or none" when the server stops partway through "Accept all".
-- The totals over groups, which the page adds up.
+`stet test --scripts` checks the rest, and needs Chromium for a few tests.
 
-With 1,800 claims (30 groups, 60 days, three people each), the registrar's list of claims, which is sent whole, took 0.2 s when tried by hand. It took 0.5 s once a new wait limit meant checking every one for a flag. test/crowded_day.mjs checks that thousands of claims for one day don't stall it.
+- Everything that the page shows and sends is only tested, including the example above, the names beside a claim, and the totals over groups. So are the spreadsheets that you pay from.
+- The proofs begin from what's saved. That the times, the funding and the terms are saved as they were typed is only tested, as are the limits on them, matching a name, and which characters are blank.
+- A group's estimate, the minutes that a flag reports, the order and the figures of the "Accept all" list, and each group's payments are compared with a plain model, on generated hearings.
+- Examples cover a flag's causes, the status after a group's own steps, which claims "Accept all" leaves out, what a join offers, which claim was accepted first, and a run's date.
+- Who may read a group's funding, representatives and accounts, and who may give a role, is only tested. So is that the answer to a change, or the list of accounts, gives nothing away.
+- Simulations cover people acting at once, lost replies, crashes and restarts. A test also opens data that an earlier build saved.
+- That no more is deducted from a claim than it was accepted for is checked on every call.
 
-test/large_run.mjs checks that with 2,000 accepted claims from 30 groups, the server sends the next run, and makes it, in under two seconds each. In Chromium, by hand, the screen took 0.5 s and the run 0.3 s. A run's request lists its items, so it can have about 100,000.
+## Known bugs
 
-test/large_day.mjs checks the same two seconds for listing and accepting 200 claims together on a day of 40 sittings, and 300 on one of 24. In Chromium, by hand, each step took about 0.2 s. test/longest_lists.mjs confirms lists that fill the 8 MB, which took under two seconds by hand. Other changes wait meanwhile.
+- When two people edit a claim at once, the notice of the conflict names a line by an internal id.
+- A flagged claim of 100 people on a day of 240 sittings times out on its own screen.
 
-## The code
+Stet's pages are experimental, and `stet doc KNOWN.pages` lists their own bugs.
 
-- share/ has what both sides use. Start at share/eligibility.stet, which says which minutes count.
-- src/ is the server. state.stet, claim_row.stet and payment_rows.stet are the saved data, rules.stet, claim_rules.stet, join_rules.stet and payment_rules.stet are the rules on it, and access.stet says who may see and do what. balances.stet works out each group's money. privacy.stet, its lemmas and balance_spec.stet are only proofs.
-- site/src/ is the page, with a file for each screen. The .tests files in src/ drive it as several people would.
+## Limits
 
-The page uses Stet's look, data_table, dialog, drafts, toasts, tabs, menus, tooltips and combobox. These parts were left out:
-- MultiSelect, since a hearing has few topics, and checkboxes show the unfunded ones too.
-- extra/zoomable, since a day fits the screen, and a claim's table has the exact times.
-- extra/diff_view, which compares prose or code, where a correction is two times.
-- data_table's groups, on the Payments screen, since each group's table needs its own pages, and one that owes money needs a button.
-- data_table, for the short lists of names, sittings, a claim's deductions and the claims that "Accept all" leaves out, which have no columns to sort.
+- A claim is for one day, and has from 1 to 100 lines. A name can have 100 characters, and a reason or a note 1,000.
+- There's no limit on a group's claims. One account can fill the registrar's lists with thousands, which have to be returned one by one and stay listed. Disabling the account stops it.
+- Confirming "Accept all" can send 8 MB. With three people on each claim all day, that's about 680 claims on a day of 40 sittings, 1,100 on one of 24, or 8,000 on a day with one. With a hundred people on each, it's 20 claims on a day of 40. Long notes take room too.
+- The server gives up after ten seconds' work, as it did on a list of 1,400 claims for the same twenty people. Beyond either limit none is accepted, and the screen says to accept some claims singly first.
+- A run can have about 100,000 claims, deductions and repayments.
 
-## Putting it online
-Stet's pages are experimental, and `stet doc KNOWN.pages` lists their known bugs.
+The scripts in test/ check that a run of 2,000 claims, and accepting 200 together on a day of 40 sittings, each take under two seconds. The registrar's list of 1,800 claims took at most half a second by hand.
+
+## Upgrading
 
 Back up before you run a new build, since an older one refuses the data once this one has saved it.
 
 A new build won't start if it takes two saved names for the same one, as it may if the rule on names has been tightened. It changes nothing, and logs which table they're in. Rename one of them in the old build. If they're one person, then join them in the new one.
+
+Every claim that was accepted before the app had runs starts unpaid. **If you've already paid some by hand, record them as a first run,** before you accept any more, or they'll be paid twice:
+1. If a claim that you've paid is "Held", review its flag, but don't deduct yet.
+2. Make a run. Of its claims, pay only those that you haven't paid already.
+3. Now deduct whatever was overpaid, which the group then owes. If it has already paid that back, or you took it off another payment, record that as a repayment.
+
+## Putting it online
 
 For a hosting service, run `stet release --verify --target x86_64-linux-gnu` and then `stet deploy docker`, which adds a Dockerfile and out/backup. Ship everything in out/, and give it these settings. `stet doc DEPLOY BACKUPS` has the rest.
 - HOST=0.0.0.0 serves other machines, and PORT is 8080 by default. HOSTS lists the names that people call it by, separated by commas, such as notes.example.com or a router's nas.lan or nas.fritz.box. The server refuses any other, apart from an address or a local name such as localhost.
@@ -143,3 +105,14 @@ For a hosting service, run `stet release --verify --target x86_64-linux-gnu` and
 - DATA is the folder that it saves in, which has to be on a disk that lasts. After the first start, set DATA_THERE=1, so that it won't start empty if that disk is missing. Back it up with `out/backup --from FOLDER --to NEW_FOLDER`, and never with cp.
 - ADMIN_EMAIL and ADMIN_PASSWORD add an admin. Use an address that's yours, since its mail can reset the password. If no admin can sign in, a new address adds another.
 - SMTP is the mail relay's HOST:PORT, and SMTP_LOGIN is user:password@HOST if it needs a login. MAIL_FROM is the sender's address, and SITE_URL is where a mail's links lead.
+
+## The code
+
+The server is in src/, the page is in site/, and what both use is in share/. [AGENTS.md](AGENTS.md) says where to start, and what to watch for.
+
+The page uses Stet's look, data_table, dialog, drafts, toasts, tabs, menus, tooltips and combobox. These parts were left out:
+- MultiSelect, since a hearing has few topics, and checkboxes show the unfunded ones too.
+- extra/zoomable, since a day fits the screen, and a claim's table has the exact times.
+- extra/diff_view, which compares prose or code, where a correction is two times.
+- data_table's groups, on the Payments screen, since each group's table needs its own pages, and one that owes money needs a button.
+- data_table, for the short lists of names, sittings, a claim's deductions and the claims that "Accept all" leaves out, which have no columns to sort.
