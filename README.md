@@ -23,7 +23,7 @@ The server keeps its data in the folder data/, so stop it and delete that to sta
 ## The registrar's other jobs
 
 - **Accepting a day's claims together.** Press "Accept all" on the day's screen. If two claims have the same person at the same time, the one that was handed in first gets those minutes, so accept the other by itself first if it should have them. The list shows each claim's note and anyone who is no longer a representative, and says how many claims need a look for that.
-- **Correcting the timetable.** A correction never changes an accepted claim, but flags it, and holds back its payment. Review the flag to let the claim stand, or deduct the minutes that it has lost. A group that was overpaid owes the difference until later claims or a repayment cover it.
+- **Correcting the timetable.** A correction never changes an accepted claim, but flags any that it affects, and holds it back if it's unpaid. Review the flag to let the claim stand, or deduct the minutes that it has lost. A group that was overpaid owes the difference until later claims or a repayment cover it.
 - **Mending a misspelled name.** The app takes "Tomm" and "Tom" for two people, and would pay both for the same hour with no notice. Rename one to the other, and it offers to join them, and flags whatever was counted twice.
 - **Letting people in.** Anyone can make an account, but sees only the terms and the timetable until you put them in a group. Admins appoint registrars, and can demote or disable each other.
 
@@ -38,13 +38,13 @@ The server keeps its data in the folder data/, so stop it and delete that to sta
 - A claim is accepted for exactly the eligible minutes that its people attended, less any that another claim was given first and hasn't had deducted. Its amount is those minutes at the rate of the time, to the nearest cent.
 - Nobody is accepted twice for the same minute, on one claim or on several, unless it has been deducted in between. If a join shows that someone was, each time but the first is flagged, and nothing else is.
 - A claim is accepted only for the minutes and the money that were sent to the registrar's screen.
-- "Accept all" lists all of the day's handed-in claims. Confirming accepts every claim that the page sends back, or changes nothing.
+- "Accept all" lists all of the day's handed-in claims, unless it refuses the list as too long. Confirming accepts every claim that the page sends back, or changes nothing.
 - Only a group's own people write its claims, and not while one is handed in. Only a registrar who hasn't worked on a claim accepts it, returns it, reviews its flag or deducts from it.
 - Handing in, taking back, giving up, accepting, returning, reviewing and deducting each go through exactly when that person may do it, their screen is up to date, and there's something to accept, review or deduct.
 - A returned claim says why, and stays in the registrar's sight.
 
 **Flags and money**
-- An accepted claim's flag is open exactly when one of its minutes has changed, or a join has flagged one, since it was accepted or last reviewed.
+- An accepted claim's flag is open exactly when the record marks one of its minutes differently than when it was accepted or last reviewed, or a join has flagged one since then.
 - A deduction takes exactly the claim's lost minutes, for the amount that was on its flag.
 - Every cent is accounted for once. A group's accepted claims, less deductions, plus repayments, equal what its runs have paid, plus what's waiting or held back.
 - A run pays all that's waiting for each group that doesn't owe money, and nothing else. An unpaid claim is held back exactly while its flag is open. A repayment is never for more than the group owes.
@@ -64,7 +64,7 @@ The proofs take Stet's store and its accounts on trust, and can't stop someone w
 - Everything that the page shows and sends is only tested, including the example above, the names beside a claim, and the totals over groups. So are the spreadsheets that you pay from.
 - The proofs begin from what's saved. That the times, the funding and the terms are saved as they were typed is only tested, as are the limits on them, matching a name, and which characters are blank.
 - A group's estimate, the minutes that a flag reports, the order and the figures of the "Accept all" list, and each group's payments are compared with a plain model, on generated hearings.
-- Examples cover a flag's causes, the status after a group's own steps, which claims "Accept all" leaves out, what a join offers, which claim was accepted first, and a run's date.
+- Examples cover a flag's causes, the status after a group's own steps, which claims "Accept all" leaves out and which lists are too long, what a join offers, which claim was accepted first, and a run's date.
 - Who may read a group's funding, representatives and accounts, and who may give a role, is only tested. So is that the answer to a change, or the list of accounts, gives nothing away.
 - Simulations cover people acting at once, lost replies, crashes and restarts. A test also opens data that an earlier build saved.
 - That no more is deducted from a claim than it was accepted for is checked on every call.
