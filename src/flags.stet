@@ -43,33 +43,32 @@ spec fn is_affected(saved: Claim, earlier: Basis, later: Basis) -> Bool {
   }
 }
 
-// All that an accepted claim can be flagged for. The first two say whether today's record marks any
-// of its minutes differently. A claim that has no review goes by its acceptance for both.
-pub data Grounds {
-  differs_from_accepted: Bool,
-  differs_from_reviewed: Bool,
-  has_unreviewed_join: Bool,
-  has_join_or_deduction: Bool,
-}
+// All that an accepted claim can be flagged for.
+pub data Grounds { drift: Drift, has_unreviewed_join: Bool, has_join_or_deduction: Bool }
+
+// Whether today's record marks any of its minutes differently, and if a registrar has seen that.
+pub type Drift = unchanged | seen | unseen
 
 // Gives none unless it's accepted.
 pub fn grounds_for(db: State, user: User, key: ClaimKey, saved: Claim) -> Grounds? {
-  (award, today) = (try saved.award, db.basis(key.0, saved.date))
+  award = try saved.award
   (review, doublings) = (access.last_review(db, user, key), access.doublings(db, user, key))
-  differs_from_accepted = affects(saved, award.basis, today)
   Grounds {
-    differs_from_accepted,
-    differs_from_reviewed: review.map(it => affects(saved, it.basis, today))
-      else differs_from_accepted,
+    drift: drift_of(saved, award.basis, review?.basis, db.basis(key.0, saved.date)),
     has_unreviewed_join: doublings.size > (review?.doubling_count else 0),
     has_join_or_deduction: not doublings.is_empty()
       or not access.deductions(db, user, key).is_empty(),
   }
 }
 
+fn drift_of(saved: Claim, accepted: Basis, reviewed: Basis?, now: Basis) -> Drift {
+  if affects(saved, reviewed else accepted, now) { return :unseen }
+  if reviewed is not none and affects(saved, accepted, now) { :seen } else { :unchanged }
+}
+
 fn Grounds.stage(self) -> Stage? {
-  if @differs_from_reviewed or @has_unreviewed_join { return :open }
-  if @differs_from_accepted or @has_join_or_deduction { :reviewed } else { none }
+  if @drift is :unseen or @has_unreviewed_join { return :open }
+  if @drift is :seen or @has_join_or_deduction { :reviewed } else { none }
 }
 
 pub fn stage_of(db: State, user: User, key: ClaimKey, saved: Claim) -> Stage? {
@@ -157,7 +156,7 @@ pub fn flag_on(db: State, user: User, key: ClaimKey, saved: Claim) -> Flag? {
   Flag {
     id: ClaimId.at(key),
     stage,
-    record: record_change(grounds, award.basis, now),
+    record: record_change(grounds.drift, award.basis, now),
     joins: filed.doublings.map(it => {
       Join { by: account.name_of(db, it.by), at: it.at, minutes: db.by_person(it.minutes) }
     }),
@@ -174,8 +173,8 @@ fn shown(db: State, deduction: Deduction) -> Deducted {
   Deducted { minutes: minutes_in(minutes), amount, note, by: account.name_of(db, by), at }
 }
 
-fn record_change(grounds: Grounds, accepted: Basis, now: Basis) -> RecordChange {
-  if not grounds.differs_from_accepted and not grounds.differs_from_reviewed { return :unrelated }
+fn record_change(drift: Drift, accepted: Basis, now: Basis) -> RecordChange {
+  if drift is :unchanged { return :unrelated }
   causes = Cause.all.filter(cause => has_changed(cause, accepted, now))
   if causes.is_empty() { :put_back } else { :changed(causes) }
 }
