@@ -29,7 +29,11 @@ pub view RepayButton(outline: Outline, currency: Currency) {
       on.close={@is_open = false}
     >
       <Field label="Amount repaid" name="amount" inputmode="decimal" required/>
-      <NoteField label="Note" name="note" hint="The group sees this note. A repayment can't be changed."/>
+      <NoteField
+        label="Note"
+        name="note"
+        hint="The group sees this note. A repayment can't be changed."
+      />
     </NoteDialog>
   }
 }
